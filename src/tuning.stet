@@ -1,0 +1,35 @@
+// What the caller can adjust to suit the sensors and the crew.
+
+pub type Force = F32 where it.is_finite() and it > 0.0
+pub type Share = F32 where 0.0 <= it <= 1.0
+pub type SampleRate = u32 where it >= 1
+
+// Forces are in the recording's units, and lengths are in samples. Start from `default_settings`.
+pub data Settings {
+  // A force below this is the sensor's noise, with the blade in the air.
+  water_force: Force,
+  // A stroke has to reach this force.
+  min_peak: Force,
+  // A stroke's entry and exit are where it crosses this share of its own peak. A fixed force would
+  // make a weaker paddler look late.
+  edge_share: Share,
+  // A stroke goes on through this many samples in a row that are below `water_force`.
+  max_dip: Size,
+  // A stroke with fewer samples than this is a knock on the hull.
+  min_length: Size,
+  // A stroke with more samples than this is a blade that's held in the water to steer.
+  max_length: Size,
+}
+
+// Returns settings for forces in newtons, at this many samples a second from each sensor.
+export fn default_settings(sample_rate: SampleRate) -> Settings {
+  second = Int(sample_rate)
+  Settings {
+    water_force: 10.0,
+    min_peak: 50.0,
+    edge_share: 0.2,
+    max_dip: second / 25,
+    min_length: second / 8,
+    max_length: second * 3 / 2,
+  }
+}
