@@ -2,6 +2,7 @@
 
 pub type Force = F32 where it.is_finite() and it > 0.0
 pub type Share = F32 where 0.0 <= it <= 1.0
+pub type Percent = u32 where it >= 100
 pub type SampleRate = u32 where it >= 1
 
 // Forces are in the recording's units, and lengths are in samples. Start from `default_settings`.
@@ -19,6 +20,8 @@ pub data Settings {
   min_length: Size,
   // A stroke with more samples than this is a blade that's held in the water to steer.
   max_length: Size,
+  // A gap between entries is a pause if it's longer than this percentage of the stroke period.
+  pause_percent: Percent,
 }
 
 // Returns settings for forces in newtons, at this many samples a second from each sensor.
@@ -31,5 +34,6 @@ export fn default_settings(sample_rate: SampleRate) -> Settings {
     max_dip: second / 25,
     min_length: second / 8,
     max_length: second * 3 / 2,
+    pause_percent: 130,
   }
 }

@@ -1,0 +1,14 @@
+// Helpers that several modules' tests share.
+
+import ./detection { Stroke }
+import ./rhythm { Rhythm }
+
+// Returns a rhythm of one-sample strokes.
+pub fn entering_at(entries: [Int]) -> Rhythm {
+  Rhythm(entries.map(entry => Stroke { entry, exit: entry, peak: 100.0 }))
+}
+
+// Returns a rhythm that starts at sample 0, with these gaps between its entries.
+pub fn with_gaps(gaps: [Int]) -> Rhythm {
+  entering_at(List.filled_by(gaps.size + 1, i => gaps[..i].sum()))
+}

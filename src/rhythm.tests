@@ -1,0 +1,34 @@
+import ./fixtures { entering_at, with_gaps }
+
+// Returns the indexes of the gaps that are pauses.
+fn pauses(gaps: [Int]) -> List<Int> {
+  seat = with_gaps(gaps)
+  List.filled_by(seat.strokes.size, i => i).filter(i => seat.pauses_after(i, 130))
+}
+
+test "a pause doesn't stretch the period, wherever it comes" {
+  var gaps = List.filled(12, 100)
+  at = each(0..12)
+  gaps[at] = each(131, 200, 60_000)
+  expect with_gaps(gaps).periods.all(period => period == 100)
+  expect pauses(gaps) == [at]
+}
+
+expect pauses([100, 130, 100]) == []
+expect pauses([100, 160]) == [1]
+
+test "the period follows a sudden change of pace, which isn't a pause" {
+  gaps = List.filled(6, 150) + List.filled(6, 80) + List.filled(6, 150)
+  expect with_gaps(gaps).periods.map(period => Int(period)) == gaps + [150]
+  expect pauses(gaps) == []
+}
+
+test "a lone stroke has no period" {
+  expect entering_at([]).periods == []
+  expect entering_at([7]).periods == [0]
+}
+
+test "one stroke on each side of a pause is beside it" {
+  seat = with_gaps([100, 100, 160, 100])
+  expect List.filled_by(5, i => seat.is_beside_pause(i, 130)) == [false, false, true, true, false]
+}
