@@ -2,30 +2,35 @@
 
 must only panic explicitly
 
-import ./src/detection { Stroke, find_strokes }
-import ./src/recording { BadRecording, Channel, seat_count }
+import ./src/detection { find_strokes }
+import ./src/recording { BadRecording, Channel, lead_seat, seat_count }
+import ./src/rhythm { Rhythm }
+import ./src/rules
+import ./src/seat_report { SeatReport, report_seat }
 import ./src/tuning { Settings }
 
-// What one seat did.
-pub data SeatReport {
-  // All of its strokes, in order.
-  strokes: List<Stroke>,
-}
-
-// The tables for one recording. Times are in samples.
+// The tables for one recording.
 pub data Report {
-  // The six seats, from the front.
+  // The six seats, from the front. The first is the lead, which is compared with itself.
   seats: List<SeatReport>,
 }
 
 // Analyzes a recording, in which `forces[6 * sample + seat]` is a seat's force at a sample.
 export fn analyze(forces: [F32], settings: Settings) -> Report fails BadRecording {
   claim succeeds == (forces.size % 6 == 0 and forces.all(force => force.is_finite()))
+  claim if succeeds {
+    result.seats.size == 6 and every seat in result.seats {
+      rules.offsets_are_exact(result.seats[0], seat)
+        and rules.pairs_each_stroke_once(seat)
+        and rules.pairs_within_half_a_period(result.seats[0], seat)
+        and rules.misses_are_real(result.seats[0], seat)
+        and rules.counts_just_steady_strokes(result.seats[0], seat, settings.pause_percent)
+    }
+  }
 
   recording.check(forces)
-  seats = List.filled_by(seat_count, seat => {
-    SeatReport { strokes: find_strokes(Channel { forces, seat }, settings) }
-  })
-
+  crew =
+    List.filled_by(seat_count, seat => Rhythm(find_strokes(Channel { forces, seat }, settings)))
+  seats = List.filled_by(seat_count, seat => report_seat(crew[lead_seat], crew[seat], settings))
   Report { seats }
 }

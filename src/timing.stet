@@ -1,0 +1,51 @@
+// Builds a seat's table of timing offsets, which has a row for each lead stroke.
+
+import ./pairing { belongs_to, partner }
+import ./rhythm { Rhythm }
+import ./tuning { Percent }
+
+// A stroke's timing against its lead stroke, in samples. A positive offset is late.
+pub data Pair {
+  // The stroke's index in its own seat's strokes.
+  stroke: Size,
+  entry_offset: Int,
+  exit_offset: Int,
+}
+
+// What a seat did at one lead stroke.
+pub type Timing =
+  // It took a stroke, which is in its averages.
+  | counted(Pair)
+  // It took a stroke just before or after a pause, its own or the lead's. That isn't averaged.
+  | beside_pause(Pair)
+  // It took no stroke that belongs to this one.
+  | missed
+
+pub fn Timing.pair(self) -> Pair? {
+  match self {
+    :counted(pair) | :beside_pause(pair) => pair
+    :missed => none
+  }
+}
+
+pub fn timing_at(lead: Rhythm, beat: Size, seat: Rhythm, pause_percent: Percent) -> Timing {
+  require beat < lead.strokes.size
+  claim if result is :counted(pair) | :beside_pause(pair) {
+    pair.stroke < seat.strokes.size and belongs_to(seat.strokes[pair.stroke], lead, beat)
+  } else {
+    every stroke in seat.strokes { not belongs_to(stroke, lead, beat) }
+  }
+
+  stroke = partner(lead, beat, seat) else return :missed
+  pair = Pair {
+    stroke,
+    entry_offset: seat.strokes[stroke].entry - lead.strokes[beat].entry,
+    exit_offset: seat.strokes[stroke].exit - lead.strokes[beat].exit,
+  }
+
+  if lead.is_beside_pause(beat, pause_percent) or seat.is_beside_pause(stroke, pause_percent) {
+    :beside_pause(pair)
+  } else {
+    :counted(pair)
+  }
+}
