@@ -25,12 +25,16 @@ export fn analyze(forces: [F32], settings: Settings) -> Report fails BadRecordin
         and rules.pairs_within_half_a_period(result.seats[0], seat)
         and rules.misses_are_real(result.seats[0], seat)
         and rules.counts_just_steady_strokes(result.seats[0], seat, settings.pause_percent)
+        and rules.averages_as_many_as_counted(seat)
     }
   }
 
   recording.check(forces)
   crew =
     List.filled_by(seat_count, seat => Rhythm(find_strokes(Channel { forces, seat }, settings)))
-  seats = List.filled_by(seat_count, seat => report_seat(crew[lead_seat], crew[seat], settings))
+  seats = List.filled_by(
+    seat_count,
+    seat => report_seat(crew[lead_seat], crew[seat], Channel { forces, seat }, settings),
+  )
   Report { seats }
 }

@@ -43,6 +43,35 @@ test "strokes beside the lead's pause or the seat's own aren't counted" {
   expect offsets(seats[1]) == "1 1 (20) (-20) 1 (1) missed (1) 1"
 }
 
+test "nothing in a side change, a missed stroke or a stray one reaches the averages" {
+  var outing = Outing {}
+  outing.pull(0, [100, 200, 300, 460, 560, 660, 760, 860, 960])
+  outing.pull(1, [103, 203, 563, 963])
+  outing.pull(1, [320, 440, 670, 850], force: each(F32(60), F32(900)), length: each(20, 60))
+  outing.pull(1, [1063], force: 900.0)
+  average = analyze(outing.forces, usual).seats[1].average else panic("four strokes count")
+  expect average.stroke_count == 4
+  expect (average.entry_offset, average.entry_spread, average.exit_offset) == (3.0, 0.0, 3.0)
+  expect average.shape == List.filled(101, 100.0)
+  expect average.shape_against_lead
+    == List.filled_by(101, i => if 29 <= i <= 78 { 100.0 } else { 0.0 })
+}
+
+test "without a lead, nobody has an average" {
+  var outing = Outing {}
+  outing.pull(1, [100, 200, 300])
+  seats = analyze(outing.forces, usual).seats
+  expect seats[1].strokes.size == 3 and seats.all(seat => seat.average is none)
+}
+
+test "the largest forces have a finite average" {
+  var outing = Outing {}
+  outing.pull(0, [100, 200, 300], force: F32.max_value())
+  outing.pull(0, [110], force: -F32.max_value(), length: 1)
+  average = analyze(outing.forces, usual).seats[0].average else panic("three strokes count")
+  expect average.shape.all(force => force.is_finite())
+}
+
 // A stroke of any shape, and the time in the air that follows it.
 type Pull { forces: [u8; 20], recovery: u8 }
 type Delay = Int where 0 <= it <= 25

@@ -69,3 +69,12 @@ spec fn is_long_gap(seat: SeatReport, index: Int, percent: Int) -> Bool {
     and (seat.strokes[index + 1].entry - seat.strokes[index].entry) * 100
       > seat.periods[index] * percent
 }
+
+pub spec fn averages_as_many_as_counted(seat: SeatReport) -> Bool {
+  counted = seat.timings.count(timing => timing is :counted(_))
+  if seat.average is some(average) {
+    average.stroke_count == counted and counted > 0
+  } else {
+    counted == 0
+  }
+}

@@ -1,6 +1,8 @@
 // Compares one seat with the lead.
 
+import ./averaging { Average, PairedStroke, average_of }
 import ./detection { Stroke }
+import ./recording { Channel }
 import ./rhythm { Rhythm }
 import ./rules
 import ./timing { Timing, timing_at }
@@ -14,9 +16,12 @@ pub data SeatReport {
   periods: List<Size>,
   // Its timing at each of the lead's strokes.
   timings: List<Timing>,
+  // The average of its counted strokes, or none if it has none.
+  average: Average?,
 }
 
-pub fn report_seat(lead: Rhythm, seat: Rhythm, settings: Settings) -> SeatReport {
+pub fn report_seat(lead: Rhythm, seat: Rhythm, channel: Channel, settings: Settings) -> SeatReport {
+  require every stroke in seat.strokes { stroke.exit < channel.sample_count() }
   claim identical(result.strokes, seat.strokes) and result.periods == seat.periods
   claim result.timings.size == lead.strokes.size
   claim every beat, timing in result.timings {
@@ -24,8 +29,36 @@ pub fn report_seat(lead: Rhythm, seat: Rhythm, settings: Settings) -> SeatReport
   }
 
   claim rules.pairs_each_stroke_once(result)
+  claim rules.averages_as_many_as_counted(result)
 
   timings =
     List.filled_by(lead.strokes.size, beat => timing_at(lead, beat, seat, settings.pause_percent))
-  SeatReport { strokes: seat.strokes, periods: seat.periods, timings }
+  counted = counted_strokes(timings, lead.strokes, seat.strokes)
+  average = average_of(counted, channel, settings.shape_points)
+  SeatReport { strokes: seat.strokes, periods: seat.periods, timings, average }
+}
+
+fn counted_strokes(timings: [Timing], lead: [Stroke], own: [Stroke]) -> List<PairedStroke> {
+  require timings.size == lead.size
+  require every timing in timings {
+    if timing is :counted(pair) { pair.stroke < own.size }
+  }
+
+  claim result.size == timings.count(timing => timing is :counted(_))
+  claim every paired in result {
+    any beat in 0..timings.size {
+      timings[beat] is :counted(pair)
+        and identical(paired.own, own[pair.stroke])
+        and identical(paired.lead, lead[beat])
+    }
+  }
+
+  var counted = List<PairedStroke>()
+  for beat, timing in timings {
+    if timing is :counted(pair) {
+      counted.push(PairedStroke { own: own[pair.stroke], lead: lead[beat] })
+    }
+  }
+
+  counted
 }

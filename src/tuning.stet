@@ -3,6 +3,7 @@
 pub type Force = F32 where it.is_finite() and it > 0.0
 pub type Share = F32 where 0.0 <= it <= 1.0
 pub type Percent = u32 where it >= 100
+pub type ShapePoints = Size where it >= 2
 pub type SampleRate = u32 where it >= 1
 
 // Forces are in the recording's units, and lengths are in samples. Start from `default_settings`.
@@ -22,6 +23,8 @@ pub data Settings {
   max_length: Size,
   // A gap between entries is a pause if it's longer than this percentage of the stroke period.
   pause_percent: Percent,
+  // How many points each average stroke is stretched to.
+  shape_points: ShapePoints,
 }
 
 // Returns settings for forces in newtons, at this many samples a second from each sensor.
@@ -35,5 +38,6 @@ export fn default_settings(sample_rate: SampleRate) -> Settings {
     min_length: second / 8,
     max_length: second * 3 / 2,
     pause_percent: 130,
+    shape_points: 101,
   }
 }
