@@ -3,6 +3,7 @@
 must only panic explicitly
 
 import ./src/detection { find_strokes }
+import ./src/pauses { Pause, find_pauses }
 import ./src/recording { BadRecording, Channel, lead_seat, seat_count }
 import ./src/rhythm { Rhythm }
 import ./src/rules
@@ -13,6 +14,8 @@ import ./src/tuning { Settings }
 pub data Report {
   // The six seats, from the front. The first is the lead, which is compared with itself.
   seats: List<SeatReport>,
+  // The breaks in the lead's rhythm, in order.
+  pauses: List<Pause>,
 }
 
 // Analyzes a recording, in which `forces[6 * sample + seat]` is a seat's force at a sample.
@@ -26,6 +29,7 @@ export fn analyze(forces: [F32], settings: Settings) -> Report fails BadRecordin
         and rules.misses_are_real(result.seats[0], seat)
         and rules.counts_just_steady_strokes(result.seats[0], seat, settings.pause_percent)
         and rules.averages_as_many_as_counted(seat)
+        and rules.counts_nothing_beside(result.pauses, seat)
     }
   }
 
@@ -36,5 +40,5 @@ export fn analyze(forces: [F32], settings: Settings) -> Report fails BadRecordin
     seat_count,
     seat => report_seat(crew[lead_seat], crew[seat], Channel { forces, seat }, settings),
   )
-  Report { seats }
+  Report { seats, pauses: find_pauses(crew[lead_seat], crew[lead_seat + 1..], settings) }
 }

@@ -39,8 +39,9 @@ test "strokes beside the lead's pause or the seat's own aren't counted" {
   var outing = Outing {}
   outing.pull(0, [100, 200, 300, 460, 560, 660, 760, 860, 960])
   outing.pull(1, [101, 201, 320, 440, 561, 661, 861, 961])
-  seats = analyze(outing.forces, usual).seats
-  expect offsets(seats[1]) == "1 1 (20) (-20) 1 (1) missed (1) 1"
+  report = analyze(outing.forces, usual)
+  expect offsets(report.seats[1]) == "1 1 (20) (-20) 1 (1) missed (1) 1"
+  expect report.pauses == [Pause { kind: :side_change, after_stroke: 2, from: 340, to: 460 }]
 }
 
 test "nothing in a side change, a missed stroke or a stray one reaches the averages" {

@@ -2,6 +2,7 @@
 // call none of the code that decides, so that a slip there can't change them too.
 
 import ./detection { Stroke }
+import ./pauses { Pause }
 import ./seat_report { SeatReport }
 
 pub spec fn offsets_are_exact(lead: SeatReport, seat: SeatReport) -> Bool {
@@ -68,6 +69,14 @@ spec fn is_long_gap(seat: SeatReport, index: Int, percent: Int) -> Bool {
   0 <= index < min(seat.strokes.size - 1, seat.periods.size)
     and (seat.strokes[index + 1].entry - seat.strokes[index].entry) * 100
       > seat.periods[index] * percent
+}
+
+pub spec fn counts_nothing_beside(pauses: [Pause], seat: SeatReport) -> Bool {
+  every pause in pauses {
+    every beat, timing in seat.timings {
+      if pause.after_stroke <= beat <= pause.after_stroke + 1 { timing is not :counted(_) }
+    }
+  }
 }
 
 pub spec fn averages_as_many_as_counted(seat: SeatReport) -> Bool {

@@ -23,6 +23,8 @@ pub data Settings {
   max_length: Size,
   // A gap between entries is a pause if it's longer than this percentage of the stroke period.
   pause_percent: Percent,
+  // A pause that's longer than this, from the lead's exit to its next entry, is a rest.
+  max_side_change: Size,
   // How many points each average stroke is stretched to.
   shape_points: ShapePoints,
 }
@@ -38,6 +40,7 @@ export fn default_settings(sample_rate: SampleRate) -> Settings {
     min_length: second / 8,
     max_length: second * 3 / 2,
     pause_percent: 130,
+    max_side_change: second * 3,
     shape_points: 101,
   }
 }
