@@ -35,22 +35,24 @@ pub fn average_of(pairs: [PairedStroke], channel: Channel, points: ShapePoints) 
     entry_offset,
     entry_spread: mean(entry_offsets.map(offset => (offset - entry_offset).powi(2))).sqrt(),
     exit_offset: mean(pairs.map(pair => F64(pair.own.exit - pair.lead.exit))),
-    shape: mean_shape(pairs, channel, points, pair => window_of(pair.own)),
-    shape_against_lead: mean_shape(pairs, channel, points, pair => window_of(pair.lead).doubled()),
+    shape: mean_shape(pairs, channel, points, own_window),
+    shape_against_lead: mean_shape(pairs, channel, points, lead_window),
   }
 }
 
 fn mean(values: [F64]) -> F64 { values.sum() / F64(values.size) }
 
-// The time that a shape covers, in samples.
+// The time that a shape covers, in samples after the seat's own entry. If it were counted from the
+// start of the recording, a stroke and its delayed copy would be rounded differently.
 type Window { start: F64, length: F64 }
 
-fn window_of(stroke: Stroke) -> Window {
-  Window { start: F64(stroke.entry), length: F64(stroke.exit - stroke.entry) }
+fn own_window(pair: PairedStroke) -> Window {
+  Window { start: 0.0, length: F64(pair.own.exit - pair.own.entry) }
 }
 
-fn Window.doubled(self) -> Window {
-  Window { start: @start - @length / 2.0, length: @length * 2.0 }
+fn lead_window(pair: PairedStroke) -> Window {
+  length = F64(pair.lead.exit - pair.lead.entry)
+  Window { start: F64(pair.lead.entry - pair.own.entry) - length / 2.0, length: length * 2.0 }
 }
 
 fn mean_shape(
@@ -79,8 +81,9 @@ fn mean_shape(
 fn force_during(stroke: Stroke, channel: Channel, time: F64) -> F64 {
   require stroke.exit < channel.sample_count()
 
-  before = time.floor().to_int(stroke.entry, stroke.exit) else return 0.0
-  after = time.ceil().to_int(stroke.entry, stroke.exit) else return 0.0
-  (from, to) = (F64(channel.force(before)), F64(channel.force(after)))
+  before = time.floor().to_int(0, stroke.exit - stroke.entry) else return 0.0
+  after = time.ceil().to_int(0, stroke.exit - stroke.entry) else return 0.0
+  from = F64(channel.force(stroke.entry + before))
+  to = F64(channel.force(stroke.entry + after))
   from + (to - from) * (time - F64(before))
 }

@@ -31,6 +31,12 @@ test "on the lead's clock, an early stroke lies to the left and a late one to th
   expect early.shape == late.shape
 }
 
+test "a stroke has exactly the same shape later in the recording" {
+  signal = [20, 97, 131, 20]
+  later = averaged(List.filled(5000, 0) + signal, [paired((5000, 5003), (5000, 5003))], 8)
+  expect later == averaged(signal, [paired((0, 3), (0, 3))], 8)
+}
+
 test "the spread shows a ragged paddler" {
   average = averaged(List.filled(30, 50), [paired((2, 9), (4, 8)), paired((24, 28), (20, 26))], 2)
   expect (average.entry_offset, average.entry_spread, average.exit_offset) == (1.0, 3.0, 1.5)
