@@ -1,0 +1,7 @@
+[package]
+name = "coach"
+version = "0.1.0"
+edition = "2021"
+
+[dependencies]
+stet_paddle = { path = "../../dist/rust" }

@@ -1,0 +1,131 @@
+use coach::simulation::{outing, LAGS, PEAKS, STEERER, STROKES_PER_SIDE};
+use coach::SEATS;
+use stet_paddle::{
+    analyze, default_settings, stet, BadRecording, PauseKind, Report, Settings, Timing,
+};
+
+fn report(forces: &[f32], sample_rate: u32) -> Report {
+    analyze(forces, &default_settings(sample_rate).unwrap()).unwrap()
+}
+
+fn assert_habits_are_found(sample_rate: u32, sides: usize) {
+    let report = report(&outing(sample_rate, sides), sample_rate);
+
+    assert_eq!(report.pauses.len(), sides - 1);
+    for (side, pause) in report.pauses.iter().enumerate() {
+        assert_eq!(pause.kind, PauseKind::SideChange);
+        assert_eq!(pause.after_stroke, (side + 1) * STROKES_PER_SIDE - 1);
+    }
+
+    for (index, seat) in report.seats.iter().enumerate() {
+        let missed = seat
+            .timings
+            .iter()
+            .filter(|timing| **timing == Timing::Missed)
+            .count();
+        assert_eq!(missed, if index == STEERER { sides } else { 0 });
+        assert_eq!(seat.strokes.len(), sides * STROKES_PER_SIDE - missed);
+
+        let average = seat.average.as_ref().unwrap();
+        assert_eq!(
+            average.stroke_count,
+            seat.strokes.len() - 2 * (sides - 1 + missed)
+        );
+        let lag = average.entry_offset / f64::from(sample_rate);
+        assert!(
+            (lag - LAGS[index]).abs() < 0.003,
+            "seat {index} lags by {lag} s"
+        );
+        let peak = average.shape.iter().copied().fold(0.0, f64::max);
+        assert!(
+            (peak / PEAKS[index] - 1.0).abs() < 0.01,
+            "seat {index} peaks at {peak} N"
+        );
+    }
+}
+
+#[test]
+fn the_crews_habits_are_found_at_each_sample_rate() {
+    for sample_rate in [50, 100, 256, 1000] {
+        assert_habits_are_found(sample_rate, 40);
+    }
+}
+
+#[test]
+fn a_five_hour_race_is_analyzed_whole() {
+    assert_habits_are_found(200, 1520);
+}
+
+#[test]
+fn a_delayed_copy_of_the_lead_lags_by_exactly_its_delay() {
+    const DELAYS: [usize; SEATS] = [0, 1, 2, 7, 20, 45];
+    let mut forces = outing(100, 5);
+    for at in 0..forces.len() {
+        let original = (at / SEATS).checked_sub(DELAYS[at % SEATS]);
+        forces[at] = original.map_or(0.0, |sample| forces[sample * SEATS]);
+    }
+
+    let seats = report(&forces, 100).seats;
+    let lead = seats[0].average.as_ref().unwrap();
+    for (seat, delay) in seats.iter().zip(DELAYS) {
+        let average = seat.average.as_ref().unwrap();
+        assert_eq!(average.entry_offset, delay as f64);
+        assert_eq!(average.exit_offset, delay as f64);
+        assert_eq!(average.entry_spread, 0.0);
+        assert_eq!(average.stroke_count, lead.stroke_count);
+        assert_eq!(average.shape, lead.shape);
+    }
+}
+
+#[test]
+fn a_bad_recording_is_refused_with_its_reason() {
+    let settings = default_settings(100).unwrap();
+    let mut forces = [0.0; 12];
+    forces[8] = f32::NAN;
+    assert!(matches!(
+        analyze(&forces[..7], &settings),
+        Err(stet::Error::Failed(BadRecording::PartialSample {
+            extra_forces: 1
+        }))
+    ));
+    assert!(matches!(
+        analyze(&forces, &settings),
+        Err(stet::Error::Failed(BadRecording::NotFinite {
+            sample: 1,
+            seat: 2
+        }))
+    ));
+}
+
+#[test]
+fn a_setting_outside_its_range_is_refused() {
+    assert!(default_settings(0).is_err());
+    let usual = default_settings(100).unwrap();
+    for settings in [
+        Settings {
+            water_force: 0.0,
+            ..usual
+        },
+        Settings {
+            min_peak: f32::NAN,
+            ..usual
+        },
+        Settings {
+            edge_share: 1.5,
+            ..usual
+        },
+        Settings {
+            pause_percent: 99,
+            ..usual
+        },
+        Settings {
+            shape_points: 1,
+            ..usual
+        },
+    ] {
+        assert!(
+            matches!(analyze(&[], &settings), Err(stet::Error::Call(_))),
+            "{settings:?}"
+        );
+    }
+}
