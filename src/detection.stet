@@ -1,5 +1,5 @@
-// Finds the strokes in one seat's forces. Each decision depends only on the forces of the stroke
-// itself, so a signal that's delayed has the same strokes, delayed by the same number of samples.
+// Finds the strokes in one seat's forces. No decision depends on the recording as a whole, so a
+// signal that's delayed has the same strokes, delayed by the same number of samples.
 
 import ./recording { Channel }
 import ./tuning { Settings }
@@ -34,51 +34,67 @@ pub fn find_strokes(channel: Channel, settings: Settings) -> List<Stroke> {
       continue
     }
 
-    last = last_in_water(channel, first, settings)
-
-    // If the recording cuts a stroke off, its entry, exit or peak isn't known.
-    is_whole = first > 0 and last < channel.sample_count() - 1
-    if is_whole and stroke_within(channel, first, last, settings) is some(stroke) {
-      strokes.push(stroke)
-    }
-
-    first = last + 1
+    (peak_at, exit) = follow_to_exit(channel, first, settings)
+    entry = trace_back_to_entry(channel, first, peak_at, settings)
+    pull = Stroke { entry, exit, peak: channel.force(peak_at) }
+    if is_whole(pull, channel, settings) and is_paddling(pull, settings) { strokes.push(pull) }
+    first = exit + 1
   }
 
   strokes
 }
 
-// Returns the last sample of the spell in the water that begins at `first`.
-fn last_in_water(channel: Channel, first: Size, settings: Settings) -> Size {
-  require first < channel.sample_count()
-  claim first <= result < channel.sample_count()
+// Returns the force from which a pull with this peak is in the water. Because it rises with the
+// peak, strokes stay apart even if the sensor's zero drifts above `water_force`.
+fn edge_force(peak: F32, settings: Settings) -> F32 {
+  max(settings.water_force, peak * settings.edge_share)
+}
 
-  var last = first
+// Returns the samples of the peak and the exit of the next pull.
+fn follow_to_exit(channel: Channel, first: Size, settings: Settings) -> (Size, Size) {
+  require first < channel.sample_count()
+  claim first <= result.0 <= result.1 < channel.sample_count()
+
+  var peak = channel.force(first), peak_at = first, exit = first
   for sample in first + 1..channel.sample_count() {
-    if channel.force(sample) >= settings.water_force {
-      last = sample
-    } else if sample - last > settings.max_dip {
+    force = channel.force(sample)
+    if force >= edge_force(peak, settings) {
+      exit = sample
+      if force > peak { (peak, peak_at) = (force, sample) }
+    } else if sample - exit > settings.max_dip {
       break
     }
   }
 
-  last
+  (peak_at, exit)
 }
 
-// Returns the stroke in a spell in the water, or none if it's too weak, too short or too long.
-fn stroke_within(channel: Channel, first: Size, last: Size, settings: Settings) -> Stroke? {
-  require first <= last < channel.sample_count()
-  claim if result is some(stroke) { first <= stroke.entry and stroke.exit <= last }
+fn trace_back_to_entry(channel: Channel, first: Size, peak_at: Size, settings: Settings) -> Size {
+  require first <= peak_at < channel.sample_count()
+  claim first <= result <= peak_at
 
-  var peak = channel.force(first)
-  for sample in first..=last { peak = max(peak, channel.force(sample)) }
-  if peak < settings.min_peak { return none }
+  edge = edge_force(channel.force(peak_at), settings)
+  var entry = peak_at
+  for sample in reverse first..peak_at {
+    if channel.force(sample) >= edge {
+      entry = sample
+    } else if entry - sample > settings.max_dip {
+      break
+    }
+  }
 
-  edge = peak * settings.edge_share
-  var entry = first, exit = last
-  while entry < exit and channel.force(entry) < edge { entry += 1 }
-  while entry < exit and channel.force(exit) < edge { exit -= 1 }
-  if not settings.min_length <= exit - entry + 1 <= settings.max_length { return none }
+  entry
+}
 
-  Stroke { entry, exit, peak }
+// A pull isn't whole if the recording cuts it off, or if it's only the tail of a stronger one.
+fn is_whole(pull: Stroke, channel: Channel, settings: Settings) -> Bool {
+  pull.entry > 0
+    and pull.exit < channel.sample_count() - 1
+    and channel.force(pull.entry - 1) < edge_force(pull.peak, settings)
+}
+
+// Splashes are too weak, knocks are too short, and steering is too long.
+fn is_paddling(pull: Stroke, settings: Settings) -> Bool {
+  pull.peak >= settings.min_peak
+    and settings.min_length <= pull.exit - pull.entry + 1 <= settings.max_length
 }

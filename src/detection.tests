@@ -20,6 +20,7 @@ test "a weak paddler enters at the same sample as a strong one" {
 
 test "a short dip doesn't split a stroke, and a longer one does" {
   expect edges([0, 90, 90, 0, 90, 90, 0]) == [(1, 5)]
+  expect edges([0, 60, 60, 0, 90, 90, 0]) == [(1, 5)]
   expect edges([0, 90, 90, 0, 0, 90, 90, 0]) == [(1, 2), (5, 6)]
 }
 
@@ -34,6 +35,14 @@ test "silence, splashes, knocks, steering and backing aren't strokes" {
 
 test "a stroke that the recording cuts off is left out" {
   expect edges([90, 90, 0, 0, 90, 90, 0, 0, 90, 90]) == [(4, 5)]
+}
+
+test "strokes stay apart when the sensor's zero drifts above the water force" {
+  expect edges([15, 15, 200, 200, 35, 15, 15, 100, 100, 15, 15]) == [(2, 3), (7, 8)]
+}
+
+test "the tail of a strong stroke isn't another stroke" {
+  expect edges([0, 400, 400, 70, 72, 60, 0]) == [(1, 2)]
 }
 
 type Level = Int where 0 <= it < 6
