@@ -1,6 +1,6 @@
 // Shows how closely the six paddlers of a canoe enter the water together.
 
-must only panic explicitly
+must not panic
 
 import ./src/detection { find_strokes }
 import ./src/pauses { Pause, find_pauses }
@@ -20,6 +20,7 @@ pub data Report {
 
 // Analyzes a recording, in which `forces[6 * sample + seat]` is a seat's force at a sample.
 export fn analyze(forces: [F32], settings: Settings) -> Report fails BadRecording {
+  claim terminates
   claim succeeds == (forces.size % 6 == 0 and forces.all(force => force.is_finite()))
   claim if succeeds {
     result.seats.size == 6 and every seat in result.seats {
