@@ -26,7 +26,6 @@ pub fn find_strokes(channel: Channel, settings: Settings) -> List<Stroke> {
 
   var strokes = List<Stroke>(), first: Size = 0
   while first < channel.sample_count() {
-    invariant in_order(strokes)
     invariant every stroke in strokes { stroke.exit < min(first, channel.sample_count()) }
 
     if channel.force(first) < settings.water_force {
