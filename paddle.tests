@@ -58,6 +58,28 @@ test "nothing in a side change, a missed stroke or a stray one reaches the avera
     == List.filled_by(101, i => if 29 <= i <= 78 { 100.0 } else { 0.0 })
 }
 
+test "the lead's own miss isn't taken for a side change, whichever seat paddles on" {
+  var outing = Outing {}
+  outing.pull(0, [100, 200, 400, 500])
+  outing.pull(each(1..6), [102, 202, 302, 402, 502])
+  expect analyze(outing.forces, usual).pauses
+    == [Pause { kind: :lead_missed, after_stroke: 1, from: 240, to: 400 }]
+}
+
+test "by default, a stroke lasts from an eighth of a second to a second and a half" {
+  (length, count) = each((124, 0), (125, 1), (1500, 1), (1501, 0))
+  var outing = Outing { forces: List.filled(6 * 2000, F32(0)) }
+  outing.pull(0, [100], length: length)
+  expect analyze(outing.forces, default_settings(1000)).seats[0].strokes.size == count
+}
+
+test "by default, a stroke goes on through a dip of 40 ms" {
+  (dip, count) = each((40, 1), (41, 2))
+  var outing = Outing {}
+  outing.pull(0, [100, 300 + dip], length: 200)
+  expect analyze(outing.forces, default_settings(1000)).seats[0].strokes.size == count
+}
+
 test "without a lead, nobody has an average" {
   var outing = Outing {}
   outing.pull(1, [100, 200, 300])

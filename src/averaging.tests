@@ -42,6 +42,12 @@ test "the spread shows a ragged paddler" {
   expect (average.entry_offset, average.entry_spread, average.exit_offset) == (1.0, 3.0, 1.5)
 }
 
+test "the spread is the standard deviation, in which one wild stroke weighs more" {
+  pairs = [0, 0, 0, 0, 10].map(late => paired((late, late + 5), (0, 5)))
+  average = averaged(List.filled(30, 50), pairs, 2)
+  expect (average.entry_offset, average.entry_spread) == (2.0, 4.0)
+}
+
 test "a stroke of one sample is flat" {
   expect averaged([70], [paired((0, 0), (0, 0))], 3).shape == [70.0, 70.0, 70.0]
 }

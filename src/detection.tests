@@ -13,6 +13,12 @@ test "a stroke runs between its crossings of a fifth of its peak" {
   expect edges([0, 12, 20, 100, 60, 19, 0, 0, 50, 50, 0]) == [(2, 4), (8, 9)]
 }
 
+test "a stroke's peak is its greatest force" {
+  forces = [0.0, 60.0, 123.25, 0.0, 123.0, 0.0].flat_map(force => List.filled(6, F32(force)))
+  expect find_strokes(Channel { forces, seat: 2 }, brief)
+    == [Stroke { entry: 1, exit: 4, peak: 123.25 }]
+}
+
 test "a weak paddler enters at the same sample as a strong one" {
   strength = each(5, 10, 40)
   expect edges([0, 1, 3, 10, 6, 1, 0].map(force => force * strength)) == [(2, 4)]

@@ -23,6 +23,12 @@ test "the period follows a sudden change of pace, which isn't a pause" {
   expect pauses(gaps) == []
 }
 
+test "five gaps in a row are a new pace, and four aren't" {
+  steady = List.filled(6, 100)
+  expect pauses(steady + List.filled(4, 160) + steady) == [6, 7, 8, 9]
+  expect pauses(steady + List.filled(5, 160) + steady) == []
+}
+
 test "a lone stroke has no period" {
   expect entering_at([]).periods == []
   expect entering_at([7]).periods == [0]
