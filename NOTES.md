@@ -7,7 +7,7 @@
 
 ## Rules that must always hold
 1. A stroke is paired with at most one lead stroke.
-2. A stroke is never paired across more than half a stroke period.
+2. A stroke is never paired across more than half a stroke period, and a rest is never taken for a period.
 3. Nobody is marked as missing a stroke that they took in time.
 4. Missed strokes and side changes stay out of the averages.
 5. A copy of the lead signal, delayed slightly, shows exactly that many samples of lag.
@@ -19,9 +19,9 @@ The numbers are the defaults in `Settings`, apart from the nine gaps.
 - A pull isn't a stroke if it peaks under 50 N, or lasts under 0.125 s or over 1.5 s.
 - A sensor's zero isn't corrected. It may drift up to nearly 20% of the seat's peak, and past that the seat's strokes are lost.
 - A stroke that either end of the recording cuts off is left out, so it can show as missed.
-- The period at a stroke is the median of the nine gaps between entries around it, or of fewer at the ends. A lone lead stroke has a period of 0, and pairs only with a stroke at the same sample.
+- The period at a stroke is the median of the nine gaps between entries around it, or of fewer at the ends. That leaves out each rest, and each gap that's over 130% of the gaps beside it, not counting rests. If none is left, the period is the stroke's own time from entry to exit.
 - A stroke belongs to the nearest lead stroke, or the earlier of two. If several belong to one, the nearest is paired, or the later of two.
-- A gap of over 130% of the period is a pause. The strokes on both sides of it stay out of the averages: everyone's if the lead paused, and otherwise just that seat's. So a missed stroke also takes out its two neighbors.
-- The lead's pause is its own miss if most of the seats that took the stroke before it paddled on. Otherwise it's a side change, or a rest if the blade was out for over 3 s.
+- A rest, in which the blade is out for over 3 s, is a pause, and so is a gap of over 130% of the period. The strokes on both sides of it stay out of the averages: everyone's if the lead paused, and otherwise just that seat's. So a missed stroke also takes out its two neighbors.
+- The lead's pause is its own miss if most of the seats that took the stroke before it paddled on. Otherwise it's a rest or a side change.
 - A seat with no counted strokes has no average. If the lead has no strokes, nobody has one.
 - `shape_against_lead` covers the lead's stroke and half its length on each side, so it crops a stroke that's further out.

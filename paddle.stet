@@ -26,20 +26,23 @@ export fn analyze(forces: [F32], settings: Settings) -> Report fails BadRecordin
     result.seats.size == 6 and every seat in result.seats {
       rules.offsets_are_exact(result.seats[0], seat)
         and rules.pairs_each_stroke_once(seat)
+        and rules.periods_are_real(seat, settings)
         and rules.pairs_within_half_a_period(result.seats[0], seat)
         and rules.misses_are_real(result.seats[0], seat)
-        and rules.counts_just_steady_strokes(result.seats[0], seat, settings.pause_percent)
+        and rules.counts_just_steady_strokes(result.seats[0], seat, settings)
         and rules.averages_as_many_as_counted(seat)
         and rules.counts_nothing_beside(result.pauses, seat)
     }
   }
 
   recording.check(forces)
-  crew =
-    List.filled_by(seat_count, seat => Rhythm(find_strokes(Channel { forces, seat }, settings)))
+  crew = List.filled_by(
+    seat_count,
+    seat => Rhythm(find_strokes(Channel { forces, seat }, settings), settings),
+  )
   seats = List.filled_by(
     seat_count,
     seat => report_seat(crew[lead_seat], crew[seat], Channel { forces, seat }, settings),
   )
-  Report { seats, pauses: find_pauses(crew[lead_seat], crew[lead_seat + 1..], settings) }
+  Report { seats, pauses: find_pauses(crew[lead_seat], crew[lead_seat + 1..]) }
 }

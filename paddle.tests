@@ -1,3 +1,4 @@
+import ./src/pauses { PauseKind }
 import ./src/timing { Pair }
 import ./src/tuning { default_settings }
 
@@ -64,6 +65,29 @@ test "the lead's own miss isn't taken for a side change, whichever seat paddles 
   outing.pull(each(1..6), [102, 202, 302, 402, 502])
   expect analyze(outing.forces, usual).pauses
     == [Pause { kind: :lead_missed, after_stroke: 1, from: 240, to: 400 }]
+}
+
+test "pairs of strokes with rests between them keep their period" {
+  entries = List.filled_by(20, i => 100 + i / 2 * 600 + i % 2 * 100)
+  var outing = Outing { forces: List.filled(6 * 6000, F32(0)) }
+  outing.pull(0, entries)
+  outing.pull(1, entries.map(entry => if entry == 2600 { 2800 } else { entry }))
+  report = analyze(outing.forces, usual)
+  expect report.seats[0].periods.all(period => period == 100)
+  expect report.pauses.map(pause => pause.kind) == List.filled(9, PauseKind.rest)
+  expect report.seats[1].timings[entries.find(2600) else panic("it's an entry")] == :missed
+  expect report.seats[1].average?.entry_offset == 0.0
+}
+
+test "a stroke on its own is paired within half of its length" {
+  entries: List<Int> = each([100], [100, 700, 1300])
+  var outing = Outing {}
+  outing.pull(0, entries)
+  outing.pull(1, entries.map(entry => entry + 20))
+  outing.pull(2, entries.map(entry => entry + 21))
+  seats = analyze(outing.forces, usual).seats
+  expect seats[1].timings.map(timing => timing.pair()?.entry_offset) == entries.map(_ => some(20))
+  expect seats[2].timings.all(timing => timing is :missed)
 }
 
 test "by default, a stroke lasts from an eighth of a second to a second and a half" {

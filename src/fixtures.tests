@@ -2,10 +2,11 @@
 
 import ./detection { Stroke }
 import ./rhythm { Rhythm }
+import ./tuning { default_settings }
 
 // Returns a rhythm of one-sample strokes.
 pub fn entering_at(entries: [Int]) -> Rhythm {
-  Rhythm(entries.map(entry => Stroke { entry, exit: entry, peak: 100.0 }))
+  Rhythm(entries.map(entry => Stroke { entry, exit: entry, peak: 100.0 }), default_settings(100))
 }
 
 // Returns a rhythm that starts at sample 0, with these gaps between its entries.

@@ -2,6 +2,7 @@
 
 import ./detection { Stroke }
 import ./rhythm { Rhythm }
+import ./rules
 
 spec fn distance(a: Stroke, b: Stroke) -> Int { (a.entry - b.entry).abs() }
 
@@ -75,17 +76,22 @@ pub proof fn no_stroke_is_paired_twice(lead: Rhythm, seat: Rhythm, beat: Size, l
 }
 
 // If a seat repeats the lead's entries, delayed by at most half of the lead's shortest gap, each
-// stroke is paired with the one that it repeats.
+// stroke is paired with the one that it repeats. For a stroke on its own, the limit is half its
+// length.
 pub proof fn delayed_copy_is_paired_with_its_original(
   lead: Rhythm,
   seat: Rhythm,
   delay: Size,
   beat: Size,
 ) {
-  require seat.strokes.size == lead.strokes.size, lead.strokes.size >= 2, beat < lead.strokes.size
+  require seat.strokes.size == lead.strokes.size, beat < lead.strokes.size
   require every i in 0..lead.strokes.size { seat.strokes[i].entry == lead.strokes[i].entry + delay }
   require every i in 0..lead.strokes.size - 1 {
     2 * delay <= lead.strokes[i + 1].entry - lead.strokes[i].entry
+  }
+
+  require if rules.is_alone(lead.strokes, beat, lead.settings) {
+    2 * delay <= lead.strokes[beat].exit - lead.strokes[beat].entry
   }
 
   claim partner(lead, beat, seat) == beat

@@ -27,6 +27,7 @@ test "a stroke that's midway between two beats is late for the first" {
 
 test "two hurried lead strokes don't share a partner" {
   expect paired([100, 200, 230, 330], [220]) == [none, none, 220, none]
+  expect paired([0, 100, 200, 230, 330, 430], [220]) == [none, none, none, 220, none, none]
 }
 
 test "the nearest of several strokes is paired, or the later of two" {

@@ -2,8 +2,7 @@
 // pause stay out of the averages, so a wrong reason can't let a side change in.
 
 import ./pairing { partner }
-import ./rhythm { Rhythm }
-import ./tuning { Settings }
+import ./rhythm { Rhythm, rests_after }
 
 pub type PauseKind =
   // The crew paused briefly.
@@ -24,20 +23,19 @@ pub data Pause {
   to: Size,
 }
 
-pub fn find_pauses(lead: Rhythm, followers: [Rhythm], settings: Settings) -> List<Pause> {
+pub fn find_pauses(lead: Rhythm, followers: [Rhythm]) -> List<Pause> {
   claim every pause in result {
-    pause.after_stroke < lead.strokes.size
-      and lead.pauses_after(pause.after_stroke, settings.pause_percent)
+    pause.after_stroke < lead.strokes.size and lead.pauses_after(pause.after_stroke)
   }
 
   var pauses = List<Pause>()
   for beat in 0..lead.strokes.size - 1 {
-    if not lead.pauses_after(beat, settings.pause_percent) { continue }
+    if not lead.pauses_after(beat) { continue }
 
     (from, to) = (lead.strokes[beat].exit, lead.strokes[beat + 1].entry)
     kind: PauseKind = if most_paddled_on(lead, beat, followers) {
       :lead_missed
-    } else if to - from > settings.max_side_change {
+    } else if rests_after(lead.strokes, beat, lead.settings) {
       :rest
     } else {
       :side_change

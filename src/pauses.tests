@@ -1,16 +1,13 @@
 import ./fixtures { entering_at, with_gaps }
-import ./tuning { default_settings }
-
-const usual = default_settings(100)
 
 fn kinds(lead: Rhythm, followers: [Rhythm]) -> List<PauseKind> {
-  find_pauses(lead, followers, usual).map(pause => pause.kind)
+  find_pauses(lead, followers).map(pause => pause.kind)
 }
 
 test "a pause that the crew shares is a side change" {
   lead = entering_at([100, 200, 360, 460])
   followers = List.filled(5, entering_at([104, 210, 345, 463]))
-  expect find_pauses(lead, followers, usual)
+  expect find_pauses(lead, followers)
     == [Pause { kind: :side_change, after_stroke: 1, from: 200, to: 360 }]
 }
 

@@ -1,46 +1,76 @@
 // Measures a seat's stroke period, and finds where the seat broke its rhythm.
 
 import ./detection { Stroke, in_order }
-import ./tuning { Percent }
+import ./rules
+import ./tuning { Settings }
 
 // A period is the median of a gap and this many on each side of it. A median ignores a side change
 // or a missed stroke, and still follows a sudden change of pace.
 const gaps_each_side = 4
 
-// One seat's strokes, and the stroke period at each of them.
-pub type Rhythm { pub readonly strokes: List<Stroke>, pub readonly periods: List<Size> }
-  where periods.size == strokes.size
+// One seat's strokes, the stroke period at each of them, and the settings that it was measured by.
+pub type Rhythm {
+  pub readonly strokes: List<Stroke>,
+  pub readonly periods: List<Size>,
+  pub readonly settings: Settings,
+} where periods.size == strokes.size
   claim in_order(@strokes)
-  claim every period in @periods { is_period_of(@strokes, period) }
+  claim every index, period in @periods { rules.is_real_period(@strokes, index, period, @settings) }
 
-// A period is one of the real gaps between entries. A lone stroke's is 0.
-pub spec fn is_period_of(strokes: [Stroke], period: Int) -> Bool {
-  if strokes.size < 2 { return period == 0 }
-  any i in 0..strokes.size - 1 { period == strokes[i + 1].entry - strokes[i].entry }
-}
-
-pub fn Rhythm.new(take strokes: List<Stroke>) -> Rhythm {
+pub fn Rhythm.new(take strokes: List<Stroke>, settings: Settings) -> Rhythm {
   proved require in_order(strokes)
-  claim identical(result.strokes, old strokes)
+  claim identical(result.strokes, old strokes) and identical(result.settings, settings)
 
-  periods = List.filled_by(strokes.size, index => period_at(strokes, index))
-  Rhythm { strokes, periods }
+  periods = List.filled_by(strokes.size, index => period_at(strokes, index, settings))
+  Rhythm { strokes, periods, settings }
 }
 
-fn period_at(strokes: [Stroke], index: Size) -> Size {
+fn period_at(strokes: [Stroke], index: Size, settings: Settings) -> Size {
   require index < strokes.size
   proved require in_order(strokes)
-  claim is_period_of(strokes, result)
-
-  if strokes.size < 2 { return 0 }
+  claim rules.is_real_period(strokes, index, result, settings)
 
   first = max(index - gaps_each_side, 0)
   end = min(index + gaps_each_side + 1, strokes.size - 1)
-  var gaps = List.filled_by(end - first, i => gap_after(strokes, first + i))
-  gaps.sort()
+  var gaps = List<Int>()
+  for near in first..end {
+    invariant if gaps.is_empty() {
+      every earlier in first..near { not shows_the_pace(strokes, earlier, settings) }
+    }
+
+    if shows_the_pace(strokes, near, settings) { gaps.push(gap_after(strokes, near)) }
+  }
+
+  // Of two paddled gaps in a row, the shorter shows the pace.
+  prove if gaps.is_empty() {
+    every near in max(index - 2, 0)..min(index + 2, end) {
+      not shows_the_pace(strokes, near, settings)
+    }
+  }
+
+  // A stroke on its own has no pace, but no period could be shorter than the stroke itself.
+  if gaps.is_empty() { return strokes[index].exit - strokes[index].entry }
 
   // Of two middle gaps this takes the shorter, since the longer may be a pause.
+  gaps.sort()
   gaps[(gaps.size - 1) / 2]
+}
+
+// In short bursts, pauses can be most of the gaps, and would then be the median. So a gap is left
+// out if it's a rest, or if it's long compared with the paddling on both sides of it.
+fn shows_the_pace(strokes: [Stroke], index: Size, settings: Settings) -> Bool {
+  gap = paddled_gap(strokes, index, settings) else return false
+  before = paddled_gap(strokes, index - 1, settings)
+  after = paddled_gap(strokes, index + 1, settings)
+  if before is none and after is none { return true }
+
+  not is_much_longer(gap, max(before else 0, after else 0), settings)
+}
+
+// Returns the gap after a stroke, or none if that's a rest or lies outside the strokes.
+fn paddled_gap(strokes: [Stroke], index: Int, settings: Settings) -> Int? {
+  if not 0 <= index < strokes.size - 1 or rests_after(strokes, index, settings) { return none }
+  gap_after(strokes, index)
 }
 
 fn gap_after(strokes: [Stroke], index: Size) -> Int {
@@ -49,17 +79,30 @@ fn gap_after(strokes: [Stroke], index: Size) -> Int {
   strokes[index + 1].entry - strokes[index].entry
 }
 
-// Returns whether the next entry comes more than `percent` of a period after this stroke's.
-pub fn Rhythm.pauses_after(self, index: Size, percent: Percent) -> Bool {
+fn is_much_longer(gap: Int, usual: Int, settings: Settings) -> Bool {
+  i128(gap) * 100 > i128(usual) * settings.pause_percent
+}
+
+// Returns whether the blade stays out for too long to be changing sides.
+pub fn rests_after(strokes: [Stroke], index: Size, settings: Settings) -> Bool {
+  require index + 1 < strokes.size
+
+  strokes[index + 1].entry - strokes[index].exit > settings.max_side_change
+}
+
+// Returns whether the seat rests after this stroke, or takes much longer than its period.
+pub fn Rhythm.pauses_after(self, index: Size) -> Bool {
   require index < @strokes.size
 
-  index + 1 < @strokes.size
-    and i128(gap_after(@strokes, index)) * 100 > i128(@periods[index]) * percent
+  if index + 1 == @strokes.size { return false }
+
+  rests_after(@strokes, index, @settings)
+    or is_much_longer(gap_after(@strokes, index), @periods[index], @settings)
 }
 
 // Returns whether this is the last stroke before a pause, or the first after one.
-pub fn Rhythm.is_beside_pause(self, index: Size, percent: Percent) -> Bool {
+pub fn Rhythm.is_beside_pause(self, index: Size) -> Bool {
   require index < @strokes.size
 
-  @pauses_after(index, percent) or (index > 0 and @pauses_after(index - 1, percent))
+  @pauses_after(index) or (index > 0 and @pauses_after(index - 1))
 }

@@ -3,7 +3,7 @@ import ./fixtures { entering_at, with_gaps }
 // Returns the indexes of the gaps that are pauses.
 fn pauses(gaps: [Int]) -> List<Int> {
   seat = with_gaps(gaps)
-  List.filled_by(seat.strokes.size, i => i).filter(i => seat.pauses_after(i, 130))
+  List.filled_by(seat.strokes.size, i => i).filter(i => seat.pauses_after(i))
 }
 
 test "a pause doesn't stretch the period, wherever it comes" {
@@ -29,12 +29,30 @@ test "five gaps in a row are a new pace, and four aren't" {
   expect pauses(steady + List.filled(5, 160) + steady) == []
 }
 
-test "a lone stroke has no period" {
+test "in short bursts, no rest or side change becomes the period" {
+  pause = each(131, 300, 301, 60_000)
+  burst = each([100, pause], [pause, 100])
+  gaps = List.filled_by(each(2..20), i => burst[i % 2])
+  expect with_gaps(gaps).periods.all(period => period == 100)
+  expect pauses(gaps).map(i => gaps[i]) == gaps.filter(gap => gap == pause)
+}
+
+test "a side change next to a rest doesn't become the period" {
+  expect with_gaps([250, 100, 250, 500, 250, 100, 250]).periods.all(period => period == 100)
+}
+
+test "rests in a row are all pauses, however regular they are" {
+  expect pauses(List.filled(3, 100) + List.filled(6, 400)) == [3, 4, 5, 6, 7, 8]
+  expect pauses([301]) == [0]
+  expect pauses([300]) == []
+}
+
+test "a lone stroke of one sample has no period" {
   expect entering_at([]).periods == []
   expect entering_at([7]).periods == [0]
 }
 
 test "one stroke on each side of a pause is beside it" {
   seat = with_gaps([100, 100, 160, 100])
-  expect List.filled_by(5, i => seat.is_beside_pause(i, 130)) == [false, false, true, true, false]
+  expect List.filled_by(5, i => seat.is_beside_pause(i)) == [false, false, true, true, false]
 }

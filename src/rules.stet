@@ -4,6 +4,7 @@
 import ./detection { Stroke }
 import ./pauses { Pause }
 import ./seat_report { SeatReport }
+import ./tuning { Settings }
 
 pub spec fn offsets_are_exact(lead: SeatReport, seat: SeatReport) -> Bool {
   seat.timings.size == lead.strokes.size and every beat, timing in seat.timings {
@@ -24,6 +25,43 @@ pub spec fn pairs_each_stroke_once(seat: SeatReport) -> Bool {
       }
     }
   }
+}
+
+pub spec fn periods_are_real(seat: SeatReport, settings: Settings) -> Bool {
+  seat.periods.size == seat.strokes.size and every index, period in seat.periods {
+    is_real_period(seat.strokes, index, period, settings)
+  }
+}
+
+// A period is a gap nearby that isn't a rest. A stroke with only rests beside it may have its own
+// length instead.
+pub spec fn is_real_period(strokes: [Stroke], index: Int, period: Int, settings: Settings) -> Bool {
+  if not 0 <= index < strokes.size { return false }
+
+  (is_alone(strokes, index, settings) and period == strokes[index].exit - strokes[index].entry)
+    or any near in index - 4..index + 5 {
+      is_paddled(strokes, near, settings) and period == gap(strokes, near)
+    }
+}
+
+pub spec fn is_alone(strokes: [Stroke], index: Int, settings: Settings) -> Bool {
+  not is_paddled(strokes, index - 1, settings) and not is_paddled(strokes, index, settings)
+}
+
+// A gap has the index of the stroke before it.
+spec fn is_gap(strokes: [Stroke], index: Int) -> Bool { 0 <= index < strokes.size - 1 }
+
+spec fn gap(strokes: [Stroke], index: Int) -> Int {
+  if is_gap(strokes, index) { strokes[index + 1].entry - strokes[index].entry } else { 0 }
+}
+
+spec fn is_rest(strokes: [Stroke], index: Int, settings: Settings) -> Bool {
+  is_gap(strokes, index)
+    and strokes[index + 1].entry - strokes[index].exit > settings.max_side_change
+}
+
+spec fn is_paddled(strokes: [Stroke], index: Int, settings: Settings) -> Bool {
+  is_gap(strokes, index) and not is_rest(strokes, index, settings)
 }
 
 pub spec fn pairs_within_half_a_period(lead: SeatReport, seat: SeatReport) -> Bool {
@@ -52,23 +90,28 @@ pub spec fn misses_are_real(lead: SeatReport, seat: SeatReport) -> Bool {
 
 spec fn apart(a: Stroke, b: Stroke) -> Int { (a.entry - b.entry).abs() }
 
-pub spec fn counts_just_steady_strokes(lead: SeatReport, seat: SeatReport, percent: Int) -> Bool {
+pub spec fn counts_just_steady_strokes(
+  lead: SeatReport,
+  seat: SeatReport,
+  settings: Settings,
+) -> Bool {
   every beat, timing in seat.timings {
     if timing is :counted(pair) | :beside_pause(pair) {
       (timing is :counted(_))
-        == (is_steady(lead, beat, percent) and is_steady(seat, pair.stroke, percent))
+        == (is_steady(lead, beat, settings) and is_steady(seat, pair.stroke, settings))
     }
   }
 }
 
-spec fn is_steady(seat: SeatReport, index: Int, percent: Int) -> Bool {
-  not is_long_gap(seat, index - 1, percent) and not is_long_gap(seat, index, percent)
+spec fn is_steady(seat: SeatReport, index: Int, settings: Settings) -> Bool {
+  not is_pause(seat, index - 1, settings) and not is_pause(seat, index, settings)
 }
 
-spec fn is_long_gap(seat: SeatReport, index: Int, percent: Int) -> Bool {
-  0 <= index < min(seat.strokes.size - 1, seat.periods.size)
-    and (seat.strokes[index + 1].entry - seat.strokes[index].entry) * 100
-      > seat.periods[index] * percent
+spec fn is_pause(seat: SeatReport, index: Int, settings: Settings) -> Bool {
+  is_gap(seat.strokes, index)
+    and index < seat.periods.size
+    and (is_rest(seat.strokes, index, settings)
+      or gap(seat.strokes, index) * 100 > seat.periods[index] * settings.pause_percent)
 }
 
 pub spec fn counts_nothing_beside(pauses: [Pause], seat: SeatReport) -> Bool {

@@ -24,15 +24,12 @@ pub fn report_seat(lead: Rhythm, seat: Rhythm, channel: Channel, settings: Setti
   require every stroke in seat.strokes { stroke.exit < channel.sample_count() }
   claim identical(result.strokes, seat.strokes) and result.periods == seat.periods
   claim result.timings.size == lead.strokes.size
-  claim every beat, timing in result.timings {
-    timing == timing_at(lead, beat, seat, settings.pause_percent)
-  }
+  claim every beat, timing in result.timings { timing == timing_at(lead, beat, seat) }
 
   claim rules.pairs_each_stroke_once(result)
   claim rules.averages_as_many_as_counted(result)
 
-  timings =
-    List.filled_by(lead.strokes.size, beat => timing_at(lead, beat, seat, settings.pause_percent))
+  timings = List.filled_by(lead.strokes.size, beat => timing_at(lead, beat, seat))
   counted = counted_strokes(timings, lead.strokes, seat.strokes)
   average = average_of(counted, channel, settings.shape_points)
   SeatReport { strokes: seat.strokes, periods: seat.periods, timings, average }

@@ -2,7 +2,6 @@
 
 import ./pairing { belongs_to, partner }
 import ./rhythm { Rhythm }
-import ./tuning { Percent }
 
 // A stroke's timing against its lead stroke, in samples. A positive offset is late.
 pub data Pair {
@@ -28,7 +27,7 @@ pub fn Timing.pair(self) -> Pair? {
   }
 }
 
-pub fn timing_at(lead: Rhythm, beat: Size, seat: Rhythm, pause_percent: Percent) -> Timing {
+pub fn timing_at(lead: Rhythm, beat: Size, seat: Rhythm) -> Timing {
   require beat < lead.strokes.size
   claim if result is :counted(pair) | :beside_pause(pair) {
     pair.stroke < seat.strokes.size and belongs_to(seat.strokes[pair.stroke], lead, beat)
@@ -43,7 +42,7 @@ pub fn timing_at(lead: Rhythm, beat: Size, seat: Rhythm, pause_percent: Percent)
     exit_offset: seat.strokes[stroke].exit - lead.strokes[beat].exit,
   }
 
-  if lead.is_beside_pause(beat, pause_percent) or seat.is_beside_pause(stroke, pause_percent) {
+  if lead.is_beside_pause(beat) or seat.is_beside_pause(stroke) {
     :beside_pause(pair)
   } else {
     :counted(pair)
