@@ -17,7 +17,9 @@
 The numbers are the defaults in `Settings`, apart from the nine gaps.
 - A stroke enters and exits where it crosses 20% of its own peak, and at least 10 N. It goes on through a dip of up to 40 ms.
 - A pull isn't a stroke if it peaks under 50 N, or lasts under 0.125 s or over 1.5 s.
-- A sensor's zero isn't corrected. It may drift up to nearly 20% of the seat's peak, and past that the seat's strokes are lost.
+- Those forces are measured from the sensor's zero, which is read in the quarter second before each stroke. Peaks and shapes are reported as they were recorded.
+- The zero may rise until its noise reaches 20% of the seat's recorded peak. From there the seat's strokes are lost, and show as missed.
+- A zero under 5 N is taken for 0, since a pull backward looks the same. So a negative one makes entries late: by about 30 ms at -48 N, on a 200 N stroke.
 - A stroke that either end of the recording cuts off is left out, so it can show as missed.
 - The period at a stroke is the median of the nine gaps between entries around it, or of fewer at the ends. That leaves out each rest, and each gap that's over 130% of the gaps beside it, not counting rests. If none is left, the period is the stroke's own time from entry to exit.
 - A stroke belongs to the nearest lead stroke, or the earlier of two. If several belong to one, the nearest is paired, or the later of two.

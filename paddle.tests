@@ -1,5 +1,8 @@
+import math { pi }
+import random
+
 import ./src/pauses { PauseKind }
-import ./src/timing { Pair }
+import ./src/timing { Pair, Timing }
 import ./src/tuning { default_settings }
 
 const usual = default_settings(100)
@@ -10,6 +13,23 @@ type Outing { forces: List<F32> = List.filled(6 * 1500, F32(0)) }
 fn Outing.pull(edit self, seat: Int, entries: [Int], force: F32 = 100.0, length: Int = 41) {
   for entry in entries {
     for sample in entry..entry + length { @forces[6 * sample + seat] = force }
+  }
+}
+
+// Draws strokes that rise and fall like real ones, over half a second.
+fn Outing.arch(edit self, seat: Int, entries: [Int], peak: F64) {
+  for entry in entries {
+    for i in 0..50 {
+      @forces[6 * (entry + i) + seat] = F32(peak * (pi * F64(i) / 50.0).sin())
+    }
+  }
+}
+
+// Gives a seat's sensor this zero, and up to 3 N of noise.
+fn Outing.disturb(edit self, seat: Int, zero: Int, seed: Int) {
+  var rng = random.new(seed)
+  for sample in 0..@forces.size / 6 {
+    @forces[6 * sample + seat] += F32(F64(zero) + rng.float() * 6.0 - 3.0)
   }
 }
 
@@ -102,6 +122,36 @@ test "by default, a stroke goes on through a dip of 40 ms" {
   var outing = Outing {}
   outing.pull(0, [100, 300 + dip], length: 200)
   expect analyze(outing.forces, default_settings(1000)).seats[0].strokes.size == count
+}
+
+// Returns the report on a seat whose 200 N strokes are exactly on the lead's.
+fn on_time_with_zero(zero: Int, stroke_count: Int, seed: Int) -> SeatReport {
+  entries = List.filled_by(stroke_count, i => 100 + 100 * i)
+  var outing = Outing { forces: List.filled(6 * (200 + 100 * stroke_count), F32(0)) }
+  for seat in 0..2 { outing.arch(seat, entries, 200.0) }
+  outing.disturb(1, zero, seed)
+  analyze(outing.forces, usual).seats[1]
+}
+
+fn is_within_a_sample(timing: Timing) -> Bool {
+  pair = timing.pair() else return true
+  pair.entry_offset.abs() <= 1 and pair.exit_offset.abs() <= 1
+}
+
+test "a zero of 48 N doesn't make a seat look early" {
+  seat = on_time_with_zero(48, 100, 1)
+  average = seat.average else panic("its strokes count")
+  expect seat.timings.all(is_within_a_sample) and average.entry_offset.abs() < 0.5
+
+  // The noise just reaches a fifth of the peak, which is where strokes begin to be lost.
+  expect seat.strokes.size == 99
+}
+
+test "at any raised zero, a stroke is timed rightly or not at all" (seed: u32) {
+  zero = each(0, 5, 10, 20, 30, 40, 45, 47, 48, 49, 50, 51, 52, 55, 80)
+  seat = on_time_with_zero(zero, 6, seed)
+  expect seat.timings.all(is_within_a_sample)
+  if zero <= 45 { expect seat.strokes.size == 6 }
 }
 
 test "without a lead, nobody has an average" {

@@ -34,9 +34,7 @@ pub fn find_strokes(channel: Channel, settings: Settings) -> List<Stroke> {
     }
 
     (peak_at, exit) = follow_to_exit(channel, first, settings)
-    entry = trace_back_to_entry(channel, first, peak_at, settings)
-    pull = Stroke { entry, exit, peak: channel.force(peak_at) }
-    if is_whole(pull, channel, settings) and is_paddling(pull, settings) { strokes.push(pull) }
+    if stroke_in(channel, first, peak_at, exit, settings) is some(stroke) { strokes.push(stroke) }
     first = exit + 1
   }
 
@@ -44,7 +42,7 @@ pub fn find_strokes(channel: Channel, settings: Settings) -> List<Stroke> {
 }
 
 // Returns the force from which a pull with this peak is in the water. Because it rises with the
-// peak, strokes stay apart even if the sensor's zero drifts above `water_force`.
+// peak, pulls stay apart even before the sensor's zero is known.
 fn edge_force(peak: F32, settings: Settings) -> F32 {
   max(settings.water_force, peak * settings.edge_share)
 }
@@ -68,13 +66,49 @@ fn follow_to_exit(channel: Channel, first: Size, settings: Settings) -> (Size, S
   (peak_at, exit)
 }
 
-fn trace_back_to_entry(channel: Channel, first: Size, peak_at: Size, settings: Settings) -> Size {
-  require first <= peak_at < channel.sample_count()
-  claim first <= result <= peak_at
+// Returns the stroke in the pull from `first` to `last`, or none if that pull isn't one.
+fn stroke_in(
+  channel: Channel,
+  first: Size,
+  peak_at: Size,
+  last: Size,
+  settings: Settings,
+) -> Stroke? {
+  require first <= peak_at <= last < channel.sample_count()
+  claim if result is some(stroke) { first <= stroke.entry and stroke.exit <= last }
 
-  edge = edge_force(channel.force(peak_at), settings)
-  var entry = peak_at
-  for sample in reverse first..peak_at {
+  peak = channel.force(peak_at)
+  rough_edge = edge_force(peak, settings)
+  pull = Stroke {
+    entry: trace_back(channel, first, peak_at, rough_edge, settings),
+    exit: last,
+    peak,
+  }
+
+  if not is_whole(pull, channel, rough_edge) or not is_paddling(pull, 0.0, settings) { return none }
+
+  zero = zero_before(channel, pull.entry, rough_edge, settings)
+  if zero == 0.0 { return pull }
+
+  // A raised zero makes the pull cross the rough edge early. If the zero is near that edge, the
+  // pull even takes in the noise around the stroke.
+  edge = zero + edge_force(peak - zero, settings)
+  stroke = Stroke {
+    entry: trace_back(channel, pull.entry, peak_at, edge, settings),
+    exit: trace_on(channel, peak_at, last, edge, settings),
+    peak,
+  }
+
+  if is_paddling(stroke, zero, settings) { stroke } else { none }
+}
+
+// Returns how far back from `from` the force stays at `edge` or above, apart from short dips.
+fn trace_back(channel: Channel, limit: Size, from: Size, edge: F32, settings: Settings) -> Size {
+  require limit <= from <= channel.sample_count()
+  claim limit <= result <= from
+
+  var entry = from
+  for sample in reverse limit..from {
     if channel.force(sample) >= edge {
       entry = sample
     } else if entry - sample > settings.max_dip {
@@ -85,15 +119,55 @@ fn trace_back_to_entry(channel: Channel, first: Size, peak_at: Size, settings: S
   entry
 }
 
+// Does the same as `trace_back`, going forward.
+fn trace_on(channel: Channel, from: Size, limit: Size, edge: F32, settings: Settings) -> Size {
+  require from <= limit < channel.sample_count()
+  claim from <= result <= limit
+
+  var exit = from
+  for sample in from + 1..limit + 1 {
+    if channel.force(sample) >= edge {
+      exit = sample
+    } else if sample - exit > settings.max_dip {
+      break
+    }
+  }
+
+  exit
+}
+
+// Returns what the sensor reads in the air, from a few readings over the two `min_length`s before a
+// pull. It takes a low one, since the nearest are on the pull's own rise, but not the lowest, which
+// may be a glitch.
+fn zero_before(channel: Channel, entry: Size, edge: F32, settings: Settings) -> F32 {
+  require entry < channel.sample_count()
+
+  var air =
+    List.filled_by(8, i => reading(channel, entry - 1 - i * settings.min_length / 4, settings))
+
+  // A reading that's over the edge may be part of the stroke before.
+  air.retain(force => force < edge)
+  if air.is_empty() { return 0.0 }
+  air.sort()
+  air[(air.size - 1) / 3]
+}
+
+// Before the recording starts, the sensor is taken to read what it does at first. Faint readings
+// count as 0, so that a good sensor's noise doesn't move its edges.
+fn reading(channel: Channel, sample: Int, settings: Settings) -> F32 {
+  require max(sample, 0) < channel.sample_count()
+
+  force = channel.force(max(sample, 0))
+  if force < settings.water_force / 2.0 { 0.0 } else { force }
+}
+
 // A pull isn't whole if the recording cuts it off, or if it's only the tail of a stronger one.
-fn is_whole(pull: Stroke, channel: Channel, settings: Settings) -> Bool {
-  pull.entry > 0
-    and pull.exit < channel.sample_count() - 1
-    and channel.force(pull.entry - 1) < edge_force(pull.peak, settings)
+fn is_whole(pull: Stroke, channel: Channel, edge: F32) -> Bool {
+  pull.entry > 0 and pull.exit < channel.sample_count() - 1 and channel.force(pull.entry - 1) < edge
 }
 
 // Splashes are too weak, knocks are too short, and steering is too long.
-fn is_paddling(pull: Stroke, settings: Settings) -> Bool {
-  pull.peak >= settings.min_peak
+fn is_paddling(pull: Stroke, zero: F32, settings: Settings) -> Bool {
+  pull.peak - zero >= settings.min_peak
     and settings.min_length <= pull.exit - pull.entry + 1 <= settings.max_length
 }

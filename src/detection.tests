@@ -2,9 +2,14 @@ import ./tuning { default_settings }
 
 const brief = Settings { ..default_settings(100), max_dip: 1, min_length: 2, max_length: 6 }
 
-// Returns each stroke's entry and exit. The other seats pull all the time, which mustn't matter.
+// The other seats pull all the time, which mustn't matter.
+fn on_seat_two(signal: [Int]) -> List<F32> {
+  List.filled_by(signal.size * 6, i => F32(if i % 6 == 2 { signal[i / 6] } else { 999 }))
+}
+
+// Returns each stroke's entry and exit.
 fn edges(signal: [Int]) -> List<(Int, Int)> {
-  forces = List.filled_by(signal.size * 6, i => F32(if i % 6 == 2 { signal[i / 6] } else { 999 }))
+  forces = on_seat_two(signal)
   strokes = find_strokes(Channel { forces, seat: 2 }, brief)
   strokes.map(stroke => (Int(stroke.entry), Int(stroke.exit)))
 }
@@ -45,6 +50,36 @@ test "a stroke that the recording cuts off is left out" {
 
 test "strokes stay apart when the sensor's zero drifts above the water force" {
   expect edges([15, 15, 200, 200, 35, 15, 15, 100, 100, 15, 15]) == [(2, 3), (7, 8)]
+}
+
+test "edges are measured from a raised zero" {
+  zero = each(0, 5, 12, 24)
+  expect edges([0, 0, 0, 0, 19, 20, 100, 20, 19, 0].map(force => force + zero)) == [(5, 7)]
+}
+
+test "a glitch in the air doesn't hide a raised zero" {
+  var signal: List<Int> = [24, 24, 24, 24, 24, 43, 44, 124, 44, 43, 24]
+  signal[each(0..5)] = each(0, -500)
+  expect edges(signal) == [(6, 8)]
+}
+
+test "the stroke before isn't taken for a raised zero" {
+  forces = on_seat_two(
+    List.filled(1, 0) + List.filled(30, 300) + List.filled(5, 0) + List.filled(30, 100) + [0]
+  )
+  strokes = find_strokes(Channel { forces, seat: 2 }, default_settings(100))
+  expect strokes.map(stroke => (Int(stroke.entry), Int(stroke.exit))) == [(1, 30), (36, 65)]
+}
+
+test "a raised zero doesn't make a stroke of a splash or a knock" {
+  expect edges([9, 9, 59, 59, 9]) == [(2, 3)]
+  expect edges([9, 9, 58, 58, 9]) == []
+  expect edges([24, 24, 24, 30, 124, 30, 24]) == []
+}
+
+test "a zero that's faint, or below 0, is taken for 0" {
+  zero = each(4, -40)
+  expect edges([zero, zero, zero, zero, 19, 20, 100, 20, 19, zero]) == [(5, 7)]
 }
 
 test "the tail of a strong stroke isn't another stroke" {
