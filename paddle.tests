@@ -39,6 +39,7 @@ fn offsets(seat: SeatReport) -> Text {
     :counted(pair) => "{pair.entry_offset}"
     :beside_pause(pair) => "({pair.entry_offset})"
     :missed => "missed"
+    :cut_off => "cut"
   })
 
   cells.join(" ")
@@ -122,6 +123,58 @@ test "by default, a stroke goes on through a dip of 40 ms" {
   var outing = Outing {}
   outing.pull(0, [100, 300 + dip], length: 200)
   expect analyze(outing.forces, default_settings(1000)).seats[0].strokes.size == count
+}
+
+test "a stroke that the recording cuts off isn't marked as missed" {
+  var outing = Outing { forces: List.filled(6 * 250, F32(0)) }
+  outing.pull(0, [3, 103, 203])
+  outing.pull(1, [0], length: 38)
+  outing.pull(1, [100, 200])
+  outing.pull(2, [13, 113])
+  outing.pull(2, [213], length: 37)
+  seats = analyze(outing.forces, usual).seats
+  expect offsets(seats[1]) == "cut -3 -3"
+  expect offsets(seats[2]) == "10 10 cut"
+  expect offsets(seats[3]) == "cut missed cut"
+}
+
+test "a miss near an end is still a miss, if the recording shows all of its time" {
+  var outing = Outing { forces: List.filled(6 * 320, F32(0)) }
+  outing.pull(0, [51, 151, 251])
+  outing.pull(1, [302], length: 18)
+  outing.pull(2, [301], length: 19)
+  outing.pull(3, [100], length: 220)
+  outing.pull(4, [0], length: 220)
+  seats = analyze(outing.forces, usual).seats
+  expect offsets(seats[1]) == "missed missed missed"
+  expect offsets(seats[2]) == "missed missed cut"
+
+  // A blade that's been in for longer than any stroke doesn't excuse the misses further in.
+  expect offsets(seats[3]) == "missed cut cut"
+  expect offsets(seats[4]) == "cut cut missed"
+}
+
+test "wherever the recording starts or stops, a crew that's in time misses nothing" {
+  var outing = Outing { forces: List.filled(6 * 700, F32(0)) }
+  zero = each(0, 30)
+  for seat, lag in [0, -48, -20, 3, 20, 48] {
+    entries = [100, 200, 300, 400, 500].map(entry => entry + lag)
+    outing.arch(seat, entries, 200.0)
+    outing.pull(
+      seat,
+      entries.map(entry => entry + 10),
+      force: 0.0,
+      length: if seat > 0 { 4 } else { 0 },
+    )
+    outing.disturb(seat, zero, seat)
+  }
+
+  cut = each(0..120)
+  for forces in [outing.forces[6 * (40 + cut)..], outing.forces[..6 * (610 - cut)]] {
+    for seat in analyze(forces, usual).seats {
+      expect seat.timings.size >= 4 and not seat.timings.has(:missed)
+    }
+  }
 }
 
 // Returns the report on a seat whose 200 N strokes are exactly on the lead's.

@@ -41,6 +41,20 @@ pub fn find_strokes(channel: Channel, settings: Settings) -> List<Stroke> {
   strokes
 }
 
+// The samples at which a stroke could enter without being cut off by an end of the recording.
+pub data Coverage { from: Size, until: Size }
+
+// It leaves out any time that the blade is in the water at either end, up to the longest stroke.
+pub fn coverage_of(channel: Channel, settings: Settings) -> Coverage {
+  (end, water) = (channel.sample_count(), settings.water_force)
+  if end == 0 { return Coverage { from: 0, until: 0 } }
+
+  Coverage {
+    from: trace_on(channel, 0, min(settings.max_length, end - 1), water, settings) + 1,
+    until: trace_back(channel, max(end - settings.max_length, 0), end, water, settings),
+  }
+}
+
 // Returns the force from which a pull with this peak is in the water. Because it rises with the
 // peak, pulls stay apart even before the sensor's zero is known.
 fn edge_force(peak: F32, settings: Settings) -> F32 {

@@ -1,6 +1,6 @@
 // Pairs a seat's strokes with the lead's. A beat is the index of a lead stroke.
 
-import ./detection { Stroke }
+import ./detection { Coverage, Stroke }
 import ./rhythm { Rhythm }
 import ./rules
 
@@ -48,6 +48,14 @@ pub fn partner(lead: Rhythm, beat: Size, seat: Rhythm) -> Size? {
   early_by = on_time - seat.strokes[next - 1].entry
   late_by = seat.strokes[next].entry - on_time
   if early_by < late_by { next - 1 } else { next }
+}
+
+// Returns whether a stroke could belong to this beat and yet be cut off by an end of the recording.
+pub fn may_be_cut_off(lead: Rhythm, beat: Size, coverage: Coverage) -> Bool {
+  require beat < lead.strokes.size
+
+  (earliest, latest) = reach(lead, beat)
+  earliest < coverage.from or latest >= coverage.until
 }
 
 // Returns the earliest and the latest entry that belong to a beat.

@@ -72,13 +72,14 @@ pub spec fn pairs_within_half_a_period(lead: SeatReport, seat: SeatReport) -> Bo
   }
 }
 
-// A stroke within half a period of a missed beat is at least as near to another beat.
+// A stroke within half a period of an unpaired beat is at least as near to another beat.
 pub spec fn misses_are_real(lead: SeatReport, seat: SeatReport) -> Bool {
   seat.timings.size == lead.strokes.size
     and seat.timings.size == lead.periods.size
     and every beat, timing in seat.timings {
       every stroke in seat.strokes {
-        if timing is :missed and 2 * apart(stroke, lead.strokes[beat]) <= lead.periods[beat] {
+        if timing is :missed | :cut_off
+            and 2 * apart(stroke, lead.strokes[beat]) <= lead.periods[beat] {
           any other in 0..lead.strokes.size {
             other != beat
               and apart(stroke, lead.strokes[other]) <= apart(stroke, lead.strokes[beat])

@@ -1,7 +1,7 @@
 // Compares one seat with the lead.
 
 import ./averaging { Average, PairedStroke, average_of }
-import ./detection { Stroke }
+import ./detection { Stroke, coverage_of }
 import ./recording { Channel }
 import ./rhythm { Rhythm }
 import ./rules
@@ -24,12 +24,15 @@ pub fn report_seat(lead: Rhythm, seat: Rhythm, channel: Channel, settings: Setti
   require every stroke in seat.strokes { stroke.exit < channel.sample_count() }
   claim identical(result.strokes, seat.strokes) and result.periods == seat.periods
   claim result.timings.size == lead.strokes.size
-  claim every beat, timing in result.timings { timing == timing_at(lead, beat, seat) }
+  claim every beat, timing in result.timings {
+    timing == timing_at(lead, beat, seat, coverage_of(channel, settings))
+  }
 
   claim rules.pairs_each_stroke_once(result)
   claim rules.averages_as_many_as_counted(result)
 
-  timings = List.filled_by(lead.strokes.size, beat => timing_at(lead, beat, seat))
+  coverage = coverage_of(channel, settings)
+  timings = List.filled_by(lead.strokes.size, beat => timing_at(lead, beat, seat, coverage))
   counted = counted_strokes(timings, lead.strokes, seat.strokes)
   average = average_of(counted, channel, settings.shape_points)
   SeatReport { strokes: seat.strokes, periods: seat.periods, timings, average }

@@ -1,6 +1,7 @@
 // Builds a seat's table of timing offsets, which has a row for each lead stroke.
 
-import ./pairing { belongs_to, partner }
+import ./detection { Coverage }
+import ./pairing { belongs_to, may_be_cut_off, partner }
 import ./rhythm { Rhythm }
 
 // A stroke's timing against its lead stroke, in samples. A positive offset is late.
@@ -19,15 +20,17 @@ pub type Timing =
   | beside_pause(Pair)
   // It took no stroke that belongs to this one.
   | missed
+  // It has no whole stroke here, but an end of the recording may have cut one off.
+  | cut_off
 
 pub fn Timing.pair(self) -> Pair? {
   match self {
     :counted(pair) | :beside_pause(pair) => pair
-    :missed => none
+    :missed | :cut_off => none
   }
 }
 
-pub fn timing_at(lead: Rhythm, beat: Size, seat: Rhythm) -> Timing {
+pub fn timing_at(lead: Rhythm, beat: Size, seat: Rhythm, coverage: Coverage) -> Timing {
   require beat < lead.strokes.size
   claim if result is :counted(pair) | :beside_pause(pair) {
     pair.stroke < seat.strokes.size and belongs_to(seat.strokes[pair.stroke], lead, beat)
@@ -35,7 +38,10 @@ pub fn timing_at(lead: Rhythm, beat: Size, seat: Rhythm) -> Timing {
     every stroke in seat.strokes { not belongs_to(stroke, lead, beat) }
   }
 
-  stroke = partner(lead, beat, seat) else return :missed
+  stroke = partner(lead, beat, seat) else {
+    return if may_be_cut_off(lead, beat, coverage) { :cut_off } else { :missed }
+  }
+
   pair = Pair {
     stroke,
     entry_offset: seat.strokes[stroke].entry - lead.strokes[beat].entry,

@@ -78,6 +78,18 @@ fn a_delayed_copy_of_the_lead_lags_by_exactly_its_delay() {
 }
 
 #[test]
+fn a_stroke_that_the_recording_cuts_off_is_not_missed() {
+    let forces = outing(100, 1);
+    let whole = report(&forces, 100);
+    let last_exit = whole.seats[0].strokes.last().unwrap().exit as usize;
+
+    // Seat 3 is 90 ms late, so its blade is still in when the lead's has just come out.
+    let cut = report(&forces[..(last_exit + 6) * SEATS], 100);
+    assert_eq!(cut.seats[3].timings.len(), STROKES_PER_SIDE);
+    assert_eq!(cut.seats[3].timings.last(), Some(&Timing::CutOff));
+}
+
+#[test]
 fn a_bad_recording_is_refused_with_its_reason() {
     let settings = default_settings(100).unwrap();
     let mut forces = [0.0; 12];
