@@ -100,7 +100,7 @@ test "pairs of strokes with rests between them keep their period" {
   expect report.seats[1].average?.entry_offset == 0.0
 }
 
-test "a stroke on its own is paired within half of its length" {
+test "if the lead shows no pace, a stroke is paired within half of its length" {
   entries: List<Int> = each([100], [100, 700, 1300])
   var outing = Outing {}
   outing.pull(0, entries)

@@ -84,8 +84,8 @@ pub proof fn no_stroke_is_paired_twice(lead: Rhythm, seat: Rhythm, beat: Size, l
 }
 
 // If a seat repeats the lead's entries, delayed by at most half of the lead's shortest gap, each
-// stroke is paired with the one that it repeats. For a stroke on its own, the limit is half its
-// length.
+// stroke is paired with the one that it repeats. If the lead rests after every stroke, the limit is
+// half of the stroke's length.
 pub proof fn delayed_copy_is_paired_with_its_original(
   lead: Rhythm,
   seat: Rhythm,
@@ -98,7 +98,7 @@ pub proof fn delayed_copy_is_paired_with_its_original(
     2 * delay <= lead.strokes[i + 1].entry - lead.strokes[i].entry
   }
 
-  require if rules.is_alone(lead.strokes, beat, lead.settings) {
+  require if rules.only_rests(lead.strokes, lead.settings) {
     2 * delay <= lead.strokes[beat].exit - lead.strokes[beat].entry
   }
 

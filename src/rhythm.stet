@@ -21,35 +21,51 @@ pub fn Rhythm.new(take strokes: List<Stroke>, settings: Settings) -> Rhythm {
   proved require in_order(strokes)
   claim identical(result.strokes, old strokes) and identical(result.settings, settings)
 
-  periods = List.filled_by(strokes.size, index => period_at(strokes, index, settings))
+  // A stroke among rests borrows the seat's usual pace. If the seat never shows one, all that's
+  // known is that no period could be shorter than the stroke itself.
+  gap_count = max(strokes.size - 1, 0)
+  usual = median_pace(strokes, 0, gap_count, settings)
+
+  // Of two paddled gaps in a row, the shorter shows the pace.
+  prove if usual is none {
+    every near in 0..gap_count { not rules.is_paddled(strokes, near, settings) }
+  } by {
+    prove every near in 0..gap_count { not rules.is_paddled(strokes, near, settings) } by {
+      prove not shows_the_pace(strokes, near, settings)
+      prove if near > 0 { not shows_the_pace(strokes, near - 1, settings) }
+      prove if near + 1 < gap_count { not shows_the_pace(strokes, near + 1, settings) }
+    }
+  }
+
+  periods: List<Size> = List.filled_by(strokes.size, index => {
+    first = max(index - gaps_each_side, 0)
+    end = min(index + gaps_each_side + 1, gap_count)
+    median_pace(strokes, first, end, settings)
+      else usual
+      else (strokes[index].exit - strokes[index].entry)
+  })
+
   Rhythm { strokes, periods, settings }
 }
 
-fn period_at(strokes: [Stroke], index: Size, settings: Settings) -> Size {
-  require index < strokes.size
+// Returns the median of the gaps from `first` to `end` that show the pace, or none if none does.
+fn median_pace(strokes: [Stroke], first: Size, end: Size, settings: Settings) -> Size? {
+  require end <= max(strokes.size - 1, 0)
   proved require in_order(strokes)
-  claim rules.is_real_period(strokes, index, result, settings)
+  claim if result is some(pace) {
+    any near in first..end {
+      rules.is_paddled(strokes, near, settings) and pace == rules.gap(strokes, near)
+    }
+  } else {
+    every near in first..end { not shows_the_pace(strokes, near, settings) }
+  }
 
-  first = max(index - gaps_each_side, 0)
-  end = min(index + gaps_each_side + 1, strokes.size - 1)
   var gaps = List<Int>()
   for near in first..end {
-    invariant if gaps.is_empty() {
-      every earlier in first..near { not shows_the_pace(strokes, earlier, settings) }
-    }
-
     if shows_the_pace(strokes, near, settings) { gaps.push(gap_after(strokes, near)) }
   }
 
-  // Of two paddled gaps in a row, the shorter shows the pace.
-  prove if gaps.is_empty() {
-    every near in max(index - 2, 0)..min(index + 2, end) {
-      not shows_the_pace(strokes, near, settings)
-    }
-  }
-
-  // A stroke on its own has no pace, but no period could be shorter than the stroke itself.
-  if gaps.is_empty() { return strokes[index].exit - strokes[index].entry }
+  if gaps.is_empty() { return none }
 
   // Of two middle gaps this takes the shorter, since the longer may be a pause.
   gaps.sort()

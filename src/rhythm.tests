@@ -47,6 +47,11 @@ test "rests in a row are all pauses, however regular they are" {
   expect pauses([300]) == []
 }
 
+test "a stroke among rests has the seat's usual period" {
+  gaps = List.filled(5, 90) + List.filled(12, 400) + List.filled(6, 110)
+  expect with_gaps(gaps).periods[8..15] == [90, 110, 110, 110, 110, 110, 110]
+}
+
 test "a lone stroke of one sample has no period" {
   expect entering_at([]).periods == []
   expect entering_at([7]).periods == [0]

@@ -33,25 +33,27 @@ pub spec fn periods_are_real(seat: SeatReport, settings: Settings) -> Bool {
   }
 }
 
-// A period is a gap nearby that isn't a rest. A stroke with only rests beside it may have its own
-// length instead.
+// A period is a gap that isn't a rest. Only if there's no such gap is it the stroke's own length.
 pub spec fn is_real_period(strokes: [Stroke], index: Int, period: Int, settings: Settings) -> Bool {
   if not 0 <= index < strokes.size { return false }
 
-  (is_alone(strokes, index, settings) and period == strokes[index].exit - strokes[index].entry)
-    or any near in index - 4..index + 5 {
+  if only_rests(strokes, settings) {
+    period == strokes[index].exit - strokes[index].entry
+  } else {
+    any near in 0..strokes.size {
       is_paddled(strokes, near, settings) and period == gap(strokes, near)
     }
+  }
 }
 
-pub spec fn is_alone(strokes: [Stroke], index: Int, settings: Settings) -> Bool {
-  not is_paddled(strokes, index - 1, settings) and not is_paddled(strokes, index, settings)
+pub spec fn only_rests(strokes: [Stroke], settings: Settings) -> Bool {
+  every index in 0..strokes.size { not is_paddled(strokes, index, settings) }
 }
 
 // A gap has the index of the stroke before it.
 spec fn is_gap(strokes: [Stroke], index: Int) -> Bool { 0 <= index < strokes.size - 1 }
 
-spec fn gap(strokes: [Stroke], index: Int) -> Int {
+pub spec fn gap(strokes: [Stroke], index: Int) -> Int {
   if is_gap(strokes, index) { strokes[index + 1].entry - strokes[index].entry } else { 0 }
 }
 
@@ -60,7 +62,7 @@ spec fn is_rest(strokes: [Stroke], index: Int, settings: Settings) -> Bool {
     and strokes[index + 1].entry - strokes[index].exit > settings.max_side_change
 }
 
-spec fn is_paddled(strokes: [Stroke], index: Int, settings: Settings) -> Bool {
+pub spec fn is_paddled(strokes: [Stroke], index: Int, settings: Settings) -> Bool {
   is_gap(strokes, index) and not is_rest(strokes, index, settings)
 }
 
