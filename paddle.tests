@@ -248,6 +248,111 @@ test "a delayed copy of the lead lags by exactly its delay" (pulls: [Pull; 5], d
   }
 }
 
+type Zero = Int where -40 <= it <= 30
+type Dip = Int where 0 <= it <= 4
+type Recovery = brisk | steady | side_change | rest
+type Effort { extra_force: u8, dip: Dip, recovery: Recovery }
+
+table samples_to_next_entry(recovery: Recovery) -> Int {
+  :brisk       => 90
+  :steady      => 100
+  :side_change => 160
+  :rest        => 400
+}
+
+// Draws a lead with dips, pauses, noise and a zero. The first three strokes are steady, so that
+// there's an average.
+fn rough_lead(efforts: [Effort], zero: Zero, seed: Int) -> Outing {
+  var outing = Outing { forces: List.filled(6 * (500 + 400 * efforts.size), F32(0)) }, entry = 330
+  outing.arch(0, [30, 130, 230], 200.0)
+  for effort in efforts {
+    outing.arch(0, [entry], 200.0 + F64(effort.extra_force))
+    outing.pull(0, [entry + 12], force: 0.0, length: effort.dip)
+    entry += samples_to_next_entry(effort.recovery)
+  }
+
+  outing.disturb(0, zero, seed)
+  outing
+}
+
+test "a rough signal's delayed copy has its lag in every row and in the averages" (
+  efforts: [Effort; 8],
+  zero: Zero,
+  seed: u32,
+  delays: [Delay; 5],
+  starts_silent: Bool,
+) {
+  var outing = rough_lead(efforts, zero, seed)
+  for i, delay in delays {
+    for sample in (if starts_silent { delay } else { 0 })..outing.forces.size / 6 {
+      outing.forces[6 * sample + i + 1] = outing.forces[6 * max(sample - delay, 0)]
+    }
+  }
+
+  seats = analyze(outing.forces, usual).seats
+  lead = seats[0].average else panic("the first strokes count")
+  expect seats[0].strokes.size == 11
+  for i, delay in delays {
+    for stroke, timing in seats[i + 1].timings {
+      pair = Pair { stroke, entry_offset: delay, exit_offset: delay }
+      is_counted = seats[0].timings[stroke] is :counted(_)
+      expect timing == if is_counted { :counted(pair) } else { :beside_pause(pair) }
+    }
+
+    average = seats[i + 1].average else panic("the same strokes count")
+    expect (average.entry_offset, average.exit_offset) == (F64(delay), F64(delay))
+    expect average.entry_spread == 0.0 and average.stroke_count == lead.stroke_count
+    expect average.shape == lead.shape
+  }
+}
+
+// How one of a seat's strokes differs from the lead's.
+type Habit { lag: Lag, length: Length, slope: u8 }
+type Lag = Int where -6 <= it <= 6
+type Length = Int where 15 <= it <= 45
+
+// Each stroke is a straight ramp, so its force at any time has a formula.
+fn ramp(habit: Habit, time: F64) -> F64 {
+  if 0.0 <= time <= F64(habit.length) { 3000.0 + F64(habit.slope) * time } else { 0.0 }
+}
+
+fn is_mean(actual: F64, habits: [Habit], value: fn(Habit) -> F64) -> Bool {
+  (actual - habits.sum(value) / F64(habits.size)).abs() < 1e-6
+}
+
+test "an average is the plain mean of the counted strokes" (habits: [Habit; 10], skips: Bool) {
+  entries = [100, 200, 300, 400, 600, 700, 800, 900, 1000, 1100]
+  var outing = Outing {}
+  outing.pull(0, entries)
+  for beat, habit in habits {
+    if skips and beat == 7 { continue }
+    for i in 0..=habit.length {
+      outing.forces[6 * (entries[beat] + habit.lag + i) + 4] = F32(ramp(habit, F64(i)))
+    }
+  }
+
+  seat = analyze(outing.forces, Settings { ..usual, shape_points: 9 }).seats[4]
+  var counted = List<Habit>()
+  for beat, timing in seat.timings {
+    if timing is :counted(_) { counted.push(habits[beat]) }
+  }
+
+  average = seat.average else panic("some strokes count")
+  expect is_mean(average.entry_offset, counted, habit => F64(habit.lag))
+  expect is_mean(average.exit_offset, counted, habit => F64(habit.lag + habit.length - 40))
+  variance_and_square = average.entry_spread.powi(2) + average.entry_offset.powi(2)
+  expect is_mean(variance_and_square, counted, habit => F64(habit.lag * habit.lag))
+  for point in 0..9 {
+    share = F64(point) / 8.0
+    expect is_mean(average.shape[point], counted, habit => ramp(habit, share * F64(habit.length)))
+    expect is_mean(
+      average.shape_against_lead[point],
+      counted,
+      habit => ramp(habit, share * 80.0 - 20.0 - F64(habit.lag)),
+    )
+  }
+}
+
 test "an empty recording has empty tables" {
   expect analyze([], usual).seats.all(seat => seat.strokes.is_empty() and seat.timings.is_empty())
 }
