@@ -4,6 +4,7 @@ must not panic
 
 import ./src/detection { find_strokes }
 import ./src/pauses { Pause, find_pauses }
+import ./src/reasons
 import ./src/recording { BadRecording, Channel, lead_seat, seat_count }
 import ./src/rhythm { Rhythm }
 import ./src/rules
@@ -35,6 +36,15 @@ export fn analyze(forces: [F32], settings: Settings) -> Report fails BadRecordin
     }
   }
 
+  claim if succeeds {
+    rules.lists_every_pause(result.pauses, result.seats[0], settings)
+      and rules.lists_pauses_once(result.pauses)
+      and every pause in result.pauses {
+        rules.pause_is_real(pause, result.seats[0], settings)
+          and rules.blames_the_lead_fairly(pause, result.seats)
+      }
+  }
+
   recording.check(forces)
   crew = List.filled_by(
     seat_count,
@@ -44,5 +54,8 @@ export fn analyze(forces: [F32], settings: Settings) -> Report fails BadRecordin
     seat_count,
     seat => report_seat(crew[lead_seat], crew[seat], Channel { forces, seat }, settings),
   )
-  Report { seats, pauses: find_pauses(crew[lead_seat], crew[lead_seat + 1..]) }
+  pauses = find_pauses(crew[lead_seat], crew[lead_seat + 1..])
+
+  proof reasons.tables_keep_the_rules(seats, pauses, crew, forces, settings)
+  Report { seats, pauses }
 }

@@ -3,6 +3,7 @@
 
 import ./pairing { partner }
 import ./rhythm { Rhythm, rests_after }
+import ./rules
 
 pub type PauseKind =
   // The crew paused briefly.
@@ -23,39 +24,64 @@ pub data Pause {
   to: Size,
 }
 
+pub spec fn are_pauses_of(pauses: [Pause], lead: Rhythm, followers: [Rhythm]) -> Bool {
+  rules.lists_pauses_once(pauses)
+    and every pause in pauses {
+      pause.after_stroke + 1 < lead.strokes.size
+        and lead.pauses_after(pause.after_stroke)
+        and pause == pause_after(lead, pause.after_stroke, followers)
+    }
+    and every beat in 0..lead.strokes.size {
+      if lead.pauses_after(beat) {
+        any pause in pauses { pause.after_stroke == beat }
+      }
+    }
+}
+
 pub fn find_pauses(lead: Rhythm, followers: [Rhythm]) -> List<Pause> {
-  claim every pause in result {
-    pause.after_stroke < lead.strokes.size and lead.pauses_after(pause.after_stroke)
-  }
+  claim are_pauses_of(result, lead, followers)
 
   var pauses = List<Pause>()
   for beat in 0..lead.strokes.size - 1 {
-    if not lead.pauses_after(beat) { continue }
-
-    (from, to) = (lead.strokes[beat].exit, lead.strokes[beat + 1].entry)
-    kind: PauseKind = if most_paddled_on(lead, beat, followers) {
-      :lead_missed
-    } else if rests_after(lead.strokes, beat, lead.settings) {
-      :rest
-    } else {
-      :side_change
+    invariant every earlier in 0..beat {
+      if lead.pauses_after(earlier) {
+        any pause in pauses { pause.after_stroke == earlier }
+      }
     }
 
-    pauses.push(Pause { kind, after_stroke: beat, from, to })
+    if lead.pauses_after(beat) { pauses.push(pause_after(lead, beat, followers)) }
   }
 
   pauses
 }
 
-// Only seats that took this beat's stroke have a say, so an empty seat or a dead sensor has none.
-fn most_paddled_on(lead: Rhythm, beat: Size, followers: [Rhythm]) -> Bool {
+pub fn pause_after(lead: Rhythm, beat: Size, followers: [Rhythm]) -> Pause {
   require beat + 1 < lead.strokes.size
 
-  restart = lead.strokes[beat + 1].entry - lead.periods[beat + 1] / 2
-  votes = followers.filter_map(seat => {
-    stroke = try partner(lead, beat, seat)
-    some(seat.strokes.get(stroke + 1) is some(next) and next.entry < restart)
-  })
+  votes = followers.map(seat => vote(lead, beat, seat))
+  kind: PauseKind = if votes.sum() > 0 {
+    :lead_missed
+  } else if rests_after(lead.strokes, beat, lead.settings) {
+    :rest
+  } else {
+    :side_change
+  }
 
-  2 * votes.count(paddled_on => paddled_on) > votes.size
+  Pause {
+    kind,
+    after_stroke: beat,
+    from: lead.strokes[beat].exit,
+    to: lead.strokes[beat + 1].entry,
+  }
+}
+
+// Returns 1 if a seat paddled on, and -1 if it paused too. Only seats that took this beat's stroke
+// have a say, so an empty seat or a dead sensor has none.
+pub fn vote(lead: Rhythm, beat: Size, seat: Rhythm) -> Int {
+  require beat + 1 < lead.strokes.size
+  claim -1 <= result <= 1
+
+  stroke = partner(lead, beat, seat) else return 0
+  restart = lead.strokes[beat + 1].entry - lead.periods[beat + 1] / 2
+  if seat.strokes.get(stroke + 1) is some(next) and next.entry < restart { 1 } else { -1 }
 }

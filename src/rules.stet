@@ -110,7 +110,7 @@ spec fn is_steady(seat: SeatReport, index: Int, settings: Settings) -> Bool {
   not is_pause(seat, index - 1, settings) and not is_pause(seat, index, settings)
 }
 
-spec fn is_pause(seat: SeatReport, index: Int, settings: Settings) -> Bool {
+pub spec fn is_pause(seat: SeatReport, index: Int, settings: Settings) -> Bool {
   is_gap(seat.strokes, index)
     and index < seat.periods.size
     and (is_rest(seat.strokes, index, settings)
@@ -122,6 +122,50 @@ pub spec fn counts_nothing_beside(pauses: [Pause], seat: SeatReport) -> Bool {
     every beat, timing in seat.timings {
       if pause.after_stroke <= beat <= pause.after_stroke + 1 { timing is not :counted(_) }
     }
+  }
+}
+
+pub spec fn lists_every_pause(pauses: [Pause], lead: SeatReport, settings: Settings) -> Bool {
+  every beat in 0..lead.strokes.size {
+    if is_pause(lead, beat, settings) {
+      any pause in pauses { pause.after_stroke == beat }
+    }
+  }
+}
+
+pub spec fn lists_pauses_once(pauses: [Pause]) -> Bool {
+  every later in 0..pauses.size {
+    every earlier in 0..later { pauses[earlier].after_stroke < pauses[later].after_stroke }
+  }
+}
+
+pub spec fn pause_is_real(pause: Pause, lead: SeatReport, settings: Settings) -> Bool {
+  is_pause(lead, pause.after_stroke, settings)
+    and pause.from == lead.strokes[pause.after_stroke].exit
+    and pause.to == lead.strokes[pause.after_stroke + 1].entry
+    and if pause.kind is not :lead_missed {
+      (pause.kind is :rest) == is_rest(lead.strokes, pause.after_stroke, settings)
+    }
+}
+
+// The lead missed a stroke just when most of the other seats that took this beat paddled on.
+pub spec fn blames_the_lead_fairly(pause: Pause, seats: [SeatReport]) -> Bool {
+  seats.size == 6
+    and (pause.kind is :lead_missed)
+      == (seats[1..].sum(seat => vote(seats[0], pause.after_stroke, seat)) > 0)
+}
+
+// Returns 1 if the seat's next stroke is over half a period before the lead's, 0 if it didn't take
+// this beat, and otherwise -1.
+pub spec fn vote(lead: SeatReport, beat: Int, seat: SeatReport) -> Int {
+  restart = lead.strokes.get(beat + 1) else return 0
+  period = lead.periods.get(beat + 1) else return 0
+  timing = seat.timings.get(beat) else return 0
+  if timing is :counted(pair) | :beside_pause(pair) {
+    next = seat.strokes.get(pair.stroke + 1) else return -1
+    if 2 * (restart.entry - next.entry) > period { 1 } else { -1 }
+  } else {
+    0
   }
 }
 

@@ -1,7 +1,7 @@
 // Compares one seat with the lead.
 
 import ./averaging { Average, PairedStroke, average_of }
-import ./detection { Stroke, coverage_of }
+import ./detection { Coverage, Stroke, coverage_of }
 import ./recording { Channel }
 import ./rhythm { Rhythm }
 import ./rules
@@ -20,14 +20,16 @@ pub data SeatReport {
   average: Average?,
 }
 
+pub spec fn reports_on(report: SeatReport, lead: Rhythm, seat: Rhythm, coverage: Coverage) -> Bool {
+  identical(report.strokes, seat.strokes)
+    and report.periods == seat.periods
+    and report.timings.size == lead.strokes.size
+    and every beat, timing in report.timings { timing == timing_at(lead, beat, seat, coverage) }
+}
+
 pub fn report_seat(lead: Rhythm, seat: Rhythm, channel: Channel, settings: Settings) -> SeatReport {
   require every stroke in seat.strokes { stroke.exit < channel.sample_count() }
-  claim identical(result.strokes, seat.strokes) and result.periods == seat.periods
-  claim result.timings.size == lead.strokes.size
-  claim every beat, timing in result.timings {
-    timing == timing_at(lead, beat, seat, coverage_of(channel, settings))
-  }
-
+  claim reports_on(result, lead, seat, coverage_of(channel, settings))
   claim rules.pairs_each_stroke_once(result)
   claim rules.averages_as_many_as_counted(result)
 

@@ -1,0 +1,108 @@
+// Why the tables keep the rules of rules.stet. These lemmas are steps in the proof of `analyze`.
+
+import ./detection { Coverage, coverage_of }
+import ./pauses { Pause, are_pauses_of, pause_after, vote }
+import ./recording { Channel }
+import ./rhythm { Rhythm }
+import ./rules
+import ./seat_report { SeatReport, reports_on }
+import ./tuning { Settings }
+
+spec fn shows(report: SeatReport, seat: Rhythm, settings: Settings) -> Bool {
+  identical(report.strokes, seat.strokes)
+    and report.periods == seat.periods
+    and identical(seat.settings, settings)
+}
+
+proof fn pauses_agree(report: SeatReport, seat: Rhythm, settings: Settings) {
+  require shows(report, seat, settings)
+
+  claim every index in 0..seat.strokes.size {
+    seat.pauses_after(index) == rules.is_pause(report, index, settings)
+  }
+}
+
+proof fn timings_keep_the_rules(
+  lead_report: SeatReport,
+  report: SeatReport,
+  lead: Rhythm,
+  seat: Rhythm,
+  coverage: Coverage,
+  settings: Settings,
+) {
+  require shows(lead_report, lead, settings), shows(report, seat, settings)
+  require reports_on(report, lead, seat, coverage)
+
+  claim rules.offsets_are_exact(lead_report, report)
+  claim rules.periods_are_real(report, settings)
+  claim rules.pairs_within_half_a_period(lead_report, report)
+  claim rules.misses_are_real(lead_report, report)
+  claim rules.counts_just_steady_strokes(lead_report, report, settings)
+  claim every beat in 0..lead.strokes.size - 1 {
+    vote(lead, beat, seat) == rules.vote(lead_report, beat, report)
+  }
+
+  pauses_agree(lead_report, lead, settings)
+  pauses_agree(report, seat, settings)
+}
+
+proof fn votes_agree(seats: [SeatReport], crew: [Rhythm], beat: Size) {
+  require seats.size == 6, crew.size == 6, beat + 1 < crew[0].strokes.size
+  require every seat in 1..6 {
+    vote(crew[0], beat, crew[seat]) == rules.vote(seats[0], beat, seats[seat])
+  }
+
+  claim rules.blames_the_lead_fairly(pause_after(crew[0], beat, crew[1..]), seats)
+
+  spec votes = crew[1..].map(seat => vote(crew[0], beat, seat))
+  prove votes.size == 5
+  prove every i in 0..5 { votes[i] == rules.vote(seats[0], beat, seats[i + 1]) }
+  prove votes == seats[1..].map(seat => rules.vote(seats[0], beat, seat))
+}
+
+pub proof fn tables_keep_the_rules(
+  seats: [SeatReport],
+  pauses: [Pause],
+  crew: [Rhythm],
+  forces: [F32],
+  settings: Settings,
+) {
+  require seats.size == 6, crew.size == 6, are_pauses_of(pauses, crew[0], crew[1..])
+  require every seat in 0..6 {
+    identical(crew[seat].settings, settings)
+      and reports_on(
+        seats[seat],
+        crew[0],
+        crew[seat],
+        coverage_of(Channel { forces, seat }, settings),
+      )
+  }
+
+  claim every seat in 0..6 {
+    rules.offsets_are_exact(seats[0], seats[seat])
+      and rules.periods_are_real(seats[seat], settings)
+      and rules.pairs_within_half_a_period(seats[0], seats[seat])
+      and rules.misses_are_real(seats[0], seats[seat])
+      and rules.counts_just_steady_strokes(seats[0], seats[seat], settings)
+      and every beat in 0..crew[0].strokes.size - 1 {
+        vote(crew[0], beat, crew[seat]) == rules.vote(seats[0], beat, seats[seat])
+      }
+  } by {
+    timings_keep_the_rules(
+      seats[0],
+      seats[seat],
+      crew[0],
+      crew[seat],
+      coverage_of(Channel { forces, seat }, settings),
+      settings,
+    )
+  }
+
+  claim rules.lists_every_pause(pauses, seats[0], settings)
+  claim every pause in pauses { rules.pause_is_real(pause, seats[0], settings) }
+  claim every pause in pauses { rules.blames_the_lead_fairly(pause, seats) } by {
+    votes_agree(seats, crew, pause.after_stroke)
+  }
+
+  pauses_agree(seats[0], crew[0], settings)
+}
