@@ -28,6 +28,7 @@ export fn analyze(forces: [F32], settings: Settings) -> Report fails BadRecordin
       rules.offsets_are_exact(result.seats[0], seat)
         and rules.pairs_each_stroke_once(seat)
         and rules.periods_are_real(seat, settings)
+        and rules.periods_are_medians(seat.strokes, seat.periods, settings)
         and rules.pairs_within_half_a_period(result.seats[0], seat)
         and rules.misses_are_real(result.seats[0], seat)
         and rules.counts_just_steady_strokes(result.seats[0], seat, settings)

@@ -16,6 +16,7 @@ pub type Rhythm {
 } where periods.size == strokes.size
   claim in_order(@strokes)
   claim every index, period in @periods { rules.is_real_period(@strokes, index, period, @settings) }
+  claim rules.periods_are_medians(@strokes, @periods, @settings)
 
 pub fn Rhythm.new(take strokes: List<Stroke>, settings: Settings) -> Rhythm {
   proved require in_order(strokes)
@@ -31,9 +32,9 @@ pub fn Rhythm.new(take strokes: List<Stroke>, settings: Settings) -> Rhythm {
     every near in 0..gap_count { not rules.is_paddled(strokes, near, settings) }
   } by {
     prove every near in 0..gap_count { not rules.is_paddled(strokes, near, settings) } by {
-      prove not shows_the_pace(strokes, near, settings)
-      prove if near > 0 { not shows_the_pace(strokes, near - 1, settings) }
-      prove if near + 1 < gap_count { not shows_the_pace(strokes, near + 1, settings) }
+      prove not rules.is_pace(strokes, near, settings)
+      prove if near > 0 { not rules.is_pace(strokes, near - 1, settings) }
+      prove if near + 1 < gap_count { not rules.is_pace(strokes, near + 1, settings) }
     }
   }
 
@@ -50,18 +51,26 @@ pub fn Rhythm.new(take strokes: List<Stroke>, settings: Settings) -> Rhythm {
 
 // Returns the median of the gaps from `first` to `end` that show the pace, or none if none does.
 fn median_pace(strokes: [Stroke], first: Size, end: Size, settings: Settings) -> Size? {
-  require end <= max(strokes.size - 1, 0)
+  require first <= end <= max(strokes.size - 1, 0)
   proved require in_order(strokes)
   claim if result is some(pace) {
     any near in first..end {
       rules.is_paddled(strokes, near, settings) and pace == rules.gap(strokes, near)
     }
   } else {
-    every near in first..end { not shows_the_pace(strokes, near, settings) }
+    every near in first..end { not rules.is_pace(strokes, near, settings) }
+  }
+
+  claim if result is some(pace) {
+    rules.is_median(pace, rules.paces(strokes, first, end, settings))
+  } else {
+    rules.paces(strokes, first, end, settings).size == 0
   }
 
   var gaps = List<Int>()
   for near in first..end {
+    invariant gaps == rules.paces(strokes, first, near, settings)
+
     if shows_the_pace(strokes, near, settings) { gaps.push(gap_after(strokes, near)) }
   }
 
@@ -69,12 +78,16 @@ fn median_pace(strokes: [Stroke], first: Size, end: Size, settings: Settings) ->
 
   // Of two middle gaps this takes the shorter, since the longer may be a pause.
   gaps.sort()
+  prove rules.is_median(gaps[(gaps.size - 1) / 2], gaps)
   gaps[(gaps.size - 1) / 2]
 }
 
 // In short bursts, pauses can be most of the gaps, and would then be the median. So a gap is left
 // out if it's a rest, or if it's long compared with the paddling on both sides of it.
 fn shows_the_pace(strokes: [Stroke], index: Size, settings: Settings) -> Bool {
+  proved require in_order(strokes)
+  claim result == rules.is_pace(strokes, index, settings)
+
   gap = paddled_gap(strokes, index, settings) else return false
   before = paddled_gap(strokes, index - 1, settings)
   after = paddled_gap(strokes, index + 1, settings)

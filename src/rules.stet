@@ -50,6 +50,39 @@ pub spec fn only_rests(strokes: [Stroke], settings: Settings) -> Bool {
   every index in 0..strokes.size { not is_paddled(strokes, index, settings) }
 }
 
+pub spec fn periods_are_medians(strokes: [Stroke], periods: [Size], settings: Settings) -> Bool {
+  every index, period in periods {
+    near = paces(strokes, max(index - 4, 0), min(index + 5, strokes.size - 1), settings)
+    all = paces(strokes, 0, strokes.size - 1, settings)
+    if near.size > 0 { is_median(period, near) } else if all.size > 0 { is_median(period, all) }
+  }
+}
+
+// Fewer than half of the values are below it, and at most half are above it.
+pub spec fn is_median(median: Int, values: [Int]) -> Bool {
+  2 * values.count(value => value < median) < values.size
+    and 2 * values.count(value => value > median) <= values.size
+}
+
+pub spec fn paces(strokes: [Stroke], first: Int, end: Int, settings: Settings) -> [Int] {
+  range_list(first, end)
+    .filter(index => is_pace(strokes, index, settings))
+    .map(index => gap(strokes, index))
+}
+
+// A gap shows the pace if it's about as short as a paddled gap beside it, or if there's none.
+pub spec fn is_pace(strokes: [Stroke], index: Int, settings: Settings) -> Bool {
+  is_paddled(strokes, index, settings)
+    and (keeps_up(strokes, index, index - 1, settings)
+      or keeps_up(strokes, index, index + 1, settings)
+      or not (is_paddled(strokes, index - 1, settings) or is_paddled(strokes, index + 1, settings)))
+}
+
+spec fn keeps_up(strokes: [Stroke], index: Int, other: Int, settings: Settings) -> Bool {
+  is_paddled(strokes, other, settings)
+    and gap(strokes, index) * 100 <= gap(strokes, other) * settings.pause_percent
+}
+
 // A gap has the index of the stroke before it.
 spec fn is_gap(strokes: [Stroke], index: Int) -> Bool { 0 <= index < strokes.size - 1 }
 
