@@ -38,6 +38,14 @@ export fn analyze(forces: [F32], settings: Settings) -> Report fails BadRecordin
   }
 
   claim if succeeds {
+    every index, seat in result.seats {
+      every stroke in seat.strokes { rules.is_real_stroke(stroke, forces, index, settings) }
+        and rules.misses_were_seen(result.seats[0], seat, forces, index, settings)
+        and rules.cuts_off_only_at_the_ends(result.seats[0], seat, forces.size / 6, settings)
+    }
+  }
+
+  claim if succeeds {
     rules.lists_every_pause(result.pauses, result.seats[0], settings)
       and rules.lists_pauses_once(result.pauses)
       and every pause in result.pauses {

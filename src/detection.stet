@@ -2,6 +2,7 @@
 // signal that's delayed has the same strokes, delayed by the same number of samples.
 
 import ./recording { Channel }
+import ./rules
 import ./tuning { Settings }
 
 // One pull of a paddle.
@@ -22,11 +23,16 @@ pub spec fn in_order(strokes: [Stroke]) -> Bool {
 
 pub fn find_strokes(channel: Channel, settings: Settings) -> List<Stroke> {
   claim in_order(result)
-  claim every stroke in result { stroke.exit < channel.sample_count() }
+  claim every stroke in result {
+    rules.is_real_stroke(stroke, channel.forces, channel.seat, settings)
+  }
 
   var strokes = List<Stroke>(), first: Size = 0
   while first < channel.sample_count() {
     invariant every stroke in strokes { stroke.exit < min(first, channel.sample_count()) }
+    invariant every stroke in strokes {
+      rules.is_real_stroke(stroke, channel.forces, channel.seat, settings)
+    }
 
     if channel.force(first) < settings.water_force {
       first += 1
@@ -46,6 +52,12 @@ pub data Coverage { from: Size, until: Size }
 
 // It leaves out any time that the blade is in the water at either end, up to the longest stroke.
 pub fn coverage_of(channel: Channel, settings: Settings) -> Coverage {
+  claim result.from <= settings.max_length + 1 and (result.from > 0 or channel.sample_count() == 0)
+  claim channel.sample_count() - settings.max_length <= result.until <= channel.sample_count()
+  claim every entry in 0..result.until {
+    not rules.runs_off_the_end(entry, channel.forces, channel.seat, settings)
+  }
+
   (end, water) = (channel.sample_count(), settings.water_force)
   if end == 0 { return Coverage { from: 0, until: 0 } }
 
@@ -61,17 +73,29 @@ fn edge_force(peak: F32, settings: Settings) -> F32 {
   max(settings.water_force, peak * settings.edge_share)
 }
 
+spec fn is_peak(channel: Channel, first: Int, peak_at: Int, last: Int) -> Bool {
+  every at in first..last + 1 {
+    not rules.force_at(channel.forces, channel.seat, at)
+      > rules.force_at(channel.forces, channel.seat, peak_at)
+  }
+}
+
 // Returns the samples of the peak and the exit of the next pull.
 fn follow_to_exit(channel: Channel, first: Size, settings: Settings) -> (Size, Size) {
   require first < channel.sample_count()
   claim first <= result.0 <= result.1 < channel.sample_count()
+  claim is_peak(channel, first, result.0, result.1)
 
   var peak = channel.force(first), peak_at = first, exit = first
   for sample in first + 1..channel.sample_count() {
+    invariant identical(peak, channel.force(peak_at))
+      and is_peak(channel, first, peak_at, sample - 1)
+
     force = channel.force(sample)
-    if force >= edge_force(peak, settings) {
+    if force > peak {
+      (peak, peak_at, exit) = (force, sample, sample)
+    } else if force >= edge_force(peak, settings) {
       exit = sample
-      if force > peak { (peak, peak_at) = (force, sample) }
     } else if sample - exit > settings.max_dip {
       break
     }
@@ -89,7 +113,12 @@ fn stroke_in(
   settings: Settings,
 ) -> Stroke? {
   require first <= peak_at <= last < channel.sample_count()
-  claim if result is some(stroke) { first <= stroke.entry and stroke.exit <= last }
+  proved require is_peak(channel, first, peak_at, last)
+  claim if result is some(stroke) {
+    first <= stroke.entry
+      and stroke.exit <= last
+      and rules.is_real_stroke(stroke, channel.forces, channel.seat, settings)
+  }
 
   peak = channel.force(peak_at)
   rough_edge = edge_force(peak, settings)
@@ -120,6 +149,7 @@ fn stroke_in(
 fn trace_back(channel: Channel, limit: Size, from: Size, edge: F32, settings: Settings) -> Size {
   require limit <= from <= channel.sample_count()
   claim limit <= result <= from
+  claim result == limit or not channel.force(result - 1) >= edge
 
   var entry = from
   for sample in reverse limit..from {

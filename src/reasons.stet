@@ -46,6 +46,21 @@ proof fn timings_keep_the_rules(
   pauses_agree(report, seat, settings)
 }
 
+proof fn misses_keep_the_rules(
+  lead_report: SeatReport,
+  report: SeatReport,
+  lead: Rhythm,
+  seat: Rhythm,
+  channel: Channel,
+  settings: Settings,
+) {
+  require shows(lead_report, lead, settings)
+  require reports_on(report, lead, seat, coverage_of(channel, settings))
+
+  claim rules.misses_were_seen(lead_report, report, channel.forces, channel.seat, settings)
+  claim rules.cuts_off_only_at_the_ends(lead_report, report, channel.sample_count(), settings)
+}
+
 proof fn votes_agree(seats: [SeatReport], crew: [Rhythm], beat: Size) {
   require seats.size == 6, crew.size == 6, beat + 1 < crew[0].strokes.size
   require every seat in 1..6 {
@@ -94,6 +109,20 @@ pub proof fn tables_keep_the_rules(
       crew[0],
       crew[seat],
       coverage_of(Channel { forces, seat }, settings),
+      settings,
+    )
+  }
+
+  claim every seat in 0..6 {
+    rules.misses_were_seen(seats[0], seats[seat], forces, seat, settings)
+      and rules.cuts_off_only_at_the_ends(seats[0], seats[seat], forces.size / 6, settings)
+  } by {
+    misses_keep_the_rules(
+      seats[0],
+      seats[seat],
+      crew[0],
+      crew[seat],
+      Channel { forces, seat },
       settings,
     )
   }

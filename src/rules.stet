@@ -6,6 +6,23 @@ import ./pauses { Pause }
 import ./seat_report { SeatReport }
 import ./tuning { Settings }
 
+// Returns a seat's force, or 0 outside the recording.
+pub spec fn force_at(forces: [F32], seat: Int, sample: Int) -> F32 {
+  forces.get(6 * sample + seat) else 0.0
+}
+
+// A stroke lies inside the recording and has a stroke's length, and its peak is its greatest force.
+pub spec fn is_real_stroke(stroke: Stroke, forces: [F32], seat: Int, settings: Settings) -> Bool {
+  0 < stroke.entry
+    and stroke.exit < forces.size / 6 - 1
+    and settings.min_length <= stroke.exit - stroke.entry + 1 <= settings.max_length
+    and stroke.peak >= settings.min_peak
+    and any at in stroke.entry..stroke.exit + 1 {
+      identical(force_at(forces, seat, at), stroke.peak)
+    }
+    and every at in stroke.entry..stroke.exit + 1 { not force_at(forces, seat, at) > stroke.peak }
+}
+
 pub spec fn offsets_are_exact(lead: SeatReport, seat: SeatReport) -> Bool {
   seat.timings.size == lead.strokes.size and every beat, timing in seat.timings {
     if timing is :counted(pair) | :beside_pause(pair) {
@@ -122,6 +139,55 @@ pub spec fn misses_are_real(lead: SeatReport, seat: SeatReport) -> Bool {
         }
       }
     }
+}
+
+// A beat is marked as missed only if the recording would have shown a stroke that was in time for
+// it.
+pub spec fn misses_were_seen(
+  lead: SeatReport,
+  seat: SeatReport,
+  forces: [F32],
+  seat_index: Int,
+  settings: Settings,
+) -> Bool {
+  every beat, timing in seat.timings {
+    every entry: Int {
+      if timing is :missed and is_in_time(entry, lead, beat) {
+        entry > 0 and not runs_off_the_end(entry, forces, seat_index, settings)
+      }
+    }
+  }
+}
+
+// An entry is in time if it's within half a period of a beat, and nearer to it than to any other.
+pub spec fn is_in_time(entry: Int, lead: SeatReport, beat: Int) -> Bool {
+  if not 0 <= beat < min(lead.strokes.size, lead.periods.size) { return false }
+
+  away = (entry - lead.strokes[beat].entry).abs()
+  2 * away <= lead.periods[beat] and every other in 0..lead.strokes.size {
+    other == beat or away < (entry - lead.strokes[other].entry).abs()
+  }
+}
+
+// The blade is in the water from this entry to the end, for no longer than a stroke can last.
+pub spec fn runs_off_the_end(entry: Int, forces: [F32], seat: Int, settings: Settings) -> Bool {
+  forces.size / 6 - entry <= settings.max_length
+    and every at in entry..forces.size / 6 { force_at(forces, seat, at) >= settings.water_force }
+}
+
+// The excuse of being cut off can't hide a miss in the middle of the recording.
+pub spec fn cuts_off_only_at_the_ends(
+  lead: SeatReport,
+  seat: SeatReport,
+  sample_count: Int,
+  settings: Settings,
+) -> Bool {
+  every beat in 0..min(seat.timings.size, min(lead.strokes.size, lead.periods.size)) {
+    if seat.timings[beat] is :cut_off {
+      entry = lead.strokes[beat].entry
+      min(entry, sample_count - entry) <= lead.periods[beat] / 2 + settings.max_length
+    }
+  }
 }
 
 spec fn apart(a: Stroke, b: Stroke) -> Int { (a.entry - b.entry).abs() }

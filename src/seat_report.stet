@@ -28,7 +28,7 @@ pub spec fn reports_on(report: SeatReport, lead: Rhythm, seat: Rhythm, coverage:
 }
 
 pub fn report_seat(lead: Rhythm, seat: Rhythm, channel: Channel, settings: Settings) -> SeatReport {
-  require every stroke in seat.strokes { stroke.exit < channel.sample_count() }
+  proved require every stroke in seat.strokes { stroke.exit < channel.sample_count() }
   claim reports_on(result, lead, seat, coverage_of(channel, settings))
   claim rules.pairs_each_stroke_once(result)
   claim rules.averages_as_many_as_counted(result)
