@@ -54,6 +54,17 @@ export fn analyze(forces: [F32], settings: Settings) -> Report fails BadRecordin
       }
   }
 
+  claim if succeeds {
+    every seat in 0..6 {
+      every delay: Size {
+        if rules.is_delayed_copy(forces, seat, delay, settings)
+            and rules.is_slight(delay, result.seats[0].strokes, settings) {
+          rules.lags_by(result.seats[seat], delay)
+        }
+      }
+    }
+  }
+
   recording.check(forces)
   crew = List.filled_by(
     seat_count,
@@ -66,5 +77,16 @@ export fn analyze(forces: [F32], settings: Settings) -> Report fails BadRecordin
   pauses = find_pauses(crew[lead_seat], crew[lead_seat + 1..])
 
   proof reasons.tables_keep_the_rules(seats, pauses, crew, forces, settings)
+  prove every seat in 0..6 {
+    every delay: Size {
+      if rules.is_delayed_copy(forces, seat, delay, settings)
+          and rules.is_slight(delay, crew[0].strokes, settings) {
+        rules.lags_by(seats[seat], delay)
+      }
+    }
+  } by {
+    reasons.copy_shows_its_delay(seats[seat], crew[0], crew[seat], forces, seat, delay, settings)
+  }
+
   Report { seats, pauses }
 }

@@ -1,7 +1,9 @@
 // Finds the strokes in one seat's forces. No decision depends on the recording as a whole, so a
 // signal that's delayed has the same strokes, delayed by the same number of samples.
 
-import ./recording { Channel }
+part delay
+
+import ./recording { Channel, Seat }
 import ./rules
 import ./tuning { Settings }
 
@@ -23,12 +25,17 @@ pub spec fn in_order(strokes: [Stroke]) -> Bool {
 
 pub fn find_strokes(channel: Channel, settings: Settings) -> List<Stroke> {
   claim in_order(result)
+  claim identical(result, strokes_from(channel, 0, settings))
   claim every stroke in result {
     rules.is_real_stroke(stroke, channel.forces, channel.seat, settings)
   }
 
   var strokes = List<Stroke>(), first: Size = 0
   while first < channel.sample_count() {
+    invariant identical(
+      strokes + strokes_from(channel, first, settings),
+      strokes_from(channel, 0, settings),
+    )
     invariant every stroke in strokes { stroke.exit < min(first, channel.sample_count()) }
     invariant every stroke in strokes {
       rules.is_real_stroke(stroke, channel.forces, channel.seat, settings)
@@ -85,11 +92,14 @@ fn follow_to_exit(channel: Channel, first: Size, settings: Settings) -> (Size, S
   require first < channel.sample_count()
   claim first <= result.0 <= result.1 < channel.sample_count()
   claim is_peak(channel, first, result.0, result.1)
+  claim result == followed(channel, first + 1, first, first, settings)
 
   var peak = channel.force(first), peak_at = first, exit = first
   for sample in first + 1..channel.sample_count() {
     invariant identical(peak, channel.force(peak_at))
       and is_peak(channel, first, peak_at, sample - 1)
+    invariant followed(channel, sample, peak_at, exit, settings)
+      == followed(channel, first + 1, first, first, settings)
 
     force = channel.force(sample)
     if force > peak {
@@ -150,9 +160,13 @@ fn trace_back(channel: Channel, limit: Size, from: Size, edge: F32, settings: Se
   require limit <= from <= channel.sample_count()
   claim limit <= result <= from
   claim result == limit or not channel.force(result - 1) >= edge
+  claim result == traced_back(channel, limit, from, from, edge, settings)
 
   var entry = from
   for sample in reverse limit..from {
+    invariant traced_back(channel, limit, sample, entry, edge, settings)
+      == traced_back(channel, limit, from, from, edge, settings)
+
     if channel.force(sample) >= edge {
       entry = sample
     } else if entry - sample > settings.max_dip {
@@ -167,9 +181,13 @@ fn trace_back(channel: Channel, limit: Size, from: Size, edge: F32, settings: Se
 fn trace_on(channel: Channel, from: Size, limit: Size, edge: F32, settings: Settings) -> Size {
   require from <= limit < channel.sample_count()
   claim from <= result <= limit
+  claim result == traced_on(channel, from + 1, limit, from, edge, settings)
 
   var exit = from
   for sample in from + 1..limit + 1 {
+    invariant traced_on(channel, sample, limit, exit, edge, settings)
+      == traced_on(channel, from + 1, limit, from, edge, settings)
+
     if channel.force(sample) >= edge {
       exit = sample
     } else if sample - exit > settings.max_dip {

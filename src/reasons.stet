@@ -1,8 +1,9 @@
 // Why the tables keep the rules of rules.stet. These lemmas are steps in the proof of `analyze`.
 
-import ./detection { Coverage, coverage_of }
+import ./detection { Coverage, are_delayed, coverage_of, find_strokes, strokes_are_delayed }
+import ./pairing { delayed_copy_is_paired_with_its_original, partner }
 import ./pauses { Pause, are_pauses_of, pause_after, vote }
-import ./recording { Channel }
+import ./recording { Channel, Seat }
 import ./rhythm { Rhythm }
 import ./rules
 import ./seat_report { SeatReport, reports_on }
@@ -134,4 +135,29 @@ pub proof fn tables_keep_the_rules(
   }
 
   pauses_agree(seats[0], crew[0], settings)
+}
+
+pub proof fn copy_shows_its_delay(
+  report: SeatReport,
+  lead: Rhythm,
+  echo: Rhythm,
+  forces: [F32],
+  seat: Seat,
+  delay: Size,
+  settings: Settings,
+) {
+  require identical(lead.settings, settings)
+  require identical(lead.strokes, find_strokes(Channel { forces, seat: 0 }, settings))
+  require identical(echo.strokes, find_strokes(Channel { forces, seat }, settings))
+  require reports_on(report, lead, echo, coverage_of(Channel { forces, seat }, settings))
+  require rules.is_delayed_copy(forces, seat, delay, settings)
+  require rules.is_slight(delay, lead.strokes, settings)
+
+  claim rules.lags_by(report, delay)
+
+  strokes_are_delayed(forces, seat, delay, settings)
+  prove are_delayed(echo.strokes, lead.strokes, delay)
+  prove every beat in 0..lead.strokes.size { partner(lead, beat, echo) == beat } by {
+    delayed_copy_is_paired_with_its_original(lead, echo, delay, beat)
+  }
 }

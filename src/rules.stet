@@ -276,3 +276,34 @@ pub spec fn averages_as_many_as_counted(seat: SeatReport) -> Bool {
     counted == 0
   }
 }
+
+// The seat's signal is the lead's, delayed. Both start at rest, and the delay pushes only air off
+// the end of the recording.
+pub spec fn is_delayed_copy(forces: [F32], seat: Int, delay: Int, settings: Settings) -> Bool {
+  count = forces.size / 6
+  0 <= delay < count
+    and force_at(forces, 0, 0) < settings.water_force / 2.0
+    and every at in 0..delay { force_at(forces, seat, at) < settings.water_force / 2.0 }
+    and every at in delay..count {
+      identical(force_at(forces, seat, at), force_at(forces, 0, at - delay))
+    }
+    and every at in count - delay - 1..count { force_at(forces, 0, at) < settings.water_force }
+}
+
+// A slight delay is at most half of each gap. If the lead only rests, it's at most half of a
+// stroke.
+pub spec fn is_slight(delay: Int, lead: [Stroke], settings: Settings) -> Bool {
+  every index in 0..lead.size - 1 { 2 * delay <= gap(lead, index) }
+    and if only_rests(lead, settings) {
+      every stroke in lead { 2 * delay <= stroke.exit - stroke.entry }
+    }
+}
+
+pub spec fn lags_by(seat: SeatReport, delay: Int) -> Bool {
+  every beat, timing in seat.timings {
+    timing is :counted(pair) | :beside_pause(pair)
+      and pair.stroke == beat
+      and pair.entry_offset == delay
+      and pair.exit_offset == delay
+  }
+}

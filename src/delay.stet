@@ -1,0 +1,273 @@
+// Proves that delaying a signal delays its strokes, and changes nothing else about them. Each loop
+// of detection.stet claims to equal a recursion here, and the lemmas compare two runs of each.
+
+part of detection
+
+// This says what `rules.is_delayed_copy` does, of two channels.
+spec fn is_delayed(echo: Channel, lead: Channel, delay: Int, settings: Settings) -> Bool {
+  count = lead.sample_count()
+  echo.sample_count() == count
+    and 0 <= delay < count
+    and force_of(lead, 0) < settings.water_force / 2.0
+    and every at in 0..delay { force_of(echo, at) < settings.water_force / 2.0 }
+    and every at in delay..count { identical(force_of(echo, at), force_of(lead, at - delay)) }
+    and every at in count - delay - 1..count { force_of(lead, at) < settings.water_force }
+}
+
+pub spec fn are_delayed(echoes: [Stroke], strokes: [Stroke], delay: Int) -> Bool {
+  echoes.size == strokes.size and every i in 0..strokes.size {
+    echoes[i].entry == strokes[i].entry + delay and echoes[i].exit == strokes[i].exit + delay
+  }
+}
+
+pub proof fn strokes_are_delayed(forces: [F32], seat: Seat, delay: Size, settings: Settings) {
+  require rules.is_delayed_copy(forces, seat, delay, settings)
+
+  spec echo = Channel { forces, seat }
+  spec lead = Channel { forces, seat: 0 }
+  claim are_delayed(find_strokes(echo, settings), find_strokes(lead, settings), delay)
+
+  prove settings.water_force / 2.0 <= settings.water_force
+  prove every at in 0..delay { force_of(echo, at) < settings.water_force }
+  air_is_skipped(echo, 0, delay, settings)
+  later_strokes_are_delayed(echo, lead, delay, 0, settings)
+}
+
+spec fn force_of(channel: Channel, sample: Int) -> F32 {
+  rules.force_at(channel.forces, channel.seat, sample)
+}
+
+spec fn strokes_from(channel: Channel, first: Int, settings: Settings) -> [Stroke] {
+  decreases channel.sample_count() - first
+
+  if not 0 <= first < channel.sample_count() { return [] }
+  if force_of(channel, first) < settings.water_force {
+    return strokes_from(channel, first + 1, settings)
+  }
+
+  (peak_at, exit) = follow_to_exit(channel, first, settings)
+  later = strokes_from(channel, exit + 1, settings)
+  if stroke_in(channel, first, peak_at, exit, settings) is some(stroke) {
+    [stroke] + later
+  } else {
+    later
+  }
+}
+
+spec fn followed(
+  channel: Channel,
+  at: Int,
+  peak_at: Int,
+  exit: Int,
+  settings: Settings,
+) -> (Int, Int) {
+  decreases channel.sample_count() - at
+
+  if at >= channel.sample_count() { return (peak_at, exit) }
+
+  (force, peak) = (force_of(channel, at), force_of(channel, peak_at))
+  if force > peak { return followed(channel, at + 1, at, at, settings) }
+  if force >= edge_force(peak, settings) { return followed(channel, at + 1, peak_at, at, settings) }
+  if at - exit > settings.max_dip { return (peak_at, exit) }
+  followed(channel, at + 1, peak_at, exit, settings)
+}
+
+spec fn traced_back(
+  channel: Channel,
+  limit: Int,
+  end: Int,
+  entry: Int,
+  edge: F32,
+  settings: Settings,
+) -> Int {
+  decreases end - limit
+
+  if end <= limit { return entry }
+
+  at = end - 1
+  if force_of(channel, at) >= edge { return traced_back(channel, limit, at, at, edge, settings) }
+  if entry - at > settings.max_dip { return entry }
+  traced_back(channel, limit, at, entry, edge, settings)
+}
+
+spec fn traced_on(
+  channel: Channel,
+  at: Int,
+  limit: Int,
+  exit: Int,
+  edge: F32,
+  settings: Settings,
+) -> Int {
+  decreases limit + 1 - at
+
+  if at > limit { return exit }
+  if force_of(channel, at) >= edge { return traced_on(channel, at + 1, limit, at, edge, settings) }
+  if at - exit > settings.max_dip { return exit }
+  traced_on(channel, at + 1, limit, exit, edge, settings)
+}
+
+proof fn air_is_skipped(channel: Channel, first: Size, end: Size, settings: Settings) {
+  require first <= end <= channel.sample_count()
+  require every at in first..end { force_of(channel, at) < settings.water_force }
+  decreases end - first
+
+  claim identical(strokes_from(channel, first, settings), strokes_from(channel, end, settings))
+
+  if first < end { air_is_skipped(channel, first + 1, end, settings) }
+}
+
+proof fn later_strokes_are_delayed(
+  echo: Channel,
+  lead: Channel,
+  delay: Size,
+  first: Size,
+  settings: Settings,
+) {
+  require is_delayed(echo, lead, delay, settings), first + delay <= lead.sample_count()
+  decreases lead.sample_count() - first
+
+  claim are_delayed(
+    strokes_from(echo, first + delay, settings),
+    strokes_from(lead, first, settings),
+    delay,
+  )
+
+  if first + delay == lead.sample_count() {
+    air_is_skipped(lead, first, lead.sample_count(), settings)
+  } else if force_of(lead, first) < settings.water_force {
+    later_strokes_are_delayed(echo, lead, delay, first + 1, settings)
+  } else {
+    (peak_at, exit) = follow_to_exit(lead, first, settings)
+    following_is_delayed(echo, lead, delay, first + 1, first, first, settings)
+    stroke_is_delayed(echo, lead, delay, first, peak_at, exit, settings)
+    later_strokes_are_delayed(echo, lead, delay, exit + 1, settings)
+  }
+}
+
+proof fn following_is_delayed(
+  echo: Channel,
+  lead: Channel,
+  delay: Size,
+  at: Size,
+  peak_at: Size,
+  exit: Size,
+  settings: Settings,
+) {
+  require is_delayed(echo, lead, delay, settings), peak_at <= exit < at <= lead.sample_count()
+  require exit + delay + 1 < lead.sample_count(), not force_of(lead, peak_at) < settings.water_force
+  decreases lead.sample_count() - at
+
+  spec pull = followed(lead, at, peak_at, exit, settings)
+  claim pull.1 + delay + 1 < lead.sample_count()
+  claim followed(echo, at + delay, peak_at + delay, exit + delay, settings)
+    == (pull.0 + delay, pull.1 + delay)
+
+  if at < lead.sample_count() {
+    (force, peak) = (force_of(lead, at), force_of(lead, peak_at))
+    prove not edge_force(peak, settings) < settings.water_force
+    if force > peak {
+      following_is_delayed(echo, lead, delay, at + 1, at, at, settings)
+    } else if force >= edge_force(peak, settings) {
+      following_is_delayed(echo, lead, delay, at + 1, peak_at, at, settings)
+    } else {
+      following_is_delayed(echo, lead, delay, at + 1, peak_at, exit, settings)
+    }
+  }
+}
+
+proof fn stroke_is_delayed(
+  echo: Channel,
+  lead: Channel,
+  delay: Size,
+  first: Size,
+  peak_at: Size,
+  last: Size,
+  settings: Settings,
+) {
+  require is_delayed(echo, lead, delay, settings),
+    0 < first <= peak_at <= last,
+    last + delay + 1 < lead.sample_count()
+  require is_peak(lead, first, peak_at, last),
+    is_peak(echo, first + delay, peak_at + delay, last + delay)
+
+  spec echoed = stroke_in(echo, first + delay, peak_at + delay, last + delay, settings)
+  claim if stroke_in(lead, first, peak_at, last, settings) is some(stroke) {
+    echoed is some(later)
+      and later.entry == stroke.entry + delay
+      and later.exit == stroke.exit + delay
+  } else {
+    echoed is none
+  }
+
+  peak = lead.force(peak_at)
+  prove identical(echo.force(peak_at + delay), peak)
+  rough_edge = edge_force(peak, settings)
+  entry = trace_back(lead, first, peak_at, rough_edge, settings)
+  tracing_back_is_delayed(echo, lead, delay, first, peak_at, peak_at, rough_edge, settings)
+  prove identical(echo.force(entry + delay - 1), lead.force(entry - 1))
+  zero = zero_before(lead, entry, rough_edge, settings)
+  zero_is_the_same(echo, lead, delay, entry, rough_edge, settings)
+  edge = zero + edge_force(peak - zero, settings)
+  tracing_back_is_delayed(echo, lead, delay, entry, peak_at, peak_at, edge, settings)
+  tracing_on_is_delayed(echo, lead, delay, peak_at + 1, last, peak_at, edge, settings)
+}
+
+proof fn tracing_back_is_delayed(
+  echo: Channel,
+  lead: Channel,
+  delay: Size,
+  limit: Size,
+  end: Size,
+  entry: Size,
+  edge: F32,
+  settings: Settings,
+) {
+  require is_delayed(echo, lead, delay, settings), end + delay <= lead.sample_count()
+  decreases end
+
+  claim traced_back(echo, limit + delay, end + delay, entry + delay, edge, settings)
+    == traced_back(lead, limit, end, entry, edge, settings) + delay
+
+  if limit < end {
+    tracing_back_is_delayed(echo, lead, delay, limit, end - 1, end - 1, edge, settings)
+    tracing_back_is_delayed(echo, lead, delay, limit, end - 1, entry, edge, settings)
+  }
+}
+
+proof fn tracing_on_is_delayed(
+  echo: Channel,
+  lead: Channel,
+  delay: Size,
+  at: Size,
+  limit: Size,
+  exit: Size,
+  edge: F32,
+  settings: Settings,
+) {
+  require is_delayed(echo, lead, delay, settings), limit + delay < lead.sample_count()
+  decreases limit + 1 - at
+
+  claim traced_on(echo, at + delay, limit + delay, exit + delay, edge, settings)
+    == traced_on(lead, at, limit, exit, edge, settings) + delay
+
+  if at <= limit {
+    tracing_on_is_delayed(echo, lead, delay, at + 1, limit, at, edge, settings)
+    tracing_on_is_delayed(echo, lead, delay, at + 1, limit, exit, edge, settings)
+  }
+}
+
+proof fn zero_is_the_same(
+  echo: Channel,
+  lead: Channel,
+  delay: Size,
+  entry: Size,
+  edge: F32,
+  settings: Settings,
+) {
+  require is_delayed(echo, lead, delay, settings), entry + delay < lead.sample_count()
+
+  claim identical(
+    zero_before(echo, entry + delay, edge, settings),
+    zero_before(lead, entry, edge, settings),
+  )
+}
