@@ -28,7 +28,6 @@ pub proof fn strokes_are_delayed(forces: [F32], seat: Seat, delay: Size, setting
   claim are_delayed(find_strokes(echo, settings), find_strokes(lead, settings), delay)
 
   prove settings.water_force / 2.0 <= settings.water_force
-  prove every at in 0..delay { force_of(echo, at) < settings.water_force }
   air_is_skipped(echo, 0, delay, settings)
   later_strokes_are_delayed(echo, lead, delay, 0, settings)
 }
@@ -164,7 +163,6 @@ proof fn following_is_delayed(
 
   if at < lead.sample_count() {
     (force, peak) = (force_of(lead, at), force_of(lead, peak_at))
-    prove not edge_force(peak, settings) < settings.water_force
     if force > peak {
       following_is_delayed(echo, lead, delay, at + 1, at, at, settings)
     } else if force >= edge_force(peak, settings) {
@@ -200,11 +198,9 @@ proof fn stroke_is_delayed(
   }
 
   peak = lead.force(peak_at)
-  prove identical(echo.force(peak_at + delay), peak)
   rough_edge = edge_force(peak, settings)
   entry = trace_back(lead, first, peak_at, rough_edge, settings)
   tracing_back_is_delayed(echo, lead, delay, first, peak_at, peak_at, rough_edge, settings)
-  prove identical(echo.force(entry + delay - 1), lead.force(entry - 1))
   zero = zero_before(lead, entry, rough_edge, settings)
   zero_is_the_same(echo, lead, delay, entry, rough_edge, settings)
   edge = zero + edge_force(peak - zero, settings)

@@ -37,9 +37,6 @@ pub fn find_strokes(channel: Channel, settings: Settings) -> List<Stroke> {
       strokes_from(channel, 0, settings),
     )
     invariant every stroke in strokes { stroke.exit < min(first, channel.sample_count()) }
-    invariant every stroke in strokes {
-      rules.is_real_stroke(stroke, channel.forces, channel.seat, settings)
-    }
 
     if channel.force(first) < settings.water_force {
       first += 1
@@ -164,9 +161,6 @@ fn trace_back(channel: Channel, limit: Size, from: Size, edge: F32, settings: Se
 
   var entry = from
   for sample in reverse limit..from {
-    invariant traced_back(channel, limit, sample, entry, edge, settings)
-      == traced_back(channel, limit, from, from, edge, settings)
-
     if channel.force(sample) >= edge {
       entry = sample
     } else if entry - sample > settings.max_dip {

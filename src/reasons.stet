@@ -15,14 +15,6 @@ spec fn shows(report: SeatReport, seat: Rhythm, settings: Settings) -> Bool {
     and identical(seat.settings, settings)
 }
 
-proof fn pauses_agree(report: SeatReport, seat: Rhythm, settings: Settings) {
-  require shows(report, seat, settings)
-
-  claim every index in 0..seat.strokes.size {
-    seat.pauses_after(index) == rules.is_pause(report, index, settings)
-  }
-}
-
 proof fn timings_keep_the_rules(
   lead_report: SeatReport,
   report: SeatReport,
@@ -42,9 +34,6 @@ proof fn timings_keep_the_rules(
   claim every beat in 0..lead.strokes.size - 1 {
     vote(lead, beat, seat) == rules.vote(lead_report, beat, report)
   }
-
-  pauses_agree(lead_report, lead, settings)
-  pauses_agree(report, seat, settings)
 }
 
 proof fn misses_keep_the_rules(
@@ -71,8 +60,6 @@ proof fn votes_agree(seats: [SeatReport], crew: [Rhythm], beat: Size) {
   claim rules.blames_the_lead_fairly(pause_after(crew[0], beat, crew[1..]), seats)
 
   spec votes = crew[1..].map(seat => vote(crew[0], beat, seat))
-  prove votes.size == 5
-  prove every i in 0..5 { votes[i] == rules.vote(seats[0], beat, seats[i + 1]) }
   prove votes == seats[1..].map(seat => rules.vote(seats[0], beat, seat))
 }
 
@@ -133,8 +120,6 @@ pub proof fn tables_keep_the_rules(
   claim every pause in pauses { rules.blames_the_lead_fairly(pause, seats) } by {
     votes_agree(seats, crew, pause.after_stroke)
   }
-
-  pauses_agree(seats[0], crew[0], settings)
 }
 
 pub proof fn copy_shows_its_delay(
@@ -156,7 +141,6 @@ pub proof fn copy_shows_its_delay(
   claim rules.lags_by(report, delay)
 
   strokes_are_delayed(forces, seat, delay, settings)
-  prove are_delayed(echo.strokes, lead.strokes, delay)
   prove every beat in 0..lead.strokes.size { partner(lead, beat, echo) == beat } by {
     delayed_copy_is_paired_with_its_original(lead, echo, delay, beat)
   }

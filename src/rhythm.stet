@@ -30,12 +30,6 @@ pub fn Rhythm.new(take strokes: List<Stroke>, settings: Settings) -> Rhythm {
   // Of two paddled gaps in a row, the shorter shows the pace.
   prove if usual is none {
     every near in 0..gap_count { not rules.is_paddled(strokes, near, settings) }
-  } by {
-    prove every near in 0..gap_count { not rules.is_paddled(strokes, near, settings) } by {
-      prove not rules.is_pace(strokes, near, settings)
-      prove if near > 0 { not rules.is_pace(strokes, near - 1, settings) }
-      prove if near + 1 < gap_count { not rules.is_pace(strokes, near + 1, settings) }
-    }
   }
 
   periods: List<Size> = List.filled_by(strokes.size, index => {
