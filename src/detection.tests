@@ -71,6 +71,12 @@ test "the stroke before isn't taken for a raised zero" {
   expect strokes.map(stroke => (Int(stroke.entry), Int(stroke.exit))) == [(1, 30), (36, 65)]
 }
 
+test "a slow stroke's own rise isn't taken for a raised zero" {
+  forces = on_seat_two(List.filled_by(250, i => max(300 - 4 * (i - 125).abs(), 0)))
+  expect find_strokes(Channel { forces, seat: 2 }, default_settings(100))
+    == [Stroke { entry: 65, exit: 185, peak: 300.0 }]
+}
+
 test "a raised zero doesn't make a stroke of a splash or a knock" {
   expect edges([9, 9, 59, 59, 9]) == [(2, 3)]
   expect edges([9, 9, 58, 58, 9]) == []

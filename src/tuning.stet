@@ -15,9 +15,10 @@ pub data Settings {
   // A stroke's entry and exit are where it crosses this share of its own peak. A fixed force would
   // make a weaker paddler look late.
   edge_share: Share,
-  // A stroke goes on through this many samples in a row that are below `water_force`.
+  // A stroke goes on through this many samples in a row that are below its edge.
   max_dip: Size,
-  // A stroke with fewer samples than this is a knock on the hull.
+  // A stroke with fewer samples than this is a knock on the hull. The sensor's zero is read over
+  // twice this time before each stroke.
   min_length: Size,
   // A stroke with more samples than this is a blade that's held in the water to steer.
   max_length: Size,
