@@ -99,10 +99,11 @@ fn follow_to_exit(channel: Channel, first: Size, settings: Settings) -> (Size, S
       == followed(channel, first + 1, first, first, settings)
 
     force = channel.force(sample)
-    if force > peak {
-      (peak, peak_at, exit) = (force, sample, sample)
-    } else if force >= edge_force(peak, settings) {
+
+    // A new peak is always over the edge. Saying so here saves proving that of floats.
+    if force >= edge_force(peak, settings) or force > peak {
       exit = sample
+      if force > peak { (peak, peak_at) = (force, sample) }
     } else if sample - exit > settings.max_dip {
       break
     }
