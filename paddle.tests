@@ -177,6 +177,26 @@ test "wherever the recording starts or stops, a crew that's in time misses nothi
   }
 }
 
+test "a stroke isn't timed if the recording stops in its dip" {
+  var outing = Outing {}
+  for seat, delay in [0, 20] {
+    outing.pull(seat, [100, 200, 300].map(entry => entry + delay))
+    outing.pull(seat, [130, 230, 330].map(entry => entry + delay), force: 0.0, length: 4)
+  }
+
+  seat = analyze(outing.forces[..6 * each(351..=354)], usual).seats[1]
+  expect seat.average?.exit_offset == 20.0
+  expect offsets(seat) == "20 20 cut"
+}
+
+test "a stroke isn't timed if the recording starts in its dip" {
+  var outing = Outing {}
+  outing.pull(0, [100, 200, 300])
+  outing.pull(1, [80, 180, 280])
+  outing.pull(1, [91], force: 0.0, length: 4)
+  expect offsets(analyze(outing.forces[6 * each(91..=94)..], usual).seats[1]) == "cut -20 -20"
+}
+
 // Returns the report on a seat whose 200 N strokes are exactly on the lead's.
 fn on_time_with_zero(zero: Int, stroke_count: Int, seed: Int) -> SeatReport {
   entries = List.filled_by(stroke_count, i => 100 + 100 * i)
