@@ -60,6 +60,9 @@ export fn analyze(forces: [F32], settings: Settings) -> Report fails BadRecordin
         if rules.is_delayed_copy(forces, seat, delay, settings)
             and rules.is_slight(delay, result.seats[0].strokes, settings) {
           rules.lags_by(result.seats[seat], delay)
+            and if rules.ends_at_rest(forces, delay, settings) {
+              rules.pairs_every_beat(result.seats[seat])
+            }
         }
       }
     }
@@ -82,6 +85,7 @@ export fn analyze(forces: [F32], settings: Settings) -> Report fails BadRecordin
       if rules.is_delayed_copy(forces, seat, delay, settings)
           and rules.is_slight(delay, crew[0].strokes, settings) {
         rules.lags_by(seats[seat], delay)
+          and if rules.ends_at_rest(forces, delay, settings) { rules.pairs_every_beat(seats[seat]) }
       }
     }
   } by {

@@ -139,6 +139,7 @@ pub proof fn copy_shows_its_delay(
   require rules.is_slight(delay, lead.strokes, settings)
 
   claim rules.lags_by(report, delay)
+  claim if rules.ends_at_rest(forces, delay, settings) { rules.pairs_every_beat(report) }
 
   strokes_are_delayed(forces, seat, delay, settings)
   prove every beat in 0..lead.strokes.size { partner(lead, beat, echo) == beat } by {

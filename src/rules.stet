@@ -11,10 +11,11 @@ pub spec fn force_at(forces: [F32], seat: Int, sample: Int) -> F32 {
   forces.get(6 * sample + seat) else 0.0
 }
 
-// A stroke lies inside the recording and has a stroke's length, and its peak is its greatest force.
+// A stroke is further from each end of the recording than a dip can last. It has a stroke's length,
+// and its peak is its greatest force.
 pub spec fn is_real_stroke(stroke: Stroke, forces: [F32], seat: Int, settings: Settings) -> Bool {
-  0 < stroke.entry
-    and stroke.exit < forces.size / 6 - 1
+  settings.max_dip < stroke.entry
+    and stroke.exit + settings.max_dip < forces.size / 6 - 1
     and settings.min_length <= stroke.exit - stroke.entry + 1 <= settings.max_length
     and stroke.peak >= settings.min_peak
     and any at in stroke.entry..stroke.exit + 1 {
@@ -277,8 +278,7 @@ pub spec fn averages_as_many_as_counted(seat: SeatReport) -> Bool {
   }
 }
 
-// The seat's signal is the lead's, delayed. Both start at rest, and the delay pushes only air off
-// the end of the recording.
+// The seat's signal is the lead's, delayed, and both start at rest.
 pub spec fn is_delayed_copy(forces: [F32], seat: Int, delay: Int, settings: Settings) -> Bool {
   count = forces.size / 6
   0 <= delay < count
@@ -287,7 +287,12 @@ pub spec fn is_delayed_copy(forces: [F32], seat: Int, delay: Int, settings: Sett
     and every at in delay..count {
       identical(force_at(forces, seat, at), force_at(forces, 0, at - delay))
     }
-    and every at in count - delay - 1..count { force_at(forces, 0, at) < settings.water_force }
+}
+
+// The delay pushes only air off the end of the recording.
+pub spec fn ends_at_rest(forces: [F32], delay: Int, settings: Settings) -> Bool {
+  count = forces.size / 6
+  every at in count - delay - 1..count { force_at(forces, 0, at) < settings.water_force }
 }
 
 // A slight delay is at most half of each gap. If the lead only rests, it's at most half of a
@@ -301,9 +306,12 @@ pub spec fn is_slight(delay: Int, lead: [Stroke], settings: Settings) -> Bool {
 
 pub spec fn lags_by(seat: SeatReport, delay: Int) -> Bool {
   every beat, timing in seat.timings {
-    timing is :counted(pair) | :beside_pause(pair)
-      and pair.stroke == beat
-      and pair.entry_offset == delay
-      and pair.exit_offset == delay
+    if timing is :counted(pair) | :beside_pause(pair) {
+      pair.stroke == beat and pair.entry_offset == delay and pair.exit_offset == delay
+    }
   }
+}
+
+pub spec fn pairs_every_beat(seat: SeatReport) -> Bool {
+  every timing in seat.timings { timing is :counted(_) | :beside_pause(_) }
 }
