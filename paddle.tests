@@ -126,12 +126,12 @@ test "by default, a stroke goes on through a dip of 40 ms" {
 }
 
 test "a stroke that the recording cuts off isn't marked as missed" {
-  var outing = Outing { forces: List.filled(6 * 250, F32(0)) }
-  outing.pull(0, [3, 103, 203])
+  var outing = Outing { forces: List.filled(6 * 255, F32(0)) }
+  outing.pull(0, [5, 105, 205])
   outing.pull(1, [0], length: 38)
-  outing.pull(1, [100, 200])
-  outing.pull(2, [13, 113])
-  outing.pull(2, [213], length: 37)
+  outing.pull(1, [102, 202])
+  outing.pull(2, [15, 115])
+  outing.pull(2, [215], length: 40)
   seats = analyze(outing.forces, usual).seats
   expect offsets(seats[1]) == "cut -3 -3"
   expect offsets(seats[2]) == "10 10 cut"
@@ -139,11 +139,11 @@ test "a stroke that the recording cuts off isn't marked as missed" {
 }
 
 test "a miss near an end is still a miss, if the recording shows all of its time" {
-  var outing = Outing { forces: List.filled(6 * 320, F32(0)) }
-  outing.pull(0, [51, 151, 251])
-  outing.pull(1, [302], length: 18)
-  outing.pull(2, [301], length: 19)
-  outing.pull(3, [100], length: 220)
+  var outing = Outing { forces: List.filled(6 * 324, F32(0)) }
+  outing.pull(0, [55, 155, 255])
+  outing.pull(1, [306], length: 18)
+  outing.pull(2, [305], length: 19)
+  outing.pull(3, [104], length: 220)
   outing.pull(4, [0], length: 220)
   seats = analyze(outing.forces, usual).seats
   expect offsets(seats[1]) == "missed missed missed"
@@ -247,7 +247,7 @@ type Pull { forces: [u8; 20], recovery: u8 }
 type Delay = Int where 0 <= it <= 25
 
 test "a delayed copy of the lead lags by exactly its delay" (pulls: [Pull; 5], delays: [Delay; 5]) {
-  var outing = Outing { forces: List.filled(6 * 1600, F32(0)) }, entry = 1
+  var outing = Outing { forces: List.filled(6 * 1600, F32(0)) }, entry = 5
   for pull in pulls {
     for i, force in pull.forces { outing.forces[6 * (entry + i)] = 70.0 + F32(force) }
     entry += 50 + Int(pull.recovery)

@@ -9,13 +9,14 @@ spec fn is_delayed(echo: Channel, lead: Channel, delay: Int, settings: Settings)
   echo.sample_count() == count
     and 0 <= delay < count
     and force_of(lead, 0) < settings.water_force / 2.0
+    and every at in 0..settings.max_dip + 1 { force_of(lead, at) < settings.water_force }
     and every at in 0..delay { force_of(echo, at) < settings.water_force / 2.0 }
     and every at in delay..count { identical(force_of(echo, at), force_of(lead, at - delay)) }
-    and every at in count - delay - 1..count { force_of(lead, at) < settings.water_force }
 }
 
+// The end of the recording may leave the last strokes without echoes.
 pub spec fn are_delayed(echoes: [Stroke], strokes: [Stroke], delay: Int) -> Bool {
-  echoes.size == strokes.size and every i in 0..strokes.size {
+  echoes.size <= strokes.size and every i in 0..echoes.size {
     echoes[i].entry == strokes[i].entry + delay and echoes[i].exit == strokes[i].exit + delay
   }
 }
@@ -26,6 +27,9 @@ pub proof fn strokes_are_delayed(forces: [F32], seat: Seat, delay: Size, setting
   spec echo = Channel { forces, seat }
   spec lead = Channel { forces, seat: 0 }
   claim are_delayed(find_strokes(echo, settings), find_strokes(lead, settings), delay)
+  claim if rules.ends_at_rest(forces, delay, settings) {
+    find_strokes(echo, settings).size == find_strokes(lead, settings).size
+  }
 
   prove settings.water_force / 2.0 <= settings.water_force
   air_is_skipped(echo, 0, delay, settings)
@@ -115,6 +119,18 @@ proof fn air_is_skipped(channel: Channel, first: Size, end: Size, settings: Sett
   if first < end { air_is_skipped(channel, first + 1, end, settings) }
 }
 
+proof fn nothing_is_whole_at_the_end(channel: Channel, first: Size, settings: Settings) {
+  require first + settings.max_dip + 1 >= channel.sample_count()
+  decreases channel.sample_count() - first
+
+  claim strokes_from(channel, first, settings).size == 0
+
+  if first < channel.sample_count() {
+    nothing_is_whole_at_the_end(channel, first + 1, settings)
+    nothing_is_whole_at_the_end(channel, follow_to_exit(channel, first, settings).1 + 1, settings)
+  }
+}
+
 proof fn later_strokes_are_delayed(
   echo: Channel,
   lead: Channel,
@@ -123,23 +139,29 @@ proof fn later_strokes_are_delayed(
   settings: Settings,
 ) {
   require is_delayed(echo, lead, delay, settings), first + delay <= lead.sample_count()
+  require lead.seat == 0
   decreases lead.sample_count() - first
 
-  claim are_delayed(
-    strokes_from(echo, first + delay, settings),
-    strokes_from(lead, first, settings),
-    delay,
-  )
+  spec echoes = strokes_from(echo, first + delay, settings)
+  spec strokes = strokes_from(lead, first, settings)
+  spec ends_at_rest = rules.ends_at_rest(lead.forces, delay, settings)
+  claim are_delayed(echoes, strokes, delay)
+  claim if ends_at_rest { echoes.size == strokes.size }
 
   if first + delay == lead.sample_count() {
-    air_is_skipped(lead, first, lead.sample_count(), settings)
+    if ends_at_rest { air_is_skipped(lead, first, lead.sample_count(), settings) }
   } else if force_of(lead, first) < settings.water_force {
     later_strokes_are_delayed(echo, lead, delay, first + 1, settings)
   } else {
     (peak_at, exit) = follow_to_exit(lead, first, settings)
     following_is_delayed(echo, lead, delay, first + 1, first, first, settings)
-    stroke_is_delayed(echo, lead, delay, first, peak_at, exit, settings)
-    later_strokes_are_delayed(echo, lead, delay, exit + 1, settings)
+    if exit + delay + settings.max_dip + 1 < lead.sample_count() {
+      stroke_is_delayed(echo, lead, delay, first, peak_at, exit, settings)
+      later_strokes_are_delayed(echo, lead, delay, exit + 1, settings)
+    } else {
+      echo_exit = follow_to_exit(echo, first + delay, settings).1
+      nothing_is_whole_at_the_end(echo, echo_exit + 1, settings)
+    }
   }
 }
 
@@ -153,13 +175,22 @@ proof fn following_is_delayed(
   settings: Settings,
 ) {
   require is_delayed(echo, lead, delay, settings), peak_at <= exit < at <= lead.sample_count()
-  require exit + delay + 1 < lead.sample_count(), not force_of(lead, peak_at) < settings.water_force
+  require at <= exit + settings.max_dip + 1
+  require not force_of(lead, peak_at) < settings.water_force,
+    not force_of(lead, exit) < settings.water_force
   decreases lead.sample_count() - at
 
   spec pull = followed(lead, at, peak_at, exit, settings)
-  claim pull.1 + delay + 1 < lead.sample_count()
-  claim followed(echo, at + delay, peak_at + delay, exit + delay, settings)
-    == (pull.0 + delay, pull.1 + delay)
+  spec echoed = followed(echo, at + delay, peak_at + delay, exit + delay, settings)
+  claim pull.1 >= exit and echoed.1 >= exit + delay
+  claim not force_of(lead, pull.1) < settings.water_force
+
+  // The echo's pull is the same, unless it comes too near the end to be whole.
+  claim if pull.1 + delay + settings.max_dip + 1 < lead.sample_count() {
+    echoed == (pull.0 + delay, pull.1 + delay)
+  } else {
+    echoed.1 + settings.max_dip + 1 >= lead.sample_count()
+  }
 
   if at < lead.sample_count() {
     (force, peak) = (force_of(lead, at), force_of(lead, peak_at))
@@ -167,7 +198,7 @@ proof fn following_is_delayed(
       following_is_delayed(echo, lead, delay, at + 1, at, at, settings)
     } else if force >= edge_force(peak, settings) {
       following_is_delayed(echo, lead, delay, at + 1, peak_at, at, settings)
-    } else {
+    } else if at - exit <= settings.max_dip {
       following_is_delayed(echo, lead, delay, at + 1, peak_at, exit, settings)
     }
   }
@@ -183,8 +214,8 @@ proof fn stroke_is_delayed(
   settings: Settings,
 ) {
   require is_delayed(echo, lead, delay, settings),
-    0 < first <= peak_at <= last,
-    last + delay + 1 < lead.sample_count()
+    settings.max_dip < first <= peak_at <= last,
+    last + delay + settings.max_dip + 1 < lead.sample_count()
   require is_peak(lead, first, peak_at, last),
     is_peak(echo, first + delay, peak_at + delay, last + delay)
 

@@ -56,8 +56,9 @@ pub data Coverage { from: Size, until: Size }
 
 // It leaves out any time that the blade is in the water at either end, up to the longest stroke.
 pub fn coverage_of(channel: Channel, settings: Settings) -> Coverage {
-  claim result.from <= settings.max_length + 1 and (result.from > 0 or channel.sample_count() == 0)
-  claim channel.sample_count() - settings.max_length <= result.until <= channel.sample_count()
+  spec longest = settings.max_length + settings.max_dip
+  claim min(settings.max_dip + 1, channel.sample_count()) <= result.from <= longest + 1
+  claim channel.sample_count() - longest <= result.until <= channel.sample_count()
   claim every entry in 0..result.until {
     not rules.runs_off_the_end(entry, channel.forces, channel.seat, settings)
   }
@@ -65,9 +66,11 @@ pub fn coverage_of(channel: Channel, settings: Settings) -> Coverage {
   (end, water) = (channel.sample_count(), settings.water_force)
   if end == 0 { return Coverage { from: 0, until: 0 } }
 
+  start = min(settings.max_dip, end - 1)
+  stop = max(end - settings.max_dip, 0)
   Coverage {
-    from: trace_on(channel, 0, min(settings.max_length, end - 1), water, settings) + 1,
-    until: trace_back(channel, max(end - settings.max_length, 0), end, water, settings),
+    from: trace_on(channel, start, min(start + settings.max_length, end - 1), water, settings) + 1,
+    until: trace_back(channel, max(stop - settings.max_length, 0), end, water, settings),
   }
 }
 
@@ -136,7 +139,8 @@ fn stroke_in(
     peak,
   }
 
-  if not is_whole(pull, channel, rough_edge) or not is_paddling(pull, 0.0, settings) { return none }
+  if not is_whole(pull, channel, rough_edge, settings) { return none }
+  if not is_paddling(pull, 0.0, settings) { return none }
 
   zero = zero_before(channel, pull.entry, rough_edge, settings)
   if zero == 0.0 { return pull }
@@ -157,7 +161,10 @@ fn stroke_in(
 fn trace_back(channel: Channel, limit: Size, from: Size, edge: F32, settings: Settings) -> Size {
   require limit <= from <= channel.sample_count()
   claim limit <= result <= from
-  claim result == limit or not channel.force(result - 1) >= edge
+  claim every at in max(result - 1 - settings.max_dip, limit)..result {
+    not channel.force(at) >= edge
+  }
+
   claim result == traced_back(channel, limit, from, from, edge, settings)
 
   var entry = from
@@ -218,9 +225,12 @@ fn reading(channel: Channel, sample: Int, settings: Settings) -> F32 {
   if force < settings.water_force / 2.0 { 0.0 } else { force }
 }
 
-// A pull isn't whole if the recording cuts it off, or if it's only the tail of a stronger one.
-fn is_whole(pull: Stroke, channel: Channel, edge: F32) -> Bool {
-  pull.entry > 0 and pull.exit < channel.sample_count() - 1 and channel.force(pull.entry - 1) < edge
+// A pull isn't whole if it's only the tail of a stronger one, or if the recording may have cut it
+// off. What looks like air at an end could be a dip, unless it lasts for longer than one.
+fn is_whole(pull: Stroke, channel: Channel, edge: F32, settings: Settings) -> Bool {
+  pull.entry > settings.max_dip
+    and channel.sample_count() - 1 - pull.exit > settings.max_dip
+    and channel.force(pull.entry - 1) < edge
 }
 
 // Splashes are too weak, knocks are too short, and steering is too long.

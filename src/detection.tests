@@ -8,10 +8,16 @@ fn on_seat_two(signal: [Int]) -> List<F32> {
 }
 
 // Returns each stroke's entry and exit.
-fn edges(signal: [Int]) -> List<(Int, Int)> {
+fn edges_in_recording(signal: [Int]) -> List<(Int, Int)> {
   forces = on_seat_two(signal)
   strokes = find_strokes(Channel { forces, seat: 2 }, brief)
   strokes.map(stroke => (Int(stroke.entry), Int(stroke.exit)))
+}
+
+// Does the same for a part of a recording, outside which the sensor holds its readings.
+fn edges(signal: [Int]) -> List<(Int, Int)> {
+  longer = List.filled(5, signal.first() else 0) + signal + List.filled(5, signal.last() else 0)
+  edges_in_recording(longer).map(((entry, exit)) => (entry - 5, exit - 5))
 }
 
 test "a stroke runs between its crossings of a fifth of its peak" {
@@ -19,9 +25,10 @@ test "a stroke runs between its crossings of a fifth of its peak" {
 }
 
 test "a stroke's peak is its greatest force" {
-  forces = [0.0, 60.0, 123.25, 0.0, 123.0, 0.0].flat_map(force => List.filled(6, F32(force)))
+  forces =
+    [0.0, 0.0, 60.0, 123.25, 0.0, 123.0, 0.0, 0.0].flat_map(force => List.filled(6, F32(force)))
   expect find_strokes(Channel { forces, seat: 2 }, brief)
-    == [Stroke { entry: 1, exit: 4, peak: 123.25 }]
+    == [Stroke { entry: 2, exit: 5, peak: 123.25 }]
 }
 
 test "a weak paddler enters at the same sample as a strong one" {
@@ -36,7 +43,7 @@ test "a short dip doesn't split a stroke, and a longer one does" {
 }
 
 test "silence, splashes, knocks, steering and backing aren't strokes" {
-  expect edges([]) == []
+  expect edges_in_recording([]) == []
   expect edges([0, 49, 49, 49, 0]) == []
   expect edges([0, 15, 300, 15, 0]) == []
   expect edges([0, 90, 90, 90, 90, 90, 90, 0]) == [(1, 6)]
@@ -45,7 +52,9 @@ test "silence, splashes, knocks, steering and backing aren't strokes" {
 }
 
 test "a stroke that the recording cuts off is left out" {
-  expect edges([90, 90, 0, 0, 90, 90, 0, 0, 90, 90]) == [(4, 5)]
+  expect edges_in_recording([90, 90, 0, 0, 90, 90, 0, 0, 90, 90]) == [(4, 5)]
+  expect edges_in_recording([0, 90, 90, 0, 0, 90, 90, 0, 0, 90, 90, 0]) == [(5, 6)]
+  expect edges_in_recording([0, 0, 90, 90, 0, 0]) == [(2, 3)]
 }
 
 test "strokes stay apart when the sensor's zero drifts above the water force" {
@@ -64,11 +73,10 @@ test "a glitch in the air doesn't hide a raised zero" {
 }
 
 test "the stroke before isn't taken for a raised zero" {
-  forces = on_seat_two(
-    List.filled(1, 0) + List.filled(30, 300) + List.filled(5, 0) + List.filled(30, 100) + [0]
-  )
+  air = List.filled(5, 0)
+  forces = on_seat_two(air + List.filled(30, 300) + air + List.filled(30, 100) + air)
   strokes = find_strokes(Channel { forces, seat: 2 }, default_settings(100))
-  expect strokes.map(stroke => (Int(stroke.entry), Int(stroke.exit))) == [(1, 30), (36, 65)]
+  expect strokes.map(stroke => (Int(stroke.entry), Int(stroke.exit))) == [(5, 34), (40, 69)]
 }
 
 test "a slow stroke's own rise isn't taken for a raised zero" {
@@ -95,7 +103,8 @@ test "the tail of a strong stroke isn't another stroke" {
 type Level = Int where 0 <= it < 6
 
 test "delaying any signal delays its strokes" (levels: List<Level>, delay: u8) {
-  signal = List.filled(1, 0) + levels.map(level => [90, 0, 9, 10, 50, 300][level])
+  signal = List.filled(2, 0) + levels.map(level => [90, 0, 9, 10, 50, 300][level])
   delayed = List.filled(delay, 0) + signal
-  expect edges(delayed) == edges(signal).map(((entry, exit)) => (entry + delay, exit + delay))
+  expect edges_in_recording(delayed)
+    == edges_in_recording(signal).map(((entry, exit)) => (entry + delay, exit + delay))
 }

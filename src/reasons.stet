@@ -142,7 +142,9 @@ pub proof fn copy_shows_its_delay(
   claim if rules.ends_at_rest(forces, delay, settings) { rules.pairs_every_beat(report) }
 
   strokes_are_delayed(forces, seat, delay, settings)
-  prove every beat in 0..lead.strokes.size { partner(lead, beat, echo) == beat } by {
+  prove every beat in 0..lead.strokes.size {
+    partner(lead, beat, echo) == if beat < echo.strokes.size { some(beat) } else { none }
+  } by {
     delayed_copy_is_paired_with_its_original(lead, echo, delay, beat)
   }
 }

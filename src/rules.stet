@@ -154,7 +154,7 @@ pub spec fn misses_were_seen(
   every beat, timing in seat.timings {
     every entry: Int {
       if timing is :missed and is_in_time(entry, lead, beat) {
-        entry > 0 and not runs_off_the_end(entry, forces, seat_index, settings)
+        entry > settings.max_dip and not runs_off_the_end(entry, forces, seat_index, settings)
       }
     }
   }
@@ -170,10 +170,14 @@ pub spec fn is_in_time(entry: Int, lead: SeatReport, beat: Int) -> Bool {
   }
 }
 
-// The blade is in the water from this entry to the end, for no longer than a stroke can last.
+// The blade is in the water from this entry to within a dip of the end, for no longer than a stroke
+// can last.
 pub spec fn runs_off_the_end(entry: Int, forces: [F32], seat: Int, settings: Settings) -> Bool {
-  forces.size / 6 - entry <= settings.max_length
-    and every at in entry..forces.size / 6 { force_at(forces, seat, at) >= settings.water_force }
+  count = forces.size / 6
+  entry >= count or any exit in max(count - 1 - settings.max_dip, entry)..count {
+    exit - entry < settings.max_length
+      and every at in entry..exit + 1 { force_at(forces, seat, at) >= settings.water_force }
+  }
 }
 
 // The excuse of being cut off can't hide a miss in the middle of the recording.
@@ -186,7 +190,8 @@ pub spec fn cuts_off_only_at_the_ends(
   every beat in 0..min(seat.timings.size, min(lead.strokes.size, lead.periods.size)) {
     if seat.timings[beat] is :cut_off {
       entry = lead.strokes[beat].entry
-      min(entry, sample_count - entry) <= lead.periods[beat] / 2 + settings.max_length
+      min(entry, sample_count - entry)
+        <= lead.periods[beat] / 2 + settings.max_length + settings.max_dip
     }
   }
 }
@@ -283,16 +288,19 @@ pub spec fn is_delayed_copy(forces: [F32], seat: Int, delay: Int, settings: Sett
   count = forces.size / 6
   0 <= delay < count
     and force_at(forces, 0, 0) < settings.water_force / 2.0
+    and every at in 0..settings.max_dip + 1 { force_at(forces, 0, at) < settings.water_force }
     and every at in 0..delay { force_at(forces, seat, at) < settings.water_force / 2.0 }
     and every at in delay..count {
       identical(force_at(forces, seat, at), force_at(forces, 0, at - delay))
     }
 }
 
-// The delay pushes only air off the end of the recording.
+// The delayed signal ends with more air than a dip has.
 pub spec fn ends_at_rest(forces: [F32], delay: Int, settings: Settings) -> Bool {
   count = forces.size / 6
-  every at in count - delay - 1..count { force_at(forces, 0, at) < settings.water_force }
+  every at in count - delay - settings.max_dip - 1..count {
+    force_at(forces, 0, at) < settings.water_force
+  }
 }
 
 // A slight delay is at most half of each gap. If the lead only rests, it's at most half of a
