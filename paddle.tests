@@ -197,6 +197,26 @@ test "a stroke isn't timed if the recording starts in its dip" {
   expect offsets(analyze(outing.forces[6 * each(91..=94)..], usual).seats[1]) == "cut -20 -20"
 }
 
+test "a recording that starts just before a stroke doesn't change a copy's lag" {
+  var outing = Outing {}
+  outing.arch(0, [each(5, 10, 15), 110, 210], 200.0)
+  outing.disturb(0, 30, 1)
+  for sample in 7..1500 {
+    outing.forces[6 * sample + 1] = outing.forces[6 * (sample - 7)]
+  }
+
+  average = analyze(outing.forces, usual).seats[1].average else panic("later strokes count")
+  expect (average.entry_offset, average.exit_offset) == (7.0, 7.0)
+}
+
+test "a soft catch at the start of the recording isn't taken for a raised zero" {
+  var outing = Outing {}
+  outing.arch(0, [5, 105, 205], 200.0)
+  outing.arch(1, [5, 105, 205], 200.0)
+  for entry in [0, 100, 200] { outing.pull(1, [entry], force: 30.0, length: 8) }
+  expect offsets(analyze(outing.forces, usual).seats[1]) == "cut 0 0"
+}
+
 // Returns the report on a seat whose 200 N strokes are exactly on the lead's.
 fn on_time_with_zero(zero: Int, stroke_count: Int, seed: Int) -> SeatReport {
   entries = List.filled_by(stroke_count, i => 100 + 100 * i)
