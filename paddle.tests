@@ -346,6 +346,30 @@ test "a rough signal's delayed copy has its lag in every row and in the averages
   }
 }
 
+test "trimming a recording may drop a stroke at an end, but doesn't change one" (
+  efforts: [Effort; 2],
+  zero: Zero,
+  seed: u32,
+) {
+  forces = rough_lead(efforts, zero, seed).forces
+  whole = analyze(forces, usual).seats[0].strokes
+
+  // If noise takes a zero to both sides of 5 N, it may or may not count, which is worth a sample.
+  slack = if 2 <= zero < 8 { 1 } else { 0 }
+  for cut in 300..400 {
+    for (from, to) in [(cut, 900), (0, cut)] {
+      kept = analyze(forces[6 * from..6 * to], usual).seats[0].strokes
+      expect kept.size >= whole.count(stroke => from + 30 < stroke.entry and stroke.exit + 30 < to)
+      for stroke in kept {
+        expect whole.any(original => {
+          (from + stroke.entry - original.entry).abs() <= slack
+            and (from + stroke.exit - original.exit).abs() <= slack
+        })
+      }
+    }
+  }
+}
+
 // How one of a seat's strokes differs from the lead's.
 type Habit { lag: Lag, length: Length, slope: u8 }
 type Lag = Int where -6 <= it <= 6
