@@ -21,7 +21,7 @@ The numbers are the defaults in `Settings`, apart from the nine gaps. The quarte
 - Those forces are measured from the sensor's zero, which is read in the quarter second before each stroke. So a light pull that's held for most of that time counts as the zero. Peaks and shapes are reported as they were recorded.
 - The zero may rise until its noise reaches 20% of the seat's recorded peak. From there the seat's strokes are lost, and show as missed. But if such a reading drops to 0 between strokes, its return looks like an entry.
 - A zero under 5 N is taken for 0, since a pull backward looks the same. So a negative one makes entries late: by about 30 ms at -48 N, on a 200 N stroke.
-- A stroke that either end of the recording cuts off is left out, and so is one within 40 ms of an end, since that could be a dip. Its row is `CutOff`, not `Missed`, and so is any empty row whose stroke the recording might not have shown whole.
+- A stroke that either end of the recording cuts off is left out, and so is one within 40 ms of an end, since that could be a dip. So is one in the first quarter second, if the sensor starts at 5 N or more, since its zero can't be read. Its row is `CutOff`, not `Missed`, and so is any empty row whose stroke the recording might not have shown whole.
 - The period at a stroke is the median of the nine gaps between entries around it, or of fewer at the ends. That leaves out each rest, and each gap that's over 130% of the gaps beside it, not counting rests. If none is left, it's the same median over the whole recording, or failing that the stroke's own time from entry to exit.
 - A stroke belongs to the nearest lead stroke, or the earlier of two. If several belong to one, the nearest is paired, or the later of two.
 - A rest, in which the blade is out for over 3 s, is a pause, and so is a gap of over 130% of the period. The strokes on both sides of it stay out of the averages: everyone's if the lead paused, and otherwise just that seat's. So a missed stroke also takes out its two neighbors, unless the seat misses so many that its own period grows.

@@ -56,9 +56,10 @@ pub data Coverage { from: Size, until: Size }
 
 // It leaves out any time that the blade is in the water at either end, up to the longest stroke.
 pub fn coverage_of(channel: Channel, settings: Settings) -> Coverage {
-  spec longest = settings.max_length + settings.max_dip
-  claim min(settings.max_dip + 1, channel.sample_count()) <= result.from <= longest + 1
-  claim channel.sample_count() - longest <= result.until <= channel.sample_count()
+  spec count = channel.sample_count()
+  claim min(settings.max_dip + 1, count) <= result.from
+  claim result.from <= max(settings.max_dip, 2 * settings.min_length) + settings.max_length + 1
+  claim count - settings.max_dip - settings.max_length <= result.until <= count
   claim every entry in 0..result.until {
     not rules.runs_off_the_end(entry, channel.forces, channel.seat, settings)
   }
@@ -66,7 +67,7 @@ pub fn coverage_of(channel: Channel, settings: Settings) -> Coverage {
   (end, water) = (channel.sample_count(), settings.water_force)
   if end == 0 { return Coverage { from: 0, until: 0 } }
 
-  start = min(settings.max_dip, end - 1)
+  start = min(run_up(channel, settings), end - 1)
   stop = max(end - settings.max_dip, 0)
   Coverage {
     from: trace_on(channel, start, min(start + settings.max_length, end - 1), water, settings) + 1,
@@ -206,8 +207,10 @@ fn trace_on(channel: Channel, from: Size, limit: Size, edge: F32, settings: Sett
 fn zero_before(channel: Channel, entry: Size, edge: F32, settings: Settings) -> F32 {
   require entry < channel.sample_count()
 
-  var air =
-    List.filled_by(8, i => reading(channel, entry - 1 - i * settings.min_length / 4, settings))
+  var air = List.filled_by(
+    zero_readings,
+    i => reading(channel, entry - 1 - look_back(i, settings), settings),
+  )
 
   // A reading that's over the edge may be part of the stroke before.
   air.retain(force => force < edge)
@@ -216,8 +219,18 @@ fn zero_before(channel: Channel, entry: Size, edge: F32, settings: Settings) -> 
   air[(air.size - 1) / 3]
 }
 
-// Before the recording starts, the sensor is taken to read what it does at first. Faint readings
-// count as 0, so that a good sensor's noise doesn't move its edges.
+const zero_readings = 8
+
+// Returns how far before the nearest of the zero's readings this one is.
+fn look_back(index: Size, settings: Settings) -> Int {
+  require index < zero_readings
+
+  index * settings.min_length / 4
+}
+
+// Faint readings count as 0, so that a good sensor's noise doesn't move its edges. Before the
+// recording starts, the sensor is taken to read what it does at first, which `run_up` only allows
+// if that's 0.
 fn reading(channel: Channel, sample: Int, settings: Settings) -> F32 {
   require max(sample, 0) < channel.sample_count()
 
@@ -225,10 +238,21 @@ fn reading(channel: Channel, sample: Int, settings: Settings) -> F32 {
   if force < settings.water_force / 2.0 { 0.0 } else { force }
 }
 
+// Returns the last sample at which a pull enters too soon to be measured. Unless the sensor starts
+// at 0, its zero has to be read, since the first reading may be the pull's own rise.
+fn run_up(channel: Channel, settings: Settings) -> Int {
+  require channel.sample_count() > 0
+
+  if reading(channel, 0, settings) == 0.0 { return settings.max_dip }
+  max(settings.max_dip, look_back(zero_readings - 1, settings))
+}
+
 // A pull isn't whole if it's only the tail of a stronger one, or if the recording may have cut it
 // off. What looks like air at an end could be a dip, unless it lasts for longer than one.
 fn is_whole(pull: Stroke, channel: Channel, edge: F32, settings: Settings) -> Bool {
-  pull.entry > settings.max_dip
+  require pull.exit < channel.sample_count()
+
+  pull.entry > run_up(channel, settings)
     and channel.sample_count() - 1 - pull.exit > settings.max_dip
     and channel.force(pull.entry - 1) < edge
 }

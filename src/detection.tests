@@ -57,6 +57,12 @@ test "a stroke that the recording cuts off is left out" {
   expect edges_in_recording([0, 0, 90, 90, 0, 0]) == [(2, 3)]
 }
 
+test "a stroke is left out if its zero would be read from before the recording" {
+  expect edges_in_recording([5, 5, 5, 90, 90, 5, 5]) == []
+  expect edges_in_recording([5, 5, 5, 5, 90, 90, 5, 5]) == [(4, 5)]
+  expect edges_in_recording([4, 4, 4, 90, 90, 4, 4]) == [(3, 4)]
+}
+
 test "strokes stay apart when the sensor's zero drifts above the water force" {
   expect edges([15, 15, 200, 200, 35, 15, 15, 100, 100, 15, 15]) == [(2, 3), (7, 8)]
 }

@@ -190,8 +190,9 @@ pub spec fn cuts_off_only_at_the_ends(
   every beat in 0..min(seat.timings.size, min(lead.strokes.size, lead.periods.size)) {
     if seat.timings[beat] is :cut_off {
       entry = lead.strokes[beat].entry
-      min(entry, sample_count - entry)
-        <= lead.periods[beat] / 2 + settings.max_length + settings.max_dip
+      reach = lead.periods[beat] / 2 + settings.max_length
+      entry <= reach + max(settings.max_dip, 2 * settings.min_length)
+        or sample_count - entry <= reach + settings.max_dip
     }
   }
 }
