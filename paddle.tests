@@ -88,6 +88,15 @@ test "the lead's own miss isn't taken for a side change, whichever seat paddles 
     == [Pause { kind: :lead_missed, after_stroke: 1, from: 240, to: 400 }]
 }
 
+test "a rest is still a rest if the crew takes one more stroke than the lead" {
+  var outing = Outing { forces: List.filled(6 * 6600, F32(0)) }
+  extra = each(300, 6200)
+  outing.pull(0, [100, 200, 6300, 6400])
+  for seat in 1..6 { outing.pull(seat, [100, 200, extra, 6300, 6400]) }
+  expect analyze(outing.forces, usual).pauses
+    == [Pause { kind: :rest, after_stroke: 1, from: 240, to: 6300 }]
+}
+
 test "pairs of strokes with rests between them keep their period" {
   entries = List.filled_by(20, i => 100 + i / 2 * 600 + i % 2 * 100)
   var outing = Outing { forces: List.filled(6 * 6000, F32(0)) }
