@@ -25,6 +25,43 @@ test "the lead missed a stroke if most of those who were paddling went on" {
   expect kinds(paused, [steady, empty, empty, empty, empty]) == [:lead_missed]
 }
 
+type Beats = Int where 15 <= it <= 300
+
+// Returns a rhythm that leaves out these beats of a steady pace.
+fn sitting_out(beat_count: Int, lag: i8, is_out: fn(Int) -> Bool) -> Rhythm {
+  taken = List.filled_by(beat_count, beat => beat).filter(beat => not is_out(beat))
+  entering_at(taken.map(beat => 100 + 100 * beat + Int(lag) / 4))
+}
+
+// A paddler may stop a little late, start a little early, and take a stray stroke in between.
+type Straggler { lag: i8, stops_late: Straggle, starts_early: Straggle, stray: u16 }
+type Straggle = Int where 0 <= it <= 2
+
+test "a long stop by the whole crew is a rest, however ragged it is" (
+  beats: Beats,
+  crew: [Straggler; 5],
+) {
+  lead = sitting_out(beats + 10, 0, beat => 5 <= beat < 5 + beats)
+  followers = crew.map(seat => {
+    stray = 5 + Int(seat.stray) % beats
+    (first, end) = (5 + seat.stops_late, 5 + beats - seat.starts_early)
+    sitting_out(beats + 10, seat.lag, beat => first <= beat < end and beat != stray)
+  })
+
+  expect kinds(lead, followers) == [:rest]
+}
+
+test "a long stop by the lead alone is its own miss, even if the crew has a break in it" (
+  beats: Beats,
+  lag: i8,
+  break_at: u16,
+) {
+  first = 5 + Int(break_at) % beats
+  lead = sitting_out(beats + 10, 0, beat => 5 <= beat < 5 + beats)
+  follower = sitting_out(beats + 10, lag, beat => first <= beat < first + beats / 3)
+  expect kinds(lead, List.filled(5, follower)) == [:lead_missed]
+}
+
 test "a steady or absent lead has no pauses" {
   expect kinds(with_gaps([100, 110, 90]), []) == []
   expect kinds(entering_at([]), []) == []
