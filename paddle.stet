@@ -50,7 +50,7 @@ export fn analyze(forces: [F32], settings: Settings) -> Report fails BadRecordin
       and rules.lists_pauses_once(result.pauses)
       and every pause in result.pauses {
         rules.pause_is_real(pause, result.seats[0], settings)
-          and rules.blames_the_lead_fairly(pause, result.seats)
+          and rules.blames_the_lead_fairly(pause, result.seats, settings)
       }
   }
 

@@ -4,13 +4,14 @@
 import ./pairing { partner }
 import ./rhythm { Rhythm, rests_after }
 import ./rules
+import ./tuning { Settings }
 
 pub type PauseKind =
   // The crew paused briefly.
   | side_change
   // The crew stopped for longer than `max_side_change`.
   | rest
-  // Most of those who were following the lead paddled on.
+  // Most of those who were following the lead paddled on, and didn't rest for most of the pause.
   | lead_missed
 
 // A break in the lead's rhythm.
@@ -82,6 +83,31 @@ pub fn vote(lead: Rhythm, beat: Size, seat: Rhythm) -> Int {
   claim -1 <= result <= 1
 
   stroke = partner(lead, beat, seat) else return 0
-  restart = lead.strokes[beat + 1].entry - lead.periods[beat + 1] / 2
+  (from, to) = (lead.strokes[beat].exit, lead.strokes[beat + 1].entry)
+
+  // A crew doesn't stop or start all at once, so a stroke or two isn't paddling on.
+  if 2 * time_resting(seat, stroke, to, lead.settings) > to - from { return -1 }
+
+  restart = to - lead.periods[beat + 1] / 2
   if seat.strokes.get(stroke + 1) is some(next) and next.entry < restart { 1 } else { -1 }
+}
+
+// Returns how long a seat spends in rests, from its stroke `first` up to the sample `until`.
+fn time_resting(seat: Rhythm, first: Size, until: Size, settings: Settings) -> Size {
+  require first < seat.strokes.size
+  claim result == rules.time_resting(seat.strokes, first, until, settings)
+
+  var total: Size = 0
+  for index in first..seat.strokes.size {
+    invariant total + rules.time_resting(seat.strokes, index, until, settings)
+      == rules.time_resting(seat.strokes, first, until, settings)
+    invariant total <= min(seat.strokes.get(index)?.entry else until, until)
+
+    exit = seat.strokes[index].exit
+    if exit >= until { break }
+    time_out = min(seat.strokes.get(index + 1)?.entry else until, until) - exit
+    if time_out > settings.max_side_change { total += time_out }
+  }
+
+  total
 }

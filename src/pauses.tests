@@ -25,6 +25,14 @@ test "the lead missed a stroke if most of those who were paddling went on" {
   expect kinds(paused, [steady, empty, empty, empty, empty]) == [:lead_missed]
 }
 
+test "a seat paddled on unless it rested for over half of the lead's pause" {
+  lead = entering_at([100, 200, 1000, 1100])
+  expect kinds(lead, [entering_at([100, 200, 400, 600, 1000])]) == [:lead_missed]
+  expect kinds(lead, [entering_at([100, 200, 400, 599, 1000])]) == [:rest]
+  expect kinds(lead, [entering_at([100, 200, 400, 600, 5000])]) == [:lead_missed]
+  expect kinds(lead, [entering_at([100, 200, 400, 599])]) == [:rest]
+}
+
 type Beats = Int where 15 <= it <= 300
 
 // Returns a rhythm that leaves out these beats of a steady pace.

@@ -32,7 +32,7 @@ proof fn timings_keep_the_rules(
   claim rules.misses_are_real(lead_report, report)
   claim rules.counts_just_steady_strokes(lead_report, report, settings)
   claim every beat in 0..lead.strokes.size - 1 {
-    vote(lead, beat, seat) == rules.vote(lead_report, beat, report)
+    vote(lead, beat, seat) == rules.vote(lead_report, beat, report, settings)
   }
 }
 
@@ -51,16 +51,16 @@ proof fn misses_keep_the_rules(
   claim rules.cuts_off_only_at_the_ends(lead_report, report, channel.sample_count(), settings)
 }
 
-proof fn votes_agree(seats: [SeatReport], crew: [Rhythm], beat: Size) {
+proof fn votes_agree(seats: [SeatReport], crew: [Rhythm], beat: Size, settings: Settings) {
   require seats.size == 6, crew.size == 6, beat + 1 < crew[0].strokes.size
   require every seat in 1..6 {
-    vote(crew[0], beat, crew[seat]) == rules.vote(seats[0], beat, seats[seat])
+    vote(crew[0], beat, crew[seat]) == rules.vote(seats[0], beat, seats[seat], settings)
   }
 
-  claim rules.blames_the_lead_fairly(pause_after(crew[0], beat, crew[1..]), seats)
+  claim rules.blames_the_lead_fairly(pause_after(crew[0], beat, crew[1..]), seats, settings)
 
   spec votes = crew[1..].map(seat => vote(crew[0], beat, seat))
-  prove votes == seats[1..].map(seat => rules.vote(seats[0], beat, seat))
+  prove votes == seats[1..].map(seat => rules.vote(seats[0], beat, seat, settings))
 }
 
 pub proof fn tables_keep_the_rules(
@@ -88,7 +88,7 @@ pub proof fn tables_keep_the_rules(
       and rules.misses_are_real(seats[0], seats[seat])
       and rules.counts_just_steady_strokes(seats[0], seats[seat], settings)
       and every beat in 0..crew[0].strokes.size - 1 {
-        vote(crew[0], beat, crew[seat]) == rules.vote(seats[0], beat, seats[seat])
+        vote(crew[0], beat, crew[seat]) == rules.vote(seats[0], beat, seats[seat], settings)
       }
   } by {
     timings_keep_the_rules(
@@ -117,8 +117,8 @@ pub proof fn tables_keep_the_rules(
 
   claim rules.lists_every_pause(pauses, seats[0], settings)
   claim every pause in pauses { rules.pause_is_real(pause, seats[0], settings) }
-  claim every pause in pauses { rules.blames_the_lead_fairly(pause, seats) } by {
-    votes_agree(seats, crew, pause.after_stroke)
+  claim every pause in pauses { rules.blames_the_lead_fairly(pause, seats, settings) } by {
+    votes_agree(seats, crew, pause.after_stroke, settings)
   }
 }
 

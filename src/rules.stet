@@ -255,24 +255,43 @@ pub spec fn pause_is_real(pause: Pause, lead: SeatReport, settings: Settings) ->
 }
 
 // The lead missed a stroke just when most of the other seats that took this beat paddled on.
-pub spec fn blames_the_lead_fairly(pause: Pause, seats: [SeatReport]) -> Bool {
+pub spec fn blames_the_lead_fairly(pause: Pause, seats: [SeatReport], settings: Settings) -> Bool {
   seats.size == 6
     and (pause.kind is :lead_missed)
-      == (seats[1..].sum(seat => vote(seats[0], pause.after_stroke, seat)) > 0)
+      == (seats[1..].sum(seat => vote(seats[0], pause.after_stroke, seat, settings)) > 0)
 }
 
-// Returns 1 if the seat's next stroke is over half a period before the lead's, 0 if it didn't take
-// this beat, and otherwise -1.
-pub spec fn vote(lead: SeatReport, beat: Int, seat: SeatReport) -> Int {
+// Returns 1 if the seat's next stroke is over half a period before the lead's, and it rests for at
+// most half of the lead's pause. Returns 0 if it didn't take this beat, and otherwise -1.
+pub spec fn vote(lead: SeatReport, beat: Int, seat: SeatReport, settings: Settings) -> Int {
+  stop = lead.strokes.get(beat) else return 0
   restart = lead.strokes.get(beat + 1) else return 0
   period = lead.periods.get(beat + 1) else return 0
   timing = seat.timings.get(beat) else return 0
   if timing is :counted(pair) | :beside_pause(pair) {
     next = seat.strokes.get(pair.stroke + 1) else return -1
-    if 2 * (restart.entry - next.entry) > period { 1 } else { -1 }
+    resting = time_resting(seat.strokes, pair.stroke, restart.entry, settings)
+    if 2 * (restart.entry - next.entry) > period and 2 * resting <= restart.entry - stop.exit {
+      1
+    } else {
+      -1
+    }
   } else {
     0
   }
+}
+
+// Adds up the rests after the stroke `first` and each later one, as far as they come before
+// `until`.
+pub spec fn time_resting(strokes: [Stroke], first: Int, until: Int, settings: Settings) -> Int {
+  decreases strokes.size - first
+
+  if not 0 <= first < strokes.size or strokes[first].exit >= until { return 0 }
+
+  back_in = if is_gap(strokes, first) { min(strokes[first + 1].entry, until) } else { until }
+  time_out = back_in - strokes[first].exit
+  rest = if time_out > settings.max_side_change { time_out } else { 0 }
+  rest + time_resting(strokes, first + 1, until, settings)
 }
 
 pub spec fn averages_as_many_as_counted(seat: SeatReport) -> Bool {
