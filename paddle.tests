@@ -226,6 +226,14 @@ test "a soft catch at the start of the recording isn't taken for a raised zero" 
   expect offsets(analyze(outing.forces, usual).seats[1]) == "cut 0 0"
 }
 
+test "a stroke that's too soon for its zero to be read isn't marked as missed" {
+  var outing = Outing {}
+  outing.pull(1, [0], force: each(F32(5), F32(9), F32(30)), length: 1500)
+  outing.pull(1, [20, 120, 220], force: 200.0)
+  outing.pull(0, [65, 165, 265])
+  expect offsets(analyze(outing.forces, usual).seats[1]) == "cut -45 -45"
+}
+
 // Returns the report on a seat whose 200 N strokes are exactly on the lead's.
 fn on_time_with_zero(zero: Int, stroke_count: Int, seed: Int) -> SeatReport {
   entries = List.filled_by(stroke_count, i => 100 + 100 * i)
