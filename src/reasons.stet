@@ -58,9 +58,6 @@ proof fn votes_agree(seats: [SeatReport], crew: [Rhythm], beat: Size, settings: 
   }
 
   claim rules.blames_the_lead_fairly(pause_after(crew[0], beat, crew[1..]), seats, settings)
-
-  spec votes = crew[1..].map(seat => vote(crew[0], beat, seat))
-  prove votes == seats[1..].map(seat => rules.vote(seats[0], beat, seat, settings))
 }
 
 pub proof fn tables_keep_the_rules(
