@@ -28,6 +28,6 @@ The numbers are the defaults in `Settings`, apart from the nine gaps. The quarte
 - The period at a stroke is the median of the nine gaps between entries around it, or of fewer at the ends. That leaves out each rest, and each gap that's over 130% of the gaps beside it, not counting rests. If none is left, it's the same median over the whole recording, or failing that the stroke's own time from entry to exit.
 - A stroke belongs to the nearest lead stroke, or the earlier of two. If several belong to one, the nearest is paired, or the later of two.
 - A rest, in which the blade is out for over 3 s, is a pause, and so is a gap of over 130% of the period. The strokes on both sides of it stay out of the averages: everyone's if the lead paused, and otherwise just that seat's. So a missed stroke also takes out its two neighbors, unless the seat misses so many that its own period grows.
-- The lead's pause is its own miss if most of the seats that took the stroke before it paddled on. A seat that spent over half of the pause in rests didn't. Otherwise it's a rest or a side change.
+- The lead's pause is its own miss if most of the seats that took the stroke before it paddled on, and rested for at most half of it. Otherwise it's a rest or a side change.
 - A seat with no counted strokes has no average. If the lead has no strokes, nobody has one.
 - `shape_against_lead` covers the lead's stroke and half its length on each side, so it crops a stroke that's further out.
