@@ -437,3 +437,51 @@ test "an average is the plain mean of the counted strokes" (habits: [Habit; 10],
 test "an empty recording has empty tables" {
   expect analyze([], usual).seats.all(seat => seat.strokes.is_empty() and seat.timings.is_empty())
 }
+
+// Every seat takes the same strokes, one a second from sample 500. The fifth rises from sample 900,
+// enters at 904, holds 200 N from 920 to 930, and exits at 946.
+fn plain_outing(stroke_count: Int = 10, samples: Int = 2000) -> Outing {
+  Outing {
+    forces: List.filled_by(6 * samples, i => {
+      (beat, t) = (i / 600 - 5, i / 6 % 100)
+      F32(if 0 <= beat < stroke_count and t <= 50 { min(200, 10 * min(t, 50 - t)) } else { 0 })
+    }),
+  }
+}
+
+// Gives a seat's sensor this zero, which then changes by `drift` at each sample.
+fn Outing.shift(edit self, seat: Int, zero: Int, drift: F64 = 0.0) {
+  for sample in 0..@forces.size / 6 {
+    @forces[6 * sample + seat] += F32(F64(zero) + drift * F64(sample))
+  }
+}
+
+// Returns the rows of a seat that takes all ten plain strokes with this lag.
+fn ten_rows(lag: Int) -> List<Timing> {
+  List.filled_by(10, stroke => Timing.counted(Pair { stroke, entry_offset: lag, exit_offset: lag }))
+}
+
+test "a sensor's zero doesn't change a seat's timing, peaks or shapes" {
+  var outing = plain_outing()
+  outing.shift(1, each(-200, -100, -30, 30, 55, 200))
+  seats = analyze(outing.forces, usual).seats
+  expect seats[1].timings == ten_rows(0)
+  expect seats[1].strokes[4] == detection.Stroke { entry: 904, exit: 946, peak: 200.0 }
+  expect seats[1].strokes.all(stroke => stroke.peak == 200.0)
+  expect seats[1].average == seats[0].average
+}
+
+test "the lead's zero doesn't take away the crew's rows" {
+  var outing = plain_outing()
+  outing.shift(0, 55)
+  for seat in analyze(outing.forces, usual).seats { expect seat.timings == ten_rows(0) }
+}
+
+test "the lead's zero is followed as it drifts" {
+  var outing = plain_outing(300, 31_000)
+  outing.shift(0, 0, drift: 0.003)
+  for seat in analyze(outing.forces, usual).seats {
+    expect seat.timings.size == 300
+    expect seat.timings.all(timing => timing is :counted(_) and is_within_a_sample(timing))
+  }
+}
