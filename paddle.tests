@@ -485,3 +485,62 @@ test "the lead's zero is followed as it drifts" {
     expect seat.timings.all(timing => timing is :counted(_) and is_within_a_sample(timing))
   }
 }
+
+type AnyZero = Int where -200 <= it <= 200
+type Period = Int where 80 <= it <= 130
+type Style { extra_force: u8, period: Period }
+
+fn Style.start(self, beat: Int) -> Int { 100 + beat * @period }
+
+// The first two seats take the same ten strokes. The forces are whole, so adding a zero is exact.
+fn in_unison(style: Style) -> Outing {
+  var outing = Outing {}
+  for seat in 0..2 {
+    outing.arch(seat, List.filled_by(10, beat => style.start(beat)), 60.0 + F64(style.extra_force))
+  }
+
+  Outing { forces: outing.forces.map(force => force.round()) }
+}
+
+// The second seat's strokes must be the lead's, apart from any that are cut off at the start.
+fn expect_unison(forces: [F32], zero: Int) {
+  seats = analyze(forces, usual).seats
+  expect seats[0].strokes.size >= 8
+  for beat, timing in seats[1].timings {
+    lead = seats[0].strokes[beat]
+    if timing.pair() is some(pair) {
+      // A zero that's less than 5 N from 0 counts as 0, which is worth a sample.
+      expect is_within_a_sample(timing)
+      if not 0 < zero.abs() < 5 { expect seats[1].strokes[pair.stroke] == lead }
+    } else {
+      expect timing == :cut_off and lead.entry <= 300
+    }
+  }
+}
+
+test "no steady zero changes a stroke, wherever the recording starts" (
+  style: Style,
+  zero: AnyZero,
+  start: u8,
+) {
+  var outing = in_unison(style)
+  outing.shift(1, zero)
+  expect_unison(outing.forces[6 * Int(start)..], zero)
+}
+
+// In thousandths of a newton a sample, so 5 is 0.5 N a second.
+type Drift = Int where -5 <= it <= 5
+
+test "a noisy zero is followed as it drifts, even through a long rest" (
+  zero: AnyZero,
+  drift: Drift,
+  seed: u32?,
+) {
+  var outing = Outing { forces: List.filled(6 * 7000, F32(0)) }
+  for seat in 0..2 { outing.arch(seat, [400, 500, 600, 6600, 6700, 6800], 200.0) }
+  outing.shift(1, zero, drift: F64(drift) / 1000.0)
+  if seed is some(noise) { outing.disturb(1, 0, noise) }
+  seat = analyze(outing.forces, usual).seats[1]
+  expect seat.strokes.size == 6
+  expect seat.timings.all(timing => timing.pair() is not none and is_within_a_sample(timing))
+}
