@@ -544,3 +544,18 @@ test "a noisy zero is followed as it drifts, even through a long rest" (
   expect seat.strokes.size == 6
   expect seat.timings.all(timing => timing.pair() is not none and is_within_a_sample(timing))
 }
+
+test "a light load before the catch doesn't make a stroke late" {
+  var outing = plain_outing()
+  outing.pull(1, [875], force: 30.0, length: 28)
+  expect analyze(outing.forces, usual).seats[1].timings == ten_rows(0)
+}
+
+test "a drag before the catch doesn't move a stroke, and backing gives none" {
+  var outing = plain_outing()
+  outing.pull(1, List.filled_by(10, beat => 494 + 100 * beat), force: -48.0, length: 6)
+  for sample in 0..2000 { outing.forces[6 * sample + 2] *= -1.0 }
+  seats = analyze(outing.forces, usual).seats
+  expect seats[1].timings == ten_rows(0)
+  expect seats[2].strokes == []
+}
