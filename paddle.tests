@@ -559,3 +559,29 @@ test "a drag before the catch doesn't move a stroke, and backing gives none" {
   expect seats[1].timings == ten_rows(0)
   expect seats[2].strokes == []
 }
+
+// Under 10 N is a sensor's noise, and from 40 N a load would be a plain stroke's entry.
+type Load = Int where -100 <= it < 40 and it.abs() >= 10
+type LoadLength = Int where 1 <= it <= 30
+
+test "no load or drag is taken for the zero, even before every catch" (
+  load: Load,
+  length: LoadLength,
+) {
+  var outing = plain_outing()
+  starts = List.filled_by(10, beat => 501 + 100 * beat - length)
+  outing.pull(1, starts, force: F32(load), length: length)
+  outing.shift(1, each(0, -30, 120))
+  seats = analyze(outing.forces, usual).seats
+  expect seats[1].strokes == seats[0].strokes
+}
+
+test "backing gives no strokes at any zero, wherever the recording starts" (
+  style: Style,
+  zero: AnyZero,
+  start: u8,
+) {
+  var outing = Outing { forces: in_unison(style).forces.map(force => -force) }
+  outing.shift(1, zero)
+  expect analyze(outing.forces[6 * Int(start)..], usual).seats.all(seat => seat.strokes == [])
+}
