@@ -22,6 +22,9 @@ pub data Settings {
   min_length: Size,
   // A stroke with more samples than this is a blade that's held in the water to steer.
   max_length: Size,
+  // A sensor's zero takes up to this long to read, at the start or after a jump. A steady hold that
+  // lasts for 70% of it passes for the zero, so keep it at twice `max_length` or more.
+  zero_time: Size,
   // A gap between entries is a pause if it's longer than this percentage of the stroke period.
   pause_percent: Percent,
   // A pause that's longer than this, from the lead's exit to its next entry, is a rest.
@@ -40,6 +43,7 @@ export fn default_settings(sample_rate: SampleRate) -> Settings {
     max_dip: second / 25,
     min_length: second / 8,
     max_length: second * 3 / 2,
+    zero_time: second * 3,
     pause_percent: 130,
     max_side_change: second * 3,
     shape_points: 101,

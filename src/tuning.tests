@@ -6,6 +6,7 @@ test "the defaults are those that NOTES.md gives" {
     max_dip: 40,
     min_length: 125,
     max_length: 1500,
+    zero_time: 3000,
     pause_percent: 130,
     max_side_change: 3000,
     shape_points: 101,

@@ -1,0 +1,73 @@
+import ./tuning { default_settings }
+
+fn steady(force: Int, samples: Int) -> List<Int> { List.filled(samples, force) }
+
+fn signal_of(readings: [Int]) -> Signal {
+  forces = List.filled_by(readings.size * 6, i => F32(readings[i / 6]))
+  zeroed(Channel { forces, seat: 2 }, default_settings(100))
+}
+
+// Returns the zero at each sample, at 100 samples a second.
+fn zeros(readings: [Int]) -> List<F32> {
+  forces = signal_of(readings).forces
+  List.filled_by(readings.size, i => F32(readings[i]) - forces[i])
+}
+
+type Zero = Int where it == 0 or 5 <= it.abs() <= 200
+type Step = Int where 10 <= it.abs() <= 400
+
+test "a hold of up to 2 s isn't the zero, forward or backward" (zero: Zero, hold: Step, rest: u8) {
+  readings = steady(zero, 300 + Int(rest)) + steady(zero + hold, 200) + steady(zero, 300)
+  expect zeros(readings).all(found => found == F32(zero))
+}
+
+test "a jump is followed within 2.6 s at rest" (before: Zero, after: Zero, rest: u8) {
+  jump = 300 + Int(rest)
+  found = zeros(steady(before, jump) + steady(after, 400))
+  expect found[..jump].all(zero => zero == F32(before))
+  expect found[jump + 260..].all(zero => zero == F32(after))
+}
+
+test "a jump is followed within 3 s while paddling" (before: Zero, after: Zero, phase: u8) {
+  jump = 300 + Int(phase)
+  pull = List.filled_by(1000, i => (10 * min(i % 100, 50 - i % 100)).clamp(0, 200))
+  found = zeros(List.filled_by(1000, i => pull[i] + if i < jump { before } else { after }))
+
+  // A stroke that has begun by then keeps the zero that it had.
+  expect found[(jump + 300).round_up(100)..].all(zero => zero == F32(after))
+}
+
+test "the zero doesn't change during a stroke" (before: Zero, after: Zero, jump: u8) {
+  pull = List.filled_by(800, i => if i % 100 < 50 { 20 + 10 * (i % 100) } else { 0 })
+  found = zeros(
+    steady(before, 300) + List.filled_by(800, i => pull[i] + if i < jump { before } else { after })
+  )
+  for start in 300..1100 by 100 {
+    if found[start + 49] == F32(after) { expect found[start] == F32(after) }
+  }
+}
+
+test "a long pull that's never steady isn't the zero" {
+  readings = steady(30, 300) + List.filled_by(1000, i => 80 + i % 150)
+  expect zeros(readings).all(zero => zero == 30.0)
+}
+
+test "a zero that's less than 5 N from 0 counts as 0" {
+  (zero, found) = each((4, 0), (-4, 0), (5, 5), (-5, -5))
+  expect zeros(steady(zero, 500)) == List.filled(500, F32(found))
+}
+
+test "only a sensor that starts 5 N or more from 0 needs a run-up" {
+  (first, run_up) = each((4, 0), (-4, 0), (5, 300), (-5, 300))
+  signal = signal_of([first] + steady(0, 500))
+  expect (signal.run_up, signal.blind_until) == (run_up, run_up)
+}
+
+test "a sensor that only passes through 0 at the start has its own zero at once" {
+  expect zeros([0, -30, -60] + steady(-100, 400)).all(zero => zero == -100.0)
+}
+
+test "forces stay finite, however far they are from the zero" {
+  forces = List.filled(6 * 400, F32.min_value()) + List.filled(6, F32.max_value())
+  expect zeroed(Channel { forces, seat: 0 }, default_settings(100)).forces[400] == F32.max_value()
+}
