@@ -10,6 +10,7 @@ import ./src/rhythm { Rhythm }
 import ./src/rules
 import ./src/seat_report { SeatReport, report_seat }
 import ./src/tuning { Settings }
+import ./src/zeroing { run_up_limit, seat_signal, zeroed }
 
 // The tables for one recording.
 pub data Report {
@@ -39,9 +40,17 @@ export fn analyze(forces: [F32], settings: Settings) -> Report fails BadRecordin
 
   claim if succeeds {
     every index, seat in result.seats {
-      every stroke in seat.strokes { rules.is_real_stroke(stroke, forces, index, settings) }
-        and rules.misses_were_seen(result.seats[0], seat, forces, index, settings)
-        and rules.cuts_off_only_at_the_ends(result.seats[0], seat, forces.size / 6, settings)
+      signal = seat_signal(forces, index, settings).forces
+      run_up = run_up_limit(forces, index, settings)
+      every stroke in seat.strokes { rules.is_real_stroke(stroke, signal, settings) }
+        and rules.misses_were_seen(result.seats[0], seat, signal, settings)
+        and rules.cuts_off_only_at_the_ends(
+          result.seats[0],
+          seat,
+          forces.size / 6,
+          run_up,
+          settings,
+        )
     }
   }
 
@@ -60,7 +69,7 @@ export fn analyze(forces: [F32], settings: Settings) -> Report fails BadRecordin
         if rules.is_delayed_copy(forces, seat, delay, settings)
             and rules.is_slight(delay, result.seats[0].strokes, settings) {
           rules.lags_by(result.seats[seat], delay)
-            and if rules.ends_at_rest(forces, delay, settings) {
+            and if rules.ends_at_rest(seat_signal(forces, 0, settings).forces, delay, settings) {
               rules.pairs_every_beat(result.seats[seat])
             }
         }
@@ -69,14 +78,15 @@ export fn analyze(forces: [F32], settings: Settings) -> Report fails BadRecordin
   }
 
   recording.check(forces)
-  crew = List.filled_by(
-    seat_count,
-    seat => Rhythm(find_strokes(Channel { forces, seat }, settings), settings),
-  )
-  seats = List.filled_by(
-    seat_count,
-    seat => report_seat(crew[lead_seat], crew[seat], Channel { forces, seat }, settings),
-  )
+
+  // Each seat is finished before the next, so that only one signal is in memory at a time.
+  var crew = List<Rhythm>(), seats = List<SeatReport>()
+  for seat in 0..seat_count {
+    signal = zeroed(Channel { forces, seat }, settings)
+    crew.push(Rhythm(find_strokes(signal, settings), settings))
+    seats.push(report_seat(crew[lead_seat], crew[seat], signal, settings))
+  }
+
   pauses = find_pauses(crew[lead_seat], crew[lead_seat + 1..])
 
   proof reasons.tables_keep_the_rules(seats, pauses, crew, forces, settings)
@@ -85,7 +95,9 @@ export fn analyze(forces: [F32], settings: Settings) -> Report fails BadRecordin
       if rules.is_delayed_copy(forces, seat, delay, settings)
           and rules.is_slight(delay, crew[0].strokes, settings) {
         rules.lags_by(seats[seat], delay)
-          and if rules.ends_at_rest(forces, delay, settings) { rules.pairs_every_beat(seats[seat]) }
+          and if rules.ends_at_rest(seat_signal(forces, 0, settings).forces, delay, settings) {
+            rules.pairs_every_beat(seats[seat])
+          }
       }
     }
   } by {

@@ -1,6 +1,7 @@
 import math { pi }
 import random
 
+import ./src/detection { Stroke }
 import ./src/pauses { PauseKind }
 import ./src/timing { Pair, Timing }
 import ./src/tuning { default_settings }
@@ -135,16 +136,18 @@ test "by default, a stroke goes on through a dip of 40 ms" {
 }
 
 test "a stroke that the recording cuts off isn't marked as missed" {
-  var outing = Outing { forces: List.filled(6 * 255, F32(0)) }
-  outing.pull(0, [5, 105, 205])
-  outing.pull(1, [0], length: 38)
-  outing.pull(1, [102, 202])
-  outing.pull(2, [15, 115])
-  outing.pull(2, [215], length: 40)
+  var outing = Outing { forces: List.filled(6 * 555, F32(0)) }
+  outing.pull(0, [5, 105, 205, 305, 405, 505])
+  outing.pull(1, [1], length: 37)
+  outing.pull(4, [0], length: 38)
+  for seat in [1, 4] { outing.pull(seat, [102, 202, 302, 402, 502]) }
+  outing.pull(2, [15, 115, 215, 315, 415])
+  outing.pull(2, [515], length: 40)
   seats = analyze(outing.forces, usual).seats
-  expect offsets(seats[1]) == "cut -3 -3"
-  expect offsets(seats[2]) == "10 10 cut"
-  expect offsets(seats[3]) == "cut missed cut"
+  expect offsets(seats[1]) == "cut -3 -3 -3 -3 -3"
+  expect offsets(seats[2]) == "10 10 10 10 10 cut"
+  expect offsets(seats[3]) == "cut missed missed missed missed cut"
+  expect offsets(seats[4]) == "cut cut cut -3 -3 -3"
 }
 
 test "a miss near an end is still a miss, if the recording shows all of its time" {
@@ -152,8 +155,13 @@ test "a miss near an end is still a miss, if the recording shows all of its time
   outing.pull(0, [55, 155, 255])
   outing.pull(1, [306], length: 18)
   outing.pull(2, [305], length: 19)
-  outing.pull(3, [104], length: 220)
-  outing.pull(4, [0], length: 220)
+
+  // These two pulls keep rising, since a steady one would pass for the zero.
+  for i in 0..220 {
+    outing.pull(3, [104 + i], force: F32(100 + 2 * i), length: 1)
+    outing.pull(4, [1 + i], force: F32(100 + 2 * i), length: 1)
+  }
+
   seats = analyze(outing.forces, usual).seats
   expect offsets(seats[1]) == "missed missed missed"
   expect offsets(seats[2]) == "missed missed cut"
@@ -164,10 +172,10 @@ test "a miss near an end is still a miss, if the recording shows all of its time
 }
 
 test "wherever the recording starts or stops, a crew that's in time misses nothing" {
-  var outing = Outing { forces: List.filled(6 * 700, F32(0)) }
+  var outing = Outing { forces: List.filled(6 * 1000, F32(0)) }
   zero = each(0, 30)
   for seat, lag in [0, -48, -20, 3, 20, 48] {
-    entries = [100, 200, 300, 400, 500].map(entry => entry + lag)
+    entries = [100, 200, 300, 400, 500, 600, 700, 800].map(entry => entry + lag)
     outing.arch(seat, entries, 200.0)
     outing.pull(
       seat,
@@ -179,7 +187,7 @@ test "wherever the recording starts or stops, a crew that's in time misses nothi
   }
 
   cut = each(0..120)
-  for forces in [outing.forces[6 * (40 + cut)..], outing.forces[..6 * (610 - cut)]] {
+  for forces in [outing.forces[6 * (40 + cut)..], outing.forces[..6 * (910 - cut)]] {
     for seat in analyze(forces, usual).seats {
       expect seat.timings.size >= 4 and not seat.timings.has(:missed)
     }
@@ -208,7 +216,7 @@ test "a stroke isn't timed if the recording starts in its dip" {
 
 test "a recording that starts just before a stroke doesn't change a copy's lag" {
   var outing = Outing {}
-  outing.arch(0, [each(5, 10, 15), 110, 210], 200.0)
+  outing.arch(0, [each(5, 10, 15), 110, 210, 310, 410], 200.0)
   outing.disturb(0, 30, 1)
   for sample in 7..1500 {
     outing.forces[6 * sample + 1] = outing.forces[6 * (sample - 7)]
@@ -220,24 +228,24 @@ test "a recording that starts just before a stroke doesn't change a copy's lag" 
 
 test "a soft catch at the start of the recording isn't taken for a raised zero" {
   var outing = Outing {}
-  outing.arch(0, [5, 105, 205], 200.0)
-  outing.arch(1, [5, 105, 205], 200.0)
-  for entry in [0, 100, 200] { outing.pull(1, [entry], force: 30.0, length: 8) }
-  expect offsets(analyze(outing.forces, usual).seats[1]) == "cut 0 0"
+  outing.arch(0, [5, 105, 205, 305, 405], 200.0)
+  outing.arch(1, [5, 105, 205, 305, 405], 200.0)
+  for entry in [0, 100, 200, 300, 400] { outing.pull(1, [entry], force: 30.0, length: 8) }
+  expect offsets(analyze(outing.forces, usual).seats[1]) == "cut cut cut 0 0"
 }
 
 test "a stroke that's too soon for its zero to be read isn't marked as missed" {
   var outing = Outing {}
-  outing.pull(1, [0], force: each(F32(5), F32(9), F32(30)), length: 1500)
-  outing.pull(1, [20, 120, 220], force: 200.0)
-  outing.pull(0, [65, 165, 265])
-  expect offsets(analyze(outing.forces, usual).seats[1]) == "cut -45 -45"
+  outing.pull(1, [0], force: F32(each(5, 9, 30, -5, -200)), length: 1500)
+  outing.pull(1, [20, 120, 220, 320, 420], force: 200.0)
+  outing.pull(0, [65, 165, 265, 365, 465])
+  expect offsets(analyze(outing.forces, usual).seats[1]) == "cut cut cut -45 -45"
 }
 
 // Returns the report on a seat whose 200 N strokes are exactly on the lead's.
 fn on_time_with_zero(zero: Int, stroke_count: Int, seed: Int) -> SeatReport {
-  entries = List.filled_by(stroke_count, i => 100 + 100 * i)
-  var outing = Outing { forces: List.filled(6 * (200 + 100 * stroke_count), F32(0)) }
+  entries = List.filled_by(stroke_count, i => 400 + 100 * i)
+  var outing = Outing { forces: List.filled(6 * (500 + 100 * stroke_count), F32(0)) }
   for seat in 0..2 { outing.arch(seat, entries, 200.0) }
   outing.disturb(1, zero, seed)
   analyze(outing.forces, usual).seats[1]
@@ -252,16 +260,14 @@ test "a zero of 48 N doesn't make a seat look early" {
   seat = on_time_with_zero(48, 100, 1)
   average = seat.average else panic("its strokes count")
   expect seat.timings.all(is_within_a_sample) and average.entry_offset.abs() < 0.5
-
-  // The noise just reaches a fifth of the peak, which is where strokes begin to be lost.
-  expect seat.strokes.size == 99
+  expect seat.strokes.size == 100
 }
 
-test "at any raised zero, a stroke is timed rightly or not at all" (seed: u32) {
+test "at any raised zero, every stroke is timed rightly" (seed: u32) {
   zero = each(0, 5, 10, 20, 30, 40, 45, 47, 48, 49, 50, 51, 52, 55, 80)
   seat = on_time_with_zero(zero, 6, seed)
   expect seat.timings.all(is_within_a_sample)
-  if zero <= 45 { expect seat.strokes.size == 6 }
+  expect seat.strokes.size == 6
 }
 
 test "without a lead, nobody has an average" {
@@ -305,7 +311,7 @@ test "a delayed copy of the lead lags by exactly its delay" (pulls: [Pull; 5], d
   }
 }
 
-type Zero = Int where -40 <= it <= 30
+type Zero = Int where -200 <= it <= 200
 type Dip = Int where 0 <= it <= 4
 type Recovery = brisk | steady | side_change | rest
 type Effort { extra_force: u8, dip: Dip, recovery: Recovery }
@@ -320,8 +326,8 @@ table samples_to_next_entry(recovery: Recovery) -> Int {
 // Draws a lead with dips, pauses, noise and a zero. The first three strokes are steady, so that
 // there's an average.
 fn rough_lead(efforts: [Effort], zero: Zero, seed: Int) -> Outing {
-  var outing = Outing { forces: List.filled(6 * (500 + 400 * efforts.size), F32(0)) }, entry = 330
-  outing.arch(0, [30, 130, 230], 200.0)
+  var outing = Outing { forces: List.filled(6 * (800 + 400 * efforts.size), F32(0)) }, entry = 630
+  outing.arch(0, [330, 430, 530], 200.0)
   for effort in efforts {
     outing.arch(0, [entry], 200.0 + F64(effort.extra_force))
     outing.pull(0, [entry + 12], force: 0.0, length: effort.dip)
@@ -372,11 +378,13 @@ test "trimming a recording may drop a stroke at an end, but doesn't change one" 
   whole = analyze(forces, usual).seats[0].strokes
 
   // If noise takes a zero to both sides of 5 N, it may or may not count, which is worth a sample.
-  slack = if 2 <= zero < 8 { 1 } else { 0 }
+  slack = if 2 <= zero.abs() < 8 { 1 } else { 0 }
   for cut in 300..400 {
-    for (from, to) in [(cut, 900), (0, cut)] {
+    for (from, to) in [(cut, 1200), (cut + 300, 1200), (0, cut + 300)] {
       kept = analyze(forces[6 * from..6 * to], usual).seats[0].strokes
-      expect kept.size >= whole.count(stroke => from + 30 < stroke.entry and stroke.exit + 30 < to)
+      run_up = if zero.abs() < 2 and forces[6 * from].abs() < 5.0 { 30 } else { 300 + slack }
+      expect kept.size
+        >= whole.count(stroke => from + run_up < stroke.entry and stroke.exit + 30 < to)
       for stroke in kept {
         expect whole.any(original => {
           (from + stroke.entry - original.entry).abs() <= slack
@@ -466,7 +474,7 @@ test "a sensor's zero doesn't change a seat's timing, peaks or shapes" {
   outing.shift(1, each(-200, -100, -30, 30, 55, 200))
   seats = analyze(outing.forces, usual).seats
   expect seats[1].timings == ten_rows(0)
-  expect seats[1].strokes[4] == detection.Stroke { entry: 904, exit: 946, peak: 200.0 }
+  expect seats[1].strokes[4] == Stroke { entry: 904, exit: 946, peak: 200.0 }
   expect seats[1].strokes.all(stroke => stroke.peak == 200.0)
   expect seats[1].average == seats[0].average
 }
@@ -486,7 +494,6 @@ test "the lead's zero is followed as it drifts" {
   }
 }
 
-type AnyZero = Int where -200 <= it <= 200
 type Period = Int where 80 <= it <= 130
 type Style { extra_force: u8, period: Period }
 
@@ -502,10 +509,23 @@ fn in_unison(style: Style) -> Outing {
   Outing { forces: outing.forces.map(force => force.round()) }
 }
 
+// Trims the start, but not to where the second seat's pull hides its zero for over 40 ms. Nothing
+// tells that from a good sensor at rest, so it has tests of its own.
+fn Outing.from(self, start: Int, zero: Int) -> [F32] {
+  var forces = @forces[6 * start..]
+  while zero.abs() >= 5
+      and forces[1].abs() < 5.0
+      and [1, 2, 3, 4].all(sample => forces[6 * sample + 1].abs() < 10.0) {
+    forces = forces[6..]
+  }
+
+  forces
+}
+
 // The second seat's strokes must be the lead's, apart from any that are cut off at the start.
 fn expect_unison(forces: [F32], zero: Int) {
   seats = analyze(forces, usual).seats
-  expect seats[0].strokes.size >= 8
+  expect seats[0].strokes.size >= 4  // The trimming and the run-up take six at most.
   for beat, timing in seats[1].timings {
     lead = seats[0].strokes[beat]
     if timing.pair() is some(pair) {
@@ -520,19 +540,26 @@ fn expect_unison(forces: [F32], zero: Int) {
 
 test "no steady zero changes a stroke, wherever the recording starts" (
   style: Style,
-  zero: AnyZero,
+  zero: Zero,
   start: u8,
 ) {
   var outing = in_unison(style)
   outing.shift(1, zero)
-  expect_unison(outing.forces[6 * Int(start)..], zero)
+  expect_unison(outing.from(start, zero), zero)
+}
+
+test "a recording that starts where a stroke hides the zero blames nobody" {
+  var outing = plain_outing()
+  zero = each(-200, -100, -30)
+  outing.shift(1, zero)
+  for start in 500..600 { expect_unison(outing.forces[6 * start..], zero) }
 }
 
 // In thousandths of a newton a sample, so 5 is 0.5 N a second.
 type Drift = Int where -5 <= it <= 5
 
 test "a noisy zero is followed as it drifts, even through a long rest" (
-  zero: AnyZero,
+  zero: Zero,
   drift: Drift,
   seed: u32?,
 ) {
@@ -578,10 +605,17 @@ test "no load or drag is taken for the zero, even before every catch" (
 
 test "backing gives no strokes at any zero, wherever the recording starts" (
   style: Style,
-  zero: AnyZero,
+  zero: Zero,
   start: u8,
 ) {
   var outing = Outing { forces: in_unison(style).forces.map(force => -force) }
   outing.shift(1, zero)
-  expect analyze(outing.forces[6 * Int(start)..], usual).seats.all(seat => seat.strokes == [])
+  expect analyze(outing.from(start, zero), usual).seats.all(seat => seat.strokes == [])
+}
+
+test "a zero that backing hides at the start is followed like a jump" {
+  var outing = in_unison(Style { extra_force: 12, period: 80 })
+  outing.forces = outing.forces.map(force => 50.0 - force)
+  strokes = analyze(outing.forces[6 * 111..], usual).seats[1].strokes
+  expect strokes.all(stroke => stroke.exit < 300)
 }

@@ -1,10 +1,11 @@
 // Averages the timing and the shape of the strokes that it's given.
 
 import ./detection { Stroke }
-import ./recording { Channel }
 import ./tuning { ShapePoints }
+import ./zeroing { Signal }
 
-// A seat's average stroke. Times are in samples, and a positive offset is late.
+// A seat's average stroke. Times are in samples, and a positive offset is late. Forces are measured
+// from the sensor's zero.
 pub data Average {
   // How many strokes were averaged.
   stroke_count: Size,
@@ -21,8 +22,8 @@ pub data Average {
 
 pub data PairedStroke { own: Stroke, lead: Stroke }
 
-pub fn average_of(pairs: [PairedStroke], channel: Channel, points: ShapePoints) -> Average? {
-  require every pair in pairs { pair.own.exit < channel.sample_count() }
+pub fn average_of(pairs: [PairedStroke], signal: Signal, points: ShapePoints) -> Average? {
+  require every pair in pairs { pair.own.exit < signal.sample_count() }
   claim (result is none) == pairs.is_empty()
   claim if result is some(average) { average.stroke_count == pairs.size }
 
@@ -35,8 +36,8 @@ pub fn average_of(pairs: [PairedStroke], channel: Channel, points: ShapePoints) 
     entry_offset,
     entry_spread: mean(entry_offsets.map(offset => (offset - entry_offset).powi(2))).sqrt(),
     exit_offset: mean(pairs.map(pair => F64(pair.own.exit - pair.lead.exit))),
-    shape: mean_shape(pairs, channel, points, own_window),
-    shape_against_lead: mean_shape(pairs, channel, points, lead_window),
+    shape: mean_shape(pairs, signal, points, own_window),
+    shape_against_lead: mean_shape(pairs, signal, points, lead_window),
   }
 }
 
@@ -57,11 +58,11 @@ fn lead_window(pair: PairedStroke) -> Window {
 
 fn mean_shape(
   pairs: [PairedStroke],
-  channel: Channel,
+  signal: Signal,
   points: ShapePoints,
   window_for: fn(PairedStroke) -> Window,
 ) -> List<F64> {
-  require every pair in pairs { pair.own.exit < channel.sample_count() }
+  require every pair in pairs { pair.own.exit < signal.sample_count() }
 
   var totals = List.filled(points, 0.0)
   for pair in pairs {
@@ -69,7 +70,7 @@ fn mean_shape(
     for point in 0..points {
       // Dividing last makes a point that falls on the entry or the exit land on it exactly.
       time = window.start + window.length * F64(point) / F64(points - 1)
-      totals[point] += force_during(pair.own, channel, time)
+      totals[point] += force_during(pair.own, signal, time)
     }
   }
 
@@ -78,12 +79,12 @@ fn mean_shape(
 
 // Interpolates between a stroke's samples. It reads no others, so a neighboring stroke that was
 // left out can't leak into an average.
-fn force_during(stroke: Stroke, channel: Channel, time: F64) -> F64 {
-  require stroke.exit < channel.sample_count()
+fn force_during(stroke: Stroke, signal: Signal, time: F64) -> F64 {
+  require stroke.exit < signal.sample_count()
 
   before = time.floor().to_int(0, stroke.exit - stroke.entry) else return 0.0
   after = time.ceil().to_int(0, stroke.exit - stroke.entry) else return 0.0
-  from = F64(channel.force(stroke.entry + before))
-  to = F64(channel.force(stroke.entry + after))
+  from = F64(signal.force(stroke.entry + before))
+  to = F64(signal.force(stroke.entry + after))
   from + (to - from) * (time - F64(before))
 }

@@ -1,7 +1,3 @@
-fn on_every_seat(signal: [Int]) -> List<F32> {
-  List.filled_by(signal.size * 6, i => F32(signal[i / 6]))
-}
-
 fn paired(own: (Int, Int), lead: (Int, Int)) -> PairedStroke {
   PairedStroke {
     own: Stroke { entry: own.0, exit: own.1, peak: 100.0 },
@@ -10,8 +6,8 @@ fn paired(own: (Int, Int), lead: (Int, Int)) -> PairedStroke {
 }
 
 fn averaged(signal: [Int], pairs: [PairedStroke], points: Int) -> Average {
-  forces = on_every_seat(signal)
-  average_of(pairs, Channel { forces, seat: 1 }, points) else panic("there are strokes")
+  forces = signal.map(force => F32(force))
+  average_of(pairs, Signal { forces }, points) else panic("there are strokes")
 }
 
 test "a short stroke and a long one are stretched alike, and weigh the same" {

@@ -3,14 +3,15 @@
 
 part of detection
 
-// This says what `rules.is_delayed_copy` does, of two channels.
-spec fn is_delayed(echo: Channel, lead: Channel, delay: Int, settings: Settings) -> Bool {
+// This says what `rules.is_delayed_copy` does, of two signals.
+pub spec fn is_delayed(echo: Signal, lead: Signal, delay: Int, settings: Settings) -> Bool {
   count = lead.sample_count()
   echo.sample_count() == count
     and 0 <= delay < count
-    and force_of(lead, 0) < settings.water_force / 2.0
+    and lead.run_up == 0
+    and echo.run_up == 0
     and every at in 0..settings.max_dip + 1 { force_of(lead, at) < settings.water_force }
-    and every at in 0..delay { force_of(echo, at) < settings.water_force / 2.0 }
+    and every at in 0..delay { force_of(echo, at) < settings.water_force }
     and every at in delay..count { identical(force_of(echo, at), force_of(lead, at - delay)) }
 }
 
@@ -21,36 +22,31 @@ pub spec fn are_delayed(echoes: [Stroke], strokes: [Stroke], delay: Int) -> Bool
   }
 }
 
-pub proof fn strokes_are_delayed(forces: [F32], seat: Seat, delay: Size, settings: Settings) {
-  require rules.is_delayed_copy(forces, seat, delay, settings)
+pub proof fn strokes_are_delayed(echo: Signal, lead: Signal, delay: Size, settings: Settings) {
+  require is_delayed(echo, lead, delay, settings)
 
-  spec echo = Channel { forces, seat }
-  spec lead = Channel { forces, seat: 0 }
   claim are_delayed(find_strokes(echo, settings), find_strokes(lead, settings), delay)
-  claim if rules.ends_at_rest(forces, delay, settings) {
+  claim if rules.ends_at_rest(lead.forces, delay, settings) {
     find_strokes(echo, settings).size == find_strokes(lead, settings).size
   }
 
-  prove settings.water_force / 2.0 <= settings.water_force
   air_is_skipped(echo, 0, delay, settings)
   later_strokes_are_delayed(echo, lead, delay, 0, settings)
 }
 
-spec fn force_of(channel: Channel, sample: Int) -> F32 {
-  rules.force_at(channel.forces, channel.seat, sample)
-}
+spec fn force_of(signal: Signal, sample: Int) -> F32 { rules.force_in(signal.forces, sample) }
 
-spec fn strokes_from(channel: Channel, first: Int, settings: Settings) -> [Stroke] {
-  decreases channel.sample_count() - first
+spec fn strokes_from(signal: Signal, first: Int, settings: Settings) -> [Stroke] {
+  decreases signal.sample_count() - first
 
-  if not 0 <= first < channel.sample_count() { return [] }
-  if force_of(channel, first) < settings.water_force {
-    return strokes_from(channel, first + 1, settings)
+  if not 0 <= first < signal.sample_count() { return [] }
+  if force_of(signal, first) < settings.water_force {
+    return strokes_from(signal, first + 1, settings)
   }
 
-  (peak_at, exit) = follow_to_exit(channel, first, settings)
-  later = strokes_from(channel, exit + 1, settings)
-  if stroke_in(channel, first, peak_at, exit, settings) is some(stroke) {
+  (peak_at, exit) = follow_to_exit(signal, first, settings)
+  later = strokes_from(signal, exit + 1, settings)
+  if stroke_in(signal, first, peak_at, exit, settings) is some(stroke) {
     [stroke] + later
   } else {
     later
@@ -58,25 +54,25 @@ spec fn strokes_from(channel: Channel, first: Int, settings: Settings) -> [Strok
 }
 
 spec fn followed(
-  channel: Channel,
+  signal: Signal,
   at: Int,
   peak_at: Int,
   exit: Int,
   settings: Settings,
 ) -> (Int, Int) {
-  decreases channel.sample_count() - at
+  decreases signal.sample_count() - at
 
-  if at >= channel.sample_count() { return (peak_at, exit) }
+  if at >= signal.sample_count() { return (peak_at, exit) }
 
-  (force, peak) = (force_of(channel, at), force_of(channel, peak_at))
-  if force > peak { return followed(channel, at + 1, at, at, settings) }
-  if force >= edge_force(peak, settings) { return followed(channel, at + 1, peak_at, at, settings) }
+  (force, peak) = (force_of(signal, at), force_of(signal, peak_at))
+  if force > peak { return followed(signal, at + 1, at, at, settings) }
+  if force >= edge_force(peak, settings) { return followed(signal, at + 1, peak_at, at, settings) }
   if at - exit > settings.max_dip { return (peak_at, exit) }
-  followed(channel, at + 1, peak_at, exit, settings)
+  followed(signal, at + 1, peak_at, exit, settings)
 }
 
 spec fn traced_back(
-  channel: Channel,
+  signal: Signal,
   limit: Int,
   end: Int,
   entry: Int,
@@ -88,58 +84,41 @@ spec fn traced_back(
   if end <= limit { return entry }
 
   at = end - 1
-  if force_of(channel, at) >= edge { return traced_back(channel, limit, at, at, edge, settings) }
+  if force_of(signal, at) >= edge { return traced_back(signal, limit, at, at, edge, settings) }
   if entry - at > settings.max_dip { return entry }
-  traced_back(channel, limit, at, entry, edge, settings)
+  traced_back(signal, limit, at, entry, edge, settings)
 }
 
-spec fn traced_on(
-  channel: Channel,
-  at: Int,
-  limit: Int,
-  exit: Int,
-  edge: F32,
-  settings: Settings,
-) -> Int {
-  decreases limit + 1 - at
-
-  if at > limit { return exit }
-  if force_of(channel, at) >= edge { return traced_on(channel, at + 1, limit, at, edge, settings) }
-  if at - exit > settings.max_dip { return exit }
-  traced_on(channel, at + 1, limit, exit, edge, settings)
-}
-
-proof fn air_is_skipped(channel: Channel, first: Size, end: Size, settings: Settings) {
-  require first <= end <= channel.sample_count()
-  require every at in first..end { force_of(channel, at) < settings.water_force }
+proof fn air_is_skipped(signal: Signal, first: Size, end: Size, settings: Settings) {
+  require first <= end <= signal.sample_count()
+  require every at in first..end { force_of(signal, at) < settings.water_force }
   decreases end - first
 
-  claim identical(strokes_from(channel, first, settings), strokes_from(channel, end, settings))
+  claim identical(strokes_from(signal, first, settings), strokes_from(signal, end, settings))
 
-  if first < end { air_is_skipped(channel, first + 1, end, settings) }
+  if first < end { air_is_skipped(signal, first + 1, end, settings) }
 }
 
-proof fn nothing_is_whole_at_the_end(channel: Channel, first: Size, settings: Settings) {
-  require first + settings.max_dip + 1 >= channel.sample_count()
-  decreases channel.sample_count() - first
+proof fn nothing_is_whole_at_the_end(signal: Signal, first: Size, settings: Settings) {
+  require first + settings.max_dip + 1 >= signal.sample_count()
+  decreases signal.sample_count() - first
 
-  claim strokes_from(channel, first, settings).size == 0
+  claim strokes_from(signal, first, settings).size == 0
 
-  if first < channel.sample_count() {
-    nothing_is_whole_at_the_end(channel, first + 1, settings)
-    nothing_is_whole_at_the_end(channel, follow_to_exit(channel, first, settings).1 + 1, settings)
+  if first < signal.sample_count() {
+    nothing_is_whole_at_the_end(signal, first + 1, settings)
+    nothing_is_whole_at_the_end(signal, follow_to_exit(signal, first, settings).1 + 1, settings)
   }
 }
 
 proof fn later_strokes_are_delayed(
-  echo: Channel,
-  lead: Channel,
+  echo: Signal,
+  lead: Signal,
   delay: Size,
   first: Size,
   settings: Settings,
 ) {
   require is_delayed(echo, lead, delay, settings), first + delay <= lead.sample_count()
-  require lead.seat == 0
   decreases lead.sample_count() - first
 
   spec echoes = strokes_from(echo, first + delay, settings)
@@ -166,8 +145,8 @@ proof fn later_strokes_are_delayed(
 }
 
 proof fn following_is_delayed(
-  echo: Channel,
-  lead: Channel,
+  echo: Signal,
+  lead: Signal,
   delay: Size,
   at: Size,
   peak_at: Size,
@@ -205,8 +184,8 @@ proof fn following_is_delayed(
 }
 
 proof fn stroke_is_delayed(
-  echo: Channel,
-  lead: Channel,
+  echo: Signal,
+  lead: Signal,
   delay: Size,
   first: Size,
   peak_at: Size,
@@ -228,20 +207,13 @@ proof fn stroke_is_delayed(
     echoed is none
   }
 
-  peak = lead.force(peak_at)
-  rough_edge = edge_force(peak, settings)
-  entry = trace_back(lead, first, peak_at, rough_edge, settings)
-  tracing_back_is_delayed(echo, lead, delay, first, peak_at, peak_at, rough_edge, settings)
-  zero = zero_before(lead, entry, rough_edge, settings)
-  zero_is_the_same(echo, lead, delay, entry, rough_edge, settings)
-  edge = zero + edge_force(peak - zero, settings)
-  tracing_back_is_delayed(echo, lead, delay, entry, peak_at, peak_at, edge, settings)
-  tracing_on_is_delayed(echo, lead, delay, peak_at + 1, last, peak_at, edge, settings)
+  edge = edge_force(lead.force(peak_at), settings)
+  tracing_back_is_delayed(echo, lead, delay, first, peak_at, peak_at, edge, settings)
 }
 
 proof fn tracing_back_is_delayed(
-  echo: Channel,
-  lead: Channel,
+  echo: Signal,
+  lead: Signal,
   delay: Size,
   limit: Size,
   end: Size,
@@ -259,42 +231,4 @@ proof fn tracing_back_is_delayed(
     tracing_back_is_delayed(echo, lead, delay, limit, end - 1, end - 1, edge, settings)
     tracing_back_is_delayed(echo, lead, delay, limit, end - 1, entry, edge, settings)
   }
-}
-
-proof fn tracing_on_is_delayed(
-  echo: Channel,
-  lead: Channel,
-  delay: Size,
-  at: Size,
-  limit: Size,
-  exit: Size,
-  edge: F32,
-  settings: Settings,
-) {
-  require is_delayed(echo, lead, delay, settings), limit + delay < lead.sample_count()
-  decreases limit + 1 - at
-
-  claim traced_on(echo, at + delay, limit + delay, exit + delay, edge, settings)
-    == traced_on(lead, at, limit, exit, edge, settings) + delay
-
-  if at <= limit {
-    tracing_on_is_delayed(echo, lead, delay, at + 1, limit, at, edge, settings)
-    tracing_on_is_delayed(echo, lead, delay, at + 1, limit, exit, edge, settings)
-  }
-}
-
-proof fn zero_is_the_same(
-  echo: Channel,
-  lead: Channel,
-  delay: Size,
-  entry: Size,
-  edge: F32,
-  settings: Settings,
-) {
-  require is_delayed(echo, lead, delay, settings), entry + delay < lead.sample_count()
-
-  claim identical(
-    zero_before(echo, entry + delay, edge, settings),
-    zero_before(lead, entry, edge, settings),
-  )
 }

@@ -1,4 +1,6 @@
+import ./recording { Channel }
 import ./tuning { default_settings }
+import ./zeroing { zeroed }
 
 const brief = Settings { ..default_settings(100), max_dip: 1, min_length: 2, max_length: 6 }
 
@@ -7,17 +9,21 @@ fn on_seat_two(signal: [Int]) -> List<F32> {
   List.filled_by(signal.size * 6, i => F32(if i % 6 == 2 { signal[i / 6] } else { 999 }))
 }
 
+fn strokes_of_seat_two(forces: [F32], settings: Settings) -> List<Stroke> {
+  find_strokes(zeroed(Channel { forces, seat: 2 }, settings), settings)
+}
+
 // Returns each stroke's entry and exit.
 fn edges_in_recording(signal: [Int]) -> List<(Int, Int)> {
   forces = on_seat_two(signal)
-  strokes = find_strokes(Channel { forces, seat: 2 }, brief)
+  strokes = strokes_of_seat_two(forces, brief)
   strokes.map(stroke => (Int(stroke.entry), Int(stroke.exit)))
 }
 
 // Does the same for a part of a recording, outside which the sensor holds its readings.
 fn edges(signal: [Int]) -> List<(Int, Int)> {
-  longer = List.filled(5, signal.first() else 0) + signal + List.filled(5, signal.last() else 0)
-  edges_in_recording(longer).map(((entry, exit)) => (entry - 5, exit - 5))
+  longer = List.filled(300, signal.first() else 0) + signal + List.filled(5, signal.last() else 0)
+  edges_in_recording(longer).map(((entry, exit)) => (entry - 300, exit - 300))
 }
 
 test "a stroke runs between its crossings of a fifth of its peak" {
@@ -27,8 +33,7 @@ test "a stroke runs between its crossings of a fifth of its peak" {
 test "a stroke's peak is its greatest force" {
   forces =
     [0.0, 0.0, 60.0, 123.25, 0.0, 123.0, 0.0, 0.0].flat_map(force => List.filled(6, F32(force)))
-  expect find_strokes(Channel { forces, seat: 2 }, brief)
-    == [Stroke { entry: 2, exit: 5, peak: 123.25 }]
+  expect strokes_of_seat_two(forces, brief) == [Stroke { entry: 2, exit: 5, peak: 123.25 }]
 }
 
 test "a weak paddler enters at the same sample as a strong one" {
@@ -52,14 +57,16 @@ test "silence, splashes, knocks, steering and backing aren't strokes" {
 }
 
 test "a stroke that the recording cuts off is left out" {
-  expect edges_in_recording([90, 90, 0, 0, 90, 90, 0, 0, 90, 90]) == [(4, 5)]
+  air = List.filled(300, 0)
+  expect edges_in_recording([90, 90] + air + [90, 90, 0, 0, 90, 90]) == [(302, 303)]
   expect edges_in_recording([0, 90, 90, 0, 0, 90, 90, 0, 0, 90, 90, 0]) == [(5, 6)]
   expect edges_in_recording([0, 0, 90, 90, 0, 0]) == [(2, 3)]
 }
 
 test "a stroke is left out if its zero would be read from before the recording" {
-  expect edges_in_recording([5, 5, 5, 90, 90, 5, 5]) == []
-  expect edges_in_recording([5, 5, 5, 5, 90, 90, 5, 5]) == [(4, 5)]
+  zero = each(5, -5)
+  expect edges_in_recording(List.filled(300, zero) + [90, 90, zero, zero]) == []
+  expect edges_in_recording(List.filled(301, zero) + [90, 90, zero, zero]) == [(301, 302)]
   expect edges_in_recording([4, 4, 4, 90, 90, 4, 4]) == [(3, 4)]
 }
 
@@ -67,27 +74,27 @@ test "strokes stay apart when the sensor's zero drifts above the water force" {
   expect edges([15, 15, 200, 200, 35, 15, 15, 100, 100, 15, 15]) == [(2, 3), (7, 8)]
 }
 
-test "edges are measured from a raised zero" {
-  zero = each(0, 5, 12, 24)
+test "edges are measured from the zero" {
+  zero = each(0, 5, 12, 24, 200, -5, -40, -200)
   expect edges([0, 0, 0, 0, 19, 20, 100, 20, 19, 0].map(force => force + zero)) == [(5, 7)]
 }
 
 test "a glitch in the air doesn't hide a raised zero" {
   var signal: List<Int> = [24, 24, 24, 24, 24, 43, 44, 124, 44, 43, 24]
   signal[each(0..5)] = each(0, -500)
-  expect edges(signal) == [(6, 8)]
+  expect edges([24] + signal) == [(7, 9)]
 }
 
 test "the stroke before isn't taken for a raised zero" {
   air = List.filled(5, 0)
   forces = on_seat_two(air + List.filled(30, 300) + air + List.filled(30, 100) + air)
-  strokes = find_strokes(Channel { forces, seat: 2 }, default_settings(100))
+  strokes = strokes_of_seat_two(forces, default_settings(100))
   expect strokes.map(stroke => (Int(stroke.entry), Int(stroke.exit))) == [(5, 34), (40, 69)]
 }
 
 test "a slow stroke's own rise isn't taken for a raised zero" {
   forces = on_seat_two(List.filled_by(250, i => max(300 - 4 * (i - 125).abs(), 0)))
-  expect find_strokes(Channel { forces, seat: 2 }, default_settings(100))
+  expect strokes_of_seat_two(forces, default_settings(100))
     == [Stroke { entry: 65, exit: 185, peak: 300.0 }]
 }
 
@@ -97,8 +104,8 @@ test "a raised zero doesn't make a stroke of a splash or a knock" {
   expect edges([24, 24, 24, 30, 124, 30, 24]) == []
 }
 
-test "a zero that's faint, or below 0, is taken for 0" {
-  zero = each(4, -40)
+test "a zero that's faint is taken for 0" {
+  zero = each(4, -4)
   expect edges([zero, zero, zero, zero, 19, 20, 100, 20, 19, zero]) == [(5, 7)]
 }
 

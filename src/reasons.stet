@@ -8,6 +8,7 @@ import ./rhythm { Rhythm }
 import ./rules
 import ./seat_report { SeatReport, reports_on }
 import ./tuning { Settings }
+import ./zeroing { run_up_limit, seat_signal, zeroed }
 
 spec fn shows(report: SeatReport, seat: Rhythm, settings: Settings) -> Bool {
   identical(report.strokes, seat.strokes)
@@ -45,10 +46,16 @@ proof fn misses_keep_the_rules(
   settings: Settings,
 ) {
   require shows(lead_report, lead, settings)
-  require reports_on(report, lead, seat, coverage_of(channel, settings))
+  require reports_on(report, lead, seat, coverage_of(zeroed(channel, settings), settings))
 
-  claim rules.misses_were_seen(lead_report, report, channel.forces, channel.seat, settings)
-  claim rules.cuts_off_only_at_the_ends(lead_report, report, channel.sample_count(), settings)
+  claim rules.misses_were_seen(lead_report, report, zeroed(channel, settings).forces, settings)
+  claim rules.cuts_off_only_at_the_ends(
+    lead_report,
+    report,
+    channel.sample_count(),
+    run_up_limit(channel.forces, channel.seat, settings),
+    settings,
+  )
 }
 
 proof fn votes_agree(seats: [SeatReport], crew: [Rhythm], beat: Size, settings: Settings) {
@@ -74,7 +81,7 @@ pub proof fn tables_keep_the_rules(
         seats[seat],
         crew[0],
         crew[seat],
-        coverage_of(Channel { forces, seat }, settings),
+        coverage_of(seat_signal(forces, seat, settings), settings),
       )
   }
 
@@ -93,14 +100,25 @@ pub proof fn tables_keep_the_rules(
       seats[seat],
       crew[0],
       crew[seat],
-      coverage_of(Channel { forces, seat }, settings),
+      coverage_of(seat_signal(forces, seat, settings), settings),
       settings,
     )
   }
 
   claim every seat in 0..6 {
-    rules.misses_were_seen(seats[0], seats[seat], forces, seat, settings)
-      and rules.cuts_off_only_at_the_ends(seats[0], seats[seat], forces.size / 6, settings)
+    rules.misses_were_seen(
+      seats[0],
+      seats[seat],
+      seat_signal(forces, seat, settings).forces,
+      settings,
+    )
+      and rules.cuts_off_only_at_the_ends(
+        seats[0],
+        seats[seat],
+        forces.size / 6,
+        run_up_limit(forces, seat, settings),
+        settings,
+      )
   } by {
     misses_keep_the_rules(
       seats[0],
@@ -129,16 +147,23 @@ pub proof fn copy_shows_its_delay(
   settings: Settings,
 ) {
   require identical(lead.settings, settings)
-  require identical(lead.strokes, find_strokes(Channel { forces, seat: 0 }, settings))
-  require identical(echo.strokes, find_strokes(Channel { forces, seat }, settings))
-  require reports_on(report, lead, echo, coverage_of(Channel { forces, seat }, settings))
+  require identical(lead.strokes, find_strokes(seat_signal(forces, 0, settings), settings))
+  require identical(echo.strokes, find_strokes(seat_signal(forces, seat, settings), settings))
+  require reports_on(report, lead, echo, coverage_of(seat_signal(forces, seat, settings), settings))
   require rules.is_delayed_copy(forces, seat, delay, settings)
   require rules.is_slight(delay, lead.strokes, settings)
 
   claim rules.lags_by(report, delay)
-  claim if rules.ends_at_rest(forces, delay, settings) { rules.pairs_every_beat(report) }
+  claim if rules.ends_at_rest(seat_signal(forces, 0, settings).forces, delay, settings) {
+    rules.pairs_every_beat(report)
+  }
 
-  strokes_are_delayed(forces, seat, delay, settings)
+  strokes_are_delayed(
+    seat_signal(forces, seat, settings),
+    seat_signal(forces, 0, settings),
+    delay,
+    settings,
+  )
   prove every beat in 0..lead.strokes.size {
     partner(lead, beat, echo) == if beat < echo.strokes.size { some(beat) } else { none }
   } by {

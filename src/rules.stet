@@ -11,17 +11,18 @@ pub spec fn force_at(forces: [F32], seat: Int, sample: Int) -> F32 {
   forces.get(6 * sample + seat) else 0.0
 }
 
+// Does the same for a signal, which is one seat's forces, measured from its sensor's zero.
+pub spec fn force_in(signal: [F32], sample: Int) -> F32 { signal.get(sample) else 0.0 }
+
 // A stroke is further from each end of the recording than a dip can last. It has a stroke's length,
 // and its peak is its greatest force.
-pub spec fn is_real_stroke(stroke: Stroke, forces: [F32], seat: Int, settings: Settings) -> Bool {
+pub spec fn is_real_stroke(stroke: Stroke, signal: [F32], settings: Settings) -> Bool {
   settings.max_dip < stroke.entry
-    and stroke.exit + settings.max_dip < forces.size / 6 - 1
+    and stroke.exit + settings.max_dip < signal.size - 1
     and settings.min_length <= stroke.exit - stroke.entry + 1 <= settings.max_length
     and stroke.peak >= settings.min_peak
-    and any at in stroke.entry..stroke.exit + 1 {
-      identical(force_at(forces, seat, at), stroke.peak)
-    }
-    and every at in stroke.entry..stroke.exit + 1 { not force_at(forces, seat, at) > stroke.peak }
+    and any at in stroke.entry..stroke.exit + 1 { identical(force_in(signal, at), stroke.peak) }
+    and every at in stroke.entry..stroke.exit + 1 { not force_in(signal, at) > stroke.peak }
 }
 
 pub spec fn offsets_are_exact(lead: SeatReport, seat: SeatReport) -> Bool {
@@ -147,14 +148,13 @@ pub spec fn misses_are_real(lead: SeatReport, seat: SeatReport) -> Bool {
 pub spec fn misses_were_seen(
   lead: SeatReport,
   seat: SeatReport,
-  forces: [F32],
-  seat_index: Int,
+  signal: [F32],
   settings: Settings,
 ) -> Bool {
   every beat, timing in seat.timings {
     every entry: Int {
       if timing is :missed and is_in_time(entry, lead, beat) {
-        entry > settings.max_dip and not runs_off_the_end(entry, forces, seat_index, settings)
+        entry > settings.max_dip and not runs_off_the_end(entry, signal, settings)
       }
     }
   }
@@ -172,11 +172,11 @@ pub spec fn is_in_time(entry: Int, lead: SeatReport, beat: Int) -> Bool {
 
 // The blade is in the water from this entry to within a dip of the end, for no longer than a stroke
 // can last.
-pub spec fn runs_off_the_end(entry: Int, forces: [F32], seat: Int, settings: Settings) -> Bool {
-  count = forces.size / 6
+pub spec fn runs_off_the_end(entry: Int, signal: [F32], settings: Settings) -> Bool {
+  count = signal.size
   entry >= count or any exit in max(count - 1 - settings.max_dip, entry)..count {
     exit - entry < settings.max_length
-      and every at in entry..exit + 1 { force_at(forces, seat, at) >= settings.water_force }
+      and every at in entry..exit + 1 { force_in(signal, at) >= settings.water_force }
   }
 }
 
@@ -185,16 +185,23 @@ pub spec fn cuts_off_only_at_the_ends(
   lead: SeatReport,
   seat: SeatReport,
   sample_count: Int,
+  run_up: Int,
   settings: Settings,
 ) -> Bool {
   every beat in 0..min(seat.timings.size, min(lead.strokes.size, lead.periods.size)) {
     if seat.timings[beat] is :cut_off {
       entry = lead.strokes[beat].entry
       reach = lead.periods[beat] / 2 + settings.max_length
-      entry <= reach + max(settings.max_dip, 2 * settings.min_length)
+      entry <= reach + max(settings.max_dip, run_up)
         or sample_count - entry <= reach + settings.max_dip
     }
   }
+}
+
+// A sensor gets time for its zero to be read, unless it starts near 0 and mostly stays there.
+pub spec fn longest_run_up(first_reading: F32, opening_level: F32, settings: Settings) -> Int {
+  is_near_0 = first_reading.abs() < settings.water_force / 2.0 and opening_level == 0.0
+  if is_near_0 { 0 } else { settings.zero_time }
 }
 
 spec fn apart(a: Stroke, b: Stroke) -> Int { (a.entry - b.entry).abs() }
@@ -307,19 +314,20 @@ pub spec fn averages_as_many_as_counted(seat: SeatReport) -> Bool {
 pub spec fn is_delayed_copy(forces: [F32], seat: Int, delay: Int, settings: Settings) -> Bool {
   count = forces.size / 6
   0 <= delay < count
-    and force_at(forces, 0, 0) < settings.water_force / 2.0
-    and every at in 0..settings.max_dip + 1 { force_at(forces, 0, at) < settings.water_force }
-    and every at in 0..delay { force_at(forces, seat, at) < settings.water_force / 2.0 }
+    and force_at(forces, 0, 0).abs() < settings.water_force / 2.0
+    and every at in 0..settings.max_dip + 1 { force_at(forces, 0, at).abs() < settings.water_force }
+    and every at in 0..delay {
+      force_at(forces, seat, at).abs() < settings.water_force / 2.0
+    }
     and every at in delay..count {
       identical(force_at(forces, seat, at), force_at(forces, 0, at - delay))
     }
 }
 
 // The delayed signal ends with more air than a dip has.
-pub spec fn ends_at_rest(forces: [F32], delay: Int, settings: Settings) -> Bool {
-  count = forces.size / 6
-  every at in count - delay - settings.max_dip - 1..count {
-    force_at(forces, 0, at) < settings.water_force
+pub spec fn ends_at_rest(lead: [F32], delay: Int, settings: Settings) -> Bool {
+  every at in lead.size - delay - settings.max_dip - 1..lead.size {
+    force_in(lead, at) < settings.water_force
   }
 }
 

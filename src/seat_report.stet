@@ -2,11 +2,11 @@
 
 import ./averaging { Average, PairedStroke, average_of }
 import ./detection { Coverage, Stroke, coverage_of }
-import ./recording { Channel }
 import ./rhythm { Rhythm }
 import ./rules
 import ./timing { Timing, timing_at }
 import ./tuning { Settings }
+import ./zeroing { Signal }
 
 // What one seat did. Times are in samples.
 pub data SeatReport {
@@ -27,16 +27,16 @@ pub spec fn reports_on(report: SeatReport, lead: Rhythm, seat: Rhythm, coverage:
     and every beat, timing in report.timings { timing == timing_at(lead, beat, seat, coverage) }
 }
 
-pub fn report_seat(lead: Rhythm, seat: Rhythm, channel: Channel, settings: Settings) -> SeatReport {
-  proved require every stroke in seat.strokes { stroke.exit < channel.sample_count() }
-  claim reports_on(result, lead, seat, coverage_of(channel, settings))
+pub fn report_seat(lead: Rhythm, seat: Rhythm, signal: Signal, settings: Settings) -> SeatReport {
+  proved require every stroke in seat.strokes { stroke.exit < signal.sample_count() }
+  claim reports_on(result, lead, seat, coverage_of(signal, settings))
   claim rules.pairs_each_stroke_once(result)
   claim rules.averages_as_many_as_counted(result)
 
-  coverage = coverage_of(channel, settings)
+  coverage = coverage_of(signal, settings)
   timings = List.filled_by(lead.strokes.size, beat => timing_at(lead, beat, seat, coverage))
   counted = counted_strokes(timings, lead.strokes, seat.strokes)
-  average = average_of(counted, channel, settings.shape_points)
+  average = average_of(counted, signal, settings.shape_points)
   SeatReport { strokes: seat.strokes, periods: seat.periods, timings, average }
 }
 

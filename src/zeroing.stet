@@ -1,10 +1,11 @@
 // Finds what a sensor reads in the air, and measures its forces from there.
 //
 // A level is a band, `water_force` wide, in which the sensor has lately spent some time. The zero
-// stays with its level for as long as that is one, and otherwise moves to the commonest level. The
-// lowest wouldn't do, since that may be a pull backward.
+// stays with its level until the sensor has all but left it, and then moves to the commonest one.
+// The lowest wouldn't do, since that may be a pull backward.
 
-import ./recording { Channel }
+import ./recording { Channel, Seat }
+import ./rules
 import ./tuning { Settings }
 
 // Times here are in ticks, which by default last 50 ms. The window and the longest wait have to fit
@@ -15,6 +16,9 @@ const level_ticks = 8
 const shortest_wait = 3
 const longest_wait = 8
 
+// This is longer than a window, in which the tops of three weak strokes could outlast the air.
+const opening_ticks = 120
+
 // One seat's forces, measured from its sensor's zero.
 pub data Signal {
   forces: List<F32>,
@@ -24,18 +28,37 @@ pub data Signal {
   blind_until: Size = 0,
 }
 
+pub fn Signal.sample_count(self) -> Size { @forces.size }
+
+pub fn Signal.force(self, sample: Size) -> F32 {
+  require sample < @sample_count()
+
+  @forces[sample]
+}
+
 pub fn zeroed(channel: Channel, settings: Settings) -> Signal {
   claim result.forces.size == channel.sample_count()
+  claim result.blind_until <= run_up_limit(channel.forces, channel.seat, settings)
 
   if channel.sample_count() == 0 { return Signal { forces: [] } }
 
   opening = opening_level(channel, settings)
   first_zero = if starts_at_rest(channel, settings) { 0.0 } else { opening }
-  run_up = if reading(channel, 0, settings) == 0.0 { 0 } else { settings.zero_time }
+  starts_at_0 = first_zero == 0.0 and is_faint(channel.force(0), settings)
+  run_up = if starts_at_0 { 0 } else { settings.zero_time }
 
-  // What looks like rest at 0 may be the top of a stroke, on a sensor that reads far below 0.
-  blind_until = if opening <= -settings.min_peak { settings.zero_time } else { run_up }
+  // What looks like rest at 0 may be a slow part of a stroke, on a sensor whose zero is lower.
+  blind_until = if opening < 0.0 { settings.zero_time } else { run_up }
   Signal { forces: subtract_zero(channel, first_zero, settings), run_up, blind_until }
+}
+
+pub spec fn seat_signal(forces: [F32], seat: Seat, settings: Settings) -> Signal {
+  zeroed(Channel { forces, seat }, settings)
+}
+
+pub spec fn run_up_limit(forces: [F32], seat: Seat, settings: Settings) -> Int {
+  opening = opening_level(Channel { forces, seat }, settings)
+  rules.longest_run_up(rules.force_at(forces, seat, 0), opening, settings)
 }
 
 fn starts_at_rest(channel: Channel, settings: Settings) -> Bool {
@@ -43,18 +66,19 @@ fn starts_at_rest(channel: Channel, settings: Settings) -> Bool {
     if not channel.force(sample).abs() < settings.water_force { return false }
   }
 
-  reading(channel, 0, settings) == 0.0
+  is_faint(channel.force(0), settings)
 }
 
-// Returns the commonest level in the recording's first window.
-fn opening_level(channel: Channel, settings: Settings) -> F32 {
+// Returns the commonest level at the start of the recording.
+pub fn opening_level(channel: Channel, settings: Settings) -> F32 {
   var readings = List<F32>()
-  for tick in 0..window_ticks {
+  for tick in 0..opening_ticks {
     sample = samples_in(tick, settings)
-    if sample < channel.sample_count() { readings.push(reading(channel, sample, settings)) }
+    if sample < channel.sample_count() { readings.push(channel.force(sample)) }
   }
 
-  commonest_level(readings, settings) else 0.0
+  readings.sort()
+  level_of(fullest_band(readings, settings), readings, settings) else 0.0
 }
 
 // Each sample's zero comes only from the samples up to it, so it's the same wherever the recording
@@ -67,15 +91,15 @@ fn subtract_zero(channel: Channel, first_zero: F32, settings: Settings) -> List<
   var forces = List<F32>(), timer = Timer {}, level = first_zero, zero = first_zero
   forces.reserve(channel.sample_count())
   for sample in 0..channel.sample_count() {
+    force = channel.force(sample)
     if sample >= timer_start {
-      timer = timer.after(reading(channel, sample, settings))
-      if timer.is_due(settings) {
-        (timer, level) = (Timer {}, checked_level(channel, sample, level, first_zero, settings))
+      timer = timer.after(force, settings)
+      if timer.since_check == 0 {
+        level = checked_level(channel, sample, level, first_zero, settings)
       }
     }
 
     // A new zero waits for the blade to be out, so that it can't change the shape of a stroke.
-    force = channel.force(sample)
     if force - level < settings.water_force { zero = level }
     forces.push(finite_difference(force, zero))
   }
@@ -88,30 +112,29 @@ fn finite_difference(a: F32, b: F32) -> F32 { (a - b).clamp(F32.min_value(), F32
 
 fn first_movement(channel: Channel, settings: Settings) -> Size {
   for sample in 0..channel.sample_count() {
-    if reading(channel, sample, settings) != 0.0 { return sample }
+    if not is_faint(channel.force(sample), settings) { return sample }
   }
 
   channel.sample_count()
 }
 
-// Says when to check the zero, which is too slow to do at every sample. A check comes a short wait
-// after the largest reading since the last. At fixed times, a noisy signal and its delayed copy
-// would be checked at different readings, and get slightly different zeros.
+// Says when to check the zero, which is too slow to do at every sample. A check comes when a
+// reading has stayed the largest for a short wait, or failing that after a long one. At fixed
+// times, a noisy signal and its delayed copy would be checked at different readings, and get
+// different zeros.
 type Timer { largest: F32 = 0.0, since_largest: Size = 0, since_check: Size = 0 }
 
-fn Timer.after(self, force: F32) -> Timer {
-  proved require @since_largest <= @since_check < 1 << 56
+fn Timer.after(self, force: F32, settings: Settings) -> Timer {
+  is_larger = force.abs() > @largest
+  since_largest = if is_larger { 0 } else { @since_largest + 1 }
+  if since_largest >= samples_in(shortest_wait, settings) { return Timer {} }
 
-  if force.abs() > @largest {
-    Timer { largest: force.abs(), since_largest: 0, since_check: @since_check + 1 }
-  } else {
-    Timer { ..self, since_largest: @since_largest + 1, since_check: @since_check + 1 }
+  is_overdue = @since_check + 1 >= samples_in(longest_wait, settings)
+  Timer {
+    largest: if is_larger { force.abs() } else { @largest },
+    since_largest,
+    since_check: if is_overdue { 0 } else { @since_check + 1 },
   }
-}
-
-fn Timer.is_due(self, settings: Settings) -> Bool {
-  @since_largest >= samples_in(shortest_wait, settings)
-    or @since_check >= samples_in(longest_wait, settings)
 }
 
 // Returns the zero's level at `now`. Before the recording, the sensor is taken to read
@@ -125,43 +148,57 @@ fn checked_level(
 ) -> F32 {
   require now < channel.sample_count()
 
-  readings = List.filled_by(window_ticks, tick => {
+  var readings = List.filled_by(window_ticks, tick => {
     sample = now - samples_in(tick, settings)
-    if sample < 0 { first_zero } else { reading(channel, sample, settings) }
+    if sample < 0 { first_zero } else { channel.force(sample) }
   })
 
-  nearby = readings.filter(force => (force - level).abs() < settings.water_force)
-  commonest_level(nearby, settings) else commonest_level(readings, settings) else level
+  readings.sort()
+  own = fullest_band(near(level, readings, settings), settings)
+  if level_of(own, readings, settings) is some(drifted) { return drifted }
+
+  // With little time in the air, the tops of the strokes can be about as common.
+  rival = fullest_band(readings, settings)
+  if rival.size <= 2 * own.size { return level }
+  level_of(rival, readings, settings) else level
 }
 
-// Returns the median of the band that has the most readings, or of the lowest such band. Returns
-// none if that has too few to be a level.
-fn commonest_level(take readings: List<F32>, settings: Settings) -> F32? {
-  readings.sort()
-
-  // The band is `size` readings from `first`, and grows wherever one more would fit.
+// Returns the readings in the band that has the most, or in the lowest such band.
+fn fullest_band(sorted: [F32], settings: Settings) -> [F32] {
+  // The band is `size` readings from `first`, and moves to wherever one more would fit.
   var first: Size = 0, size: Size = 0
-  for last in 0..readings.size {
+  for last in 0..sorted.size {
     invariant first + size <= last
 
-    if readings[last] - readings[last - size] < settings.water_force {
+    if sorted[last] - sorted[last - size] < settings.water_force {
       (first, size) = (last - size, size + 1)
     }
   }
 
-  if size < level_ticks { none } else { readings[first + size / 2] }
+  sorted[first..first + size]
 }
 
-// Faint readings count as 0, so that a good sensor's noise doesn't move its edges.
-fn reading(channel: Channel, sample: Size, settings: Settings) -> F32 {
-  require sample < channel.sample_count()
+// Returns the middle of the noise around a band, which can be wider than the band. Returns none if
+// the band has too few readings to be a level.
+fn level_of(band: [F32], sorted: [F32], settings: Settings) -> F32? {
+  if band.size < level_ticks { return none }
 
-  force = channel.force(sample)
-  if force.abs() < settings.water_force / 2.0 { 0.0 } else { force }
+  noise = near(band[band.size / 2], sorted, settings)
+  median = try noise.get(noise.size / 2)
+
+  // A faint level counts as 0, so that a good sensor's noise doesn't move its edges.
+  if is_faint(median, settings) { 0.0 } else { median }
 }
+
+fn near(level: F32, sorted: [F32], settings: Settings) -> [F32] {
+  upper = sorted[sorted.partition_point(force => level - force >= settings.water_force)..]
+  upper[..upper.partition_point(force => force - level < settings.water_force)]
+}
+
+fn is_faint(force: F32, settings: Settings) -> Bool { force.abs() < settings.water_force / 2.0 }
 
 fn samples_in(ticks: Size, settings: Settings) -> Size {
-  require ticks <= ticks_in_zero_time
+  require ticks <= opening_ticks
 
   ticks * settings.zero_time / ticks_in_zero_time
 }

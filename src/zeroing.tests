@@ -24,7 +24,7 @@ test "a hold of up to 2 s isn't the zero, forward or backward" (zero: Zero, hold
 test "a jump is followed within 2.6 s at rest" (before: Zero, after: Zero, rest: u8) {
   jump = 300 + Int(rest)
   found = zeros(steady(before, jump) + steady(after, 400))
-  expect found[..jump].all(zero => zero == F32(before))
+  expect found[299..jump].all(zero => zero == F32(before))
   expect found[jump + 260..].all(zero => zero == F32(after))
 }
 
@@ -45,6 +45,11 @@ test "the zero doesn't change during a stroke" (before: Zero, after: Zero, jump:
   for start in 300..1100 by 100 {
     if found[start + 49] == F32(after) { expect found[start] == F32(after) }
   }
+}
+
+test "the tops of slow strokes aren't the zero, though the blade is hardly out for longer" {
+  pull = List.filled_by(1500, i => (5 * min(i % 150, 120 - i % 150)).clamp(0, 230))
+  expect zeros(steady(0, 300) + pull).all(zero => zero == 0.0)
 }
 
 test "a long pull that's never steady isn't the zero" {
