@@ -619,3 +619,28 @@ test "a zero that backing hides at the start is followed like a jump" {
   strokes = analyze(outing.forces[6 * 111..], usual).seats[1].strokes
   expect strokes.all(stroke => stroke.exit < 300)
 }
+
+test "a knock in a stroke isn't its peak" {
+  var outing = plain_outing()
+  outing.pull(1, [925], force: F32(each(500, 900, 1200)), length: each(1, 2))
+  seat = analyze(outing.forces, usual).seats[1]
+  expect seat.timings == ten_rows(0)
+  expect seat.strokes[4].peak == 200.0
+}
+
+test "a tap before the catch isn't the entry" {
+  var outing = plain_outing()
+  outing.pull(1, [900], force: 80.0, length: 1)
+  expect analyze(outing.forces, usual).seats[1].timings == ten_rows(0)
+}
+
+test "a delayed copy has its exact lag, with a zero and a knock" {
+  var outing = plain_outing()
+  outing.pull(0, [925], force: 1200.0, length: 1)
+  outing.shift(0, -100)
+  for sample in 0..2000 {
+    outing.forces[6 * sample + 1] = outing.forces[6 * max(sample - 7, 0)]
+  }
+
+  expect analyze(outing.forces, usual).seats[1].timings == ten_rows(7)
+}
