@@ -644,3 +644,32 @@ test "a delayed copy has its exact lag, with a zero and a knock" {
 
   expect analyze(outing.forces, usual).seats[1].timings == ten_rows(7)
 }
+
+// A knock comes `at` samples after a stroke starts to rise.
+type Knock { at: KnockTime, length: KnockLength, force: u16 }
+type KnockTime = Int where -15 <= it <= 65
+type KnockLength = Int where 1 <= it <= 2
+
+fn Outing.knock(edit self, seat: Int, stroke_start: Int, knock: Knock) {
+  for i in 0..knock.length {
+    @forces[6 * (stroke_start + knock.at + i) + seat] += F32(knock.force)
+  }
+}
+
+test "a knock moves an edge by its own length at most, and not at all if it stands clear" (
+  style: Style,
+  knock: Knock,
+) {
+  var outing = in_unison(style)
+  outing.knock(1, style.start(4), knock)
+  outing.shift(1, each(0, -100))
+  seats = analyze(outing.forces, usual).seats
+  expect not seats[1].timings.has(:missed)
+
+  (lead, start) = (seats[0].strokes[4], style.start(4) + knock.at)
+  is_clear = start + knock.length < lead.entry or start > lead.exit + 1
+  limit = if is_clear { 0 } else { knock.length }
+  pair = seats[1].timings[4].pair() else panic("the stroke isn't cut off")
+  expect pair.entry_offset.abs() <= limit and pair.exit_offset.abs() <= limit
+  expect lead.peak <= seats[1].strokes[pair.stroke].peak <= 60.0 + F32(style.extra_force)
+}
