@@ -5,14 +5,17 @@ part of detection
 
 // This says what `rules.is_delayed_copy` does, of two signals.
 pub spec fn is_delayed(echo: Signal, lead: Signal, delay: Int, settings: Settings) -> Bool {
-  count = lead.sample_count()
-  echo.sample_count() == count
-    and 0 <= delay < count
-    and lead.run_up == 0
-    and echo.run_up == 0
-    and every at in 0..settings.max_dip + 1 { force_of(lead, at) < settings.water_force }
-    and every at in 0..delay { force_of(echo, at) < settings.water_force }
-    and every at in delay..count { identical(force_of(echo, at), force_of(lead, at - delay)) }
+  lead.run_up == 0 and echo.run_up == 0 and is_echo(echo.forces, lead.forces, delay, settings)
+}
+
+spec fn is_echo(echo: [F32], lead: [F32], delay: Int, settings: Settings) -> Bool {
+  echo.size == lead.size
+    and delay >= 0
+    and every at in 0..settings.max_dip + 1 { rules.force_in(lead, at) < settings.water_force }
+    and every at in 0..delay { rules.force_in(echo, at) < settings.water_force }
+    and every at in delay..echo.size {
+      identical(rules.force_in(echo, at), rules.force_in(lead, at - delay))
+    }
 }
 
 // The end of the recording may leave the last strokes without echoes.
@@ -24,196 +27,286 @@ pub spec fn are_delayed(echoes: [Stroke], strokes: [Stroke], delay: Int) -> Bool
 
 pub proof fn strokes_are_delayed(echo: Signal, lead: Signal, delay: Size, settings: Settings) {
   require is_delayed(echo, lead, delay, settings)
+  require every force in lead.forces + echo.forces { force.is_finite() }
 
-  claim are_delayed(find_strokes(echo, settings), find_strokes(lead, settings), delay)
-  claim if rules.ends_at_rest(lead.forces, delay, settings) {
-    find_strokes(echo, settings).size == find_strokes(lead, settings).size
+  spec echoes = find_strokes(echo, settings)
+  spec strokes = find_strokes(lead, settings)
+  claim are_delayed(echoes, strokes, delay)
+  claim every stroke in strokes[echoes.size..] {
+    not rules.copy_is_whole(stroke.exit, lead.forces, delay, settings)
   }
 
-  air_is_skipped(echo, 0, delay, settings)
-  later_strokes_are_delayed(echo, lead, delay, 0, settings)
+  spec echo_held = held_forces(echo.forces, settings.max_knock)
+  spec held = held_forces(lead.forces, settings.max_knock)
+  held_forces_are_delayed(echo, echo_held, lead, held, delay, settings)
+  air_is_skipped(echo, echo_held, 0, delay, settings)
+  later_strokes_are_delayed(echo, echo_held, lead, held, delay, 0, settings)
 }
 
-spec fn force_of(signal: Signal, sample: Int) -> F32 { rules.force_in(signal.forces, sample) }
+spec fn strokes_from(signal: Signal, held: [F32], first: Int, settings: Settings) -> [Stroke] {
+  decreases held.size - first
+  claim every stroke in result { stroke.exit >= first + settings.max_knock }
 
-spec fn strokes_from(signal: Signal, first: Int, settings: Settings) -> [Stroke] {
-  decreases signal.sample_count() - first
+  if not 0 <= first < held.size <= signal.sample_count() - settings.max_knock { return [] }
+  if held[first] < settings.water_force { return strokes_from(signal, held, first + 1, settings) }
 
-  if not 0 <= first < signal.sample_count() { return [] }
-  if force_of(signal, first) < settings.water_force {
-    return strokes_from(signal, first + 1, settings)
-  }
-
-  (peak_at, exit) = follow_to_exit(signal, first, settings)
-  later = strokes_from(signal, exit + 1, settings)
-  if stroke_in(signal, first, peak_at, exit, settings) is some(stroke) {
+  (peak_at, last) = follow_pull(held, first, settings)
+  later = strokes_from(signal, held, last + settings.max_knock + 1, settings)
+  if stroke_in(signal, held, first, peak_at, last, settings) is some(stroke) {
     [stroke] + later
   } else {
     later
   }
 }
 
-spec fn followed(
-  signal: Signal,
-  at: Int,
-  peak_at: Int,
-  exit: Int,
-  settings: Settings,
-) -> (Int, Int) {
-  decreases signal.sample_count() - at
+spec fn followed(held: [F32], at: Int, peak_at: Int, last: Int, settings: Settings) -> (Int, Int) {
+  decreases held.size - at
 
-  if at >= signal.sample_count() { return (peak_at, exit) }
+  if at >= held.size { return (peak_at, last) }
 
-  (force, peak) = (force_of(signal, at), force_of(signal, peak_at))
-  if force > peak { return followed(signal, at + 1, at, at, settings) }
-  if force >= edge_force(peak, settings) { return followed(signal, at + 1, peak_at, at, settings) }
-  if at - exit > settings.max_dip { return (peak_at, exit) }
-  followed(signal, at + 1, peak_at, exit, settings)
+  (force, peak) = (rules.force_in(held, at), rules.force_in(held, peak_at))
+  if force > peak { return followed(held, at + 1, at, at, settings) }
+  if force >= edge_force(peak, settings) { return followed(held, at + 1, peak_at, at, settings) }
+  if at - last > held_dip(settings) { return (peak_at, last) }
+  followed(held, at + 1, peak_at, last, settings)
 }
 
-spec fn traced_back(
-  signal: Signal,
-  limit: Int,
-  end: Int,
-  entry: Int,
-  edge: F32,
-  settings: Settings,
-) -> Int {
+spec fn traced_back(forces: [F32], limit: Int, end: Int, entry: Int, edge: F32, dip: Int) -> Int {
   decreases end - limit
 
   if end <= limit { return entry }
 
   at = end - 1
-  if force_of(signal, at) >= edge { return traced_back(signal, limit, at, at, edge, settings) }
-  if entry - at > settings.max_dip { return entry }
-  traced_back(signal, limit, at, entry, edge, settings)
+  if rules.force_in(forces, at) >= edge { return traced_back(forces, limit, at, at, edge, dip) }
+  if entry - at > dip { return entry }
+  traced_back(forces, limit, at, entry, edge, dip)
 }
 
-proof fn air_is_skipped(signal: Signal, first: Size, end: Size, settings: Settings) {
-  require first <= end <= signal.sample_count()
-  require every at in first..end { force_of(signal, at) < settings.water_force }
+proof fn held_forces_are_delayed(
+  echo: Signal,
+  echo_held: [F32],
+  lead: Signal,
+  held: [F32],
+  delay: Size,
+  settings: Settings,
+) {
+  require is_delayed(echo, lead, delay, settings)
+  require are_held_forces(echo_held, echo.forces, settings.max_knock)
+  require are_held_forces(held, lead.forces, settings.max_knock)
+
+  claim is_echo(echo_held, held, delay, settings)
+}
+
+proof fn air_is_skipped(signal: Signal, held: [F32], first: Size, end: Size, settings: Settings) {
+  require first <= end
+  require every at in first..end { rules.force_in(held, at) < settings.water_force }
   decreases end - first
 
-  claim identical(strokes_from(signal, first, settings), strokes_from(signal, end, settings))
+  claim identical(
+    strokes_from(signal, held, first, settings),
+    strokes_from(signal, held, end, settings),
+  )
 
-  if first < end { air_is_skipped(signal, first + 1, end, settings) }
+  if first < end { air_is_skipped(signal, held, first + 1, end, settings) }
 }
 
-proof fn nothing_is_whole_at_the_end(signal: Signal, first: Size, settings: Settings) {
-  require first + settings.max_dip + 1 >= signal.sample_count()
-  decreases signal.sample_count() - first
+proof fn nothing_is_whole_at_the_end(signal: Signal, held: [F32], first: Size, settings: Settings) {
+  require first + held_dip(settings) + 1 >= signal.sample_count()
+  decreases held.size - first
 
-  claim strokes_from(signal, first, settings).size == 0
+  claim strokes_from(signal, held, first, settings).size == 0
 
-  if first < signal.sample_count() {
-    nothing_is_whole_at_the_end(signal, first + 1, settings)
-    nothing_is_whole_at_the_end(signal, follow_to_exit(signal, first, settings).1 + 1, settings)
+  if first < held.size <= signal.sample_count() - settings.max_knock {
+    exit = follow_pull(held, first, settings).1 + settings.max_knock
+    nothing_is_whole_at_the_end(signal, held, first + 1, settings)
+    nothing_is_whole_at_the_end(signal, held, exit + 1, settings)
   }
 }
 
 proof fn later_strokes_are_delayed(
   echo: Signal,
+  echo_held: [F32],
   lead: Signal,
+  held: [F32],
   delay: Size,
   first: Size,
   settings: Settings,
 ) {
-  require is_delayed(echo, lead, delay, settings), first + delay <= lead.sample_count()
-  decreases lead.sample_count() - first
+  require is_delayed(echo, lead, delay, settings), is_echo(echo_held, held, delay, settings)
+  require are_held_forces(held, lead.forces, settings.max_knock)
+  decreases held.size - first
 
-  spec echoes = strokes_from(echo, first + delay, settings)
-  spec strokes = strokes_from(lead, first, settings)
-  spec ends_at_rest = rules.ends_at_rest(lead.forces, delay, settings)
+  spec echoes = strokes_from(echo, echo_held, first + delay, settings)
+  spec strokes = strokes_from(lead, held, first, settings)
   claim are_delayed(echoes, strokes, delay)
-  claim if ends_at_rest { echoes.size == strokes.size }
+  claim every stroke in strokes[echoes.size..] {
+    not rules.copy_is_whole(stroke.exit, lead.forces, delay, settings)
+  }
 
-  if first + delay == lead.sample_count() {
-    if ends_at_rest { air_is_skipped(lead, first, lead.sample_count(), settings) }
-  } else if force_of(lead, first) < settings.water_force {
-    later_strokes_are_delayed(echo, lead, delay, first + 1, settings)
-  } else {
-    (peak_at, exit) = follow_to_exit(lead, first, settings)
-    following_is_delayed(echo, lead, delay, first + 1, first, first, settings)
-    if exit + delay + settings.max_dip + 1 < lead.sample_count() {
-      stroke_is_delayed(echo, lead, delay, first, peak_at, exit, settings)
-      later_strokes_are_delayed(echo, lead, delay, exit + 1, settings)
+  if first < held.size and held[first] < settings.water_force {
+    later_strokes_are_delayed(echo, echo_held, lead, held, delay, first + 1, settings)
+  } else if first < held.size {
+    last = follow_pull(held, first, settings).1
+    pull_is_delayed(echo, echo_held, lead, held, delay, first, settings)
+    later_strokes_are_delayed(
+      echo,
+      echo_held,
+      lead,
+      held,
+      delay,
+      last + settings.max_knock + 1,
+      settings,
+    )
+  }
+}
+
+proof fn pull_is_delayed(
+  echo: Signal,
+  echo_held: [F32],
+  lead: Signal,
+  held: [F32],
+  delay: Size,
+  first: Size,
+  settings: Settings,
+) {
+  require is_delayed(echo, lead, delay, settings), is_echo(echo_held, held, delay, settings)
+  require are_held_forces(held, lead.forces, settings.max_knock)
+  require first < held.size, not held[first] < settings.water_force
+
+  spec pull = follow_pull(held, first, settings)
+  spec exit = pull.1 + settings.max_knock
+  spec echoes = strokes_from(echo, echo_held, first + delay, settings)
+  spec later = strokes_from(echo, echo_held, exit + 1 + delay, settings)
+  claim echoes.size == 0
+      and later.size == 0
+      and not rules.copy_is_whole(exit, lead.forces, delay, settings)
+    or if stroke_in(lead, held, first, pull.0, pull.1, settings) is some(stroke) {
+      echoes.size > 0
+        and echoes[0].entry == stroke.entry + delay
+        and echoes[0].exit == stroke.exit + delay
+        and identical(echoes[1..], later)
     } else {
-      echo_exit = follow_to_exit(echo, first + delay, settings).1
-      nothing_is_whole_at_the_end(echo, echo_exit + 1, settings)
+      identical(echoes, later)
     }
+
+  following_is_delayed(echo_held, held, delay, first + 1, first, first, settings)
+  prove lead.forces[exit] >= settings.water_force
+  if exit + delay + held_dip(settings) + 1 >= lead.sample_count()
+      and exit + delay < lead.sample_count() {
+    nothing_is_whole_at_the_end(echo, echo_held, exit + 1 + delay, settings)
+  }
+
+  if pull.1 + delay < held.size {
+    stroke_is_delayed(echo, echo_held, lead, held, delay, first, pull.0, pull.1, settings)
+  } else if first + delay < held.size {
+    (peak_at, last) = follow_pull(echo_held, first + delay, settings)
+    cut_pull_is_left_out(echo, echo_held, lead, held, delay, first + delay, peak_at, last, settings)
+    nothing_is_whole_at_the_end(echo, echo_held, last + settings.max_knock + 1, settings)
+  }
+}
+
+// After the end of its echo, the lead's pull is in the water again within a dip of `last`.
+spec fn goes_on(held: [F32], delay: Int, peak: F32, last: Int, settings: Settings) -> Bool {
+  any at in held.size - delay..min(last + held_dip(settings) + 2, held.size) {
+    is_in_water(rules.force_in(held, at), peak, settings)
   }
 }
 
 proof fn following_is_delayed(
-  echo: Signal,
-  lead: Signal,
+  echo: [F32],
+  lead: [F32],
   delay: Size,
   at: Size,
   peak_at: Size,
-  exit: Size,
+  last: Size,
   settings: Settings,
 ) {
-  require is_delayed(echo, lead, delay, settings), peak_at <= exit < at <= lead.sample_count()
-  require at <= exit + settings.max_dip + 1
-  require not force_of(lead, peak_at) < settings.water_force,
-    not force_of(lead, exit) < settings.water_force
-  decreases lead.sample_count() - at
+  require is_echo(echo, lead, delay, settings), peak_at <= last < at <= lead.size
+  require at <= last + held_dip(settings) + 1
+  require lead[peak_at] >= settings.water_force, lead[last] >= settings.water_force
+  decreases lead.size - at
 
-  spec pull = followed(lead, at, peak_at, exit, settings)
-  spec echoed = followed(echo, at + delay, peak_at + delay, exit + delay, settings)
-  claim pull.1 >= exit and echoed.1 >= exit + delay
-  claim not force_of(lead, pull.1) < settings.water_force
+  spec pull = followed(lead, at, peak_at, last, settings)
+  spec echoed = followed(echo, at + delay, peak_at + delay, last + delay, settings)
+  claim pull.1 >= last
+  claim rules.force_in(lead, pull.0) >= settings.water_force
+  claim rules.force_in(lead, pull.1) >= settings.water_force
 
-  // The echo's pull is the same, unless it comes too near the end to be whole.
-  claim if pull.1 + delay + settings.max_dip + 1 < lead.sample_count() {
+  // The echo's pull is the same, unless the recording stops first.
+  claim if pull.1 + delay < lead.size {
     echoed == (pull.0 + delay, pull.1 + delay)
-  } else {
-    echoed.1 + settings.max_dip + 1 >= lead.sample_count()
+  } else if last + delay < lead.size {
+    goes_on(lead, delay, rules.force_in(echo, echoed.0), echoed.1 - delay, settings)
   }
 
-  if at < lead.sample_count() {
-    (force, peak) = (force_of(lead, at), force_of(lead, peak_at))
-    if force > peak {
+  if at < lead.size {
+    if lead[at] > lead[peak_at] {
       following_is_delayed(echo, lead, delay, at + 1, at, at, settings)
-    } else if force >= edge_force(peak, settings) {
+    } else if lead[at] >= edge_force(lead[peak_at], settings) {
       following_is_delayed(echo, lead, delay, at + 1, peak_at, at, settings)
-    } else if at - exit <= settings.max_dip {
-      following_is_delayed(echo, lead, delay, at + 1, peak_at, exit, settings)
+    } else if at - last <= held_dip(settings) {
+      following_is_delayed(echo, lead, delay, at + 1, peak_at, last, settings)
     }
   }
 }
 
-proof fn stroke_is_delayed(
+proof fn cut_pull_is_left_out(
   echo: Signal,
+  echo_held: [F32],
   lead: Signal,
+  held: [F32],
   delay: Size,
   first: Size,
   peak_at: Size,
   last: Size,
   settings: Settings,
 ) {
-  require is_delayed(echo, lead, delay, settings),
-    settings.max_dip < first <= peak_at <= last,
-    last + delay + settings.max_dip + 1 < lead.sample_count()
-  require is_peak(lead, first, peak_at, last),
-    is_peak(echo, first + delay, peak_at + delay, last + delay)
+  require is_delayed(echo, lead, delay, settings)
+  require are_held_forces(held, lead.forces, settings.max_knock)
+  require delay <= first <= peak_at <= last < echo_held.size, echo_held.size == held.size
+  require is_peak(echo_held, first, peak_at, last)
+  require goes_on(held, delay, echo_held[peak_at], last - delay, settings)
 
-  spec echoed = stroke_in(echo, first + delay, peak_at + delay, last + delay, settings)
-  claim if stroke_in(lead, first, peak_at, last, settings) is some(stroke) {
-    echoed is some(later)
-      and later.entry == stroke.entry + delay
-      and later.exit == stroke.exit + delay
+  claim stroke_in(echo, echo_held, first, peak_at, last, settings) is none
+}
+
+proof fn stroke_is_delayed(
+  echo: Signal,
+  echo_held: [F32],
+  lead: Signal,
+  held: [F32],
+  delay: Size,
+  first: Size,
+  peak_at: Size,
+  last: Size,
+  settings: Settings,
+) {
+  require is_delayed(echo, lead, delay, settings), is_echo(echo_held, held, delay, settings)
+  require held.size + settings.max_knock == lead.sample_count()
+  require settings.max_dip < first <= peak_at <= last, last + delay < held.size
+  require held[peak_at] >= settings.water_force
+  require lead.forces[last + settings.max_knock] >= settings.water_force
+  require is_peak(held, first, peak_at, last),
+    is_peak(echo_held, first + delay, peak_at + delay, last + delay)
+
+  spec echoed = stroke_in(echo, echo_held, first + delay, peak_at + delay, last + delay, settings)
+  claim if stroke_in(lead, held, first, peak_at, last, settings) is some(stroke) {
+    if echoed is some(later) {
+      later.entry == stroke.entry + delay and later.exit == stroke.exit + delay
+    } else {
+      not rules.copy_is_whole(stroke.exit, lead.forces, delay, settings)
+    }
   } else {
     echoed is none
   }
 
-  edge = edge_force(lead.force(peak_at), settings)
-  tracing_back_is_delayed(echo, lead, delay, first, peak_at, peak_at, edge, settings)
+  edge = edge_force(held[peak_at], settings)
+  tracing_back_is_delayed(echo_held, held, delay, first, peak_at, peak_at, edge, settings)
 }
 
 proof fn tracing_back_is_delayed(
-  echo: Signal,
-  lead: Signal,
+  echo: [F32],
+  lead: [F32],
   delay: Size,
   limit: Size,
   end: Size,
@@ -221,11 +314,11 @@ proof fn tracing_back_is_delayed(
   edge: F32,
   settings: Settings,
 ) {
-  require is_delayed(echo, lead, delay, settings), end + delay <= lead.sample_count()
+  require is_echo(echo, lead, delay, settings), end + delay <= lead.size
   decreases end
 
-  claim traced_back(echo, limit + delay, end + delay, entry + delay, edge, settings)
-    == traced_back(lead, limit, end, entry, edge, settings) + delay
+  claim traced_back(echo, limit + delay, end + delay, entry + delay, edge, held_dip(settings))
+    == traced_back(lead, limit, end, entry, edge, held_dip(settings)) + delay
 
   if limit < end {
     tracing_back_is_delayed(echo, lead, delay, limit, end - 1, end - 1, edge, settings)

@@ -3,6 +3,7 @@
 
 part delay
 
+import ./knocks { are_held_forces, held_forces }
 import ./rules
 import ./tuning { Settings }
 import ./zeroing { Signal }
@@ -13,7 +14,7 @@ pub data Stroke {
   entry: Size,
   // Its last sample in the water.
   exit: Size,
-  // Its greatest force, measured from the sensor's zero.
+  // The greatest force that it holds for longer than a knock, measured from the sensor's zero.
   peak: F32,
 } where entry <= exit
 
@@ -24,26 +25,34 @@ pub spec fn in_order(strokes: [Stroke]) -> Bool {
 }
 
 pub fn find_strokes(signal: Signal, settings: Settings) -> List<Stroke> {
+  proved require every force in signal.forces { force.is_finite() }
   claim in_order(result)
-  claim identical(result, strokes_from(signal, 0, settings))
+  claim identical(
+    result,
+    strokes_from(signal, held_forces(signal.forces, settings.max_knock), 0, settings),
+  )
   claim every stroke in result { rules.is_real_stroke(stroke, signal.forces, settings) }
 
+  held = held_forces(signal.forces, settings.max_knock)
   var strokes = List<Stroke>(), first: Size = 0
-  while first < signal.sample_count() {
+  while first < held.size {
     invariant identical(
-      strokes + strokes_from(signal, first, settings),
-      strokes_from(signal, 0, settings),
+      strokes + strokes_from(signal, held, first, settings),
+      strokes_from(signal, held, 0, settings),
     )
-    invariant every stroke in strokes { stroke.exit < min(first, signal.sample_count()) }
+    invariant every stroke in strokes { stroke.exit < first }
 
-    if signal.force(first) < settings.water_force {
+    if held[first] < settings.water_force {
       first += 1
       continue
     }
 
-    (peak_at, exit) = follow_to_exit(signal, first, settings)
-    if stroke_in(signal, first, peak_at, exit, settings) is some(stroke) { strokes.push(stroke) }
-    first = exit + 1
+    (peak_at, last) = follow_pull(held, first, settings)
+    if stroke_in(signal, held, first, peak_at, last, settings) is some(stroke) {
+      strokes.push(stroke)
+    }
+
+    first = last + settings.max_knock + 1
   }
 
   strokes
@@ -57,19 +66,19 @@ pub fn coverage_of(signal: Signal, settings: Settings) -> Coverage {
   spec count = signal.sample_count()
   claim min(settings.max_dip + 1, count) <= result.from
   claim result.from <= max(settings.max_dip, signal.blind_until) + settings.max_length + 1
-  claim count - settings.max_dip - settings.max_length <= result.until <= count
+  claim count - settings.max_dip - settings.max_knock - settings.max_length <= result.until <= count
   claim every entry in 0..result.until {
     not rules.runs_off_the_end(entry, signal.forces, settings)
   }
 
-  (end, water) = (signal.sample_count(), settings.water_force)
+  (end, water, dip) = (signal.sample_count(), settings.water_force, settings.max_dip)
   if end == 0 { return Coverage { from: 0, until: 0 } }
 
   start = min(max(settings.max_dip, signal.blind_until), end - 1)
-  stop = max(end - settings.max_dip, 0)
+  stop = max(end - held_dip(settings), 0)
   Coverage {
-    from: trace_on(signal, start, min(start + settings.max_length, end - 1), water, settings) + 1,
-    until: trace_back(signal, max(stop - settings.max_length, 0), end, water, settings),
+    from: trace_on(signal.forces, start, min(start + settings.max_length, end - 1), water, dip) + 1,
+    until: trace_back(signal.forces, max(stop - settings.max_length, 0), end, water, dip),
   }
 }
 
@@ -78,95 +87,96 @@ fn edge_force(peak: F32, settings: Settings) -> F32 {
   max(settings.water_force, peak * settings.edge_share)
 }
 
-spec fn is_peak(signal: Signal, first: Int, peak_at: Int, last: Int) -> Bool {
-  every at in first..last + 1 {
-    not rules.force_in(signal.forces, at) > rules.force_in(signal.forces, peak_at)
-  }
+// A new peak is always over the edge. Saying so here saves proving that of floats.
+fn is_in_water(force: F32, peak: F32, settings: Settings) -> Bool {
+  force >= edge_force(peak, settings) or force > peak
 }
 
-// Returns the samples of the peak and the exit of the next pull.
-fn follow_to_exit(signal: Signal, first: Size, settings: Settings) -> (Size, Size) {
-  require first < signal.sample_count()
-  claim first <= result.0 <= result.1 < signal.sample_count()
-  claim is_peak(signal, first, result.0, result.1)
-  claim result == followed(signal, first + 1, first, first, settings)
+// Returns how long a dip can be in the held forces, where it begins sooner by a knock.
+fn held_dip(settings: Settings) -> Int { settings.max_dip + settings.max_knock }
 
-  var peak = signal.force(first), peak_at = first, exit = first
-  for sample in first + 1..signal.sample_count() {
-    invariant identical(peak, signal.force(peak_at)) and is_peak(signal, first, peak_at, sample - 1)
-    invariant followed(signal, sample, peak_at, exit, settings)
-      == followed(signal, first + 1, first, first, settings)
+spec fn is_peak(held: [F32], first: Int, peak_at: Int, last: Int) -> Bool {
+  every at in first..last + 1 { not rules.force_in(held, at) > rules.force_in(held, peak_at) }
+}
 
-    force = signal.force(sample)
+// Returns where the next pull has its greatest held force, and its last in the water.
+fn follow_pull(held: [F32], first: Size, settings: Settings) -> (Size, Size) {
+  require first < held.size
+  claim first <= result.0 <= result.1 < held.size
+  claim is_peak(held, first, result.0, result.1)
+  claim result == followed(held, first + 1, first, first, settings)
 
-    // A new peak is always over the edge. Saying so here saves proving that of floats.
-    if force >= edge_force(peak, settings) or force > peak {
-      exit = sample
+  var peak = held[first], peak_at = first, last = first
+  for sample in first + 1..held.size {
+    invariant identical(peak, held[peak_at]) and is_peak(held, first, peak_at, sample - 1)
+    invariant followed(held, sample, peak_at, last, settings)
+      == followed(held, first + 1, first, first, settings)
+
+    force = held[sample]
+    if is_in_water(force, peak, settings) {
+      last = sample
       if force > peak { (peak, peak_at) = (force, sample) }
-    } else if sample - exit > settings.max_dip {
+    } else if sample - last > held_dip(settings) {
       break
     }
   }
 
-  (peak_at, exit)
+  (peak_at, last)
 }
 
-// Returns the stroke in the pull from `first` to `last`, or none if that pull isn't one.
+// Returns the stroke in the held forces from `first` to `last`, or none if that pull isn't one.
 fn stroke_in(
   signal: Signal,
+  held: [F32],
   first: Size,
   peak_at: Size,
   last: Size,
   settings: Settings,
 ) -> Stroke? {
-  require first <= peak_at <= last < signal.sample_count()
-  proved require is_peak(signal, first, peak_at, last)
+  require first <= peak_at <= last < held.size
+  require last + settings.max_knock < signal.sample_count()
+  proved require is_peak(held, first, peak_at, last)
   claim if result is some(stroke) {
     first <= stroke.entry
-      and stroke.exit <= last
-      and rules.is_real_stroke(stroke, signal.forces, settings)
+      and stroke.exit == last + settings.max_knock
+      and if are_held_forces(held, signal.forces, settings.max_knock) {
+        rules.is_real_stroke(stroke, signal.forces, settings)
+      }
   }
 
-  peak = signal.force(peak_at)
-  edge = edge_force(peak, settings)
-  pull = Stroke { entry: trace_back(signal, first, peak_at, edge, settings), exit: last, peak }
-  if is_whole(pull, signal, edge, settings) and is_paddling(pull, settings) { pull } else { none }
+  peak = held[peak_at]
+  pull = Stroke {
+    entry: trace_back(held, first, peak_at, edge_force(peak, settings), held_dip(settings)),
+    exit: last + settings.max_knock,
+    peak,
+  }
+
+  if is_whole(pull, signal, settings) and is_paddling(pull, settings) { pull } else { none }
 }
 
 // Returns how far back from `from` the force stays at `edge` or above, apart from short dips.
-fn trace_back(signal: Signal, limit: Size, from: Size, edge: F32, settings: Settings) -> Size {
-  require limit <= from <= signal.sample_count()
+fn trace_back(forces: [F32], limit: Size, from: Size, edge: F32, max_dip: Int) -> Size {
+  require limit <= from <= forces.size, max_dip >= 0
   claim limit <= result <= from
-  claim every at in max(result - 1 - settings.max_dip, limit)..result {
-    not signal.force(at) >= edge
-  }
-
-  claim result == traced_back(signal, limit, from, from, edge, settings)
+  claim every at in max(result - 1 - max_dip, limit)..result { not forces[at] >= edge }
+  claim result == traced_back(forces, limit, from, from, edge, max_dip)
 
   var entry = from
   for sample in reverse limit..from {
-    if signal.force(sample) >= edge {
-      entry = sample
-    } else if entry - sample > settings.max_dip {
-      break
-    }
+    if forces[sample] >= edge { entry = sample } else if entry - sample > max_dip { break }
   }
 
   entry
 }
 
 // Does the same as `trace_back`, going forward.
-fn trace_on(signal: Signal, from: Size, limit: Size, edge: F32, settings: Settings) -> Size {
-  require from <= limit < signal.sample_count()
+fn trace_on(forces: [F32], from: Size, limit: Size, edge: F32, max_dip: Int) -> Size {
+  require from <= limit < forces.size
   claim from <= result <= limit
 
   var exit = from
   for sample in from + 1..limit + 1 {
-    if signal.force(sample) >= edge {
-      exit = sample
-    } else if sample - exit > settings.max_dip {
-      break
-    }
+    if forces[sample] >= edge { exit = sample } else if sample - exit > max_dip { break }
   }
 
   exit
@@ -174,15 +184,21 @@ fn trace_on(signal: Signal, from: Size, limit: Size, edge: F32, settings: Settin
 
 // A pull isn't whole if it's only the tail of a stronger one, or if the recording may have cut it
 // off. What looks like air at an end could be a dip, unless it lasts for longer than one.
-fn is_whole(pull: Stroke, signal: Signal, edge: F32, settings: Settings) -> Bool {
-  require pull.exit < signal.sample_count()
+fn is_whole(pull: Stroke, signal: Signal, settings: Settings) -> Bool {
+  (before, after) = (pull.entry - settings.max_dip, pull.exit + settings.max_dip + 1)
+  if pull.entry <= signal.run_up or before <= 0 or after >= signal.sample_count() { return false }
 
-  pull.entry > max(settings.max_dip, signal.run_up)
-    and signal.sample_count() - 1 - pull.exit > settings.max_dip
-    and signal.force(pull.entry - 1) < edge
+  not is_in_water(signal.force(pull.entry - 1), pull.peak, settings)
+    and not may_belong(signal.forces[..before], pull, settings)
+    and not may_belong(signal.forces[after..], pull, settings)
 }
 
-// Splashes are too weak, knocks are too short, and steering is too long.
+// What looks like a knock at the very end of a recording could be more of the pull, beyond a dip.
+fn may_belong(end: [F32], pull: Stroke, settings: Settings) -> Bool {
+  end.size <= settings.max_knock and end.all(force => is_in_water(force, pull.peak, settings))
+}
+
+// Splashes are too weak, bumps are too short, and steering is too long.
 fn is_paddling(pull: Stroke, settings: Settings) -> Bool {
   pull.peak >= settings.min_peak
     and settings.min_length <= pull.exit - pull.entry + 1 <= settings.max_length

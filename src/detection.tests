@@ -2,7 +2,15 @@ import ./recording { Channel }
 import ./tuning { default_settings }
 import ./zeroing { zeroed }
 
-const brief = Settings { ..default_settings(100), max_dip: 1, min_length: 2, max_length: 6 }
+const brief = Settings {
+  ..default_settings(100),
+  max_dip: 1,
+  max_knock: 0,
+  min_length: 2,
+  max_length: 6,
+}
+
+const knocking = Settings { ..brief, max_knock: 2, max_length: 20 }
 
 // The other seats pull all the time, which mustn't matter.
 fn on_seat_two(signal: [Int]) -> List<F32> {
@@ -14,23 +22,23 @@ fn strokes_of_seat_two(forces: [F32], settings: Settings) -> List<Stroke> {
 }
 
 // Returns each stroke's entry and exit.
-fn edges_in_recording(signal: [Int]) -> List<(Int, Int)> {
+fn edges_in_recording(signal: [Int], settings: Settings = brief) -> List<(Int, Int)> {
   forces = on_seat_two(signal)
-  strokes = strokes_of_seat_two(forces, brief)
+  strokes = strokes_of_seat_two(forces, settings)
   strokes.map(stroke => (Int(stroke.entry), Int(stroke.exit)))
 }
 
 // Does the same for a part of a recording, outside which the sensor holds its readings.
-fn edges(signal: [Int]) -> List<(Int, Int)> {
+fn edges(signal: [Int], settings: Settings = brief) -> List<(Int, Int)> {
   longer = List.filled(300, signal.first() else 0) + signal + List.filled(5, signal.last() else 0)
-  edges_in_recording(longer).map(((entry, exit)) => (entry - 300, exit - 300))
+  edges_in_recording(longer, settings).map(((entry, exit)) => (entry - 300, exit - 300))
 }
 
 test "a stroke runs between its crossings of a fifth of its peak" {
   expect edges([0, 12, 20, 100, 60, 19, 0, 0, 50, 50, 0]) == [(2, 4), (8, 9)]
 }
 
-test "a stroke's peak is its greatest force" {
+test "if nothing is a knock, a stroke's peak is its greatest force" {
   forces =
     [0.0, 0.0, 60.0, 123.25, 0.0, 123.0, 0.0, 0.0].flat_map(force => List.filled(6, F32(force)))
   expect strokes_of_seat_two(forces, brief) == [Stroke { entry: 2, exit: 5, peak: 123.25 }]
@@ -95,7 +103,7 @@ test "the stroke before isn't taken for a raised zero" {
 test "a slow stroke's own rise isn't taken for a raised zero" {
   forces = on_seat_two(List.filled_by(250, i => max(300 - 4 * (i - 125).abs(), 0)))
   expect strokes_of_seat_two(forces, default_settings(100))
-    == [Stroke { entry: 65, exit: 185, peak: 300.0 }]
+    == [Stroke { entry: 65, exit: 185, peak: 296.0 }]
 }
 
 test "a raised zero doesn't make a stroke of a splash or a knock" {
@@ -113,11 +121,37 @@ test "the tail of a strong stroke isn't another stroke" {
   expect edges([0, 400, 400, 70, 72, 60, 0]) == [(1, 2)]
 }
 
+test "a stroke's peak is the greatest force that it holds for longer than a knock" {
+  forces = on_seat_two([0, 0, 90, 400, 400, 90, 120, 150, 130, 90, 0, 0])
+  expect strokes_of_seat_two(forces, knocking) == [Stroke { entry: 2, exit: 9, peak: 120.0 }]
+}
+
+test "a knock isn't an entry or an exit, but anything longer can be" {
+  expect edges([0, 80, 80, 0, 90, 90, 90, 0, 80, 80, 0], knocking) == [(4, 6)]
+  expect edges([0, 80, 80, 80, 0, 90, 90, 90, 0, 80, 80, 80, 0], knocking) == [(1, 11)]
+}
+
+test "a knock doesn't join two strokes, or let a dip be longer" {
+  expect edges([0, 90, 90, 90, 0, 300, 0, 90, 90, 90, 0], knocking) == [(1, 3), (7, 9)]
+  expect edges([0, 90, 90, 90, 0, 0, 95, 95, 95, 0], knocking) == [(1, 3), (6, 8)]
+}
+
+test "a jump that an end of the recording cuts off isn't taken for a knock" {
+  expect edges_in_recording([0, 0, 90, 90, 90, 0, 90, 90], knocking) == []
+  expect edges_in_recording([0, 0, 90, 90, 90, 0, 90, 90, 0], knocking) == [(2, 4)]
+  expect edges_in_recording([0, 0, 90, 90, 90, 0, 0, 90], knocking) == [(2, 4)]
+
+  forces: List<F32> = [0.0, 90.0, 90.0, 0.0, 90.0, 90.0, 90.0, 0.0, 0.0]
+  expect find_strokes(Signal { forces }, knocking) == [Stroke { entry: 4, exit: 6, peak: 90.0 }]
+  expect find_strokes(Signal { forces: forces[1..] }, knocking) == []
+}
+
 type Level = Int where 0 <= it < 6
 
 test "delaying any signal delays its strokes" (levels: List<Level>, delay: u8) {
   signal = List.filled(2, 0) + levels.map(level => [90, 0, 9, 10, 50, 300][level])
   delayed = List.filled(delay, 0) + signal
-  expect edges_in_recording(delayed)
-    == edges_in_recording(signal).map(((entry, exit)) => (entry + delay, exit + delay))
+  settings = each(brief, knocking)
+  expect edges_in_recording(delayed, settings)
+    == edges_in_recording(signal, settings).map(((entry, exit)) => (entry + delay, exit + delay))
 }

@@ -15,14 +15,26 @@ pub spec fn force_at(forces: [F32], seat: Int, sample: Int) -> F32 {
 pub spec fn force_in(signal: [F32], sample: Int) -> F32 { signal.get(sample) else 0.0 }
 
 // A stroke is further from each end of the recording than a dip can last. It has a stroke's length,
-// and its peak is its greatest force.
+// and its peak is the greatest force that it holds, or exceeds, for longer than a knock.
 pub spec fn is_real_stroke(stroke: Stroke, signal: [F32], settings: Settings) -> Bool {
   settings.max_dip < stroke.entry
     and stroke.exit + settings.max_dip < signal.size - 1
     and settings.min_length <= stroke.exit - stroke.entry + 1 <= settings.max_length
     and stroke.peak >= settings.min_peak
-    and any at in stroke.entry..stroke.exit + 1 { identical(force_in(signal, at), stroke.peak) }
-    and every at in stroke.entry..stroke.exit + 1 { not force_in(signal, at) > stroke.peak }
+    and any from in stroke.entry..stroke.exit - settings.max_knock + 1 {
+      holds(signal, from, settings.max_knock + 1, stroke.peak)
+    }
+    and every from in stroke.entry..stroke.exit - settings.max_knock + 1 {
+      not exceeds(signal, from, settings.max_knock + 1, stroke.peak)
+    }
+}
+
+pub spec fn holds(signal: [F32], from: Int, length: Int, force: F32) -> Bool {
+  every at in from..from + length { force_in(signal, at) >= force }
+}
+
+pub spec fn exceeds(signal: [F32], from: Int, length: Int, force: F32) -> Bool {
+  every at in from..from + length { force_in(signal, at) > force }
 }
 
 pub spec fn offsets_are_exact(lead: SeatReport, seat: SeatReport) -> Bool {
@@ -193,7 +205,7 @@ pub spec fn cuts_off_only_at_the_ends(
       entry = lead.strokes[beat].entry
       reach = lead.periods[beat] / 2 + settings.max_length
       entry <= reach + max(settings.max_dip, run_up)
-        or sample_count - entry <= reach + settings.max_dip
+        or sample_count - entry <= reach + settings.max_dip + settings.max_knock
     }
   }
 }
@@ -322,6 +334,12 @@ pub spec fn is_delayed_copy(forces: [F32], seat: Int, delay: Int, settings: Sett
     and every at in delay..count {
       identical(force_at(forces, seat, at), force_at(forces, 0, at - delay))
     }
+}
+
+// The copy of a stroke with this exit is all in the recording, with time after it to show that.
+pub spec fn copy_is_whole(exit: Int, lead: [F32], delay: Int, settings: Settings) -> Bool {
+  exit + delay + settings.max_dip + settings.max_knock < lead.size - 1
+    or ends_at_rest(lead, delay, settings)
 }
 
 // The delayed signal ends with more air than a dip has.

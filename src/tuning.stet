@@ -17,8 +17,9 @@ pub data Settings {
   edge_share: Share,
   // A stroke goes on through this many samples in a row that are below its edge.
   max_dip: Size,
-  // A stroke with fewer samples than this is a knock on the hull. The sensor's zero is read over
-  // twice this time before each stroke.
+  // A jump up and back down in this many samples or fewer is a knock. At 0, nothing is.
+  max_knock: Size,
+  // A pull with fewer samples than this isn't a stroke.
   min_length: Size,
   // A stroke with more samples than this is a blade that's held in the water to steer.
   max_length: Size,
@@ -41,6 +42,7 @@ export fn default_settings(sample_rate: SampleRate) -> Settings {
     min_peak: 50.0,
     edge_share: 0.2,
     max_dip: second / 25,
+    max_knock: second / 50,
     min_length: second / 8,
     max_length: second * 3 / 2,
     zero_time: second * 3,

@@ -4,6 +4,7 @@ test "the defaults are those that NOTES.md gives" {
     min_peak: 50.0,
     edge_share: 0.2,
     max_dip: 40,
+    max_knock: 20,
     min_length: 125,
     max_length: 1500,
     zero_time: 3000,
@@ -16,4 +17,5 @@ test "the defaults are those that NOTES.md gives" {
 test "a default length is rounded down to whole samples" {
   settings = default_settings(99)
   expect (settings.max_dip, settings.min_length, settings.max_length) == (3, 12, 148)
+  expect settings.max_knock == 1 and default_settings(49).max_knock == 0
 }

@@ -38,6 +38,7 @@ pub fn Signal.force(self, sample: Size) -> F32 {
 
 pub fn zeroed(channel: Channel, settings: Settings) -> Signal {
   claim result.forces.size == channel.sample_count()
+  claim every force in result.forces { force.is_finite() }
   claim result.blind_until <= run_up_limit(channel.forces, channel.seat, settings)
 
   if channel.sample_count() == 0 { return Signal { forces: [] } }
