@@ -63,15 +63,20 @@ export fn analyze(forces: [F32], settings: Settings) -> Report fails BadRecordin
       }
   }
 
+  spec lead_signal = seat_signal(forces, 0, settings).forces
   claim if succeeds {
     every seat in 0..6 {
       every delay: Size {
         if rules.is_delayed_copy(forces, seat, delay, settings)
             and rules.is_slight(delay, result.seats[0].strokes, settings) {
           rules.lags_by(result.seats[seat], delay)
-            and if rules.ends_at_rest(seat_signal(forces, 0, settings).forces, delay, settings) {
-              rules.pairs_every_beat(result.seats[seat])
-            }
+            and rules.pairs_every_whole_copy(
+              result.seats[seat],
+              result.seats[0].strokes,
+              lead_signal,
+              delay,
+              settings,
+            )
         }
       }
     }
@@ -82,6 +87,17 @@ export fn analyze(forces: [F32], settings: Settings) -> Report fails BadRecordin
   // Each seat is finished before the next, so that only one signal is in memory at a time.
   var crew = List<Rhythm>(), seats = List<SeatReport>()
   for seat in 0..seat_count {
+    invariant crew.size == seat and seats.size == seat
+    invariant every done in 0..seat {
+      reasons.is_analysis(
+        seats[done],
+        crew[0],
+        crew[done],
+        seat_signal(forces, done, settings),
+        settings,
+      )
+    }
+
     signal = zeroed(Channel { forces, seat }, settings)
     crew.push(Rhythm(find_strokes(signal, settings), settings))
     seats.push(report_seat(crew[lead_seat], crew[seat], signal, settings))
@@ -95,9 +111,13 @@ export fn analyze(forces: [F32], settings: Settings) -> Report fails BadRecordin
       if rules.is_delayed_copy(forces, seat, delay, settings)
           and rules.is_slight(delay, crew[0].strokes, settings) {
         rules.lags_by(seats[seat], delay)
-          and if rules.ends_at_rest(seat_signal(forces, 0, settings).forces, delay, settings) {
-            rules.pairs_every_beat(seats[seat])
-          }
+          and rules.pairs_every_whole_copy(
+            seats[seat],
+            crew[0].strokes,
+            lead_signal,
+            delay,
+            settings,
+          )
       }
     }
   } by {

@@ -673,3 +673,18 @@ test "a knock moves an edge by its own length at most, and not at all if it stan
   expect pair.entry_offset.abs() <= limit and pair.exit_offset.abs() <= limit
   expect lead.peak <= seats[1].strokes[pair.stroke].peak <= 60.0 + F32(style.extra_force)
 }
+
+test "a copy is cut off if it stops by a stroke's exit, even if that reads under 10 N" {
+  var outing = Outing { forces: List.filled(6 * 1852, F32(0)) }
+  outing.arch(0, [1600, 1700, 1800], 60.0)
+  outing.shift(0, 0, drift: -0.005)
+  for sample in 1..1852 {
+    outing.forces[6 * sample + 1] = outing.forces[6 * (sample - 1)]
+  }
+
+  expect List.filled_by(6, i => outing.forces[6 * (1846 + i)]).all(force => force.abs() < 10.0)
+
+  seats = analyze(outing.forces, usual).seats
+  expect seats[0].strokes[2].exit == 1846
+  expect offsets(seats[1]) == "1 1 cut"
+}

@@ -14,7 +14,7 @@ spec fn is_echo(echo: [F32], lead: [F32], delay: Int, settings: Settings) -> Boo
     and every at in 0..settings.max_dip + 1 { rules.force_in(lead, at) < settings.water_force }
     and every at in 0..delay { rules.force_in(echo, at) < settings.water_force }
     and every at in delay..echo.size {
-      identical(rules.force_in(echo, at), rules.force_in(lead, at - delay))
+      rules.force_in(echo, at) == rules.force_in(lead, at - delay)
     }
 }
 

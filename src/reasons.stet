@@ -8,12 +8,28 @@ import ./rhythm { Rhythm }
 import ./rules
 import ./seat_report { SeatReport, reports_on }
 import ./tuning { Settings }
-import ./zeroing { run_up_limit, seat_signal, zeroed }
+import ./zeroing { Signal, run_up_limit, seat_signal, signal_is_delayed, zeroed }
 
 spec fn shows(report: SeatReport, seat: Rhythm, settings: Settings) -> Bool {
   identical(report.strokes, seat.strokes)
     and report.periods == seat.periods
     and identical(seat.settings, settings)
+}
+
+// What `analyze` knows of each seat that it has finished.
+pub spec fn is_analysis(
+  report: SeatReport,
+  lead: Rhythm,
+  seat: Rhythm,
+  signal: Signal,
+  settings: Settings,
+) -> Bool {
+  identical(seat.settings, settings)
+    and every force in signal.forces { force.is_finite() }
+    and identical(seat.strokes, find_strokes(signal, settings))
+    and reports_on(report, lead, seat, coverage_of(signal, settings))
+    and rules.pairs_each_stroke_once(report)
+    and rules.averages_as_many_as_counted(report)
 }
 
 proof fn timings_keep_the_rules(
@@ -146,24 +162,20 @@ pub proof fn copy_shows_its_delay(
   delay: Size,
   settings: Settings,
 ) {
+  spec lead_signal = seat_signal(forces, 0, settings)
+  spec echo_signal = seat_signal(forces, seat, settings)
+
   require identical(lead.settings, settings)
-  require identical(lead.strokes, find_strokes(seat_signal(forces, 0, settings), settings))
-  require identical(echo.strokes, find_strokes(seat_signal(forces, seat, settings), settings))
-  require reports_on(report, lead, echo, coverage_of(seat_signal(forces, seat, settings), settings))
+  require identical(lead.strokes, find_strokes(lead_signal, settings))
+  require is_analysis(report, lead, echo, echo_signal, settings)
   require rules.is_delayed_copy(forces, seat, delay, settings)
   require rules.is_slight(delay, lead.strokes, settings)
 
   claim rules.lags_by(report, delay)
-  claim if rules.ends_at_rest(seat_signal(forces, 0, settings).forces, delay, settings) {
-    rules.pairs_every_beat(report)
-  }
+  claim rules.pairs_every_whole_copy(report, lead.strokes, lead_signal.forces, delay, settings)
 
-  strokes_are_delayed(
-    seat_signal(forces, seat, settings),
-    seat_signal(forces, 0, settings),
-    delay,
-    settings,
-  )
+  signal_is_delayed(forces, seat, delay, settings)
+  strokes_are_delayed(echo_signal, lead_signal, delay, settings)
   prove every beat in 0..lead.strokes.size {
     partner(lead, beat, echo) == if beat < echo.strokes.size { some(beat) } else { none }
   } by {

@@ -326,13 +326,19 @@ pub spec fn averages_as_many_as_counted(seat: SeatReport) -> Bool {
 pub spec fn is_delayed_copy(forces: [F32], seat: Int, delay: Int, settings: Settings) -> Bool {
   count = forces.size / 6
   0 <= delay < count
-    and force_at(forces, 0, 0).abs() < settings.water_force / 2.0
-    and every at in 0..settings.max_dip + 1 { force_at(forces, 0, at).abs() < settings.water_force }
+    and starts_at_rest(forces, 0, settings)
     and every at in 0..delay {
       force_at(forces, seat, at).abs() < settings.water_force / 2.0
     }
     and every at in delay..count {
       identical(force_at(forces, seat, at), force_at(forces, 0, at - delay))
+    }
+}
+
+pub spec fn starts_at_rest(forces: [F32], seat: Int, settings: Settings) -> Bool {
+  force_at(forces, seat, 0).abs() < settings.water_force / 2.0
+    and every at in 0..min(settings.max_dip + 1, forces.size / 6) {
+      force_at(forces, seat, at).abs() < settings.water_force
     }
 }
 
@@ -366,6 +372,16 @@ pub spec fn lags_by(seat: SeatReport, delay: Int) -> Bool {
   }
 }
 
-pub spec fn pairs_every_beat(seat: SeatReport) -> Bool {
-  every timing in seat.timings { timing is :counted(_) | :beside_pause(_) }
+pub spec fn pairs_every_whole_copy(
+  seat: SeatReport,
+  lead_strokes: [Stroke],
+  lead_signal: [F32],
+  delay: Int,
+  settings: Settings,
+) -> Bool {
+  seat.timings.size == lead_strokes.size and every beat, timing in seat.timings {
+    if copy_is_whole(lead_strokes[beat].exit, lead_signal, delay, settings) {
+      timing is :counted(_) | :beside_pause(_)
+    }
+  }
 }

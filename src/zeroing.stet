@@ -4,6 +4,9 @@
 // stays with its level until the sensor has all but left it, and then moves to the commonest one.
 // The lowest wouldn't do, since that may be a pull backward.
 
+part zero_delay
+
+import ./detection { is_delayed }
 import ./recording { Channel, Seat }
 import ./rules
 import ./tuning { Settings }
@@ -40,6 +43,11 @@ pub fn zeroed(channel: Channel, settings: Settings) -> Signal {
   claim result.forces.size == channel.sample_count()
   claim every force in result.forces { force.is_finite() }
   claim result.blind_until <= run_up_limit(channel.forces, channel.seat, settings)
+  claim if rules.starts_at_rest(channel.forces, channel.seat, settings) {
+    result.run_up == 0 and every at, force in result.forces {
+      identical(force, tracked_force(channel, 0.0, at, settings))
+    }
+  }
 
   if channel.sample_count() == 0 { return Signal { forces: [] } }
 
@@ -63,6 +71,9 @@ pub spec fn run_up_limit(forces: [F32], seat: Seat, settings: Settings) -> Int {
 }
 
 fn starts_at_rest(channel: Channel, settings: Settings) -> Bool {
+  require channel.sample_count() > 0
+  claim result == rules.starts_at_rest(channel.forces, channel.seat, settings)
+
   for sample in 0..min(settings.max_dip + 1, channel.sample_count()) {
     if not channel.force(sample).abs() < settings.water_force { return false }
   }
@@ -86,17 +97,26 @@ pub fn opening_level(channel: Channel, settings: Settings) -> F32 {
 // stops.
 fn subtract_zero(channel: Channel, first_zero: F32, settings: Settings) -> List<F32> {
   claim result.size == channel.sample_count()
+  claim every at, force in result {
+    identical(force, tracked_force(channel, first_zero, at, settings))
+  }
 
-  // The timer waits out any rest at the start, so that the rest's length makes no difference.
-  timer_start = first_movement(channel, settings) + settings.max_dip + 1
+  // The checks ignore any rest at the start, since a delayed copy has more of it.
+  start = first_movement(channel, settings)
   var forces = List<F32>(), timer = Timer {}, level = first_zero, zero = first_zero
   forces.reserve(channel.sample_count())
   for sample in 0..channel.sample_count() {
+    invariant identical((timer, level, zero), tracked(channel, first_zero, sample, settings))
+    invariant forces.size == sample
+    invariant every at, force in forces {
+      identical(force, tracked_force(channel, first_zero, at, settings))
+    }
+
     force = channel.force(sample)
-    if sample >= timer_start {
+    if sample > start + settings.max_dip {
       timer = timer.after(force, settings)
       if timer.since_check == 0 {
-        level = checked_level(channel, sample, level, first_zero, settings)
+        level = next_level(level, window(channel, start, sample, first_zero, settings), settings)
       }
     }
 
@@ -109,9 +129,22 @@ fn subtract_zero(channel: Channel, first_zero: F32, settings: Settings) -> List<
 }
 
 // An infinite force would make the averages NaN.
-fn finite_difference(a: F32, b: F32) -> F32 { (a - b).clamp(F32.min_value(), F32.max_value()) }
+fn finite_difference(a: F32, b: F32) -> F32 {
+  difference = a - b
+  if difference.is_finite() {
+    difference
+  } else if a > b {
+    F32.max_value()
+  } else {
+    F32.min_value()
+  }
+}
 
 fn first_movement(channel: Channel, settings: Settings) -> Size {
+  claim result <= channel.sample_count()
+  claim every at in 0..result { is_faint(channel.force(at), settings) }
+  claim result == channel.sample_count() or not is_faint(channel.force(result), settings)
+
   for sample in 0..channel.sample_count() {
     if not is_faint(channel.force(sample), settings) { return sample }
   }
@@ -138,22 +171,24 @@ fn Timer.after(self, force: F32, settings: Settings) -> Timer {
   }
 }
 
-// Returns the zero's level at `now`. Before the recording, the sensor is taken to read
-// `first_zero`.
-fn checked_level(
+// Returns the latest readings at `now`. Before `start`, the sensor is taken to read `first_zero`.
+fn window(
   channel: Channel,
+  start: Size,
   now: Size,
-  level: F32,
   first_zero: F32,
   settings: Settings,
-) -> F32 {
+) -> List<F32> {
   require now < channel.sample_count()
 
-  var readings = List.filled_by(window_ticks, tick => {
+  List.filled_by(window_ticks, tick => {
     sample = now - samples_in(tick, settings)
-    if sample < 0 { first_zero } else { channel.force(sample) }
+    if sample < start { first_zero } else { channel.force(sample) }
   })
+}
 
+// Returns where the zero goes from `level`, given the latest readings.
+fn next_level(level: F32, take readings: List<F32>, settings: Settings) -> F32 {
   readings.sort()
   own = fullest_band(near(level, readings, settings), settings)
   if level_of(own, readings, settings) is some(drifted) { return drifted }
@@ -198,7 +233,7 @@ fn near(level: F32, sorted: [F32], settings: Settings) -> [F32] {
 
 fn is_faint(force: F32, settings: Settings) -> Bool { force.abs() < settings.water_force / 2.0 }
 
-fn samples_in(ticks: Size, settings: Settings) -> Size {
+fn samples_in(ticks: Size, settings: Settings) -> Int {
   require ticks <= opening_ticks
 
   ticks * settings.zero_time / ticks_in_zero_time
