@@ -6,6 +6,8 @@
 
 part zero_delay
 
+import sorted/numbers
+
 import ./detection { is_delayed }
 import ./recording { Channel, Seat }
 import ./rules
@@ -89,7 +91,7 @@ pub fn opening_level(channel: Channel, settings: Settings) -> F32 {
     if sample < channel.sample_count() { readings.push(channel.force(sample)) }
   }
 
-  readings.sort()
+  sort_forces(edit readings)
   level_of(fullest_band(readings, settings), readings, settings) else 0.0
 }
 
@@ -189,7 +191,7 @@ fn window(
 
 // Returns where the zero goes from `level`, given the latest readings.
 fn next_level(level: F32, take readings: List<F32>, settings: Settings) -> F32 {
-  readings.sort()
+  sort_forces(edit readings)
   own = fullest_band(near(level, readings, settings), settings)
   if level_of(own, readings, settings) is some(drifted) { return drifted }
 
@@ -229,6 +231,13 @@ fn level_of(band: [F32], sorted: [F32], settings: Settings) -> F32? {
 fn near(level: F32, sorted: [F32], settings: Settings) -> [F32] {
   upper = sorted[sorted.partition_point(force => level - force >= settings.water_force)..]
   upper[..upper.partition_point(force => force - level < settings.water_force)]
+}
+
+// A plain `sort` makes the whole analysis about a third slower, at 100 samples a second.
+fn sort_forces(edit forces: [F32]) {
+  var bits = forces.map(force => force.ordered_bits())
+  numbers.sort_u32s(edit bits)
+  for i in 0..forces.size { forces[i] = F32.from_ordered_bits(bits[i]) }
 }
 
 fn is_faint(force: F32, settings: Settings) -> Bool { force.abs() < settings.water_force / 2.0 }
