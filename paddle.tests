@@ -314,7 +314,7 @@ test "a delayed copy of the lead lags by exactly its delay" (pulls: [Pull; 5], d
 type Zero = Int where -200 <= it <= 200
 type Dip = Int where 0 <= it <= 4
 type Recovery = brisk | steady | side_change | rest
-type Effort { extra_force: u8, dip: Dip, recovery: Recovery }
+type Effort { extra_force: u8, dip: Dip, knock: Knock?, recovery: Recovery }
 
 table samples_to_next_entry(recovery: Recovery) -> Int {
   :brisk       => 90
@@ -323,14 +323,15 @@ table samples_to_next_entry(recovery: Recovery) -> Int {
   :rest        => 400
 }
 
-// Draws a lead with dips, pauses, noise and a zero. The first three strokes are steady, so that
-// there's an average.
+// Draws a lead with dips, knocks, pauses, noise and a zero. The first three strokes are steady, so
+// that there's an average.
 fn rough_lead(efforts: [Effort], zero: Zero, seed: Int) -> Outing {
   var outing = Outing { forces: List.filled(6 * (800 + 400 * efforts.size), F32(0)) }, entry = 630
   outing.arch(0, [330, 430, 530], 200.0)
   for effort in efforts {
     outing.arch(0, [entry], 200.0 + F64(effort.extra_force))
     outing.pull(0, [entry + 12], force: 0.0, length: effort.dip)
+    if effort.knock is some(knock) { outing.knock(0, entry, knock) }
     entry += samples_to_next_entry(effort.recovery)
   }
 

@@ -52,6 +52,34 @@ fn the_crews_habits_are_found_at_each_sample_rate() {
 }
 
 #[test]
+fn drifting_zeros_and_knocks_change_no_seats_timing() {
+    const ZEROS: [f32; SEATS] = [55.0, -100.0, 200.0, -200.0, -30.0, 0.0];
+    const DRIFTS: [f32; SEATS] = [0.1, 0.0, -0.5, 0.5, -0.3, 0.4];
+    for sample_rate in [50, 100, 256, 1000] {
+        let mut forces = outing(sample_rate, 40);
+        let clean = report(&forces, sample_rate);
+
+        // A knock of 20 ms comes every 0.7 s, so at every part of a stroke in turn.
+        let rate = sample_rate as usize;
+        for (at, force) in forces.iter_mut().enumerate() {
+            let (sample, seat) = (at / SEATS, at % SEATS);
+            *force += ZEROS[seat] + DRIFTS[seat] * sample as f32 / rate as f32;
+            if sample % (rate * 7 / 10) < rate / 50 {
+                *force += 900.0;
+            }
+        }
+
+        for (seat, clean) in report(&forces, sample_rate).seats.iter().zip(&clean.seats) {
+            // Up to three strokes enter in the first 3 s, while the zero is being read.
+            assert!((2..=3).contains(&(clean.strokes.len() - seat.strokes.len())));
+            let lag = seat.average.as_ref().unwrap().entry_offset;
+            let clean_lag = clean.average.as_ref().unwrap().entry_offset;
+            assert!((lag - clean_lag).abs() / f64::from(sample_rate) < 0.002);
+        }
+    }
+}
+
+#[test]
 fn a_five_hour_race_is_analyzed_whole() {
     assert_habits_are_found(200, 1520);
 }
