@@ -527,14 +527,16 @@ fn Outing.from(self, start: Int, zero: Int) -> [F32] {
 fn expect_unison(forces: [F32], zero: Int) {
   seats = analyze(forces, usual).seats
   expect seats[0].strokes.size >= 4  // The trimming and the run-up take six at most.
+
+  // A zero that's less than 5 N from 0 counts as 0, which is worth a sample.
+  slack = if 0 < zero.abs() < 5 { 1 } else { 0 }
   for beat, timing in seats[1].timings {
     lead = seats[0].strokes[beat]
     if timing.pair() is some(pair) {
-      // A zero that's less than 5 N from 0 counts as 0, which is worth a sample.
       expect is_within_a_sample(timing)
-      if not 0 < zero.abs() < 5 { expect seats[1].strokes[pair.stroke] == lead }
+      if slack == 0 { expect seats[1].strokes[pair.stroke] == lead }
     } else {
-      expect timing == :cut_off and lead.entry <= 300
+      expect timing == :cut_off and lead.entry <= 300 + slack
     }
   }
 }
@@ -547,6 +549,12 @@ test "no steady zero changes a stroke, wherever the recording starts" (
   var outing = in_unison(style)
   outing.shift(1, zero)
   expect_unison(outing.from(start, zero), zero)
+}
+
+test "a faint zero can move a stroke into the first 3 s, where it's cut off" {
+  var outing = in_unison(Style { extra_force: 0, period: 80 })
+  outing.shift(1, 2)
+  expect offsets(analyze(outing.forces[6 * 203..], usual).seats[1]) == "cut -1 -1 -1 -1"
 }
 
 test "a recording that starts where a stroke hides the zero blames nobody" {
