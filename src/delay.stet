@@ -38,7 +38,9 @@ pub proof fn strokes_are_delayed(echo: Signal, lead: Signal, delay: Size, settin
 
   spec echo_held = held_forces(echo.forces, settings.max_knock)
   spec held = held_forces(lead.forces, settings.max_knock)
-  held_forces_are_delayed(echo, echo_held, lead, held, delay, settings)
+
+  // A held force depends only on the forces that it spans.
+  prove is_echo(echo_held, held, delay, settings)
   air_is_skipped(echo, echo_held, 0, delay, settings)
   later_strokes_are_delayed(echo, echo_held, lead, held, delay, 0, settings)
 }
@@ -80,21 +82,6 @@ spec fn traced_back(forces: [F32], limit: Int, end: Int, entry: Int, edge: F32, 
   if rules.force_in(forces, at) >= edge { return traced_back(forces, limit, at, at, edge, dip) }
   if entry - at > dip { return entry }
   traced_back(forces, limit, at, entry, edge, dip)
-}
-
-proof fn held_forces_are_delayed(
-  echo: Signal,
-  echo_held: [F32],
-  lead: Signal,
-  held: [F32],
-  delay: Size,
-  settings: Settings,
-) {
-  require is_delayed(echo, lead, delay, settings)
-  require are_held_forces(echo_held, echo.forces, settings.max_knock)
-  require are_held_forces(held, lead.forces, settings.max_knock)
-
-  claim is_echo(echo_held, held, delay, settings)
 }
 
 proof fn air_is_skipped(signal: Signal, held: [F32], first: Size, end: Size, settings: Settings) {
@@ -160,6 +147,7 @@ proof fn later_strokes_are_delayed(
   }
 }
 
+// The echo of the next pull gives the same stroke or none, unless it's too near the end for any.
 proof fn pull_is_delayed(
   echo: Signal,
   echo_held: [F32],
@@ -201,7 +189,6 @@ proof fn pull_is_delayed(
   } else if first + delay < held.size {
     (peak_at, last) = follow_pull(echo_held, first + delay, settings)
     cut_pull_is_left_out(echo, echo_held, lead, held, delay, first + delay, peak_at, last, settings)
-    nothing_is_whole_at_the_end(echo, echo_held, last + settings.max_knock + 1, settings)
   }
 }
 

@@ -17,6 +17,7 @@ pub fn held_forces(forces: [F32], max_knock: Size) -> List<F32> {
   // Each pass joins two spans, so a long knock takes few passes.
   var held = copy forces, reach: Size = 0
   while reach < max_knock {
+    // So far, the knocks of up to `reach` samples are gone.
     invariant reach <= max_knock and are_held_forces(held, forces, reach)
 
     step = min(reach + 1, max_knock - reach)

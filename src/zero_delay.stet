@@ -20,8 +20,6 @@ pub proof fn signal_is_delayed(forces: [F32], seat: Seat, delay: Size, settings:
 
   prove every at in 0..delay {
     tracked_force(echo, 0.0, at, settings) < settings.water_force
-  } by {
-    rest_stays_in_the_air(echo, at, settings)
   }
 
   prove every at in delay..lead.sample_count() {
@@ -71,8 +69,6 @@ proof fn rest_stays_in_the_air(channel: Channel, at: Size, settings: Settings) {
   require channel.force(at).abs() < settings.water_force
 
   claim tracked_force(channel, 0.0, at, settings) < settings.water_force
-
-  prove channel.force(at) - 0.0 == channel.force(at)
 }
 
 proof fn movement_is_delayed(forces: [F32], seat: Seat, delay: Size, settings: Settings) {
@@ -98,7 +94,6 @@ proof fn tracking_is_delayed(
     tracked(lead, 0.0, count, settings),
   )
 
-  movement_is_delayed(forces, seat, delay, settings)
   if count > 0 {
     tracking_is_delayed(forces, seat, delay, count - 1, settings)
     window_is_the_same(forces, seat, delay, count - 1, settings)
@@ -114,6 +109,4 @@ proof fn window_is_the_same(forces: [F32], seat: Seat, delay: Size, now: Size, s
     window(echo, first_movement(echo, settings), now + delay, 0.0, settings),
     window(lead, first_movement(lead, settings), now, 0.0, settings),
   )
-
-  movement_is_delayed(forces, seat, delay, settings)
 }

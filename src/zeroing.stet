@@ -109,10 +109,6 @@ fn subtract_zero(channel: Channel, first_zero: F32, settings: Settings) -> List<
   forces.reserve(channel.sample_count())
   for sample in 0..channel.sample_count() {
     invariant identical((timer, level, zero), tracked(channel, first_zero, sample, settings))
-    invariant forces.size == sample
-    invariant every at, force in forces {
-      identical(force, tracked_force(channel, first_zero, at, settings))
-    }
 
     force = channel.force(sample)
     if sample > start + settings.max_dip {
@@ -206,8 +202,6 @@ fn fullest_band(sorted: [F32], settings: Settings) -> [F32] {
   // The band is `size` readings from `first`, and moves to wherever one more would fit.
   var first: Size = 0, size: Size = 0
   for last in 0..sorted.size {
-    invariant first + size <= last
-
     if sorted[last] - sorted[last - size] < settings.water_force {
       (first, size) = (last - size, size + 1)
     }
