@@ -370,6 +370,28 @@ test "a rough signal's delayed copy has its lag in every row and in the averages
   }
 }
 
+// Returns whether a pull cancels the sensor's zero for the first 40 ms. The exact lag needs that to
+// pass for a good sensor at rest, so the real zero is a jump, which has tests of its own.
+fn hides_the_zero(forces: [F32], seat: Int, zero: Int) -> Bool {
+  zero.abs() >= 5
+    and forces[seat].abs() < 5.0
+    and [1, 2, 3, 4].all(sample => forces[6 * sample + seat].abs() < 10.0)
+}
+
+test "a zero that a stroke's top hides at the start is followed like a jump" {
+  steady = Effort { extra_force: 0, dip: 0, knock: none, recovery: :steady }
+  forces = rough_lead(
+    [steady, Effort { ..steady, extra_force: 44, recovery: :rest }, steady],
+    -191,
+    1,
+  ).forces
+  expect hides_the_zero(forces[6 * 650..], 0, -191)
+  whole = analyze(forces, usual).seats[0].strokes
+  kept = analyze(forces[6 * 650..], usual).seats[0].strokes
+  expect kept.size == 2
+  expect (650 + kept[1].entry, 650 + kept[1].exit) == (whole[5].entry, whole[5].exit)
+}
+
 test "trimming a recording may drop a stroke at an end, but doesn't change one" (
   efforts: [Effort; 2],
   zero: Zero,
@@ -382,6 +404,7 @@ test "trimming a recording may drop a stroke at an end, but doesn't change one" 
   slack = if 2 <= zero.abs() < 8 { 1 } else { 0 }
   for cut in 300..400 {
     for (from, to) in [(cut, 1200), (cut + 300, 1200), (0, cut + 300)] {
+      if slack == 0 and hides_the_zero(forces[6 * from..], 0, zero) { continue }
       kept = analyze(forces[6 * from..6 * to], usual).seats[0].strokes
       run_up = if zero.abs() < 2 and forces[6 * from].abs() < 5.0 { 30 } else { 300 + slack }
       expect kept.size
@@ -510,16 +533,10 @@ fn in_unison(style: Style) -> Outing {
   Outing { forces: outing.forces.map(force => force.round()) }
 }
 
-// Trims the start, but not to where the second seat's pull hides its zero for over 40 ms. Nothing
-// tells that from a good sensor at rest, so it has tests of its own.
+// Trims the start, but not to where the second seat's pull hides its zero.
 fn Outing.from(self, start: Int, zero: Int) -> [F32] {
   var forces = @forces[6 * start..]
-  while zero.abs() >= 5
-      and forces[1].abs() < 5.0
-      and [1, 2, 3, 4].all(sample => forces[6 * sample + 1].abs() < 10.0) {
-    forces = forces[6..]
-  }
-
+  while hides_the_zero(forces, 1, zero) { forces = forces[6..] }
   forces
 }
 
