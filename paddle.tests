@@ -401,7 +401,9 @@ test "trimming a recording may drop a stroke at an end, but doesn't change one" 
   whole = analyze(forces, usual).seats[0].strokes
 
   // If noise takes a zero to both sides of 5 N, it may or may not count, which is worth a sample.
-  slack = if 2 <= zero.abs() < 8 { 1 } else { 0 }
+  // That sample can join a knock to the stroke.
+  longest_knock = max(efforts[0].knock?.length else 0, efforts[1].knock?.length else 0)
+  slack = if 2 <= zero.abs() < 8 { 1 + longest_knock } else { 0 }
   for cut in 300..400 {
     for (from, to) in [(cut, 1200), (cut + 300, 1200), (0, cut + 300)] {
       if slack == 0 and hides_the_zero(forces[6 * from..], 0, zero) { continue }

@@ -131,6 +131,12 @@ test "a knock isn't an entry or an exit, but anything longer can be" {
   expect edges([0, 80, 80, 80, 0, 90, 90, 90, 0, 80, 80, 80, 0], knocking) == [(1, 11)]
 }
 
+test "the sample that a faint zero is worth can join a knock to a stroke" {
+  (zero, entry) = each((0, 3), (4, 1), (5, 3))
+  signal = [0, 80, 19, 100, 100, 100, 0].map(force => force + zero)
+  expect edges(signal, knocking) == [(entry, 5)]
+}
+
 test "a knock doesn't join two strokes, or let a dip be longer" {
   expect edges([0, 90, 90, 90, 0, 300, 0, 90, 90, 90, 0], knocking) == [(1, 3), (7, 9)]
   expect edges([0, 90, 90, 90, 0, 0, 95, 95, 95, 0], knocking) == [(1, 3), (6, 8)]
