@@ -1,20 +1,21 @@
 # Notes
 
 ## Open questions
-- **May the exact lag's rest at the end be measured from the sensor's zero?** The ticket words it as "less than 10 N from 0", which the proof uses at the start. At the end that can't hold together with thresholds that are measured from the zero: a sensor at -9 N reads under 10 N at a 60 N stroke's exit, so its copy can stop there and be `CutOff`. The proof asks for less than 10 N above the zero.
-- **May the first 3 s be `CutOff` if the first reading is near 0, but the zero isn't?** The ticket allows it only for a first reading that's 5 N or more from 0. Here it's both, since a recording can start in a pull that hides the zero, and those strokes would be mistimed or `Missed`.
-- **Do recordings start while the crew is paddling?** If a pull hides the zero for the whole first 40 ms, the exact lag needs that to pass for a good sensor at rest. Strokes in the next 3 s can then be mistimed, and backing can give strokes. A weak, very even paddler whose peak just cancels the zero can show as missing until their stroke changes. README.md has the limits. A zero from the caller would settle it.
-- **Do the thresholds suit the club's sensors?** There's still no real recording to try.
+- **Are `Change` marks in two gaps in a row one change, or two?** The ticket merges a mark only with a change that was found by its pause, so here they're two. A button that's pressed twice, on each side of a catch, then swaps the sides and swaps them back.
+- **Should a very short piece have a period of its own?** It's the median of the lead's periods, as the ticket says, and those look four gaps each way, past a rest. So a piece of up to four strokes can show the pace of the pieces beside it.
 
 ## Rules that must always hold
 1. A stroke is paired with at most one lead stroke.
 2. A stroke is never paired across more than half a stroke period, and a rest is never taken for a period.
 3. Nobody is marked as missing a stroke that they took in time, even at an end of the recording. What counts as a stroke is below.
-4. Missed strokes and side changes stay out of the averages.
+4. Missed strokes and side changes, marked or found, stay out of every average.
 5. A copy of the lead signal, delayed slightly, shows exactly that many samples of lag, with a zero and knocks too.
 6. No recording crashes the analysis: it's analyzed, or refused with a reason.
 7. A sensor's steady zero doesn't make a paddler early, late or missing.
 8. A knock doesn't turn a good stroke into a miss.
+9. Every counted stroke is averaged in exactly one piece, and on one side at most.
+10. No side is guessed: each follows from a mark and the side changes listed in between.
+11. Marks alter no stroke, period, pair or offset.
 
 ## Other rules
 The numbers are the defaults in `Settings`, apart from the nine gaps. Forces are measured from the sensor's zero. README.md's 5 N is half of `water_force`.
@@ -25,6 +26,13 @@ The numbers are the defaults in `Settings`, apart from the nine gaps. Forces are
 - The period at a stroke is the median of the nine gaps between entries around it, or of fewer at the ends. That leaves out each rest, and each gap that's over 130% of the gaps beside it, not counting rests. If none is left, it's the same median over the whole recording, or failing that the stroke's own time from entry to exit.
 - A stroke belongs to the nearest lead stroke, or the earlier of two. If several belong to one, the nearest is paired, or the later of two.
 - A rest, in which the blade is out for over 3 s, is a pause, and so is a gap of over 130% of the period. The strokes on both sides of it stay out of the averages: everyone's if the lead paused, and otherwise just that seat's. So a missed stroke also takes out its two neighbors, unless the seat misses so many that its own period grows. A seat's first and last strokes count.
-- The lead's pause is its own miss if most of the seats that took the stroke before it paddled on, and rested for at most half of it. Otherwise it's a rest or a side change. A side change beside the lead's own miss is listed as `LeadMissed`.
+- The lead's pause is its own miss if most of the seats that took the stroke before it paddled on, and rested for at most half of it. Otherwise it's a rest or a side change. A side change beside the lead's own miss is listed as `LeadMissed`, unless it's marked.
 - A seat with no counted strokes has no average. If the lead has no strokes, nobody has one.
 - `shape_against_lead` covers the lead's stroke and half its length on each side, so it crops a stroke that's further out.
+- A mark outside the recording, or earlier than the one before it, is refused with the first such mark's index. Marks may share a sample. A bad recording is refused before its marks.
+- `Left` or `Right` gives the lead's side at its first stroke that exits at or after the mark. Of several for one stroke, the last stands. `Change` is for the gap after the lead's last stroke that enters at or before the mark. A mark with no such stroke or gap is ignored.
+- A `Change` adds nothing if its gap is a `Rest`, or if that gap or one next to it has a `SideChange` that was found by its pause. Otherwise the gap is listed once as a `SideChange`, in place of any `LeadMissed`, and everyone's strokes beside it are left out.
+- A marked stroke has its mark's side. That carries forward and backward, and swaps at each `SideChange`. It stops at a `Rest`, at a `LeadMissed` and before another marked stroke. A stroke is `Unknown` if no side reaches it, or if the two that reach it disagree.
+- The third and fifth seats paddle on the lead's side, and the second, fourth and sixth on the other. A seat's stroke takes its piece and side from the lead stroke that it's paired with. An `Unknown` stroke is in neither side's average.
+- Each `Rest`, and nothing else, splits the lead's strokes into pieces. A lead with no strokes has none. A piece's period is the median of the lead's periods there, or the lower of the middle two.
+- The small caller skips blank lines in a file of marks. If a line isn't a mark, or its mark is refused, it fails, names the line and prints no tables. A piece starts at the lead's first entry in it.
