@@ -31,6 +31,7 @@ pub data Signal {
   run_up: Size = 0,
   // A stroke that enters by this sample may not show.
   blind_until: Size = 0,
+  zeros: Zeros = Zeros {},
 }
 
 pub fn Signal.sample_count(self) -> Size { @forces.size }
@@ -39,6 +40,31 @@ pub fn Signal.force(self, sample: Size) -> F32 {
   require sample < @sample_count()
 
   @forces[sample]
+}
+
+// Where a sensor's zero started, and each move that it made. This is far smaller than a signal.
+pub data Zeros { first: F32 = 0.0, moves: List<ZeroMove> = [] }
+
+pub data ZeroMove { sample: Size, zero: F32 }
+
+// Returns a part of the signal again, without having to find its zeros.
+pub fn Zeros.forces(self, channel: Channel, from: Size, end: Size) -> List<F32> {
+  require from <= end <= channel.sample_count()
+  claim result.size == end - from
+
+  var next = @moves.partition_point(move => move.sample < from)
+  var zero = if next > 0 { @moves[next - 1].zero } else { @first }
+  var forces = List.filled(end - from, F32(0))
+  for sample in from..end {
+    if next < @moves.size and @moves[next].sample == sample {
+      zero = @moves[next].zero
+      next += 1
+    }
+
+    forces[sample - from] = finite_difference(channel.force(sample), zero)
+  }
+
+  forces
 }
 
 pub fn zeroed(channel: Channel, settings: Settings) -> Signal {
@@ -60,7 +86,8 @@ pub fn zeroed(channel: Channel, settings: Settings) -> Signal {
 
   // What looks like rest at 0 may be a slow part of a stroke, on a sensor whose zero is lower.
   blind_until = if opening < 0.0 { settings.zero_time } else { run_up }
-  Signal { forces: subtract_zero(channel, first_zero, settings), run_up, blind_until }
+  (forces, zeros) = subtract_zero(channel, first_zero, settings)
+  Signal { forces, run_up, blind_until, zeros }
 }
 
 pub spec fn seat_signal(forces: [F32], seat: Seat, settings: Settings) -> Signal {
@@ -97,15 +124,16 @@ pub fn opening_level(channel: Channel, settings: Settings) -> F32 {
 
 // Each sample's zero comes only from the samples up to it, so it's the same wherever the recording
 // stops.
-fn subtract_zero(channel: Channel, first_zero: F32, settings: Settings) -> List<F32> {
-  claim result.size == channel.sample_count()
-  claim every at, force in result {
+fn subtract_zero(channel: Channel, first_zero: F32, settings: Settings) -> (List<F32>, Zeros) {
+  claim result.0.size == channel.sample_count()
+  claim every at, force in result.0 {
     identical(force, tracked_force(channel, first_zero, at, settings))
   }
 
   // The checks ignore any rest at the start, since a delayed copy has more of it.
   start = first_movement(channel, settings)
   var forces = List<F32>(), timer = Timer {}, level = first_zero, zero = first_zero
+  var moves = List<ZeroMove>()
   forces.reserve(channel.sample_count())
   for sample in 0..channel.sample_count() {
     invariant identical((timer, level, zero), tracked(channel, first_zero, sample, settings))
@@ -119,11 +147,15 @@ fn subtract_zero(channel: Channel, first_zero: F32, settings: Settings) -> List<
     }
 
     // A new zero waits for the blade to be out, so that it can't change the shape of a stroke.
-    if force - level < settings.water_force { zero = level }
+    if force - level < settings.water_force {
+      if level != zero { moves.push(ZeroMove { sample, zero: level }) }
+      zero = level
+    }
+
     forces.push(finite_difference(force, zero))
   }
 
-  forces
+  (forces, Zeros { first: first_zero, moves })
 }
 
 // An infinite force would make the averages NaN.

@@ -76,3 +76,13 @@ test "forces stay finite, however far they are from the zero" {
   forces = List.filled(6 * 400, F32.min_value()) + List.filled(6, F32.max_value())
   expect zeroed(Channel { forces, seat: 0 }, default_settings(100)).forces[400] == F32.max_value()
 }
+
+test "the zeros give back any part of the signal exactly" (levels: [i8; 4], noise: [i8; 7]) {
+  forces = List.filled_by(6 * 1600, i => F32(levels[i / 2400]) + F32(noise[i % 7]) / 40.0)
+  channel = Channel { forces, seat: 2 }
+  signal = zeroed(channel, default_settings(100))
+  expect signal.zeros.forces(channel, 0, 1600) == signal.forces
+  for from in 0..=1597 {
+    expect signal.zeros.forces(channel, from, from + 3) == signal.forces[from..from + 3]
+  }
+}
