@@ -2,13 +2,13 @@
 
 must not panic
 
-import ./src/detection { find_strokes }
+import ./src/detection { coverage_of, find_strokes }
 import ./src/pauses { Pause, find_pauses }
 import ./src/reasons
 import ./src/recording { BadRecording, Channel, lead_seat, seat_count }
 import ./src/rhythm { Rhythm }
 import ./src/rules
-import ./src/seat_report { SeatReport, report_seat }
+import ./src/seat_report { SeatReport, Sensor, report_seat }
 import ./src/tuning { Settings }
 import ./src/zeroing { run_up_limit, seat_signal, zeroed }
 
@@ -84,26 +84,10 @@ export fn analyze(forces: [F32], settings: Settings) -> Report fails BadRecordin
 
   recording.check(forces)
 
-  // Each seat is finished before the next, so that only one signal is in memory at a time.
-  var crew = List<Rhythm>(), seats = List<SeatReport>()
-  for seat in 0..seat_count {
-    invariant crew.size == seat and seats.size == seat
-    invariant every done in 0..seat {
-      reasons.is_analysis(
-        seats[done],
-        crew[0],
-        crew[done],
-        seat_signal(forces, done, settings),
-        settings,
-      )
-    }
-
-    signal = zeroed(Channel { forces, seat }, settings)
-    crew.push(Rhythm(find_strokes(signal, settings), settings))
-    seats.push(report_seat(crew[lead_seat], crew[seat], signal, settings))
-  }
-
-  pauses = find_pauses(crew[lead_seat], crew[lead_seat + 1..])
+  (crew, sensors) = read_crew(forces, settings)
+  lead = crew[lead_seat]
+  pauses = find_pauses(lead, crew[lead_seat + 1..])
+  seats = List.filled_by(seat_count, seat => report_seat(lead, crew[seat], sensors[seat], settings))
 
   proof reasons.tables_keep_the_rules(seats, pauses, crew, forces, settings)
   prove every seat in 0..6 {
@@ -125,4 +109,17 @@ export fn analyze(forces: [F32], settings: Settings) -> Report fails BadRecordin
   }
 
   Report { seats, pauses }
+}
+
+// Finds each seat's strokes, with only one signal in memory at a time.
+fn read_crew(forces: [F32], settings: Settings) -> (List<Rhythm>, List<Sensor>) {
+  var crew = List<Rhythm>(), sensors = List<Sensor>()
+  for seat in 0..seat_count {
+    channel = Channel { forces, seat }
+    signal = zeroed(channel, settings)
+    crew.push(Rhythm(find_strokes(signal, settings), settings))
+    sensors.push(Sensor { channel, coverage: coverage_of(signal, settings), zeros: signal.zeros })
+  }
+
+  (crew, sensors)
 }

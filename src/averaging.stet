@@ -2,7 +2,6 @@
 
 import ./detection { Stroke }
 import ./tuning { ShapePoints }
-import ./zeroing { Signal }
 
 // A seat's average stroke. Times are in samples, and a positive offset is late. Forces are measured
 // from the sensor's zero.
@@ -22,22 +21,55 @@ pub data Average {
 
 pub data PairedStroke { own: Stroke, lead: Stroke }
 
-pub fn average_of(pairs: [PairedStroke], signal: Signal, points: ShapePoints) -> Average? {
-  require every pair in pairs { pair.own.exit < signal.sample_count() }
-  claim (result is none) == pairs.is_empty()
-  claim if result is some(average) { average.stroke_count == pairs.size }
+// A stroke with its two shapes, which are worked out once for all the averages that it's in.
+pub data Stretched { pair: PairedStroke, shape: List<F64>, shape_against_lead: List<F64> }
 
-  if pairs.is_empty() { return none }
+// `forces` runs from the seat's own entry to its exit.
+pub fn stretch(pair: PairedStroke, forces: [F32], points: ShapePoints) -> Stretched {
+  Stretched {
+    pair,
+    shape: shape_in(own_window(pair), forces, points),
+    shape_against_lead: shape_in(lead_window(pair), forces, points),
+  }
+}
 
-  entry_offsets = pairs.map(pair => F64(pair.own.entry - pair.lead.entry))
+// The strokes of one average, and the sums of their shapes.
+pub type Tally {
+  pub readonly pairs: List<PairedStroke>,
+  shape: List<F64>,
+  shape_against_lead: List<F64>,
+}
+
+pub fn Tally.new() -> Tally { Tally { pairs: [], shape: [], shape_against_lead: [] } }
+
+pub fn Tally.add(edit self, stroke: Stretched) {
+  claim identical(@pairs, old @pairs + [stroke.pair])
+
+  @pairs.push(stroke.pair)
+  add_shape(edit @shape, stroke.shape)
+  add_shape(edit @shape_against_lead, stroke.shape_against_lead)
+}
+
+fn add_shape(edit totals: List<F64>, shape: [F64]) {
+  totals.grow_to(shape.size, 0.0)
+  for point, force in shape { totals[point] += force }
+}
+
+pub fn Tally.average(self) -> Average? {
+  claim (result is none) == @pairs.is_empty()
+  claim if result is some(average) { average.stroke_count == @pairs.size }
+
+  if @pairs.is_empty() { return none }
+
+  entry_offsets = @pairs.map(pair => F64(pair.own.entry - pair.lead.entry))
   entry_offset = mean(entry_offsets)
   Average {
-    stroke_count: pairs.size,
+    stroke_count: @pairs.size,
     entry_offset,
     entry_spread: mean(entry_offsets.map(offset => (offset - entry_offset).powi(2))).sqrt(),
-    exit_offset: mean(pairs.map(pair => F64(pair.own.exit - pair.lead.exit))),
-    shape: mean_shape(pairs, signal, points, own_window),
-    shape_against_lead: mean_shape(pairs, signal, points, lead_window),
+    exit_offset: mean(@pairs.map(pair => F64(pair.own.exit - pair.lead.exit))),
+    shape: @shape.map(total => total / F64(@pairs.size)),
+    shape_against_lead: @shape_against_lead.map(total => total / F64(@pairs.size)),
   }
 }
 
@@ -56,35 +88,18 @@ fn lead_window(pair: PairedStroke) -> Window {
   Window { start: F64(pair.lead.entry - pair.own.entry) - length / 2.0, length: length * 2.0 }
 }
 
-fn mean_shape(
-  pairs: [PairedStroke],
-  signal: Signal,
-  points: ShapePoints,
-  window_for: fn(PairedStroke) -> Window,
-) -> List<F64> {
-  require every pair in pairs { pair.own.exit < signal.sample_count() }
-
-  var totals = List.filled(points, 0.0)
-  for pair in pairs {
-    window = window_for(pair)
-    for point in 0..points {
-      // Dividing last makes a point that falls on the entry or the exit land on it exactly.
-      time = window.start + window.length * F64(point) / F64(points - 1)
-      totals[point] += force_during(pair.own, signal, time)
-    }
-  }
-
-  totals.map(total => total / F64(pairs.size))
+fn shape_in(window: Window, forces: [F32], points: ShapePoints) -> List<F64> {
+  List.filled_by(points, point => {
+    // Dividing last makes a point that falls on the entry or the exit land on it exactly.
+    force_at(window.start + window.length * F64(point) / F64(points - 1), forces)
+  })
 }
 
-// Interpolates between a stroke's samples. It reads no others, so a neighboring stroke that was
-// left out can't leak into an average.
-fn force_during(stroke: Stroke, signal: Signal, time: F64) -> F64 {
-  require stroke.exit < signal.sample_count()
-
-  before = time.floor().to_int(0, stroke.exit - stroke.entry) else return 0.0
-  after = time.ceil().to_int(0, stroke.exit - stroke.entry) else return 0.0
-  from = F64(signal.force(stroke.entry + before))
-  to = F64(signal.force(stroke.entry + after))
+// Interpolates between a stroke's samples. It has no others, so a neighboring stroke that was left
+// out can't leak into an average.
+fn force_at(time: F64, forces: [F32]) -> F64 {
+  before = time.floor().to_int(0, forces.size - 1) else return 0.0
+  after = time.ceil().to_int(0, forces.size - 1) else return 0.0
+  (from, to) = (F64(forces[before]), F64(forces[after]))
   from + (to - from) * (time - F64(before))
 }

@@ -7,7 +7,12 @@ fn paired(own: (Int, Int), lead: (Int, Int)) -> PairedStroke {
 
 fn averaged(signal: [Int], pairs: [PairedStroke], points: Int) -> Average {
   forces = signal.map(force => F32(force))
-  average_of(pairs, Signal { forces }, points) else panic("there are strokes")
+  var tally = Tally()
+  for pair in pairs {
+    tally.add(stretch(pair, forces[pair.own.entry..pair.own.exit + 1], points))
+  }
+
+  tally.average() else panic("there are strokes")
 }
 
 test "a short stroke and a long one are stretched alike, and weigh the same" {

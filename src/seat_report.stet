@@ -1,12 +1,13 @@
 // Compares one seat with the lead.
 
-import ./averaging { Average, PairedStroke, average_of }
-import ./detection { Coverage, Stroke, coverage_of }
+import ./averaging { Average, PairedStroke, Tally, stretch }
+import ./detection { Coverage, Stroke }
+import ./recording { Channel }
 import ./rhythm { Rhythm }
 import ./rules
 import ./timing { Timing, timing_at }
 import ./tuning { Settings }
-import ./zeroing { Signal }
+import ./zeroing { Zeros }
 
 // What one seat did. Times are in samples.
 pub data SeatReport {
@@ -20,6 +21,9 @@ pub data SeatReport {
   average: Average?,
 }
 
+// What's kept of a seat's signal, once its strokes are found.
+pub data Sensor { channel: Channel, zeros: Zeros, coverage: Coverage }
+
 pub spec fn reports_on(report: SeatReport, lead: Rhythm, seat: Rhythm, coverage: Coverage) -> Bool {
   identical(report.strokes, seat.strokes)
     and report.periods == seat.periods
@@ -27,17 +31,20 @@ pub spec fn reports_on(report: SeatReport, lead: Rhythm, seat: Rhythm, coverage:
     and every beat, timing in report.timings { timing == timing_at(lead, beat, seat, coverage) }
 }
 
-pub fn report_seat(lead: Rhythm, seat: Rhythm, signal: Signal, settings: Settings) -> SeatReport {
-  proved require every stroke in seat.strokes { stroke.exit < signal.sample_count() }
-  claim reports_on(result, lead, seat, coverage_of(signal, settings))
+pub fn report_seat(lead: Rhythm, seat: Rhythm, sensor: Sensor, settings: Settings) -> SeatReport {
+  proved require every stroke in seat.strokes { stroke.exit < sensor.channel.sample_count() }
+  claim reports_on(result, lead, seat, sensor.coverage)
   claim rules.pairs_each_stroke_once(result)
   claim rules.averages_as_many_as_counted(result)
 
-  coverage = coverage_of(signal, settings)
-  timings = List.filled_by(lead.strokes.size, beat => timing_at(lead, beat, seat, coverage))
-  counted = counted_strokes(timings, lead.strokes, seat.strokes)
-  average = average_of(counted, signal, settings.shape_points)
-  SeatReport { strokes: seat.strokes, periods: seat.periods, timings, average }
+  timings = List.filled_by(lead.strokes.size, beat => timing_at(lead, beat, seat, sensor.coverage))
+  var tally = Tally()
+  for pair in counted_strokes(timings, lead.strokes, seat.strokes) {
+    forces = sensor.zeros.forces(sensor.channel, pair.own.entry, pair.own.exit + 1)
+    tally.add(stretch(pair, forces, settings.shape_points))
+  }
+
+  SeatReport { strokes: seat.strokes, periods: seat.periods, timings, average: tally.average() }
 }
 
 fn counted_strokes(timings: [Timing], lead: [Stroke], own: [Stroke]) -> List<PairedStroke> {
