@@ -99,7 +99,7 @@ fn shape_in(window: Window, forces: [F32], points: ShapePoints) -> List<F64> {
 // out can't leak into an average.
 fn force_at(time: F64, forces: [F32]) -> F64 {
   before = time.floor().to_int(0, forces.size - 1) else return 0.0
-  after = time.ceil().to_int(0, forces.size - 1) else return 0.0
-  (from, to) = (F64(forces[before]), F64(forces[after]))
-  from + (to - from) * (time - F64(before))
+  (from, share) = (F64(forces[before]), time - time.floor())
+  to = forces.get(before + 1) else return if share == 0.0 { from } else { 0.0 }
+  from + (F64(to) - from) * share
 }

@@ -52,16 +52,18 @@ pub fn Zeros.forces(self, channel: Channel, from: Size, end: Size) -> List<F32> 
   require from <= end <= channel.sample_count()
   claim result.size == end - from
 
-  var next = @moves.partition_point(move => move.sample < from)
-  var zero = if next > 0 { @moves[next - 1].zero } else { @first }
-  var forces = List.filled(end - from, F32(0))
-  for sample in from..end {
-    if next < @moves.size and @moves[next].sample == sample {
-      zero = @moves[next].zero
-      next += 1
+  past = @moves.partition_point(move => move.sample <= from)
+  var zero = if past > 0 { @moves[past - 1].zero } else { @first }, coming = @moves[past..]
+
+  // Reading the scattered forces in a loop of their own lets the reads overlap.
+  var forces = List.filled_by(end - from, at => channel.force(from + at))
+  for at in 0..forces.size {
+    if coming.first() is some(move) and move.sample == from + at {
+      zero = move.zero
+      coming = coming[1..]
     }
 
-    forces[sample - from] = finite_difference(channel.force(sample), zero)
+    forces[at] = finite_difference(forces[at], zero)
   }
 
   forces
