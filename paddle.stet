@@ -3,6 +3,7 @@
 must not panic
 
 import ./src/detection { coverage_of, find_strokes }
+import ./src/marks { BadMark, Mark, check_marks }
 import ./src/pauses { Pause, find_pauses }
 import ./src/reasons
 import ./src/recording { BadRecording, Channel, lead_seat, seat_count }
@@ -24,6 +25,15 @@ pub data Report {
 export fn analyze(forces: [F32], settings: Settings) -> Report fails BadRecording {
   claim terminates
   claim succeeds == (forces.size % 6 == 0 and forces.all(force => force.is_finite()))
+  claim if succeeds { identical(result, analyze_marked(forces, [], settings)) }
+
+  analyze_marked(forces, [], settings) catch BadMark(_) { panic("there are no marks") }
+}
+
+// Does the same with marks, in order of time, that say which side the crew is on.
+export fn analyze_marked(forces: [F32], marks: [Mark], settings: Settings) -> Report
+    fails BadRecording | BadMark {
+  claim terminates
   claim if succeeds {
     result.seats.size == 6 and every seat in result.seats {
       rules.offsets_are_exact(result.seats[0], seat)
@@ -83,6 +93,7 @@ export fn analyze(forces: [F32], settings: Settings) -> Report fails BadRecordin
   }
 
   recording.check(forces)
+  check_marks(marks, forces.size / seat_count)
 
   (crew, sensors) = read_crew(forces, settings)
   lead = crew[lead_seat]

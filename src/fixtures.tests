@@ -1,6 +1,7 @@
 // Helpers that several modules' tests share.
 
 import ./detection { Stroke }
+import ./marks { Mark }
 import ./rhythm { Rhythm }
 import ./tuning { default_settings }
 
@@ -13,3 +14,9 @@ pub fn entering_at(entries: [Int]) -> Rhythm {
 pub fn with_gaps(gaps: [Int]) -> Rhythm {
   entering_at(List.filled_by(gaps.size + 1, i => gaps[..i].sum()))
 }
+
+pub fn left_at(sample: Int) -> Mark { Mark { sample, kind: :left } }
+
+pub fn right_at(sample: Int) -> Mark { Mark { sample, kind: :right } }
+
+pub fn change_at(sample: Int) -> Mark { Mark { sample, kind: :change } }

@@ -1,0 +1,34 @@
+// What the caller knows of the sides, which the forces don't show.
+
+pub type MarkKind =
+  // The lead is on the left, at its first stroke that exits at or after the mark.
+  | left
+  // The same, for the right.
+  | right
+  // The crew changed sides after the lead's last stroke that enters at or before the mark.
+  | change
+
+pub data Mark { sample: Int, kind: MarkKind }
+
+// Why marks were refused. The index is that of the first bad mark.
+pub type BadMark =
+  // The recording has no such sample.
+  | outside_recording(index: Size)
+  // It's earlier than the mark before it.
+  | out_of_order(index: Size)
+
+BadMark is Shown {
+  fn text(self) -> Text {
+    match self {
+      :outside_recording(index) => "the mark at index {index} is outside the recording"
+      :out_of_order(index) => "the mark at index {index} is earlier than the one before it"
+    }
+  }
+}
+
+pub fn check_marks(marks: [Mark], sample_count: Size) fails BadMark {
+  for index, mark in marks {
+    if not 0 <= mark.sample < sample_count { fail :outside_recording(index) }
+    if index > 0 and mark.sample < marks[index - 1].sample { fail :out_of_order(index) }
+  }
+}
