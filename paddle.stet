@@ -4,7 +4,7 @@ must not panic
 
 import ./src/detection { coverage_of, find_strokes }
 import ./src/marks { BadMark, Mark, check_marks }
-import ./src/pauses { Pause, find_pauses }
+import ./src/pauses { Pause, find_pauses, with_marked_changes }
 import ./src/reasons
 import ./src/recording { BadRecording, Channel, lead_seat, seat_count }
 import ./src/rhythm { Rhythm }
@@ -17,7 +17,7 @@ import ./src/zeroing { run_up_limit, seat_signal, zeroed }
 pub data Report {
   // The six seats, from the front. The first is the lead, which is compared with itself.
   seats: List<SeatReport>,
-  // The breaks in the lead's rhythm, in order.
+  // The breaks in the lead's rhythm and the marked side changes, in order.
   pauses: List<Pause>,
 }
 
@@ -97,8 +97,12 @@ export fn analyze_marked(forces: [F32], marks: [Mark], settings: Settings) -> Re
 
   (crew, sensors) = read_crew(forces, settings)
   lead = crew[lead_seat]
-  pauses = find_pauses(lead, crew[lead_seat + 1..])
-  seats = List.filled_by(seat_count, seat => report_seat(lead, crew[seat], sensors[seat], settings))
+  found = find_pauses(lead, crew[lead_seat + 1..])
+  pauses = with_marked_changes(found, marks, lead.strokes)
+  seats = List.filled_by(
+    seat_count,
+    seat => report_seat(lead, crew[seat], sensors[seat], pauses, settings),
+  )
 
   proof reasons.tables_keep_the_rules(seats, pauses, crew, forces, settings)
   prove every seat in 0..6 {
@@ -116,7 +120,16 @@ export fn analyze_marked(forces: [F32], marks: [Mark], settings: Settings) -> Re
       }
     }
   } by {
-    reasons.copy_shows_its_delay(seats[seat], crew[0], crew[seat], forces, seat, delay, settings)
+    reasons.copy_shows_its_delay(
+      seats[seat],
+      crew[0],
+      crew[seat],
+      pauses,
+      forces,
+      seat,
+      delay,
+      settings,
+    )
   }
 
   Report { seats, pauses }

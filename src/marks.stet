@@ -1,5 +1,7 @@
 // What the caller knows of the sides, which the forces don't show.
 
+import ./detection { Stroke }
+
 pub type MarkKind =
   // The lead is on the left, at its first stroke that exits at or after the mark.
   | left
@@ -31,4 +33,15 @@ pub fn check_marks(marks: [Mark], sample_count: Size) fails BadMark {
     if not 0 <= mark.sample < sample_count { fail :outside_recording(index) }
     if index > 0 and mark.sample < marks[index - 1].sample { fail :out_of_order(index) }
   }
+}
+
+// Returns whether a change is marked after each of the lead's strokes.
+pub fn marked_changes(marks: [Mark], lead: [Stroke]) -> List<Bool> {
+  var is_marked = List.filled(lead.size, false)
+  for mark in marks {
+    entered = lead.partition_point(stroke => stroke.entry <= mark.sample)
+    if mark.kind is :change and entered > 0 { is_marked[entered - 1] = true }
+  }
+
+  is_marked
 }

@@ -1,20 +1,22 @@
-// Says why the lead paused. The reason is only for the caller: the strokes beside every kind of
-// pause stay out of the averages, so a wrong reason can't let a side change in.
+// Says why the lead paused, which decides the sides and the pieces. The strokes beside every kind
+// of pause stay out of the averages, so a wrong reason can't let a side change in.
 
+import ./detection { Stroke }
+import ./marks { Mark, marked_changes }
 import ./pairing { partner }
 import ./rhythm { Rhythm, rests_after }
 import ./rules
 import ./tuning { Settings }
 
 pub type PauseKind =
-  // The crew paused briefly.
+  // The crew paused briefly, or a mark says that it changed sides.
   | side_change
   // The crew stopped for longer than `max_side_change`.
   | rest
   // Most of those who were following the lead paddled on, and didn't rest for most of the pause.
   | lead_missed
 
-// A break in the lead's rhythm.
+// A break in the lead's rhythm, or a marked side change.
 pub data Pause {
   kind: PauseKind,
   // The index of the lead stroke before it.
@@ -110,4 +112,38 @@ fn time_resting(seat: Rhythm, first: Size, until: Size, settings: Settings) -> S
   }
 
   total
+}
+
+// Adds the marked side changes to the pauses that were found.
+pub fn with_marked_changes(found: [Pause], marks: [Mark], lead: [Stroke]) -> List<Pause> {
+  is_marked = marked_changes(marks, lead)
+  var pauses = List<Pause>()
+  for beat in 0..lead.size - 1 {
+    kind: PauseKind = if is_marked[beat] and not is_explained(found, beat) {
+      :side_change
+    } else {
+      kind_after(found, beat) else continue
+    }
+
+    pauses.push(Pause { kind, after_stroke: beat, from: lead[beat].exit, to: lead[beat + 1].entry })
+  }
+
+  pauses
+}
+
+// Returns whether a change that's marked after this beat is one of the pauses that were found. A
+// mark may be a stroke early or late.
+fn is_explained(found: [Pause], beat: Size) -> Bool {
+  kind_after(found, beat) == :rest
+    or [beat - 1, beat, beat + 1].any(near => kind_after(found, near) == :side_change)
+}
+
+// Returns the kind of the pause that's listed after a lead stroke, if there is one.
+pub fn kind_after(pauses: [Pause], beat: Int) -> PauseKind? {
+  pause = try pauses.get(pauses.partition_point(earlier => earlier.after_stroke < beat))
+  if pause.after_stroke == beat { pause.kind } else { none }
+}
+
+pub fn is_beside(pauses: [Pause], beat: Size) -> Bool {
+  kind_after(pauses, beat - 1) is not none or kind_after(pauses, beat) is not none
 }

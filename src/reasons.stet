@@ -22,12 +22,13 @@ pub spec fn is_analysis(
   lead: Rhythm,
   seat: Rhythm,
   signal: Signal,
+  pauses: [Pause],
   settings: Settings,
 ) -> Bool {
   identical(seat.settings, settings)
     and every force in signal.forces { force.is_finite() }
     and identical(seat.strokes, find_strokes(signal, settings))
-    and reports_on(report, lead, seat, coverage_of(signal, settings))
+    and reports_on(report, lead, seat, coverage_of(signal, settings), pauses)
     and rules.pairs_each_stroke_once(report)
     and rules.averages_as_many_as_counted(report)
 }
@@ -38,10 +39,11 @@ proof fn timings_keep_the_rules(
   lead: Rhythm,
   seat: Rhythm,
   coverage: Coverage,
+  pauses: [Pause],
   settings: Settings,
 ) {
   require shows(lead_report, lead, settings), shows(report, seat, settings)
-  require reports_on(report, lead, seat, coverage)
+  require reports_on(report, lead, seat, coverage, pauses)
 
   claim rules.offsets_are_exact(lead_report, report)
   claim rules.periods_are_real(report, settings)
@@ -59,10 +61,11 @@ proof fn misses_keep_the_rules(
   lead: Rhythm,
   seat: Rhythm,
   channel: Channel,
+  pauses: [Pause],
   settings: Settings,
 ) {
   require shows(lead_report, lead, settings)
-  require reports_on(report, lead, seat, coverage_of(zeroed(channel, settings), settings))
+  require reports_on(report, lead, seat, coverage_of(zeroed(channel, settings), settings), pauses)
 
   claim rules.misses_were_seen(lead_report, report, zeroed(channel, settings).forces, settings)
   claim rules.cuts_off_only_at_the_ends(
@@ -98,6 +101,7 @@ pub proof fn tables_keep_the_rules(
         crew[0],
         crew[seat],
         coverage_of(seat_signal(forces, seat, settings), settings),
+        pauses,
       )
   }
 
@@ -117,6 +121,7 @@ pub proof fn tables_keep_the_rules(
       crew[0],
       crew[seat],
       coverage_of(seat_signal(forces, seat, settings), settings),
+      pauses,
       settings,
     )
   }
@@ -142,6 +147,7 @@ pub proof fn tables_keep_the_rules(
       crew[0],
       crew[seat],
       Channel { forces, seat },
+      pauses,
       settings,
     )
   }
@@ -157,6 +163,7 @@ pub proof fn copy_shows_its_delay(
   report: SeatReport,
   lead: Rhythm,
   echo: Rhythm,
+  pauses: [Pause],
   forces: [F32],
   seat: Seat,
   delay: Size,
@@ -167,7 +174,7 @@ pub proof fn copy_shows_its_delay(
 
   require identical(lead.settings, settings)
   require identical(lead.strokes, find_strokes(lead_signal, settings))
-  require is_analysis(report, lead, echo, echo_signal, settings)
+  require is_analysis(report, lead, echo, echo_signal, pauses, settings)
   require rules.is_delayed_copy(forces, seat, delay, settings)
   require rules.is_slight(delay, lead.strokes, settings)
 

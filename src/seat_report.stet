@@ -2,6 +2,7 @@
 
 import ./averaging { Average, PairedStroke, Tally, stretch }
 import ./detection { Coverage, Stroke }
+import ./pauses { Pause }
 import ./recording { Channel }
 import ./rhythm { Rhythm }
 import ./rules
@@ -24,20 +25,35 @@ pub data SeatReport {
 // What's kept of a seat's signal, once its strokes are found.
 pub data Sensor { channel: Channel, zeros: Zeros, coverage: Coverage }
 
-pub spec fn reports_on(report: SeatReport, lead: Rhythm, seat: Rhythm, coverage: Coverage) -> Bool {
+pub spec fn reports_on(
+  report: SeatReport,
+  lead: Rhythm,
+  seat: Rhythm,
+  coverage: Coverage,
+  pauses: [Pause],
+) -> Bool {
   identical(report.strokes, seat.strokes)
     and report.periods == seat.periods
     and report.timings.size == lead.strokes.size
-    and every beat, timing in report.timings { timing == timing_at(lead, beat, seat, coverage) }
+    and every beat, timing in report.timings {
+      timing == timing_at(lead, beat, seat, coverage, pauses)
+    }
 }
 
-pub fn report_seat(lead: Rhythm, seat: Rhythm, sensor: Sensor, settings: Settings) -> SeatReport {
+pub fn report_seat(
+  lead: Rhythm,
+  seat: Rhythm,
+  sensor: Sensor,
+  pauses: [Pause],
+  settings: Settings,
+) -> SeatReport {
   proved require every stroke in seat.strokes { stroke.exit < sensor.channel.sample_count() }
-  claim reports_on(result, lead, seat, sensor.coverage)
+  claim reports_on(result, lead, seat, sensor.coverage, pauses)
   claim rules.pairs_each_stroke_once(result)
   claim rules.averages_as_many_as_counted(result)
 
-  timings = List.filled_by(lead.strokes.size, beat => timing_at(lead, beat, seat, sensor.coverage))
+  timings =
+    List.filled_by(lead.strokes.size, beat => timing_at(lead, beat, seat, sensor.coverage, pauses))
   var tally = Tally()
   for pair in counted_strokes(timings, lead.strokes, seat.strokes) {
     forces = sensor.zeros.forces(sensor.channel, pair.own.entry, pair.own.exit + 1)

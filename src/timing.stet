@@ -2,6 +2,7 @@
 
 import ./detection { Coverage }
 import ./pairing { belongs_to, may_be_cut_off, partner }
+import ./pauses { Pause, is_beside }
 import ./rhythm { Rhythm }
 
 // A stroke's timing against its lead stroke, in samples. A positive offset is late.
@@ -16,7 +17,7 @@ pub data Pair {
 pub type Timing =
   // It took a stroke, which is in its averages.
   | counted(Pair)
-  // It took a stroke just before or after a pause, its own or the lead's. That isn't averaged.
+  // It took a stroke just before or after a pause, its own or a listed one. That isn't averaged.
   | beside_pause(Pair)
   // It took no stroke that belongs to this one.
   | missed
@@ -30,7 +31,13 @@ pub fn Timing.pair(self) -> Pair? {
   }
 }
 
-pub fn timing_at(lead: Rhythm, beat: Size, seat: Rhythm, coverage: Coverage) -> Timing {
+pub fn timing_at(
+  lead: Rhythm,
+  beat: Size,
+  seat: Rhythm,
+  coverage: Coverage,
+  pauses: [Pause],
+) -> Timing {
   require beat < lead.strokes.size
   claim if result is :counted(pair) | :beside_pause(pair) {
     pair.stroke < seat.strokes.size and belongs_to(seat.strokes[pair.stroke], lead, beat)
@@ -48,7 +55,7 @@ pub fn timing_at(lead: Rhythm, beat: Size, seat: Rhythm, coverage: Coverage) -> 
     exit_offset: seat.strokes[stroke].exit - lead.strokes[beat].exit,
   }
 
-  if lead.is_beside_pause(beat) or seat.is_beside_pause(stroke) {
+  if is_beside(pauses, beat) or seat.is_beside_pause(stroke) {
     :beside_pause(pair)
   } else {
     :counted(pair)

@@ -1,8 +1,10 @@
 // An outing of two pieces with a side change in each, under different marks.
 
 import /paddle { Report, analyze, analyze_marked }
+import /src/averaging { Average }
 import /src/fixtures { change_at, left_at, right_at }
 import /src/marks { BadMark, Mark }
+import /src/pauses { Pause }
 import /src/recording { BadRecording }
 import /src/tuning { default_settings }
 
@@ -31,6 +33,14 @@ fn four_runs(lead_skips: [Int] = []) -> List<F32> {
 
 fn marked(marks: [Mark]) -> Report { analyze_marked(four_runs(), marks, usual) }
 
+// The lead alone lacks its stroke at 1350.
+fn marked_with_a_miss(marks: [Mark]) -> Report { analyze_marked(four_runs([8]), marks, usual) }
+
+// Shows an average's entry offset, and how many strokes it has.
+fn shown(average: Average?) -> Text {
+  if average is some(it) { "{it.entry_offset} ({it.stroke_count})" } else { "none" }
+}
+
 test "a call without marks means that there are none" {
   expect analyze(four_runs(), usual) == marked([])
 }
@@ -43,4 +53,39 @@ test "a mark that's outside the recording or out of order is refused, with its i
 
 test "a bad recording is refused before its marks" {
   expect analyze_marked([0.0], [left_at(1)], usual) fails BadRecording.partial_sample(1)
+}
+
+test "a marked change is listed once, and everyone's strokes beside it are left out" {
+  report = marked([left_at(0), change_at(704), change_at(803)])
+  expect report.pauses[0] == Pause { kind: :side_change, after_stroke: 2, from: 746, to: 804 }
+  expect report.pauses[1..] == marked([]).pauses
+  for seat in report.seats {
+    expect seat.timings[2..4].all(timing => timing is :beside_pause(_))
+  }
+
+  expect shown(report.seats[2].average) == "1.625 (16)"
+}
+
+test "a change adds nothing outside the strokes, in a rest, or at or next to one that was found" {
+  expect marked([100, 950, 1100, 1200, 2000, 3900].map(change_at)) == marked([])
+}
+
+test "a change is listed next to a rest or another marked one, or two gaps from a found one" {
+  report = marked([704, 903, 1254, 1653, 2504].map(change_at))
+  changes = report.pauses.filter(pause => pause.kind is :side_change)
+  expect changes.map(pause => pause.after_stroke) == [2, 3, 5, 7, 10, 12, 17]
+}
+
+test "a marked change takes the place of the lead's miss" {
+  miss = Pause { kind: :lead_missed, after_stroke: 7, from: 1296, to: 1454 }
+  expect marked_with_a_miss([left_at(0)]).pauses[1] == miss
+
+  pauses = marked_with_a_miss([left_at(0), change_at(1300)]).pauses
+  expect pauses[1] == Pause { ..miss, kind: :side_change } and pauses.size == 4
+}
+
+test "the lead's miss stays, if the change that's marked in it was found in the next gap" {
+  report = analyze_marked(four_runs([4]), [change_at(900)], usual)
+  expect report.pauses[..2].map(pause => pause.kind) == [:lead_missed, :side_change]
+  expect report == analyze(four_runs([4]), usual)
 }
