@@ -10,6 +10,7 @@ import ./src/recording { BadRecording, Channel, lead_seat, seat_count }
 import ./src/rhythm { Rhythm }
 import ./src/rules
 import ./src/seat_report { SeatReport, Sensor, report_seat }
+import ./src/sides { Side, lead_sides }
 import ./src/tuning { Settings }
 import ./src/zeroing { run_up_limit, seat_signal, zeroed }
 
@@ -19,6 +20,8 @@ pub data Report {
   seats: List<SeatReport>,
   // The breaks in the lead's rhythm and the marked side changes, in order.
   pauses: List<Pause>,
+  // The lead's side at each of its strokes.
+  sides: List<Side>,
 }
 
 // Analyzes a recording, in which `forces[6 * sample + seat]` is a seat's force at a sample.
@@ -99,6 +102,7 @@ export fn analyze_marked(forces: [F32], marks: [Mark], settings: Settings) -> Re
   lead = crew[lead_seat]
   found = find_pauses(lead, crew[lead_seat + 1..])
   pauses = with_marked_changes(found, marks, lead.strokes)
+  sides = lead_sides(marks, lead.strokes, pauses)
   seats = List.filled_by(
     seat_count,
     seat => report_seat(lead, crew[seat], sensors[seat], pauses, settings),
@@ -132,7 +136,7 @@ export fn analyze_marked(forces: [F32], marks: [Mark], settings: Settings) -> Re
     )
   }
 
-  Report { seats, pauses }
+  Report { seats, pauses, sides }
 }
 
 // Finds each seat's strokes, with only one signal in memory at a time.

@@ -3,6 +3,7 @@
 import ./detection { Stroke }
 import ./marks { Mark }
 import ./rhythm { Rhythm }
+import ./sides { Side }
 import ./tuning { default_settings }
 
 // Returns a rhythm of one-sample strokes.
@@ -20,3 +21,11 @@ pub fn left_at(sample: Int) -> Mark { Mark { sample, kind: :left } }
 pub fn right_at(sample: Int) -> Mark { Mark { sample, kind: :right } }
 
 pub fn change_at(sample: Int) -> Mark { Mark { sample, kind: :change } }
+
+table letter(side: Side) -> Str {
+  :left    => "L"
+  :right   => "R"
+  :unknown => "?"
+}
+
+pub fn letters(sides: [Side]) -> Text { sides.map(side => letter(side)).join("") }

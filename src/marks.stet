@@ -1,6 +1,7 @@
 // What the caller knows of the sides, which the forces don't show.
 
 import ./detection { Stroke }
+import ./sides { Side }
 
 pub type MarkKind =
   // The lead is on the left, at its first stroke that exits at or after the mark.
@@ -44,4 +45,20 @@ pub fn marked_changes(marks: [Mark], lead: [Stroke]) -> List<Bool> {
   }
 
   is_marked
+}
+
+// Returns the side that's marked for each of the lead's strokes, or `unknown` if none is.
+pub fn marked_sides(marks: [Mark], lead: [Stroke]) -> List<Side> {
+  var sides = List.filled(lead.size, Side.unknown)
+  for mark in marks {
+    beat = lead.partition_point(stroke => stroke.exit < mark.sample)
+    if beat == lead.size { continue }
+    match mark.kind {
+      :left => sides[beat] = :left
+      :right => sides[beat] = :right
+      :change => {}
+    }
+  }
+
+  sides
 }

@@ -2,7 +2,7 @@
 
 import /paddle { Report, analyze, analyze_marked }
 import /src/averaging { Average }
-import /src/fixtures { change_at, left_at, right_at }
+import /src/fixtures { change_at, left_at, letters, right_at }
 import /src/marks { BadMark, Mark }
 import /src/pauses { Pause }
 import /src/recording { BadRecording }
@@ -88,4 +88,38 @@ test "the lead's miss stays, if the change that's marked in it was found in the 
   report = analyze_marked(four_runs([4]), [change_at(900)], usual)
   expect report.pauses[..2].map(pause => pause.kind) == [:lead_missed, :side_change]
   expect report == analyze(four_runs([4]), usual)
+}
+
+test "without marks, no side is known" {
+  expect letters(marked([]).sides) == "????????????????????????"
+}
+
+test "one mark in each piece gives every side" {
+  report = marked([left_at(0), right_at(3400)])
+  expect letters(report.sides) == "LLLLLLRRRRRRLLLLLLRRRRRR"
+}
+
+test "a later mark corrects an earlier one, and one after the last stroke is ignored" {
+  report = marked([right_at(0), left_at(100), left_at(3999)])
+  expect letters(report.sides) == "LLLLLLRRRRRR????????????"
+}
+
+test "the sides between two marks that disagree are unknown" {
+  report = marked([left_at(746), left_at(1397)])
+  expect letters(report.sides) == "LLL??????LLL????????????"
+}
+
+test "a marked change swaps the sides" {
+  report = marked([left_at(0), change_at(704), change_at(803)])
+  expect letters(report.sides) == "LLLRRRLLLLLL????????????"
+}
+
+test "a side stops at the lead's miss" {
+  report = marked_with_a_miss([left_at(0)])
+  expect letters(report.sides) == "LLLLLLRR???????????????"
+}
+
+test "a side carries past the lead's miss, if a change is marked in it" {
+  report = marked_with_a_miss([left_at(0), change_at(1300)])
+  expect letters(report.sides) == "LLLLLLRRLLL????????????"
 }
