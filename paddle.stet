@@ -9,7 +9,7 @@ import ./src/reasons
 import ./src/recording { BadRecording, Channel, lead_seat, seat_count }
 import ./src/rhythm { Rhythm }
 import ./src/rules
-import ./src/seat_report { SeatReport, Sensor, report_seat }
+import ./src/seat_report { Outline, SeatReport, Sensor, report_seat }
 import ./src/sides { Side, lead_sides }
 import ./src/tuning { Settings }
 import ./src/zeroing { run_up_limit, seat_signal, zeroed }
@@ -103,10 +103,9 @@ export fn analyze_marked(forces: [F32], marks: [Mark], settings: Settings) -> Re
   found = find_pauses(lead, crew[lead_seat + 1..])
   pauses = with_marked_changes(found, marks, lead.strokes)
   sides = lead_sides(marks, lead.strokes, pauses)
-  seats = List.filled_by(
-    seat_count,
-    seat => report_seat(lead, crew[seat], sensors[seat], pauses, settings),
-  )
+  outline = Outline { lead, pauses, sides }
+  seats =
+    List.filled_by(seat_count, seat => report_seat(outline, crew[seat], sensors[seat], settings))
 
   proof reasons.tables_keep_the_rules(seats, pauses, crew, forces, settings)
   prove every seat in 0..6 {

@@ -1,6 +1,7 @@
 // Averages the timing and the shape of the strokes that it's given.
 
 import ./detection { Stroke }
+import ./sides { Side }
 import ./tuning { ShapePoints }
 
 // A seat's average stroke. Times are in samples, and a positive offset is late. Forces are measured
@@ -19,7 +20,8 @@ pub data Average {
   shape_against_lead: List<F64>,
 }
 
-pub data PairedStroke { own: Stroke, lead: Stroke }
+// A seat's stroke, the lead stroke that it's paired with, and the seat's own side.
+pub data PairedStroke { own: Stroke, lead: Stroke, side: Side }
 
 // A stroke with its two shapes, which are worked out once for all the averages that it's in.
 pub data Stretched { pair: PairedStroke, shape: List<F64>, shape_against_lead: List<F64> }
@@ -70,6 +72,20 @@ pub fn Tally.average(self) -> Average? {
     exit_offset: mean(@pairs.map(pair => F64(pair.own.exit - pair.lead.exit))),
     shape: @shape.map(total => total / F64(@pairs.size)),
     shape_against_lead: @shape_against_lead.map(total => total / F64(@pairs.size)),
+  }
+}
+
+// Some of a seat's strokes, and those of them that were on its own left and right.
+pub data Tallies { all: Tally, left: Tally, right: Tally }
+
+pub fn Tallies.new() -> Tallies { Tallies { all: Tally(), left: Tally(), right: Tally() } }
+
+pub fn Tallies.add(edit self, stroke: Stretched) {
+  @all.add(stroke)
+  match stroke.pair.side {
+    :left => @left.add(stroke)
+    :right => @right.add(stroke)
+    :unknown => {}
   }
 }
 

@@ -2,6 +2,7 @@ fn paired(own: (Int, Int), lead: (Int, Int)) -> PairedStroke {
   PairedStroke {
     own: Stroke { entry: own.0, exit: own.1, peak: 100.0 },
     lead: Stroke { entry: lead.0, exit: lead.1, peak: 100.0 },
+    side: :unknown,
   }
 }
 

@@ -1,11 +1,12 @@
 // Compares one seat with the lead.
 
-import ./averaging { Average, PairedStroke, Tally, stretch }
+import ./averaging { Average, PairedStroke, Tallies, stretch }
 import ./detection { Coverage, Stroke }
 import ./pauses { Pause }
 import ./recording { Channel }
 import ./rhythm { Rhythm }
 import ./rules
+import ./sides { Side, own_side }
 import ./timing { Timing, timing_at }
 import ./tuning { Settings }
 import ./zeroing { Zeros }
@@ -20,7 +21,13 @@ pub data SeatReport {
   timings: List<Timing>,
   // The average of its counted strokes, or none if it has none.
   average: Average?,
+  // The same for those on its own left, and on its own right.
+  left: Average?,
+  right: Average?,
 }
+
+// What every seat is compared with.
+pub data Outline { lead: Rhythm, pauses: List<Pause>, sides: List<Side> }
 
 // What's kept of a seat's signal, once its strokes are found.
 pub data Sensor { channel: Channel, zeros: Zeros, coverage: Coverage }
@@ -41,30 +48,44 @@ pub spec fn reports_on(
 }
 
 pub fn report_seat(
-  lead: Rhythm,
+  outline: Outline,
   seat: Rhythm,
   sensor: Sensor,
-  pauses: [Pause],
   settings: Settings,
 ) -> SeatReport {
   proved require every stroke in seat.strokes { stroke.exit < sensor.channel.sample_count() }
-  claim reports_on(result, lead, seat, sensor.coverage, pauses)
+  claim reports_on(result, outline.lead, seat, sensor.coverage, outline.pauses)
   claim rules.pairs_each_stroke_once(result)
   claim rules.averages_as_many_as_counted(result)
 
+  (lead, pauses) = (outline.lead, outline.pauses)
   timings =
     List.filled_by(lead.strokes.size, beat => timing_at(lead, beat, seat, sensor.coverage, pauses))
-  var tally = Tally()
-  for pair in counted_strokes(timings, lead.strokes, seat.strokes) {
+  sides = outline.sides.map(side => own_side(sensor.channel.seat, side))
+
+  var whole = Tallies()
+  for pair in counted_strokes(timings, lead.strokes, seat.strokes, sides) {
     forces = sensor.zeros.forces(sensor.channel, pair.own.entry, pair.own.exit + 1)
-    tally.add(stretch(pair, forces, settings.shape_points))
+    whole.add(stretch(pair, forces, settings.shape_points))
   }
 
-  SeatReport { strokes: seat.strokes, periods: seat.periods, timings, average: tally.average() }
+  SeatReport {
+    strokes: seat.strokes,
+    periods: seat.periods,
+    timings,
+    average: whole.all.average(),
+    left: whole.left.average(),
+    right: whole.right.average(),
+  }
 }
 
-fn counted_strokes(timings: [Timing], lead: [Stroke], own: [Stroke]) -> List<PairedStroke> {
-  require timings.size == lead.size
+fn counted_strokes(
+  timings: [Timing],
+  lead: [Stroke],
+  own: [Stroke],
+  sides: [Side],
+) -> List<PairedStroke> {
+  require timings.size == lead.size, sides.size == lead.size
   require every timing in timings {
     if timing is :counted(pair) { pair.stroke < own.size }
   }
@@ -75,13 +96,14 @@ fn counted_strokes(timings: [Timing], lead: [Stroke], own: [Stroke]) -> List<Pai
       timings[beat] is :counted(pair)
         and identical(paired.own, own[pair.stroke])
         and identical(paired.lead, lead[beat])
+        and paired.side == sides[beat]
     }
   }
 
   var counted = List<PairedStroke>()
   for beat, timing in timings {
     if timing is :counted(pair) {
-      counted.push(PairedStroke { own: own[pair.stroke], lead: lead[beat] })
+      counted.push(PairedStroke { own: own[pair.stroke], lead: lead[beat], side: sides[beat] })
     }
   }
 

@@ -6,6 +6,7 @@ import /src/fixtures { change_at, left_at, letters, right_at }
 import /src/marks { BadMark, Mark }
 import /src/pauses { Pause }
 import /src/recording { BadRecording }
+import /src/seat_report { SeatReport }
 import /src/tuning { default_settings }
 
 const usual = default_settings(100)
@@ -39,6 +40,11 @@ fn marked_with_a_miss(marks: [Mark]) -> Report { analyze_marked(four_runs([8]), 
 // Shows an average's entry offset, and how many strokes it has.
 fn shown(average: Average?) -> Text {
   if average is some(it) { "{it.entry_offset} ({it.stroke_count})" } else { "none" }
+}
+
+// Shows a seat's averages: of all its counted strokes, on its left and on its right.
+fn overall(seat: SeatReport) -> Text {
+  "{shown(seat.average)}, {shown(seat.left)}, {shown(seat.right)}"
 }
 
 test "a call without marks means that there are none" {
@@ -92,34 +98,43 @@ test "the lead's miss stays, if the change that's marked in it was found in the 
 
 test "without marks, no side is known" {
   expect letters(marked([]).sides) == "????????????????????????"
+  expect overall(marked([]).seats[2]) == "1 (18), none, none"
+  expect marked([]).seats.all(seat => seat.left is none and seat.right is none)
 }
 
 test "one mark in each piece gives every side" {
   report = marked([left_at(0), right_at(3400)])
   expect letters(report.sides) == "LLLLLLRRRRRRLLLLLLRRRRRR"
+  expect overall(report.seats[2]) == "1 (18), -8 (9), 10 (9)"
+  expect overall(report.seats[1]) == "1 (18), 10 (9), -8 (9)"
 }
 
 test "a later mark corrects an earlier one, and one after the last stroke is ignored" {
   report = marked([right_at(0), left_at(100), left_at(3999)])
   expect letters(report.sides) == "LLLLLLRRRRRR????????????"
+  expect overall(report.seats[2]) == "1 (18), -4 (5), 5 (4)"
 }
 
 test "the sides between two marks that disagree are unknown" {
   report = marked([left_at(746), left_at(1397)])
   expect letters(report.sides) == "LLL??????LLL????????????"
+  expect overall(report.seats[2]) == "1 (18), -0.4 (5), none"
 }
 
 test "a marked change swaps the sides" {
   report = marked([left_at(0), change_at(704), change_at(803)])
   expect letters(report.sides) == "LLLRRRLLLLLL????????????"
+  expect overall(report.seats[2]) == "1.625 (16), 2 (6), -4 (1)"
 }
 
 test "a side stops at the lead's miss" {
   report = marked_with_a_miss([left_at(0)])
   expect letters(report.sides) == "LLLLLLRR???????????????"
+  expect shown(report.seats[2].left) == "-4 (5)" and report.seats[2].right is none
 }
 
 test "a side carries past the lead's miss, if a change is marked in it" {
   report = marked_with_a_miss([left_at(0), change_at(1300)])
   expect letters(report.sides) == "LLLLLLRRLLL????????????"
+  expect shown(report.seats[2].left) == "-2.5 (6)"
 }
