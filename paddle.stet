@@ -5,6 +5,7 @@ must not panic
 import ./src/detection { coverage_of, find_strokes }
 import ./src/marks { BadMark, Mark, check_marks }
 import ./src/pauses { Pause, find_pauses, with_marked_changes }
+import ./src/pieces { Piece, split_at_rests }
 import ./src/reasons
 import ./src/recording { BadRecording, Channel, lead_seat, seat_count }
 import ./src/rhythm { Rhythm }
@@ -22,6 +23,8 @@ pub data Report {
   pauses: List<Pause>,
   // The lead's side at each of its strokes.
   sides: List<Side>,
+  // The paddling between the rests, in order.
+  pieces: List<Piece>,
 }
 
 // Analyzes a recording, in which `forces[6 * sample + seat]` is a seat's force at a sample.
@@ -103,9 +106,15 @@ export fn analyze_marked(forces: [F32], marks: [Mark], settings: Settings) -> Re
   found = find_pauses(lead, crew[lead_seat + 1..])
   pauses = with_marked_changes(found, marks, lead.strokes)
   sides = lead_sides(marks, lead.strokes, pauses)
-  outline = Outline { lead, pauses, sides }
-  seats =
+  spans = split_at_rests(lead.strokes.size, pauses)
+  outline = Outline { lead, pauses, sides, spans }
+
+  reports =
     List.filled_by(seat_count, seat => report_seat(outline, crew[seat], sensors[seat], settings))
+  seats = reports.map(((whole, _)) => whole)
+  pieces = List.filled_by(spans.size, index => {
+    Piece(spans[index], lead.periods, reports.map(((_, by_piece)) => by_piece[index]))
+  })
 
   proof reasons.tables_keep_the_rules(seats, pauses, crew, forces, settings)
   prove every seat in 0..6 {
@@ -135,7 +144,7 @@ export fn analyze_marked(forces: [F32], marks: [Mark], settings: Settings) -> Re
     )
   }
 
-  Report { seats, pauses, sides }
+  Report { seats, pauses, sides, pieces }
 }
 
 // Finds each seat's strokes, with only one signal in memory at a time.

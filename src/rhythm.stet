@@ -70,7 +70,14 @@ fn median_pace(strokes: [Stroke], first: Size, end: Size, settings: Settings) ->
 
   if gaps.is_empty() { return none }
 
-  // Of two middle gaps this takes the shorter, since the longer may be a pause.
+  median(gaps)
+}
+
+// Of two middle gaps this takes the shorter, since the longer may be a pause.
+pub fn median(take gaps: List<Int>) -> Int {
+  require gaps.size > 0
+  claim rules.is_median(result, old gaps) and (old gaps).has(result)
+
   gaps.sort()
   prove rules.is_median(gaps[(gaps.size - 1) / 2], gaps)
   gaps[(gaps.size - 1) / 2]

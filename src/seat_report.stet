@@ -3,6 +3,7 @@
 import ./averaging { Average, PairedStroke, Tallies, stretch }
 import ./detection { Coverage, Stroke }
 import ./pauses { Pause }
+import ./pieces { SeatInPiece, Span }
 import ./recording { Channel }
 import ./rhythm { Rhythm }
 import ./rules
@@ -27,7 +28,7 @@ pub data SeatReport {
 }
 
 // What every seat is compared with.
-pub data Outline { lead: Rhythm, pauses: List<Pause>, sides: List<Side> }
+pub data Outline { lead: Rhythm, pauses: List<Pause>, sides: List<Side>, spans: List<Span> }
 
 // What's kept of a seat's signal, once its strokes are found.
 pub data Sensor { channel: Channel, zeros: Zeros, coverage: Coverage }
@@ -47,29 +48,36 @@ pub spec fn reports_on(
     }
 }
 
+// Returns what a seat did in the whole outing, and in each piece.
 pub fn report_seat(
   outline: Outline,
   seat: Rhythm,
   sensor: Sensor,
   settings: Settings,
-) -> SeatReport {
+) -> (SeatReport, List<SeatInPiece>) {
   proved require every stroke in seat.strokes { stroke.exit < sensor.channel.sample_count() }
-  claim reports_on(result, outline.lead, seat, sensor.coverage, outline.pauses)
-  claim rules.pairs_each_stroke_once(result)
-  claim rules.averages_as_many_as_counted(result)
+  claim reports_on(result.0, outline.lead, seat, sensor.coverage, outline.pauses)
+  claim rules.pairs_each_stroke_once(result.0)
+  claim rules.averages_as_many_as_counted(result.0)
 
   (lead, pauses) = (outline.lead, outline.pauses)
   timings =
     List.filled_by(lead.strokes.size, beat => timing_at(lead, beat, seat, sensor.coverage, pauses))
   sides = outline.sides.map(side => own_side(sensor.channel.seat, side))
 
-  var whole = Tallies()
-  for pair in counted_strokes(timings, lead.strokes, seat.strokes, sides) {
-    forces = sensor.zeros.forces(sensor.channel, pair.own.entry, pair.own.exit + 1)
-    whole.add(stretch(pair, forces, settings.shape_points))
+  var whole = Tallies(), pieces = List<SeatInPiece>()
+  for span in outline.spans {
+    counted = counted_strokes(span, timings, lead.strokes, seat.strokes, sides)
+    piece = tally_piece(counted, sensor, settings, edit whole)
+    pieces.push(SeatInPiece {
+      missed: timings[span.first..span.end].count(timing => timing is :missed),
+      average: piece.all.average(),
+      left: piece.left.average(),
+      right: piece.right.average(),
+    })
   }
 
-  SeatReport {
+  report = SeatReport {
     strokes: seat.strokes,
     periods: seat.periods,
     timings,
@@ -77,22 +85,45 @@ pub fn report_seat(
     left: whole.left.average(),
     right: whole.right.average(),
   }
+
+  (report, pieces)
+}
+
+// Returns the tallies of one piece's strokes, and adds them to those of the whole outing.
+fn tally_piece(
+  pairs: [PairedStroke],
+  sensor: Sensor,
+  settings: Settings,
+  edit whole: Tallies,
+) -> Tallies {
+  proved require every pair in pairs { pair.own.exit < sensor.channel.sample_count() }
+
+  var piece = Tallies()
+  for pair in pairs {
+    forces = sensor.zeros.forces(sensor.channel, pair.own.entry, pair.own.exit + 1)
+    stroke = stretch(pair, forces, settings.shape_points)
+    piece.add(stroke)
+    whole.add(stroke)
+  }
+
+  piece
 }
 
 fn counted_strokes(
+  span: Span,
   timings: [Timing],
   lead: [Stroke],
   own: [Stroke],
   sides: [Side],
 ) -> List<PairedStroke> {
-  require timings.size == lead.size, sides.size == lead.size
+  require timings.size == lead.size, sides.size == lead.size, span.end <= lead.size
   require every timing in timings {
     if timing is :counted(pair) { pair.stroke < own.size }
   }
 
-  claim result.size == timings.count(timing => timing is :counted(_))
+  claim result.size == timings[span.first..span.end].count(timing => timing is :counted(_))
   claim every paired in result {
-    any beat in 0..timings.size {
+    any beat in span.first..span.end {
       timings[beat] is :counted(pair)
         and identical(paired.own, own[pair.stroke])
         and identical(paired.lead, lead[beat])
@@ -101,8 +132,8 @@ fn counted_strokes(
   }
 
   var counted = List<PairedStroke>()
-  for beat, timing in timings {
-    if timing is :counted(pair) {
+  for beat in span.first..span.end {
+    if timings[beat] is :counted(pair) {
       counted.push(PairedStroke { own: own[pair.stroke], lead: lead[beat], side: sides[beat] })
     }
   }

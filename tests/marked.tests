@@ -47,6 +47,12 @@ fn overall(seat: SeatReport) -> Text {
   "{shown(seat.average)}, {shown(seat.left)}, {shown(seat.right)}"
 }
 
+// Shows the same for each piece.
+fn by_piece(report: Report, seat: Int) -> List<Text> {
+  parts = report.pieces.map(piece => piece.seats[seat])
+  parts.map(it => "{shown(it.average)}, {shown(it.left)}, {shown(it.right)}")
+}
+
 test "a call without marks means that there are none" {
   expect analyze(four_runs(), usual) == marked([])
 }
@@ -137,4 +143,42 @@ test "a side carries past the lead's miss, if a change is marked in it" {
   report = marked_with_a_miss([left_at(0), change_at(1300)])
   expect letters(report.sides) == "LLLLLLRRLLL????????????"
   expect shown(report.seats[2].left) == "-2.5 (6)"
+}
+
+test "the rest splits the outing into two pieces, each with its own misses and averages" {
+  report = marked([])
+  expect report.pieces.map(piece => (piece.first_stroke, piece.stroke_count, piece.period))
+    == [(0, 12, 100), (12, 12, 100)]
+  expect by_piece(report, 2) == ["0 (9), none, none", "2 (9), none, none"]
+  expect by_piece(report, 5) == ["0 (9), none, none", "0 (6), none, none"]
+  expect report.pieces.map(piece => piece.seats[5].missed) == [0, 1]
+}
+
+test "each piece has an average for each side" {
+  expect by_piece(marked([left_at(0), right_at(3400)]), 2)
+    == ["0 (9), -4 (5), 5 (4)", "2 (9), -13 (4), 14 (5)"]
+}
+
+test "a piece without a mark has no average for either side" {
+  expect by_piece(marked([right_at(0), left_at(100), left_at(3999)]), 2)[1] == "2 (9), none, none"
+}
+
+test "the lead's miss doesn't end a piece, even if it's as long as a rest" {
+  expect marked_with_a_miss([]).pieces.map(piece => piece.stroke_count) == [11, 12]
+  expect analyze(four_runs([1, 2, 3]), usual).pieces.map(piece => piece.stroke_count) == [9, 12]
+}
+
+test "a delayed copy has its exact lag in all nine averages" {
+  report = marked([left_at(0), right_at(3400)])
+  seat = report.seats[3]
+  var averages: List<Average?> = [seat.average, seat.left, seat.right]
+  for piece in report.pieces {
+    averages.extend([piece.seats[3].average, piece.seats[3].left, piece.seats[3].right])
+  }
+
+  expect averages.size == 9
+  for average in averages {
+    expect average?.entry_offset == 7.0 and average?.exit_offset == 7.0
+    expect average?.entry_spread == 0.0
+  }
 }

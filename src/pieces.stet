@@ -1,0 +1,54 @@
+// Splits an outing into the pieces between its rests.
+
+import ./averaging { Average }
+import ./pauses { Pause, kind_after }
+import ./rhythm { median }
+
+// The paddling from one rest to the next, or to an end of the recording.
+pub data Piece {
+  // The index of its first lead stroke.
+  first_stroke: Size,
+  // How many lead strokes it has.
+  stroke_count: Size,
+  // The median of the lead's periods in it, or the lower of the middle two.
+  period: Size,
+  // The six seats, from the front.
+  seats: List<SeatInPiece>,
+}
+
+// What one seat did in one piece.
+pub data SeatInPiece {
+  // How many of its rows are `missed`.
+  missed: Size,
+  // The average of its counted strokes, or none if it has none.
+  average: Average?,
+  // The same for those on its own left, and on its own right.
+  left: Average?,
+  right: Average?,
+}
+
+// The beats from `first` up to `end`.
+pub data Span { first: Size, end: Size } where first < end
+
+pub fn split_at_rests(beat_count: Size, pauses: [Pause]) -> List<Span> {
+  var spans = List<Span>(), first: Size = 0
+  for beat in 0..beat_count {
+    if beat + 1 == beat_count or kind_after(pauses, beat) == :rest {
+      spans.push(Span { first, end: beat + 1 })
+      first = beat + 1
+    }
+  }
+
+  spans
+}
+
+pub fn Piece.new(span: Span, lead_periods: [Size], take seats: List<SeatInPiece>) -> Piece {
+  require span.end <= lead_periods.size
+
+  Piece {
+    first_stroke: span.first,
+    stroke_count: span.end - span.first,
+    period: median(lead_periods[span.first..span.end].map(period => Int(period))),
+    seats,
+  }
+}
