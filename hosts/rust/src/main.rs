@@ -1,9 +1,10 @@
-use coach::{simulation, summary::summary};
+use coach::{marks::MarkFile, simulation, summary::summary};
 use std::{env, error::Error, fs, process::ExitCode};
-use stet_paddle::{analyze, default_settings, Settings};
+use stet_paddle::{analyze_marked, default_settings, stet, AnalyzeMarkedFailure, Settings};
 
-const USAGE: &str = "usage: coach [FILE SAMPLE_RATE]
-FILE holds interleaved little-endian f32 forces. Without it, the crew is simulated.";
+const USAGE: &str = "usage: coach [FILE SAMPLE_RATE [MARKS]]
+FILE holds interleaved little-endian f32 forces. Without it, the crew is simulated.
+MARKS has a mark on each line: a sample, then left, right or change.";
 
 fn main() -> ExitCode {
     match run() {
@@ -17,19 +18,41 @@ fn main() -> ExitCode {
 
 fn run() -> Result<(), Box<dyn Error>> {
     let arguments: Vec<String> = env::args().skip(1).collect();
-    let (forces, sample_rate) = match arguments.as_slice() {
-        [] => (simulation::outing(100, 25), 100),
-        [path, rate] => (read_forces(path)?, rate.parse().map_err(|_| USAGE)?),
+    let tables = match arguments.as_slice() {
+        [] => summarize_simulation()?,
+        [path, rate] => summarize_file(path, rate, &MarkFile::default())?,
+        [path, rate, marks] => summarize_file(path, rate, &MarkFile::read(marks)?)?,
         _ => return Err(USAGE.into()),
     };
+    print!("{tables}");
+    Ok(())
+}
 
+fn summarize_simulation() -> Result<String, Box<dyn Error>> {
+    let sample_rate = 100;
+    let forces = simulation::outing(sample_rate, 25);
+    let report = analyze_marked(&forces, &[], &settings(sample_rate)?)?;
+    Ok(summary(&report, sample_rate))
+}
+
+fn summarize_file(path: &str, rate: &str, file: &MarkFile) -> Result<String, Box<dyn Error>> {
+    let forces = read_forces(path)?;
+    let sample_rate = rate.parse().map_err(|_| USAGE)?;
+    match analyze_marked(&forces, &file.marks, &settings(sample_rate)?) {
+        Ok(report) => Ok(summary(&report, sample_rate)),
+        Err(stet::Error::Failed(AnalyzeMarkedFailure::BadMark(reason))) => {
+            Err(file.explain(&reason).into())
+        }
+        Err(error) => Err(error.into()),
+    }
+}
+
+fn settings(sample_rate: u32) -> Result<Settings, stet::CallError> {
     // Each point of a shape is drawn as one character.
-    let settings = Settings {
+    Ok(Settings {
         shape_points: 53,
         ..default_settings(sample_rate)?
-    };
-    print!("{}", summary(&analyze(&forces, &settings)?, sample_rate));
-    Ok(())
+    })
 }
 
 fn read_forces(path: &str) -> Result<Vec<f32>, String> {
