@@ -30,8 +30,8 @@ fn run() -> Result<(), Box<dyn Error>> {
 
 fn summarize_simulation() -> Result<String, Box<dyn Error>> {
     let sample_rate = 100;
-    let forces = simulation::outing(sample_rate, 25);
-    let report = analyze_marked(&forces, &[], &settings(sample_rate)?)?;
+    let (forces, marks) = simulation::training(sample_rate, 8);
+    let report = analyze_marked(&forces, &marks, &settings(sample_rate)?)?;
     Ok(summary(&report, sample_rate))
 }
 

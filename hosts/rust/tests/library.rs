@@ -1,7 +1,10 @@
-use coach::simulation::{outing, LAGS, PEAKS, STEERER, STROKES_PER_SIDE};
+use coach::simulation::{
+    outing, training, FAULT, LAGS, LOPSIDED, PEAKS, STEERER, STROKES_PER_SIDE, TIRING,
+};
 use coach::SEATS;
 use stet_paddle::{
-    analyze, default_settings, stet, BadRecording, PauseKind, Report, Settings, Timing,
+    analyze, analyze_marked, default_settings, stet, Average, BadRecording, PauseKind, Report,
+    Settings, Timing,
 };
 
 fn report(forces: &[f32], sample_rate: u32) -> Report {
@@ -82,6 +85,46 @@ fn drifting_zeros_and_knocks_change_no_seats_timing() {
 #[test]
 fn a_five_hour_race_is_analyzed_whole() {
     assert_habits_are_found(200, 1520);
+}
+
+fn assert_faults_are_found(sample_rate: u32, sides: usize) {
+    let (forces, marks) = training(sample_rate, sides);
+    let report = analyze_marked(&forces, &marks, &default_settings(sample_rate).unwrap()).unwrap();
+    let assert_lag = |average: &Option<Average>, expected: f64| {
+        let lag = average.as_ref().unwrap().entry_offset / f64::from(sample_rate);
+        assert!((lag - expected).abs() < 0.003, "{lag} s for {expected} s");
+    };
+
+    assert_eq!(report.pieces.len(), 3);
+    for (index, seat) in report.seats.iter().enumerate() {
+        let lean = if index == LOPSIDED { FAULT } else { 0.0 };
+        let tiring = if index == TIRING { FAULT } else { 0.0 };
+
+        // Neither fault shows in the average of the whole outing.
+        assert_lag(&seat.average, LAGS[index]);
+        assert_lag(&seat.left, LAGS[index] - lean);
+        assert_lag(&seat.right, LAGS[index] + lean);
+        for (piece, tiredness) in report.pieces.iter().zip([-tiring, 0.0, tiring]) {
+            let (own, lag) = (&piece.seats[index], LAGS[index] + tiredness);
+            assert_eq!(piece.stroke_count, sides * STROKES_PER_SIDE);
+            assert_eq!(own.missed, if index == STEERER { sides } else { 0 });
+            assert_lag(&own.average, lag);
+            assert_lag(&own.left, lag - lean);
+            assert_lag(&own.right, lag + lean);
+        }
+    }
+}
+
+#[test]
+fn a_lopsided_paddler_and_a_tiring_one_show_at_each_sample_rate() {
+    for sample_rate in [50, 100, 256, 1000] {
+        assert_faults_are_found(sample_rate, 40);
+    }
+}
+
+#[test]
+fn one_mark_gives_the_sides_of_a_hundred_minute_piece() {
+    assert_faults_are_found(200, 506);
 }
 
 #[test]
