@@ -40,6 +40,11 @@ export fn analyze(forces: [F32], settings: Settings) -> Report fails BadRecordin
 export fn analyze_marked(forces: [F32], marks: [Mark], settings: Settings) -> Report
     fails BadRecording | BadMark {
   claim terminates
+  claim succeeds
+    == (forces.size % 6 == 0
+      and forces.all(force => force.is_finite())
+      and rules.marks_are_good(marks, forces.size / 6))
+  claim if fails BadMark(_) { not rules.marks_are_good(marks, forces.size / 6) }
   claim if succeeds {
     result.seats.size == 6 and every seat in result.seats {
       rules.offsets_are_exact(result.seats[0], seat)
@@ -48,7 +53,7 @@ export fn analyze_marked(forces: [F32], marks: [Mark], settings: Settings) -> Re
         and rules.periods_are_medians(seat.strokes, seat.periods, settings)
         and rules.pairs_within_half_a_period(result.seats[0], seat)
         and rules.misses_are_real(result.seats[0], seat)
-        and rules.counts_just_steady_strokes(result.seats[0], seat, settings)
+        and rules.counts_just_steady_strokes(result.seats[0], seat, result.pauses, settings)
         and rules.averages_as_many_as_counted(seat)
         and rules.counts_nothing_beside(result.pauses, seat)
     }
@@ -71,12 +76,9 @@ export fn analyze_marked(forces: [F32], marks: [Mark], settings: Settings) -> Re
   }
 
   claim if succeeds {
-    rules.lists_every_pause(result.pauses, result.seats[0], settings)
+    rules.lists_what_was_found_or_marked(result.pauses, result.seats, marks, settings)
       and rules.lists_pauses_once(result.pauses)
-      and every pause in result.pauses {
-        rules.pause_is_real(pause, result.seats[0], settings)
-          and rules.blames_the_lead_fairly(pause, result.seats, settings)
-      }
+      and every pause in result.pauses { rules.pause_fills_its_gap(pause, result.seats[0].strokes) }
   }
 
   spec lead_signal = seat_signal(forces, 0, settings).forces
@@ -116,7 +118,18 @@ export fn analyze_marked(forces: [F32], marks: [Mark], settings: Settings) -> Re
     Piece(spans[index], lead.periods, reports.map(((_, by_piece)) => by_piece[index]))
   })
 
-  proof reasons.tables_keep_the_rules(seats, pauses, crew, forces, settings)
+  prove every seat in 0..6 {
+    reasons.is_analysis(
+      seats[seat],
+      crew[0],
+      crew[seat],
+      seat_signal(forces, seat, settings),
+      pauses,
+      settings,
+    )
+  }
+
+  proof reasons.tables_keep_the_rules(seats, pauses, found, marks, crew, forces, settings)
   prove every seat in 0..6 {
     every delay: Size {
       if rules.is_delayed_copy(forces, seat, delay, settings)
@@ -149,8 +162,18 @@ export fn analyze_marked(forces: [F32], marks: [Mark], settings: Settings) -> Re
 
 // Finds each seat's strokes, with only one signal in memory at a time.
 fn read_crew(forces: [F32], settings: Settings) -> (List<Rhythm>, List<Sensor>) {
+  claim result.0.size == 6 and result.1.size == 6
+  claim every seat in 0..6 {
+    reasons.is_reading(result.0[seat], result.1[seat], forces, seat, settings)
+  }
+
   var crew = List<Rhythm>(), sensors = List<Sensor>()
   for seat in 0..seat_count {
+    invariant crew.size == seat and sensors.size == seat
+    invariant every done in 0..seat {
+      reasons.is_reading(crew[done], sensors[done], forces, done, settings)
+    }
+
     channel = Channel { forces, seat }
     signal = zeroed(channel, settings)
     crew.push(Rhythm(find_strokes(signal, settings), settings))

@@ -28,6 +28,8 @@ pub data Stretched { pair: PairedStroke, shape: List<F64>, shape_against_lead: L
 
 // `forces` runs from the seat's own entry to its exit.
 pub fn stretch(pair: PairedStroke, forces: [F32], points: ShapePoints) -> Stretched {
+  require forces.size == pair.own.exit - pair.own.entry + 1
+
   Stretched {
     pair,
     shape: shape_in(own_window(pair), forces, points),
@@ -105,6 +107,8 @@ fn lead_window(pair: PairedStroke) -> Window {
 }
 
 fn shape_in(window: Window, forces: [F32], points: ShapePoints) -> List<F64> {
+  require forces.size > 0
+
   List.filled_by(points, point => {
     // Dividing last makes a point that falls on the entry or the exit land on it exactly.
     force_at(window.start + window.length * F64(point) / F64(points - 1), forces)
@@ -114,6 +118,8 @@ fn shape_in(window: Window, forces: [F32], points: ShapePoints) -> List<F64> {
 // Interpolates between a stroke's samples. It has no others, so a neighboring stroke that was left
 // out can't leak into an average.
 fn force_at(time: F64, forces: [F32]) -> F64 {
+  require forces.size > 0
+
   before = time.floor().to_int(0, forces.size - 1) else return 0.0
   (from, share) = (F64(forces[before]), time - time.floor())
   to = forces.get(before + 1) else return if share == 0.0 { from } else { 0.0 }

@@ -1,6 +1,7 @@
 // What the caller knows of the sides, which the forces don't show.
 
-import ./detection { Stroke }
+import ./detection { Stroke, in_order }
+import ./rules
 import ./sides { Side }
 
 pub type MarkKind =
@@ -30,6 +31,8 @@ BadMark is Shown {
 }
 
 pub fn check_marks(marks: [Mark], sample_count: Size) fails BadMark {
+  claim succeeds == rules.marks_are_good(marks, sample_count)
+
   for index, mark in marks {
     if not 0 <= mark.sample < sample_count { fail :outside_recording(index) }
     if index > 0 and mark.sample < marks[index - 1].sample { fail :out_of_order(index) }
@@ -38,8 +41,16 @@ pub fn check_marks(marks: [Mark], sample_count: Size) fails BadMark {
 
 // Returns whether a change is marked after each of the lead's strokes.
 pub fn marked_changes(marks: [Mark], lead: [Stroke]) -> List<Bool> {
+  proved require in_order(lead)
+  claim result.size == lead.size
+  claim every beat in 0..lead.size - 1 { result[beat] == rules.is_change_marked(marks, lead, beat) }
+
   var is_marked = List.filled(lead.size, false)
-  for mark in marks {
+  for index, mark in marks {
+    invariant every beat in 0..lead.size - 1 {
+      is_marked[beat] == rules.is_change_marked(marks[..index], lead, beat)
+    }
+
     entered = lead.partition_point(stroke => stroke.entry <= mark.sample)
     if mark.kind is :change and entered > 0 { is_marked[entered - 1] = true }
   }

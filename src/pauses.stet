@@ -1,7 +1,7 @@
 // Says why the lead paused, which decides the sides and the pieces. The strokes beside every kind
 // of pause stay out of the averages, so a wrong reason can't let a side change in.
 
-import ./detection { Stroke }
+import ./detection { Stroke, in_order }
 import ./marks { Mark, marked_changes }
 import ./pairing { partner }
 import ./rhythm { Rhythm, rests_after }
@@ -114,11 +114,39 @@ fn time_resting(seat: Rhythm, first: Size, until: Size, settings: Settings) -> S
   total
 }
 
+pub spec fn adds_the_marks(pauses: [Pause], found: [Pause], marks: [Mark], lead: [Stroke]) -> Bool {
+  rules.lists_pauses_once(pauses)
+    and every pause in pauses { rules.pause_fills_its_gap(pause, lead) }
+    and every beat in 0..lead.size - 1 {
+      rules.listed_kind(pauses, beat) == marked_kind(found, marks, lead, beat)
+    }
+}
+
+spec fn marked_kind(found: [Pause], marks: [Mark], lead: [Stroke], beat: Size) -> PauseKind? {
+  if rules.is_change_marked(marks, lead, beat) and not is_explained(found, beat) {
+    :side_change
+  } else {
+    kind_after(found, beat)
+  }
+}
+
 // Adds the marked side changes to the pauses that were found.
 pub fn with_marked_changes(found: [Pause], marks: [Mark], lead: [Stroke]) -> List<Pause> {
+  proved require in_order(lead)
+  claim adds_the_marks(result, found, marks, lead)
+
   is_marked = marked_changes(marks, lead)
   var pauses = List<Pause>()
   for beat in 0..lead.size - 1 {
+    invariant rules.lists_pauses_once(pauses)
+    invariant every pause in pauses {
+      pause.after_stroke < beat and rules.pause_fills_its_gap(pause, lead)
+    }
+
+    invariant every earlier in 0..beat {
+      rules.listed_kind(pauses, earlier) == marked_kind(found, marks, lead, earlier)
+    }
+
     kind: PauseKind = if is_marked[beat] and not is_explained(found, beat) {
       :side_change
     } else {
@@ -140,6 +168,8 @@ fn is_explained(found: [Pause], beat: Size) -> Bool {
 
 // Returns the kind of the pause that's listed after a lead stroke, if there is one.
 pub fn kind_after(pauses: [Pause], beat: Int) -> PauseKind? {
+  claim if rules.lists_pauses_once(pauses) { result == rules.listed_kind(pauses, beat) }
+
   pause = try pauses.get(pauses.partition_point(earlier => earlier.after_stroke < beat))
   if pause.after_stroke == beat { pause.kind } else { none }
 }

@@ -30,9 +30,20 @@ pub data SeatInPiece {
 // The beats from `first` up to `end`.
 pub data Span { first: Size, end: Size } where first < end
 
+// Each beat is in exactly one of the spans.
+pub spec fn covers(spans: [Span], beat_count: Int) -> Bool {
+  (spans.last()?.end else 0) == beat_count and every index, span in spans {
+    span.first == (spans.get(index - 1)?.end else 0) and span.end <= beat_count
+  }
+}
+
 pub fn split_at_rests(beat_count: Size, pauses: [Pause]) -> List<Span> {
+  claim covers(result, beat_count)
+
   var spans = List<Span>(), first: Size = 0
   for beat in 0..beat_count {
+    invariant covers(spans, first) and first <= beat and (beat < beat_count or first == beat)
+
     if beat + 1 == beat_count or kind_after(pauses, beat) == :rest {
       spans.push(Span { first, end: beat + 1 })
       first = beat + 1

@@ -1,8 +1,9 @@
-// The rules of NOTES.md, in terms of the tables that the caller gets. `analyze` claims them. They
-// call none of the code that decides, so that a slip there can't change them too.
+// The rules of NOTES.md, in terms of the tables that the caller gets. `analyze_marked` claims them.
+// They call none of the code that decides, so that a slip there can't change them too.
 
 import ./detection { Stroke }
-import ./pauses { Pause }
+import ./marks { Mark }
+import ./pauses { Pause, PauseKind }
 import ./seat_report { SeatReport }
 import ./tuning { Settings }
 
@@ -221,12 +222,16 @@ spec fn apart(a: Stroke, b: Stroke) -> Int { (a.entry - b.entry).abs() }
 pub spec fn counts_just_steady_strokes(
   lead: SeatReport,
   seat: SeatReport,
+  pauses: [Pause],
   settings: Settings,
 ) -> Bool {
   every beat, timing in seat.timings {
     if timing is :counted(pair) | :beside_pause(pair) {
       (timing is :counted(_))
-        == (is_steady(lead, beat, settings) and is_steady(seat, pair.stroke, settings))
+        == (is_steady(lead, beat, settings)
+          and is_steady(seat, pair.stroke, settings)
+          and listed_kind(pauses, beat - 1) is none
+          and listed_kind(pauses, beat) is none)
     }
   }
 }
@@ -250,34 +255,57 @@ pub spec fn counts_nothing_beside(pauses: [Pause], seat: SeatReport) -> Bool {
   }
 }
 
-pub spec fn lists_every_pause(pauses: [Pause], lead: SeatReport, settings: Settings) -> Bool {
-  every beat in 0..lead.strokes.size {
-    if is_pause(lead, beat, settings) {
-      any pause in pauses { pause.after_stroke == beat }
-    }
-  }
-}
-
 pub spec fn lists_pauses_once(pauses: [Pause]) -> Bool {
   every later in 0..pauses.size {
     every earlier in 0..later { pauses[earlier].after_stroke < pauses[later].after_stroke }
   }
 }
 
-pub spec fn pause_is_real(pause: Pause, lead: SeatReport, settings: Settings) -> Bool {
-  is_pause(lead, pause.after_stroke, settings)
-    and pause.from == lead.strokes[pause.after_stroke].exit
-    and pause.to == lead.strokes[pause.after_stroke + 1].entry
-    and if pause.kind is not :lead_missed {
-      (pause.kind is :rest) == is_rest(lead.strokes, pause.after_stroke, settings)
-    }
+pub spec fn pause_fills_its_gap(pause: Pause, lead: [Stroke]) -> Bool {
+  is_gap(lead, pause.after_stroke)
+    and pause.from == lead[pause.after_stroke].exit
+    and pause.to == lead[pause.after_stroke + 1].entry
+}
+
+pub spec fn listed_kind(pauses: [Pause], beat: Int) -> PauseKind? {
+  pauses.first_where(pause => pause.after_stroke == beat)?.kind
+}
+
+// Each gap is listed as it was found, if at all, unless a mark adds a side change there.
+pub spec fn lists_what_was_found_or_marked(
+  pauses: [Pause],
+  seats: [SeatReport],
+  marks: [Mark],
+  settings: Settings,
+) -> Bool {
+  seats.size == 6 and every beat in 0..seats[0].strokes.size - 1 {
+    found = found_kind(seats, beat, settings)
+    is_added = is_change_marked(marks, seats[0].strokes, beat)
+      and found != :rest
+      and found != :side_change
+      and found_kind(seats, beat - 1, settings) != :side_change
+      and found_kind(seats, beat + 1, settings) != :side_change
+    listed_kind(pauses, beat) == if is_added { some(PauseKind.side_change) } else { found }
+  }
 }
 
 // The lead missed a stroke just when most of the other seats that took this beat paddled on.
-pub spec fn blames_the_lead_fairly(pause: Pause, seats: [SeatReport], settings: Settings) -> Bool {
-  seats.size == 6
-    and (pause.kind is :lead_missed)
-      == (seats[1..].sum(seat => vote(seats[0], pause.after_stroke, seat, settings)) > 0)
+pub spec fn found_kind(seats: [SeatReport], beat: Int, settings: Settings) -> PauseKind? {
+  if seats.size != 6 or not is_pause(seats[0], beat, settings) { return none }
+  if seats[1..].sum(seat => vote(seats[0], beat, seat, settings)) > 0 { return :lead_missed }
+  if is_rest(seats[0].strokes, beat, settings) { :rest } else { :side_change }
+}
+
+pub spec fn is_change_marked(marks: [Mark], lead: [Stroke], beat: Int) -> Bool {
+  is_gap(lead, beat) and any mark in marks {
+    mark.kind is :change and lead[beat].entry <= mark.sample < lead[beat + 1].entry
+  }
+}
+
+pub spec fn marks_are_good(marks: [Mark], sample_count: Int) -> Bool {
+  every index, mark in marks {
+    0 <= mark.sample < sample_count and (index == 0 or marks[index - 1].sample <= mark.sample)
+  }
 }
 
 // Returns 1 if the seat's next stroke is over half a period before the lead's, and it rests for at

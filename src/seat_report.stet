@@ -3,7 +3,7 @@
 import ./averaging { Average, PairedStroke, Tallies, stretch }
 import ./detection { Coverage, Stroke }
 import ./pauses { Pause }
-import ./pieces { SeatInPiece, Span }
+import ./pieces { SeatInPiece, Span, covers }
 import ./recording { Channel }
 import ./rhythm { Rhythm }
 import ./rules
@@ -29,6 +29,7 @@ pub data SeatReport {
 
 // What every seat is compared with.
 pub data Outline { lead: Rhythm, pauses: List<Pause>, sides: List<Side>, spans: List<Span> }
+  where sides.size == lead.strokes.size
 
 // What's kept of a seat's signal, once its strokes are found.
 pub data Sensor { channel: Channel, zeros: Zeros, coverage: Coverage }
@@ -56,9 +57,11 @@ pub fn report_seat(
   settings: Settings,
 ) -> (SeatReport, List<SeatInPiece>) {
   proved require every stroke in seat.strokes { stroke.exit < sensor.channel.sample_count() }
+  proved require covers(outline.spans, outline.lead.strokes.size)
   claim reports_on(result.0, outline.lead, seat, sensor.coverage, outline.pauses)
   claim rules.pairs_each_stroke_once(result.0)
   claim rules.averages_as_many_as_counted(result.0)
+  claim result.1.size == outline.spans.size
 
   (lead, pauses) = (outline.lead, outline.pauses)
   timings =
@@ -66,7 +69,11 @@ pub fn report_seat(
   sides = outline.sides.map(side => own_side(sensor.channel.seat, side))
 
   var whole = Tallies(), pieces = List<SeatInPiece>()
-  for span in outline.spans {
+  for index, span in outline.spans {
+    invariant pieces.size == index
+    invariant whole.all.pairs.size
+      == timings[..outline.spans.get(index - 1)?.end else 0].count(timing => timing is :counted(_))
+
     counted = counted_strokes(span, timings, lead.strokes, seat.strokes, sides)
     piece = tally_piece(counted, sensor, settings, edit whole)
     pieces.push(SeatInPiece {
@@ -97,6 +104,7 @@ fn tally_piece(
   edit whole: Tallies,
 ) -> Tallies {
   proved require every pair in pairs { pair.own.exit < sensor.channel.sample_count() }
+  claim whole.all.pairs.size == (old whole).all.pairs.size + pairs.size
 
   var piece = Tallies()
   for pair in pairs {

@@ -24,12 +24,16 @@ pub fn own_side(seat: Seat, lead_side: Side) -> Side {
 
 // Returns the lead's side at each of its strokes.
 pub fn lead_sides(marks: [Mark], lead: [Stroke], pauses: [Pause]) -> List<Side> {
+  claim result.size == lead.size
+
   marked = marked_sides(marks, lead)
   (forward, backward) = (carried_forward(marked, pauses), carried_backward(marked, pauses))
   List.filled_by(lead.size, beat => agreed(forward[beat], backward[beat]))
 }
 
 fn carried_forward(marked: [Side], pauses: [Pause]) -> List<Side> {
+  claim result.size == marked.size
+
   var sides = copy marked
   for beat in 1..sides.size {
     if marked[beat] is :unknown {
@@ -41,6 +45,8 @@ fn carried_forward(marked: [Side], pauses: [Pause]) -> List<Side> {
 }
 
 fn carried_backward(marked: [Side], pauses: [Pause]) -> List<Side> {
+  claim result.size == marked.size
+
   var sides = copy marked
   for beat in reverse 0..sides.size - 1 {
     if marked[beat] is :unknown {
