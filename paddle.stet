@@ -81,6 +81,11 @@ export fn analyze_marked(forces: [F32], marks: [Mark], settings: Settings) -> Re
       and every pause in result.pauses { rules.pause_fills_its_gap(pause, result.seats[0].strokes) }
   }
 
+  claim if succeeds {
+    marked = rules.marked_sides(marks, result.seats[0].strokes)
+    rules.sides_follow_the_marks(result.sides, marked, result.pauses)
+  }
+
   spec lead_signal = seat_signal(forces, 0, settings).forces
   claim if succeeds {
     every seat in 0..6 {

@@ -60,8 +60,15 @@ pub fn marked_changes(marks: [Mark], lead: [Stroke]) -> List<Bool> {
 
 // Returns the side that's marked for each of the lead's strokes, or `unknown` if none is.
 pub fn marked_sides(marks: [Mark], lead: [Stroke]) -> List<Side> {
+  proved require in_order(lead)
+  claim result == rules.marked_sides(marks, lead)
+
   var sides = List.filled(lead.size, Side.unknown)
-  for mark in marks {
+  for index, mark in marks {
+    invariant every stroke in 0..lead.size {
+      sides[stroke] == rules.marked_side(marks[..index], lead, stroke)
+    }
+
     beat = lead.partition_point(stroke => stroke.exit < mark.sample)
     if beat == lead.size { continue }
     match mark.kind {

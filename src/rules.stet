@@ -5,6 +5,7 @@ import ./detection { Stroke }
 import ./marks { Mark }
 import ./pauses { Pause, PauseKind }
 import ./seat_report { SeatReport }
+import ./sides { Side }
 import ./tuning { Settings }
 
 // Returns a seat's force, or 0 outside the recording.
@@ -412,4 +413,51 @@ pub spec fn pairs_every_whole_copy(
       timing is :counted(_) | :beside_pause(_)
     }
   }
+}
+
+// A stroke has a side just when a marked stroke gives it that side, and none gives it the other.
+pub spec fn sides_follow_the_marks(sides: [Side], marked: [Side], pauses: [Pause]) -> Bool {
+  sides.size == marked.size and every beat, side in sides {
+    gets_left = any source in 0..marked.size { side_from(source, beat, marked, pauses) is :left }
+    gets_right = any source in 0..marked.size { side_from(source, beat, marked, pauses) is :right }
+    (side is :left) == (gets_left and not gets_right)
+      and (side is :right) == (gets_right and not gets_left)
+  }
+}
+
+// Returns the side that the stroke `source` gives to `beat`, or `unknown` if it doesn't reach it.
+pub spec fn side_from(source: Int, beat: Int, marked: [Side], pauses: [Pause]) -> Side {
+  (first, last) = (min(source, beat), max(source, beat))
+  if first < 0 or last >= marked.size or marked[source] is :unknown { return :unknown }
+
+  is_stopped = any between in first..last {
+    listed_kind(pauses, between) is some(:rest) | some(:lead_missed)
+  } or any other in first..last + 1 { other != source and marked[other] is not :unknown }
+
+  if is_stopped { return :unknown }
+
+  if (marked[source] is :left) == (changes_between(first, last, pauses) % 2 == 0) {
+    :left
+  } else {
+    :right
+  }
+}
+
+pub spec fn changes_between(first: Int, last: Int, pauses: [Pause]) -> Int {
+  range_list(first, last).count(beat => listed_kind(pauses, beat) == :side_change)
+}
+
+pub spec fn marked_sides(marks: [Mark], lead: [Stroke]) -> [Side] {
+  range_list(0, lead.size).map(beat => marked_side(marks, lead, beat))
+}
+
+// Returns the side of the last mark that's for this stroke, or `unknown` if none is.
+pub spec fn marked_side(marks: [Mark], lead: [Stroke], beat: Int) -> Side {
+  mark = marks.last() else return :unknown
+  is_for_it = 0 <= beat < lead.size
+    and mark.sample <= lead[beat].exit
+    and (beat == 0 or lead[beat - 1].exit < mark.sample)
+  if is_for_it and mark.kind is :left { return :left }
+  if is_for_it and mark.kind is :right { return :right }
+  marked_side(marks[..marks.size - 1], lead, beat)
 }
