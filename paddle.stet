@@ -86,6 +86,30 @@ export fn analyze_marked(forces: [F32], marks: [Mark], settings: Settings) -> Re
     rules.sides_follow_the_marks(result.sides, marked, result.pauses)
   }
 
+  claim if succeeds {
+    rules.pieces_split_at_rests(result.pieces, result.seats[0].strokes.size, result.pauses)
+      and every piece in result.pieces {
+        rules.piece_has_its_median_period(piece, result.seats[0].periods)
+      }
+  }
+
+  claim if succeeds {
+    every index, seat in result.seats {
+      rules.sides_count_their_rows(seat, index, result.sides) and every piece in result.pieces {
+        (first, end) = (piece.first_stroke, piece.first_stroke + piece.stroke_count)
+        piece.seats.size == 6
+          and rules.piece_counts_its_rows(
+            piece.seats[index],
+            first,
+            end,
+            index,
+            seat.timings,
+            result.sides,
+          )
+      }
+    }
+  }
+
   spec lead_signal = seat_signal(forces, 0, settings).forces
   claim if succeeds {
     every seat in 0..6 {

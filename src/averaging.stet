@@ -82,6 +82,16 @@ pub data Tallies { all: Tally, left: Tally, right: Tally }
 
 pub fn Tallies.new() -> Tallies { Tallies { all: Tally(), left: Tally(), right: Tally() } }
 
+pub spec fn Tallies.has_added(self, before: Tallies, pairs: [PairedStroke]) -> Bool {
+  identical(@all.pairs, before.all.pairs + pairs)
+    and identical(@left.pairs, before.left.pairs + on_side(:left, pairs))
+    and identical(@right.pairs, before.right.pairs + on_side(:right, pairs))
+}
+
+pub spec fn on_side(side: Side, pairs: [PairedStroke]) -> [PairedStroke] {
+  pairs.filter(pair => pair.side == side)
+}
+
 pub fn Tallies.add(edit self, stroke: Stretched) {
   @all.add(stroke)
   match stroke.pair.side {

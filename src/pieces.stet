@@ -3,6 +3,7 @@
 import ./averaging { Average }
 import ./pauses { Pause, kind_after }
 import ./rhythm { median }
+import ./rules
 
 // The paddling from one rest to the next, or to an end of the recording.
 pub data Piece {
@@ -38,11 +39,19 @@ pub spec fn covers(spans: [Span], beat_count: Int) -> Bool {
 }
 
 pub fn split_at_rests(beat_count: Size, pauses: [Pause]) -> List<Span> {
+  proved require rules.lists_pauses_once(pauses)
   claim covers(result, beat_count)
+  claim every span in result {
+    rules.rests_just_after(span.first, span.end, beat_count, pauses)
+  }
 
   var spans = List<Span>(), first: Size = 0
   for beat in 0..beat_count {
     invariant covers(spans, first) and first <= beat and (beat < beat_count or first == beat)
+    invariant every earlier in first..beat { rules.listed_kind(pauses, earlier) != :rest }
+    invariant every span in spans {
+      rules.rests_just_after(span.first, span.end, beat_count, pauses)
+    }
 
     if beat + 1 == beat_count or kind_after(pauses, beat) == :rest {
       spans.push(Span { first, end: beat + 1 })
@@ -55,6 +64,7 @@ pub fn split_at_rests(beat_count: Size, pauses: [Pause]) -> List<Span> {
 
 pub fn Piece.new(span: Span, lead_periods: [Size], take seats: List<SeatInPiece>) -> Piece {
   require span.end <= lead_periods.size
+  claim rules.piece_has_its_median_period(result, lead_periods)
 
   Piece {
     first_stroke: span.first,

@@ -1,11 +1,14 @@
 // The rules of NOTES.md, in terms of the tables that the caller gets. `analyze_marked` claims them.
 // They call none of the code that decides, so that a slip there can't change them too.
 
+import ./averaging { Average }
 import ./detection { Stroke }
 import ./marks { Mark }
 import ./pauses { Pause, PauseKind }
+import ./pieces { Piece, SeatInPiece }
 import ./seat_report { SeatReport }
 import ./sides { Side }
+import ./timing { Timing }
 import ./tuning { Settings }
 
 // Returns a seat's force, or 0 outside the recording.
@@ -343,12 +346,12 @@ pub spec fn time_resting(strokes: [Stroke], first: Int, until: Int, settings: Se
 }
 
 pub spec fn averages_as_many_as_counted(seat: SeatReport) -> Bool {
-  counted = seat.timings.count(timing => timing is :counted(_))
-  if seat.average is some(average) {
-    average.stroke_count == counted and counted > 0
-  } else {
-    counted == 0
-  }
+  has_strokes(seat.average, seat.timings.count(timing => timing is :counted(_)))
+}
+
+// An average of no strokes is absent.
+spec fn has_strokes(average: Average?, count: Int) -> Bool {
+  if average is some(it) { it.stroke_count == count and count > 0 } else { count == 0 }
 }
 
 // The seat's signal is the lead's, delayed, and both start at rest.
@@ -460,4 +463,71 @@ pub spec fn marked_side(marks: [Mark], lead: [Stroke], beat: Int) -> Side {
   if is_for_it and mark.kind is :left { return :left }
   if is_for_it and mark.kind is :right { return :right }
   marked_side(marks[..marks.size - 1], lead, beat)
+}
+
+// The pieces take the lead's strokes in turn, so each is in exactly one. Just the rests split them.
+pub spec fn pieces_split_at_rests(pieces: [Piece], beat_count: Int, pauses: [Pause]) -> Bool {
+  end_of(pieces.last()) == beat_count and every index, piece in pieces {
+    end = piece.first_stroke + piece.stroke_count
+    piece.first_stroke == end_of(pieces.get(index - 1))
+      and piece.first_stroke < end <= beat_count
+      and rests_just_after(piece.first_stroke, end, beat_count, pauses)
+  }
+}
+
+spec fn end_of(piece: Piece?) -> Int {
+  if piece is some(it) { it.first_stroke + it.stroke_count } else { 0 }
+}
+
+pub spec fn rests_just_after(first: Int, end: Int, beat_count: Int, pauses: [Pause]) -> Bool {
+  every beat in first..min(end, beat_count - 1) {
+    (listed_kind(pauses, beat) == :rest) == (beat == end - 1)
+  }
+}
+
+pub spec fn piece_has_its_median_period(piece: Piece, lead_periods: [Size]) -> Bool {
+  end = piece.first_stroke + piece.stroke_count
+  if end > lead_periods.size { return false }
+
+  periods = lead_periods[piece.first_stroke..end].map(period => Int(period))
+  is_median(piece.period, periods) and periods.has(piece.period)
+}
+
+// Each of a seat's figures for a piece has as many strokes as its rows there do.
+pub spec fn piece_counts_its_rows(
+  own: SeatInPiece,
+  first: Int,
+  end: Int,
+  seat: Int,
+  timings: [Timing],
+  sides: [Side],
+) -> Bool {
+  0 <= first <= end <= timings.size
+    and own.missed == timings[first..end].count(timing => timing is :missed)
+    and has_strokes(own.average, timings[first..end].count(timing => timing is :counted(_)))
+    and has_strokes(own.left, counted_on(:left, first, end, seat, timings, sides))
+    and has_strokes(own.right, counted_on(:right, first, end, seat, timings, sides))
+}
+
+pub spec fn sides_count_their_rows(report: SeatReport, seat: Int, sides: [Side]) -> Bool {
+  has_strokes(report.left, counted_on(:left, 0, sides.size, seat, report.timings, sides))
+    and has_strokes(report.right, counted_on(:right, 0, sides.size, seat, report.timings, sides))
+}
+
+// Returns how many of a seat's counted strokes, from `first` up to `end`, are on this side of its
+// own.
+pub spec fn counted_on(
+  side: Side,
+  first: Int,
+  end: Int,
+  seat: Int,
+  timings: [Timing],
+  sides: [Side],
+) -> Int {
+  range_list(first, end).count(beat => {
+    timings.get(beat) is some(:counted(_))
+      and sides.get(beat) is some(lead_side)
+      and lead_side is not :unknown
+      and (lead_side == side) == (seat is 0 | 2 | 4)
+  })
 }

@@ -1,10 +1,10 @@
 // Compares one seat with the lead.
 
-import ./averaging { Average, PairedStroke, Tallies, stretch }
+import ./averaging { Average, PairedStroke, Tallies, on_side, stretch }
 import ./detection { Coverage, Stroke }
 import ./pauses { Pause }
 import ./pieces { SeatInPiece, Span, covers }
-import ./recording { Channel }
+import ./recording { Channel, Seat }
 import ./rhythm { Rhythm }
 import ./rules
 import ./sides { Side, own_side }
@@ -61,20 +61,46 @@ pub fn report_seat(
   claim reports_on(result.0, outline.lead, seat, sensor.coverage, outline.pauses)
   claim rules.pairs_each_stroke_once(result.0)
   claim rules.averages_as_many_as_counted(result.0)
+  claim rules.sides_count_their_rows(result.0, sensor.channel.seat, outline.sides)
   claim result.1.size == outline.spans.size
+  claim every index, span in outline.spans {
+    rules.piece_counts_its_rows(
+      result.1[index],
+      span.first,
+      span.end,
+      sensor.channel.seat,
+      result.0.timings,
+      outline.sides,
+    )
+  }
 
   (lead, pauses) = (outline.lead, outline.pauses)
   timings =
     List.filled_by(lead.strokes.size, beat => timing_at(lead, beat, seat, sensor.coverage, pauses))
-  sides = outline.sides.map(side => own_side(sensor.channel.seat, side))
 
   var whole = Tallies(), pieces = List<SeatInPiece>()
   for index, span in outline.spans {
     invariant pieces.size == index
-    invariant whole.all.pairs.size
-      == timings[..outline.spans.get(index - 1)?.end else 0].count(timing => timing is :counted(_))
+    invariant counts_rows(
+      whole,
+      0,
+      outline.spans.get(index - 1)?.end else 0,
+      sensor.channel.seat,
+      timings,
+      outline.sides,
+    )
+    invariant every done, own in pieces {
+      rules.piece_counts_its_rows(
+        own,
+        outline.spans[done].first,
+        outline.spans[done].end,
+        sensor.channel.seat,
+        timings,
+        outline.sides,
+      )
+    }
 
-    counted = counted_strokes(span, timings, lead.strokes, seat.strokes, sides)
+    counted = counted_strokes(span, timings, seat.strokes, sensor.channel.seat, outline)
     piece = tally_piece(counted, sensor, settings, edit whole)
     pieces.push(SeatInPiece {
       missed: timings[span.first..span.end].count(timing => timing is :missed),
@@ -104,10 +130,13 @@ fn tally_piece(
   edit whole: Tallies,
 ) -> Tallies {
   proved require every pair in pairs { pair.own.exit < sensor.channel.sample_count() }
-  claim whole.all.pairs.size == (old whole).all.pairs.size + pairs.size
+  claim result.has_added(Tallies(), pairs) and whole.has_added(old whole, pairs)
 
   var piece = Tallies()
-  for pair in pairs {
+  for index, pair in pairs {
+    invariant piece.has_added(Tallies(), pairs[..index])
+      and whole.has_added(old whole, pairs[..index])
+
     forces = sensor.zeros.forces(sensor.channel, pair.own.entry, pair.own.exit + 1)
     stroke = stretch(pair, forces, settings.shape_points)
     piece.add(stroke)
@@ -120,31 +149,55 @@ fn tally_piece(
 fn counted_strokes(
   span: Span,
   timings: [Timing],
-  lead: [Stroke],
   own: [Stroke],
-  sides: [Side],
+  seat: Seat,
+  outline: Outline,
 ) -> List<PairedStroke> {
-  require timings.size == lead.size, sides.size == lead.size, span.end <= lead.size
-  require every timing in timings {
+  require span.end <= timings.size, timings.size == outline.sides.size
+  proved require every timing in timings {
     if timing is :counted(pair) { pair.stroke < own.size }
   }
 
   claim result.size == timings[span.first..span.end].count(timing => timing is :counted(_))
+  claim on_side(:left, result).size
+    == rules.counted_on(:left, span.first, span.end, seat, timings, outline.sides)
+  claim on_side(:right, result).size
+    == rules.counted_on(:right, span.first, span.end, seat, timings, outline.sides)
   claim every paired in result {
     any beat in span.first..span.end {
       timings[beat] is :counted(pair)
         and identical(paired.own, own[pair.stroke])
-        and identical(paired.lead, lead[beat])
-        and paired.side == sides[beat]
+        and identical(paired.lead, outline.lead.strokes[beat])
+        and paired.side == own_side(seat, outline.sides[beat])
     }
   }
 
   var counted = List<PairedStroke>()
   for beat in span.first..span.end {
+    invariant on_side(:left, counted).size
+      == rules.counted_on(:left, span.first, beat, seat, timings, outline.sides)
+    invariant on_side(:right, counted).size
+      == rules.counted_on(:right, span.first, beat, seat, timings, outline.sides)
+
     if timings[beat] is :counted(pair) {
-      counted.push(PairedStroke { own: own[pair.stroke], lead: lead[beat], side: sides[beat] })
+      side = own_side(seat, outline.sides[beat])
+      counted.push(PairedStroke { own: own[pair.stroke], lead: outline.lead.strokes[beat], side })
     }
   }
 
   counted
+}
+
+spec fn counts_rows(
+  tallies: Tallies,
+  first: Int,
+  end: Int,
+  seat: Int,
+  timings: [Timing],
+  sides: [Side],
+) -> Bool {
+  0 <= first <= end <= timings.size
+    and tallies.all.pairs.size == timings[first..end].count(timing => timing is :counted(_))
+    and tallies.left.pairs.size == rules.counted_on(:left, first, end, seat, timings, sides)
+    and tallies.right.pairs.size == rules.counted_on(:right, first, end, seat, timings, sides)
 }
