@@ -46,11 +46,7 @@ pub fn marked_changes(marks: [Mark], lead: [Stroke]) -> List<Bool> {
   claim every beat in 0..lead.size - 1 { result[beat] == rules.is_change_marked(marks, lead, beat) }
 
   var is_marked = List.filled(lead.size, false)
-  for index, mark in marks {
-    invariant every beat in 0..lead.size - 1 {
-      is_marked[beat] == rules.is_change_marked(marks[..index], lead, beat)
-    }
-
+  for mark in marks {
     entered = lead.partition_point(stroke => stroke.entry <= mark.sample)
     if mark.kind is :change and entered > 0 { is_marked[entered - 1] = true }
   }
@@ -64,11 +60,7 @@ pub fn marked_sides(marks: [Mark], lead: [Stroke]) -> List<Side> {
   claim result == rules.marked_sides(marks, lead)
 
   var sides = List.filled(lead.size, Side.unknown)
-  for index, mark in marks {
-    invariant every stroke in 0..lead.size {
-      sides[stroke] == rules.marked_side(marks[..index], lead, stroke)
-    }
-
+  for mark in marks {
     beat = lead.partition_point(stroke => stroke.exit < mark.sample)
     if beat == lead.size { continue }
     match mark.kind {

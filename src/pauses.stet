@@ -138,7 +138,6 @@ pub fn with_marked_changes(found: [Pause], marks: [Mark], lead: [Stroke]) -> Lis
   is_marked = marked_changes(marks, lead)
   var pauses = List<Pause>()
   for beat in 0..lead.size - 1 {
-    invariant rules.lists_pauses_once(pauses)
     invariant every pause in pauses {
       pause.after_stroke < beat and rules.pause_fills_its_gap(pause, lead)
     }

@@ -49,9 +49,6 @@ pub fn split_at_rests(beat_count: Size, pauses: [Pause]) -> List<Span> {
   for beat in 0..beat_count {
     invariant covers(spans, first) and first <= beat and (beat < beat_count or first == beat)
     invariant every earlier in first..beat { rules.listed_kind(pauses, earlier) != :rest }
-    invariant every span in spans {
-      rules.rests_just_after(span.first, span.end, beat_count, pauses)
-    }
 
     if beat + 1 == beat_count or kind_after(pauses, beat) == :rest {
       spans.push(Span { first, end: beat + 1 })

@@ -79,7 +79,6 @@ pub fn median(take gaps: List<Int>) -> Int {
   claim rules.is_median(result, old gaps) and (old gaps).has(result)
 
   gaps.sort()
-  prove rules.is_median(gaps[(gaps.size - 1) / 2], gaps)
   gaps[(gaps.size - 1) / 2]
 }
 

@@ -112,7 +112,6 @@ proof fn carries_forward(beat: Size, before: Side, marked: [Side], pauses: [Paus
   spec side = if marked[beat] is :unknown { across(gap, before) } else { marked[beat] }
   claim comes_from(0, beat + 1, side, beat, marked, pauses)
 
-  prove rules.side_from(beat, beat, marked, pauses) == marked[beat]
   prove every source in 0..beat {
     rules.side_from(source, beat, marked, pauses)
       == if marked[beat] is :unknown {
@@ -130,7 +129,6 @@ proof fn carries_backward(beat: Size, after: Side, marked: [Side], pauses: [Paus
   spec side = if marked[beat] is :unknown { across(gap, after) } else { marked[beat] }
   claim comes_from(beat, marked.size, side, beat, marked, pauses)
 
-  prove rules.side_from(beat, beat, marked, pauses) == marked[beat]
   prove every source in beat + 1..marked.size {
     rules.side_from(source, beat, marked, pauses)
       == if marked[beat] is :unknown {
