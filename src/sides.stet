@@ -105,6 +105,7 @@ spec fn comes_from(
       or any source in first..end { rules.side_from(source, beat, marked, pauses) == side })
 }
 
+// One more gap changes the side from every earlier stroke in the same way.
 proof fn carries_forward(beat: Size, before: Side, marked: [Side], pauses: [Pause]) {
   require 0 < beat < marked.size, comes_from(0, beat, before, beat - 1, marked, pauses)
 
