@@ -1,8 +1,8 @@
 # Notes
 
 ## Open questions
-- **Are `Change` marks in two gaps in a row one change, or two?** The ticket merges a mark only with a change that was found by its pause, so here they're two. A button that's pressed twice, on each side of a catch, then swaps the sides and swaps them back.
-- **Should a very short piece have a period of its own?** It's the median of the lead's periods, as the ticket says, and those look four gaps each way, past a rest. So a piece of up to four strokes can show the pace of the pieces beside it.
+- **Is a stroke counted if it's beside both a lone miss and a side change?** The lone-miss ticket doesn't list a `SideChange` among its exceptions, so by its words the stroke is counted. That would break rule 4, so here it stays `BesidePause`.
+- **Should a lone miss right beside a `SideChange` or a `LeadMissed` still cost its other neighbor?** A listed pause takes out just the row on each side of it. If one of those is the miss, the stroke beyond it is counted, as the ticket says, though it's that seat's last before the pause or its first after.
 
 ## Rules that must always hold
 1. A stroke is paired with at most one lead stroke.
@@ -25,7 +25,8 @@ The numbers are the defaults in `Settings`, apart from the nine gaps. Forces are
 - A stroke that either end of the recording cuts off is left out, and so is one within 40 ms of an end, since that could be a dip. So is one within 40 ms of a jump that an end cuts off, since that may not be a knock. Its row is `CutOff`, not `Missed`, and so is any empty row whose stroke the recording might not have shown whole. That takes in the first 3 s of a sensor that starts at rest, but mostly reads -5 N or less in its first 6 s.
 - The period at a stroke is the median of the nine gaps between entries around it, or of fewer at the ends. That leaves out each rest, and each gap that's over 130% of the gaps beside it, not counting rests. If none is left, it's the same median over the whole recording, or failing that the stroke's own time from entry to exit.
 - A stroke belongs to the nearest lead stroke, or the earlier of two. If several belong to one, the nearest is paired, or the later of two.
-- A rest, in which the blade is out for over 3 s, is a pause, and so is a gap of over 130% of the period. The strokes on both sides of it stay out of the averages: everyone's if the lead paused, and otherwise just that seat's. So a missed stroke also takes out its two neighbors, unless the seat misses so many that its own period grows. A seat's first and last strokes count.
+- A rest, in which the blade is out for over 3 s, is a pause, and so is a gap of over 130% of the period. The strokes on both sides of it stay out of the averages: everyone's if the lead paused, and otherwise just that seat's. So two misses in a row also take out their two neighbors, unless the seat misses so many that its own period grows. A seat's first and last strokes count.
+- A lone miss is a `Missed` row between two paired rows, where the seat took no other stroke between those two. It stays `Missed`, but its gap isn't a pause of the seat's own, unless it's a rest. So the strokes on both sides of it are counted, apart from one that's beside another pause, listed or the seat's own.
 - The lead's pause is its own miss if most of the seats that took the stroke before it paddled on, and rested for at most half of it. Otherwise it's a rest or a side change. A side change beside the lead's own miss is listed as `LeadMissed`, unless it's marked.
 - A seat with no counted strokes has no average. If the lead has no strokes, nobody has one.
 - `shape_against_lead` covers the lead's stroke and half its length on each side, so it crops a stroke that's further out.
