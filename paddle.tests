@@ -62,17 +62,19 @@ test "strokes beside the lead's pause or the seat's own aren't counted" {
   var outing = Outing {}
   outing.pull(0, [100, 200, 300, 460, 560, 660, 760, 860, 960])
   outing.pull(1, [101, 201, 320, 440, 561, 661, 861, 961])
+  outing.pull(2, [101, 201, 320, 440, 561, 861, 961])
   report = analyze(outing.forces, usual)
-  expect offsets(report.seats[1]) == "1 1 (20) (-20) 1 (1) missed (1) 1"
+  expect offsets(report.seats[1]) == "1 1 (20) (-20) 1 1 missed 1 1"
+  expect offsets(report.seats[2]) == "1 1 (20) (-20) (1) missed missed (1) 1"
   expect report.pauses == [Pause { kind: :side_change, after_stroke: 2, from: 340, to: 460 }]
 }
 
-test "nothing in a side change, a missed stroke or a stray one reaches the averages" {
+test "nothing in a side change, two misses in a row or a stray stroke reaches the averages" {
   var outing = Outing {}
-  outing.pull(0, [100, 200, 300, 460, 560, 660, 760, 860, 960])
-  outing.pull(1, [103, 203, 563, 963])
-  outing.pull(1, [320, 440, 670, 850], force: each(F32(60), F32(900)), length: each(20, 60))
-  outing.pull(1, [1063], force: 900.0)
+  outing.pull(0, [100, 200, 300, 460, 560, 660, 760, 860, 960, 1060])
+  outing.pull(1, [103, 203, 563, 1063])
+  outing.pull(1, [320, 440, 670, 950], force: each(F32(60), F32(900)), length: each(20, 60))
+  outing.pull(1, [1163], force: 900.0)
   average = analyze(outing.forces, usual).seats[1].average else panic("four strokes count")
   expect average.stroke_count == 4
   expect (average.entry_offset, average.entry_spread, average.exit_offset) == (3.0, 0.0, 3.0)

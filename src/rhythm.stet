@@ -128,10 +128,3 @@ pub fn Rhythm.pauses_after(self, index: Size) -> Bool {
   rests_after(@strokes, index, @settings)
     or is_much_longer(gap_after(@strokes, index), @periods[index], @settings)
 }
-
-// Returns whether this is the last stroke before a pause, or the first after one.
-pub fn Rhythm.is_beside_pause(self, index: Size) -> Bool {
-  require index < @strokes.size
-
-  @pauses_after(index) or (index > 0 and @pauses_after(index - 1))
-}

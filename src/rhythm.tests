@@ -56,8 +56,3 @@ test "a lone stroke of one sample has no period" {
   expect entering_at([]).periods == []
   expect entering_at([7]).periods == [0]
 }
-
-test "one stroke on each side of a pause is beside it" {
-  seat = with_gaps([100, 100, 160, 100])
-  expect List.filled_by(5, i => seat.is_beside_pause(i)) == [false, false, true, true, false]
-}

@@ -233,7 +233,8 @@ pub spec fn counts_just_steady_strokes(
     if timing is :counted(pair) | :beside_pause(pair) {
       (timing is :counted(_))
         == (is_steady(lead, beat, settings)
-          and is_steady(seat, pair.stroke, settings)
+          and not is_own_pause(seat, pair.stroke - 1, beat - 1, settings)
+          and not is_own_pause(seat, pair.stroke, beat + 1, settings)
           and listed_kind(pauses, beat - 1) is none
           and listed_kind(pauses, beat) is none)
     }
@@ -242,6 +243,21 @@ pub spec fn counts_just_steady_strokes(
 
 spec fn is_steady(seat: SeatReport, index: Int, settings: Settings) -> Bool {
   not is_pause(seat, index - 1, settings) and not is_pause(seat, index, settings)
+}
+
+// The gap is a rest, or it's long and the row `beat` isn't a lone miss.
+spec fn is_own_pause(seat: SeatReport, index: Int, beat: Int, settings: Settings) -> Bool {
+  is_rest(seat.strokes, index, settings)
+    or (is_pause(seat, index, settings) and not is_lone_miss(seat.timings, beat))
+}
+
+// A lone miss is between two paired rows, and the seat took no other stroke between those two.
+spec fn is_lone_miss(timings: [Timing], beat: Int) -> Bool {
+  0 < beat < timings.size - 1
+    and timings[beat] is :missed
+    and timings[beat - 1] is :counted(before) | :beside_pause(before)
+    and timings[beat + 1] is :counted(after) | :beside_pause(after)
+    and after.stroke == before.stroke + 1
 }
 
 pub spec fn is_pause(seat: SeatReport, index: Int, settings: Settings) -> Bool {

@@ -3,7 +3,7 @@
 import ./detection { Coverage }
 import ./pairing { belongs_to, may_be_cut_off, partner }
 import ./pauses { Pause, is_beside }
-import ./rhythm { Rhythm }
+import ./rhythm { Rhythm, rests_after }
 
 // A stroke's timing against its lead stroke, in samples. A positive offset is late.
 pub data Pair {
@@ -18,6 +18,7 @@ pub type Timing =
   // It took a stroke, which is in its averages.
   | counted(Pair)
   // It took a stroke just before or after a pause, its own or a listed one. That isn't averaged.
+  // A lone miss isn't a pause, unless it's as long as a rest.
   | beside_pause(Pair)
   // It took no stroke that belongs to this one.
   | missed
@@ -55,9 +56,31 @@ pub fn timing_at(
     exit_offset: seat.strokes[stroke].exit - lead.strokes[beat].exit,
   }
 
-  if is_beside(pauses, beat) or seat.is_beside_pause(stroke) {
+  // A lone miss never excuses a listed pause, so that side changes stay out of the averages.
+  if is_beside(pauses, beat)
+      or (stroke > 0 and is_own_pause(lead, beat - 1, seat, stroke - 1, coverage))
+      or is_own_pause(lead, beat + 1, seat, stroke, coverage) {
     :beside_pause(pair)
   } else {
     :counted(pair)
   }
+}
+
+// Returns whether the seat pauses after this stroke, other than to sit out this one beat.
+fn is_own_pause(lead: Rhythm, beat: Int, seat: Rhythm, stroke: Size, coverage: Coverage) -> Bool {
+  require stroke < seat.strokes.size
+
+  seat.pauses_after(stroke)
+    and (rests_after(seat.strokes, stroke, seat.settings)
+      or not is_lone_miss(lead, beat, seat, stroke, coverage))
+}
+
+// Returns whether the seat missed this beat, and no other, between this stroke and its next.
+fn is_lone_miss(lead: Rhythm, beat: Int, seat: Rhythm, stroke: Size, coverage: Coverage) -> Bool {
+  0 < beat < lead.strokes.size - 1
+    and partner(lead, beat - 1, seat) == stroke
+    and partner(lead, beat + 1, seat) is some(next)
+    and next == stroke + 1
+    and partner(lead, beat, seat) is none
+    and not may_be_cut_off(lead, beat, coverage)
 }

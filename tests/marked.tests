@@ -2,21 +2,13 @@
 
 import /paddle { Report, analyze, analyze_marked }
 import /src/averaging { Average }
-import /src/fixtures { change_at, left_at, letters, right_at }
+import /src/fixtures { change_at, draw_stroke, left_at, letters, overall, right_at, shown }
 import /src/marks { BadMark, Mark }
 import /src/pauses { Pause }
 import /src/recording { BadRecording }
-import /src/seat_report { SeatReport }
 import /src/tuning { default_settings }
 
 const usual = default_settings(100)
-
-// Draws a stroke that enters 4 samples after its start, and exits after 46.
-fn draw_stroke(edit forces: List<F32>, seat: Int, start: Int) {
-  for t in 0..=50 {
-    forces[6 * (start + t) + seat] = F32(min(200, 10 * min(t, 50 - t)))
-  }
-}
 
 // The lead takes four runs of six strokes, apart from any that it skips.
 fn four_runs(lead_skips: [Int] = []) -> List<F32> {
@@ -37,17 +29,7 @@ fn marked(marks: [Mark]) -> Report { analyze_marked(four_runs(), marks, usual) }
 // The lead alone lacks its stroke at 1350.
 fn marked_with_a_miss(marks: [Mark]) -> Report { analyze_marked(four_runs([8]), marks, usual) }
 
-// Shows an average's entry offset, and how many strokes it has.
-fn shown(average: Average?) -> Text {
-  if average is some(it) { "{it.entry_offset} ({it.stroke_count})" } else { "none" }
-}
-
-// Shows a seat's averages: of all its counted strokes, on its left and on its right.
-fn overall(seat: SeatReport) -> Text {
-  "{shown(seat.average)}, {shown(seat.left)}, {shown(seat.right)}"
-}
-
-// Shows the same for each piece.
+// Shows a seat's three averages in each piece.
 fn by_piece(report: Report, seat: Int) -> List<Text> {
   parts = report.pieces.map(piece => piece.seats[seat])
   parts.map(it => "{shown(it.average)}, {shown(it.left)}, {shown(it.right)}")
@@ -150,7 +132,7 @@ test "the rest splits the outing into two pieces, each with its own misses and a
   expect report.pieces.map(piece => (piece.first_stroke, piece.stroke_count, piece.period))
     == [(0, 12, 100), (12, 12, 100)]
   expect by_piece(report, 2) == ["0 (9), none, none", "2 (9), none, none"]
-  expect by_piece(report, 5) == ["0 (9), none, none", "0 (6), none, none"]
+  expect by_piece(report, 5) == ["0 (9), none, none", "0 (8), none, none"]
   expect report.pieces.map(piece => piece.seats[5].missed) == [0, 1]
 }
 

@@ -30,10 +30,7 @@ fn assert_habits_are_found(sample_rate: u32, sides: usize) {
         assert_eq!(seat.strokes.len(), sides * STROKES_PER_SIDE - missed);
 
         let average = seat.average.as_ref().unwrap();
-        assert_eq!(
-            average.stroke_count,
-            seat.strokes.len() - 2 * (sides - 1 + missed)
-        );
+        assert_eq!(average.stroke_count, seat.strokes.len() - 2 * (sides - 1));
         let lag = average.entry_offset / f64::from(sample_rate);
         assert!(
             (lag - LAGS[index]).abs() < 0.003,
