@@ -72,6 +72,35 @@ test "marks alter no stroke, period, pair or offset" (
   }
 }
 
+test "a seat that never skips two in a row has its strokes counted just where the lead has" (
+  habits: [(Lag, Bool); 16],
+  drawn: [(u16, MarkKind); 3],
+) {
+  var beats = List<Beat>()
+  for (lag, would_skip) in habits {
+    skips = would_skip and beats.last() is some(before) and before.skip != skipped
+    beats.push(Beat {
+      lag,
+      length: 40,
+      extra_force: 0,
+      skip: if skips { skipped } else { 0 },
+      gap: 0,
+    })
+  }
+
+  forces = recording_of(beats)
+  seats = analyze_marked(forces, marks_in(forces, drawn), settings).seats
+  for index, beat in beats {
+    timing = seats[1].timings[index]
+    if beat.skip == skipped {
+      expect timing == :missed
+    } else {
+      expect timing.pair()?.entry_offset == beat.lag
+      expect (timing is :counted(_)) == (seats[0].timings[index] is :counted(_))
+    }
+  }
+}
+
 fn is_mean(actual: F64, beats: [Beat], value: fn(Beat) -> F64) -> Bool {
   (actual - beats.sum(value) / F64(beats.size)).abs() < 1e-9
 }
