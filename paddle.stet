@@ -54,6 +54,7 @@ export fn analyze_marked(forces: [F32], marks: [Mark], settings: Settings) -> Re
         and rules.pairs_within_half_a_period(result.seats[0], seat)
         and rules.misses_are_real(result.seats[0], seat)
         and rules.counts_just_steady_strokes(result.seats[0], seat, result.pauses, settings)
+        and rules.counts_all_clear_of_pauses(seat, result.pauses, settings)
         and rules.averages_as_many_as_counted(seat)
         and rules.counts_nothing_beside(result.pauses, seat)
     }

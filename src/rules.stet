@@ -241,6 +241,21 @@ pub spec fn counts_just_steady_strokes(
   }
 }
 
+// However lone misses are judged, they can't cost a stroke that's beside no pause at all.
+pub spec fn counts_all_clear_of_pauses(
+  seat: SeatReport,
+  pauses: [Pause],
+  settings: Settings,
+) -> Bool {
+  every beat, timing in seat.timings {
+    if timing is :beside_pause(pair) {
+      not is_steady(seat, pair.stroke, settings)
+        or listed_kind(pauses, beat - 1) is not none
+        or listed_kind(pauses, beat) is not none
+    }
+  }
+}
+
 spec fn is_steady(seat: SeatReport, index: Int, settings: Settings) -> Bool {
   not is_pause(seat, index - 1, settings) and not is_pause(seat, index, settings)
 }
