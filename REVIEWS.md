@@ -43,3 +43,58 @@ These follow the written rules, but could mislead a coach. README.md's limits do
 - 30,000 short recordings with extreme forces and settings.
 - Five hours at 1,000 samples a second took under 2 s, and 20 hours at 100 under 4 s, even of pure noise or with a rest after every stroke.
 - The small caller, with files that were empty, cut short or had a NaN, and with odd rates and marks. It prints what README.md shows.
+
+## 2027-01-08, a second review, at 472cd32
+Four more bugs in finding strokes and zeros, none with a warning, and a slip in the small caller. They're numbered on from those above, worst first, and the cases are set up in the same way. The code hasn't changed, so bugs 1 to 3 stand.
+
+### Bugs
+**4. If strokes have flat tops, as on a sensor that clips, one small jump in its zero loses all the later ones.**
+- Input: each stroke reads min(150, 250 sin(πt/60)) at t = 0 to 59. Add 15 N to the seat's readings from sample 1080 on.
+- Right: `Counted` rows again within 3 s, which README.md gives as the time to follow a jump. Its one exception is for tops that stay at the old zero, and these are at 165 N. The blade is out for longer than it's at the top. With no jump, or no clipping, there are no misses.
+- Seen: 8 strokes, and then **22 `Missed`**, to the end. On the lead's sensor, the whole crew gets 8 rows. It happens for 42 of the 100 places in a period where the jump could come, and about as often with other jumps from 11 N to 100 N, up or down.
+- With peaks that vary by 10%, a pace that varies by 3% and 2 N of noise, 30 of 100 outings had over ten false misses, and there were 8,760 in 30,000 strokes. An unclipped stroke with a flat top, min(200, 20t, 1200 - 20t), fails at 53 places of 100, but in just 2 such outings.
+
+**5. One knock, or a little noise, makes a load before the catch the zero, and it stays so.**
+- Input: plain strokes. The seat reads 30 N for the 26 samples before each stroke starts, and its sample 954, in the air, is 80.
+- Right: offsets of 0 and peaks of 200, as without that knock. The blade is in the air for 0.24 s in each second, so README.md says that the load isn't the zero. The knock stands clear of the strokes. Unlike bug 3's, this load is well over 10 N.
+- Seen: from the seventh stroke to the last, peaks of 170 and entries **30 ms late**, all `Counted`.
+- Noise does it with no knock. With a standard deviation of 3 N, all 100 outings of 300 strokes went wrong, and read 25 ms late. With 2 N, 27 did, or 83 if the load lasts 28 samples. None did with a load of 24 samples. A drag of 48 N for 28 samples, with 3 N of noise, reads 30 ms early.
+
+**6. Stopping the canoe and then backing it gives strokes that nobody took.**
+- Input: just the first ten plain strokes. Everyone then holds -80 N at samples 1500 to 1799, and backs with ten strokes of -80 sin(πt/60), which start at 1840, 1940 and so on.
+- Right: ten strokes and one piece, as with the hold alone or the backing alone. README.md says that backing gives no strokes. Its limits let strokes be mistimed or `Missed` after a hold, but not made up.
+- Seen: **21 strokes and a second piece.** The 11 new ones are the times in the air, from 1800 to 2920, and ten of them are averaged. A paddler who is 50 ms late in every real stroke, and backs 150 ms before the lead, reads **55 ms early**. One who neither holds nor backs has 11 misses.
+- With holds and backing strokes of 60 N to 120 N at random, 910 of 1,000 stops had made-up strokes, six at most.
+
+**7. A 30 ms bump just after a stroke wipes out the whole stroke.**
+- Input: plain strokes, with samples 951 to 953 set to 250, as when the paddle hits the hull on its way out.
+- Right: the fifth stroke is found, by rule 3. It's untouched from 904 to 946. README.md has a stroke either go on through a dip, or split into parts that are each timed, and neither loses it. With the bump one sample earlier or later, it's `Counted`.
+- Seen: 29 strokes, and the fifth row is **`Missed`**. With strokes of 100 sin(πt/60), a bump of 300 N does that at 14 places, at both ends of the stroke.
+- A dropout that reads 0 is such a bump, on a sensor whose zero is low. With those 100 N strokes, a zero of -200 N and samples 958 to 960 at 0, the row is `Missed`. With a zero of 0 it's `Counted`.
+
+**8. The small caller's first table has no `-` for an average of no strokes.** This is only cosmetic.
+- Input: the seat reads 0 throughout.
+- Right: `-` for its entry, spread and exit, as README.md says and the other tables do.
+- Seen: the line ends after `averaged`.
+
+### For the owner to decide
+These follow the written rules, but README.md's limits don't warn of them.
+- **A paddler's worst strokes drop out of the average.** One who is 310 ms late on every fourth stroke reads +0, with a spread of 0 and no misses, since those gaps count as the seat's own pauses. At 300 ms late, it reads +70 ms.
+- **A limping rhythm leaves no average.** If every other stroke is 140 ms late, all of the seat's rows are `BesidePause`. If the whole crew does that, every other gap is a `SideChange`.
+- **A true mark can give the wrong side to a whole piece.**
+  - The lead's zero is 20 N. Strokes start at 100 and 200 on the left, and at 350, 450 and so on, on the right. With `Left` at 0 and `Change` at 300, all 22 later strokes are `Left`, since the first two have no rows. With a zero of 0 they're `Right`.
+  - The lead alone lacks its last stroke before a change, and `Left` is marked during that stroke. All 12 strokes after the change are `Left`.
+  - README.md advises a mark at each end of a piece. One that comes just after the last exit is for the next piece, and gives it that side unless it has its own mark.
+- **A `Change` that's marked two strokes before the pause,** as at the call to change, is a second change. The sides swap and swap back.
+- **A zero just under 5 N from 0 isn't subtracted.** At -4.9 N, a 60 N paddler reads 20 ms late, and a 52 N one misses all 30. At -5 N both are on time. The ticket on zeros allowed this, but rule 7 doesn't.
+- **At 1,000 samples a second, noise makes a weak paddler late.** A 60 N paddler behind a 250 N lead reads 9 ms late with 3 N of noise, and 17 ms with 5 N. At 100 samples a second it's 5 ms at most.
+- **Under 50 samples a second, nothing is a knock,** since 20 ms is rounded down. One sample of 1,200 N then makes a stroke `Missed`. So do two at 60 samples a second, and three at 128, which a knock of 20 ms can cover.
+- **The small caller can take a file in the wrong format.** Text, f64s and big-endian f32s each gave empty tables and no error. It refuses a good file of marks that starts with a byte order mark, and blames line 1.
+
+### Tried, with nothing wrong
+- 161,000 averages from 3,000 outings, by seat, piece and side, against a separate model of the offsets, the spread and both shapes. They had zeros, misses, marks, four sample rates and from 2 to 200 points.
+- The same outings in four other units of force, with the two settings scaled to match. No stroke was lost, or moved by more than a sample.
+- Sixteen threads calling at once on 64 KB stacks, with refused calls in between, and 5,000 calls in a row, which leaked no memory. Settings that are out of range are refused by name.
+- Five hours at 1,000 samples a second took 41% as much memory again, and under 2 s even with two million marks.
+- Flat-topped strokes with no jump: from a start at each place in a period, and after steering draws and holds of up to 3.5 s.
+- The small caller, with a recording through a pipe, and marks with tabs, blank lines and Windows line ends.
