@@ -96,11 +96,23 @@ test "a miss in the first or last row costs nothing" {
 }
 
 test "a side change stays out of the averages beside a lone miss, whether it's found or marked" {
-  crew = each(Outing { lacks: [], pause: 60 }, Outing { lacks: [], marks: [change_at(1050)] })
+  crew = each(
+    Outing { lacks: [], pause: 50 },
+    Outing { lacks: [], pause: 60 },
+    Outing { lacks: [], marks: [change_at(1050)] },
+  )
   expect Outing { ..crew, lacks: [4] }.rows() == "ccccmbbccccc 3 (9)"
-  expect Outing { ..crew, lacks: [5] }.rows() == "cccccmbccccc 3 (10)"
-  expect Outing { ..crew, lacks: [6] }.rows() == "cccccbmccccc 3 (10)"
+  expect Outing { ..crew, lacks: [5] }.rows() == "ccccbmbccccc 3 (9)"
+  expect Outing { ..crew, lacks: [6] }.rows() == "cccccbmbcccc 3 (9)"
   expect Outing { ..crew, lacks: [7] }.rows() == "cccccbbmcccc 3 (9)"
+}
+
+test "a paddler who loses a stroke at a change and comes back late isn't late on average" {
+  expect Outing { lacks: [6], lags: [(7, 23)], pause: 50 }.rows() == "cccccbmbcccc 3 (9)"
+}
+
+test "a lone miss beside the lead's miss doesn't cost its other neighbor" {
+  expect Outing { lacks: [4, 5], lead_lacks: [5] }.rows() == "ccccmbccccc 3 (9)"
 }
 
 test "a miss isn't lone if the seat took a stray stroke between the paired ones" {
