@@ -57,6 +57,7 @@ export fn analyze_marked(forces: [F32], marks: [Mark], settings: Settings) -> Re
         and rules.counts_all_clear_of_pauses(seat, result.pauses, settings)
         and rules.averages_as_many_as_counted(seat)
         and rules.counts_nothing_beside(result.pauses, seat)
+        and rules.counts_nothing_across_a_change(result.pauses, seat)
     }
   }
 

@@ -290,6 +290,19 @@ pub spec fn counts_nothing_beside(pauses: [Pause], seat: SeatReport) -> Bool {
   }
 }
 
+// A seat's own last stroke before a side change and its first after it are never counted, even if
+// it sat out the lead's.
+pub spec fn counts_nothing_across_a_change(pauses: [Pause], seat: SeatReport) -> Bool {
+  every beat in 0..seat.timings.size {
+    if listed_kind(pauses, beat) == :side_change {
+      last = if is_lone_miss(seat.timings, beat) { beat - 1 } else { beat }
+      first = if is_lone_miss(seat.timings, beat + 1) { beat + 2 } else { beat + 1 }
+      seat.timings.get(last) is not some(:counted(_))
+        and seat.timings.get(first) is not some(:counted(_))
+    }
+  }
+}
+
 pub spec fn lists_pauses_once(pauses: [Pause]) -> Bool {
   every later in 0..pauses.size {
     every earlier in 0..later { pauses[earlier].after_stroke < pauses[later].after_stroke }
