@@ -1,8 +1,7 @@
 # Notes
 
 ## Open questions
-- **Is a stroke counted if it's beside both a lone miss and a side change?** The lone-miss ticket doesn't list a `SideChange` among its exceptions, so by its words the stroke is counted. That would break rule 4, so here it stays `BesidePause`.
-- **Should a lone miss right beside a `SideChange` or a `LeadMissed` still cost its other neighbor?** A listed pause takes out just the row on each side of it. If one of those is the miss, the stroke beyond it is counted, as the ticket says, though it's that seat's last before the pause or its first after.
+None.
 
 ## Rules that must always hold
 1. A stroke is paired with at most one lead stroke.
@@ -26,7 +25,7 @@ The numbers are the defaults in `Settings`, apart from the nine gaps. Forces are
 - The period at a stroke is the median of the nine gaps between entries around it, or of fewer at the ends. That leaves out each rest, and each gap that's over 130% of the gaps beside it, not counting rests. If none is left, it's the same median over the whole recording, or failing that the stroke's own time from entry to exit.
 - A stroke belongs to the nearest lead stroke, or the earlier of two. If several belong to one, the nearest is paired, or the later of two.
 - A rest, in which the blade is out for over 3 s, is a pause, and so is a gap of over 130% of the period. The strokes on both sides of it stay out of the averages: everyone's if the lead paused, and otherwise just that seat's. So two misses in a row also take out their two neighbors, unless the seat misses so many that its own period grows. A seat's first and last strokes count.
-- A lone miss is a `Missed` row between two paired rows, where the seat took no other stroke between those two. It stays `Missed`, but its gap isn't a pause of the seat's own, unless it's a rest. So the strokes on both sides of it are counted, apart from one that's beside another pause, listed or the seat's own.
+- A lone miss is a `Missed` row between two paired rows, where the seat took no other stroke between those two. It stays `Missed`, but its gap isn't a pause of the seat's own, unless it's a rest. So the strokes on both sides of it are counted, apart from one that's beside another pause, listed or the seat's own. But if the miss is itself a row beside a `SideChange`, found or marked, both are `BesidePause`. That doesn't go for a `LeadMissed`.
 - The lead's pause is its own miss if most of the seats that took the stroke before it paddled on, and rested for at most half of it. Otherwise it's a rest or a side change. A side change beside the lead's own miss is listed as `LeadMissed`, unless it's marked.
 - A seat with no counted strokes has no average. If the lead has no strokes, nobody has one.
 - `shape_against_lead` covers the lead's stroke and half its length on each side, so it crops a stroke that's further out.

@@ -176,3 +176,7 @@ pub fn kind_after(pauses: [Pause], beat: Int) -> PauseKind? {
 pub fn is_beside(pauses: [Pause], beat: Size) -> Bool {
   kind_after(pauses, beat - 1) is not none or kind_after(pauses, beat) is not none
 }
+
+pub fn is_beside_a_change(pauses: [Pause], beat: Size) -> Bool {
+  kind_after(pauses, beat - 1) == :side_change or kind_after(pauses, beat) == :side_change
+}

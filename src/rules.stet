@@ -233,15 +233,16 @@ pub spec fn counts_just_steady_strokes(
     if timing is :counted(pair) | :beside_pause(pair) {
       (timing is :counted(_))
         == (is_steady(lead, beat, settings)
-          and not is_own_pause(seat, pair.stroke - 1, beat - 1, settings)
-          and not is_own_pause(seat, pair.stroke, beat + 1, settings)
+          and not is_own_pause(seat, pair.stroke - 1, beat - 1, pauses, settings)
+          and not is_own_pause(seat, pair.stroke, beat + 1, pauses, settings)
           and listed_kind(pauses, beat - 1) is none
           and listed_kind(pauses, beat) is none)
     }
   }
 }
 
-// However lone misses are judged, they can't cost a stroke that's beside no pause at all.
+// However lone misses are judged, they can't cost a stroke that's beside no pause at all, unless
+// just a miss lies between it and a side change.
 pub spec fn counts_all_clear_of_pauses(
   seat: SeatReport,
   pauses: [Pause],
@@ -252,6 +253,8 @@ pub spec fn counts_all_clear_of_pauses(
       not is_steady(seat, pair.stroke, settings)
         or listed_kind(pauses, beat - 1) is not none
         or listed_kind(pauses, beat) is not none
+        or seat.timings.get(beat - 1) == :missed and listed_kind(pauses, beat - 2) == :side_change
+        or seat.timings.get(beat + 1) == :missed and listed_kind(pauses, beat + 1) == :side_change
     }
   }
 }
@@ -260,10 +263,20 @@ spec fn is_steady(seat: SeatReport, index: Int, settings: Settings) -> Bool {
   not is_pause(seat, index - 1, settings) and not is_pause(seat, index, settings)
 }
 
-// The gap is a rest, or it's long and the row `beat` isn't a lone miss.
-spec fn is_own_pause(seat: SeatReport, index: Int, beat: Int, settings: Settings) -> Bool {
+// The gap is a rest, or it's long and the row `beat` isn't a lone miss, or that row is a lone miss
+// beside a side change.
+spec fn is_own_pause(
+  seat: SeatReport,
+  index: Int,
+  beat: Int,
+  pauses: [Pause],
+  settings: Settings,
+) -> Bool {
+  is_at_a_change =
+    listed_kind(pauses, beat - 1) == :side_change or listed_kind(pauses, beat) == :side_change
   is_rest(seat.strokes, index, settings)
     or (is_pause(seat, index, settings) and not is_lone_miss(seat.timings, beat))
+    or (is_lone_miss(seat.timings, beat) and is_at_a_change)
 }
 
 // A lone miss is between two paired rows, and the seat took no other stroke between those two.

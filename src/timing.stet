@@ -2,7 +2,7 @@
 
 import ./detection { Coverage }
 import ./pairing { belongs_to, may_be_cut_off, partner }
-import ./pauses { Pause, is_beside }
+import ./pauses { Pause, is_beside, is_beside_a_change }
 import ./rhythm { Rhythm, rests_after }
 
 // A stroke's timing against its lead stroke, in samples. A positive offset is late.
@@ -18,7 +18,7 @@ pub type Timing =
   // It took a stroke, which is in its averages.
   | counted(Pair)
   // It took a stroke just before or after a pause, its own or a listed one. That isn't averaged.
-  // A lone miss isn't a pause, unless it's as long as a rest.
+  // A lone miss isn't a pause, unless it's as long as a rest or beside a side change.
   | beside_pause(Pair)
   // It took no stroke that belongs to this one.
   | missed
@@ -58,21 +58,31 @@ pub fn timing_at(
 
   // A lone miss never excuses a listed pause, so that side changes stay out of the averages.
   if is_beside(pauses, beat)
-      or (stroke > 0 and is_own_pause(lead, beat - 1, seat, stroke - 1, coverage))
-      or is_own_pause(lead, beat + 1, seat, stroke, coverage) {
+      or (stroke > 0 and is_own_pause(lead, beat - 1, seat, stroke - 1, coverage, pauses))
+      or is_own_pause(lead, beat + 1, seat, stroke, coverage, pauses) {
     :beside_pause(pair)
   } else {
     :counted(pair)
   }
 }
 
-// Returns whether the seat pauses after this stroke, other than to sit out this one beat.
-fn is_own_pause(lead: Rhythm, beat: Int, seat: Rhythm, stroke: Size, coverage: Coverage) -> Bool {
+// Returns whether the seat pauses after this stroke, other than to sit out this one beat. If it
+// sits out a beat beside a side change, that's when it changes sides, however short its gap is.
+fn is_own_pause(
+  lead: Rhythm,
+  beat: Int,
+  seat: Rhythm,
+  stroke: Size,
+  coverage: Coverage,
+  pauses: [Pause],
+) -> Bool {
   require stroke < seat.strokes.size
 
-  seat.pauses_after(stroke)
-    and (rests_after(seat.strokes, stroke, seat.settings)
-      or not is_lone_miss(lead, beat, seat, stroke, coverage))
+  if is_lone_miss(lead, beat, seat, stroke, coverage) {
+    rests_after(seat.strokes, stroke, seat.settings) or is_beside_a_change(pauses, beat)
+  } else {
+    seat.pauses_after(stroke)
+  }
 }
 
 // Returns whether the seat missed this beat, and no other, between this stroke and its next.

@@ -72,7 +72,7 @@ test "marks alter no stroke, period, pair or offset" (
   }
 }
 
-test "a seat that never skips two in a row has its strokes counted just where the lead has" (
+test "a seat that never skips two in a row is counted where the lead is, unless it skips at a change" (
   habits: [(Lag, Bool); 16],
   drawn: [(u16, MarkKind); 3],
 ) {
@@ -96,7 +96,16 @@ test "a seat that never skips two in a row has its strokes counted just where th
       expect timing == :missed
     } else {
       expect timing.pair()?.entry_offset == beat.lag
-      expect (timing is :counted(_)) == (seats[0].timings[index] is :counted(_))
+
+      // The only pauses are marked changes. A skip in the first or last row isn't a lone miss.
+      skips_at_a_change = [index - 1, index + 1].any(other => {
+        0 < other < 15
+          and beats[other].skip == skipped
+          and seats[0].timings[other] is not :counted(_)
+      })
+
+      expect (timing is :counted(_))
+        == (seats[0].timings[index] is :counted(_) and not skips_at_a_change)
     }
   }
 }
