@@ -23,12 +23,45 @@ test "a sensor that drops every 20th sample loses no strokes, at any zero" {
   expect_counted_within(2, seat)
 }
 
-test "two knocks aren't a peak with a dropout in it" {
+// The length of a dropout in milliseconds, and how much longer the readings on each side of it are.
+type Dropout { length: DropoutLength, spare: Spare }
+type DropoutLength = Int where 1 <= it <= 40
+type Spare = Int where 1 <= it <= 25
+type Zero = Int where it == 0 or 5 <= it.abs() <= 200
+
+test "no dropouts inside a stroke change it, if the readings between them are longer" (
+  dropouts: [Dropout; 24],
+  start: u8,
+  zero: Zero,
+  reads_0: Bool,
+) {
+  // It enters at 20 ms, holds its peak from 100 ms to 700 ms, and exits at 780 ms.
+  rate = each(100, 1000)
+  step = 1000 / rate
+  stroke = List.filled_by(800 / step, t => F64(min(200, 2 * min(t * step, 800 - t * step))))
+  var crew = Crew(stroke, count: 1, period: rate, rate: u32(rate))
+  crew.shift(1, zero)
+
+  lengths = dropouts.map(dropout => max(dropout.length / step, 1))
+  var at = crew.starts[0] + (50 + Int(start)) / step
+  for index, length in lengths {
+    if at + length > crew.starts[0] + 750 / step { break }
+    crew.draw(1, at, List.filled(length, if reads_0 { 0.0 } else { F64(zero) }))
+    at += length + max(length, lengths.get(index + 1) else 0) + dropouts[index].spare.ceil_div(step)
+  }
+
+  seats = crew.seats()
+  expect seats[1].strokes == seats[0].strokes and seats[0].strokes.size == 1
+}
+
+test "two knocks aren't a peak with a dropout in it, wherever they come" {
   var crew = Crew(plain())
-  crew.set(1, [924, 925, 927, 928], 900.0)
+  at = each(890..960)
+  crew.set(1, [at, at + 1, at + 3, at + 4], 900.0)
   seat = crew.seats()[1]
-  crew.expect_on_time(seat)
   expect_peaks(200.0, seat)
+  expect seat.strokes.size == 30
+  if 904 <= at <= 942 or at < 898 or at > 947 { crew.expect_on_time(seat) }
 }
 
 test "one dropout of over 40 ms splits a stroke" {
