@@ -19,6 +19,7 @@ None.
 ## Other rules
 The numbers are the defaults in `Settings`, apart from the nine gaps. Forces are measured from the sensor's zero. README.md's 5 N is half of `water_force`.
 - A stroke enters and exits where it crosses 20% of its own peak, and at least 10 N. It goes on through a dip of up to 40 ms.
+- A dropout is up to 40 ms of a pull in which the force is under 10 N, or the sensor falls to a reading of exactly 0. A pull's first is only a dip. Forces are held across the later ones, for as long as the readings since the first have outlasted them. That starts again after 0.125 s with no dropout, or if the force comes back over twice as strong.
 - A pull isn't a stroke if it peaks under 50 N, or lasts under 0.125 s or over 1.5 s.
 - A load that reaches the stroke's edge, and leads straight into it, is its entry. A knock that touches an edge counts toward the stroke's length.
 - A stroke that either end of the recording cuts off is left out, and so is one within 40 ms of an end, since that could be a dip. So is one within 40 ms of a jump that an end cuts off, since that may not be a knock. Its row is `CutOff`, not `Missed`, and so is any empty row whose stroke the recording might not have shown whole. That takes in the first 3 s of a sensor that starts at rest, but mostly reads -5 N or less in its first 6 s.

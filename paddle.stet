@@ -64,8 +64,10 @@ export fn analyze_marked(forces: [F32], marks: [Mark], settings: Settings) -> Re
   claim if succeeds {
     every index, seat in result.seats {
       signal = seat_signal(forces, index, settings).forces
+      dropouts = seat_signal(forces, index, settings).dropouts
       run_up = run_up_limit(forces, index, settings)
-      every stroke in seat.strokes { rules.is_real_stroke(stroke, signal, settings) }
+      every stroke in seat.strokes { rules.is_real_stroke(stroke, signal, dropouts, settings) }
+        and rules.are_dropouts(dropouts, signal, forces, index, settings)
         and rules.misses_were_seen(result.seats[0], seat, signal, settings)
         and rules.cuts_off_only_at_the_ends(
           result.seats[0],

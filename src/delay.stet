@@ -5,7 +5,13 @@ part of detection
 
 // This says what `rules.is_delayed_copy` does, of two signals.
 pub spec fn is_delayed(echo: Signal, lead: Signal, delay: Int, settings: Settings) -> Bool {
-  lead.run_up == 0 and echo.run_up == 0 and is_echo(echo.forces, lead.forces, delay, settings)
+  lead.run_up == 0
+    and echo.run_up == 0
+    and is_echo(echo.forces, lead.forces, delay, settings)
+    and every at in delay..echo.dropouts.size { echo.dropouts[at] == lead.dropouts[at - delay] }
+    and every at, is_dropout in lead.dropouts {
+      if is_dropout { rules.follows_the_water(at, lead.forces, settings) }
+    }
 }
 
 spec fn is_echo(echo: [F32], lead: [F32], delay: Int, settings: Settings) -> Bool {
@@ -36,8 +42,8 @@ pub proof fn strokes_are_delayed(echo: Signal, lead: Signal, delay: Size, settin
     not rules.copy_is_whole(stroke.exit, lead.forces, delay, settings)
   }
 
-  spec echo_held = held_forces(echo.forces, settings.max_knock)
-  spec held = held_forces(lead.forces, settings.max_knock)
+  spec echo_held = held_forces(echo, settings.max_knock)
+  spec held = held_forces(lead, settings.max_knock)
 
   // A held force depends only on the forces that it spans.
   prove is_echo(echo_held, held, delay, settings)
@@ -120,7 +126,7 @@ proof fn later_strokes_are_delayed(
   settings: Settings,
 ) {
   require is_delayed(echo, lead, delay, settings), is_echo(echo_held, held, delay, settings)
-  require are_held_forces(held, lead.forces, settings.max_knock)
+  require are_held_forces(held, lead, settings.max_knock)
   decreases held.size - first
 
   spec echoes = strokes_from(echo, echo_held, first + delay, settings)
@@ -158,7 +164,7 @@ proof fn pull_is_delayed(
   settings: Settings,
 ) {
   require is_delayed(echo, lead, delay, settings), is_echo(echo_held, held, delay, settings)
-  require are_held_forces(held, lead.forces, settings.max_knock)
+  require are_held_forces(held, lead, settings.max_knock)
   require first < held.size, not held[first] < settings.water_force
 
   spec pull = follow_pull(held, first, settings)
@@ -249,7 +255,7 @@ proof fn cut_pull_is_left_out(
   settings: Settings,
 ) {
   require is_delayed(echo, lead, delay, settings)
-  require are_held_forces(held, lead.forces, settings.max_knock)
+  require are_held_forces(held, lead, settings.max_knock)
   require delay <= first <= peak_at <= last < echo_held.size, echo_held.size == held.size
   require is_peak(echo_held, first, peak_at, last)
   require goes_on(held, delay, echo_held[peak_at], last - delay, settings)

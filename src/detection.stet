@@ -14,7 +14,8 @@ pub data Stroke {
   entry: Size,
   // Its last sample in the water.
   exit: Size,
-  // The greatest force that it holds for longer than a knock, measured from the sensor's zero.
+  // The greatest force that it holds for longer than a knock, across any short dropouts. It's
+  // measured from the sensor's zero.
   peak: F32,
 } where entry <= exit
 
@@ -29,11 +30,13 @@ pub fn find_strokes(signal: Signal, settings: Settings) -> List<Stroke> {
   claim in_order(result)
   claim identical(
     result,
-    strokes_from(signal, held_forces(signal.forces, settings.max_knock), 0, settings),
+    strokes_from(signal, held_forces(signal, settings.max_knock), 0, settings),
   )
-  claim every stroke in result { rules.is_real_stroke(stroke, signal.forces, settings) }
+  claim every stroke in result {
+    rules.is_real_stroke(stroke, signal.forces, signal.dropouts, settings)
+  }
 
-  held = held_forces(signal.forces, settings.max_knock)
+  held = held_forces(signal, settings.max_knock)
   var strokes = List<Stroke>(), first: Size = 0
   while first < held.size {
     invariant identical(
@@ -139,8 +142,8 @@ fn stroke_in(
   claim if result is some(stroke) {
     first <= stroke.entry
       and stroke.exit == last + settings.max_knock
-      and if are_held_forces(held, signal.forces, settings.max_knock) {
-        rules.is_real_stroke(stroke, signal.forces, settings)
+      and if are_held_forces(held, signal, settings.max_knock) {
+        rules.is_real_stroke(stroke, signal.forces, signal.dropouts, settings)
       }
   }
 
@@ -151,7 +154,7 @@ fn stroke_in(
     peak,
   }
 
-  if is_whole(pull, signal, settings) and is_paddling(pull, settings) { pull } else { none }
+  if is_whole(pull, signal, held, settings) and is_paddling(pull, settings) { pull } else { none }
 }
 
 // Returns how far back from `from` the force stays at `edge` or above, apart from short dips.
@@ -184,18 +187,24 @@ fn trace_on(forces: [F32], from: Size, limit: Size, edge: F32, max_dip: Int) -> 
 
 // A pull isn't whole if it's only the tail of a stronger one, or if the recording may have cut it
 // off. What looks like air at an end could be a dip, unless it lasts for longer than one.
-fn is_whole(pull: Stroke, signal: Signal, settings: Settings) -> Bool {
+fn is_whole(pull: Stroke, signal: Signal, held: [F32], settings: Settings) -> Bool {
+  require pull.entry < held.size
+
   (before, after) = (pull.entry - settings.max_dip, pull.exit + settings.max_dip + 1)
   if pull.entry <= signal.run_up or before <= 0 or after >= signal.sample_count() { return false }
 
-  not is_in_water(signal.force(pull.entry - 1), pull.peak, settings)
-    and not may_belong(signal.forces[..before], pull, settings)
-    and not may_belong(signal.forces[after..], pull, settings)
+  not is_in_water(held[pull.entry - 1], pull.peak, settings)
+    and not may_belong(signal, 0, before, pull, settings)
+    and not may_belong(signal, after, signal.sample_count(), pull, settings)
 }
 
 // What looks like a knock at the very end of a recording could be more of the pull, beyond a dip.
-fn may_belong(end: [F32], pull: Stroke, settings: Settings) -> Bool {
-  end.size <= settings.max_knock and end.all(force => is_in_water(force, pull.peak, settings))
+fn may_belong(signal: Signal, from: Size, end: Size, pull: Stroke, settings: Settings) -> Bool {
+  require from <= end <= signal.sample_count()
+
+  end - from <= settings.max_knock and every at in from..end {
+    signal.dropouts[at] or is_in_water(signal.force(at), pull.peak, settings)
+  }
 }
 
 // Splashes are too weak, bumps are too short, and steering is too long.

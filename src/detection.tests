@@ -21,6 +21,8 @@ fn strokes_of_seat_two(forces: [F32], settings: Settings) -> List<Stroke> {
   find_strokes(zeroed(Channel { forces, seat: 2 }, settings), settings)
 }
 
+fn without_dropouts(forces: [F32]) -> Signal { Signal { forces, dropouts: forces.map(_ => false) } }
+
 // Returns each stroke's entry and exit.
 fn edges_in_recording(signal: [Int], settings: Settings = brief) -> List<(Int, Int)> {
   forces = on_seat_two(signal)
@@ -142,14 +144,32 @@ test "a knock doesn't join two strokes, or let a dip be longer" {
   expect edges([0, 90, 90, 90, 0, 0, 95, 95, 95, 0], knocking) == [(1, 3), (6, 8)]
 }
 
+const dropping = Settings { ..knocking, max_dip: 2 }
+
+test "readings as short as a knock are part of a stroke, if they outlast the dropouts around them" {
+  expect edges([0, 90, 90, 90, 0, 90, 90, 0, 90, 90, 90, 0], dropping) == [(1, 10)]
+  expect edges([0, 90, 90, 90, 0, 90, 0, 90, 90, 90, 0], dropping) == [(1, 3), (7, 9)]
+}
+
+test "two knocks that are far stronger than a stroke aren't more of it" {
+  expect edges([0, 90, 90, 90, 0, 200, 200, 0, 200, 200, 0], dropping) == [(1, 3)]
+}
+
+test "a stroke isn't timed if the recording stops among its dropouts" {
+  signal = [0, 0, 0, 90, 90, 90, 0, 90, 90, 0, 90, 90, 0, 90, 90, 90, 0, 0, 0]
+  expect edges_in_recording(signal, dropping) == [(3, 15)]
+  expect edges_in_recording(signal[..each(4..19)], dropping) == []
+}
+
 test "a jump that an end of the recording cuts off isn't taken for a knock" {
   expect edges_in_recording([0, 0, 90, 90, 90, 0, 90, 90], knocking) == []
   expect edges_in_recording([0, 0, 90, 90, 90, 0, 90, 90, 0], knocking) == [(2, 4)]
   expect edges_in_recording([0, 0, 90, 90, 90, 0, 0, 90], knocking) == [(2, 4)]
 
   forces: List<F32> = [0.0, 90.0, 90.0, 0.0, 90.0, 90.0, 90.0, 0.0, 0.0]
-  expect find_strokes(Signal { forces }, knocking) == [Stroke { entry: 4, exit: 6, peak: 90.0 }]
-  expect find_strokes(Signal { forces: forces[1..] }, knocking) == []
+  expect find_strokes(without_dropouts(forces), knocking)
+    == [Stroke { entry: 4, exit: 6, peak: 90.0 }]
+  expect find_strokes(without_dropouts(forces[1..]), knocking) == []
 }
 
 type Level = Int where 0 <= it < 6

@@ -1,31 +1,63 @@
 // Takes the knocks out of a signal, by keeping only the force that's held for longer than one.
 
 import ./rules
+import ./zeroing { Signal }
 
-pub spec fn are_held_forces(held: [F32], forces: [F32], max_knock: Int) -> Bool {
-  held.size == max(forces.size - max_knock, 0) and every from, force in held {
-    rules.holds(forces, from, max_knock + 1, force)
-      and not rules.exceeds(forces, from, max_knock + 1, force)
-  }
+pub spec fn are_held_forces(held: [F32], signal: Signal, max_knock: Int) -> Bool {
+  max_knock >= 0
+    and held.size == max(signal.forces.size - max_knock, 0)
+    and every from, force in held {
+      last = from + max_knock
+      if signal.dropouts[from] or signal.dropouts[last] {
+        force == 0.0
+      } else {
+        rules.holds(signal.forces, signal.dropouts, from, last, force)
+          and not rules.exceeds(signal.forces, signal.dropouts, from, last, force)
+      }
+    }
 }
 
 // Returns the least force of each sample and the `max_knock` that follow it, wherever that many do.
-pub fn held_forces(forces: [F32], max_knock: Size) -> List<F32> {
-  proved require every force in forces { force.is_finite() }
-  claim are_held_forces(result, forces, max_knock)
+// That leaves out any dropouts in between. Nothing is held from a dropout, or up to one.
+pub fn held_forces(signal: Signal, max_knock: Size) -> List<F32> {
+  proved require every force in signal.forces { force.is_finite() }
+  claim are_held_forces(result, signal, max_knock)
 
-  // Each pass joins two spans, so a long knock takes few passes.
-  var held = copy forces, reach: Size = 0
-  while reach < max_knock {
-    // So far, the knocks of up to `reach` samples are gone.
-    invariant reach <= max_knock and are_held_forces(held, forces, reach)
+  bridged = List.filled_by(signal.sample_count(), at => {
+    if signal.dropouts[at] { F32.max_value() } else { signal.force(at) }
+  })
 
-    step = min(reach + 1, max_knock - reach)
-    keep_lesser(edit held, step)
-    reach += step
+  var held = least_of_spans(bridged, max_knock)
+  for from in 0..held.size {
+    if signal.dropouts[from] or signal.dropouts[from + max_knock] { held[from] = 0.0 }
   }
 
   held
+}
+
+spec fn are_least(least: [F32], forces: [F32], reach: Int) -> Bool {
+  least.size == max(forces.size - reach, 0) and every from, force in least {
+    every at in from..from + reach + 1 { forces[at] >= force }
+      and any at in from..from + reach + 1 { forces[at] == force }
+  }
+}
+
+// Returns the least of each force and the `reach` that follow it.
+fn least_of_spans(take forces: List<F32>, reach: Size) -> List<F32> {
+  proved require every force in forces { force.is_finite() }
+  claim are_least(result, old forces, reach)
+
+  // Each pass joins two spans, so a long knock takes few passes.
+  var reached: Size = 0
+  while reached < reach {
+    invariant reached <= reach and are_least(forces, old forces, reached)
+
+    step = min(reached + 1, reach - reached)
+    keep_lesser(edit forces, step)
+    reached += step
+  }
+
+  forces
 }
 
 // Keeps the lesser of each force and the one `step` after it.

@@ -20,26 +20,57 @@ pub spec fn force_at(forces: [F32], seat: Int, sample: Int) -> F32 {
 pub spec fn force_in(signal: [F32], sample: Int) -> F32 { signal.get(sample) else 0.0 }
 
 // A stroke is further from each end of the recording than a dip can last. It has a stroke's length,
-// and its peak is the greatest force that it holds, or exceeds, for longer than a knock.
-pub spec fn is_real_stroke(stroke: Stroke, signal: [F32], settings: Settings) -> Bool {
+// and its peak is the greatest force that it holds, or exceeds, for longer than a knock,
+// across any dropouts.
+pub spec fn is_real_stroke(
+  stroke: Stroke,
+  signal: [F32],
+  dropouts: [Bool],
+  settings: Settings,
+) -> Bool {
   settings.max_dip < stroke.entry
     and stroke.exit + settings.max_dip < signal.size - 1
     and settings.min_length <= stroke.exit - stroke.entry + 1 <= settings.max_length
     and stroke.peak >= settings.min_peak
     and any from in stroke.entry..stroke.exit - settings.max_knock + 1 {
-      holds(signal, from, settings.max_knock + 1, stroke.peak)
+      holds(signal, dropouts, from, from + settings.max_knock, stroke.peak)
     }
     and every from in stroke.entry..stroke.exit - settings.max_knock + 1 {
-      not exceeds(signal, from, settings.max_knock + 1, stroke.peak)
+      not exceeds(signal, dropouts, from, from + settings.max_knock, stroke.peak)
     }
 }
 
-pub spec fn holds(signal: [F32], from: Int, length: Int, force: F32) -> Bool {
-  every at in from..from + length { force_in(signal, at) >= force }
+// A force is held across a dropout, but it can't start or end in one.
+pub spec fn holds(signal: [F32], dropouts: [Bool], first: Int, last: Int, force: F32) -> Bool {
+  every at in first..last + 1 {
+    if dropouts.get(at) == true { first < at < last } else { force_in(signal, at) >= force }
+  }
 }
 
-pub spec fn exceeds(signal: [F32], from: Int, length: Int, force: F32) -> Bool {
-  every at in from..from + length { force_in(signal, at) > force }
+pub spec fn exceeds(signal: [F32], dropouts: [Bool], first: Int, last: Int, force: F32) -> Bool {
+  every at in first..last + 1 {
+    if dropouts.get(at) == true { first < at < last } else { force_in(signal, at) > force }
+  }
+}
+
+// A dropout is out of the water or reads 0, and it's within a dip of a force in the water.
+pub spec fn are_dropouts(
+  dropouts: [Bool],
+  signal: [F32],
+  forces: [F32],
+  seat: Int,
+  settings: Settings,
+) -> Bool {
+  every at, is_dropout in dropouts {
+    if is_dropout {
+      (force_in(signal, at) < settings.water_force or force_at(forces, seat, at) == 0.0)
+        and follows_the_water(at, signal, settings)
+    }
+  }
+}
+
+pub spec fn follows_the_water(at: Int, signal: [F32], settings: Settings) -> Bool {
+  any before in at - settings.max_dip..at { not force_in(signal, before) < settings.water_force }
 }
 
 pub spec fn offsets_are_exact(lead: SeatReport, seat: SeatReport) -> Bool {

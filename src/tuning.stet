@@ -15,7 +15,8 @@ pub data Settings {
   // A stroke's entry and exit are where it crosses this share of its own peak. A fixed force would
   // make a weaker paddler look late.
   edge_share: Share,
-  // A stroke goes on through this many samples in a row that are below its edge.
+  // A stroke goes on through this many samples in a row that are below its edge. To get through
+  // several dropouts that are close together, keep it at twice `max_knock` or more.
   max_dip: Size,
   // A jump up and back down in this many samples or fewer is a knock. At 0, nothing is.
   max_knock: Size,

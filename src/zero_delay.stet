@@ -1,4 +1,5 @@
-// Proves that delaying a sensor's readings delays its zero too, if it starts at rest.
+// Proves that delaying a sensor's readings delays its zero and its dropouts too, if it starts at
+// rest.
 
 part of zeroing
 
@@ -29,6 +30,14 @@ pub proof fn signal_is_delayed(forces: [F32], seat: Seat, delay: Size, settings:
     )
   } by {
     tracking_is_delayed(forces, seat, delay, at - delay + 1, settings)
+  }
+
+  spec copied = zeroed(echo, settings)
+  spec original = zeroed(lead, settings)
+  prove every at in delay..lead.sample_count() {
+    copied.dropouts[at] == original.dropouts[at - delay]
+  } by {
+    dropouts_are_delayed(forces, seat, copied.forces, original.forces, delay, at + 1, settings)
   }
 }
 

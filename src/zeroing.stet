@@ -9,6 +9,7 @@ part zero_delay
 import sorted/numbers
 
 import ./detection { is_delayed }
+import ./dropouts { dropouts_are_delayed, find_dropouts }
 import ./recording { Channel, Seat }
 import ./rules
 import ./tuning { Settings }
@@ -27,12 +28,14 @@ const opening_ticks = 120
 // One seat's forces, measured from its sensor's zero.
 pub data Signal {
   forces: List<F32>,
+  // Whether each force is a dropout that a stroke is read across.
+  dropouts: List<Bool>,
   // A stroke that enters by this sample is too soon to be measured.
   run_up: Size = 0,
   // A stroke that enters by this sample may not show.
   blind_until: Size = 0,
   zeros: Zeros = Zeros {},
-}
+} where dropouts.size == forces.size
 
 pub fn Signal.sample_count(self) -> Size { @forces.size }
 
@@ -72,6 +75,8 @@ pub fn Zeros.forces(self, channel: Channel, from: Size, end: Size) -> List<F32> 
 pub fn zeroed(channel: Channel, settings: Settings) -> Signal {
   claim result.forces.size == channel.sample_count()
   claim every force in result.forces { force.is_finite() }
+  claim result.dropouts == find_dropouts(channel, result.forces, settings)
+  claim rules.are_dropouts(result.dropouts, result.forces, channel.forces, channel.seat, settings)
   claim result.blind_until <= run_up_limit(channel.forces, channel.seat, settings)
   claim if rules.starts_at_rest(channel.forces, channel.seat, settings) {
     result.run_up == 0 and every at, force in result.forces {
@@ -79,7 +84,7 @@ pub fn zeroed(channel: Channel, settings: Settings) -> Signal {
     }
   }
 
-  if channel.sample_count() == 0 { return Signal { forces: [] } }
+  if channel.sample_count() == 0 { return Signal { forces: [], dropouts: [] } }
 
   opening = opening_level(channel, settings)
   first_zero = if starts_at_rest(channel, settings) { 0.0 } else { opening }
@@ -89,7 +94,8 @@ pub fn zeroed(channel: Channel, settings: Settings) -> Signal {
   // What looks like rest at 0 may be a slow part of a stroke, on a sensor whose zero is lower.
   blind_until = if opening < 0.0 { settings.zero_time } else { run_up }
   (forces, zeros) = subtract_zero(channel, first_zero, settings)
-  Signal { forces, run_up, blind_until, zeros }
+  dropouts = find_dropouts(channel, forces, settings)
+  Signal { forces, dropouts, run_up, blind_until, zeros }
 }
 
 pub spec fn seat_signal(forces: [F32], seat: Seat, settings: Settings) -> Signal {
