@@ -23,7 +23,7 @@ pub fn find_dropouts(channel: Channel, forces: [F32], settings: Settings) -> Lis
   for at, force in forces {
     invariant identical(pull, pull_after(channel, forces, at, settings))
 
-    pull = pull.after(force, channel.force(at), settings)
+    pull = pull.after(force, channel.force_in_turn(at), settings)
     dropouts[at] = pull.is_dropping_out()
   }
 

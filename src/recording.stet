@@ -43,3 +43,12 @@ pub fn Channel.force(self, sample: Size) -> F32 {
 
   @forces[sample * seat_count + @seat]
 }
+
+// Does the same for a loop over every sample, which would otherwise spend half of its time waiting
+// for memory.
+pub fn Channel.force_in_turn(self, sample: Size) -> F32 {
+  require sample < @sample_count()
+
+  @forces.prefetch((sample + 256) * seat_count)
+  @force(sample)
+}

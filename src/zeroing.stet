@@ -146,7 +146,7 @@ fn subtract_zero(channel: Channel, first_zero: F32, settings: Settings) -> (List
   for sample in 0..channel.sample_count() {
     invariant identical((timer, level, zero), tracked(channel, first_zero, sample, settings))
 
-    force = channel.force(sample)
+    force = channel.force_in_turn(sample)
     if sample > start + settings.max_dip {
       timer = timer.after(force, settings)
       if timer.since_check == 0 {
