@@ -1,6 +1,7 @@
 // A crew that's exactly in time, for the tests that give one sensor a fault.
 
 import math { pi }
+import random
 
 import /paddle { analyze }
 import /src/seat_report { SeatReport }
@@ -45,6 +46,11 @@ pub fn Crew.set(edit self, seat: Int, samples: [Int], force: F64) {
 // Moves a sensor's zero, from a sample on.
 pub fn Crew.shift(edit self, seat: Int, zero: Int, from: Int = 0) {
   for sample in from..@sample_count() { @forces[6 * sample + seat] += F32(zero) }
+}
+
+pub fn Crew.add_noise(edit self, seat: Int, deviation: F64, seed: Int) {
+  var rng = random.new(seed)
+  for sample in 0..@sample_count() { @forces[6 * sample + seat] += F32(deviation * rng.normal()) }
 }
 
 pub fn Crew.seats(self) -> List<SeatReport> { analyze(@forces, default_settings(@rate)).seats }
