@@ -6,17 +6,19 @@ fn Crew.load(edit self, force: Int, length: Int) {
   @draw_in_each(1, -length, List.filled(length, F64(force)))
 }
 
-// The third seat has the same 3 N of noise, but no load. Its zero is read from other samples, which
-// can be worth one at an edge.
+// The third seat has the same 3 N of noise, but no load. A wrong zero shows in a stroke's peak.
 fn Crew.expect_only_the_noise_shows(take self, seed: Int) {
   for seat in [1, 2] { @add_noise(seat, 3.0, seed) }
   seats = @seats()
   expect seats[1].strokes.size == @starts.size
   for index, stroke in seats[1].strokes {
-    unloaded = seats[2].strokes[index]
-    expect (stroke.entry - unloaded.entry).abs() <= 1 and (stroke.exit - unloaded.exit).abs() <= 1
-    expect (stroke.peak - unloaded.peak).abs() < 7.0
+    expect (stroke.peak - seats[2].strokes[index].peak).abs() < 7.0
   }
+
+  expect seats[1].average is some(loaded)
+    and seats[2].average is some(unloaded)
+    and (loaded.entry_offset - unloaded.entry_offset).abs() < 0.5
+    and (loaded.exit_offset - unloaded.exit_offset).abs() < 0.5
 }
 
 test "a faint load or drag doesn't move a weak paddler's strokes, or lose them" {
@@ -42,4 +44,52 @@ test "noise doesn't make a load or a drag the zero" {
   var crew = Crew(plain(), count: 300)
   crew.load(load, length)
   crew.expect_only_the_noise_shows(1)
+}
+
+// From 40 N a load would be a plain stroke's entry. The blade is in the air for 0.2 s at least.
+type Load = Int where -100 <= it < 40
+type LoadLength = Int where 1 <= it <= 30
+type Zero = Int where it == 0 or 5 <= it.abs() <= 200
+
+// A knock comes between two strokes, and stands clear of them.
+type Knock { at: KnockTime, length: KnockLength, force: i16 }
+type KnockTime = Int where 50 <= it <= 98
+type KnockLength = Int where 1 <= it <= 2
+
+test "no load or drag changes a stroke, however faint it is and wherever the knocks come" (
+  load: Load,
+  length: LoadLength,
+  zero: Zero,
+  knocks: [Knock?; 10],
+) {
+  var crew = Crew(plain(), count: 10)
+  crew.load(load, length)
+  for beat, knock in knocks {
+    if knock is some(it) {
+      crew.draw(1, crew.starts[beat] + it.at, List.filled(it.length, F64(it.force)))
+    }
+  }
+
+  crew.shift(1, zero)
+  seats = crew.seats()
+  expect seats[1].strokes == seats[0].strokes
+}
+
+// README.md gives a faint load in noise as a limit, and noise would take one of over 30 N to the
+// edge.
+type ClearLoad = Load where it <= 30 and it.abs() >= 15
+
+// In noise, a zero of about 5 N counts as 0 at some times and not at others.
+type ClearZero = Zero where it == 0 or it.abs() >= 10
+
+test "no load or drag that's clear of the noise is taken for the zero" (
+  load: ClearLoad,
+  length: LoadLength,
+  zero: ClearZero,
+  seed: u32,
+) {
+  var crew = Crew(plain(), count: 20)
+  crew.load(load, length)
+  for seat in [1, 2] { crew.shift(seat, zero) }
+  crew.expect_only_the_noise_shows(seed)
 }
