@@ -1,5 +1,4 @@
-// Proves that delaying a sensor's readings delays its zero and its dropouts too, if it starts at
-// rest.
+// Proves that delaying a sensor's readings delays its zero too, if it starts at rest.
 
 part of zeroing
 
@@ -46,31 +45,35 @@ spec fn tracked_force(channel: Channel, first_zero: F32, at: Int, settings: Sett
   finite_difference(force, tracked(channel, first_zero, at + 1, settings).2)
 }
 
-// Returns the timer, the level and the zero of `subtract_zero`, after this many samples.
+// Returns the timer, the air and the zero of `subtract_zero`, after this many samples.
 spec fn tracked(
   channel: Channel,
   first_zero: F32,
   count: Int,
   settings: Settings,
-) -> (Timer, F32, F32) {
+) -> (Timer, Air, F32) {
   decreases count
-  claim if count <= first_movement(channel, settings) + settings.max_dip + 1 {
-    identical(result, (Timer {}, first_zero, first_zero))
+  claim if identical(first_zero, 0.0)
+      and count <= first_movement(channel, settings) + settings.max_dip + 1 {
+    identical(result, (Timer {}, Air { force: first_zero }, first_zero))
   }
 
-  if not 0 < count <= channel.sample_count() { return (Timer {}, first_zero, first_zero) }
+  if not 0 < count <= channel.sample_count() {
+    return (Timer {}, Air { force: first_zero }, first_zero)
+  }
 
   (sample, before) = (count - 1, tracked(channel, first_zero, count - 1, settings))
   (force, start) = (channel.force(sample), first_movement(channel, settings))
-  var timer = before.0, level = before.1
+  var timer = before.0, air = before.1
   if sample > start + settings.max_dip {
     timer = timer.after(force, settings)
     if timer.since_check == 0 {
-      level = next_level(level, window(channel, start, sample, first_zero, settings), settings)
+      air = air.after(window(channel, start, sample, first_zero, settings), settings)
     }
   }
 
-  (timer, level, if force - level < settings.water_force { level } else { before.2 })
+  level = zero_if_faint(air.force, settings)
+  (timer, air, if force - level < settings.water_force { level } else { before.2 })
 }
 
 proof fn rest_stays_in_the_air(channel: Channel, at: Size, settings: Settings) {

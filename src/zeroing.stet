@@ -2,9 +2,11 @@
 
 part zero_delay
 
+import arrays
+
 import ./detection { is_delayed }
 import ./dropouts { dropouts_are_delayed, find_dropouts }
-import ./levels { first_level, is_faint, next_level }
+import ./levels { Air, first_air, is_faint, median_of_five, zero_if_faint }
 import ./recording { Channel, Seat }
 import ./rules
 import ./tuning { Settings }
@@ -114,13 +116,16 @@ fn starts_at_rest(channel: Channel, settings: Settings) -> Bool {
 
 // Returns the commonest level at the start of the recording.
 pub fn opening_level(channel: Channel, settings: Settings) -> F32 {
+  spread = tick_spread(settings)
   var readings = List<F32>()
   for tick in 0..opening_ticks {
-    sample = samples_in(tick, settings)
-    if sample < channel.sample_count() { readings.push(channel.force(sample)) }
+    first = samples_in(tick, settings)
+    if spread.all(on => first + on < channel.sample_count()) {
+      readings.push(median_of_five(arrays.map(spread, on => channel.force(first + on))))
+    }
   }
 
-  first_level(readings, settings)
+  zero_if_faint(first_air(readings, settings), settings)
 }
 
 // Each sample's zero comes only from the samples up to it, so it's the same wherever the recording
@@ -133,19 +138,22 @@ fn subtract_zero(channel: Channel, first_zero: F32, settings: Settings) -> (List
 
   // The checks ignore any rest at the start, since a delayed copy has more of it.
   start = first_movement(channel, settings)
-  var forces = List<F32>(), timer = Timer {}, level = first_zero, zero = first_zero
-  var moves = List<ZeroMove>()
+  var timer = Timer {}, air = Air { force: first_zero }, zero = first_zero
+  var forces = List<F32>(), moves = List<ZeroMove>()
   forces.reserve(channel.sample_count())
   for sample in 0..channel.sample_count() {
-    invariant identical((timer, level, zero), tracked(channel, first_zero, sample, settings))
+    invariant identical((timer, air, zero), tracked(channel, first_zero, sample, settings))
 
     force = channel.force_in_turn(sample)
     if sample > start + settings.max_dip {
       timer = timer.after(force, settings)
       if timer.since_check == 0 {
-        level = next_level(level, window(channel, start, sample, first_zero, settings), settings)
+        air = air.after(window(channel, start, sample, first_zero, settings), settings)
       }
     }
+
+    // A faint level counts as 0, so that a good sensor's noise doesn't move its edges.
+    level = zero_if_faint(air.force, settings)
 
     // A new zero waits for the blade to be out, so that it can't change the shape of a stroke.
     if force - level < settings.water_force {
@@ -202,7 +210,8 @@ fn Timer.after(self, force: F32, settings: Settings) -> Timer {
   }
 }
 
-// Returns the latest readings at `now`. Before `start`, the sensor is taken to read `first_zero`.
+// Returns the latest readings at `now`, in order of time. Before `start`, the sensor is taken to
+// read `first_zero`.
 fn window(
   channel: Channel,
   start: Size,
@@ -212,10 +221,20 @@ fn window(
 ) -> List<F32> {
   require now < channel.sample_count()
 
+  spread = tick_spread(settings)
   List.filled_by(window_ticks, tick => {
-    sample = now - samples_in(tick, settings)
-    if sample < start { first_zero } else { channel.force(sample) }
+    last = now - samples_in(window_ticks - 1 - tick, settings)
+    median_of_five(arrays.map(spread, back => {
+      if last - back < start { first_zero } else { channel.force(last - back) }
+    }))
   })
+}
+
+// A tick's reading is the median of five samples, which leaves out a knock and half of the noise.
+// They're 11 ms apart, and not 10, so that dropouts at a round interval don't hit them all.
+fn tick_spread(settings: Settings) -> [Size; 5] {
+  // These are milliseconds of the default `zero_time`, rounded to samples.
+  arrays.map([0, 11, 22, 33, 44], ms => (ms * settings.zero_time + 1500) / 3000)
 }
 
 fn samples_in(ticks: Size, settings: Settings) -> Int {
