@@ -28,6 +28,8 @@ pub fn arch(peak: F64, length: Int = 60) -> List<F64> {
   List.filled_by(length, t => peak * (pi * F64(t) / F64(length)).sin())
 }
 
+pub fn clipped(stroke: [F64], limit: F64) -> List<F64> { stroke.map(force => min(force, limit)) }
+
 pub fn Crew.sample_count(self) -> Int { @forces.size / 6 }
 
 pub fn Crew.draw(edit self, seat: Int, from: Int, forces: [F64]) {
