@@ -19,6 +19,18 @@ pub fn Crew.new(stroke: [F64], count: Int = 30, period: Int = 100, rate: SampleR
   crew
 }
 
+// The same for a crew whose effort varies by 10%, and its pace by 3%.
+pub fn Crew.uneven(seed: Int, count: Int, stroke_at: fn(F64) -> List<F64>) -> Crew {
+  var crew = Crew([], count), rng = random.new(seed)
+  for beat in 0..count {
+    if beat > 0 { crew.starts[beat] = crew.starts[beat - 1] + rng.between(97, 103) }
+    stroke = stroke_at(0.9 + 0.2 * rng.float())
+    for seat in 0..6 { crew.draw(seat, crew.starts[beat], stroke) }
+  }
+
+  crew
+}
+
 // At 200 N, this enters at 4, holds its peak from 20 to 30, and exits at 46.
 pub fn plain(peak: F64 = 200.0) -> List<F64> {
   List.filled_by(51, t => F64(min(200, 10 * min(t, 50 - t))) * peak / 200.0)
@@ -65,8 +77,8 @@ pub fn Crew.expect_on_time(self, seat: SeatReport, first: Int = 0) {
   }
 }
 
-pub fn expect_counted_within(samples: Int, seat: SeatReport) {
-  for timing in seat.timings {
+pub fn expect_counted_within(samples: Int, seat: SeatReport, first: Int = 0) {
+  for timing in seat.timings[first..] {
     expect timing is :counted(pair)
       and max(pair.entry_offset.abs(), pair.exit_offset.abs()) <= samples
   }

@@ -1,6 +1,6 @@
 // A sensor's zero jumps, while a paddler who is on time goes on paddling.
 
-import ./crew { Crew, arch, clipped }
+import ./crew { Crew, arch, clipped, expect_counted_within }
 
 fn clipping_crew() -> Crew { Crew(clipped(arch(250.0), 150.0)) }
 
@@ -20,4 +20,50 @@ test "such a jump on the lead's sensor doesn't take away the crew's rows" {
   expect seats[0].strokes.last_items(20).map(stroke => Int(stroke.entry))
     == List.filled_by(20, beat => 1503 + 100 * beat)
   for seat in seats { crew.expect_on_time(seat, first: 10) }
+}
+
+type Zero = Int where it == 0 or 5 <= it.abs() <= 200
+type Limit = Int where 60 <= it <= 250
+type Length = Int where 40 <= it <= 90
+type TimeInAir = Int where 25 <= it <= 70
+type Load = Int where -50 <= it <= 10
+
+test "any jump is followed within 3 s, however flat the strokes are and wherever it comes" (
+  limit: Limit,
+  length: Length,
+  air: TimeInAir,
+  load: Load?,
+  before: Zero,
+  after: Zero,
+  phase: u8,
+) {
+  // These are README.md's exceptions.
+  if (after + limit - before).abs() < 10 { return }
+  if load is some(force) and (after + force - before).abs() < 10 { return }
+
+  load_length = if load is none { 0 } else { air }
+  stroke = clipped(arch(250.0, length), F64(limit)).map(force => force.round())
+  var crew = Crew(stroke, count: 16, period: length + air + load_length)
+  for seat in 0..2 {
+    crew.draw_in_each(seat, -load_length, List.filled(load_length, F64(load else 0)))
+  }
+
+  jump = crew.starts[3] + Int(phase)
+  crew.shift(1, before)
+  crew.shift(1, after - before, from: jump)
+  seats = crew.seats()
+  later = seats[0].strokes.filter(it => it.entry > jump + 300)
+  expect later.size >= 4 and seats[1].strokes.last_items(later.size) == later
+}
+
+test "an uneven paddler's clipped strokes are found again after a jump, in noise" (
+  seed: u32,
+  phase: u8,
+) {
+  var crew = Crew.uneven(seed, 20, effort => clipped(arch(250.0 * effort), 150.0))
+  crew.shift(1, each(15, 40, -15, -40), from: 1000 + Int(phase))
+  crew.add_noise(1, 2.0, seed)
+  seat = crew.seats()[1]
+  expect seat.timings.size == 20
+  expect_counted_within(1, seat, first: 12)
 }
