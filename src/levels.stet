@@ -2,7 +2,9 @@
 // in order of time.
 //
 // The air needn't be the lowest level, which may be a pull backward, or the commonest, which may be
-// a load. So it stays with its level until the sensor has all but left it.
+// a load or the clipped top of a stroke. So the air stays with its level until the sensor has all
+// but left it. It's then looked for at the landing, where the force settles after a pull. A landing
+// that's rounded, and not flat, is the bottom of a pull backward.
 
 import sorted/numbers
 
@@ -13,11 +15,27 @@ const level_ticks = 8
 const shortest_stay = 3
 const air_before_a_load = 4
 
+// Flat tops look like the air between pulls backward. They're taken for that only if the force goes
+// below the zero by this share of their height, which is further than a swing does.
+const deepest_swing: F32 = 0.4
+
+// These are shares of `water_force`. A quiet sensor is still to within 0.2 N, and 3 N of noise
+// leaves the readings of a short stay within 15 N of each other.
+const still_share: F32 = 0.02
+const settled_share: F32 = 1.5
+
+// The readings within some reach of a rounded turn average about a third of that reach from it,
+// however fast the turn is. Those near the air average a tenth to a fifth, with noise.
+const flat_share: F32 = 0.235
+
 // What a sensor is taken to read in the air.
 pub data Air { force: F32 }
 
-// A force, and how long the sensor has stayed near it.
-type Level { force: F32, ticks: Size = 0 }
+// The least and the greatest of some readings, measured from one force.
+type Extremes { bottom: F32, top: F32 }
+
+// A force, with how long, how often and how exactly the sensor has stayed near it.
+type Level { force: F32, ticks: Size = 0, stays: Size = 0, is_still: Bool = false }
 
 // Returns what the sensor reads in the air, when nothing is known but these readings.
 pub fn first_air(readings: [F32], settings: Settings) -> F32 {
@@ -29,13 +47,64 @@ pub fn Air.after(self, readings: [F32], settings: Settings) -> Air {
   own = level_near(@force, readings, settings)
   if own.ticks >= level_ticks { return Air { force: own.force } }
 
-  // With little time in the air, the tops of the strokes can be about as common.
-  rival = commonest(readings, settings)
-  if rival.ticks >= level_ticks and rival.ticks > 2 * own.ticks {
-    Air { force: rival.force }
-  } else {
-    self
+  landed_at = latest_landing(readings, settings)
+  landing = landed_at.map(at => level_near(readings[at], readings, settings))
+  lands_flat = landing is some(level) and is_flat(level, readings, settings)
+
+  // That may have been the top of a stroke, after a jump down.
+  if landed_at is some(at) and only_falls(readings[at..], settings) { return self }
+
+  rival = if lands_flat { landing } else { @fallback(own, landing, readings, settings) }
+  new = rival else return self
+  if outlasts(new, own, readings.size) { Air { force: new.force } } else { self }
+}
+
+// One stay could be a short hold, or a drag that the jump itself made look like a landing. So the
+// sensor has to come back to a new level, or else spend most of its time there.
+fn outlasts(new: Level, own: Level, tick_count: Size) -> Bool {
+  new.ticks >= level_ticks
+    and new.ticks > 2 * own.ticks
+    and (new.stays > 1 or 2 * new.ticks > tick_count)
+}
+
+// Returns the level that may be the air, when the force doesn't land on a flat one.
+fn Air.fallback(self, own: Level, landing: Level?, readings: [F32], settings: Settings) -> Level? {
+  common = commonest(readings, settings)
+  range = extremes(readings, @force)
+  is_resting = landing is none and 2 * common.ticks > readings.size
+  is_backing = -range.bottom >= deepest_swing * range.top
+    and not is_pull(extremes(readings, common.force).top, settings)
+  if (is_resting or is_backing) and is_flat(common, readings, settings) { return common }
+
+  // Once the old zero is out of reach, even a rounded landing is better.
+  if own.ticks == 0 { landing } else { none }
+}
+
+// Returns where the force first settled, after the latest pull that it has settled from.
+fn latest_landing(readings: [F32], settings: Settings) -> Size? {
+  claim if result is some(at) { at < readings.size }
+
+  var landed_at: Size? = none, is_pulling = true, top = F32.min_value(), bottom = F32.max_value()
+  for at in 0..readings.size - shortest_stay + 1 {
+    force = readings[at]
+    (top, bottom) = (greater(top, force), lesser(bottom, force))
+    if is_pull(force - bottom, settings) {
+      (is_pulling, top, bottom) = (true, force, force)
+    } else if is_pulling and is_pull(top - force, settings) {
+      next = extremes(readings[at..at + shortest_stay], force)
+      has_settled = next.top - next.bottom < settled_share * settings.water_force
+      if has_settled { (is_pulling, landed_at) = (false, at + shortest_stay - 1) }
+    }
   }
+
+  landed_at
+}
+
+fn only_falls(readings: [F32], settings: Settings) -> Bool {
+  require readings.size > 0
+
+  Extremes { bottom, top } = extremes(readings, readings[0])
+  is_pull(-bottom, settings) and not is_pull(top, settings)
 }
 
 fn commonest(readings: [F32], settings: Settings) -> Level {
@@ -63,22 +132,53 @@ fn level_near(force: F32, readings: [F32], settings: Settings) -> Level {
 // Finds the sensor's stays near a force, which leave out any readings that only pass through. The
 // level is read from the start of each stay, since a faint load may follow.
 fn level_at(force: F32, readings: [F32], settings: Settings) -> Level {
-  var starts = List<F32>(), ticks: Size = 0, first: Size = 0
+  var starts = List<F32>(), ticks: Size = 0, stays: Size = 0, first: Size = 0
   starts.reserve(readings.size)
   for end in 0..readings.size + 1 {
-    invariant ticks <= first <= end
+    invariant stays <= ticks <= first <= end
 
     if end < readings.size and is_faint(readings[end] - force, settings) { continue }
     stay = readings[first..end]
     first = end + 1
     if stay.size >= shortest_stay {
       starts.extend(stay.first_items(max(stay.size / 2, air_before_a_load)))
-      ticks += stay.size
+      (ticks, stays) = (ticks + stay.size, stays + 1)
     }
   }
 
   sort_forces(edit starts)
-  Level { force: starts.get(starts.size / 2) else force, ticks }
+  median = starts.get(starts.size / 2) else return Level { force }
+  same = starts.count(reading => (reading - median).abs() < still_share * settings.water_force)
+  Level { force: median, ticks, stays, is_still: 4 * same >= 3 * starts.size }
+}
+
+// Tells the air from the rounded turn of a swing or a stroke, which can stay for about as long. A
+// turn is never still, and in noise it shows by lingering on its way in and out.
+fn is_flat(level: Level, readings: [F32], settings: Settings) -> Bool {
+  if level.is_still or level.ticks == 0 { return level.is_still }
+
+  reach = 2.0 * settings.water_force
+
+  // The steps between the ticks keep the answer from depending on where those fall.
+  var total: F32 = 0.0, count: F32 = 0.0
+  for at in 1..readings.size {
+    (from, to) = (readings[at - 1] - level.force, readings[at] - level.force)
+    for share in [0.0, 0.2, 0.4, 0.6, 0.8] {
+      distance = (from + (to - from) * F32(share)).abs()
+      if distance < reach { (total, count) = (total + distance, count + 1.0) }
+    }
+  }
+
+  total < flat_share * reach * count
+}
+
+fn extremes(readings: [F32], from: F32) -> Extremes {
+  var bottom = F32.max_value(), top = F32.min_value()
+  for reading in readings {
+    (bottom, top) = (lesser(bottom, reading), greater(top, reading))
+  }
+
+  Extremes { bottom: bottom - from, top: top - from }
 }
 
 pub fn median_of_five(forces: [F32; 5]) -> F32 {
@@ -105,6 +205,8 @@ fn sort_forces(edit forces: [F32]) {
   numbers.sort_u32s(edit bits)
   for i in 0..forces.size { forces[i] = F32.from_ordered_bits(bits[i]) }
 }
+
+fn is_pull(rise: F32, settings: Settings) -> Bool { rise >= settings.min_peak / 2.0 }
 
 pub fn is_faint(force: F32, settings: Settings) -> Bool { force.abs() < settings.water_force / 2.0 }
 

@@ -23,7 +23,10 @@ pub fn Crew.new(stroke: [F64], count: Int = 30, period: Int = 100, rate: SampleR
 pub fn Crew.uneven(seed: Int, count: Int, stroke_at: fn(F64) -> List<F64>) -> Crew {
   var crew = Crew([], count), rng = random.new(seed)
   for beat in 0..count {
-    if beat > 0 { crew.starts[beat] = crew.starts[beat - 1] + rng.between(97, 103) }
+    if beat > 0 {
+      crew.starts[beat] = crew.starts[beat - 1] + rng.between(97, 103)
+    }
+
     stroke = stroke_at(0.9 + 0.2 * rng.float())
     for seat in 0..6 { crew.draw(seat, crew.starts[beat], stroke) }
   }
