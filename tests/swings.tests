@@ -1,6 +1,6 @@
 // A sensor feels the paddle swing forward in the air, as a force backward.
 
-import ./crew { Crew, arch }
+import ./crew { Crew, arch, clipped, expect_counted_within }
 
 // Fills the time from each stroke's end to the next one's start, or as long after the last.
 fn Crew.swing(edit self, seat: Int, depth: F64, stroke_length: Int = 60) {
@@ -21,4 +21,82 @@ test "a swing doesn't lose or move a stroke, whoever has it" {
   var crew = Crew(arch(peak))
   crew.swing(each(0, 1), depth)
   for seat in crew.seats() { crew.expect_on_time(seat) }
+}
+
+type Peak = Int where 60 <= it <= 300
+
+// README.md gives a fainter swing as a limit.
+type Depth = Int where 25 <= it <= 50
+
+type Length = Int where 40 <= it <= 90
+type TimeInAir = Int where 25 <= it <= 90
+type Zero = Int where it == 0 or 5 <= it.abs() <= 200
+
+test "no swing changes a stroke, at any strength, pace or zero" (
+  peak: Peak,
+  depth: Depth,
+  length: Length,
+  air: TimeInAir,
+  zero: Zero,
+  clips: Bool,
+) {
+  // README.md gives flat tops with a swing this deep as a limit.
+  if clips and 5 * depth >= 2 * peak { return }
+
+  stroke = clipped(arch(F64(peak) * if clips { 1.5 } else { 1.0 }, length), F64(peak))
+  var crew = Crew(stroke.map(force => force.round()), count: 12, period: length + air)
+  crew.swing(1, F64(depth), length)
+  crew.shift(1, zero)
+  seats = crew.seats()
+  expect seats[1].strokes == seats[0].strokes and seats[0].strokes.size == 12
+}
+
+test "a swing doesn't make an uneven paddler early, in noise" (seed: u32) {
+  (peak, depth) = each((80.0, 30.0), (200.0, 40.0))
+  var crew = Crew.uneven(seed, 30, effort => arch(peak * effort))
+  crew.swing(1, depth)
+  crew.add_noise(1, 2.0, seed)
+  seat = crew.seats()[1]
+  expect_counted_within(3, seat)
+  expect seat.average is some(it) and it.stroke_count == 30 and it.entry_offset.abs() < 1.0
+}
+
+test "a drift is followed through a swing, to within 10 N" {
+  var crew = Crew(arch(200.0), count: 300)
+  crew.swing(1, 30.0)
+  drift = each(-0.005, 0.005)
+  for sample in 0..crew.sample_count() { crew.forces[6 * sample + 1] += F32(drift * F64(sample)) }
+  seats = crew.seats()
+  expect seats[1].strokes.size == 300
+  expect seats[1].strokes.all(stroke => (stroke.peak - seats[0].strokes[0].peak).abs() < 10.0)
+}
+
+test "a jump is followed through a swing" {
+  var crew = Crew(arch(80.0))
+  crew.swing(1, 30.0)
+  crew.shift(1, each(-100, -20, 15, 30, 100), from: 1080)
+  crew.expect_on_time(crew.seats()[1], first: 10)
+}
+
+test "a swing that deepens as the paddler pulls harder isn't a drift" {
+  var crew = Crew(arch(80.0))
+  crew.swing(1, 20.0)
+  for at in 6 * 1500..crew.forces.size { crew.forces[at] *= 2.0 }
+  crew.expect_on_time(crew.seats()[1])
+}
+
+test "a short hold among the swings isn't the zero" {
+  var crew = Crew(arch(200.0))
+  crew.swing(1, 30.0)
+  crew.draw(1, 1460, List.filled(100, each(-80.0, 20.0)))
+  seats = crew.seats()
+  expect seats[1].strokes == seats[0].strokes[..10] + seats[0].strokes[11..]
+}
+
+test "a recording of a good sensor can start among the swings" {
+  var crew = Crew(arch(80.0))
+  crew.swing(1, 30.0)
+  crew.forces.remove_range(0, 6 * each(500..600))
+  seats = crew.seats()
+  expect seats[1].strokes.last_items(26) == seats[0].strokes.last_items(26)
 }
