@@ -4,7 +4,7 @@
 // The air needn't be the lowest level, which may be a pull backward, or the commonest, which may be
 // a load or the clipped top of a stroke. So the air stays with its level until the sensor has all
 // but left it. It's then looked for at the landing, where the force settles after a pull. A landing
-// that's rounded, and not flat, is the bottom of a pull backward.
+// that's rounded, and not flat, is the bottom of a swing or of a pull backward.
 
 import sorted/numbers
 
@@ -29,10 +29,14 @@ const settled_share: F32 = 1.5
 const flat_share: F32 = 0.235
 
 // What a sensor is taken to read in the air.
-pub data Air { force: F32 }
+pub data Air {
+  force: F32,
+  // While the sensor only swings through that force, these are the extremes that it began with.
+  swing: Extremes? = none,
+}
 
 // The least and the greatest of some readings, measured from one force.
-type Extremes { bottom: F32, top: F32 }
+pub data Extremes { bottom: F32, top: F32 }
 
 // A force, with how long, how often and how exactly the sensor has stayed near it.
 type Level { force: F32, ticks: Size = 0, stays: Size = 0, is_still: Bool = false }
@@ -40,23 +44,31 @@ type Level { force: F32, ticks: Size = 0, stays: Size = 0, is_still: Bool = fals
 // Returns what the sensor reads in the air, when nothing is known but these readings.
 pub fn first_air(readings: [F32], settings: Settings) -> F32 {
   common = commonest(readings, settings)
-  if common.ticks < level_ticks { 0.0 } else { common.force }
+  if common.ticks < level_ticks { return 0.0 }
+  if Air { force: 0.0 }.is_flat(common, readings, settings) { return common.force }
+
+  // The paddle swings, so the air doesn't show. It's taken to be 0 if that would fit.
+  at = latest_landing(readings, settings) else return common.force
+  Extremes { bottom, top } = extremes(readings, 0.0)
+  if 0.0 < -bottom < top { 0.0 } else { level_near(readings[at], readings, settings).force }
 }
 
 pub fn Air.after(self, readings: [F32], settings: Settings) -> Air {
   own = level_near(@force, readings, settings)
-  if own.ticks >= level_ticks { return Air { force: own.force } }
+  is_air = own.ticks >= level_ticks and (@swing is none or @is_flat(own, readings, settings))
+  if is_air { return Air { force: own.force } }
 
   landed_at = latest_landing(readings, settings)
   landing = landed_at.map(at => level_near(readings[at], readings, settings))
-  lands_flat = landing is some(level) and is_flat(level, readings, settings)
+  lands_flat = landing is some(level) and @is_flat(level, readings, settings)
+  kept = if lands_flat and @swing is none { self } else { @follow_swing(readings, settings) }
 
   // That may have been the top of a stroke, after a jump down.
-  if landed_at is some(at) and only_falls(readings[at..], settings) { return self }
+  if landed_at is some(at) and only_falls(readings[at..], settings) { return kept }
 
-  rival = if lands_flat { landing } else { @fallback(own, landing, readings, settings) }
-  new = rival else return self
-  if outlasts(new, own, readings.size) { Air { force: new.force } } else { self }
+  rival = if lands_flat { landing } else { kept.fallback(own, landing, readings, settings) }
+  new = rival else return kept
+  if outlasts(new, own, readings.size) { Air { force: new.force } } else { kept }
 }
 
 // One stay could be a short hold, or a drag that the jump itself made look like a landing. So the
@@ -70,14 +82,25 @@ fn outlasts(new: Level, own: Level, tick_count: Size) -> Bool {
 // Returns the level that may be the air, when the force doesn't land on a flat one.
 fn Air.fallback(self, own: Level, landing: Level?, readings: [F32], settings: Settings) -> Level? {
   common = commonest(readings, settings)
-  range = extremes(readings, @force)
-  is_resting = landing is none and 2 * common.ticks > readings.size
+  range = @swing else extremes(readings, @force)
+  is_resting = landing is none and @swing is none and 2 * common.ticks > readings.size
   is_backing = -range.bottom >= deepest_swing * range.top
     and not is_pull(extremes(readings, common.force).top, settings)
-  if (is_resting or is_backing) and is_flat(common, readings, settings) { return common }
+  if (is_resting or is_backing) and @is_flat(common, readings, settings) { return common }
 
   // Once the old zero is out of reach, even a rounded landing is better.
-  if own.ticks == 0 { landing } else { none }
+  if @swing is none and own.ticks == 0 { landing } else { none }
+}
+
+// A swing hides the zero, but a drift or a jump still moves both extremes the same way. Paddling
+// harder moves them apart.
+fn Air.follow_swing(self, readings: [F32], settings: Settings) -> Air {
+  now = extremes(readings, @force)
+  first = @swing else now
+  both_moved = median_of_three(0.0, now.bottom - first.bottom, now.top - first.top)
+  shift = zero_if_faint(both_moved, settings)
+  swings_through = min(shift - now.bottom, now.top - shift) >= settings.water_force
+  Air { force: @force + shift, swing: if swings_through { first } else { none } }
 }
 
 // Returns where the force first settled, after the latest pull that it has settled from.
@@ -154,10 +177,11 @@ fn level_at(force: F32, readings: [F32], settings: Settings) -> Level {
 
 // Tells the air from the rounded turn of a swing or a stroke, which can stay for about as long. A
 // turn is never still, and in noise it shows by lingering on its way in and out.
-fn is_flat(level: Level, readings: [F32], settings: Settings) -> Bool {
+fn Air.is_flat(self, level: Level, readings: [F32], settings: Settings) -> Bool {
   if level.is_still or level.ticks == 0 { return level.is_still }
 
-  reach = 2.0 * settings.water_force
+  // A faint swing is only rounded as far as the zero, where it meets the stroke.
+  reach = (level.force - @force).abs().clamp(settings.water_force, 2.0 * settings.water_force)
 
   // The steps between the ticks keep the answer from depending on where those fall.
   var total: F32 = 0.0, count: F32 = 0.0

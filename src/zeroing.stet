@@ -114,7 +114,7 @@ fn starts_at_rest(channel: Channel, settings: Settings) -> Bool {
   is_faint(channel.force(0), settings)
 }
 
-// Returns the commonest level at the start of the recording.
+// Returns what the sensor seems to read in the air, at the start of the recording.
 pub fn opening_level(channel: Channel, settings: Settings) -> F32 {
   spread = tick_spread(settings)
   var readings = List<F32>()
