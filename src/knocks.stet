@@ -50,6 +50,7 @@ fn least_of_spans(take forces: List<F32>, reach: Size) -> List<F32> {
   // Each pass joins two spans, so a long knock takes few passes.
   var reached: Size = 0
   while reached < reach {
+    // So far, the knocks of up to `reached` samples are gone.
     invariant reached <= reach and are_least(forces, old forces, reached)
 
     step = min(reached + 1, reach - reached)

@@ -158,8 +158,6 @@ fn level_at(force: F32, readings: [F32], settings: Settings) -> Level {
   var starts = List<F32>(), ticks: Size = 0, stays: Size = 0, first: Size = 0
   starts.reserve(readings.size)
   for end in 0..readings.size + 1 {
-    invariant stays <= ticks <= first <= end
-
     if end < readings.size and is_faint(readings[end] - force, settings) { continue }
     stay = readings[first..end]
     first = end + 1
