@@ -76,10 +76,13 @@ fn is_own_pause(
   coverage: Coverage,
   pauses: [Pause],
 ) -> Bool {
-  require stroke < seat.strokes.size
+  require stroke < seat.strokes.size, beat <= lead.strokes.size
+
+  is_at_a_change = beat >= 0 and is_beside_a_change(pauses, beat)
+  if not seat.pauses_after(stroke) and not is_at_a_change { return false }
 
   if is_lone_miss(lead, beat, seat, stroke, coverage) {
-    rests_after(seat.strokes, stroke, seat.settings) or is_beside_a_change(pauses, beat)
+    is_at_a_change or rests_after(seat.strokes, stroke, seat.settings)
   } else {
     seat.pauses_after(stroke)
   }
