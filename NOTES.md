@@ -1,12 +1,12 @@
 # Notes
 
 ## Open questions
-None.
+- **Should clipped strokes or backing win, where force can't tell them apart?** Flat tops above a rounded dip can be either. Here they're strokes unless the dip is deep, so that a paddler's strokes aren't lost. The cost is that backing after a long hold, or during a jump, gives more made-up strokes. A recording from the club would show whether its sensors clip.
 
 ## Rules that must always hold
 1. A stroke is paired with at most one lead stroke.
 2. A stroke is never paired across more than half a stroke period, and a rest is never taken for a period.
-3. Nobody is marked as missing a stroke that they took in time, even at an end of the recording. What counts as a stroke is below.
+3. Nobody is marked as missing a stroke that they took in time, even at an end of the recording, within README.md's limits. What counts as a stroke is below.
 4. Missed strokes and side changes, marked or found, stay out of every average.
 5. A copy of the lead signal, delayed slightly, shows exactly that many samples of lag, with a zero and knocks too.
 6. No recording crashes the analysis: it's analyzed, or refused with a reason.
