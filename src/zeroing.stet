@@ -2,8 +2,6 @@
 
 part zero_delay
 
-import arrays
-
 import ./detection { is_delayed }
 import ./dropouts { dropouts_are_delayed, find_dropouts }
 import ./levels { Air, first_air, is_faint, median_of_five, zero_if_faint }
@@ -121,7 +119,7 @@ pub fn opening_level(channel: Channel, settings: Settings) -> F32 {
   for tick in 0..opening_ticks {
     first = samples_in(tick, settings)
     if spread.all(on => first + on < channel.sample_count()) {
-      readings.push(median_of_five(arrays.map(spread, on => channel.force(first + on))))
+      readings.push(tick_reading(spread, on => channel.force(first + on)))
     }
   }
 
@@ -224,17 +222,27 @@ fn window(
   spread = tick_spread(settings)
   List.filled_by(window_ticks, tick => {
     last = now - samples_in(window_ticks - 1 - tick, settings)
-    median_of_five(arrays.map(spread, back => {
+    tick_reading(spread, back => {
       if last - back < start { first_zero } else { channel.force(last - back) }
-    }))
+    })
   })
 }
 
 // A tick's reading is the median of five samples, which leaves out a knock and half of the noise.
-// They're 11 ms apart, and not 10, so that dropouts at a round interval don't hit them all.
+fn tick_reading(spread: [Size; 5], force_at: fn(Size) -> F32) -> F32 {
+  [a, b, c, d, e] = spread
+  median_of_five([force_at(a), force_at(b), force_at(c), force_at(d), force_at(e)])
+}
+
+// By default they're 11 ms apart, and not 10, so that dropouts at a round interval don't hit them
+// all.
 fn tick_spread(settings: Settings) -> [Size; 5] {
-  // These are milliseconds of the default `zero_time`, rounded to samples.
-  arrays.map([0, 11, 22, 33, 44], ms => (ms * settings.zero_time + 1500) / 3000)
+  var spread: [Size; 5] = [0; 5]
+  for step in 0..5 {
+    spread[step] = (11 * step * settings.zero_time + 1500) / 3000
+  }
+
+  spread
 }
 
 fn samples_in(ticks: Size, settings: Settings) -> Int {
