@@ -55,14 +55,13 @@ fn Pull.after(self, force: F32, reading: F32, settings: Settings) -> Pull {
   // A force that comes back far stronger is a knock. After a run that could be a whole stroke, the
   // next gap is a first dropout again, so that a tap before a stroke can't join a knock to its end.
   run = @run + 1
+  is_leap = force > 2.0 * @last_force
   is_whole_stroke = run > settings.max_knock and run >= settings.min_length
-  has_dropped_out = if @gap > 0 {
-    force <= 2.0 * @last_force
-  } else {
-    @margin > 0 and not is_whole_stroke
-  }
+  has_dropped_out = if @gap > 0 { not is_leap } else { @margin > 0 and not is_whole_stroke }
 
-  Pull { last_force: force, run, margin: if has_dropped_out { @margin + 1 } else { 0 } }
+  // This may be a dropout in the air, which mustn't keep the pull going on the stroke's margin.
+  margin = if reading == 0.0 and (@gap > 0 or is_leap) { 0 } else { @margin }
+  Pull { last_force: force, run, margin: if has_dropped_out { margin + 1 } else { 0 } }
 }
 
 // Returns the pull of `find_dropouts`, after this many samples.

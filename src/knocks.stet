@@ -4,21 +4,14 @@ import ./rules
 import ./zeroing { Signal }
 
 pub spec fn are_held_forces(held: [F32], signal: Signal, max_knock: Int) -> Bool {
-  max_knock >= 0
-    and held.size == max(signal.forces.size - max_knock, 0)
-    and every from, force in held {
-      last = from + max_knock
-      if signal.dropouts[from] or signal.dropouts[last] {
-        force == 0.0
-      } else {
-        rules.holds(signal.forces, signal.dropouts, from, last, force)
-          and not rules.exceeds(signal.forces, signal.dropouts, from, last, force)
-      }
-    }
+  held.size == max(signal.forces.size - max_knock, 0) and every from, force in held {
+    rules.holds(signal.forces, signal.dropouts, from, from + max_knock, force)
+      and not rules.exceeds(signal.forces, signal.dropouts, from, from + max_knock, force)
+  }
 }
 
 // Returns the least force of each sample and the `max_knock` that follow it, wherever that many do.
-// That leaves out any dropouts in between. Nothing is held from a dropout, or up to one.
+// That leaves out any dropouts between the first sample and the last.
 pub fn held_forces(signal: Signal, max_knock: Size) -> List<F32> {
   proved require every force in signal.forces { force.is_finite() }
   claim are_held_forces(result, signal, max_knock)
@@ -29,7 +22,7 @@ pub fn held_forces(signal: Signal, max_knock: Size) -> List<F32> {
 
   var held = least_of_spans(bridged, max_knock)
   for from in 0..held.size {
-    if signal.dropouts[from] or signal.dropouts[from + max_knock] { held[from] = 0.0 }
+    held[from] = min(held[from], min(signal.force(from), signal.force(from + max_knock)))
   }
 
   held

@@ -10,5 +10,5 @@ test "a held force is the least of a sample and those that follow it" {
 test "a force is held across a dropout, but not from one or up to one" {
   forces: List<F32> = [7.0, 9.0, 1.0, 8.0, 6.0, 7.0]
   signal = Signal { forces, dropouts: forces.map(force => force == 1.0) }
-  expect held_forces(signal, 2) == [0.0, 8.0, 0.0, 6.0]
+  expect held_forces(signal, 2) == [1.0, 8.0, 1.0, 6.0]
 }

@@ -40,16 +40,16 @@ pub spec fn is_real_stroke(
     }
 }
 
-// A force is held across a dropout, but it can't start or end in one.
+// A force is held across a dropout, but both ends have to reach it.
 pub spec fn holds(signal: [F32], dropouts: [Bool], first: Int, last: Int, force: F32) -> Bool {
   every at in first..last + 1 {
-    if dropouts.get(at) == true { first < at < last } else { force_in(signal, at) >= force }
+    force_in(signal, at) >= force or first < at < last and dropouts.get(at) == true
   }
 }
 
 pub spec fn exceeds(signal: [F32], dropouts: [Bool], first: Int, last: Int, force: F32) -> Bool {
   every at in first..last + 1 {
-    if dropouts.get(at) == true { first < at < last } else { force_in(signal, at) > force }
+    force_in(signal, at) > force or first < at < last and dropouts.get(at) == true
   }
 }
 

@@ -23,6 +23,14 @@ test "a sensor that drops every 20th sample loses no strokes, at any zero" {
   expect_counted_within(2, seat)
 }
 
+test "dropouts in the air don't prolong a stroke, on a sensor whose zero is low" {
+  var crew = Crew(arch(200.0, 500), count: 2, period: 1000, rate: 1000)
+  crew.shift(1, each(-30, -100, -200))
+  first = each(0..20)
+  crew.set(1, List.filled_by(600, i => first + 20 * i), 0.0)
+  expect_counted_within(2, crew.seats()[1])
+}
+
 // The length of a dropout in milliseconds, and how much longer the readings on each side of it are.
 type Dropout { length: DropoutLength, spare: Spare }
 type DropoutLength = Int where 1 <= it <= 40
@@ -52,6 +60,14 @@ test "no dropouts inside a stroke change it, if the readings between them are lo
 
   seats = crew.seats()
   expect seats[1].strokes == seats[0].strokes and seats[0].strokes.size == 1
+}
+
+test "after dropouts, a true reading of 0 doesn't move the exit" {
+  var crew = Crew(plain())
+  zero = each(-40, -60)
+  crew.shift(1, zero)
+  crew.set(1, [935, 938, 941], F64(zero))
+  crew.expect_on_time(crew.seats()[1])
 }
 
 test "two knocks aren't a peak with a dropout in it, wherever they come" {
