@@ -26,7 +26,7 @@ const settled_share: F32 = 1.5
 
 // The readings within some reach of a rounded turn average about a third of that reach from it,
 // however fast the turn is. Those near the air average a tenth to a fifth, with noise.
-const flat_share: F32 = 0.235
+const flat_share: F32 = 0.22
 
 // What a sensor is taken to read in the air.
 pub data Air {
@@ -176,7 +176,8 @@ fn level_at(force: F32, readings: [F32], settings: Settings) -> Level {
 // Tells the air from the rounded turn of a swing or a stroke, which can stay for about as long. A
 // turn is never still, and in noise it shows by lingering on its way in and out.
 fn Air.is_flat(self, level: Level, readings: [F32], settings: Settings) -> Bool {
-  if level.is_still or level.ticks == 0 { return level.is_still }
+  if level.is_still { return true }
+  if level.ticks <= shortest_stay * level.stays { return false }
 
   // A faint swing is only rounded as far as the zero, where it meets the stroke.
   reach = (level.force - @force).abs().clamp(settings.water_force, 2.0 * settings.water_force)

@@ -23,6 +23,16 @@ test "a swing doesn't lose or move a stroke, whoever has it" {
   for seat in crew.seats() { crew.expect_on_time(seat) }
 }
 
+test "a quick swing isn't the zero, even beside steep strokes" {
+  (peak, length, air) = each((153.0, 44, 26), (300.0, 42, 43))
+  stroke = clipped(arch(1.5 * peak, length), peak).map(force => force.round())
+  var crew = Crew(stroke, count: 12, period: length + air)
+  crew.swing(1, 25.0, length)
+  crew.shift(1, -101)
+  seats = crew.seats()
+  expect seats[1].strokes == seats[0].strokes
+}
+
 type Peak = Int where 60 <= it <= 300
 
 // README.md gives a fainter swing as a limit.
