@@ -113,14 +113,30 @@ fn latest_landing(readings: [F32], settings: Settings) -> Size? {
     (top, bottom) = (greater(top, force), lesser(bottom, force))
     if is_pull(force - bottom, settings) {
       (is_pulling, top, bottom) = (true, force, force)
-    } else if is_pulling and is_pull(top - force, settings) {
+    } else if is_pulling {
       next = extremes(readings[at..at + shortest_stay], force)
-      has_settled = next.top - next.bottom < settled_share * settings.water_force
-      if has_settled { (is_pulling, landed_at) = (false, at + shortest_stay - 1) }
+      spread = next.top - next.bottom
+      if is_pull(top - force, settings) and spread < settled_share * settings.water_force {
+        (is_pulling, landed_at) = (false, at + shortest_stay - 1)
+      } else if is_faint(spread, settings) {
+        // A fall is measured from the last level, or two small ones could add up to a pull.
+        top = force
+      }
     }
   }
 
-  landed_at
+  // A slow stroke seems to settle while it's still on its way down.
+  for at in max(try landed_at, 1)..readings.size - 1 {
+    if not [at - 1, at].all(from => is_gentle_fall(readings[from] - readings[from + 1], settings)) {
+      return at
+    }
+  }
+
+  readings.size - 1
+}
+
+fn is_gentle_fall(fall: F32, settings: Settings) -> Bool {
+  settings.water_force / 4.0 <= fall < settings.water_force
 }
 
 fn only_falls(readings: [F32], settings: Settings) -> Bool {

@@ -70,3 +70,21 @@ test "an uneven paddler's clipped strokes are found again after a jump, in noise
   expect seat.timings.size == 20
   expect_counted_within(1, seat, first: 12)
 }
+
+test "a jump is followed under slow, gentle strokes" {
+  (peak, length, period) = each((70.0, 120, 180), (60.0, 140, 220))
+  var crew = Crew(arch(peak, length).map(force => force.round()), count: 12, period: period)
+  jump = 1000 + 10 * each(0..22)
+  crew.shift(1, each(-40, 15, 100), from: jump)
+  seats = crew.seats()
+  later = seats[0].strokes.filter(stroke => stroke.entry > jump + 300)
+  expect later.size >= 4 and seats[1].strokes.last_items(later.size) == later
+}
+
+test "a jump that cancels a stroke's fall doesn't make a faint drag the zero" {
+  var crew = Crew(clipped(arch(250.0, 65), 60.0), count: 16, period: 115)
+  crew.draw_in_each(1, -25, List.filled(25, -5.0))
+  crew.shift(1, -70)
+  crew.shift(1, 65, from: 1019)
+  expect crew.seats()[1].strokes.last_items(8).all(stroke => stroke.peak == 60.0)
+}
