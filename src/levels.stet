@@ -63,8 +63,7 @@ pub fn Air.after(self, readings: [F32], settings: Settings) -> Air {
   lands_flat = landing is some(level) and @is_flat(level, readings, settings)
   kept = if lands_flat and @swing is none { self } else { @follow_swing(readings, settings) }
 
-  // That may have been the top of a stroke, after a jump down.
-  if landed_at is some(at) and only_falls(readings[at..], settings) { return kept }
+  if landed_at is some(at) and @may_be_false(at, readings, settings) { return kept }
 
   rival = if lands_flat { landing } else { kept.fallback(own, landing, readings, settings) }
   new = rival else return kept
@@ -139,11 +138,16 @@ fn is_gentle_fall(fall: F32, settings: Settings) -> Bool {
   settings.water_force / 4.0 <= fall < settings.water_force
 }
 
-fn only_falls(readings: [F32], settings: Settings) -> Bool {
-  require readings.size > 0
+// The jump itself can pass for a pull, and make a landing of a drag or a stroke's top. So the first
+// landing after one at the old zero isn't trusted, and nor is one that the force only falls from.
+fn Air.may_be_false(self, landed_at: Size, readings: [F32], settings: Settings) -> Bool {
+  require landed_at < readings.size
 
-  Extremes { bottom, top } = extremes(readings, readings[0])
-  is_pull(-bottom, settings) and not is_pull(top, settings)
+  Extremes { bottom, top } = extremes(readings[landed_at..], readings[landed_at])
+  if is_pull(-bottom, settings) and not is_pull(top, settings) { return true }
+
+  before = latest_landing(readings[..landed_at], settings) else return false
+  is_faint(readings[before] - @force, settings)
 }
 
 fn commonest(readings: [F32], settings: Settings) -> Level {

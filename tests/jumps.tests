@@ -81,10 +81,11 @@ test "a jump is followed under slow, gentle strokes" {
   expect later.size >= 4 and seats[1].strokes.last_items(later.size) == later
 }
 
-test "a jump that cancels a stroke's fall doesn't make a faint drag the zero" {
-  var crew = Crew(clipped(arch(250.0, 65), 60.0), count: 16, period: 115)
-  crew.draw_in_each(1, -25, List.filled(25, -5.0))
-  crew.shift(1, -70)
-  crew.shift(1, 65, from: 1019)
+test "a jump doesn't make a drag the zero, even where the tops of the strokes used to be" {
+  (length, drag, before, after, jump) = each((65, -5.0, -70, -5, 1019), (40, -25.0, -81, 0, 895))
+  var crew = Crew(clipped(arch(250.0, length), 60.0), count: 16, period: length + 50)
+  crew.draw_in_each(1, -25, List.filled(25, drag))
+  crew.shift(1, before)
+  crew.shift(1, after - before, from: jump)
   expect crew.seats()[1].strokes.last_items(8).all(stroke => stroke.peak == 60.0)
 }
