@@ -19,8 +19,8 @@
 ## Other rules
 The numbers are the defaults in `Settings`, apart from the nine gaps. Forces are measured from the sensor's zero. README.md's 5 N is half of `water_force`.
 - The zero is read every 50 ms, as the median of five samples. A level's force is the median of the first half of each stay there, or of its first 0.2 s if that's longer.
-- The force settles after a pull once it has fallen 25 N from its last level, stays within 15 N for 0.15 s and has stopped falling. A level is flat if three quarters of its readings are within 0.2 N of it, or if it has a stay of over 0.15 s and the forces within reach of it average under 22% of that reach from it. The reach is its distance from the old zero, from 10 N to 20 N. A paddler is backing if the commonest level is within 25 N of the highest reading, and the force goes below the old zero by 40% of how far it goes above.
-- A sensor is swinging if its zero has lost its level, the force doesn't settle on a flat one, and it goes 10 N to both sides of the zero. That lasts until it no longer does, or has a flat level again. With no swing and no flat level, a zero that the sensor has left moves to the rounded level where the force settles.
+- The force settles after a pull once it has fallen 25 N from its last level, stays within 15 N for 0.15 s and has stopped falling. The first level that it settles on, after settling at the old zero, isn't yet the new one. A level is flat if three quarters of its readings are within 0.2 N of it, or if it has a stay of over 0.15 s and the forces within reach of it average under 22% of that reach from it. The reach is its distance from the old zero, from 10 N to 20 N. A paddler is backing if the commonest level is within 25 N of the highest reading, and the force goes below the old zero by 40% of how far it goes above.
+- A sensor is swinging if its zero has lost its level, neither the level where the force settles nor its lowest is flat, and it goes 10 N to both sides of the zero. That lasts until it no longer does, or has a flat level again. With no swing and no flat level, a zero that the sensor has left moves to the rounded level where the force settles.
 - A stroke enters and exits where it crosses 20% of its own peak, and at least 10 N. It goes on through a dip of up to 40 ms.
 - A dropout is up to 40 ms of a pull in which the force is under 10 N, or the sensor falls to a reading of exactly 0. A pull's first is only a dip. Forces are held across the later ones, for as long as the readings since the first have outlasted them. That starts again after 0.125 s with no dropout, or if the force comes back over twice as strong.
 - A pull isn't a stroke if it peaks under 50 N, or lasts under 0.125 s or over 1.5 s.

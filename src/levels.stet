@@ -61,7 +61,8 @@ pub fn Air.after(self, readings: [F32], settings: Settings) -> Air {
   landed_at = latest_landing(readings, settings)
   landing = landed_at.map(at => level_near(readings[at], readings, settings))
   lands_flat = landing is some(level) and @is_flat(level, readings, settings)
-  kept = if lands_flat and @swing is none { self } else { @follow_swing(readings, settings) }
+  may_swing = @swing is not none or not (lands_flat or @has_flat_bottom(readings, settings))
+  kept = if may_swing { @follow_swing(readings, settings) } else { self }
 
   if landed_at is some(at) and @may_be_false(at, readings, settings) { return kept }
 
@@ -89,6 +90,11 @@ fn Air.fallback(self, own: Level, landing: Level?, readings: [F32], settings: Se
 
   // Once the old zero is out of reach, even a rounded landing is better.
   if @swing is none and own.ticks == 0 { landing } else { none }
+}
+
+// A drag also goes below the zero, but it's flat.
+fn Air.has_flat_bottom(self, readings: [F32], settings: Settings) -> Bool {
+  @is_flat(level_near(extremes(readings, 0.0).bottom, readings, settings), readings, settings)
 }
 
 // A swing hides the zero, but a drift or a jump still moves both extremes the same way. Paddling

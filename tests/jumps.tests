@@ -89,3 +89,11 @@ test "a jump doesn't make a drag the zero, even where the tops of the strokes us
   crew.shift(1, after - before, from: jump)
   expect crew.seats()[1].strokes.last_items(8).all(stroke => stroke.peak == 60.0)
 }
+
+test "a jump at a slow pace doesn't make a drag pass for a swing" {
+  var crew = Crew(clipped(arch(250.0, 59), 60.0), count: 12, period: 179)
+  crew.draw_in_each(1, -60, List.filled(60, -11.0))
+  crew.shift(1, 5)
+  crew.shift(1, 25, from: 1100)
+  expect crew.seats()[1].strokes.last_items(6).all(stroke => stroke.peak == 60.0)
+}
