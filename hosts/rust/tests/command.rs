@@ -1,4 +1,5 @@
 use std::{
+    f32::consts::PI,
     fs,
     path::{Path, PathBuf},
     process::{Command, Output},
@@ -71,7 +72,28 @@ fn a_file_is_summarized_in_milliseconds() {
             .collect::<Vec<_>>()
     };
     assert_eq!(row(4), ["2", "3", "0", "3", "+30", "0", "+30"]);
-    assert_eq!(row(5), ["3", "0", "3", "0"]);
+    assert_eq!(row(5), ["3", "0", "3", "0", "-", "-", "-"]);
+}
+
+#[test]
+fn an_empty_seat_has_a_dash_for_each_average() {
+    let mut forces = vec![0.0; 6 * 4000];
+    for sample in (500..3500).filter(|sample| sample % 100 < 60) {
+        let force = 80.0 * (PI * (sample % 100) as f32 / 60.0).sin();
+        for seat in [0, 2, 3, 4, 5] {
+            forces[6 * sample + seat] = force.round();
+        }
+    }
+
+    let text = String::from_utf8(run_on_file("empty_seat.f32", &forces).stdout).unwrap();
+    assert_eq!(
+        text.lines().skip(2).take(3).collect::<Vec<_>>(),
+        [
+            "seat  strokes  missed  averaged  entry ms  spread ms  exit ms",
+            "   1       30       0        30        +0          0       +0",
+            "   2        0      30         0         -          -        -",
+        ]
+    );
 }
 
 #[test]
