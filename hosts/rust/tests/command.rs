@@ -140,6 +140,22 @@ seat  missed  entry ms  left entry ms  right entry ms
     );
 }
 
+#[test]
+fn every_line_of_a_table_of_numbers_is_as_wide_as_its_heading() {
+    for marks in ["", "0 left", "0 left\n3400 right"] {
+        let text = String::from_utf8(run_with_marks("widths", marks).stdout).unwrap();
+        let tables = text.split("\n\n").filter(|table| table.contains(" ms"));
+        assert_eq!(tables.clone().count(), 4);
+        for table in tables {
+            let mut lines = table.lines().skip_while(|line| !line.starts_with("seat"));
+            let heading = lines.next().unwrap();
+            for line in lines {
+                assert_eq!(line.trim_end().len(), heading.len(), "{line}");
+            }
+        }
+    }
+}
+
 fn assert_marks_are_refused(name: &str, marks: &str, ending: &str) {
     let output = run_with_marks(name, marks);
     assert_eq!(output.status.code(), Some(1));
