@@ -1,5 +1,5 @@
 # Reviews
-Each review describes the code as it was then. Bugs 1 to 5 have since been fixed, and so has the stroke that was averaged after a side change. Bugs 6 and 7 are now limits in README.md, and bug 8 stands.
+Each review describes the code as it was then. Bugs 1 to 5 and 8 have since been fixed, and so has the stroke that was averaged after a side change. Bugs 6 and 7 are now limits in README.md.
 
 ## 2027-01-08, at 6031bd0
 Three bugs, all in finding strokes and zeros, which isn't proved. None gives a warning. Every recording here is made up, since there's still none from the club.

@@ -44,7 +44,7 @@ fn timing_table(report: &Report, sample_rate: u32) -> String {
                 ms(average.entry_spread),
                 ms(average.exit_offset),
             ),
-            None => format!("{:9}\n", 0),
+            None => format!("{:9} {:>9} {:>10} {:>8}\n", 0, "-", "-", "-"),
         };
     }
     text
