@@ -1,0 +1,81 @@
+// A noisy sensor's signal and its delayed copy, where the proof of the exact lag stops short.
+
+import /paddle { analyze }
+import /src/seat_report { SeatReport }
+import /src/tuning { default_settings }
+
+import ./crew { arch }
+
+// Strokes from `start` on, with a swing after each. The noise is whole, and up to `noise` each way.
+type Sensor {
+  start: Int,
+  swing: Int = 0,
+  zero: Int = 0,
+  noise: Int = 0,
+  seed: Int = 0,
+  peak: Int = 80,
+  length: Int = 60,
+  air: Int = 40,
+  count: Int = 30,
+}
+
+fn Sensor.in_the_air(self, samples: Int) -> List<F32> {
+  var state = @seed, forces = List<F32>()
+  for _ in 0..samples {
+    state = (75 * state + 74) % 65537
+    forces.push(F32(@zero + state % (2 * @noise + 1) - @noise))
+  }
+
+  forces
+}
+
+fn Sensor.signal(self) -> List<F32> {
+  cycle = arch(F64(@peak), @length) + arch(F64(-@swing), @air)
+  var forces = @in_the_air(@count * cycle.size + 1000)
+  for at in max(-@start, 0)..@count * cycle.size {
+    forces[@start + at] += F32(cycle[at % cycle.size].round())
+  }
+
+  forces
+}
+
+// Returns the report on the second seat, when the other five have the lead's signal.
+fn second_seat(lead: [F32], second: [F32]) -> SeatReport {
+  forces = List.filled_by(6 * lead.size, i => if i % 6 == 1 { second[i / 6] } else { lead[i / 6] })
+  analyze(forces, default_settings(100)).seats[1]
+}
+
+// The copy repeats the first reading during its delay.
+fn Sensor.expect_exact(self, delay: Int, rows: Int) {
+  lead = @signal()
+  seat = second_seat(lead, List.filled(delay, lead[0]) + lead)
+  expect seat.timings.size == rows
+  for timing in seat.timings {
+    expect timing is :counted(pair) and (pair.entry_offset, pair.exit_offset) == (delay, delay)
+  }
+}
+
+const swinging = Sensor { start: 100, swing: 30, zero: 50, noise: 3, seed: 32 }
+
+test "a copy has its exact lag with a swing, after 1 s, 2 s or 5 s in the air" {
+  swinging.expect_exact(delay: 20, rows: 28)
+  Sensor { start: 200, swing: 30, zero: -100, noise: 8, seed: 14 }.expect_exact(delay: 3, rows: 29)
+  Sensor { ..swinging, start: 500 }.expect_exact(delay: 20, rows: 30)
+}
+
+test "a swing after 1 s in the air doesn't make a paddler early" {
+  seat = second_seat(Sensor { start: 100 }.signal(), swinging.signal())
+  expect seat.timings.size == 30 and seat.timings[..2].all(timing => timing is :cut_off)
+  expect seat.average is some(it) and it.stroke_count == 28 and it.entry_offset.abs() <= 1.0
+  expect seat.strokes.all(stroke => 70.0 <= stroke.peak <= 90.0)
+}
+
+test "a copy has its exact lag in heavy noise, after a start in the air" {
+  Sensor { start: 300, zero: 50, noise: 8, seed: 59 }.expect_exact(delay: 3, rows: 30)
+  Sensor { start: 200, zero: -100, noise: 8, seed: 59 }.expect_exact(delay: 7, rows: 29)
+}
+
+test "a copy has its exact lag in heavy noise, after a start while paddling" {
+  Sensor { start: -30, zero: -100, noise: 8, seed: 48 }.expect_exact(delay: 7, rows: 26)
+  Sensor { start: -75, zero: 50, noise: 8, seed: 51 }.expect_exact(delay: 1, rows: 26)
+}
