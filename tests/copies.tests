@@ -79,3 +79,61 @@ test "a copy has its exact lag in heavy noise, after a start while paddling" {
   Sensor { start: -30, zero: -100, noise: 8, seed: 48 }.expect_exact(delay: 7, rows: 26)
   Sensor { start: -75, zero: 50, noise: 8, seed: 51 }.expect_exact(delay: 1, rows: 26)
 }
+
+// Returns whether a copy that has this much before the lead's signal lags by just that, in each row
+// that isn't cut off.
+fn lags_exactly(lead: [F32], before: [F32]) -> Bool {
+  timings = second_seat(lead, before + lead).timings
+  timings.count(timing => timing is :counted(_)) >= 4 and timings.all(timing => {
+    pair = timing.pair() else return timing is :cut_off
+    (pair.entry_offset, pair.exit_offset) == (before.size, before.size)
+  })
+}
+
+// During its delay, one copy repeats the first reading, and another has more of the same noise.
+fn Sensor.expect_exact_copies(self, lead: [F32], delay: Int) {
+  expect lags_exactly(lead, List.filled(delay, lead[0]))
+  expect lags_exactly(lead, Sensor { ..self, seed: @seed + 1 }.in_the_air(delay))
+}
+
+type Start = Int where 100 <= it <= 400
+type Depth = Int where 0 <= it <= 50
+type Zero = Int where -200 <= it <= 200
+type Noise = Int where 0 <= it < 10
+type Delay = Int where 1 <= it <= 30
+type Style { peak: Peak, length: Length, air: TimeInAir }
+type Peak = Int where 80 <= it <= 300
+type Length = Int where 40 <= it <= 90
+type TimeInAir = Int where 25 <= it <= 90
+
+test "any copy has its exact lag, after a second or more in the air" (
+  start: Start,
+  swing: Depth,
+  zero: Zero,
+  noise: Noise,
+  seed: u16,
+  style: Style,
+  delay: Delay,
+  knock_at: u8?,
+) {
+  Style { peak, length, air } = style
+  sensor = Sensor { start, swing, zero, noise, seed, peak, length, air, count: 12 }
+  var lead = sensor.signal()
+  if knock_at is some(at) { lead[10 + Int(at)] += 300.0 }
+  sensor.expect_exact_copies(lead, delay)
+}
+
+test "a second in the air is enough for a swing not to hide any zero" (zero: Zero, seed: u16) {
+  sensor = Sensor { ..swinging, start: each(100, 150, 200, 250), zero, seed, count: 5 }
+  strokes = second_seat(sensor.signal(), sensor.signal()).strokes
+  expect strokes.size >= 3 and 70.0 <= strokes[0].peak <= 90.0
+}
+
+// README.md doesn't promise this of every recording, so these 600 aren't drawn afresh.
+test "copies have their exact lag in heavy noise, wherever in a stroke the recording starts" {
+  zero = each(-100, -30, 20, 50, 200, 0)
+  for phase in 0..100 {
+    lead = Sensor { start: -phase, zero, noise: 8, seed: phase, count: 10 }.signal()
+    for delay in [1, 7, 20] { expect lags_exactly(lead, List.filled(delay, lead[0])) }
+  }
+}
