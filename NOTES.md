@@ -1,7 +1,7 @@
 # Notes
 
 ## Open questions
-- **Should clipped strokes or backing win, where force can't tell them apart?** Flat tops above a rounded dip can be either. Here they're strokes unless the dip is deep, so that a paddler's strokes aren't lost. The cost is that backing after a long hold, or during a jump, gives more made-up strokes. A recording from the club would show whether its sensors clip.
+None.
 
 ## Rules that must always hold
 1. A stroke is paired with at most one lead stroke.
@@ -19,7 +19,8 @@
 ## Other rules
 The numbers are the defaults in `Settings`, apart from the nine gaps. Forces are measured from the sensor's zero. README.md's 5 N is half of `water_force`.
 - The zero is read every 50 ms, as the median of five samples. A level's force is the median of the first half of each stay there, or of its first 0.2 s if that's longer.
-- The force settles after a pull once it has fallen 25 N from its last level, stays within 15 N for 0.15 s and has stopped falling. The first level that it settles on, after settling at the old zero, isn't yet the new one. A level is flat if three quarters of its readings are within 0.2 N of it, or if it has a stay of over 0.15 s and the forces within reach of it average under 22% of that reach from it. The reach is its distance from the old zero, from 10 N to 20 N. A paddler is backing if the commonest level is within 25 N of the highest reading, and the force goes below the old zero by 40% of how far it goes above.
+- A second is calm if its readings are within 20 N of each other. A calm first second's median is the first zero, unless it was a hold. It was if the commonest level of the first 6 s is 5 N or more from it, is where the force settles after the last pull there, if any, and is plainly flat. That means that three quarters of its readings are within 0.2 N of it, or that over two thirds of those within reach are within an eighth of that reach. Here the reach is its distance from the first second's level, up to 30 N.
+- The force settles after a pull once it has fallen 25 N from its last level, stays within 15 N for 0.15 s and has stopped falling. The first level that it settles on, after settling at the old zero, isn't yet the new one. A level is flat if three quarters of its readings are within 0.2 N of it, or if it has a stay of over 0.15 s and the forces within reach of it average under 22% of that reach from it. The reach is its distance from the old zero, from 10 N to 20 N. A paddler is backing if the commonest level is within 25 N of the highest reading, and the force goes below the old zero by 40% of how far it goes above. Where clipped strokes and backing still look alike, the strokes win.
 - A sensor is swinging if its zero has lost its level, neither the level where the force settles nor its lowest is flat, and it goes 10 N to both sides of the zero. That lasts until it no longer does, or has a flat level again. With no swing and no flat level, a zero that the sensor has left moves to the rounded level where the force settles.
 - A stroke enters and exits where it crosses 20% of its own peak, and at least 10 N. It goes on through a dip of up to 40 ms.
 - A dropout is up to 40 ms of a pull in which the force is under 10 N, or the sensor falls to a reading of exactly 0. A pull's first is only a dip. Forces are held across the later ones, for as long as the readings since the first have outlasted them. That starts again after 0.125 s with no dropout, or if the force comes back over twice as strong.

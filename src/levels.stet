@@ -15,6 +15,9 @@ const level_ticks = 8
 const shortest_stay = 3
 const air_before_a_load = 4
 
+// A second in the air is enough to show the first zero.
+pub const calm_ticks = 20
+
 // Flat tops look like the air between pulls backward. They're taken for that only if the force goes
 // below the zero by this share of their height, which is further than a swing does.
 const deepest_swing: F32 = 0.4
@@ -44,6 +47,11 @@ type Level { force: F32, ticks: Size = 0, stays: Size = 0, is_still: Bool = fals
 // Returns what the sensor reads in the air, when nothing is known but these readings.
 pub fn first_air(readings: [F32], settings: Settings) -> F32 {
   common = commonest(readings, settings)
+  if readings.size >= calm_ticks and is_calm(readings[..calm_ticks], settings) {
+    calm = median_of(readings[..calm_ticks])
+    return if was_a_hold(calm, common, readings, settings) { common.force } else { calm }
+  }
+
   if common.ticks < level_ticks { return 0.0 }
   if Air { force: 0.0 }.is_flat(common, readings, settings) { return common.force }
 
@@ -51,6 +59,26 @@ pub fn first_air(readings: [F32], settings: Settings) -> F32 {
   at = latest_landing(readings, settings) else return common.force
   Extremes { bottom, top } = extremes(readings, 0.0)
   if 0.0 < -bottom < top { 0.0 } else { level_near(readings[at], readings, settings).force }
+}
+
+// Returns whether there's nothing but noise in these readings.
+pub fn is_calm(readings: [F32], settings: Settings) -> Bool {
+  Extremes { bottom, top } = extremes(readings, 0.0)
+  top - bottom < 2.0 * settings.water_force
+}
+
+// A calm start is the air, unless the commonest level plainly is. This is stricter than `is_flat`,
+// which a noisy swing can pass in a signal and fail in its delayed copy.
+fn was_a_hold(calm: F32, common: Level, readings: [F32], settings: Settings) -> Bool {
+  lands_elsewhere = latest_landing(readings, settings) is some(at)
+    and not is_faint(level_near(readings[at], readings, settings).force - common.force, settings)
+  if lands_elsewhere or is_faint(calm - common.force, settings) { return false }
+
+  // A rounded turn has at most half of its readings within an eighth of the reach.
+  reach = lesser((calm - common.force).abs(), 3.0 * settings.water_force)
+  near = readings.count(reading => (reading - common.force).abs() < reach)
+  very_near = readings.count(reading => (reading - common.force).abs() < reach / 8.0)
+  common.is_still or 3 * very_near > 2 * near
 }
 
 pub fn Air.after(self, readings: [F32], settings: Settings) -> Air {
@@ -228,6 +256,13 @@ fn extremes(readings: [F32], from: F32) -> Extremes {
   }
 
   Extremes { bottom: bottom - from, top: top - from }
+}
+
+pub fn median_of(take forces: List<F32>) -> F32 {
+  require forces.size > 0
+
+  sort_forces(edit forces)
+  forces[forces.size / 2]
 }
 
 pub fn median_of_five(forces: [F32; 5]) -> F32 {

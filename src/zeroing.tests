@@ -72,6 +72,15 @@ test "a sensor that only passes through 0 at the start has its own zero at once"
   expect zeros([0, -30, -60] + steady(-100, 400)).all(zero => zero == -100.0)
 }
 
+test "a hold that opens the recording isn't the first zero" (zero: Zero, hold: Step) {
+  // A sensor that starts at rest has a first zero of 0.
+  if (zero + hold).abs() < 5 { return }
+
+  strokes = List.filled_by(600, i => zero + (10 * min(i % 100, 50 - i % 100)).clamp(0, 200))
+  readings = steady(zero + hold, 120) + steady(zero, each(30, 600)) + strokes
+  expect zeros(readings).all(found => found == F32(zero))
+}
+
 test "forces stay finite, however far they are from the zero" {
   forces = List.filled(6 * 400, F32.min_value()) + List.filled(6, F32.max_value())
   expect zeroed(Channel { forces, seat: 0 }, default_settings(100)).forces[400] == F32.max_value()
