@@ -8,15 +8,13 @@
 
 import sorted/numbers
 
+import ./ticks { calm_ticks }
 import ./tuning { Settings }
 
 // By default a tick lasts 50 ms, so these are 0.4 s, 0.15 s and 0.2 s.
 const level_ticks = 8
 const shortest_stay = 3
 const air_before_a_load = 4
-
-// A second in the air is enough to show the first zero.
-pub const calm_ticks = 20
 
 // Flat tops look like the air between pulls backward. They're taken for that only if the force goes
 // below the zero by this share of their height, which is further than a swing does.

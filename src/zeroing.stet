@@ -4,20 +4,13 @@ part zero_delay
 
 import ./detection { is_delayed }
 import ./dropouts { dropouts_are_delayed, find_dropouts }
-import ./levels { Air, first_air, is_faint, median_of_five, zero_if_faint }
+import ./levels { Air, first_air, is_faint, zero_if_faint }
 import ./recording { Channel, Seat }
 import ./rules
+import ./ticks {
+  longest_wait, opening_ticks, samples_in, shortest_wait, tick_reading, tick_spread, window_ticks,
+}
 import ./tuning { Settings }
-
-// Times here are in ticks, which by default last 50 ms. The window and the longest wait have to fit
-// in `zero_time`, so that by then a check no longer depends on how the recording began.
-const ticks_in_zero_time = 60
-const window_ticks = 50
-const shortest_wait = 3
-const longest_wait = 8
-
-// This is longer than a window, in which the tops of three weak strokes could outlast the air.
-const opening_ticks = 120
 
 // One seat's forces, measured from its sensor's zero.
 pub data Signal {
@@ -226,27 +219,4 @@ fn window(
       if last - back < start { first_zero } else { channel.force(last - back) }
     })
   })
-}
-
-// A tick's reading is the median of five samples, which leaves out a knock and half of the noise.
-fn tick_reading(spread: [Size; 5], force_at: fn(Size) -> F32) -> F32 {
-  [a, b, c, d, e] = spread
-  median_of_five([force_at(a), force_at(b), force_at(c), force_at(d), force_at(e)])
-}
-
-// By default they're 11 ms apart, and not 10, so that dropouts at a round interval don't hit them
-// all.
-fn tick_spread(settings: Settings) -> [Size; 5] {
-  var spread: [Size; 5] = [0; 5]
-  for step in 0..5 {
-    spread[step] = (11 * step * settings.zero_time + 1500) / 3000
-  }
-
-  spread
-}
-
-fn samples_in(ticks: Size, settings: Settings) -> Int {
-  require ticks <= opening_ticks
-
-  ticks * settings.zero_time / ticks_in_zero_time
 }
