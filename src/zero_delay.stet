@@ -42,38 +42,34 @@ pub proof fn signal_is_delayed(forces: [F32], seat: Seat, delay: Size, settings:
 
 spec fn tracked_force(channel: Channel, first_zero: F32, at: Int, settings: Settings) -> F32 {
   force = rules.force_at(channel.forces, channel.seat, at)
-  finite_difference(force, tracked(channel, first_zero, at + 1, settings).2)
+  finite_difference(force, tracked(channel, first_zero, at + 1, settings).1)
 }
 
-// Returns the timer, the air and the zero of `subtract_zero`, after this many samples.
+// Returns the tracker and the zero of `subtract_zero`, after this many samples.
 spec fn tracked(
   channel: Channel,
   first_zero: F32,
   count: Int,
   settings: Settings,
-) -> (Timer, Air, F32) {
+) -> (Tracker, F32) {
   decreases count
-  claim if identical(first_zero, 0.0)
-      and count <= first_movement(channel, settings) + settings.max_dip + 1 {
-    identical(result, (Timer {}, Air { force: first_zero }, first_zero))
+  claim if count <= first_movement(channel, settings) {
+    identical(result.0, Tracker(first_movement(channel, settings), first_zero))
   }
 
-  if not 0 < count <= channel.sample_count() {
-    return (Timer {}, Air { force: first_zero }, first_zero)
+  claim if count <= first_movement(channel, settings) + settings.max_dip + 1 {
+    identical(result.1, first_zero)
   }
+
+  movement = first_movement(channel, settings)
+  if not 0 < count <= channel.sample_count() { return (Tracker(movement, first_zero), first_zero) }
 
   (sample, before) = (count - 1, tracked(channel, first_zero, count - 1, settings))
-  (force, start) = (channel.force(sample), first_movement(channel, settings))
-  var timer = before.0, air = before.1
-  if sample > start + settings.max_dip {
-    timer = timer.after(force, settings)
-    if timer.since_check == 0 {
-      air = air.after(window(channel, start, sample, first_zero, settings), settings)
-    }
-  }
-
-  level = zero_if_faint(air.force, settings)
-  (timer, air, if force - level < settings.water_force { level } else { before.2 })
+  history = History { channel, first_zero }
+  tracker = if sample < movement { before.0 } else { stepped(before.0, history, sample, settings) }
+  level = tracker.level(settings)
+  is_out = channel.force(sample) - level < settings.water_force
+  (tracker, if is_out and sample > movement + settings.max_dip { level } else { before.1 })
 }
 
 proof fn rest_stays_in_the_air(channel: Channel, at: Size, settings: Settings) {
@@ -90,6 +86,10 @@ proof fn movement_is_delayed(forces: [F32], seat: Seat, delay: Size, settings: S
     == min(first_movement(Channel { forces, seat: 0 }, settings) + delay, forces.size / 6)
 }
 
+spec fn delayed(tracker: Tracker, delay: Size, sample_count: Size) -> Tracker {
+  Tracker { ..tracker, start: min(tracker.start + delay, sample_count) }
+}
+
 proof fn tracking_is_delayed(
   forces: [F32],
   seat: Seat,
@@ -100,25 +100,61 @@ proof fn tracking_is_delayed(
   require rules.is_delayed_copy(forces, seat, delay, settings), count + delay <= forces.size / 6
   decreases count
 
-  spec lead = Channel { forces, seat: 0 }
-  claim identical(
-    tracked(Channel { forces, seat }, 0.0, count + delay, settings),
-    tracked(lead, 0.0, count, settings),
-  )
+  spec echo = tracked(Channel { forces, seat }, 0.0, count + delay, settings)
+  spec lead = tracked(Channel { forces, seat: 0 }, 0.0, count, settings)
+  claim identical(echo, (delayed(lead.0, delay, forces.size / 6), lead.1))
 
+  movement_is_delayed(forces, seat, delay, settings)
+  prove settings.water_force / 2.0 <= settings.water_force
+  prove rules.starts_at_rest(forces, seat, settings)
   if count > 0 {
     tracking_is_delayed(forces, seat, delay, count - 1, settings)
-    window_is_the_same(forces, seat, delay, count - 1, settings)
+    spec before = tracked(Channel { forces, seat: 0 }, 0.0, count - 1, settings).0
+    step_is_delayed(forces, seat, delay, before, count - 1, settings)
   }
 }
 
-proof fn window_is_the_same(forces: [F32], seat: Seat, delay: Size, now: Size, settings: Settings) {
+spec fn stepped(tracker: Tracker, history: History, now: Size, settings: Settings) -> Tracker {
+  if now >= history.channel.sample_count() { return tracker }
+
+  var next = tracker
+  next.step(history, now, settings)
+  next
+}
+
+proof fn step_is_delayed(
+  forces: [F32],
+  seat: Seat,
+  delay: Size,
+  tracker: Tracker,
+  now: Size,
+  settings: Settings,
+) {
   require rules.is_delayed_copy(forces, seat, delay, settings), now + delay < forces.size / 6
 
-  spec echo = Channel { forces, seat }
-  spec lead = Channel { forces, seat: 0 }
+  spec count = forces.size / 6
   claim identical(
-    window(echo, first_movement(echo, settings), now + delay, 0.0, settings),
-    window(lead, first_movement(lead, settings), now, 0.0, settings),
+    stepped(delayed(tracker, delay, count), from_rest(forces, seat), now + delay, settings),
+    delayed(stepped(tracker, from_rest(forces, 0), now, settings), delay, count),
+  )
+
+  calm_is_the_same(forces, seat, delay, now, zero_if_faint(tracker.air.force, settings), settings)
+  window_is_the_same(forces, seat, delay, tracker, now, settings)
+}
+
+proof fn window_is_the_same(
+  forces: [F32],
+  seat: Seat,
+  delay: Size,
+  tracker: Tracker,
+  now: Size,
+  settings: Settings,
+) {
+  require rules.is_delayed_copy(forces, seat, delay, settings), now + delay < forces.size / 6
+
+  spec echo = delayed(tracker, delay, forces.size / 6)
+  claim identical(
+    echo.window(from_rest(forces, seat), now + delay, settings),
+    tracker.window(from_rest(forces, 0), now, settings),
   )
 }

@@ -2,13 +2,15 @@
 
 part zero_delay
 
+import ./calm { Calm, History, calm_is_the_same, from_rest }
 import ./detection { is_delayed }
 import ./dropouts { dropouts_are_delayed, find_dropouts }
-import ./levels { Air, first_air, is_faint, zero_if_faint }
+import ./levels { Air, first_air, is_calm, median_of, is_faint, zero_if_faint }
 import ./recording { Channel, Seat }
 import ./rules
 import ./ticks {
-  longest_wait, opening_ticks, samples_in, shortest_wait, tick_reading, tick_spread, window_ticks,
+  calm_ticks, longest_wait, opening_ticks, samples_in, shortest_wait, tick_reading, tick_spread,
+  window_ticks,
 }
 import ./tuning { Settings }
 
@@ -128,26 +130,21 @@ fn subtract_zero(channel: Channel, first_zero: F32, settings: Settings) -> (List
   }
 
   // The checks ignore any rest at the start, since a delayed copy has more of it.
-  start = first_movement(channel, settings)
-  var timer = Timer {}, air = Air { force: first_zero }, zero = first_zero
+  movement = first_movement(channel, settings)
+  history = History { channel, first_zero }
+  var tracker = Tracker(movement, first_zero), zero = first_zero
   var forces = List<F32>(), moves = List<ZeroMove>()
   forces.reserve(channel.sample_count())
   for sample in 0..channel.sample_count() {
-    invariant identical((timer, air, zero), tracked(channel, first_zero, sample, settings))
+    invariant identical((tracker, zero), tracked(channel, first_zero, sample, settings))
 
     force = channel.force_in_turn(sample)
-    if sample > start + settings.max_dip {
-      timer = timer.after(force, settings)
-      if timer.since_check == 0 {
-        air = air.after(window(channel, start, sample, first_zero, settings), settings)
-      }
-    }
+    if sample >= movement { tracker.step(history, sample, settings) }
 
-    // A faint level counts as 0, so that a good sensor's noise doesn't move its edges.
-    level = zero_if_faint(air.force, settings)
-
-    // A new zero waits for the blade to be out, so that it can't change the shape of a stroke.
-    if force - level < settings.water_force {
+    // A new zero waits for the blade to be out, so that it can't change the shape of a stroke. It
+    // also waits out any rest at the start, which has to stay out of the water.
+    level = tracker.level(settings)
+    if force - level < settings.water_force and sample > movement + settings.max_dip {
       if level != zero { moves.push(ZeroMove { sample, zero: level }) }
       zero = level
     }
@@ -156,6 +153,67 @@ fn subtract_zero(channel: Channel, first_zero: F32, settings: Settings) -> (List
   }
 
   (forces, Zeros { first: first_zero, moves })
+}
+
+// Follows what a sensor reads in the air, a sample at a time.
+type Tracker {
+  // This is the first movement, and later the first pull. Starting afresh there, from the calm
+  // before it, makes the tracker forget how the recording began.
+  start: Size,
+  start_calm: Calm? = none,
+  air: Air,
+  timer: Timer = Timer {},
+  awaits_pull: Bool = true,
+}
+
+fn Tracker.new(start: Size, zero: F32) -> Tracker { Tracker { start, air: Air { force: zero } } }
+
+// A faint level counts as 0, so that a good sensor's noise doesn't move its edges.
+fn Tracker.level(self, settings: Settings) -> F32 { zero_if_faint(@air.force, settings) }
+
+fn Tracker.step(edit self, history: History, now: Size, settings: Settings) {
+  require now < history.channel.sample_count()
+
+  if @awaits_pull { @watch_for_pull(history, now, settings) }
+  if now > @start + settings.max_dip {
+    @timer = @timer.after(history.channel.force(now), settings)
+    if @timer.since_check == 0 { @check(history, now, settings) }
+  }
+}
+
+fn Tracker.watch_for_pull(edit self, history: History, now: Size, settings: Settings) {
+  require now < history.channel.sample_count()
+
+  if history.is_pulled(now, settings) {
+    zero = zero_if_faint(@air.force, settings)
+    calm = history.calm_before(now, zero, settings)
+    air = if calm.allows(zero) { Air { force: calm.level } } else { @air }
+    self = Tracker { start: now, start_calm: calm, air, awaits_pull: false }
+  }
+}
+
+fn Tracker.check(edit self, history: History, now: Size, settings: Settings) {
+  require now < history.channel.sample_count()
+
+  readings = @window(history, now, settings)
+  @air = @air.after(readings, settings)
+
+  // If the sensor settles elsewhere, what passed for the first pull may have been a jump.
+  latest = readings.last_items(calm_ticks)
+  if not @awaits_pull and is_calm(latest, settings) and @start_calm is some(calm) {
+    @awaits_pull = (median_of(latest) - calm.level).abs() >= settings.water_force
+  }
+}
+
+// Returns the latest readings at `now`, in order of time.
+fn Tracker.window(self, history: History, now: Size, settings: Settings) -> List<F32> {
+  require now < history.channel.sample_count()
+
+  spread = tick_spread(settings)
+  List.filled_by(window_ticks, tick => {
+    last = now - samples_in(window_ticks - 1 - tick, settings)
+    tick_reading(spread, back => history.recalled(last - back, @start, @start_calm, settings))
+  })
 }
 
 // An infinite force would make the averages NaN.
@@ -199,24 +257,4 @@ fn Timer.after(self, force: F32, settings: Settings) -> Timer {
     since_largest,
     since_check: if is_overdue { 0 } else { @since_check + 1 },
   }
-}
-
-// Returns the latest readings at `now`, in order of time. Before `start`, the sensor is taken to
-// read `first_zero`.
-fn window(
-  channel: Channel,
-  start: Size,
-  now: Size,
-  first_zero: F32,
-  settings: Settings,
-) -> List<F32> {
-  require now < channel.sample_count()
-
-  spread = tick_spread(settings)
-  List.filled_by(window_ticks, tick => {
-    last = now - samples_in(window_ticks - 1 - tick, settings)
-    tick_reading(spread, back => {
-      if last - back < start { first_zero } else { channel.force(last - back) }
-    })
-  })
 }

@@ -81,6 +81,15 @@ test "a hold that opens the recording isn't the first zero" (zero: Zero, hold: S
   expect zeros(readings).all(found => found == F32(zero))
 }
 
+test "a small jump is followed within 3 s, though the first pull comes in that time" (zero: Zero) {
+  (after, wait) = (zero + each(-20, -12, 12, 20), each(0, 50, 100, 150, 200))
+  strokes = List.filled_by(700, i => after + (10 * min(i % 100, 50 - i % 100)).clamp(0, 200))
+  found = zeros(steady(zero, 600) + steady(after, wait) + strokes)
+
+  // A stroke that has begun by then keeps the zero that it had.
+  expect found[950..].all(it => it == if after.abs() < 5 { 0.0 } else { F32(after) })
+}
+
 test "forces stay finite, however far they are from the zero" {
   forces = List.filled(6 * 400, F32.min_value()) + List.filled(6, F32.max_value())
   expect zeroed(Channel { forces, seat: 0 }, default_settings(100)).forces[400] == F32.max_value()

@@ -46,6 +46,18 @@ test "noise doesn't make a load or a drag the zero" {
   crew.expect_only_the_noise_shows(1)
 }
 
+// With the stroke, a longer one would leave under 0.4 s of air in 2.5 s, and so be a hold. One
+// under 5 N would be in the zero's own band, and so be a drift.
+test "a long, light load before the first stroke isn't the zero" {
+  var crew = Crew(plain(), count: 5)
+  (load, length) = (each(-20.0, -6.0, 5.0, 9.0, 20.0), each(50, 80, 120, 150))
+  crew.draw(1, 500 - length, List.filled(length, load))
+  crew.shift(1, each(0, 50))
+  seat = crew.seats()[1]
+  crew.expect_on_time(seat)
+  expect_peaks(200.0, seat)
+}
+
 // From 40 N a load would be a plain stroke's entry. The blade is in the air for 0.2 s at least.
 type Load = Int where -100 <= it < 40
 type LoadLength = Int where 1 <= it <= 30

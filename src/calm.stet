@@ -1,0 +1,139 @@
+// Reads a sensor's zero from the calm before its first pull.
+//
+// A delayed copy begins with other readings than its lead. If those had any say in the zero, the
+// two would differ by a newton or so, and a swing would keep it that way. So these readings are
+// timed by the signal itself, and look back for just a second, in which the two are the same.
+
+import ./levels { median_of, zero_if_faint }
+import ./noise { noise_in }
+import ./recording { Channel, Seat }
+import ./rules
+import ./ticks { calm_ticks, samples_in, tick_spread }
+import ./tuning { Settings }
+
+// As a share of `water_force`, this is the whole range of the noise, and a faint force on top.
+const pull_share: F32 = 2.5
+
+// If a faint load or swing is in the way, the air is looked for in this many half seconds.
+const halves_to_search = 4
+
+// A faster sensor is read at just this many of its samples in a second. It isn't a round number, so
+// that dropouts at a round interval don't hit them all.
+const highest_rate = 107
+
+// A sensor's readings, which are taken to have been `first_zero` before the recording began.
+pub data History { channel: Channel, first_zero: F32 }
+
+// A faint force counts as 0, so that it doesn't matter which ones a copy has during its delay.
+fn History.force(self, sample: Int, settings: Settings) -> F32 {
+  require sample < @channel.sample_count()
+
+  if sample < 0 { @first_zero } else { zero_if_faint(@channel.force(sample), settings) }
+}
+
+// Returns whether the force differs from a second ago, by more than noise or a knock could make it.
+pub fn History.is_pulled(self, now: Size, settings: Settings) -> Bool {
+  require now < @channel.sample_count()
+
+  // It has to last for a tick, but there may be dropouts in between.
+  spread = tick_spread(settings)
+  @has_moved(now, settings)
+    and @has_moved(now - spread[4], settings)
+    and spread.count(back => @has_moved(now - back, settings)) >= 3
+}
+
+fn History.has_moved(self, sample: Int, settings: Settings) -> Bool {
+  require -settings.zero_time <= sample < @channel.sample_count()
+
+  before = @force(sample - samples_in(calm_ticks, settings), settings)
+  (@force(sample, settings) - before).abs() >= pull_share * settings.water_force
+}
+
+// Returns the latest calm before a pull that's at about this zero, or else just the latest.
+pub fn History.calm_before(self, pull: Size, zero: F32, settings: Settings) -> Calm {
+  require pull < @channel.sample_count()
+
+  calms = @calms_before(pull, settings)
+  calms[calms.find_where(calm => calm.allows(zero)) else 0]
+}
+
+// These go back by half seconds, from a quarter of a second that's left for the pull to rise in.
+fn History.calms_before(self, pull: Size, settings: Settings) -> List<Calm> {
+  require pull < @channel.sample_count()
+  claim result.size == halves_to_search
+
+  second = samples_in(calm_ticks, settings)
+  List.filled_by(halves_to_search, halves => {
+    @calm_at(pull - second / 4 - halves * second / 2, settings)
+  })
+}
+
+// Returns a force as it's seen after `start`. From over a second before that, the noise of the calm
+// is forgotten, but a jump or a hold isn't.
+pub fn History.recalled(self, sample: Int, start: Size, calm: Calm?, settings: Settings) -> F32 {
+  require sample < @channel.sample_count()
+
+  if sample >= start { return @channel.force(sample) }
+
+  force = @force(sample, settings)
+  is_old = sample < start - samples_in(calm_ticks, settings)
+  if is_old and calm is some(it) and it.allows(force) { it.level } else { force }
+}
+
+// A level, and the forces that are within its noise.
+pub type Calm { pub readonly level: F32, lowest: F32, highest: F32 }
+
+pub fn Calm.allows(self, force: F32) -> Bool { @lowest <= force <= @highest }
+
+// Reads the noise from the last three quarters of a second, and the level from the first two.
+pub fn History.calm_at(self, now: Int, settings: Settings) -> Calm {
+  require -3 * samples_in(calm_ticks, settings) <= now < @channel.sample_count()
+
+  second = samples_in(calm_ticks, settings)
+  rate = second.clamp(4, highest_rate)
+  count = rate * 3 / 4
+  forces = List.filled_by(count, at => @force(now - (count - at) * second / rate, settings))
+  level = median_of(forces[..rate / 2])
+  slack = 2.0 * min(noise_in(forces), settings.water_force)
+  Calm {
+    level,
+    lowest: zero_if_faint(level - slack, settings),
+    highest: zero_if_faint(level + slack, settings),
+  }
+}
+
+pub spec fn from_rest(forces: [F32], seat: Seat) -> History {
+  History { channel: Channel { forces, seat }, first_zero: 0.0 }
+}
+
+// A delayed copy is read just as its lead was.
+pub proof fn calm_is_the_same(
+  forces: [F32],
+  seat: Seat,
+  delay: Size,
+  now: Size,
+  zero: F32,
+  settings: Settings,
+) {
+  require rules.is_delayed_copy(forces, seat, delay, settings), now + delay < forces.size / 6
+
+  spec echo = from_rest(forces, seat)
+  spec lead = from_rest(forces, 0)
+  claim echo.is_pulled(now + delay, settings) == lead.is_pulled(now, settings)
+  claim identical(
+    echo.calm_before(now + delay, zero, settings),
+    lead.calm_before(now, zero, settings),
+  )
+
+  prove every at: Int {
+    if at <= now {
+      identical(echo.force(at + delay, settings), lead.force(at, settings))
+    }
+  }
+
+  prove every at in -3 * samples_in(calm_ticks, settings)..now + 1 {
+    identical(echo.calm_at(at + delay, settings), lead.calm_at(at, settings))
+  }
+
+  prove identical(echo.calms_before(now + delay, settings), lead.calms_before(now, settings))
+}
