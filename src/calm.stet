@@ -17,6 +17,8 @@ const pull_share: F32 = 2.5
 // If a faint load or swing is in the way, the air is looked for in this many half seconds.
 const halves_to_search = 4
 
+const crest_ticks = 2
+
 // A faster sensor is read at just this many of its samples in a second. It isn't a round number, so
 // that dropouts at a round interval don't hit them all.
 const highest_rate = 107
@@ -47,6 +49,20 @@ fn History.has_moved(self, sample: Int, settings: Settings) -> Bool {
 
   before = @force(sample - samples_in(calm_ticks, settings), settings)
   (@force(sample, settings) - before).abs() >= pull_share * settings.water_force
+}
+
+// Returns whether the force is falling from its greatest in a tenth of a second. In noise that
+// comes often, and at the same places in a signal and its copy.
+pub fn History.is_past_a_crest(self, now: Size, settings: Settings) -> Bool {
+  require now < @channel.sample_count()
+
+  crest = @force(now - 1, settings)
+  if @force(now, settings) >= crest { return false }
+  for back in 0..samples_in(crest_ticks, settings) {
+    if @force(now - 2 - back, settings) > crest { return false }
+  }
+
+  true
 }
 
 // Returns the latest calm before a pull that's at about this zero, or else just the latest.
@@ -120,6 +136,8 @@ pub proof fn calm_is_the_same(
   spec echo = from_rest(forces, seat)
   spec lead = from_rest(forces, 0)
   claim echo.is_pulled(now + delay, settings) == lead.is_pulled(now, settings)
+  claim echo.is_past_a_crest(now + delay, settings) == lead.is_past_a_crest(now, settings)
+  claim identical(echo.calm_at(now + delay, settings), lead.calm_at(now, settings))
   claim identical(
     echo.calm_before(now + delay, zero, settings),
     lead.calm_before(now, zero, settings),

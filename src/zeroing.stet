@@ -164,12 +164,17 @@ type Tracker {
   air: Air,
   timer: Timer = Timer {},
   awaits_pull: Bool = true,
+  // A stroke has begun by the time that it shows as a pull, so until then its zero is kept ready.
+  latest_calm: Calm? = none,
 }
 
 fn Tracker.new(start: Size, zero: F32) -> Tracker { Tracker { start, air: Air { force: zero } } }
 
 // A faint level counts as 0, so that a good sensor's noise doesn't move its edges.
-fn Tracker.level(self, settings: Settings) -> F32 { zero_if_faint(@air.force, settings) }
+fn Tracker.level(self, settings: Settings) -> F32 {
+  zero = zero_if_faint(@air.force, settings)
+  if @latest_calm is some(calm) and calm.allows(zero) { calm.level } else { zero }
+}
 
 fn Tracker.step(edit self, history: History, now: Size, settings: Settings) {
   require now < history.channel.sample_count()
@@ -189,6 +194,8 @@ fn Tracker.watch_for_pull(edit self, history: History, now: Size, settings: Sett
     calm = history.calm_before(now, zero, settings)
     air = if calm.allows(zero) { Air { force: calm.level } } else { @air }
     self = Tracker { start: now, start_calm: calm, air, awaits_pull: false }
+  } else if history.is_past_a_crest(now, settings) {
+    @latest_calm = history.calm_at(now, settings)
   }
 }
 

@@ -123,6 +123,15 @@ test "any copy has its exact lag, after a second or more in the air" (
   sensor.expect_exact_copies(lead, delay)
 }
 
+// A sensor whose zero is near 0 can start at rest, and then has no run-up.
+test "a copy has its exact lag at the very first stroke, in heavy noise" {
+  (start, zero) = each((300, 50), (300, -10), (300, 7), (200, 5), (100, -6))
+  for seed in 0..40 {
+    sensor = Sensor { start, zero, noise: 9, seed, count: 8 }
+    for delay in [3, 20] { sensor.expect_exact_copies(sensor.signal(), delay) }
+  }
+}
+
 test "a second in the air is enough for a swing not to hide any zero" (zero: Zero, seed: u16) {
   sensor = Sensor { ..swinging, start: each(100, 150, 200, 250), zero, seed, count: 5 }
   strokes = second_seat(sensor.signal(), sensor.signal()).strokes
