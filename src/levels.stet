@@ -29,6 +29,9 @@ const settled_share: F32 = 1.5
 // however fast the turn is. Those near the air average a tenth to a fifth, with noise.
 const flat_share: F32 = 0.22
 
+// That allows for noise of this share of `water_force`. Any more adds about two fifths of itself.
+const light_noise_share: F32 = 0.4
+
 // What a sensor is taken to read in the air.
 pub data Air {
   force: F32,
@@ -43,15 +46,16 @@ pub data Extremes { bottom: F32, top: F32 }
 type Level { force: F32, ticks: Size = 0, stays: Size = 0, is_still: Bool = false }
 
 // Returns what the sensor reads in the air, when nothing is known but these readings.
-pub fn first_air(readings: [F32], settings: Settings) -> F32 {
+pub fn first_air(readings: [F32], noise: F32, settings: Settings) -> F32 {
   common = commonest(readings, settings)
   if readings.size >= calm_ticks and is_calm(readings[..calm_ticks], settings) {
     calm = median_of(readings[..calm_ticks])
     return if was_a_hold(calm, common, readings, settings) { common.force } else { calm }
   }
 
-  if common.ticks < level_ticks { return 0.0 }
-  if Air { force: 0.0 }.is_flat(common, readings, settings) { return common.force }
+  level = level_in_noise(common.force, readings, noise, settings) else common
+  if level.ticks < level_ticks { return 0.0 }
+  if Air { force: 0.0 }.is_flat(level, readings, settings, noise) { return level.force }
 
   // The paddle swings, so the air doesn't show. It's taken to be 0 if that would fit.
   at = latest_landing(readings, settings) else return common.force
@@ -79,7 +83,19 @@ fn was_a_hold(calm: F32, common: Level, readings: [F32], settings: Settings) -> 
   common.is_still or 3 * very_near > 2 * near
 }
 
-pub fn Air.after(self, readings: [F32], settings: Settings) -> Air {
+// Heavy noise strays out of a level's band, so the level that's found there depends on the last
+// one, and can even seem to have been left. A signal and its delayed copy would then be slow to
+// agree. So in such noise the air is read again, from a wider band.
+pub fn Air.after(self, readings: [F32], noise: F32, settings: Settings) -> Air {
+  air = @follow(readings, settings)
+  wide = level_in_noise(air.force, readings, noise, settings) else return air
+  keeps_swinging = @swing is not none
+    and air.swing is not none
+    and not air.is_flat(wide, readings, settings, noise)
+  if keeps_swinging { air } else { Air { force: wide.force } }
+}
+
+fn Air.follow(self, readings: [F32], settings: Settings) -> Air {
   own = level_near(@force, readings, settings)
   is_air = own.ticks >= level_ticks and (@swing is none or @is_flat(own, readings, settings))
   if is_air { return Air { force: own.force } }
@@ -183,6 +199,10 @@ fn Air.may_be_false(self, landed_at: Size, readings: [F32], settings: Settings) 
 }
 
 fn commonest(readings: [F32], settings: Settings) -> Level {
+  level_near(middle_of_fullest_band(readings, settings) else 0.0, readings, settings)
+}
+
+fn middle_of_fullest_band(readings: [F32], settings: Settings) -> F32? {
   var sorted = copy readings
   sort_forces(edit sorted)
 
@@ -194,23 +214,35 @@ fn commonest(readings: [F32], settings: Settings) -> Level {
     }
   }
 
-  level_near(sorted.get(first + size / 2) else 0.0, readings, settings)
+  sorted.get(first + size / 2)
+}
+
+// Returns the level near a force, in a band that's wide enough for the noise. Returns none if the
+// usual band is wide enough, or if there's no such level.
+fn level_in_noise(force: F32, readings: [F32], noise: F32, settings: Settings) -> Level? {
+  reach = lesser(1.5 * noise, settings.water_force)
+  if is_faint(reach, settings) { return none }
+
+  near = readings.filter(reading => (reading - force).abs() < reach)
+  level = level_at(try middle_of_fullest_band(near, settings), reach, readings, settings)
+  if level.ticks >= level_ticks { level } else { none }
 }
 
 // A second look, from the level that the first one found, makes up for starting off center. Without
 // it, a noisy signal and its delayed copy would take longer to agree.
 fn level_near(force: F32, readings: [F32], settings: Settings) -> Level {
-  first = level_at(force, readings, settings)
-  if first.force == force { first } else { level_at(first.force, readings, settings) }
+  reach = settings.water_force / 2.0
+  first = level_at(force, reach, readings, settings)
+  if first.force == force { first } else { level_at(first.force, reach, readings, settings) }
 }
 
 // Finds the sensor's stays near a force, which leave out any readings that only pass through. The
 // level is read from the start of each stay, since a faint load may follow.
-fn level_at(force: F32, readings: [F32], settings: Settings) -> Level {
+fn level_at(force: F32, reach: F32, readings: [F32], settings: Settings) -> Level {
   var starts = List<F32>(), ticks: Size = 0, stays: Size = 0, first: Size = 0
   starts.reserve(readings.size)
   for end in 0..readings.size + 1 {
-    if end < readings.size and is_faint(readings[end] - force, settings) { continue }
+    if end < readings.size and (readings[end] - force).abs() < reach { continue }
     stay = readings[first..end]
     first = end + 1
     if stay.size >= shortest_stay {
@@ -227,7 +259,7 @@ fn level_at(force: F32, readings: [F32], settings: Settings) -> Level {
 
 // Tells the air from the rounded turn of a swing or a stroke, which can stay for about as long. A
 // turn is never still, and in noise it shows by lingering on its way in and out.
-fn Air.is_flat(self, level: Level, readings: [F32], settings: Settings) -> Bool {
+fn Air.is_flat(self, level: Level, readings: [F32], settings: Settings, noise: F32 = 0.0) -> Bool {
   if level.is_still { return true }
   if level.ticks <= shortest_stay * level.stays { return false }
 
@@ -244,7 +276,8 @@ fn Air.is_flat(self, level: Level, readings: [F32], settings: Settings) -> Bool 
     }
   }
 
-  total < flat_share * reach * count
+  extra_noise = greater(noise - light_noise_share * settings.water_force, 0.0)
+  total < (flat_share * reach + 0.4 * extra_noise) * count
 }
 
 fn extremes(readings: [F32], from: F32) -> Extremes {

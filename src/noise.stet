@@ -1,5 +1,10 @@
 // Tells how noisy a sensor is.
 
+import ./recording { Channel, Seat }
+import ./rules
+import ./ticks { samples_in, tick_spread, window_ticks }
+import ./tuning { Settings }
+
 // Returns about how far these forces stray to either side. Noise rises as much as it falls, where
 // a slope or a step only does one of the two.
 pub fn noise_in(forces: [F32]) -> F32 {
@@ -10,4 +15,63 @@ pub fn noise_in(forces: [F32]) -> F32 {
   for at in 0..last { travel += (forces[at + 1] - forces[at]).abs() }
 
   2.0 * (travel - (forces[last] - forces[0]).abs()) / F32(last)
+}
+
+// Returns the noise in the window that ends at `now`. There's taken to be none before `start`.
+pub fn recent_noise(channel: Channel, start: Size, now: Int, settings: Settings) -> F32 {
+  require -1 <= now < channel.sample_count()
+
+  // At a low rate a tick's five samples aren't all different, so more noise gets into its reading.
+  gain = 3.0 / F32(tick_spread(settings)[4].clamp(1, 3))
+  noises = recent_noises(channel, start, now, settings)
+  gain * noises.sum() / F32(noises.size)
+}
+
+// Returns the noise at every other tick.
+fn recent_noises(channel: Channel, start: Size, now: Int, settings: Settings) -> List<F32> {
+  require -1 <= now < channel.sample_count()
+
+  step = max(tick_spread(settings)[1], 1)
+  List.filled_by(window_ticks / 2, pair => {
+    first = now - samples_in(2 * pair, settings) - 4 * step
+    if first < start { 0.0 } else { noise_of_five(channel, first, step, settings) }
+  })
+}
+
+// A knock or a dropout counts for no more than the whole range of the noise.
+fn noise_of_five(channel: Channel, first: Size, step: Size, settings: Settings) -> F32 {
+  require first + 4 * step < channel.sample_count()
+
+  forces = [
+    channel.force(first),
+    channel.force(first + step),
+    channel.force(first + 2 * step),
+    channel.force(first + 3 * step),
+    channel.force(first + 4 * step),
+  ]
+  min(noise_in(forces), 2.0 * settings.water_force)
+}
+
+pub proof fn noise_is_the_same(
+  forces: [F32],
+  seat: Seat,
+  delay: Size,
+  start: Size,
+  now: Size,
+  settings: Settings,
+) {
+  require rules.is_delayed_copy(forces, seat, delay, settings), now + delay < forces.size / 6
+
+  spec echo = Channel { forces, seat }
+  spec lead = Channel { forces, seat: 0 }
+  spec echo_start = min(start + delay, forces.size / 6)
+  claim identical(
+    recent_noise(echo, echo_start, now + delay, settings),
+    recent_noise(lead, start, now, settings),
+  )
+
+  prove identical(
+    recent_noises(echo, echo_start, now + delay, settings),
+    recent_noises(lead, start, now, settings),
+  )
 }

@@ -140,6 +140,7 @@ proof fn step_is_delayed(
 
   calm_is_the_same(forces, seat, delay, now, zero_if_faint(tracker.air.force, settings), settings)
   window_is_the_same(forces, seat, delay, tracker, now, settings)
+  noise_is_the_same(forces, seat, delay, tracker.start, now, settings)
 }
 
 proof fn window_is_the_same(

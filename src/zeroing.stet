@@ -6,6 +6,7 @@ import ./calm { Calm, History, calm_is_the_same, from_rest }
 import ./detection { is_delayed }
 import ./dropouts { dropouts_are_delayed, find_dropouts }
 import ./levels { Air, first_air, is_calm, median_of, is_faint, zero_if_faint }
+import ./noise { noise_is_the_same, recent_noise }
 import ./recording { Channel, Seat }
 import ./rules
 import ./ticks {
@@ -118,7 +119,9 @@ pub fn opening_level(channel: Channel, settings: Settings) -> F32 {
     }
   }
 
-  zero_if_faint(first_air(readings, settings), settings)
+  now = min(settings.zero_time, channel.sample_count() - 1)
+  noise = recent_noise(channel, 0, now, settings)
+  zero_if_faint(first_air(readings, noise, settings), settings)
 }
 
 // Each sample's zero comes only from the samples up to it, so it's the same wherever the recording
@@ -203,7 +206,8 @@ fn Tracker.check(edit self, history: History, now: Size, settings: Settings) {
   require now < history.channel.sample_count()
 
   readings = @window(history, now, settings)
-  @air = @air.after(readings, settings)
+  noise = recent_noise(history.channel, @start, now, settings)
+  @air = @air.after(readings, noise, settings)
 
   // If the sensor settles elsewhere, what passed for the first pull may have been a jump.
   latest = readings.last_items(calm_ticks)
