@@ -38,10 +38,12 @@ pub fn History.is_pulled(self, now: Size, settings: Settings) -> Bool {
   require now < @channel.sample_count()
 
   // It has to last for a tick, but there may be dropouts in between.
-  spread = tick_spread(settings)
+  [_, b, c, d, e] = tick_spread(settings)
   @has_moved(now, settings)
-    and @has_moved(now - spread[4], settings)
-    and spread.count(back => @has_moved(now - back, settings)) >= 3
+    and @has_moved(now - e, settings)
+    and (@has_moved(now - b, settings)
+      or @has_moved(now - c, settings)
+      or @has_moved(now - d, settings))
 }
 
 fn History.has_moved(self, sample: Int, settings: Settings) -> Bool {
@@ -147,6 +149,10 @@ pub proof fn calm_is_the_same(
     if at <= now {
       identical(echo.force(at + delay, settings), lead.force(at, settings))
     }
+  }
+
+  prove every at in -settings.zero_time..now + 1 {
+    echo.has_moved(at + delay, settings) == lead.has_moved(at, settings)
   }
 
   prove every at in -3 * samples_in(calm_ticks, settings)..now + 1 {

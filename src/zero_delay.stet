@@ -53,6 +53,7 @@ spec fn tracked(
   settings: Settings,
 ) -> (Tracker, F32) {
   decreases count
+  claim result.0.start <= max(first_movement(channel, settings), count - 1)
   claim if count <= first_movement(channel, settings) {
     identical(result.0, Tracker(first_movement(channel, settings), first_zero))
   }
@@ -110,7 +111,9 @@ proof fn tracking_is_delayed(
   if count > 0 {
     tracking_is_delayed(forces, seat, delay, count - 1, settings)
     spec before = tracked(Channel { forces, seat: 0 }, 0.0, count - 1, settings).0
-    step_is_delayed(forces, seat, delay, before, count - 1, settings)
+    if before.start < count {
+      step_is_delayed(forces, seat, delay, before, count - 1, settings)
+    }
   }
 }
 
@@ -131,6 +134,7 @@ proof fn step_is_delayed(
   settings: Settings,
 ) {
   require rules.is_delayed_copy(forces, seat, delay, settings), now + delay < forces.size / 6
+  require tracker.start <= now
 
   spec count = forces.size / 6
   claim identical(
@@ -152,6 +156,7 @@ proof fn window_is_the_same(
   settings: Settings,
 ) {
   require rules.is_delayed_copy(forces, seat, delay, settings), now + delay < forces.size / 6
+  require tracker.start <= now
 
   spec echo = delayed(tracker, delay, forces.size / 6)
   claim identical(
