@@ -106,8 +106,6 @@ proof fn tracking_is_delayed(
   claim identical(echo, (delayed(lead.0, delay, forces.size / 6), lead.1))
 
   movement_is_delayed(forces, seat, delay, settings)
-  prove settings.water_force / 2.0 <= settings.water_force
-  prove rules.starts_at_rest(forces, seat, settings)
   if count > 0 {
     tracking_is_delayed(forces, seat, delay, count - 1, settings)
     spec before = tracked(Channel { forces, seat: 0 }, 0.0, count - 1, settings).0
