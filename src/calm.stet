@@ -112,7 +112,11 @@ pub fn History.calm_at(self, now: Int, settings: Settings) -> Calm {
   count = rate * 3 / 4
   forces = List.filled_by(count, at => @force(now - (count - at) * second / rate, settings))
   level = median_of(forces[..rate / 2])
-  slack = 2.0 * min(noise_in(forces), settings.water_force)
+  noise = min(noise_in(forces), settings.water_force)
+
+  // Around 0, only the noise that's more than faint shows.
+  hidden: F32 = if level == 0.0 and noise > 0.0 { settings.water_force / 2.0 } else { 0.0 }
+  slack = 2.0 * noise + hidden
   Calm {
     level,
     lowest: zero_if_faint(level - slack, settings),

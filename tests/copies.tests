@@ -63,6 +63,10 @@ test "a copy has its exact lag with a swing, after 1 s, 2 s or 5 s in the air" {
   Sensor { ..swinging, start: 500 }.expect_exact(delay: 20, rows: 30)
 }
 
+test "a copy that repeats a first reading of 5 N doesn't keep that as its zero" {
+  Sensor { ..swinging, zero: 3, noise: 2, seed: 48859 }.expect_exact(delay: 43, rows: 28)
+}
+
 test "a swing after 1 s in the air doesn't make a paddler early" {
   seat = second_seat(Sensor { start: 100 }.signal(), swinging.signal())
   expect seat.timings.size == 30 and seat.timings[..2].all(timing => timing is :cut_off)
