@@ -8,9 +8,9 @@ None.
 2. A stroke is never paired across more than half a stroke period, and a rest is never taken for a period.
 3. Nobody is marked as missing a stroke that they took in time, even at an end of the recording, within README.md's limits. What counts as a stroke is below.
 4. Missed strokes and side changes, marked or found, stay out of every average.
-5. A copy of the lead signal, delayed slightly, shows exactly that many samples of lag, with a zero and knocks too.
+5. A copy of the lead signal, delayed slightly, shows exactly that many samples of lag, with a zero, noise, a swing and knocks too, within README.md's limits under "The exact lag". The worst is a start among the swings, with less than a second in the air, which can mistime a paddler or a copy until the next pause.
 6. No recording crashes the analysis: it's analyzed, or refused with a reason.
-7. A sensor's steady zero doesn't make a paddler early, late or missing.
+7. A sensor's steady zero doesn't make a paddler early, late or missing, unless the start of the recording hides it, as in README.md's limits.
 8. A knock doesn't turn a good stroke into a miss.
 9. Every counted stroke is averaged in exactly one piece, and on one side at most.
 10. No side is guessed: each follows from a mark and the side changes listed in between.
@@ -20,7 +20,7 @@ None.
 The numbers are the defaults in `Settings`, apart from the nine gaps. Forces are measured from the sensor's zero. README.md's 5 N is half of `water_force`.
 - The zero is read every 50 ms, as the median of five samples. A level's force is the median of the first half of each stay there, or of its first 0.2 s if that's longer.
 - A second is calm if its readings are within 20 N of each other. A calm first second's median is the first zero, unless it was a hold. It was if the commonest level of the first 6 s is 5 N or more from it, is where the force settles after the last pull there, if any, and is plainly flat. That means that three quarters of its readings are within 0.2 N of it, or that over two thirds of those within reach are within an eighth of that reach. Here the reach is its distance from the first second's level, up to 30 N.
-- A sensor's first pull is where its force first differs by 25 N from a second before, for 44 ms. Its zero is then read afresh, as the median of the half second that began a second earlier. That has to be within twice its noise of the old zero, and within 20 N, or else each of the three half seconds before it is tried. Until then, and so for that first stroke, the zero is read in the same way from 0.75 s back, at each crest of the noise. If the sensor is later calm at 10 N or more from that level, its next pull is a first pull again.
+- A sensor's first pull is where its force first differs by 25 N from a second before, for 44 ms. Its zero is then read afresh, as the median of the half second that began a second earlier. That has to be within twice its noise of the old zero, and within 20 N, with 5 N more allowed around a noisy 0, or else each of the three half seconds before it is tried. Until then, and so for that first stroke, the zero is read in the same way from 0.75 s back, at each crest of the noise. If the sensor is later calm at 10 N or more from that level, its next pull is a first pull again.
 - Noise is measured by how far the force both rises and falls in 40 ms. If it strays over 3.3 N to either side, the zero is read again from a band that's three times as wide as that, up to 20 N. That ends a swing if the level there is flat, and keeps one from starting. In heavy noise, that level and the first zero needn't be quite as flat.
 - The force settles after a pull once it has fallen 25 N from its last level, stays within 15 N for 0.15 s and has stopped falling. The first level that it settles on, after settling at the old zero, isn't yet the new one. A level is flat if three quarters of its readings are within 0.2 N of it, or if it has a stay of over 0.15 s and the forces within reach of it average under 22% of that reach from it. The reach is its distance from the old zero, from 10 N to 20 N. A paddler is backing if the commonest level is within 25 N of the highest reading, and the force goes below the old zero by 40% of how far it goes above. Where clipped strokes and backing still look alike, the strokes win.
 - A sensor is swinging if its zero has lost its level, neither the level where the force settles nor its lowest is flat, and it goes 10 N to both sides of the zero. That lasts until it no longer does, or has a flat level again. With no swing and no flat level, a zero that the sensor has left moves to the rounded level where the force settles.
@@ -28,7 +28,7 @@ The numbers are the defaults in `Settings`, apart from the nine gaps. Forces are
 - A dropout is up to 40 ms of a pull in which the force is under 10 N, or the sensor falls to a reading of exactly 0. A pull's first is only a dip. Forces are held across the later ones, for as long as the readings since the first have outlasted them. That starts again after 0.125 s with no dropout, or if the force comes back over twice as strong.
 - A pull isn't a stroke if it peaks under 50 N, or lasts under 0.125 s or over 1.5 s.
 - A load that reaches the stroke's edge, and leads straight into it, is its entry. A knock that touches an edge counts toward the stroke's length.
-- A stroke that either end of the recording cuts off is left out, and so is one within 40 ms of an end, since that could be a dip. So is one within 40 ms of a jump that an end cuts off, since that may not be a knock. Its row is `CutOff`, not `Missed`, and so is any empty row whose stroke the recording might not have shown whole. That takes in the first 3 s of a sensor that starts at rest, but mostly reads -5 N or less in its first 6 s.
+- A stroke that either end of the recording cuts off is left out, and so is one within 40 ms of an end, since that could be a dip. So is one within 40 ms of a jump that an end cuts off, since that may not be a knock. Its row is `CutOff`, not `Missed`, and so is any empty row whose stroke the recording might not have shown whole. That takes in the first 3 s of a sensor that starts at rest, but whose first zero would otherwise be -5 N or less.
 - The period at a stroke is the median of the nine gaps between entries around it, or of fewer at the ends. That leaves out each rest, and each gap that's over 130% of the gaps beside it, not counting rests. If none is left, it's the same median over the whole recording, or failing that the stroke's own time from entry to exit.
 - A stroke belongs to the nearest lead stroke, or the earlier of two. If several belong to one, the nearest is paired, or the later of two.
 - A rest, in which the blade is out for over 3 s, is a pause, and so is a gap of over 130% of the period. The strokes on both sides of it stay out of the averages: everyone's if the lead paused, and otherwise just that seat's. So two misses in a row also take out their two neighbors, unless the seat misses so many that its own period grows. A seat's first and last strokes count.
