@@ -112,6 +112,11 @@ pub fn History.calm_at(self, now: Int, settings: Settings) -> Calm {
   count = rate * 3 / 4
   forces = List.filled_by(count, at => @force(now - (count - at) * second / rate, settings))
   level = median_of(forces[..rate / 2])
+
+  // Dropouts can hide a pull, but it isn't noise. A knock is too short to count here.
+  far = forces.count(force => (force - level).abs() >= pull_share * settings.water_force)
+  if 5 * far > count { return Calm { level, lowest: level, highest: level } }
+
   noise = min(noise_in(forces), settings.water_force)
 
   // Around 0, only the noise that's more than faint shows.

@@ -31,6 +31,14 @@ test "dropouts in the air don't prolong a stroke, on a sensor whose zero is low"
   expect_counted_within(2, crew.seats()[1])
 }
 
+test "a first stroke that's full of dropouts isn't taken for noise in the air" {
+  var crew = Crew(List.filled_by(80, t => F64(min(200, 20 * min(t, 80 - t)))), count: 1)
+  for at in [506, 513, 520, 527, 534, 541, 548, 555, 562] { crew.draw(1, at, [0.0; 3]) }
+  crew.set(1, [569], 0.0)
+  seats = crew.seats()
+  expect seats[1].strokes == [Stroke { entry: 502, exit: 578, peak: 200.0 }]
+}
+
 // The length of a dropout in milliseconds, and how much longer the readings on each side of it are.
 type Dropout { length: DropoutLength, spare: Spare }
 type DropoutLength = Int where 1 <= it <= 40
