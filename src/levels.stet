@@ -72,6 +72,9 @@ pub fn is_calm(readings: [F32], settings: Settings) -> Bool {
 // A calm start is the air, unless the commonest level plainly is. This is stricter than `is_flat`,
 // which a noisy swing can pass in a signal and fail in its delayed copy.
 fn was_a_hold(calm: F32, common: Level, readings: [F32], settings: Settings) -> Bool {
+  // A few noisy readings can be the same by chance.
+  if common.ticks < level_ticks { return false }
+
   lands_elsewhere = latest_landing(readings, settings) is some(at)
     and not is_faint(level_near(readings[at], readings, settings).force - common.force, settings)
   if lands_elsewhere or is_faint(calm - common.force, settings) { return false }

@@ -67,6 +67,11 @@ test "a copy that repeats a first reading of 5 N doesn't keep that as its zero" 
   Sensor { ..swinging, zero: 3, noise: 2, seed: 48859 }.expect_exact(delay: 43, rows: 28)
 }
 
+test "a swing that looks flat by chance doesn't make a noisy first second a hold" {
+  sensor = Sensor { ..swinging, zero: 42, noise: 9, seed: 17787, peak: 233, length: 52, air: 54 }
+  sensor.expect_exact(delay: 3, rows: 28)
+}
+
 test "a swing after 1 s in the air doesn't make a paddler early" {
   seat = second_seat(Sensor { start: 100 }.signal(), swinging.signal())
   expect seat.timings.size == 30 and seat.timings[..2].all(timing => timing is :cut_off)
