@@ -67,12 +67,19 @@ pub fn History.is_past_a_crest(self, now: Size, settings: Settings) -> Bool {
   true
 }
 
-// Returns the latest calm before a pull that's at about this zero, or else just the latest.
-pub fn History.calm_before(self, pull: Size, zero: F32, settings: Settings) -> Calm {
+// Returns the latest calm before a pull. Before the very first, there are no strokes to run into,
+// so this goes back to one that's at about this zero, if there is one.
+pub fn History.calm_before(
+  self,
+  pull: Size,
+  is_first: Bool,
+  zero: F32,
+  settings: Settings,
+) -> Calm {
   require pull < @channel.sample_count()
 
   calms = @calms_before(pull, settings)
-  calms[calms.find_where(calm => calm.allows(zero)) else 0]
+  calms[if is_first { calms.find_where(calm => calm.allows(zero)) else 0 } else { 0 }]
 }
 
 // These go back by half seconds, from a quarter of a second that's left for the pull to rise in.
@@ -139,6 +146,7 @@ pub proof fn calm_is_the_same(
   seat: Seat,
   delay: Size,
   now: Size,
+  is_first: Bool,
   zero: F32,
   settings: Settings,
 ) {
@@ -150,8 +158,8 @@ pub proof fn calm_is_the_same(
   claim echo.is_past_a_crest(now + delay, settings) == lead.is_past_a_crest(now, settings)
   claim identical(echo.calm_at(now + delay, settings), lead.calm_at(now, settings))
   claim identical(
-    echo.calm_before(now + delay, zero, settings),
-    lead.calm_before(now, zero, settings),
+    echo.calm_before(now + delay, is_first, zero, settings),
+    lead.calm_before(now, is_first, zero, settings),
   )
 
   prove every at: Int {

@@ -140,7 +140,8 @@ proof fn step_is_delayed(
     delayed(stepped(tracker, from_rest(forces, 0), now, settings), delay, count),
   )
 
-  calm_is_the_same(forces, seat, delay, now, zero_if_faint(tracker.air.force, settings), settings)
+  spec zero = zero_if_faint(tracker.air.force, settings)
+  calm_is_the_same(forces, seat, delay, now, tracker.start_calm is none, zero, settings)
   window_is_the_same(forces, seat, delay, tracker, now, settings)
   noise_is_the_same(forces, seat, delay, tracker.start, now, settings)
 }

@@ -194,7 +194,7 @@ fn Tracker.watch_for_pull(edit self, history: History, now: Size, settings: Sett
 
   if history.is_pulled(now, settings) {
     zero = zero_if_faint(@air.force, settings)
-    calm = history.calm_before(now, zero, settings)
+    calm = history.calm_before(now, @start_calm is none, zero, settings)
     air = if calm.allows(zero) { Air { force: calm.level } } else { @air }
     self = Tracker { start: now, start_calm: calm, air, awaits_pull: false }
   } else if history.is_past_a_crest(now, settings) {
@@ -209,8 +209,9 @@ fn Tracker.check(edit self, history: History, now: Size, settings: Settings) {
   noise = recent_noise(history.channel, @start, now, settings)
   @air = @air.after(readings, noise, settings)
 
-  // If the sensor settles elsewhere, what passed for the first pull may have been a jump.
-  latest = readings.last_items(calm_ticks)
+  // If the sensor settles elsewhere, what passed for the first pull may have been a jump. That has
+  // to be over a second ago, or it would pass for the next pull too.
+  latest = readings.last_items(calm_ticks + 1)
   if not @awaits_pull and is_calm(latest, settings) and @start_calm is some(calm) {
     @awaits_pull = (median_of(latest) - calm.level).abs() >= settings.water_force
   }

@@ -90,6 +90,16 @@ test "a jump doesn't make a drag the zero, even where the tops of the strokes us
   expect crew.seats()[1].strokes.last_items(8).all(stroke => stroke.peak == 60.0)
 }
 
+test "the search for the calm before a pull doesn't go back into a stroke, after a jump" {
+  var crew =
+    Crew(clipped(arch(250.0, 85), 85.0).map(force => force.round()), count: 16, period: 185)
+  crew.draw_in_each(1, -50, List.filled(50, 2.0))
+  crew.shift(1, 85)
+  crew.shift(1, -75, from: 1055)
+  strokes = crew.seats()[1].strokes
+  expect strokes.size >= 14 and strokes.last_items(11).all(stroke => stroke.peak == 85.0)
+}
+
 test "a jump at a slow pace doesn't make a drag pass for a swing" {
   var crew = Crew(clipped(arch(250.0, 59), 60.0), count: 12, period: 179)
   crew.draw_in_each(1, -60, List.filled(60, -11.0))
