@@ -195,7 +195,11 @@ fn Air.may_be_false(self, landed_at: Size, readings: [F32], settings: Settings) 
   require landed_at < readings.size
 
   Extremes { bottom, top } = extremes(readings[landed_at..], readings[landed_at])
-  if is_pull(-bottom, settings) and not is_pull(top, settings) { return true }
+  if is_pull(-bottom, settings) and not is_pull(top, settings) {
+    // A fall that's smaller than a stroke, to where the force stayed before, is just a drag.
+    earlier = level_near(readings[landed_at] + bottom, readings[..landed_at], settings)
+    if -bottom >= settings.min_peak or earlier.ticks < level_ticks { return true }
+  }
 
   before = latest_landing(readings[..landed_at], settings) else return false
   is_faint(readings[before] - @force, settings)

@@ -107,3 +107,10 @@ test "a jump at a slow pace doesn't make a drag pass for a swing" {
   crew.shift(1, 25, from: 1100)
   expect crew.seats()[1].strokes.last_items(6).all(stroke => stroke.peak == 60.0)
 }
+
+test "a strong drag doesn't delay a jump, by making the air look like a stroke's top" {
+  var crew = Crew(clipped(arch(250.0, 41), 60.0), count: 12, period: 179)
+  crew.draw_in_each(1, -69, List.filled(69, -25.0))
+  crew.shift(1, -5, from: 1272)
+  expect crew.seats()[1].strokes.last_items(6).all(stroke => stroke.peak == 60.0)
+}
