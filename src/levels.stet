@@ -131,6 +131,7 @@ fn Air.fallback(self, own: Level, landing: Level?, readings: [F32], settings: Se
   is_resting = landing is none and @swing is none and 2 * common.ticks > readings.size
   is_backing = -range.bottom >= deepest_swing * range.top
     and not is_pull(extremes(readings, common.force).top, settings)
+    and not (landing is some(level) and is_faint(level.force - @force, settings))
   if (is_resting or is_backing) and @is_flat(common, readings, settings) { return common }
 
   // Once the old zero is out of reach, even a rounded landing is better.

@@ -114,3 +114,12 @@ test "a strong drag doesn't delay a jump, by making the air look like a stroke's
   crew.shift(1, -5, from: 1272)
   expect crew.seats()[1].strokes.last_items(6).all(stroke => stroke.peak == 60.0)
 }
+
+test "a faint jump in a short spell of air doesn't make flat tops and a drag pass for backing" {
+  stroke = clipped(arch(250.0, 77), 60.0).map(force => force.round())
+  var crew = Crew(stroke, count: 16, period: 127)
+  crew.draw_in_each(1, -25, List.filled(25, -20.0))
+  crew.shift(1, 195)
+  crew.shift(1, -4, from: 1094)
+  expect crew.seats()[1].strokes.size == 16
+}
