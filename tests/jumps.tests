@@ -123,3 +123,16 @@ test "a faint jump in a short spell of air doesn't make flat tops and a drag pas
   crew.shift(1, -4, from: 1094)
   expect crew.seats()[1].strokes.size == 16
 }
+
+test "a strong drag at a slow pace can delay a jump by a stroke" {
+  stroke = clipped(arch(250.0, 40), 60.0).map(force => force.round())
+  var crew = Crew(stroke, count: 16, period: 180)
+  for seat in 0..6 { crew.draw_in_each(seat, -70, List.filled(70, -50.0)) }
+  crew.shift(1, 5, from: 1093)
+  seat = crew.seats()[1]
+  crew.expect_on_time(seat)
+  expect seat.strokes[5].entry == 1401
+  for index, it in seat.strokes {
+    expect it.peak == if index is 4 | 5 { 65.0 } else { 60.0 }
+  }
+}

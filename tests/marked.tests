@@ -164,3 +164,19 @@ test "a delayed copy has its exact lag in all nine averages" {
     expect average?.entry_spread == 0.0
   }
 }
+
+test "a mark for a stroke that has no row gives its side to the first that has one" {
+  var forces = List.filled(6 * 4000, F32(0))
+  for start in [100, 200] + List.filled_by(22, beat => 350 + 100 * beat) {
+    for seat in 0..6 { draw_stroke(edit forces, seat, start) }
+  }
+
+  marks = [left_at(0), change_at(300)]
+  expect letters(analyze_marked(forces, marks, usual).sides) == "LL" + "R".repeat(22)
+
+  // With this zero, the lead's strokes in the first 3 s are left out.
+  for sample in 0..4000 { forces[6 * sample] += 20.0 }
+  report = analyze_marked(forces, marks, usual)
+  expect letters(report.sides) == "L".repeat(22)
+  expect report.pauses == []
+}

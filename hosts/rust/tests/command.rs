@@ -193,3 +193,38 @@ fn a_mark_that_the_library_refuses_is_named_by_its_line() {
         "line 3: the mark at index 1 is earlier than the one before it",
     );
 }
+
+/// Runs the caller with arguments that it has to refuse, and returns its message.
+fn refusal(arguments: &[&str]) -> String {
+    let output = Command::new(env!("CARGO_BIN_EXE_coach"))
+        .args(arguments)
+        .output()
+        .unwrap();
+    assert_eq!(output.status.code(), Some(1));
+    assert_eq!(output.stdout, b"");
+    String::from_utf8(output.stderr).unwrap()
+}
+
+fn good_file(name: &str) -> String {
+    let path = write_file(name, &[0; 4 * 6 * 4000]);
+    path.to_str().unwrap().into()
+}
+
+#[test]
+fn a_sample_rate_that_is_missing_or_not_a_number_gets_the_usage() {
+    let file = good_file("no_rate.f32");
+    assert!(refusal(&[&file]).starts_with("usage: coach"));
+    assert!(refusal(&[&file, "fast"]).starts_with("usage: coach"));
+}
+
+#[test]
+fn a_file_that_does_not_exist_is_named() {
+    let file = good_file("no_marks.f32");
+    assert!(refusal(&["absent.f32", "100"]).starts_with("absent.f32: "));
+    assert!(refusal(&[&file, "100", "absent.marks"]).starts_with("absent.marks: "));
+}
+
+#[test]
+fn a_sample_rate_of_0_is_named() {
+    assert!(refusal(&[&good_file("rate_0.f32"), "0"]).contains("sample_rate"));
+}
