@@ -13,7 +13,7 @@ import ./src/rules
 import ./src/seat_report { Outline, SeatReport, Sensor, report_seat }
 import ./src/sides { Side, lead_sides }
 import ./src/tuning { Settings }
-import ./src/zeroing { run_up_limit, seat_signal, zeroed }
+import ./src/zero/zeroing { run_up_limit, seat_signal, zeroed }
 
 // The tables for one recording.
 pub data Report {

@@ -6,7 +6,7 @@ part delay
 import ./knocks { are_held_forces, held_forces }
 import ./rules
 import ./tuning { Settings }
-import ./zeroing { Signal }
+import ./zero/zeroing { Signal }
 
 // One pull of a paddle.
 pub data Stroke {

@@ -1,6 +1,6 @@
 import ./recording { Channel }
 import ./tuning { default_settings }
-import ./zeroing { zeroed }
+import ./zero/zeroing { zeroed }
 
 const brief = Settings {
   ..default_settings(100),

@@ -1,7 +1,7 @@
 // Takes the knocks out of a signal, by keeping only the force that's held for longer than one.
 
 import ./rules
-import ./zeroing { Signal }
+import ./zero/zeroing { Signal }
 
 pub spec fn are_held_forces(held: [F32], signal: Signal, max_knock: Int) -> Bool {
   held.size == max(signal.forces.size - max_knock, 0) and every from, force in held {

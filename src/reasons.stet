@@ -9,7 +9,7 @@ import ./rhythm { Rhythm }
 import ./rules
 import ./seat_report { SeatReport, Sensor, reports_on }
 import ./tuning { Settings }
-import ./zeroing { Signal, run_up_limit, seat_signal, signal_is_delayed, zeroed }
+import ./zero/zeroing { Signal, run_up_limit, seat_signal, signal_is_delayed, zeroed }
 
 spec fn shows(report: SeatReport, seat: Rhythm, settings: Settings) -> Bool {
   identical(report.strokes, seat.strokes)

@@ -10,7 +10,7 @@ import ./rules
 import ./sides { Side, own_side }
 import ./timing { Timing, timing_at }
 import ./tuning { Settings }
-import ./zeroing { Zeros }
+import ./zero/zeroing { Zeros }
 
 // What one seat did. Times are in samples.
 pub data SeatReport {

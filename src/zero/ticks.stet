@@ -1,7 +1,7 @@
 // The times that a sensor's zero is read over. They're in ticks, which by default last 50 ms.
 
-import ./levels { median_of_five }
-import ./tuning { Settings }
+import ../tuning { Settings }
+import ./order { median_of_five }
 
 // The window and the longest wait have to fit in `zero_time`, so that by then a check no longer
 // depends on how the recording began.

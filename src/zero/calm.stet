@@ -4,12 +4,13 @@
 // two would differ by a newton or so, and a swing would keep it that way. So these readings are
 // timed by the signal itself, and look back for just a second, in which the two are the same.
 
-import ./levels { median_of, zero_if_faint }
+import ../recording { Channel, Seat }
+import ../rules
+import ../tuning { Settings }
+import ./levels { zero_if_faint }
 import ./noise { noise_in }
-import ./recording { Channel, Seat }
-import ./rules
+import ./order { median_of }
 import ./ticks { calm_ticks, samples_in, tick_spread }
-import ./tuning { Settings }
 
 // As a share of `water_force`, this is the whole range of the noise, and a faint force on top.
 const pull_share: F32 = 2.5

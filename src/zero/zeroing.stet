@@ -2,18 +2,19 @@
 
 part zero_delay
 
+import ../detection { is_delayed }
+import ../dropouts { dropouts_are_delayed, find_dropouts }
+import ../recording { Channel, Seat }
+import ../rules
+import ../tuning { Settings }
 import ./calm { Calm, History, calm_is_the_same, from_rest }
-import ./detection { is_delayed }
-import ./dropouts { dropouts_are_delayed, find_dropouts }
-import ./levels { Air, first_air, is_calm, median_of, is_faint, zero_if_faint }
+import ./levels { Air, first_air, is_calm, is_faint, zero_if_faint }
 import ./noise { noise_is_the_same, recent_noise }
-import ./recording { Channel, Seat }
-import ./rules
+import ./order { median_of }
 import ./ticks {
   calm_ticks, longest_wait, opening_ticks, samples_in, shortest_wait, tick_reading, tick_spread,
   window_ticks,
 }
-import ./tuning { Settings }
 
 // One seat's forces, measured from its sensor's zero.
 pub data Signal {

@@ -1,9 +1,9 @@
 // Tells how noisy a sensor is.
 
-import ./recording { Channel, Seat }
-import ./rules
+import ../recording { Channel, Seat }
+import ../rules
+import ../tuning { Settings }
 import ./ticks { samples_in, tick_spread, window_ticks }
-import ./tuning { Settings }
 
 // Returns about how far these forces stray to either side. Noise rises as much as it falls, where
 // a slope or a step only does one of the two.

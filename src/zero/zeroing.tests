@@ -1,4 +1,4 @@
-import ./tuning { default_settings }
+import ../tuning { default_settings }
 
 fn steady(force: Int, samples: Int) -> List<Int> { List.filled(samples, force) }
 

@@ -6,10 +6,9 @@
 // but left it. It's then looked for at the landing, where the force settles after a pull. A landing
 // that's rounded, and not flat, is the bottom of a swing or of a pull backward.
 
-import sorted/numbers
-
+import ../tuning { Settings }
+import ./order { Extremes, extremes, greater, lesser, median_of, median_of_three, sort_forces }
 import ./ticks { calm_ticks }
-import ./tuning { Settings }
 
 // By default a tick lasts 50 ms, so these are 0.4 s, 0.15 s and 0.2 s.
 const level_ticks = 8
@@ -38,9 +37,6 @@ pub data Air {
   // While the sensor only swings through that force, these are the extremes that it began with.
   swing: Extremes? = none,
 }
-
-// The least and the greatest of some readings, measured from one force.
-pub data Extremes { bottom: F32, top: F32 }
 
 // A force, with how long, how often and how exactly the sensor has stayed near it.
 type Level { force: F32, ticks: Size = 0, stays: Size = 0, is_still: Bool = false }
@@ -286,47 +282,6 @@ fn Air.is_flat(self, level: Level, readings: [F32], settings: Settings, noise: F
 
   extra_noise = greater(noise - light_noise_share * settings.water_force, 0.0)
   total < (flat_share * reach + 0.4 * extra_noise) * count
-}
-
-fn extremes(readings: [F32], from: F32) -> Extremes {
-  var bottom = F32.max_value(), top = F32.min_value()
-  for reading in readings {
-    (bottom, top) = (lesser(bottom, reading), greater(top, reading))
-  }
-
-  Extremes { bottom: bottom - from, top: top - from }
-}
-
-pub fn median_of(take forces: List<F32>) -> F32 {
-  require forces.size > 0
-
-  sort_forces(edit forces)
-  forces[forces.size / 2]
-}
-
-pub fn median_of_five(forces: [F32; 5]) -> F32 {
-  [a, b, c, d, e] = forces
-  median_of_three(greater(lesser(a, b), lesser(c, d)), lesser(greater(a, b), greater(c, d)), e)
-}
-
-fn median_of_three(a: F32, b: F32, c: F32) -> F32 {
-  greater(lesser(a, b), lesser(greater(a, b), c))
-}
-
-// These are faster than `min` and `max`, which look for NaNs.
-fn lesser(a: F32, b: F32) -> F32 {
-  if a < b { a } else { b }
-}
-
-fn greater(a: F32, b: F32) -> F32 {
-  if a > b { a } else { b }
-}
-
-// A plain `sort` makes the whole analysis about a third slower, at 100 samples a second.
-fn sort_forces(edit forces: [F32]) {
-  var bits = forces.map(force => force.ordered_bits())
-  numbers.sort_u32s(edit bits)
-  for i in 0..forces.size { forces[i] = F32.from_ordered_bits(bits[i]) }
 }
 
 fn is_pull(rise: F32, settings: Settings) -> Bool { rise >= settings.min_peak / 2.0 }
