@@ -8,7 +8,7 @@
 
 import ../tuning { Settings }
 import ./order { Extremes, extremes, greater, lesser, median_of, median_of_three, sort_forces }
-import ./ticks { calm_ticks }
+import ./ticks { ticks_in_a_second }
 
 // By default a tick lasts 50 ms, so these are 0.4 s, 0.15 s and 0.2 s.
 const level_ticks = 8
@@ -44,8 +44,8 @@ type Level { force: F32, ticks: Size = 0, stays: Size = 0, is_still: Bool = fals
 // Returns what the sensor reads in the air, when nothing is known but these readings.
 pub fn first_air(readings: [F32], noise: F32, settings: Settings) -> F32 {
   common = commonest(readings, settings)
-  if readings.size >= calm_ticks and is_calm(readings[..calm_ticks], settings) {
-    calm = median_of(readings[..calm_ticks])
+  if readings.size >= ticks_in_a_second and is_calm(readings[..ticks_in_a_second], settings) {
+    calm = median_of(readings[..ticks_in_a_second])
     return if was_a_hold(calm, common, readings, settings) { common.force } else { calm }
   }
 

@@ -13,8 +13,7 @@ pub const longest_wait = 8
 // This is longer than a window, in which the tops of three weak strokes could outlast the air.
 pub const opening_ticks = 120
 
-// A second in the air is enough to show the first zero.
-pub const calm_ticks = 20
+pub const ticks_in_a_second = 20
 
 // A tick's reading is the median of five samples, which leaves out a knock and half of the noise.
 pub fn tick_reading(spread: [Size; 5], force_at: fn(Size) -> F32) -> F32 {

@@ -141,7 +141,8 @@ proof fn step_is_delayed(
   )
 
   spec zero = zero_if_faint(tracker.air.force, settings)
-  calm_is_the_same(forces, seat, delay, now, tracker.start_calm is none, zero, settings)
+  spec is_first = tracker.phase is :before_first_pull(_)
+  baseline_is_the_same(forces, seat, delay, now, is_first, zero, settings)
   window_is_the_same(forces, seat, delay, tracker, now, settings)
   noise_is_the_same(forces, seat, delay, tracker.start, now, settings)
 }

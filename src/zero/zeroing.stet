@@ -7,14 +7,11 @@ import ../dropouts { dropouts_are_delayed, find_dropouts }
 import ../recording { Channel, Seat }
 import ../rules
 import ../tuning { Settings }
-import ./calm { Calm, History, calm_is_the_same, from_rest }
-import ./levels { Air, first_air, is_calm, is_faint, zero_if_faint }
+import ./baseline { History, baseline_is_the_same, from_rest }
+import ./levels { first_air, is_faint, zero_if_faint }
 import ./noise { noise_is_the_same, recent_noise }
-import ./order { median_of }
-import ./ticks {
-  calm_ticks, longest_wait, opening_ticks, samples_in, shortest_wait, tick_reading, tick_spread,
-  window_ticks,
-}
+import ./ticks { opening_ticks, samples_in, tick_reading, tick_spread }
+import ./tracker { Tracker }
 
 // One seat's forces, measured from its sensor's zero.
 pub data Signal {
@@ -159,76 +156,6 @@ fn subtract_zero(channel: Channel, first_zero: F32, settings: Settings) -> (List
   (forces, Zeros { first: first_zero, moves })
 }
 
-// Follows what a sensor reads in the air, a sample at a time.
-type Tracker {
-  // This is the first movement, and later the first pull. Starting afresh there, from the calm
-  // before it, makes the tracker forget how the recording began.
-  start: Size,
-  start_calm: Calm? = none,
-  air: Air,
-  timer: Timer = Timer {},
-  awaits_pull: Bool = true,
-  // A stroke has begun by the time that it shows as a pull, so until then its zero is kept ready.
-  latest_calm: Calm? = none,
-}
-
-fn Tracker.new(start: Size, zero: F32) -> Tracker { Tracker { start, air: Air { force: zero } } }
-
-// A faint level counts as 0, so that a good sensor's noise doesn't move its edges.
-fn Tracker.level(self, settings: Settings) -> F32 {
-  zero = zero_if_faint(@air.force, settings)
-  if @latest_calm is some(calm) and calm.allows(zero) { calm.level } else { zero }
-}
-
-fn Tracker.step(edit self, history: History, now: Size, settings: Settings) {
-  require now < history.channel.sample_count()
-
-  if @awaits_pull { @watch_for_pull(history, now, settings) }
-  if now > @start + settings.max_dip {
-    @timer = @timer.after(history.channel.force(now), settings)
-    if @timer.since_check == 0 { @check(history, now, settings) }
-  }
-}
-
-fn Tracker.watch_for_pull(edit self, history: History, now: Size, settings: Settings) {
-  require now < history.channel.sample_count()
-
-  if history.is_pulled(now, settings) {
-    zero = zero_if_faint(@air.force, settings)
-    calm = history.calm_before(now, @start_calm is none, zero, settings)
-    air = if calm.allows(zero) { Air { force: calm.level } } else { @air }
-    self = Tracker { start: now, start_calm: calm, air, awaits_pull: false }
-  } else if history.is_past_a_crest(now, settings) {
-    @latest_calm = history.calm_at(now, settings)
-  }
-}
-
-fn Tracker.check(edit self, history: History, now: Size, settings: Settings) {
-  require now < history.channel.sample_count()
-
-  readings = @window(history, now, settings)
-  noise = recent_noise(history.channel, @start, now, settings)
-  @air = @air.after(readings, noise, settings)
-
-  // If the sensor settles elsewhere, what passed for the first pull may have been a jump. That has
-  // to be over a second ago, or it would pass for the next pull too.
-  latest = readings.last_items(calm_ticks + 1)
-  if not @awaits_pull and is_calm(latest, settings) and @start_calm is some(calm) {
-    @awaits_pull = (median_of(latest) - calm.level).abs() >= settings.water_force
-  }
-}
-
-// Returns the latest readings at `now`, in order of time.
-fn Tracker.window(self, history: History, now: Size, settings: Settings) -> List<F32> {
-  require now < history.channel.sample_count()
-
-  spread = tick_spread(settings)
-  List.filled_by(window_ticks, tick => {
-    last = now - samples_in(window_ticks - 1 - tick, settings)
-    tick_reading(spread, back => history.recalled(last - back, @start, @start_calm, settings))
-  })
-}
-
 // An infinite force would make the averages NaN.
 fn finite_difference(a: F32, b: F32) -> F32 {
   difference = a - b
@@ -251,23 +178,4 @@ fn first_movement(channel: Channel, settings: Settings) -> Size {
   }
 
   channel.sample_count()
-}
-
-// Says when to check the zero, which is too slow to do at every sample. A check comes when a
-// reading has stayed the largest for a short wait, or failing that after a long one. At fixed
-// times, a noisy signal and its delayed copy would be checked at different readings, and get
-// different zeros.
-type Timer { largest: F32 = 0.0, since_largest: Size = 0, since_check: Size = 0 }
-
-fn Timer.after(self, force: F32, settings: Settings) -> Timer {
-  is_larger = force.abs() > @largest
-  since_largest = if is_larger { 0 } else { @since_largest + 1 }
-  if since_largest >= samples_in(shortest_wait, settings) { return Timer {} }
-
-  is_overdue = @since_check + 1 >= samples_in(longest_wait, settings)
-  Timer {
-    largest: if is_larger { force.abs() } else { @largest },
-    since_largest,
-    since_check: if is_overdue { 0 } else { @since_check + 1 },
-  }
 }

@@ -1,4 +1,4 @@
-// Reads a sensor's zero from the calm before its first pull.
+// Finds a sensor's first pull, and its baseline, which is what it read just before.
 //
 // A delayed copy begins with other readings than its lead. If those had any say in the zero, the
 // two would differ by a newton or so, and a swing would keep it that way. So these readings are
@@ -10,7 +10,7 @@ import ../tuning { Settings }
 import ./levels { zero_if_faint }
 import ./noise { noise_in }
 import ./order { median_of }
-import ./ticks { calm_ticks, samples_in, tick_spread }
+import ./ticks { ticks_in_a_second, samples_in, tick_spread }
 
 // As a share of `water_force`, this is the whole range of the noise, and a faint force on top.
 const pull_share: F32 = 2.5
@@ -50,7 +50,7 @@ pub fn History.is_pulled(self, now: Size, settings: Settings) -> Bool {
 fn History.has_moved(self, sample: Int, settings: Settings) -> Bool {
   require -settings.zero_time <= sample < @channel.sample_count()
 
-  before = @force(sample - samples_in(calm_ticks, settings), settings)
+  before = @force(sample - samples_in(ticks_in_a_second, settings), settings)
   (@force(sample, settings) - before).abs() >= pull_share * settings.water_force
 }
 
@@ -68,54 +68,66 @@ pub fn History.is_past_a_crest(self, now: Size, settings: Settings) -> Bool {
   true
 }
 
-// Returns the latest calm before a pull. Before the very first, there are no strokes to run into,
-// so this goes back to one that's at about this zero, if there is one.
-pub fn History.calm_before(
+// Returns the latest baseline before a pull. Before the very first, there are no strokes to run
+// into, so this goes back to one that's at about this zero, if there is one.
+pub fn History.baseline_before(
   self,
   pull: Size,
   is_first: Bool,
   zero: F32,
   settings: Settings,
-) -> Calm {
+) -> Baseline {
   require pull < @channel.sample_count()
 
-  calms = @calms_before(pull, settings)
-  calms[if is_first { calms.find_where(calm => calm.allows(zero)) else 0 } else { 0 }]
+  baselines = @baselines_before(pull, settings)
+  baselines[
+    if is_first {
+      baselines.find_where(baseline => baseline.allows(zero)) else 0
+    } else {
+      0
+    }
+  ]
 }
 
 // These go back by half seconds, from a quarter of a second that's left for the pull to rise in.
-fn History.calms_before(self, pull: Size, settings: Settings) -> List<Calm> {
+fn History.baselines_before(self, pull: Size, settings: Settings) -> List<Baseline> {
   require pull < @channel.sample_count()
   claim result.size == halves_to_search
 
-  second = samples_in(calm_ticks, settings)
+  second = samples_in(ticks_in_a_second, settings)
   List.filled_by(halves_to_search, halves => {
-    @calm_at(pull - second / 4 - halves * second / 2, settings)
+    @baseline_at(pull - second / 4 - halves * second / 2, settings)
   })
 }
 
-// Returns a force as it's seen after `start`. From over a second before that, the noise of the calm
-// is forgotten, but a jump or a hold isn't.
-pub fn History.recalled(self, sample: Int, start: Size, calm: Calm?, settings: Settings) -> F32 {
+// Returns a force as it's seen after `start`. From over a second before that, the noise of the
+// baseline is forgotten, but a jump or a hold isn't.
+pub fn History.recalled(
+  self,
+  sample: Int,
+  start: Size,
+  baseline: Baseline?,
+  settings: Settings,
+) -> F32 {
   require sample < @channel.sample_count()
 
   if sample >= start { return @channel.force(sample) }
 
   force = @force(sample, settings)
-  is_old = sample < start - samples_in(calm_ticks, settings)
-  if is_old and calm is some(it) and it.allows(force) { it.level } else { force }
+  is_old = sample < start - samples_in(ticks_in_a_second, settings)
+  if is_old and baseline is some(it) and it.allows(force) { it.level } else { force }
 }
 
 // A level, and the forces that are within its noise.
-pub type Calm { pub readonly level: F32, lowest: F32, highest: F32 }
+pub type Baseline { pub readonly level: F32, lowest: F32, highest: F32 }
 
-pub fn Calm.allows(self, force: F32) -> Bool { @lowest <= force <= @highest }
+pub fn Baseline.allows(self, force: F32) -> Bool { @lowest <= force <= @highest }
 
 // Reads the noise from the last three quarters of a second, and the level from the first two.
-pub fn History.calm_at(self, now: Int, settings: Settings) -> Calm {
-  require -3 * samples_in(calm_ticks, settings) <= now < @channel.sample_count()
+pub fn History.baseline_at(self, now: Int, settings: Settings) -> Baseline {
+  require -3 * samples_in(ticks_in_a_second, settings) <= now < @channel.sample_count()
 
-  second = samples_in(calm_ticks, settings)
+  second = samples_in(ticks_in_a_second, settings)
   rate = second.clamp(4, highest_rate)
   count = rate * 3 / 4
   forces = List.filled_by(count, at => @force(now - (count - at) * second / rate, settings))
@@ -123,14 +135,14 @@ pub fn History.calm_at(self, now: Int, settings: Settings) -> Calm {
 
   // Dropouts can hide a pull, but it isn't noise. A knock is too short to count here.
   far = forces.count(force => (force - level).abs() >= pull_share * settings.water_force)
-  if 5 * far > count { return Calm { level, lowest: level, highest: level } }
+  if 5 * far > count { return Baseline { level, lowest: level, highest: level } }
 
   noise = min(noise_in(forces), settings.water_force)
 
   // Around 0, only the noise that's more than faint shows.
   hidden: F32 = if level == 0.0 and noise > 0.0 { settings.water_force / 2.0 } else { 0.0 }
   slack = 2.0 * noise + hidden
-  Calm {
+  Baseline {
     level,
     lowest: zero_if_faint(level - slack, settings),
     highest: zero_if_faint(level + slack, settings),
@@ -142,7 +154,7 @@ pub spec fn from_rest(forces: [F32], seat: Seat) -> History {
 }
 
 // A delayed copy is read just as its lead was.
-pub proof fn calm_is_the_same(
+pub proof fn baseline_is_the_same(
   forces: [F32],
   seat: Seat,
   delay: Size,
@@ -157,10 +169,10 @@ pub proof fn calm_is_the_same(
   spec lead = from_rest(forces, 0)
   claim echo.is_pulled(now + delay, settings) == lead.is_pulled(now, settings)
   claim echo.is_past_a_crest(now + delay, settings) == lead.is_past_a_crest(now, settings)
-  claim identical(echo.calm_at(now + delay, settings), lead.calm_at(now, settings))
+  claim identical(echo.baseline_at(now + delay, settings), lead.baseline_at(now, settings))
   claim identical(
-    echo.calm_before(now + delay, is_first, zero, settings),
-    lead.calm_before(now, is_first, zero, settings),
+    echo.baseline_before(now + delay, is_first, zero, settings),
+    lead.baseline_before(now, is_first, zero, settings),
   )
 
   prove every at: Int {
@@ -173,9 +185,12 @@ pub proof fn calm_is_the_same(
     echo.has_moved(at + delay, settings) == lead.has_moved(at, settings)
   }
 
-  prove every at in -3 * samples_in(calm_ticks, settings)..now + 1 {
-    identical(echo.calm_at(at + delay, settings), lead.calm_at(at, settings))
+  prove every at in -3 * samples_in(ticks_in_a_second, settings)..now + 1 {
+    identical(echo.baseline_at(at + delay, settings), lead.baseline_at(at, settings))
   }
 
-  prove identical(echo.calms_before(now + delay, settings), lead.calms_before(now, settings))
+  prove identical(
+    echo.baselines_before(now + delay, settings),
+    lead.baselines_before(now, settings),
+  )
 }
