@@ -7,8 +7,7 @@
 // that's rounded, and not flat, is the bottom of a swing or of a pull backward.
 
 import ../tuning { Settings }
-import ./order { Extremes, extremes, greater, lesser, median_of, median_of_three, sort_forces }
-import ./ticks { ticks_in_a_second }
+import ./order { Extremes, extremes, greater, lesser, median_of_three, sort_forces }
 
 // By default a tick lasts 50 ms, so these are 0.4 s, 0.15 s and 0.2 s.
 const level_ticks = 8
@@ -39,47 +38,15 @@ pub data Air {
 }
 
 // A force, with how long, how often and how exactly the sensor has stayed near it.
-type Level { force: F32, ticks: Size = 0, stays: Size = 0, is_still: Bool = false }
+pub data Level { force: F32, ticks: Size = 0, stays: Size = 0, is_still: Bool = false }
 
-// Returns what the sensor reads in the air, when nothing is known but these readings.
-pub fn first_air(readings: [F32], noise: F32, settings: Settings) -> F32 {
-  common = commonest(readings, settings)
-  if readings.size >= ticks_in_a_second and is_calm(readings[..ticks_in_a_second], settings) {
-    calm = median_of(readings[..ticks_in_a_second])
-    return if was_a_hold(calm, common, readings, settings) { common.force } else { calm }
-  }
-
-  level = level_in_noise(common.force, readings, noise, settings) else common
-  if level.ticks < level_ticks { return 0.0 }
-  if Air { force: 0.0 }.is_flat(level, readings, settings, noise) { return level.force }
-
-  // The paddle swings, so the air doesn't show. It's taken to be 0 if that would fit.
-  at = latest_landing(readings, settings) else return common.force
-  Extremes { bottom, top } = extremes(readings, 0.0)
-  if 0.0 < -bottom < top { 0.0 } else { level_near(readings[at], readings, settings).force }
-}
+// Returns whether the sensor has spent long enough here for this to be the air.
+pub fn Level.lasts(self) -> Bool { @ticks >= level_ticks }
 
 // Returns whether there's nothing but noise in these readings.
 pub fn is_calm(readings: [F32], settings: Settings) -> Bool {
   Extremes { bottom, top } = extremes(readings, 0.0)
   top - bottom < 2.0 * settings.water_force
-}
-
-// A calm start is the air, unless the commonest level plainly is. This is stricter than `is_flat`,
-// which a noisy swing can pass in a signal and fail in its delayed copy.
-fn was_a_hold(calm: F32, common: Level, readings: [F32], settings: Settings) -> Bool {
-  // A few noisy readings can be the same by chance.
-  if common.ticks < level_ticks { return false }
-
-  lands_elsewhere = latest_landing(readings, settings) is some(at)
-    and not is_faint(level_near(readings[at], readings, settings).force - common.force, settings)
-  if lands_elsewhere or is_faint(calm - common.force, settings) { return false }
-
-  // A rounded turn has at most half of its readings within an eighth of the reach.
-  reach = lesser((calm - common.force).abs(), 3.0 * settings.water_force)
-  near = readings.count(reading => (reading - common.force).abs() < reach)
-  very_near = readings.count(reading => (reading - common.force).abs() < reach / 8.0)
-  common.is_still or 3 * very_near > 2 * near
 }
 
 // Heavy noise strays out of a level's band, so the level that's found there depends on the last
@@ -90,18 +57,18 @@ pub fn Air.after(self, readings: [F32], noise: F32, settings: Settings) -> Air {
   wide = level_in_noise(air.force, readings, noise, settings) else return air
   keeps_swinging = @swing is not none
     and air.swing is not none
-    and not air.is_flat(wide, readings, settings, noise)
+    and not wide.is_flat(air.force, readings, settings, noise)
   if keeps_swinging { air } else { Air { force: wide.force } }
 }
 
 fn Air.follow(self, readings: [F32], settings: Settings) -> Air {
   own = level_near(@force, readings, settings)
-  is_air = own.ticks >= level_ticks and (@swing is none or @is_flat(own, readings, settings))
+  is_air = own.lasts() and (@swing is none or own.is_flat(@force, readings, settings))
   if is_air { return Air { force: own.force } }
 
   landed_at = latest_landing(readings, settings)
   landing = landed_at.map(at => level_near(readings[at], readings, settings))
-  lands_flat = landing is some(level) and @is_flat(level, readings, settings)
+  lands_flat = landing is some(level) and level.is_flat(@force, readings, settings)
   may_swing = @swing is not none or not (lands_flat or @has_flat_bottom(readings, settings))
   kept = if may_swing { @follow_swing(readings, settings) } else { self }
 
@@ -115,9 +82,7 @@ fn Air.follow(self, readings: [F32], settings: Settings) -> Air {
 // One stay could be a short hold, or a drag that the jump itself made look like a landing. So the
 // sensor has to come back to a new level, or else spend most of its time there.
 fn outlasts(new: Level, own: Level, tick_count: Size) -> Bool {
-  new.ticks >= level_ticks
-    and new.ticks > 2 * own.ticks
-    and (new.stays > 1 or 2 * new.ticks > tick_count)
+  new.lasts() and new.ticks > 2 * own.ticks and (new.stays > 1 or 2 * new.ticks > tick_count)
 }
 
 // Returns the level that may be the air, when the force doesn't land on a flat one.
@@ -128,7 +93,7 @@ fn Air.fallback(self, own: Level, landing: Level?, readings: [F32], settings: Se
   is_backing = -range.bottom >= deepest_swing * range.top
     and not is_pull(extremes(readings, common.force).top, settings)
     and not (landing is some(level) and is_faint(level.force - @force, settings))
-  if (is_resting or is_backing) and @is_flat(common, readings, settings) { return common }
+  if (is_resting or is_backing) and common.is_flat(@force, readings, settings) { return common }
 
   // Once the old zero is out of reach, even a rounded landing is better.
   if @swing is none and own.ticks == 0 { landing } else { none }
@@ -136,7 +101,8 @@ fn Air.fallback(self, own: Level, landing: Level?, readings: [F32], settings: Se
 
 // A drag also goes below the zero, but it's flat.
 fn Air.has_flat_bottom(self, readings: [F32], settings: Settings) -> Bool {
-  @is_flat(level_near(extremes(readings, 0.0).bottom, readings, settings), readings, settings)
+  lowest = level_near(extremes(readings, 0.0).bottom, readings, settings)
+  lowest.is_flat(@force, readings, settings)
 }
 
 // A swing hides the zero, but a drift or a jump still moves both extremes the same way. Paddling
@@ -151,7 +117,7 @@ fn Air.follow_swing(self, readings: [F32], settings: Settings) -> Air {
 }
 
 // Returns where the force first settled, after the latest pull that it has settled from.
-fn latest_landing(readings: [F32], settings: Settings) -> Size? {
+pub fn latest_landing(readings: [F32], settings: Settings) -> Size? {
   claim if result is some(at) { at < readings.size }
 
   var landed_at: Size? = none, is_pulling = true, top = F32.min_value(), bottom = F32.max_value()
@@ -195,14 +161,14 @@ fn Air.may_be_false(self, landed_at: Size, readings: [F32], settings: Settings) 
   if is_pull(-bottom, settings) and not is_pull(top, settings) {
     // A fall that's smaller than a stroke, to where the force stayed before, is just a drag.
     earlier = level_near(readings[landed_at] + bottom, readings[..landed_at], settings)
-    if -bottom >= settings.min_peak or earlier.ticks < level_ticks { return true }
+    if -bottom >= settings.min_peak or not earlier.lasts() { return true }
   }
 
   before = latest_landing(readings[..landed_at], settings) else return false
   is_faint(readings[before] - @force, settings)
 }
 
-fn commonest(readings: [F32], settings: Settings) -> Level {
+pub fn commonest(readings: [F32], settings: Settings) -> Level {
   level_near(middle_of_fullest_band(readings, settings) else 0.0, readings, settings)
 }
 
@@ -223,18 +189,18 @@ fn middle_of_fullest_band(readings: [F32], settings: Settings) -> F32? {
 
 // Returns the level near a force, in a band that's wide enough for the noise. Returns none if the
 // usual band is wide enough, or if there's no such level.
-fn level_in_noise(force: F32, readings: [F32], noise: F32, settings: Settings) -> Level? {
+pub fn level_in_noise(force: F32, readings: [F32], noise: F32, settings: Settings) -> Level? {
   reach = lesser(1.5 * noise, settings.water_force)
   if is_faint(reach, settings) { return none }
 
   near = readings.filter(reading => (reading - force).abs() < reach)
   level = level_at(try middle_of_fullest_band(near, settings), reach, readings, settings)
-  if level.ticks >= level_ticks { level } else { none }
+  if level.lasts() { level } else { none }
 }
 
 // A second look, from the level that the first one found, makes up for starting off center. Without
 // it, a noisy signal and its delayed copy would take longer to agree.
-fn level_near(force: F32, readings: [F32], settings: Settings) -> Level {
+pub fn level_near(force: F32, readings: [F32], settings: Settings) -> Level {
   reach = settings.water_force / 2.0
   first = level_at(force, reach, readings, settings)
   if first.force == force { first } else { level_at(first.force, reach, readings, settings) }
@@ -263,17 +229,23 @@ fn level_at(force: F32, reach: F32, readings: [F32], settings: Settings) -> Leve
 
 // Tells the air from the rounded turn of a swing or a stroke, which can stay for about as long. A
 // turn is never still, and in noise it shows by lingering on its way in and out.
-fn Air.is_flat(self, level: Level, readings: [F32], settings: Settings, noise: F32 = 0.0) -> Bool {
-  if level.is_still { return true }
-  if level.ticks <= shortest_stay * level.stays { return false }
+pub fn Level.is_flat(
+  self,
+  zero: F32,
+  readings: [F32],
+  settings: Settings,
+  noise: F32 = 0.0,
+) -> Bool {
+  if @is_still { return true }
+  if @ticks <= shortest_stay * @stays { return false }
 
   // A faint swing is only rounded as far as the zero, where it meets the stroke.
-  reach = (level.force - @force).abs().clamp(settings.water_force, 2.0 * settings.water_force)
+  reach = (@force - zero).abs().clamp(settings.water_force, 2.0 * settings.water_force)
 
   // The steps between the ticks keep the answer from depending on where those fall.
   var total: F32 = 0.0, count: F32 = 0.0
   for at in 1..readings.size {
-    (from, to) = (readings[at - 1] - level.force, readings[at] - level.force)
+    (from, to) = (readings[at - 1] - @force, readings[at] - @force)
     for share in [0.0, 0.2, 0.4, 0.6, 0.8] {
       distance = (from + (to - from) * F32(share)).abs()
       if distance < reach { (total, count) = (total + distance, count + 1.0) }

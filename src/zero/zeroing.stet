@@ -8,9 +8,9 @@ import ../recording { Channel, Seat }
 import ../rules
 import ../tuning { Settings }
 import ./baseline { History, baseline_is_the_same, from_rest }
-import ./levels { first_air, is_faint, zero_if_faint }
-import ./noise { noise_is_the_same, recent_noise }
-import ./ticks { opening_ticks, samples_in, tick_reading, tick_spread }
+import ./levels { is_faint, zero_if_faint }
+import ./noise { noise_is_the_same }
+import ./opening { opening_level }
 import ./tracker { Tracker }
 
 // One seat's forces, measured from its sensor's zero.
@@ -104,22 +104,6 @@ fn starts_at_rest(channel: Channel, settings: Settings) -> Bool {
   }
 
   is_faint(channel.force(0), settings)
-}
-
-// Returns what the sensor seems to read in the air, at the start of the recording.
-pub fn opening_level(channel: Channel, settings: Settings) -> F32 {
-  spread = tick_spread(settings)
-  var readings = List<F32>()
-  for tick in 0..opening_ticks {
-    first = samples_in(tick, settings)
-    if spread.all(on => first + on < channel.sample_count()) {
-      readings.push(tick_reading(spread, on => channel.force(first + on)))
-    }
-  }
-
-  now = min(settings.zero_time, channel.sample_count() - 1)
-  noise = recent_noise(channel, 0, now, settings)
-  zero_if_faint(first_air(readings, noise, settings), settings)
 }
 
 // Each sample's zero comes only from the samples up to it, so it's the same wherever the recording
