@@ -19,52 +19,40 @@ pub data Tracker {
   timer: Timer = Timer {},
 }
 
-// A stroke has begun by the time that it shows as a pull. So while a pull is awaited, the `latest`
-// baseline is kept ready as that stroke's zero.
 pub type Phase =
-  | before_first_pull(latest: Baseline?)
+  // A stroke has begun by the time that it shows as a pull, so the `latest` baseline is kept ready
+  // as its zero. There's an `earlier` one if a first pull has been seen already, but may have been
+  // a jump.
+  | awaiting_pull(latest: Baseline?, earlier: Baseline?)
   // The sensor was first pulled at the tracker's start, from this baseline.
-  | pulled(from: Baseline)
-  // It has since been calm at another level, so what passed for that pull may have been a jump. The
-  // next pull is a first pull again.
-  | before_another_pull(from: Baseline, latest: Baseline?)
+  | pulled(Baseline)
 
-fn Phase.pulled_from(self) -> Baseline? {
+// Returns the baseline before the tracker's start, if that was a pull.
+pub fn Phase.start_baseline(self) -> Baseline? {
   match self {
-    :before_first_pull(_) => none
-    :pulled(from) | :before_another_pull(from, _) => from
-  }
-}
-
-fn Phase.latest(self) -> Baseline? {
-  match self {
-    :pulled(_) => none
-    :before_first_pull(latest) | :before_another_pull(_, latest) => latest
-  }
-}
-
-fn Phase.with_latest(self, latest: Baseline) -> Phase {
-  match self {
-    :before_first_pull(_) => :before_first_pull(latest)
-    :pulled(_) => self
-    :before_another_pull(from, _) => :before_another_pull(from, latest)
+    :awaiting_pull(_, earlier) => earlier
+    :pulled(baseline) => baseline
   }
 }
 
 pub fn Tracker.new(start: Size, zero: F32) -> Tracker {
-  Tracker { start, phase: :before_first_pull(none), air: Air { force: zero } }
+  Tracker { start, phase: :awaiting_pull(none, none), air: Air { force: zero } }
 }
 
 // A faint level counts as 0, so that a good sensor's noise doesn't move its edges.
 pub fn Tracker.level(self, settings: Settings) -> F32 {
   zero = zero_if_faint(@air.force, settings)
-  if @phase.latest() is some(baseline) and baseline.allows(zero) { baseline.level } else { zero }
+  if @phase is :awaiting_pull(some(latest), _) and latest.allows(zero) {
+    latest.level
+  } else {
+    zero
+  }
 }
 
 pub fn Tracker.step(edit self, history: History, now: Size, settings: Settings) {
   require now < history.channel.sample_count()
 
-  if @phase is not :pulled(_) { @watch_for_pull(history, now, settings) }
+  if @phase is :awaiting_pull(_, _) { @watch_for_pull(history, now, settings) }
   if now > @start + settings.max_dip {
     @timer = @timer.after(history.channel.force(now), settings)
     if @timer.since_check == 0 { @check(history, now, settings) }
@@ -74,13 +62,14 @@ pub fn Tracker.step(edit self, history: History, now: Size, settings: Settings) 
 fn Tracker.watch_for_pull(edit self, history: History, now: Size, settings: Settings) {
   require now < history.channel.sample_count()
 
+  earlier = @phase.start_baseline()
   if history.is_pulled(now, settings) {
     zero = zero_if_faint(@air.force, settings)
-    baseline = history.baseline_before(now, @phase is :before_first_pull(_), zero, settings)
+    baseline = history.baseline_before(now, earlier is none, zero, settings)
     air = if baseline.allows(zero) { Air { force: baseline.level } } else { @air }
     self = Tracker { start: now, phase: :pulled(baseline), air }
   } else if history.is_past_a_crest(now, settings) {
-    @phase = @phase.with_latest(history.baseline_at(now, settings))
+    @phase = :awaiting_pull(history.baseline_at(now, settings), earlier)
   }
 }
 
@@ -90,12 +79,13 @@ fn Tracker.check(edit self, history: History, now: Size, settings: Settings) {
   readings = @window(history, now, settings)
   noise = recent_noise(history.channel, @start, now, settings)
   @air = @air.after(readings, noise, settings)
-  if @phase is :pulled(from) and is_calm_elsewhere(from, readings, settings) {
-    @phase = :before_another_pull(from, none)
+  if @phase is :pulled(baseline) and is_calm_elsewhere(baseline, readings, settings) {
+    @phase = :awaiting_pull(none, baseline)
   }
 }
 
-// The calm has to last for over a second, or a jump before it would pass for the next pull too.
+// If the sensor is calm at 10 N or more from its baseline, what passed for the first pull may have
+// been a jump. That has to be over a second ago, or it would pass for the next pull too.
 fn is_calm_elsewhere(baseline: Baseline, readings: [F32], settings: Settings) -> Bool {
   require readings.size > 0
 
@@ -107,7 +97,7 @@ fn is_calm_elsewhere(baseline: Baseline, readings: [F32], settings: Settings) ->
 pub fn Tracker.window(self, history: History, now: Size, settings: Settings) -> List<F32> {
   require now < history.channel.sample_count()
 
-  (spread, baseline) = (tick_spread(settings), @phase.pulled_from())
+  (spread, baseline) = (tick_spread(settings), @phase.start_baseline())
   List.filled_by(window_ticks, tick => {
     last = now - samples_in(window_ticks - 1 - tick, settings)
     tick_reading(spread, back => history.recalled(last - back, @start, baseline, settings))

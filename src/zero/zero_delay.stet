@@ -141,7 +141,7 @@ proof fn step_is_delayed(
   )
 
   spec zero = zero_if_faint(tracker.air.force, settings)
-  spec is_first = tracker.phase is :before_first_pull(_)
+  spec is_first = tracker.phase.start_baseline() is none
   baseline_is_the_same(forces, seat, delay, now, is_first, zero, settings)
   window_is_the_same(forces, seat, delay, tracker, now, settings)
   noise_is_the_same(forces, seat, delay, tracker.start, now, settings)
