@@ -1,27 +1,16 @@
-// Tells which level is the air, in a sensor's latest readings. There's one reading for each tick,
-// in order of time.
-//
-// The air needn't be the lowest level, which may be a pull backward, or the commonest, which may be
-// a load or the clipped top of a stroke. So the air stays with its level until the sensor has all
-// but left it. It's then looked for at the landing, where the force settles after a pull. A landing
-// that's rounded, and not flat, is the bottom of a swing or of a pull backward.
+// Measures the levels that a sensor stays at. Here and in the modules that build on this one,
+// `readings` has a reading for each tick, in order of time.
 
 import ../tuning { Settings }
-import ./order { Extremes, extremes, greater, lesser, median_of_three, sort_forces }
+import ./order { Extremes, extremes, greater, lesser, sort_forces }
 
 // By default a tick lasts 50 ms, so these are 0.4 s, 0.15 s and 0.2 s.
 const level_ticks = 8
-const shortest_stay = 3
+pub const shortest_stay = 3
 const air_before_a_load = 4
 
-// Flat tops look like the air between pulls backward. They're taken for that only if the force goes
-// below the zero by this share of their height, which is further than a swing does.
-const deepest_swing: F32 = 0.4
-
-// These are shares of `water_force`. A quiet sensor is still to within 0.2 N, and 3 N of noise
-// leaves the readings of a short stay within 15 N of each other.
+// As a share of `water_force`, a quiet sensor is still to within 0.2 N.
 const still_share: F32 = 0.02
-const settled_share: F32 = 1.5
 
 // The readings within some reach of a rounded turn average about a third of that reach from it,
 // however fast the turn is. Those near the air average a tenth to a fifth, with noise.
@@ -30,142 +19,18 @@ const flat_share: F32 = 0.22
 // That allows for noise of this share of `water_force`. Any more adds about two fifths of itself.
 const light_noise_share: F32 = 0.4
 
-// What a sensor is taken to read in the air.
-pub data Air {
-  force: F32,
-  // While the sensor only swings through that force, these are the extremes that it began with.
-  swing: Extremes? = none,
-}
-
 // A force, with how long, how often and how exactly the sensor has stayed near it.
 pub data Level { force: F32, ticks: Size = 0, stays: Size = 0, is_still: Bool = false }
 
 // Returns whether the sensor has spent long enough here for this to be the air.
 pub fn Level.lasts(self) -> Bool { @ticks >= level_ticks }
 
+pub fn Level.fills_most_of(self, readings: [F32]) -> Bool { 2 * @ticks > readings.size }
+
 // Returns whether there's nothing but noise in these readings.
 pub fn is_calm(readings: [F32], settings: Settings) -> Bool {
   Extremes { bottom, top } = extremes(readings, 0.0)
   top - bottom < 2.0 * settings.water_force
-}
-
-// Heavy noise strays out of a level's band, so the level that's found there depends on the last
-// one, and can even seem to have been left. A signal and its delayed copy would then be slow to
-// agree. So in such noise the air is read again, from a wider band.
-pub fn Air.after(self, readings: [F32], noise: F32, settings: Settings) -> Air {
-  air = @follow(readings, settings)
-  wide = level_in_noise(air.force, readings, noise, settings) else return air
-  keeps_swinging = @swing is not none
-    and air.swing is not none
-    and not wide.is_flat(air.force, readings, settings, noise)
-  if keeps_swinging { air } else { Air { force: wide.force } }
-}
-
-fn Air.follow(self, readings: [F32], settings: Settings) -> Air {
-  own = level_near(@force, readings, settings)
-  is_air = own.lasts() and (@swing is none or own.is_flat(@force, readings, settings))
-  if is_air { return Air { force: own.force } }
-
-  landed_at = latest_landing(readings, settings)
-  landing = landed_at.map(at => level_near(readings[at], readings, settings))
-  lands_flat = landing is some(level) and level.is_flat(@force, readings, settings)
-  may_swing = @swing is not none or not (lands_flat or @has_flat_bottom(readings, settings))
-  kept = if may_swing { @follow_swing(readings, settings) } else { self }
-
-  if landed_at is some(at) and @may_be_false(at, readings, settings) { return kept }
-
-  rival = if lands_flat { landing } else { kept.fallback(own, landing, readings, settings) }
-  new = rival else return kept
-  if outlasts(new, own, readings.size) { Air { force: new.force } } else { kept }
-}
-
-// One stay could be a short hold, or a drag that the jump itself made look like a landing. So the
-// sensor has to come back to a new level, or else spend most of its time there.
-fn outlasts(new: Level, own: Level, tick_count: Size) -> Bool {
-  new.lasts() and new.ticks > 2 * own.ticks and (new.stays > 1 or 2 * new.ticks > tick_count)
-}
-
-// Returns the level that may be the air, when the force doesn't land on a flat one.
-fn Air.fallback(self, own: Level, landing: Level?, readings: [F32], settings: Settings) -> Level? {
-  common = commonest(readings, settings)
-  range = @swing else extremes(readings, @force)
-  is_resting = landing is none and @swing is none and 2 * common.ticks > readings.size
-  is_backing = -range.bottom >= deepest_swing * range.top
-    and not is_pull(extremes(readings, common.force).top, settings)
-    and not (landing is some(level) and is_faint(level.force - @force, settings))
-  if (is_resting or is_backing) and common.is_flat(@force, readings, settings) { return common }
-
-  // Once the old zero is out of reach, even a rounded landing is better.
-  if @swing is none and own.ticks == 0 { landing } else { none }
-}
-
-// A drag also goes below the zero, but it's flat.
-fn Air.has_flat_bottom(self, readings: [F32], settings: Settings) -> Bool {
-  lowest = level_near(extremes(readings, 0.0).bottom, readings, settings)
-  lowest.is_flat(@force, readings, settings)
-}
-
-// A swing hides the zero, but a drift or a jump still moves both extremes the same way. Paddling
-// harder moves them apart.
-fn Air.follow_swing(self, readings: [F32], settings: Settings) -> Air {
-  now = extremes(readings, @force)
-  first = @swing else now
-  both_moved = median_of_three(0.0, now.bottom - first.bottom, now.top - first.top)
-  shift = zero_if_faint(both_moved, settings)
-  swings_through = min(shift - now.bottom, now.top - shift) >= settings.water_force
-  Air { force: @force + shift, swing: if swings_through { first } else { none } }
-}
-
-// Returns where the force first settled, after the latest pull that it has settled from.
-pub fn latest_landing(readings: [F32], settings: Settings) -> Size? {
-  claim if result is some(at) { at < readings.size }
-
-  var landed_at: Size? = none, is_pulling = true, top = F32.min_value(), bottom = F32.max_value()
-  for at in 0..readings.size - shortest_stay + 1 {
-    force = readings[at]
-    (top, bottom) = (greater(top, force), lesser(bottom, force))
-    if is_pull(force - bottom, settings) {
-      (is_pulling, top, bottom) = (true, force, force)
-    } else if is_pulling {
-      next = extremes(readings[at..at + shortest_stay], force)
-      spread = next.top - next.bottom
-      if is_pull(top - force, settings) and spread < settled_share * settings.water_force {
-        (is_pulling, landed_at) = (false, at + shortest_stay - 1)
-      } else if is_faint(spread, settings) {
-        // A fall is measured from the last level, or two small ones could add up to a pull.
-        top = force
-      }
-    }
-  }
-
-  // A slow stroke seems to settle while it's still on its way down.
-  for at in max(try landed_at, 1)..readings.size - 1 {
-    if not [at - 1, at].all(from => is_gentle_fall(readings[from] - readings[from + 1], settings)) {
-      return at
-    }
-  }
-
-  readings.size - 1
-}
-
-fn is_gentle_fall(fall: F32, settings: Settings) -> Bool {
-  settings.water_force / 4.0 <= fall < settings.water_force
-}
-
-// The jump itself can pass for a pull, and make a landing of a drag or a stroke's top. So the first
-// landing after one at the old zero isn't trusted, and nor is one that the force only falls from.
-fn Air.may_be_false(self, landed_at: Size, readings: [F32], settings: Settings) -> Bool {
-  require landed_at < readings.size
-
-  Extremes { bottom, top } = extremes(readings[landed_at..], readings[landed_at])
-  if is_pull(-bottom, settings) and not is_pull(top, settings) {
-    // A fall that's smaller than a stroke, to where the force stayed before, is just a drag.
-    earlier = level_near(readings[landed_at] + bottom, readings[..landed_at], settings)
-    if -bottom >= settings.min_peak or not earlier.lasts() { return true }
-  }
-
-  before = latest_landing(readings[..landed_at], settings) else return false
-  is_faint(readings[before] - @force, settings)
 }
 
 pub fn commonest(readings: [F32], settings: Settings) -> Level {
@@ -255,8 +120,6 @@ pub fn Level.is_flat(
   extra_noise = greater(noise - light_noise_share * settings.water_force, 0.0)
   total < (flat_share * reach + 0.4 * extra_noise) * count
 }
-
-fn is_pull(rise: F32, settings: Settings) -> Bool { rise >= settings.min_peak / 2.0 }
 
 pub fn is_faint(force: F32, settings: Settings) -> Bool { force.abs() < settings.water_force / 2.0 }
 

@@ -2,9 +2,8 @@
 
 import ../recording { Channel }
 import ../tuning { Settings }
-import ./levels {
-  Level, commonest, is_calm, is_faint, latest_landing, level_in_noise, level_near, zero_if_faint,
-}
+import ./landing { latest_landing }
+import ./levels { Level, commonest, is_calm, is_faint, level_in_noise, zero_if_faint }
 import ./noise { recent_noise }
 import ./order { Extremes, extremes, lesser, median_of }
 import ./ticks { opening_ticks, samples_in, tick_reading, tick_spread, ticks_in_a_second }
@@ -54,8 +53,8 @@ fn was_a_hold(calm: F32, common: Level, readings: [F32], settings: Settings) -> 
 }
 
 fn lands_away_from(force: F32, readings: [F32], settings: Settings) -> Bool {
-  landing = landing_force(readings, settings) else return false
-  not is_faint(landing - force, settings)
+  landing = latest_landing(readings, settings) else return false
+  not is_faint(landing.level.force - force, settings)
 }
 
 // This is stricter than `Level.is_flat`, which a noisy swing can pass in a signal and fail in its
@@ -81,12 +80,7 @@ fn busy_opening(readings: [F32], noise: F32, settings: Settings) -> F32 {
 // A swing hides the air. It's taken to be 0 if that's between the swing's bottom and the middle of
 // the readings, and otherwise that bottom. Returns none if the force never lands.
 fn guess_among_swings(readings: [F32], settings: Settings) -> F32? {
-  landing = try landing_force(readings, settings)
+  landing = try latest_landing(readings, settings)
   Extremes { bottom, top } = extremes(readings, 0.0)
-  if 0.0 < -bottom < top { 0.0 } else { landing }
-}
-
-fn landing_force(readings: [F32], settings: Settings) -> F32? {
-  at = try latest_landing(readings, settings)
-  level_near(readings[at], readings, settings).force
+  if 0.0 < -bottom < top { 0.0 } else { landing.level.force }
 }

@@ -1,8 +1,9 @@
 // Follows what a sensor reads in the air, a sample at a time.
 
 import ../tuning { Settings }
+import ./air { Air }
 import ./baseline { Baseline, History }
-import ./levels { Air, is_calm, zero_if_faint }
+import ./levels { is_calm, zero_if_faint }
 import ./noise { recent_noise }
 import ./order { median_of }
 import ./ticks {
