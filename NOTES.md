@@ -1,7 +1,7 @@
 # Notes
 
 ## Open questions
-None.
+- **May trimming a noisy recording move an edge by a sample?** It does, rarely, since the zero is read from other samples. The drawn test of trimming says that it mustn't, so it fails on a few of its inputs, and one of those is a plain test beside it. Stet's draws change with the numbers in the code, so an unrelated edit can bring one up. Either the zero or that test has to change, and the ticket that found this allowed neither.
 
 ## Rules that must always hold
 1. A stroke is paired with at most one lead stroke, and never across more than half a stroke period. A rest is never taken for a period.

@@ -423,6 +423,17 @@ test "trimming a recording may drop a stroke at an end, but doesn't change one" 
   }
 }
 
+// The test above once drew this input, and fails on it. NOTES.md has the open question.
+test "in noise, trimming can move the zero a little, and so an edge by a sample" {
+  resting = Effort { extra_force: 0, dip: 0, knock: none, recovery: :rest }
+  forces = rough_lead([resting, Effort { ..resting, recovery: :side_change }], 8, 1567132377).forces
+  whole = analyze(forces, usual).seats[0].strokes[4]
+  kept = analyze(forces[6 * 674..6 * 1200], usual).seats[0].strokes[0]
+  expect (whole.entry, whole.exit) == (1034, 1076)
+  expect (674 + kept.entry, 674 + kept.exit) == (1033, 1076)
+  expect (kept.peak - whole.peak).abs() < 1.0
+}
+
 // How one of a seat's strokes differs from the lead's.
 type Habit { lag: Lag, length: Length, slope: u8 }
 type Lag = Int where -6 <= it <= 6
