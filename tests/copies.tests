@@ -4,7 +4,7 @@ import /paddle { analyze }
 import /src/seat_report { SeatReport }
 import /src/tuning { default_settings }
 
-import ./crew { arch }
+import ./support/shapes { arch }
 
 // Strokes from `start` on, with a swing after each. The noise is whole, and up to `noise` each way.
 type Sensor {

@@ -7,6 +7,9 @@ import /src/marks { Mark, MarkKind }
 import /src/sides { Side }
 import /src/tuning { Settings, default_settings }
 
+import ./support/crew { Crew }
+import ./support/shapes { flat }
+
 const settings = Settings { ..default_settings(100), shape_points: 5 }
 
 // The second and third seats take this stroke, unless they skip it. The fourth is the lead,
@@ -34,22 +37,19 @@ fn entry_of(index: Int, beats: [Beat]) -> Int { 350 + beats[..index].sum(beat =>
 
 // Each stroke is a steady pull, on a sensor with a zero of its own.
 fn recording_of(beats: [Beat]) -> List<F32> {
-  var forces = List.filled_by(6 * (entry_of(beats.size, beats) + 100), at => F32(at % 6 * -20))
+  var crew = Crew.idle(entry_of(beats.size, beats) + 100)
+  for seat in 0..6 { crew.shift(seat, -20 * seat) }
   for index, beat in beats {
     entry = entry_of(index, beats)
-    pull(edit forces, 0, entry, 40, 200.0)
-    pull(edit forces, 3, entry + 7, 40, 200.0)
+    crew.add(0, entry, flat(200.0))
+    crew.add(3, entry + 7, flat(200.0))
     if beat.skip == skipped { continue }
     for seat in [1, 2] {
-      pull(edit forces, seat, entry + beat.lag, beat.length, beat.force())
+      crew.add(seat, entry + beat.lag, flat(beat.force(), beat.length + 1))
     }
   }
 
-  forces
-}
-
-fn pull(edit forces: List<F32>, seat: Int, entry: Int, length: Int, force: F64) {
-  for sample in entry..=entry + length { forces[6 * sample + seat] += F32(force) }
+  crew.forces
 }
 
 fn marks_in(forces: [F32], drawn: [(u16, MarkKind)]) -> List<Mark> {

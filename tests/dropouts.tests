@@ -2,7 +2,9 @@
 
 import /src/detection { Stroke }
 
-import ./crew { Crew, arch, expect_counted_within, expect_peaks, plain }
+import ./support/checks { expect_counted_within, expect_peaks }
+import ./support/crew { Crew }
+import ./support/shapes { arch, flat, plain }
 
 test "three short dropouts don't split a stroke, whoever has them" {
   var crew = Crew(plain())
@@ -62,7 +64,7 @@ test "no dropouts inside a stroke change it, if the readings between them are lo
   var at = crew.starts[0] + (50 + Int(start)) / step
   for index, length in lengths {
     if at + length > crew.starts[0] + 750 / step { break }
-    crew.draw(1, at, List.filled(length, if reads_0 { 0.0 } else { F64(zero) }))
+    crew.draw(1, at, flat(if reads_0 { 0.0 } else { F64(zero) }, length))
     at += length + max(length, lengths.get(index + 1) else 0) + dropouts[index].spare.ceil_div(step)
   }
 

@@ -1,6 +1,8 @@
 // A sensor's zero jumps, while a paddler who is on time goes on paddling.
 
-import ./crew { Crew, arch, clipped, expect_counted_within }
+import ./support/checks { expect_counted_within }
+import ./support/crew { Crew }
+import ./support/shapes { arch, clipped, flat, rounded }
 
 fn clipping_crew() -> Crew { Crew(clipped(arch(250.0), 150.0)) }
 
@@ -42,10 +44,10 @@ test "any jump is followed within 3 s, however flat the strokes are and wherever
   if load is some(force) and (after + force - before).abs() < 10 { return }
 
   load_length = if load is none { 0 } else { air }
-  stroke = clipped(arch(250.0, length), F64(limit)).map(force => force.round())
+  stroke = rounded(clipped(arch(250.0, length), F64(limit)))
   var crew = Crew(stroke, count: 16, period: length + air + load_length)
   for seat in 0..2 {
-    crew.draw_in_each(seat, -load_length, List.filled(load_length, F64(load else 0)))
+    crew.draw_in_each(seat, -load_length, flat(F64(load else 0), load_length))
   }
 
   jump = crew.starts[3] + Int(phase)
@@ -73,7 +75,7 @@ test "an uneven paddler's clipped strokes are found again after a jump, in noise
 
 test "a jump is followed under slow, gentle strokes" {
   (peak, length, period) = each((70.0, 120, 180), (60.0, 140, 220))
-  var crew = Crew(arch(peak, length).map(force => force.round()), count: 12, period: period)
+  var crew = Crew(rounded(arch(peak, length)), count: 12, period: period)
   jump = 1000 + 10 * each(0..22)
   crew.shift(1, each(-40, 15, 100), from: jump)
   seats = crew.seats()
@@ -84,16 +86,15 @@ test "a jump is followed under slow, gentle strokes" {
 test "a jump doesn't make a drag the zero, even where the tops of the strokes used to be" {
   (length, drag, before, after, jump) = each((65, -5.0, -70, -5, 1019), (40, -25.0, -81, 0, 895))
   var crew = Crew(clipped(arch(250.0, length), 60.0), count: 16, period: length + 50)
-  crew.draw_in_each(1, -25, List.filled(25, drag))
+  crew.draw_in_each(1, -25, flat(drag, 25))
   crew.shift(1, before)
   crew.shift(1, after - before, from: jump)
   expect crew.seats()[1].strokes.last_items(8).all(stroke => stroke.peak == 60.0)
 }
 
 test "the search for the calm before a pull doesn't go back into a stroke, after a jump" {
-  var crew =
-    Crew(clipped(arch(250.0, 85), 85.0).map(force => force.round()), count: 16, period: 185)
-  crew.draw_in_each(1, -50, List.filled(50, 2.0))
+  var crew = Crew(rounded(clipped(arch(250.0, 85), 85.0)), count: 16, period: 185)
+  crew.draw_in_each(1, -50, flat(2.0, 50))
   crew.shift(1, 85)
   crew.shift(1, -75, from: 1055)
   strokes = crew.seats()[1].strokes
@@ -102,7 +103,7 @@ test "the search for the calm before a pull doesn't go back into a stroke, after
 
 test "a jump at a slow pace doesn't make a drag pass for a swing" {
   var crew = Crew(clipped(arch(250.0, 59), 60.0), count: 12, period: 179)
-  crew.draw_in_each(1, -60, List.filled(60, -11.0))
+  crew.draw_in_each(1, -60, flat(-11.0, 60))
   crew.shift(1, 5)
   crew.shift(1, 25, from: 1100)
   expect crew.seats()[1].strokes.last_items(6).all(stroke => stroke.peak == 60.0)
@@ -110,24 +111,24 @@ test "a jump at a slow pace doesn't make a drag pass for a swing" {
 
 test "a strong drag doesn't delay a jump, by making the air look like a stroke's top" {
   var crew = Crew(clipped(arch(250.0, 41), 60.0), count: 12, period: 179)
-  crew.draw_in_each(1, -69, List.filled(69, -25.0))
+  crew.draw_in_each(1, -69, flat(-25.0, 69))
   crew.shift(1, -5, from: 1272)
   expect crew.seats()[1].strokes.last_items(6).all(stroke => stroke.peak == 60.0)
 }
 
 test "a faint jump in a short spell of air doesn't make flat tops and a drag pass for backing" {
-  stroke = clipped(arch(250.0, 77), 60.0).map(force => force.round())
+  stroke = rounded(clipped(arch(250.0, 77), 60.0))
   var crew = Crew(stroke, count: 16, period: 127)
-  crew.draw_in_each(1, -25, List.filled(25, -20.0))
+  crew.draw_in_each(1, -25, flat(-20.0, 25))
   crew.shift(1, 195)
   crew.shift(1, -4, from: 1094)
   expect crew.seats()[1].strokes.size == 16
 }
 
 test "a strong drag at a slow pace can delay a jump by a stroke" {
-  stroke = clipped(arch(250.0, 40), 60.0).map(force => force.round())
+  stroke = rounded(clipped(arch(250.0, 40), 60.0))
   var crew = Crew(stroke, count: 16, period: 180)
-  for seat in 0..6 { crew.draw_in_each(seat, -70, List.filled(70, -50.0)) }
+  for seat in 0..6 { crew.draw_in_each(seat, -70, flat(-50.0, 70)) }
   crew.shift(1, 5, from: 1093)
   seat = crew.seats()[1]
   crew.expect_on_time(seat)

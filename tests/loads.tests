@@ -1,9 +1,11 @@
 // A paddler who is on time has a load or a drag on the blade before every catch.
 
-import ./crew { Crew, expect_peaks, plain }
+import ./support/checks { expect_peaks }
+import ./support/crew { Crew }
+import ./support/shapes { flat, plain }
 
 fn Crew.load(edit self, force: Int, length: Int) {
-  @draw_in_each(1, -length, List.filled(length, F64(force)))
+  @draw_in_each(1, -length, flat(F64(force), length))
 }
 
 // The third seat has the same 3 N of noise, but no load. A wrong zero shows in a stroke's peak.
@@ -51,7 +53,7 @@ test "noise doesn't make a load or a drag the zero" {
 test "a long, light load before the first stroke isn't the zero" {
   var crew = Crew(plain(), count: 5)
   (load, length) = (each(-20.0, -6.0, 5.0, 9.0, 20.0), each(50, 80, 120, 150))
-  crew.draw(1, 500 - length, List.filled(length, load))
+  crew.draw(1, 500 - length, flat(load, length))
   crew.shift(1, each(0, 50))
   seat = crew.seats()[1]
   crew.expect_on_time(seat)
@@ -78,7 +80,7 @@ test "no load or drag changes a stroke, however faint it is and wherever the kno
   crew.load(load, length)
   for beat, knock in knocks {
     if knock is some(it) {
-      crew.draw(1, crew.starts[beat] + it.at, List.filled(it.length, F64(it.force)))
+      crew.draw(1, crew.starts[beat] + it.at, flat(F64(it.force), it.length))
     }
   }
 

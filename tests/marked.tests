@@ -2,32 +2,36 @@
 
 import /paddle { Report, analyze, analyze_marked }
 import /src/averaging { Average }
-import /src/fixtures { change_at, draw_stroke, left_at, letters, overall, right_at, shown }
+import /src/fixtures { change_at, left_at, letters, right_at }
 import /src/marks { BadMark, Mark }
 import /src/pauses { Pause }
 import /src/recording { BadRecording }
 import /src/tuning { default_settings }
 
+import ./support/checks { overall, shown }
+import ./support/crew { Crew }
+import ./support/shapes { plain }
+
 const usual = default_settings(100)
 
 // The lead takes four runs of six strokes, apart from any that it skips.
-fn four_runs(lead_skips: [Int] = []) -> List<F32> {
-  var forces = List.filled(6 * 4000, F32(0))
+fn four_runs(lead_skips: [Int] = []) -> Crew {
+  var crew = Crew.idle(4000)
   for beat in 0..24 {
     (run_start, moved) = [(500, -4), (1150, 5), (2500, -13), (3150, 14)][beat / 6]
     for seat, lag in [0, moved, moved, 7, 0, 0] {
       if seat == 0 and lead_skips.has(beat) or seat == 5 and beat == 14 { continue }
-      draw_stroke(edit forces, seat, run_start + 100 * (beat % 6) + lag)
+      crew.draw(seat, run_start + 100 * (beat % 6) + lag, plain())
     }
   }
 
-  forces
+  crew
 }
 
-fn marked(marks: [Mark]) -> Report { analyze_marked(four_runs(), marks, usual) }
+fn marked(marks: [Mark]) -> Report { four_runs().report(marks) }
 
 // The lead alone lacks its stroke at 1350.
-fn marked_with_a_miss(marks: [Mark]) -> Report { analyze_marked(four_runs([8]), marks, usual) }
+fn marked_with_a_miss(marks: [Mark]) -> Report { four_runs([8]).report(marks) }
 
 // Shows a seat's three averages in each piece.
 fn by_piece(report: Report, seat: Int) -> List<Text> {
@@ -36,7 +40,7 @@ fn by_piece(report: Report, seat: Int) -> List<Text> {
 }
 
 test "a call without marks means that there are none" {
-  expect analyze(four_runs(), usual) == marked([])
+  expect analyze(four_runs().forces, usual) == marked([])
 }
 
 test "a mark that's outside the recording or out of order is refused, with its index" {
@@ -79,9 +83,9 @@ test "a marked change takes the place of the lead's miss" {
 }
 
 test "the lead's miss stays, if the change that's marked in it was found in the next gap" {
-  report = analyze_marked(four_runs([4]), [change_at(900)], usual)
+  report = four_runs([4]).report([change_at(900)])
   expect report.pauses[..2].map(pause => pause.kind) == [:lead_missed, :side_change]
-  expect report == analyze(four_runs([4]), usual)
+  expect report == four_runs([4]).report()
 }
 
 test "without marks, no side is known" {
@@ -147,7 +151,7 @@ test "a piece without a mark has no average for either side" {
 
 test "the lead's miss doesn't end a piece, even if it's as long as a rest" {
   expect marked_with_a_miss([]).pieces.map(piece => piece.stroke_count) == [11, 12]
-  expect analyze(four_runs([1, 2, 3]), usual).pieces.map(piece => piece.stroke_count) == [9, 12]
+  expect four_runs([1, 2, 3]).report().pieces.map(piece => piece.stroke_count) == [9, 12]
 }
 
 test "a delayed copy has its exact lag in all nine averages" {
@@ -166,17 +170,14 @@ test "a delayed copy has its exact lag in all nine averages" {
 }
 
 test "a mark for a stroke that has no row gives its side to the first that has one" {
-  var forces = List.filled(6 * 4000, F32(0))
-  for start in [100, 200] + List.filled_by(22, beat => 350 + 100 * beat) {
-    for seat in 0..6 { draw_stroke(edit forces, seat, start) }
-  }
-
+  starts = [100, 200] + List.filled_by(22, beat => 350 + 100 * beat)
+  var crew = Crew.together(plain(), starts, 4000)
   marks = [left_at(0), change_at(300)]
-  expect letters(analyze_marked(forces, marks, usual).sides) == "LL" + "R".repeat(22)
+  expect letters(crew.report(marks).sides) == "LL" + "R".repeat(22)
 
   // With this zero, the lead's strokes in the first 3 s are left out.
-  for sample in 0..4000 { forces[6 * sample] += 20.0 }
-  report = analyze_marked(forces, marks, usual)
+  crew.shift(0, 20)
+  report = crew.report(marks)
   expect letters(report.sides) == "L".repeat(22)
   expect report.pauses == []
 }

@@ -1,20 +1,8 @@
 // A paddler or the crew breaks the rhythm, or a sensor dies.
 
-import /paddle { analyze }
-import /src/seat_report { SeatReport }
-import /src/timing { Timing }
-import /src/tuning { default_settings }
-
-import ./crew { Crew, plain }
-
-table letter(timing: Timing) -> Str {
-  :counted(_)      => "c"
-  :beside_pause(_) => "b"
-  :missed          => "m"
-  :cut_off         => "x"
-}
-
-fn rows(seat: SeatReport) -> Text { seat.timings.map(timing => letter(timing)).join("") }
+import ./support/checks { rows }
+import ./support/crew { Crew }
+import ./support/shapes { plain }
 
 // Everyone takes 30 plain strokes. This seat takes each with its own lag, or lacks it.
 fn crew_with(seat: Int, lag_at: fn(Int) -> Int?) -> Crew {
@@ -28,8 +16,7 @@ fn crew_with(seat: Int, lag_at: fn(Int) -> Int?) -> Crew {
 }
 
 test "a pause just after a seat's first stroke costs that stroke too, and isn't listed" {
-  crew = crew_with(1, beat => if beat is 1 | 2 { none } else { 0 })
-  report = analyze(crew.forces, default_settings(100))
+  report = crew_with(1, beat => if beat is 1 | 2 { none } else { 0 }).report()
   expect rows(report.seats[1]) == "bmmb" + "c".repeat(26)
   expect report.pauses == []
 }
@@ -62,16 +49,16 @@ test "a dead sensor shows as misses, or on the lead as no rows" {
 }
 
 test "a rest is the lead's miss if it takes one more stroke, and the steerer paddles on" {
-  var crew = Crew([], count: 80)
+  var crew = Crew.idle(9000)
   steerer_rests = each(false, true)
   for seat in 0..6 {
     for beat in 0..80 {
       is_resting = 10 <= beat < 70 and (seat, beat) != (0, 10) and (seat < 5 or steerer_rests)
-      if not is_resting { crew.draw(seat, crew.starts[beat], plain()) }
+      if not is_resting { crew.draw(seat, 500 + 100 * beat, plain()) }
     }
   }
 
-  report = analyze(crew.forces, default_settings(100))
+  report = crew.report()
   expect report.pauses.map(pause => (pause.kind, pause.after_stroke))
     == [(if steerer_rests { :rest } else { :lead_missed }, 10)]
   expect report.pieces.map(piece => Int(piece.stroke_count))

@@ -1,6 +1,8 @@
 // A sensor feels the paddle swing forward in the air, as a force backward.
 
-import ./crew { Crew, arch, clipped, expect_counted_within }
+import ./support/checks { expect_counted_within }
+import ./support/crew { Crew }
+import ./support/shapes { arch, clipped, flat, rounded }
 
 // Fills the time from each stroke's end to the next one's start, or as long after the last.
 fn Crew.swing(edit self, seat: Int, depth: F64, stroke_length: Int = 60) {
@@ -25,7 +27,7 @@ test "a swing doesn't lose or move a stroke, whoever has it" {
 
 test "a quick swing isn't the zero, even beside steep strokes" {
   (peak, length, air) = each((153.0, 44, 26), (300.0, 42, 43))
-  stroke = clipped(arch(1.5 * peak, length), peak).map(force => force.round())
+  stroke = rounded(clipped(arch(1.5 * peak, length), peak))
   var crew = Crew(stroke, count: 12, period: length + air)
   crew.swing(1, 25.0, length)
   crew.shift(1, -101)
@@ -54,7 +56,7 @@ test "no swing changes a stroke, at any strength, pace or zero" (
   if clips and 5 * depth >= 2 * peak { return }
 
   stroke = clipped(arch(F64(peak) * if clips { 1.5 } else { 1.0 }, length), F64(peak))
-  var crew = Crew(stroke.map(force => force.round()), count: 12, period: length + air)
+  var crew = Crew(rounded(stroke), count: 12, period: length + air)
   crew.swing(1, F64(depth), length)
   crew.shift(1, zero)
   seats = crew.seats()
@@ -98,7 +100,7 @@ test "a swing that deepens as the paddler pulls harder isn't a drift" {
 test "a short hold among the swings isn't the zero" {
   var crew = Crew(arch(200.0))
   crew.swing(1, 30.0)
-  crew.draw(1, 1460, List.filled(100, each(-80.0, 20.0)))
+  crew.draw(1, 1460, flat(each(-80.0, 20.0), 100))
   seats = crew.seats()
   expect seats[1].strokes == seats[0].strokes[..10] + seats[0].strokes[11..]
 }

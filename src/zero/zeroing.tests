@@ -1,3 +1,5 @@
+import /tests/support/shapes { plain_force }
+
 import ../tuning { default_settings }
 
 fn steady(force: Int, samples: Int) -> List<Int> { List.filled(samples, force) }
@@ -30,7 +32,7 @@ test "a jump is followed within 2.6 s at rest" (before: Zero, after: Zero, rest:
 
 test "a jump is followed within 3 s while paddling" (before: Zero, after: Zero, phase: u8) {
   jump = 300 + Int(phase)
-  pull = List.filled_by(1000, i => (10 * min(i % 100, 50 - i % 100)).clamp(0, 200))
+  pull = List.filled_by(1000, i => plain_force(i % 100))
   found = zeros(List.filled_by(1000, i => pull[i] + if i < jump { before } else { after }))
 
   // A stroke that has begun by then keeps the zero that it had.
@@ -76,14 +78,14 @@ test "a hold that opens the recording isn't the first zero" (zero: Zero, hold: S
   // A sensor that starts at rest has a first zero of 0.
   if (zero + hold).abs() < 5 { return }
 
-  strokes = List.filled_by(600, i => zero + (10 * min(i % 100, 50 - i % 100)).clamp(0, 200))
+  strokes = List.filled_by(600, i => zero + plain_force(i % 100))
   readings = steady(zero + hold, 120) + steady(zero, each(30, 600)) + strokes
   expect zeros(readings).all(found => found == F32(zero))
 }
 
 test "a small jump is followed within 3 s, though the first pull comes in that time" (zero: Zero) {
   (after, wait) = (zero + each(-20, -12, 12, 20), each(0, 50, 100, 150, 200))
-  strokes = List.filled_by(700, i => after + (10 * min(i % 100, 50 - i % 100)).clamp(0, 200))
+  strokes = List.filled_by(700, i => after + plain_force(i % 100))
   found = zeros(steady(zero, 600) + steady(after, wait) + strokes)
 
   // A stroke that has begun by then keeps the zero that it had.

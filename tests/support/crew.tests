@@ -1,22 +1,32 @@
-// A crew that's exactly in time, for the tests that give one sensor a fault.
+// Every test of a whole recording draws it on a Crew, with the forces of shapes.tests.
 
-import math { pi }
 import random
 
-import /paddle { analyze }
+import /paddle { Report, analyze, analyze_marked }
+import /src/marks { Mark }
 import /src/seat_report { SeatReport }
 import /src/timing { Pair }
 import /src/tuning { SampleRate, default_settings }
 
+// A recording, and where the strokes start that all six seats were given, if any.
 pub data Crew { forces: List<F32>, starts: List<Int>, rate: SampleRate }
 
-// All six seats take this stroke from 5 s on, and the recording stops five periods after the last.
+// Every sensor reads 0.
+pub fn Crew.idle(samples: Int = 1500, rate: SampleRate = 100) -> Crew {
+  Crew { forces: List.filled(6 * samples, F32(0)), starts: [], rate }
+}
+
+// All six seats take this stroke at each start.
+pub fn Crew.together(stroke: [F64], starts: [Int], samples: Int, rate: SampleRate = 100) -> Crew {
+  var crew = Crew { ..Crew.idle(samples, rate), starts }
+  for seat in 0..6 { crew.draw_at(seat, starts, stroke) }
+  crew
+}
+
+// They take it from 5 s on, and the recording stops five periods after the last.
 pub fn Crew.new(stroke: [F64], count: Int = 30, period: Int = 100, rate: SampleRate = 100) -> Crew {
   starts = List.filled_by(count, beat => 5 * Int(rate) + beat * period)
-  forces = List.filled(6 * (5 * Int(rate) + (count + 5) * period), F32(0))
-  var crew = Crew { forces, starts, rate }
-  for seat in 0..6 { crew.draw_in_each(seat, 0, stroke) }
-  crew
+  Crew.together(stroke, starts, 5 * Int(rate) + (count + 5) * period, rate)
 }
 
 // The same for a crew whose effort varies by 10%, and its pace by 3%.
@@ -34,21 +44,14 @@ pub fn Crew.uneven(seed: Int, count: Int, stroke_at: fn(F64) -> List<F64>) -> Cr
   crew
 }
 
-// At 200 N, this enters at 4, holds its peak from 20 to 30, and exits at 46.
-pub fn plain(peak: F64 = 200.0) -> List<F64> {
-  List.filled_by(51, t => F64(min(200, 10 * min(t, 50 - t))) * peak / 200.0)
-}
-
-pub fn arch(peak: F64, length: Int = 60) -> List<F64> {
-  List.filled_by(length, t => peak * (pi * F64(t) / F64(length)).sin())
-}
-
-pub fn clipped(stroke: [F64], limit: F64) -> List<F64> { stroke.map(force => min(force, limit)) }
-
 pub fn Crew.sample_count(self) -> Int { @forces.size / 6 }
 
 pub fn Crew.draw(edit self, seat: Int, from: Int, forces: [F64]) {
   for at, force in forces { @forces[6 * (from + at) + seat] = F32(force) }
+}
+
+pub fn Crew.draw_at(edit self, seat: Int, starts: [Int], forces: [F64]) {
+  for start in starts { @draw(seat, start, forces) }
 }
 
 // Draws these forces `after` samples from the start of every stroke.
@@ -57,7 +60,12 @@ pub fn Crew.draw_in_each(edit self, seat: Int, after: Int, forces: [F64]) {
 }
 
 pub fn Crew.set(edit self, seat: Int, samples: [Int], force: F64) {
-  for sample in samples { @draw(seat, sample, [force]) }
+  @draw_at(seat, samples, [force])
+}
+
+// Adds these forces to what the sensor already reads.
+pub fn Crew.add(edit self, seat: Int, from: Int, forces: [F64]) {
+  for at, force in forces { @forces[6 * (from + at) + seat] += F32(force) }
 }
 
 // Moves a sensor's zero, from a sample on.
@@ -70,6 +78,10 @@ pub fn Crew.add_noise(edit self, seat: Int, deviation: F64, seed: Int) {
   for sample in 0..@sample_count() { @forces[6 * sample + seat] += F32(deviation * rng.normal()) }
 }
 
+pub fn Crew.report(self, marks: [Mark] = []) -> Report {
+  analyze_marked(@forces, marks, default_settings(@rate))
+}
+
 pub fn Crew.seats(self) -> List<SeatReport> { analyze(@forces, default_settings(@rate)).seats }
 
 // A seat is on time if it has a row for each stroke, and those from `first` on are exact.
@@ -78,15 +90,4 @@ pub fn Crew.expect_on_time(self, seat: SeatReport, first: Int = 0) {
   for timing in seat.timings[first..] {
     expect timing is :counted(Pair { entry_offset: 0, exit_offset: 0, .. })
   }
-}
-
-pub fn expect_counted_within(samples: Int, seat: SeatReport, first: Int = 0) {
-  for timing in seat.timings[first..] {
-    expect timing is :counted(pair)
-      and max(pair.entry_offset.abs(), pair.exit_offset.abs()) <= samples
-  }
-}
-
-pub fn expect_peaks(peak: F32, seat: SeatReport) {
-  for stroke in seat.strokes { expect stroke.peak == peak }
 }

@@ -1,0 +1,36 @@
+// Shows and checks the parts of a report.
+
+import /src/averaging { Average }
+import /src/seat_report { SeatReport }
+import /src/timing { Timing }
+
+table letter(timing: Timing) -> Str {
+  :counted(_)      => "c"
+  :beside_pause(_) => "b"
+  :missed          => "m"
+  :cut_off         => "x"
+}
+
+// Shows a letter for each of a seat's rows.
+pub fn rows(seat: SeatReport) -> Text { seat.timings.map(timing => letter(timing)).join("") }
+
+// Shows an average's entry offset, and how many strokes it has.
+pub fn shown(average: Average?) -> Text {
+  if average is some(it) { "{it.entry_offset} ({it.stroke_count})" } else { "none" }
+}
+
+// Shows a seat's averages: of all its counted strokes, on its left and on its right.
+pub fn overall(seat: SeatReport) -> Text {
+  "{shown(seat.average)}, {shown(seat.left)}, {shown(seat.right)}"
+}
+
+pub fn expect_counted_within(samples: Int, seat: SeatReport, first: Int = 0) {
+  for timing in seat.timings[first..] {
+    expect timing is :counted(pair)
+      and max(pair.entry_offset.abs(), pair.exit_offset.abs()) <= samples
+  }
+}
+
+pub fn expect_peaks(peak: F32, seat: SeatReport) {
+  for stroke in seat.strokes { expect stroke.peak == peak }
+}
