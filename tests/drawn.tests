@@ -8,15 +8,15 @@ import /src/sides { Side }
 import /src/tuning { Settings, default_settings }
 
 import ./support/crew { Crew }
+import ./support/inputs { Lag }
 import ./support/shapes { flat }
 
 const settings = Settings { ..default_settings(100), shape_points: 5 }
 
 // The second and third seats take this stroke, unless they skip it. The fourth is the lead,
 // delayed.
-type Beat { lag: Lag, length: Length, extra_force: u8, skip: Skip, gap: Gap }
-type Lag = Int where -6 <= it <= 6
-type Length = Int where 30 <= it <= 45
+type Beat { lag: Lag, length: PullLength, extra_force: u8, skip: Skip, gap: Gap }
+type PullLength = Int where 30 <= it <= 45
 
 // One value in six is a skip, and one in eight is each kind of break, so that most strokes count.
 type Skip = Int where 0 <= it < 6

@@ -4,6 +4,7 @@ import /src/detection { Stroke }
 
 import ./support/checks { expect_counted_within, expect_peaks }
 import ./support/crew { Crew }
+import ./support/inputs { ExactZero }
 import ./support/shapes { arch, flat, plain }
 
 test "three short dropouts don't split a stroke, whoever has them" {
@@ -45,12 +46,11 @@ test "a first stroke that's full of dropouts isn't taken for noise in the air" {
 type Dropout { length: DropoutLength, spare: Spare }
 type DropoutLength = Int where 1 <= it <= 40
 type Spare = Int where 1 <= it <= 25
-type Zero = Int where it == 0 or 5 <= it.abs() <= 200
 
 test "no dropouts inside a stroke change it, if the readings between them are longer" (
   dropouts: [Dropout; 24],
   start: u8,
-  zero: Zero,
+  zero: ExactZero,
   reads_0: Bool,
 ) {
   // It enters at 20 ms, holds its peak from 100 ms to 700 ms, and exits at 780 ms.

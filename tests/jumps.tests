@@ -2,6 +2,7 @@
 
 import ./support/checks { expect_counted_within }
 import ./support/crew { Crew }
+import ./support/inputs { ExactZero, TimeInWater }
 import ./support/shapes { arch, clipped, flat, rounded }
 
 fn clipping_crew() -> Crew { Crew(clipped(arch(250.0), 150.0)) }
@@ -24,19 +25,17 @@ test "such a jump on the lead's sensor doesn't take away the crew's rows" {
   for seat in seats { crew.expect_on_time(seat, first: 10) }
 }
 
-type Zero = Int where it == 0 or 5 <= it.abs() <= 200
 type Limit = Int where 60 <= it <= 250
-type Length = Int where 40 <= it <= 90
-type TimeInAir = Int where 25 <= it <= 70
-type Load = Int where -50 <= it <= 10
+type ShortTimeInAir = Int where 25 <= it <= 70
+type DragOrFaintLoad = Int where -50 <= it <= 10
 
 test "any jump is followed within 3 s, however flat the strokes are and wherever it comes" (
   limit: Limit,
-  length: Length,
-  air: TimeInAir,
-  load: Load?,
-  before: Zero,
-  after: Zero,
+  length: TimeInWater,
+  air: ShortTimeInAir,
+  load: DragOrFaintLoad?,
+  before: ExactZero,
+  after: ExactZero,
   phase: u8,
 ) {
   // These are README.md's exceptions.

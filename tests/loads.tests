@@ -2,6 +2,7 @@
 
 import ./support/checks { expect_peaks }
 import ./support/crew { Crew }
+import ./support/inputs { ExactZero, KnockLength }
 import ./support/shapes { flat, plain }
 
 fn Crew.load(edit self, force: Int, length: Int) {
@@ -63,18 +64,16 @@ test "a long, light load before the first stroke isn't the zero" {
 // From 40 N a load would be a plain stroke's entry. The blade is in the air for 0.2 s at least.
 type Load = Int where -100 <= it < 40
 type LoadLength = Int where 1 <= it <= 30
-type Zero = Int where it == 0 or 5 <= it.abs() <= 200
 
 // A knock comes between two strokes, and stands clear of them.
-type Knock { at: KnockTime, length: KnockLength, force: i16 }
-type KnockTime = Int where 50 <= it <= 98
-type KnockLength = Int where 1 <= it <= 2
+type AirKnock { at: AirKnockTime, length: KnockLength, force: i16 }
+type AirKnockTime = Int where 50 <= it <= 98
 
 test "no load or drag changes a stroke, however faint it is and wherever the knocks come" (
   load: Load,
   length: LoadLength,
-  zero: Zero,
-  knocks: [Knock?; 10],
+  zero: ExactZero,
+  knocks: [AirKnock?; 10],
 ) {
   var crew = Crew(plain(), count: 10)
   crew.load(load, length)
@@ -94,7 +93,7 @@ test "no load or drag changes a stroke, however faint it is and wherever the kno
 type ClearLoad = Load where it <= 30 and it.abs() >= 15
 
 // In noise, a zero of about 5 N counts as 0 at some times and not at others.
-type ClearZero = Zero where it == 0 or it.abs() >= 10
+type ClearZero = ExactZero where it == 0 or it.abs() >= 10
 
 test "no load or drag that's clear of the noise is taken for the zero" (
   load: ClearLoad,

@@ -2,6 +2,7 @@
 
 import ./support/checks { expect_counted_within }
 import ./support/crew { Crew }
+import ./support/inputs { ExactZero, TimeInAir, TimeInWater }
 import ./support/shapes { arch, clipped, flat, rounded }
 
 // Fills the time from each stroke's end to the next one's start, or as long after the last.
@@ -38,18 +39,14 @@ test "a quick swing isn't the zero, even beside steep strokes" {
 type Peak = Int where 60 <= it <= 300
 
 // README.md gives a fainter swing as a limit.
-type Depth = Int where 25 <= it <= 50
-
-type Length = Int where 40 <= it <= 90
-type TimeInAir = Int where 25 <= it <= 90
-type Zero = Int where it == 0 or 5 <= it.abs() <= 200
+type ClearDepth = Int where 25 <= it <= 50
 
 test "no swing changes a stroke, at any strength, pace or zero" (
   peak: Peak,
-  depth: Depth,
-  length: Length,
+  depth: ClearDepth,
+  length: TimeInWater,
   air: TimeInAir,
-  zero: Zero,
+  zero: ExactZero,
   clips: Bool,
 ) {
   // README.md gives flat tops with a swing this deep as a limit.

@@ -1,3 +1,4 @@
+import /tests/support/inputs { ExactZero }
 import /tests/support/shapes { plain_force }
 
 import ../tuning { default_settings }
@@ -15,22 +16,29 @@ fn zeros(readings: [Int]) -> List<F32> {
   List.filled_by(readings.size, i => F32(readings[i]) - forces[i])
 }
 
-type Zero = Int where it == 0 or 5 <= it.abs() <= 200
 type Step = Int where 10 <= it.abs() <= 400
 
-test "a hold of up to 2 s isn't the zero, forward or backward" (zero: Zero, hold: Step, rest: u8) {
+test "a hold of up to 2 s isn't the zero, forward or backward" (
+  zero: ExactZero,
+  hold: Step,
+  rest: u8,
+) {
   readings = steady(zero, 300 + Int(rest)) + steady(zero + hold, 200) + steady(zero, 300)
   expect zeros(readings).all(found => found == F32(zero))
 }
 
-test "a jump is followed within 2.6 s at rest" (before: Zero, after: Zero, rest: u8) {
+test "a jump is followed within 2.6 s at rest" (before: ExactZero, after: ExactZero, rest: u8) {
   jump = 300 + Int(rest)
   found = zeros(steady(before, jump) + steady(after, 400))
   expect found[299..jump].all(zero => zero == F32(before))
   expect found[jump + 260..].all(zero => zero == F32(after))
 }
 
-test "a jump is followed within 3 s while paddling" (before: Zero, after: Zero, phase: u8) {
+test "a jump is followed within 3 s while paddling" (
+  before: ExactZero,
+  after: ExactZero,
+  phase: u8,
+) {
   jump = 300 + Int(phase)
   pull = List.filled_by(1000, i => plain_force(i % 100))
   found = zeros(List.filled_by(1000, i => pull[i] + if i < jump { before } else { after }))
@@ -39,7 +47,7 @@ test "a jump is followed within 3 s while paddling" (before: Zero, after: Zero, 
   expect found[(jump + 300).round_up(100)..].all(zero => zero == F32(after))
 }
 
-test "the zero doesn't change during a stroke" (before: Zero, after: Zero, jump: u8) {
+test "the zero doesn't change during a stroke" (before: ExactZero, after: ExactZero, jump: u8) {
   pull = List.filled_by(800, i => if i % 100 < 50 { 20 + 10 * (i % 100) } else { 0 })
   found = zeros(
     steady(before, 300) + List.filled_by(800, i => pull[i] + if i < jump { before } else { after })
@@ -74,7 +82,7 @@ test "a sensor that only passes through 0 at the start has its own zero at once"
   expect zeros([0, -30, -60] + steady(-100, 400)).all(zero => zero == -100.0)
 }
 
-test "a hold that opens the recording isn't the first zero" (zero: Zero, hold: Step) {
+test "a hold that opens the recording isn't the first zero" (zero: ExactZero, hold: Step) {
   // A sensor that starts at rest has a first zero of 0.
   if (zero + hold).abs() < 5 { return }
 
@@ -83,7 +91,9 @@ test "a hold that opens the recording isn't the first zero" (zero: Zero, hold: S
   expect zeros(readings).all(found => found == F32(zero))
 }
 
-test "a small jump is followed within 3 s, though the first pull comes in that time" (zero: Zero) {
+test "a small jump is followed within 3 s, though the first pull comes in that time" (
+  zero: ExactZero,
+) {
   (after, wait) = (zero + each(-20, -12, 12, 20), each(0, 50, 100, 150, 200))
   strokes = List.filled_by(700, i => after + plain_force(i % 100))
   found = zeros(steady(zero, 600) + steady(after, wait) + strokes)

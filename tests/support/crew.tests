@@ -78,6 +78,18 @@ pub fn Crew.add_noise(edit self, seat: Int, deviation: F64, seed: Int) {
   for sample in 0..@sample_count() { @forces[6 * sample + seat] += F32(deviation * rng.normal()) }
 }
 
+pub fn Crew.readings(self, seat: Int) -> List<F64> {
+  List.filled_by(@sample_count(), sample => F64(@forces[6 * sample + seat]))
+}
+
+// Makes a seat a delayed copy of the lead, which reads these forces during its delay.
+pub fn Crew.copy_lead(edit self, seat: Int, during_delay: [F64]) {
+  @draw(seat, 0, (during_delay + @readings(0))[..@sample_count()])
+}
+
+// Returns the lead's first reading, for a copy to repeat during its delay.
+pub fn Crew.first_reading(self) -> F64 { F64(@forces[0]) }
+
 pub fn Crew.report(self, marks: [Mark] = []) -> Report {
   analyze_marked(@forces, marks, default_settings(@rate))
 }

@@ -21,3 +21,14 @@ pub fn clipped(stroke: [F64], limit: F64) -> List<F64> { stroke.map(force => min
 
 // Adding a zero to whole forces is exact.
 pub fn rounded(forces: [F64]) -> List<F64> { forces.map(force => force.round()) }
+
+// A sensor's zero, with whole noise of up to `noise` each way.
+pub fn whole_noise(zero: Int, noise: Int, seed: Int, length: Int) -> List<F64> {
+  var state = seed, forces = List<F64>()
+  for _ in 0..length {
+    state = (75 * state + 74) % 65537
+    forces.push(F64(zero + state % (2 * noise + 1) - noise))
+  }
+
+  forces
+}
