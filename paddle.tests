@@ -1,38 +1,13 @@
-import math { pi }
-import random
-
 import ./src/detection { Stroke }
 import ./src/pauses { PauseKind }
 import ./src/timing { Pair, Timing }
 import ./src/tuning { default_settings }
+import ./tests/support/checks { is_mean }
+import ./tests/support/crew { Crew }
+import ./tests/support/inputs { KnockLength, Lag, Zero }
+import ./tests/support/shapes { arch, flat, plain, rounded }
 
 const usual = default_settings(100)
-
-// A recording that a test draws strokes on.
-type Outing { forces: List<F32> = List.filled(6 * 1500, F32(0)) }
-
-fn Outing.pull(edit self, seat: Int, entries: [Int], force: F32 = 100.0, length: Int = 41) {
-  for entry in entries {
-    for sample in entry..entry + length { @forces[6 * sample + seat] = force }
-  }
-}
-
-// Draws strokes that rise and fall like real ones, over half a second.
-fn Outing.arch(edit self, seat: Int, entries: [Int], peak: F64) {
-  for entry in entries {
-    for i in 0..50 {
-      @forces[6 * (entry + i) + seat] = F32(peak * (pi * F64(i) / 50.0).sin())
-    }
-  }
-}
-
-// Gives a seat's sensor this zero, and up to 3 N of noise.
-fn Outing.disturb(edit self, seat: Int, zero: Int, seed: Int) {
-  var rng = random.new(seed)
-  for sample in 0..@forces.size / 6 {
-    @forces[6 * sample + seat] += F32(F64(zero) + rng.float() * 6.0 - 3.0)
-  }
-}
 
 // Shows each entry offset, in brackets if it isn't counted.
 fn offsets(seat: SeatReport) -> Text {
@@ -47,11 +22,11 @@ fn offsets(seat: SeatReport) -> Text {
 }
 
 test "the table shows who is early, who is late and who isn't paddling" {
-  var outing = Outing {}
-  outing.pull(0, [100, 200, 300])
-  outing.pull(1, [96, 198, 297])
-  outing.pull(5, [105, 206, 307], length: 31)
-  seats = analyze(outing.forces, usual).seats
+  var crew = Crew.idle()
+  crew.draw_at(0, [100, 200, 300], flat())
+  crew.draw_at(1, [96, 198, 297], flat())
+  crew.draw_at(5, [105, 206, 307], flat(length: 31))
+  seats = crew.seats()
   expect offsets(seats[0]) == "0 0 0"
   expect offsets(seats[1]) == "-4 -2 -3"
   expect offsets(seats[2]) == "missed missed missed"
@@ -59,23 +34,23 @@ test "the table shows who is early, who is late and who isn't paddling" {
 }
 
 test "strokes beside the lead's pause or the seat's own aren't counted" {
-  var outing = Outing {}
-  outing.pull(0, [100, 200, 300, 460, 560, 660, 760, 860, 960])
-  outing.pull(1, [101, 201, 320, 440, 561, 661, 861, 961])
-  outing.pull(2, [101, 201, 320, 440, 561, 861, 961])
-  report = analyze(outing.forces, usual)
+  var crew = Crew.idle()
+  crew.draw_at(0, [100, 200, 300, 460, 560, 660, 760, 860, 960], flat())
+  crew.draw_at(1, [101, 201, 320, 440, 561, 661, 861, 961], flat())
+  crew.draw_at(2, [101, 201, 320, 440, 561, 861, 961], flat())
+  report = crew.report()
   expect offsets(report.seats[1]) == "1 1 (20) (-20) 1 1 missed 1 1"
   expect offsets(report.seats[2]) == "1 1 (20) (-20) (1) missed missed (1) 1"
   expect report.pauses == [Pause { kind: :side_change, after_stroke: 2, from: 340, to: 460 }]
 }
 
 test "nothing in a side change, two misses in a row or a stray stroke reaches the averages" {
-  var outing = Outing {}
-  outing.pull(0, [100, 200, 300, 460, 560, 660, 760, 860, 960, 1060])
-  outing.pull(1, [103, 203, 563, 1063])
-  outing.pull(1, [320, 440, 670, 950], force: each(F32(60), F32(900)), length: each(20, 60))
-  outing.pull(1, [1163], force: 900.0)
-  average = analyze(outing.forces, usual).seats[1].average else panic("four strokes count")
+  var crew = Crew.idle()
+  crew.draw_at(0, [100, 200, 300, 460, 560, 660, 760, 860, 960, 1060], flat())
+  crew.draw_at(1, [103, 203, 563, 1063], flat())
+  crew.draw_at(1, [320, 440, 670, 950], flat(each(60.0, 900.0), each(20, 60)))
+  crew.draw(1, 1163, flat(900.0))
+  average = crew.seats()[1].average else panic("four strokes count")
   expect average.stroke_count == 4
   expect (average.entry_offset, average.entry_spread, average.exit_offset) == (3.0, 0.0, 3.0)
   expect average.shape == List.filled(101, 100.0)
@@ -84,28 +59,26 @@ test "nothing in a side change, two misses in a row or a stray stroke reaches th
 }
 
 test "the lead's own miss isn't taken for a side change, whichever seat paddles on" {
-  var outing = Outing {}
-  outing.pull(0, [100, 200, 400, 500])
-  outing.pull(each(1..6), [102, 202, 302, 402, 502])
-  expect analyze(outing.forces, usual).pauses
-    == [Pause { kind: :lead_missed, after_stroke: 1, from: 240, to: 400 }]
+  var crew = Crew.idle()
+  crew.draw_at(0, [100, 200, 400, 500], flat())
+  crew.draw_at(each(1..6), [102, 202, 302, 402, 502], flat())
+  expect crew.report().pauses == [Pause { kind: :lead_missed, after_stroke: 1, from: 240, to: 400 }]
 }
 
 test "a rest is still a rest if the crew takes one more stroke than the lead" {
-  var outing = Outing { forces: List.filled(6 * 6600, F32(0)) }
+  var crew = Crew.idle(6600)
   extra = each(300, 6200)
-  outing.pull(0, [100, 200, 6300, 6400])
-  for seat in 1..6 { outing.pull(seat, [100, 200, extra, 6300, 6400]) }
-  expect analyze(outing.forces, usual).pauses
-    == [Pause { kind: :rest, after_stroke: 1, from: 240, to: 6300 }]
+  crew.draw_at(0, [100, 200, 6300, 6400], flat())
+  for seat in 1..6 { crew.draw_at(seat, [100, 200, extra, 6300, 6400], flat()) }
+  expect crew.report().pauses == [Pause { kind: :rest, after_stroke: 1, from: 240, to: 6300 }]
 }
 
 test "pairs of strokes with rests between them keep their period" {
   entries = List.filled_by(20, i => 100 + i / 2 * 600 + i % 2 * 100)
-  var outing = Outing { forces: List.filled(6 * 6000, F32(0)) }
-  outing.pull(0, entries)
-  outing.pull(1, entries.map(entry => if entry == 2600 { 2800 } else { entry }))
-  report = analyze(outing.forces, usual)
+  var crew = Crew.idle(6000)
+  crew.draw_at(0, entries, flat())
+  crew.draw_at(1, entries.map(entry => if entry == 2600 { 2800 } else { entry }), flat())
+  report = crew.report()
   expect report.seats[0].periods.all(period => period == 100)
   expect report.pauses.map(pause => pause.kind) == List.filled(9, PauseKind.rest)
   expect report.seats[1].timings[entries.find(2600) else panic("it's an entry")] == :missed
@@ -114,38 +87,38 @@ test "pairs of strokes with rests between them keep their period" {
 
 test "if the lead shows no pace, a stroke is paired within half of its length" {
   entries: List<Int> = each([100], [100, 700, 1300])
-  var outing = Outing {}
-  outing.pull(0, entries)
-  outing.pull(1, entries.map(entry => entry + 20))
-  outing.pull(2, entries.map(entry => entry + 21))
-  seats = analyze(outing.forces, usual).seats
+  var crew = Crew.idle()
+  crew.draw_at(0, entries, flat())
+  crew.draw_at(1, entries.map(entry => entry + 20), flat())
+  crew.draw_at(2, entries.map(entry => entry + 21), flat())
+  seats = crew.seats()
   expect seats[1].timings.map(timing => timing.pair()?.entry_offset) == entries.map(_ => some(20))
   expect seats[2].timings.all(timing => timing is :missed)
 }
 
 test "by default, a stroke lasts from an eighth of a second to a second and a half" {
   (length, count) = each((124, 0), (125, 1), (1500, 1), (1501, 0))
-  var outing = Outing { forces: List.filled(6 * 2000, F32(0)) }
-  outing.pull(0, [100], length: length)
-  expect analyze(outing.forces, default_settings(1000)).seats[0].strokes.size == count
+  var crew = Crew.idle(2000, rate: 1000)
+  crew.draw(0, 100, flat(length: length))
+  expect crew.seats()[0].strokes.size == count
 }
 
 test "by default, a stroke goes on through a dip of 40 ms" {
   (dip, count) = each((40, 1), (41, 2))
-  var outing = Outing {}
-  outing.pull(0, [100, 300 + dip], length: 200)
-  expect analyze(outing.forces, default_settings(1000)).seats[0].strokes.size == count
+  var crew = Crew.idle(rate: 1000)
+  crew.draw_at(0, [100, 300 + dip], flat(length: 200))
+  expect crew.seats()[0].strokes.size == count
 }
 
 test "a stroke that the recording cuts off isn't marked as missed" {
-  var outing = Outing { forces: List.filled(6 * 555, F32(0)) }
-  outing.pull(0, [5, 105, 205, 305, 405, 505])
-  outing.pull(1, [1], length: 37)
-  outing.pull(4, [0], length: 38)
-  for seat in [1, 4] { outing.pull(seat, [102, 202, 302, 402, 502]) }
-  outing.pull(2, [15, 115, 215, 315, 415])
-  outing.pull(2, [515], length: 40)
-  seats = analyze(outing.forces, usual).seats
+  var crew = Crew.idle(555)
+  crew.draw_at(0, [5, 105, 205, 305, 405, 505], flat())
+  crew.draw(1, 1, flat(length: 37))
+  crew.draw(4, 0, flat(length: 38))
+  for seat in [1, 4] { crew.draw_at(seat, [102, 202, 302, 402, 502], flat()) }
+  crew.draw_at(2, [15, 115, 215, 315, 415], flat())
+  crew.draw(2, 515, flat(length: 40))
+  seats = crew.seats()
   expect offsets(seats[1]) == "cut -3 -3 -3 -3 -3"
   expect offsets(seats[2]) == "10 10 10 10 10 cut"
   expect offsets(seats[3]) == "cut missed missed missed missed cut"
@@ -153,18 +126,17 @@ test "a stroke that the recording cuts off isn't marked as missed" {
 }
 
 test "a miss near an end is still a miss, if the recording shows all of its time" {
-  var outing = Outing { forces: List.filled(6 * 324, F32(0)) }
-  outing.pull(0, [55, 155, 255])
-  outing.pull(1, [306], length: 18)
-  outing.pull(2, [305], length: 19)
+  var crew = Crew.idle(324)
+  crew.draw_at(0, [55, 155, 255], flat())
+  crew.draw(1, 306, flat(length: 18))
+  crew.draw(2, 305, flat(length: 19))
 
   // These two pulls keep rising, since a steady one would pass for the zero.
-  for i in 0..220 {
-    outing.pull(3, [104 + i], force: F32(100 + 2 * i), length: 1)
-    outing.pull(4, [1 + i], force: F32(100 + 2 * i), length: 1)
-  }
+  rising = List.filled_by(220, i => F64(100 + 2 * i))
+  crew.draw(3, 104, rising)
+  crew.draw(4, 1, rising)
 
-  seats = analyze(outing.forces, usual).seats
+  seats = crew.seats()
   expect offsets(seats[1]) == "missed missed missed"
   expect offsets(seats[2]) == "missed missed cut"
 
@@ -174,22 +146,20 @@ test "a miss near an end is still a miss, if the recording shows all of its time
 }
 
 test "wherever the recording starts or stops, a crew that's in time misses nothing" {
-  var outing = Outing { forces: List.filled(6 * 1000, F32(0)) }
+  var crew = Crew.idle(1000)
   zero = each(0, 30)
   for seat, lag in [0, -48, -20, 3, 20, 48] {
     entries = [100, 200, 300, 400, 500, 600, 700, 800].map(entry => entry + lag)
-    outing.arch(seat, entries, 200.0)
-    outing.pull(
-      seat,
-      entries.map(entry => entry + 10),
-      force: 0.0,
-      length: if seat > 0 { 4 } else { 0 },
-    )
-    outing.disturb(seat, zero, seat)
+    crew.draw_at(seat, entries, arch(200.0, 50))
+    if seat > 0 {
+      crew.draw_at(seat, entries.map(entry => entry + 10), flat(0.0, 4))
+    }
+
+    crew.disturb(seat, zero, seat)
   }
 
   cut = each(0..120)
-  for forces in [outing.forces[6 * (40 + cut)..], outing.forces[..6 * (910 - cut)]] {
+  for forces in [crew.forces[6 * (40 + cut)..], crew.forces[..6 * (910 - cut)]] {
     for seat in analyze(forces, usual).seats {
       expect seat.timings.size >= 4 and not seat.timings.has(:missed)
     }
@@ -197,60 +167,58 @@ test "wherever the recording starts or stops, a crew that's in time misses nothi
 }
 
 test "a stroke isn't timed if the recording stops in its dip" {
-  var outing = Outing {}
+  var crew = Crew.idle()
   for seat, delay in [0, 20] {
-    outing.pull(seat, [100, 200, 300].map(entry => entry + delay))
-    outing.pull(seat, [130, 230, 330].map(entry => entry + delay), force: 0.0, length: 4)
+    crew.draw_at(seat, [100, 200, 300].map(entry => entry + delay), flat())
+    crew.draw_at(seat, [130, 230, 330].map(entry => entry + delay), flat(0.0, 4))
   }
 
-  seat = analyze(outing.forces[..6 * each(351..=354)], usual).seats[1]
+  seat = analyze(crew.forces[..6 * each(351..=354)], usual).seats[1]
   expect seat.average?.exit_offset == 20.0
   expect offsets(seat) == "20 20 cut"
 }
 
 test "a stroke isn't timed if the recording starts in its dip" {
-  var outing = Outing {}
-  outing.pull(0, [100, 200, 300])
-  outing.pull(1, [80, 180, 280])
-  outing.pull(1, [91], force: 0.0, length: 4)
-  expect offsets(analyze(outing.forces[6 * each(91..=94)..], usual).seats[1]) == "cut -20 -20"
+  var crew = Crew.idle()
+  crew.draw_at(0, [100, 200, 300], flat())
+  crew.draw_at(1, [80, 180, 280], flat())
+  crew.draw(1, 91, flat(0.0, 4))
+  expect offsets(analyze(crew.forces[6 * each(91..=94)..], usual).seats[1]) == "cut -20 -20"
 }
 
 test "a recording that starts just before a stroke doesn't change a copy's lag" {
-  var outing = Outing {}
-  outing.arch(0, [each(5, 10, 15), 110, 210, 310, 410], 200.0)
-  outing.disturb(0, 30, 1)
-  for sample in 7..1500 {
-    outing.forces[6 * sample + 1] = outing.forces[6 * (sample - 7)]
-  }
+  var crew = Crew.idle()
+  crew.draw_at(0, [each(5, 10, 15), 110, 210, 310, 410], arch(200.0, 50))
+  crew.disturb(0, 30, 1)
+  crew.copy_lead(1, flat(0.0, 7))
 
-  average = analyze(outing.forces, usual).seats[1].average else panic("later strokes count")
+  average = crew.seats()[1].average else panic("later strokes count")
   expect (average.entry_offset, average.exit_offset) == (7.0, 7.0)
 }
 
 test "a soft catch at the start of the recording isn't taken for a raised zero" {
-  var outing = Outing {}
-  outing.arch(0, [5, 105, 205, 305, 405], 200.0)
-  outing.arch(1, [5, 105, 205, 305, 405], 200.0)
-  for entry in [0, 100, 200, 300, 400] { outing.pull(1, [entry], force: 30.0, length: 8) }
-  expect offsets(analyze(outing.forces, usual).seats[1]) == "cut cut cut 0 0"
+  var crew = Crew.idle()
+  crew.draw_at(0, [5, 105, 205, 305, 405], arch(200.0, 50))
+  crew.draw_at(1, [5, 105, 205, 305, 405], arch(200.0, 50))
+  crew.draw_at(1, [0, 100, 200, 300, 400], flat(30.0, 8))
+  expect offsets(crew.seats()[1]) == "cut cut cut 0 0"
 }
 
 test "a stroke that's too soon for its zero to be read isn't marked as missed" {
-  var outing = Outing {}
-  outing.pull(1, [0], force: F32(each(5, 9, 30, -5, -200)), length: 1500)
-  outing.pull(1, [20, 120, 220, 320, 420], force: 200.0)
-  outing.pull(0, [65, 165, 265, 365, 465])
-  expect offsets(analyze(outing.forces, usual).seats[1]) == "cut cut cut -45 -45"
+  var crew = Crew.idle()
+  crew.draw(1, 0, flat(F64(each(5, 9, 30, -5, -200)), 1500))
+  crew.draw_at(1, [20, 120, 220, 320, 420], flat(200.0))
+  crew.draw_at(0, [65, 165, 265, 365, 465], flat())
+  expect offsets(crew.seats()[1]) == "cut cut cut -45 -45"
 }
 
 // Returns the report on a seat whose 200 N strokes are exactly on the lead's.
 fn on_time_with_zero(zero: Int, stroke_count: Int, seed: Int) -> SeatReport {
   entries = List.filled_by(stroke_count, i => 400 + 100 * i)
-  var outing = Outing { forces: List.filled(6 * (500 + 100 * stroke_count), F32(0)) }
-  for seat in 0..2 { outing.arch(seat, entries, 200.0) }
-  outing.disturb(1, zero, seed)
-  analyze(outing.forces, usual).seats[1]
+  var crew = Crew.idle(500 + 100 * stroke_count)
+  for seat in 0..2 { crew.draw_at(seat, entries, arch(200.0, 50)) }
+  crew.disturb(1, zero, seed)
+  crew.seats()[1]
 }
 
 fn is_within_a_sample(timing: Timing) -> Bool {
@@ -273,38 +241,37 @@ test "at any raised zero, every stroke is timed rightly" (seed: u32) {
 }
 
 test "without a lead, nobody has an average" {
-  var outing = Outing {}
-  outing.pull(1, [100, 200, 300])
-  seats = analyze(outing.forces, usual).seats
+  var crew = Crew.idle()
+  crew.draw_at(1, [100, 200, 300], flat())
+  seats = crew.seats()
   expect seats[1].strokes.size == 3 and seats.all(seat => seat.average is none)
 }
 
 test "the largest forces have a finite average" {
-  var outing = Outing {}
-  outing.pull(0, [100, 200, 300], force: F32.max_value())
-  outing.pull(0, [110], force: -F32.max_value(), length: 1)
-  average = analyze(outing.forces, usual).seats[0].average else panic("three strokes count")
+  var crew = Crew.idle()
+  crew.draw_at(0, [100, 200, 300], flat(F64(F32.max_value())))
+  crew.draw(0, 110, [-F64(F32.max_value())])
+  average = crew.seats()[0].average else panic("three strokes count")
   expect average.shape.all(force => force.is_finite())
 }
 
 // A stroke of any shape, and the time in the air that follows it.
-type Pull { forces: [u8; 20], recovery: u8 }
-type Delay = Int where 0 <= it <= 25
+type Scribble { forces: [u8; 20], recovery: u8 }
+type ShortDelay = Int where 0 <= it <= 25
 
-test "a delayed copy of the lead lags by exactly its delay" (pulls: [Pull; 5], delays: [Delay; 5]) {
-  var outing = Outing { forces: List.filled(6 * 1600, F32(0)) }, entry = 5
-  for pull in pulls {
-    for i, force in pull.forces { outing.forces[6 * (entry + i)] = 70.0 + F32(force) }
-    entry += 50 + Int(pull.recovery)
+test "a delayed copy of the lead lags by exactly its delay" (
+  scribbles: [Scribble; 5],
+  delays: [ShortDelay; 5],
+) {
+  var crew = Crew.idle(1600), entry = 5
+  for scribble in scribbles {
+    crew.draw(0, entry, scribble.forces.map(force => 70.0 + F64(force)))
+    entry += 50 + Int(scribble.recovery)
   }
 
-  for i, delay in delays {
-    for sample in delay..1600 {
-      outing.forces[6 * sample + i + 1] = outing.forces[6 * (sample - delay)]
-    }
-  }
+  for i, delay in delays { crew.copy_lead(i + 1, flat(0.0, delay)) }
 
-  seats = analyze(outing.forces, usual).seats
+  seats = crew.seats()
   for i, delay in delays {
     expect seats[i + 1].timings.size == 5
     for stroke, timing in seats[i + 1].timings {
@@ -313,7 +280,6 @@ test "a delayed copy of the lead lags by exactly its delay" (pulls: [Pull; 5], d
   }
 }
 
-type Zero = Int where -200 <= it <= 200
 type Dip = Int where 0 <= it <= 4
 type Recovery = brisk | steady | side_change | rest
 type Effort { extra_force: u8, dip: Dip, knock: Knock?, recovery: Recovery }
@@ -327,35 +293,33 @@ table samples_to_next_entry(recovery: Recovery) -> Int {
 
 // Draws a lead with dips, knocks, pauses, noise and a zero. The first three strokes are steady, so
 // that there's an average.
-fn rough_lead(efforts: [Effort], zero: Zero, seed: Int) -> Outing {
-  var outing = Outing { forces: List.filled(6 * (800 + 400 * efforts.size), F32(0)) }, entry = 630
-  outing.arch(0, [330, 430, 530], 200.0)
+fn rough_lead(efforts: [Effort], zero: Zero, seed: Int) -> Crew {
+  var crew = Crew.idle(800 + 400 * efforts.size), entry = 630
+  crew.draw_at(0, [330, 430, 530], arch(200.0, 50))
   for effort in efforts {
-    outing.arch(0, [entry], 200.0 + F64(effort.extra_force))
-    outing.pull(0, [entry + 12], force: 0.0, length: effort.dip)
-    if effort.knock is some(knock) { outing.knock(0, entry, knock) }
+    crew.draw(0, entry, arch(200.0 + F64(effort.extra_force), 50))
+    crew.draw(0, entry + 12, flat(0.0, effort.dip))
+    if effort.knock is some(knock) { crew.add(0, entry + knock.at, knock.forces()) }
     entry += samples_to_next_entry(effort.recovery)
   }
 
-  outing.disturb(0, zero, seed)
-  outing
+  crew.disturb(0, zero, seed)
+  crew
 }
 
 test "a rough signal's delayed copy has its lag in every row and in the averages" (
   efforts: [Effort; 8],
   zero: Zero,
   seed: u32,
-  delays: [Delay; 5],
+  delays: [ShortDelay; 5],
   starts_silent: Bool,
 ) {
-  var outing = rough_lead(efforts, zero, seed)
+  var crew = rough_lead(efforts, zero, seed)
   for i, delay in delays {
-    for sample in (if starts_silent { delay } else { 0 })..outing.forces.size / 6 {
-      outing.forces[6 * sample + i + 1] = outing.forces[6 * max(sample - delay, 0)]
-    }
+    crew.copy_lead(i + 1, flat(if starts_silent { 0.0 } else { crew.first_reading() }, delay))
   }
 
-  seats = analyze(outing.forces, usual).seats
+  seats = crew.seats()
   lead = seats[0].average else panic("the first strokes count")
   expect seats[0].strokes.size == 11
   for i, delay in delays {
@@ -435,31 +399,25 @@ test "in noise, trimming can move the zero a little, and so an edge by a sample"
 }
 
 // How one of a seat's strokes differs from the lead's.
-type Habit { lag: Lag, length: Length, slope: u8 }
-type Lag = Int where -6 <= it <= 6
-type Length = Int where 15 <= it <= 45
+type Habit { lag: Lag, length: RampLength, slope: u8 }
+type RampLength = Int where 15 <= it <= 45
 
 // Each stroke is a straight ramp, so its force at any time has a formula.
 fn ramp(habit: Habit, time: F64) -> F64 {
   if 0.0 <= time <= F64(habit.length) { 3000.0 + F64(habit.slope) * time } else { 0.0 }
 }
 
-fn is_mean(actual: F64, habits: [Habit], value: fn(Habit) -> F64) -> Bool {
-  (actual - habits.sum(value) / F64(habits.size)).abs() < 1e-6
-}
-
 test "an average is the plain mean of the counted strokes" (habits: [Habit; 10], skips: Bool) {
   entries = [100, 200, 300, 400, 600, 700, 800, 900, 1000, 1100]
-  var outing = Outing {}
-  outing.pull(0, entries)
+  var crew = Crew.idle()
+  crew.draw_at(0, entries, flat())
   for beat, habit in habits {
     if skips and beat == 7 { continue }
-    for i in 0..=habit.length {
-      outing.forces[6 * (entries[beat] + habit.lag + i) + 4] = F32(ramp(habit, F64(i)))
-    }
+    stroke = List.filled_by(habit.length + 1, sample => ramp(habit, F64(sample)))
+    crew.draw(4, entries[beat] + habit.lag, stroke)
   }
 
-  seat = analyze(outing.forces, Settings { ..usual, shape_points: 9 }).seats[4]
+  seat = analyze(crew.forces, Settings { ..usual, shape_points: 9 }).seats[4]
   var counted = List<Habit>()
   for beat, timing in seat.timings {
     if timing is :counted(_) { counted.push(habits[beat]) }
@@ -485,33 +443,15 @@ test "an empty recording has empty tables" {
   expect analyze([], usual).seats.all(seat => seat.strokes.is_empty() and seat.timings.is_empty())
 }
 
-// Every seat takes the same strokes, one a second from sample 500. The fifth rises from sample 900,
-// enters at 904, holds 200 N from 920 to 930, and exits at 946.
-fn plain_outing(stroke_count: Int = 10, samples: Int = 2000) -> Outing {
-  Outing {
-    forces: List.filled_by(6 * samples, i => {
-      (beat, t) = (i / 600 - 5, i / 6 % 100)
-      F32(if 0 <= beat < stroke_count and t <= 50 { min(200, 10 * min(t, 50 - t)) } else { 0 })
-    }),
-  }
-}
-
-// Gives a seat's sensor this zero, which then changes by `drift` at each sample.
-fn Outing.shift(edit self, seat: Int, zero: Int, drift: F64 = 0.0) {
-  for sample in 0..@forces.size / 6 {
-    @forces[6 * sample + seat] += F32(F64(zero) + drift * F64(sample))
-  }
-}
-
 // Returns the rows of a seat that takes all ten plain strokes with this lag.
 fn ten_rows(lag: Int) -> List<Timing> {
   List.filled_by(10, stroke => Timing.counted(Pair { stroke, entry_offset: lag, exit_offset: lag }))
 }
 
 test "a sensor's zero doesn't change a seat's timing, peaks or shapes" {
-  var outing = plain_outing()
-  outing.shift(1, each(-200, -100, -30, 30, 55, 200))
-  seats = analyze(outing.forces, usual).seats
+  var crew = Crew(plain(), count: 10)
+  crew.shift(1, each(-200, -100, -30, 30, 55, 200))
+  seats = crew.seats()
   expect seats[1].timings == ten_rows(0)
   expect seats[1].strokes[4] == Stroke { entry: 904, exit: 946, peak: 200.0 }
   expect seats[1].strokes.all(stroke => stroke.peak == 200.0)
@@ -519,37 +459,38 @@ test "a sensor's zero doesn't change a seat's timing, peaks or shapes" {
 }
 
 test "the lead's zero doesn't take away the crew's rows" {
-  var outing = plain_outing()
-  outing.shift(0, 55)
-  for seat in analyze(outing.forces, usual).seats { expect seat.timings == ten_rows(0) }
+  var crew = Crew(plain(), count: 10)
+  crew.shift(0, 55)
+  for seat in crew.seats() { expect seat.timings == ten_rows(0) }
 }
 
 test "the lead's zero is followed as it drifts" {
-  var outing = plain_outing(300, 31_000)
-  outing.shift(0, 0, drift: 0.003)
-  for seat in analyze(outing.forces, usual).seats {
+  var crew = Crew(plain(), count: 300)
+  crew.drift(0, 0.003)
+  for seat in crew.seats() {
     expect seat.timings.size == 300
     expect seat.timings.all(timing => timing is :counted(_) and is_within_a_sample(timing))
   }
 }
 
 type Period = Int where 80 <= it <= 130
-type Style { extra_force: u8, period: Period }
+type Unison { extra_force: u8, period: Period }
 
-fn Style.start(self, beat: Int) -> Int { 100 + beat * @period }
+fn Unison.start(self, beat: Int) -> Int { 100 + beat * @period }
 
 // The first two seats take the same ten strokes. The forces are whole, so adding a zero is exact.
-fn in_unison(style: Style) -> Outing {
-  var outing = Outing {}
+fn in_unison(unison: Unison) -> Crew {
+  var crew = Crew.idle()
+  stroke = rounded(arch(60.0 + F64(unison.extra_force), 50))
   for seat in 0..2 {
-    outing.arch(seat, List.filled_by(10, beat => style.start(beat)), 60.0 + F64(style.extra_force))
+    crew.draw_at(seat, List.filled_by(10, beat => unison.start(beat)), stroke)
   }
 
-  Outing { forces: outing.forces.map(force => force.round()) }
+  crew
 }
 
 // Trims the start, but not to where the second seat's pull hides its zero.
-fn Outing.from(self, start: Int, zero: Int) -> [F32] {
+fn Crew.from(self, start: Int, zero: Int) -> [F32] {
   var forces = @forces[6 * start..]
   while hides_the_zero(forces, 1, zero) { forces = forces[6..] }
   forces
@@ -574,26 +515,26 @@ fn expect_unison(forces: [F32], zero: Int) {
 }
 
 test "no steady zero changes a stroke, wherever the recording starts" (
-  style: Style,
+  unison: Unison,
   zero: Zero,
   start: u8,
 ) {
-  var outing = in_unison(style)
-  outing.shift(1, zero)
-  expect_unison(outing.from(start, zero), zero)
+  var crew = in_unison(unison)
+  crew.shift(1, zero)
+  expect_unison(crew.from(start, zero), zero)
 }
 
 test "a faint zero can move a stroke into the first 3 s, where it's cut off" {
-  var outing = in_unison(Style { extra_force: 0, period: 80 })
-  outing.shift(1, 2)
-  expect offsets(analyze(outing.forces[6 * 203..], usual).seats[1]) == "cut -1 -1 -1 -1"
+  var crew = in_unison(Unison { extra_force: 0, period: 80 })
+  crew.shift(1, 2)
+  expect offsets(analyze(crew.forces[6 * 203..], usual).seats[1]) == "cut -1 -1 -1 -1"
 }
 
 test "a recording that starts where a stroke hides the zero blames nobody" {
-  var outing = plain_outing()
+  var crew = Crew(plain(), count: 10)
   zero = each(-200, -100, -30)
-  outing.shift(1, zero)
-  for start in 500..600 { expect_unison(outing.forces[6 * start..], zero) }
+  crew.shift(1, zero)
+  for start in 500..600 { expect_unison(crew.forces[6 * start..], zero) }
 }
 
 // In thousandths of a newton a sample, so 5 is 0.5 N a second.
@@ -604,128 +545,120 @@ test "a noisy zero is followed as it drifts, even through a long rest" (
   drift: Drift,
   seed: u32?,
 ) {
-  var outing = Outing { forces: List.filled(6 * 7000, F32(0)) }
-  for seat in 0..2 { outing.arch(seat, [400, 500, 600, 6600, 6700, 6800], 200.0) }
-  outing.shift(1, zero, drift: F64(drift) / 1000.0)
-  if seed is some(noise) { outing.disturb(1, 0, noise) }
-  seat = analyze(outing.forces, usual).seats[1]
+  var crew = Crew.idle(7000)
+  for seat in 0..2 {
+    crew.draw_at(seat, [400, 500, 600, 6600, 6700, 6800], arch(200.0, 50))
+  }
+
+  crew.drift(1, F64(drift) / 1000.0, zero)
+  if seed is some(noise) { crew.disturb(1, 0, noise) }
+  seat = crew.seats()[1]
   expect seat.strokes.size == 6
   expect seat.timings.all(timing => timing.pair() is not none and is_within_a_sample(timing))
 }
 
 test "a light load before the catch doesn't make a stroke late" {
-  var outing = plain_outing()
-  outing.pull(1, [875], force: 30.0, length: 28)
-  expect analyze(outing.forces, usual).seats[1].timings == ten_rows(0)
+  var crew = Crew(plain(), count: 10)
+  crew.draw(1, 875, flat(30.0, 28))
+  expect crew.seats()[1].timings == ten_rows(0)
 }
 
 test "a drag before the catch doesn't move a stroke, and backing gives none" {
-  var outing = plain_outing()
-  outing.pull(1, List.filled_by(10, beat => 494 + 100 * beat), force: -48.0, length: 6)
-  for sample in 0..2000 { outing.forces[6 * sample + 2] *= -1.0 }
-  seats = analyze(outing.forces, usual).seats
+  var crew = Crew(plain(), count: 10)
+  crew.draw_in_each(1, -6, flat(-48.0, 6))
+  crew.draw(2, 0, crew.readings(2).map(force => -force))
+  seats = crew.seats()
   expect seats[1].timings == ten_rows(0)
   expect seats[2].strokes == []
 }
 
 // Under 10 N is a sensor's noise, and from 40 N a load would be a plain stroke's entry.
-type Load = Int where -100 <= it < 40 and it.abs() >= 10
+type FirmLoad = Int where -100 <= it < 40 and it.abs() >= 10
 type LoadLength = Int where 1 <= it <= 30
 
 test "no load or drag is taken for the zero, even before every catch" (
-  load: Load,
+  load: FirmLoad,
   length: LoadLength,
 ) {
-  var outing = plain_outing()
-  starts = List.filled_by(10, beat => 501 + 100 * beat - length)
-  outing.pull(1, starts, force: F32(load), length: length)
-  outing.shift(1, each(0, -30, 120))
-  seats = analyze(outing.forces, usual).seats
+  var crew = Crew(plain(), count: 10)
+  crew.draw_in_each(1, 1 - length, flat(F64(load), length))
+  crew.shift(1, each(0, -30, 120))
+  seats = crew.seats()
   expect seats[1].strokes == seats[0].strokes
 }
 
 test "backing gives no strokes at any zero, wherever the recording starts" (
-  style: Style,
+  unison: Unison,
   zero: Zero,
   start: u8,
 ) {
-  var outing = Outing { forces: in_unison(style).forces.map(force => -force) }
-  outing.shift(1, zero)
-  expect analyze(outing.from(start, zero), usual).seats.all(seat => seat.strokes == [])
+  var crew = in_unison(unison)
+  crew.forces = crew.forces.map(force => -force)
+  crew.shift(1, zero)
+  expect analyze(crew.from(start, zero), usual).seats.all(seat => seat.strokes == [])
 }
 
 test "a zero that backing hides at the start is followed like a jump" {
-  var outing = in_unison(Style { extra_force: 12, period: 80 })
-  outing.forces = outing.forces.map(force => 50.0 - force)
-  strokes = analyze(outing.forces[6 * 111..], usual).seats[1].strokes
+  var crew = in_unison(Unison { extra_force: 12, period: 80 })
+  crew.forces = crew.forces.map(force => 50.0 - force)
+  strokes = analyze(crew.forces[6 * 111..], usual).seats[1].strokes
   expect strokes.all(stroke => stroke.exit < 300)
 }
 
 test "a knock in a stroke isn't its peak" {
-  var outing = plain_outing()
-  outing.pull(1, [925], force: F32(each(500, 900, 1200)), length: each(1, 2))
-  seat = analyze(outing.forces, usual).seats[1]
+  var crew = Crew(plain(), count: 10)
+  crew.draw(1, 925, flat(F64(each(500, 900, 1200)), each(1, 2)))
+  seat = crew.seats()[1]
   expect seat.timings == ten_rows(0)
   expect seat.strokes[4].peak == 200.0
 }
 
 test "a tap before the catch isn't the entry" {
-  var outing = plain_outing()
-  outing.pull(1, [900], force: 80.0, length: 1)
-  expect analyze(outing.forces, usual).seats[1].timings == ten_rows(0)
+  var crew = Crew(plain(), count: 10)
+  crew.draw(1, 900, [80.0])
+  expect crew.seats()[1].timings == ten_rows(0)
 }
 
 test "a delayed copy has its exact lag, with a zero and a knock" {
-  var outing = plain_outing()
-  outing.pull(0, [925], force: 1200.0, length: 1)
-  outing.shift(0, -100)
-  for sample in 0..2000 {
-    outing.forces[6 * sample + 1] = outing.forces[6 * max(sample - 7, 0)]
-  }
-
-  expect analyze(outing.forces, usual).seats[1].timings == ten_rows(7)
+  var crew = Crew(plain(), count: 10)
+  crew.draw(0, 925, [1200.0])
+  crew.shift(0, -100)
+  crew.copy_lead(1, flat(crew.first_reading(), 7))
+  expect crew.seats()[1].timings == ten_rows(7)
 }
 
 // A knock comes `at` samples after a stroke starts to rise.
 type Knock { at: KnockTime, length: KnockLength, force: u16 }
 type KnockTime = Int where -15 <= it <= 65
-type KnockLength = Int where 1 <= it <= 2
 
-fn Outing.knock(edit self, seat: Int, stroke_start: Int, knock: Knock) {
-  for i in 0..knock.length {
-    @forces[6 * (stroke_start + knock.at + i) + seat] += F32(knock.force)
-  }
-}
+fn Knock.forces(self) -> List<F64> { flat(F64(@force), @length) }
 
 test "a knock moves an edge by its own length at most, and not at all if it stands clear" (
-  style: Style,
+  unison: Unison,
   knock: Knock,
 ) {
-  var outing = in_unison(style)
-  outing.knock(1, style.start(4), knock)
-  outing.shift(1, each(0, -100))
-  seats = analyze(outing.forces, usual).seats
+  var crew = in_unison(unison)
+  crew.add(1, unison.start(4) + knock.at, knock.forces())
+  crew.shift(1, each(0, -100))
+  seats = crew.seats()
   expect not seats[1].timings.has(:missed)
 
-  (lead, start) = (seats[0].strokes[4], style.start(4) + knock.at)
+  (lead, start) = (seats[0].strokes[4], unison.start(4) + knock.at)
   is_clear = start + knock.length < lead.entry or start > lead.exit + 1
   limit = if is_clear { 0 } else { knock.length }
   pair = seats[1].timings[4].pair() else panic("the stroke isn't cut off")
   expect pair.entry_offset.abs() <= limit and pair.exit_offset.abs() <= limit
-  expect lead.peak <= seats[1].strokes[pair.stroke].peak <= 60.0 + F32(style.extra_force)
+  expect lead.peak <= seats[1].strokes[pair.stroke].peak <= 60.0 + F32(unison.extra_force)
 }
 
 test "a copy is cut off if it stops by a stroke's exit, even if that reads under 10 N" {
-  var outing = Outing { forces: List.filled(6 * 1852, F32(0)) }
-  outing.arch(0, [1600, 1700, 1800], 60.0)
-  outing.shift(0, 0, drift: -0.005)
-  for sample in 1..1852 {
-    outing.forces[6 * sample + 1] = outing.forces[6 * (sample - 1)]
-  }
+  var crew = Crew.idle(1852)
+  crew.draw_at(0, [1600, 1700, 1800], arch(60.0, 50))
+  crew.drift(0, -0.005)
+  crew.copy_lead(1, [0.0])
+  expect crew.readings(0)[1846..].all(force => force.abs() < 10.0)
 
-  expect List.filled_by(6, i => outing.forces[6 * (1846 + i)]).all(force => force.abs() < 10.0)
-
-  seats = analyze(outing.forces, usual).seats
+  seats = crew.seats()
   expect seats[0].strokes[2].exit == 1846
   expect offsets(seats[1]) == "1 1 cut"
 }

@@ -7,6 +7,7 @@ import /src/marks { Mark, MarkKind }
 import /src/sides { Side }
 import /src/tuning { Settings, default_settings }
 
+import ./support/checks { is_mean }
 import ./support/crew { Crew }
 import ./support/inputs { Lag }
 import ./support/shapes { flat }
@@ -108,10 +109,6 @@ test "a seat that never skips two in a row is counted where the lead is, unless 
         == (seats[0].timings[index] is :counted(_) and not skips_at_a_change)
     }
   }
-}
-
-fn is_mean(actual: F64, beats: [Beat], value: fn(Beat) -> F64) -> Bool {
-  (actual - beats.sum(value) / F64(beats.size)).abs() < 1e-9
 }
 
 fn expect_average_of(beats: [Beat], actual: Average?) {

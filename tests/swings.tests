@@ -73,8 +73,7 @@ test "a swing doesn't make an uneven paddler early, in noise" (seed: u32) {
 test "a drift is followed through a swing, to within 10 N" {
   var crew = Crew(arch(200.0), count: 300)
   crew.swing(1, 30.0)
-  drift = each(-0.005, 0.005)
-  for sample in 0..crew.sample_count() { crew.forces[6 * sample + 1] += F32(drift * F64(sample)) }
+  crew.drift(1, each(-0.005, 0.005))
   seats = crew.seats()
   expect seats[1].strokes.size == 300
   expect seats[1].strokes.all(stroke => (stroke.peak - seats[0].strokes[0].peak).abs() < 10.0)

@@ -34,3 +34,7 @@ pub fn expect_counted_within(samples: Int, seat: SeatReport, first: Int = 0) {
 pub fn expect_peaks(peak: F32, seat: SeatReport) {
   for stroke in seat.strokes { expect stroke.peak == peak }
 }
+
+pub fn is_mean<T>(actual: F64, items: [T], value: fn(T) -> F64) -> Bool {
+  (actual - items.sum(value) / F64(items.size)).abs() < 1e-9
+}

@@ -73,6 +73,17 @@ pub fn Crew.shift(edit self, seat: Int, zero: Int, from: Int = 0) {
   for sample in from..@sample_count() { @forces[6 * sample + seat] += F32(zero) }
 }
 
+// Gives a sensor this zero, which then changes by the same amount at each sample.
+pub fn Crew.drift(edit self, seat: Int, per_sample: F64, zero: Int = 0) {
+  @add(seat, 0, List.filled_by(@sample_count(), sample => F64(zero) + per_sample * F64(sample)))
+}
+
+// Gives a sensor this zero, and up to 3 N of noise.
+pub fn Crew.disturb(edit self, seat: Int, zero: Int, seed: Int) {
+  var rng = random.new(seed)
+  @add(seat, 0, List.filled_by(@sample_count(), _ => F64(zero) + rng.float() * 6.0 - 3.0))
+}
+
 pub fn Crew.add_noise(edit self, seat: Int, deviation: F64, seed: Int) {
   var rng = random.new(seed)
   for sample in 0..@sample_count() { @forces[6 * sample + seat] += F32(deviation * rng.normal()) }
