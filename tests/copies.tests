@@ -1,8 +1,97 @@
-// A noisy sensor's signal and its delayed copy, where the proof of the exact lag stops short.
+// A seat's signal is a delayed copy of the lead's. Most of these are where the proof of the exact
+// lag stops short.
 
+import /src/timing { Pair }
+
+import ./support/checks { offsets, ten_rows }
 import ./support/crew { Crew }
+import ./support/drawn_crews { Effort, rough_lead }
 import ./support/inputs { TimeInAir, TimeInWater, Zero }
-import ./support/shapes { arch, flat, rounded, whole_noise }
+import ./support/shapes { arch, flat, plain, rounded, whole_noise }
+
+// A stroke of any shape, and the time in the air that follows it.
+type Scribble { forces: [u8; 20], recovery: u8 }
+type ShortDelay = Int where 0 <= it <= 25
+
+test "a delayed copy of the lead lags by exactly its delay" (
+  scribbles: [Scribble; 5],
+  delays: [ShortDelay; 5],
+) {
+  var crew = Crew.idle(1600), entry = 5
+  for scribble in scribbles {
+    crew.draw(0, entry, scribble.forces.map(force => 70.0 + F64(force)))
+    entry += 50 + Int(scribble.recovery)
+  }
+
+  for i, delay in delays { crew.copy_lead(i + 1, flat(0.0, delay)) }
+
+  seats = crew.seats()
+  for i, delay in delays {
+    expect seats[i + 1].timings.size == 5
+    for stroke, timing in seats[i + 1].timings {
+      expect timing.pair() == Pair { stroke, entry_offset: delay, exit_offset: delay }
+    }
+  }
+}
+
+test "a delayed copy has its exact lag, with a zero and a knock" {
+  var crew = Crew(plain(), count: 10)
+  crew.draw(0, 925, [1200.0])
+  crew.shift(0, -100)
+  crew.copy_lead(1, flat(crew.first_reading(), 7))
+  expect crew.seats()[1].timings == ten_rows(7)
+}
+
+test "a rough signal's delayed copy has its lag in every row and in the averages" (
+  efforts: [Effort; 8],
+  zero: Zero,
+  seed: u32,
+  delays: [ShortDelay; 5],
+  starts_silent: Bool,
+) {
+  var crew = rough_lead(efforts, zero, seed)
+  for i, delay in delays {
+    crew.copy_lead(i + 1, flat(if starts_silent { 0.0 } else { crew.first_reading() }, delay))
+  }
+
+  seats = crew.seats()
+  lead = seats[0].average else panic("the first strokes count")
+  expect seats[0].strokes.size == 11
+  for i, delay in delays {
+    for stroke, timing in seats[i + 1].timings {
+      pair = Pair { stroke, entry_offset: delay, exit_offset: delay }
+      is_counted = seats[0].timings[stroke] is :counted(_)
+      expect timing == if is_counted { :counted(pair) } else { :beside_pause(pair) }
+    }
+
+    average = seats[i + 1].average else panic("the same strokes count")
+    expect (average.entry_offset, average.exit_offset) == (F64(delay), F64(delay))
+    expect average.entry_spread == 0.0 and average.stroke_count == lead.stroke_count
+    expect average.shape == lead.shape
+  }
+}
+
+test "a recording that starts just before a stroke doesn't change a copy's lag" {
+  var crew = Crew.idle()
+  crew.draw_at(0, [each(5, 10, 15), 110, 210, 310, 410], arch(200.0, 50))
+  crew.disturb(0, 30, 1)
+  crew.copy_lead(1, flat(0.0, 7))
+
+  average = crew.seats()[1].average else panic("later strokes count")
+  expect (average.entry_offset, average.exit_offset) == (7.0, 7.0)
+}
+
+test "a copy is cut off if it stops by a stroke's exit, even if that reads under 10 N" {
+  var crew = Crew.idle(1852)
+  crew.draw_at(0, [1600, 1700, 1800], arch(60.0, 50))
+  crew.drift(0, -0.005)
+  crew.copy_lead(1, [0.0])
+  expect crew.readings(0)[1846..].all(force => force.abs() < 10.0)
+
+  seats = crew.seats()
+  expect seats[0].strokes[2].exit == 1846
+  expect offsets(seats[1]) == "1 1 cut"
+}
 
 // Strokes from `start` on, with a swing after each. The noise is whole, and up to `noise` each way.
 type Trial {

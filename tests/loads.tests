@@ -1,6 +1,6 @@
 // A paddler who is on time has a load or a drag on the blade before every catch.
 
-import ./support/checks { expect_peaks }
+import ./support/checks { expect_peaks, ten_rows }
 import ./support/crew { Crew }
 import ./support/inputs { ExactZero, KnockLength }
 import ./support/shapes { flat, plain }
@@ -22,6 +22,21 @@ fn Crew.expect_only_the_noise_shows(take self, seed: Int) {
     and seats[2].average is some(unloaded)
     and (loaded.entry_offset - unloaded.entry_offset).abs() < 0.5
     and (loaded.exit_offset - unloaded.exit_offset).abs() < 0.5
+}
+
+test "a light load before the catch doesn't make a stroke late" {
+  var crew = Crew(plain(), count: 10)
+  crew.draw(1, 875, flat(30.0, 28))
+  expect crew.seats()[1].timings == ten_rows(0)
+}
+
+test "a drag before the catch doesn't move a stroke, and backing gives none" {
+  var crew = Crew(plain(), count: 10)
+  crew.draw_in_each(1, -6, flat(-48.0, 6))
+  crew.draw(2, 0, crew.readings(2).map(force => -force))
+  seats = crew.seats()
+  expect seats[1].timings == ten_rows(0)
+  expect seats[2].strokes == []
 }
 
 test "a faint load or drag doesn't move a weak paddler's strokes, or lose them" {
@@ -64,6 +79,20 @@ test "a long, light load before the first stroke isn't the zero" {
 // From 40 N a load would be a plain stroke's entry. The blade is in the air for 0.2 s at least.
 type Load = Int where -100 <= it < 40
 type LoadLength = Int where 1 <= it <= 30
+
+// Under 10 N is a sensor's noise.
+type FirmLoad = Load where it.abs() >= 10
+
+test "no load or drag is taken for the zero, even before every catch" (
+  load: FirmLoad,
+  length: LoadLength,
+) {
+  var crew = Crew(plain(), count: 10)
+  crew.draw_in_each(1, 1 - length, flat(F64(load), length))
+  crew.shift(1, each(0, -30, 120))
+  seats = crew.seats()
+  expect seats[1].strokes == seats[0].strokes
+}
 
 // A knock comes between two strokes, and stands clear of them.
 type AirKnock { at: AirKnockTime, length: KnockLength, force: i16 }

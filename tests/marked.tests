@@ -6,13 +6,10 @@ import /src/fixtures { change_at, left_at, letters, right_at }
 import /src/marks { BadMark, Mark }
 import /src/pauses { Pause }
 import /src/recording { BadRecording }
-import /src/tuning { default_settings }
 
 import ./support/checks { overall, shown }
-import ./support/crew { Crew }
+import ./support/crew { Crew, usual }
 import ./support/shapes { plain }
-
-const usual = default_settings(100)
 
 // The lead takes four runs of six strokes, apart from any that it skips.
 fn four_runs(lead_skips: [Int] = []) -> Crew {

@@ -1,8 +1,10 @@
 // A paddler or the crew breaks the rhythm, or a sensor dies.
 
-import ./support/checks { rows }
+import /src/pauses { Pause, PauseKind }
+
+import ./support/checks { offsets, rows }
 import ./support/crew { Crew }
-import ./support/shapes { plain }
+import ./support/shapes { flat, plain }
 
 // Everyone takes 30 plain strokes. This seat takes each with its own lag, or lacks it.
 fn crew_with(seat: Int, lag_at: fn(Int) -> Int?) -> Crew {
@@ -63,4 +65,42 @@ test "a rest is the lead's miss if it takes one more stroke, and the steerer pad
     == [(if steerer_rests { :rest } else { :lead_missed }, 10)]
   expect report.pieces.map(piece => Int(piece.stroke_count))
     == if steerer_rests { [11, 10] } else { [21] }
+}
+
+test "strokes beside the lead's pause or the seat's own aren't counted" {
+  var crew = Crew.idle()
+  crew.draw_at(0, [100, 200, 300, 460, 560, 660, 760, 860, 960], flat())
+  crew.draw_at(1, [101, 201, 320, 440, 561, 661, 861, 961], flat())
+  crew.draw_at(2, [101, 201, 320, 440, 561, 861, 961], flat())
+  report = crew.report()
+  expect offsets(report.seats[1]) == "1 1 (20) (-20) 1 1 missed 1 1"
+  expect offsets(report.seats[2]) == "1 1 (20) (-20) (1) missed missed (1) 1"
+  expect report.pauses == [Pause { kind: :side_change, after_stroke: 2, from: 340, to: 460 }]
+}
+
+test "the lead's own miss isn't taken for a side change, whichever seat paddles on" {
+  var crew = Crew.idle()
+  crew.draw_at(0, [100, 200, 400, 500], flat())
+  crew.draw_at(each(1..6), [102, 202, 302, 402, 502], flat())
+  expect crew.report().pauses == [Pause { kind: :lead_missed, after_stroke: 1, from: 240, to: 400 }]
+}
+
+test "a rest is still a rest if the crew takes one more stroke than the lead" {
+  var crew = Crew.idle(6600)
+  extra = each(300, 6200)
+  crew.draw_at(0, [100, 200, 6300, 6400], flat())
+  for seat in 1..6 { crew.draw_at(seat, [100, 200, extra, 6300, 6400], flat()) }
+  expect crew.report().pauses == [Pause { kind: :rest, after_stroke: 1, from: 240, to: 6300 }]
+}
+
+test "pairs of strokes with rests between them keep their period" {
+  entries = List.filled_by(20, i => 100 + i / 2 * 600 + i % 2 * 100)
+  var crew = Crew.idle(6000)
+  crew.draw_at(0, entries, flat())
+  crew.draw_at(1, entries.map(entry => if entry == 2600 { 2800 } else { entry }), flat())
+  report = crew.report()
+  expect report.seats[0].periods.all(period => period == 100)
+  expect report.pauses.map(pause => pause.kind) == List.filled(9, PauseKind.rest)
+  expect report.seats[1].timings[entries.find(2600) else panic("it's an entry")] == :missed
+  expect report.seats[1].average?.entry_offset == 0.0
 }

@@ -2,7 +2,7 @@
 
 import /src/averaging { Average }
 import /src/seat_report { SeatReport }
-import /src/timing { Timing }
+import /src/timing { Pair, Timing }
 
 table letter(timing: Timing) -> Str {
   :counted(_)      => "c"
@@ -37,4 +37,26 @@ pub fn expect_peaks(peak: F32, seat: SeatReport) {
 
 pub fn is_mean<T>(actual: F64, items: [T], value: fn(T) -> F64) -> Bool {
   (actual - items.sum(value) / F64(items.size)).abs() < 1e-9
+}
+
+// Shows each entry offset, in brackets if it isn't counted.
+pub fn offsets(seat: SeatReport) -> Text {
+  cells: List<Text> = seat.timings.map(timing => match timing {
+    :counted(pair) => "{pair.entry_offset}"
+    :beside_pause(pair) => "({pair.entry_offset})"
+    :missed => "missed"
+    :cut_off => "cut"
+  })
+
+  cells.join(" ")
+}
+
+// Returns the rows of a seat that takes all ten plain strokes with this lag.
+pub fn ten_rows(lag: Int) -> List<Timing> {
+  List.filled_by(10, stroke => Timing.counted(Pair { stroke, entry_offset: lag, exit_offset: lag }))
+}
+
+pub fn is_within_a_sample(timing: Timing) -> Bool {
+  pair = timing.pair() else return true
+  pair.entry_offset.abs() <= 1 and pair.exit_offset.abs() <= 1
 }

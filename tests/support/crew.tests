@@ -8,6 +8,8 @@ import /src/seat_report { SeatReport }
 import /src/timing { Pair }
 import /src/tuning { SampleRate, default_settings }
 
+pub const usual = default_settings(100)
+
 // A recording, and where the strokes start that all six seats were given, if any.
 pub data Crew { forces: List<F32>, starts: List<Int>, rate: SampleRate }
 
