@@ -1,6 +1,8 @@
 // A sensor's zero jumps, while a paddler who is on time goes on paddling.
 
-import ./support/checks { expect_counted_within }
+import /src/seat_report { SeatReport }
+
+import ./support/checks { expect_counted_within, rows }
 import ./support/crew { Crew }
 import ./support/inputs { ExactZero, TimeInWater }
 import ./support/shapes { arch, clipped, flat, rounded }
@@ -44,7 +46,8 @@ test "any jump is followed within 3 s, however flat the strokes are and wherever
 
   load_length = if load is none { 0 } else { air }
   stroke = rounded(clipped(arch(250.0, length), F64(limit)))
-  var crew = Crew(stroke, count: 16, period: length + air + load_length)
+  period = length + air + load_length
+  var crew = Crew(stroke, count: 16, period: period)
   for seat in 0..2 {
     crew.draw_in_each(seat, -load_length, flat(F64(load else 0), load_length))
   }
@@ -55,7 +58,11 @@ test "any jump is followed within 3 s, however flat the strokes are and wherever
   seats = crew.seats()
 
   // The blade has to be out twice, which at the slowest paces with a long load takes over 3 s.
-  wait = max(300, crew.starts[1] - crew.starts[0] + load_length + 20)
+  usual_wait = max(300, period + load_length + 20)
+
+  // README.md allows one more stroke with a drag of 50 N, at under 40 strokes a minute.
+  has_a_slow_strong_drag = load == -50 and period > 150
+  wait = if has_a_slow_strong_drag { usual_wait + period } else { usual_wait }
   later = seats[0].strokes.filter(it => it.entry > jump + wait)
   expect later.size >= 4 and seats[1].strokes.last_items(later.size) == later
 }
@@ -135,4 +142,28 @@ test "a strong drag at a slow pace can delay a jump by a stroke" {
   for index, it in seat.strokes {
     expect it.peak == if index is 4 | 5 { 65.0 } else { 60.0 }
   }
+}
+
+// The drawn test of any jump fails on jumps like those below, though it seldom draws one. These are
+// today's answers, and NOTES.md has the open question.
+fn after_a_jump(stroke: [F64], air: Int, load: F64, jump: Int, phase: Int) -> SeatReport {
+  var crew = Crew(rounded(stroke), count: 16, period: stroke.size + 2 * air)
+  crew.draw_in_each(1, -air, flat(load, air))
+  crew.shift(1, jump, from: crew.starts[3] + phase)
+  crew.seats()[1]
+}
+
+test "a jump down by about as much as a drag can lose every later stroke" {
+  seat = after_a_jump(clipped(arch(250.0, 79), 60.0), air: 25, load: -14.0, jump: -16, phase: 126)
+  expect rows(seat) == "cccc" + "m".repeat(12)
+}
+
+test "a jump that puts a drag where the tops of the strokes were can make it the zero" {
+  seat = after_a_jump(clipped(arch(250.0, 41), 171.0), air: 65, load: -30.0, jump: 200, phase: 46)
+  expect seat.strokes.last_items(12).all(stroke => stroke.peak == 201.0)
+}
+
+test "a lighter drag can delay a jump by a stroke too, at over 40 strokes a minute" {
+  seat = after_a_jump(clipped(arch(250.0, 90), 242.0), air: 25, load: -29.0, jump: 118, phase: 248)
+  expect rows(seat) == "ccccbmmmbccccccc"
 }
