@@ -13,6 +13,9 @@ import ./order { Extremes, extremes, median_of_three }
 // below the zero by this share of their height, which is further than a swing does.
 const deepest_swing: F32 = 0.4
 
+// A rival needs over this many times as long as the air's own level has.
+const rival_margin = 2
+
 // What a sensor is taken to read in the air.
 pub data Air {
   force: F32,
@@ -110,6 +113,6 @@ fn Air.rounded_rival(self, landing: Landing?, own: Level) -> Level? {
 // sensor has to come back to a rival, or else spend most of its time there.
 fn outlasts(rival: Level, own: Level, readings: [F32]) -> Bool {
   rival.lasts()
-    and rival.ticks > 2 * own.ticks
+    and rival.ticks > rival_margin * own.ticks
     and (rival.stays > 1 or rival.fills_most_of(readings))
 }

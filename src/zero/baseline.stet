@@ -10,7 +10,7 @@ import ../tuning { Settings }
 import ./levels { zero_if_faint }
 import ./noise { noise_in }
 import ./order { median_of }
-import ./ticks { ticks_in_a_second, samples_in, tick_spread }
+import ./ticks { samples_in, tick_spread, ticks_in_a_second }
 
 // As a share of `water_force`, this is the whole range of the noise, and a faint force on top.
 const pull_share: F32 = 2.5
@@ -18,11 +18,18 @@ const pull_share: F32 = 2.5
 // If a faint load or swing is in the way, the air is looked for in this many half seconds.
 const halves_to_search = 4
 
+// A crest is the greatest force in this long.
 const crest_ticks = 2
 
 // A faster sensor is read at just this many of its samples in a second. It isn't a round number, so
 // that dropouts at a round interval don't hit them all.
 const highest_rate = 107
+
+// A slower one is read more than once at some samples, since it takes three forces to show noise.
+const lowest_rate = 4
+
+// A baseline allows forces that are this many times as far from it as its noise strays.
+const slack_per_noise: F32 = 2.0
 
 // A sensor's readings, which are taken to have been `first_zero` before the recording began.
 pub data History { channel: Channel, first_zero: F32 }
@@ -80,13 +87,8 @@ pub fn History.baseline_before(
   require pull < @channel.sample_count()
 
   baselines = @baselines_before(pull, settings)
-  baselines[
-    if is_first {
-      baselines.find_where(baseline => baseline.allows(zero)) else 0
-    } else {
-      0
-    }
-  ]
+  if not is_first { return baselines[0] }
+  baselines[baselines.find_where(baseline => baseline.allows(zero)) else 0]
 }
 
 // These go back by half seconds, from a quarter of a second that's left for the pull to rise in.
@@ -128,20 +130,21 @@ pub fn History.baseline_at(self, now: Int, settings: Settings) -> Baseline {
   require -3 * samples_in(ticks_in_a_second, settings) <= now < @channel.sample_count()
 
   second = samples_in(ticks_in_a_second, settings)
-  rate = second.clamp(4, highest_rate)
+  rate = second.clamp(lowest_rate, highest_rate)
   count = rate * 3 / 4
   forces = List.filled_by(count, at => @force(now - (count - at) * second / rate, settings))
   level = median_of(forces[..rate / 2])
 
   // Dropouts can hide a pull, but it isn't noise. A knock is too short to count here.
   far = forces.count(force => (force - level).abs() >= pull_share * settings.water_force)
-  if 5 * far > count { return Baseline { level, lowest: level, highest: level } }
+  is_over_a_fifth_far = 5 * far > count
+  if is_over_a_fifth_far { return Baseline { level, lowest: level, highest: level } }
 
   noise = min(noise_in(forces), settings.water_force)
 
   // Around 0, only the noise that's more than faint shows.
   hidden: F32 = if level == 0.0 and noise > 0.0 { settings.water_force / 2.0 } else { 0.0 }
-  slack = 2.0 * noise + hidden
+  slack = slack_per_noise * noise + hidden
   Baseline {
     level,
     lowest: zero_if_faint(level - slack, settings),

@@ -9,6 +9,9 @@ import ./order { Extremes, extremes, greater, lesser }
 // other.
 const settled_share: F32 = 1.5
 
+// A force that falls by less than this share of `water_force` in a tick has stopped falling.
+const slowest_fall_share: F32 = 0.25
+
 // The tick at which the force landed, and the level there.
 pub data Landing { tick: Size, level: Level }
 
@@ -67,7 +70,7 @@ fn end_of_fall(settled: Size, readings: [F32], settings: Settings) -> Size {
 }
 
 fn is_gentle_fall(fall: F32, settings: Settings) -> Bool {
-  settings.water_force / 4.0 <= fall < settings.water_force
+  slowest_fall_share * settings.water_force <= fall < settings.water_force
 }
 
 // A jump in the zero can itself pass for a pull, and make a landing of a drag or a stroke's top.

@@ -9,15 +9,25 @@ const level_ticks = 8
 pub const shortest_stay = 3
 const air_before_a_load = 4
 
-// As a share of `water_force`, a quiet sensor is still to within 0.2 N.
+// A level is still if three quarters of its readings are within this share of `water_force`, which
+// is 0.2 N.
 const still_share: F32 = 0.02
+
+// A level's band reaches this many times as far as the noise strays. So noise of over 3.3 N needs a
+// wider band than the usual one.
+const reach_per_noise: F32 = 1.5
 
 // The readings within some reach of a rounded turn average about a third of that reach from it,
 // however fast the turn is. Those near the air average a tenth to a fifth, with noise.
 const flat_share: F32 = 0.22
 
-// That allows for noise of this share of `water_force`. Any more adds about two fifths of itself.
+// That reach is the level's distance from the zero, from one `water_force` up to this many.
+const widest_flat_reach: F32 = 2.0
+
+// `flat_share` allows for noise of this share of `water_force`. Any more adds a share of itself to
+// the average distance.
 const light_noise_share: F32 = 0.4
+const distance_per_noise: F32 = 0.4
 
 // A force, with how long, how often and how exactly the sensor has stayed near it.
 pub data Level { force: F32, ticks: Size = 0, stays: Size = 0, is_still: Bool = false }
@@ -30,8 +40,11 @@ pub fn Level.fills_most_of(self, readings: [F32]) -> Bool { 2 * @ticks > reading
 // Returns whether there's nothing but noise in these readings.
 pub fn is_calm(readings: [F32], settings: Settings) -> Bool {
   Extremes { bottom, top } = extremes(readings, 0.0)
-  top - bottom < 2.0 * settings.water_force
+  top - bottom < noise_range(settings)
 }
+
+// Noise may stray by `water_force` to either side, so by default this is 20 N.
+pub fn noise_range(settings: Settings) -> F32 { 2.0 * settings.water_force }
 
 pub fn commonest(readings: [F32], settings: Settings) -> Level {
   level_near(middle_of_fullest_band(readings, settings) else 0.0, readings, settings)
@@ -55,7 +68,7 @@ fn middle_of_fullest_band(readings: [F32], settings: Settings) -> F32? {
 // Returns the level near a force, in a band that's wide enough for the noise. Returns none if the
 // usual band is wide enough, or if there's no such level.
 pub fn level_in_noise(force: F32, readings: [F32], noise: F32, settings: Settings) -> Level? {
-  reach = lesser(1.5 * noise, settings.water_force)
+  reach = lesser(reach_per_noise * noise, settings.water_force)
   if is_faint(reach, settings) { return none }
 
   near = readings.filter(reading => (reading - force).abs() < reach)
@@ -105,7 +118,8 @@ pub fn Level.is_flat(
   if @ticks <= shortest_stay * @stays { return false }
 
   // A faint swing is only rounded as far as the zero, where it meets the stroke.
-  reach = (@force - zero).abs().clamp(settings.water_force, 2.0 * settings.water_force)
+  from_zero = (@force - zero).abs()
+  reach = from_zero.clamp(settings.water_force, widest_flat_reach * settings.water_force)
 
   // The steps between the ticks keep the answer from depending on where those fall.
   var total: F32 = 0.0, count: F32 = 0.0
@@ -118,7 +132,7 @@ pub fn Level.is_flat(
   }
 
   extra_noise = greater(noise - light_noise_share * settings.water_force, 0.0)
-  total < (flat_share * reach + 0.4 * extra_noise) * count
+  total < (flat_share * reach + distance_per_noise * extra_noise) * count
 }
 
 pub fn is_faint(force: F32, settings: Settings) -> Bool { force.abs() < settings.water_force / 2.0 }

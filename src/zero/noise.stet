@@ -3,7 +3,12 @@
 import ../recording { Channel, Seat }
 import ../rules
 import ../tuning { Settings }
+import ./levels { noise_range }
 import ./ticks { samples_in, tick_spread, window_ticks }
+
+// A tick's five samples should span at least this many. At a low rate they don't, so they aren't
+// all different, and more noise gets into the tick's reading.
+const full_span = 3
 
 // Returns about how far these forces stray to either side. Noise rises as much as it falls, where
 // a slope or a step only does one of the two.
@@ -21,13 +26,13 @@ pub fn noise_in(forces: [F32]) -> F32 {
 pub fn recent_noise(channel: Channel, start: Size, now: Int, settings: Settings) -> F32 {
   require -1 <= now < channel.sample_count()
 
-  // At a low rate a tick's five samples aren't all different, so more noise gets into its reading.
-  gain = 3.0 / F32(tick_spread(settings)[4].clamp(1, 3))
+  [_, _, _, _, span] = tick_spread(settings)
+  gain = F32(full_span) / F32(span.clamp(1, full_span))
   noises = recent_noises(channel, start, now, settings)
   gain * noises.sum() / F32(noises.size)
 }
 
-// Returns the noise at every other tick.
+// Returns the noise at every other tick, each from five samples that by default span 40 ms.
 fn recent_noises(channel: Channel, start: Size, now: Int, settings: Settings) -> List<F32> {
   require -1 <= now < channel.sample_count()
 
@@ -49,7 +54,7 @@ fn noise_of_five(channel: Channel, first: Size, step: Size, settings: Settings) 
     channel.force(first + 3 * step),
     channel.force(first + 4 * step),
   ]
-  min(noise_in(forces), 2.0 * settings.water_force)
+  min(noise_in(forces), noise_range(settings))
 }
 
 pub proof fn noise_is_the_same(

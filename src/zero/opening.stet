@@ -8,6 +8,11 @@ import ./noise { recent_noise }
 import ./order { Extremes, extremes, lesser, median_of }
 import ./ticks { opening_ticks, samples_in, tick_reading, tick_spread, ticks_in_a_second }
 
+// Of the readings within some reach of a rounded turn, at most half are within this share of it.
+// The reach is a level's distance from the first second's, up to this many times `water_force`.
+const very_near_share: F32 = 0.125
+const widest_plain_reach: F32 = 3.0
+
 // Returns what the sensor seems to read in the air, at the start of the recording.
 pub fn opening_level(channel: Channel, settings: Settings) -> F32 {
   readings = opening_readings(channel, settings)
@@ -57,13 +62,12 @@ fn lands_away_from(force: F32, readings: [F32], settings: Settings) -> Bool {
   not is_faint(landing.level.force - force, settings)
 }
 
-// This is stricter than `Level.is_flat`, which a noisy swing can pass in a signal and fail in its
-// delayed copy.
+// The level is still, or over two thirds of the readings near it are very near. This is stricter
+// than `Level.is_flat`, which a noisy swing can pass in a signal and fail in its delayed copy.
 fn is_plainly_flat(level: Level, calm: F32, readings: [F32], settings: Settings) -> Bool {
-  // A rounded turn has at most half of its readings within an eighth of the reach.
-  reach = lesser((calm - level.force).abs(), 3.0 * settings.water_force)
+  reach = lesser((calm - level.force).abs(), widest_plain_reach * settings.water_force)
   near = readings.count(reading => (reading - level.force).abs() < reach)
-  very_near = readings.count(reading => (reading - level.force).abs() < reach / 8.0)
+  very_near = readings.count(reading => (reading - level.force).abs() < very_near_share * reach)
   level.is_still or 3 * very_near > 2 * near
 }
 

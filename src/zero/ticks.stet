@@ -15,18 +15,23 @@ pub const opening_ticks = 120
 
 pub const ticks_in_a_second = 20
 
+// A tick's samples are this far apart, when `zero_time` has its default. It isn't 10, so that
+// dropouts at a round interval don't hit them all.
+const sample_spacing_ms = 11
+const default_zero_time_ms = 3000
+
 // A tick's reading is the median of five samples, which leaves out a knock and half of the noise.
 pub fn tick_reading(spread: [Size; 5], force_at: fn(Size) -> F32) -> F32 {
   [a, b, c, d, e] = spread
   median_of_five([force_at(a), force_at(b), force_at(c), force_at(d), force_at(e)])
 }
 
-// By default they're 11 ms apart, and not 10, so that dropouts at a round interval don't hit them
-// all.
+// Returns how far each of a tick's five samples is from the first, to the nearest sample.
 pub fn tick_spread(settings: Settings) -> [Size; 5] {
   var spread: [Size; 5] = [0; 5]
   for step in 0..5 {
-    spread[step] = (11 * step * settings.zero_time + 1500) / 3000
+    ms = step * sample_spacing_ms
+    spread[step] = (ms * settings.zero_time + default_zero_time_ms / 2) / default_zero_time_ms
   }
 
   spread
