@@ -14,15 +14,7 @@
 7. No recording crashes the analysis: it's analyzed, or refused with a reason.
 
 ## Other rules
-The numbers are the defaults in `Settings`, apart from the nine gaps. Forces are measured from the sensor's zero. README.md's 5 N is half of `water_force`.
-
-### Zeros
-- The zero is read every 50 ms, as the median of five samples. A level's force is the median of the first half of each stay there, or of its first 0.2 s if that's longer.
-- A second is calm if its readings are within 20 N of each other. A calm first second's median is the first zero, unless it was a hold. It was if the commonest level of the first 6 s is 5 N or more from it, is where the force settles after the last pull there, if any, and is plainly flat. That means that three quarters of its readings are within 0.2 N of it, or that over two thirds of those within reach are within an eighth of that reach. Here the reach is its distance from the first second's level, up to 30 N.
-- A sensor's first pull is where its force first differs by 25 N from a second before, for 44 ms. Its zero is then read afresh, as the median of the half second that began a second earlier. That has to be within twice its noise of the old zero, and within 20 N, with 5 N more allowed around a noisy 0, or else each of the three half seconds before it is tried. No noise is allowed for if over a fifth of the forces are 25 N or more from that median. Until then, and so for that first stroke, the zero is read in the same way from 0.75 s back, at each crest of the noise. If the sensor is later calm at 10 N or more from that level, its next pull is a first pull again, but with no earlier half seconds to try.
-- Noise is measured by how far the force both rises and falls in 40 ms. If it strays over 3.3 N to either side, the zero is read again from a band that's three times as wide as that, up to 20 N. That ends a swing if the level there is flat, and keeps one from starting. In heavy noise, that level and the first zero needn't be quite as flat.
-- The force settles after a pull once it has fallen 25 N from its last level, stays within 15 N for 0.15 s and has stopped falling. The first level that it settles on, after settling at the old zero, isn't yet the new one. Nor is one that the force has since only fallen from, by 25 N or more, unless it fell by under 50 N to a level that it had before. A level is flat if three quarters of its readings are within 0.2 N of it, or if it has a stay of over 0.15 s and the forces within reach of it average under 22% of that reach from it. The reach is its distance from the old zero, from 10 N to 20 N. A paddler is backing if the commonest level is within 25 N of the highest reading, and the force goes below the old zero by 40% of how far it goes above, unless it last settled at the old zero. Where clipped strokes and backing still look alike, the strokes win.
-- A sensor is swinging if its zero has lost its level, neither the level where the force settles nor its lowest is flat, and it goes 10 N to both sides of the zero. That lasts until it no longer does, or has a flat level again. With no swing and no flat level, a zero that the sensor has left moves to the rounded level where the force settles.
+The numbers are the defaults in `Settings`, apart from the nine gaps. Forces are measured from the sensor's zero, and the rules for finding that are in [src/zero/zeroing.stet](src/zero/zeroing.stet). README.md's 5 N is half of `water_force`.
 
 ### Strokes
 - A stroke enters and exits where it crosses 20% of its own peak, and at least 10 N. It goes on through a dip of up to 40 ms. A load that reaches that edge, and leads straight into the stroke, is its entry.

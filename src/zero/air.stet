@@ -36,6 +36,8 @@ pub fn Air.after(self, readings: [F32], noise: F32, settings: Settings) -> Air {
   if keeps_swinging { air } else { Air { force: wide.force } }
 }
 
+// Once the air no longer shows at its own level, the sensor may be swinging, unless it lands on a
+// flat level or has a flat bottom. Either way, the air is kept until a rival outlasts it.
 fn Air.follow(self, readings: [F32], settings: Settings) -> Air {
   own = level_near(@force, readings, settings)
   if @shows_at(own, readings, settings) { return Air { force: own.force } }

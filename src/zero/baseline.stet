@@ -42,10 +42,11 @@ fn History.force(self, sample: Int, settings: Settings) -> F32 {
 }
 
 // Returns whether the force differs from a second ago, by more than noise or a knock could make it.
+// That's 25 N, for 44 ms.
 pub fn History.is_pulled(self, now: Size, settings: Settings) -> Bool {
   require now < @channel.sample_count()
 
-  // It has to last for a tick, but there may be dropouts in between.
+  // There may be dropouts in between.
   [_, b, c, d, e] = tick_spread(settings)
   @has_moved(now, settings)
     and @has_moved(now - e, settings)
@@ -120,7 +121,8 @@ pub fn History.recalled(
   if is_old and baseline is some(it) and it.allows(force) { it.level } else { force }
 }
 
-// A level, and the forces that are within its noise.
+// A level, and the forces that are within its noise. They're up to 20 N away, or 5 N more around a
+// noisy 0.
 pub type Baseline { pub readonly level: F32, lowest: F32, highest: F32 }
 
 pub fn Baseline.allows(self, force: F32) -> Bool { @lowest <= force <= @highest }

@@ -65,8 +65,8 @@ fn middle_of_fullest_band(readings: [F32], settings: Settings) -> F32? {
   sorted.get(first + size / 2)
 }
 
-// Returns the level near a force, in a band that's wide enough for the noise. Returns none if the
-// usual band is wide enough, or if there's no such level.
+// Returns the level near a force, in a band that's wide enough for the noise, up to 20 N. Returns
+// none if the usual band is wide enough, or if there's no such level.
 pub fn level_in_noise(force: F32, readings: [F32], noise: F32, settings: Settings) -> Level? {
   reach = lesser(reach_per_noise * noise, settings.water_force)
   if is_faint(reach, settings) { return none }
@@ -85,7 +85,8 @@ pub fn level_near(force: F32, readings: [F32], settings: Settings) -> Level {
 }
 
 // Finds the sensor's stays near a force, which leave out any readings that only pass through. The
-// level is read from the start of each stay, since a faint load may follow.
+// level's force is the median of the first half of each stay, or of its first 0.2 s if that's
+// longer, since a faint load may follow.
 fn level_at(force: F32, reach: F32, readings: [F32], settings: Settings) -> Level {
   var starts = List<F32>(), ticks: Size = 0, stays: Size = 0, first: Size = 0
   starts.reserve(readings.size)
@@ -106,7 +107,8 @@ fn level_at(force: F32, reach: F32, readings: [F32], settings: Settings) -> Leve
 }
 
 // Tells the air from the rounded turn of a swing or a stroke, which can stay for about as long. A
-// turn is never still, and in noise it shows by lingering on its way in and out.
+// turn is never still, and in noise it shows by lingering on its way in and out. So a level that
+// isn't still needs a stay of over 0.15 s, and the forces within reach of it have to keep close.
 pub fn Level.is_flat(
   self,
   zero: F32,

@@ -60,6 +60,8 @@ pub fn Tracker.step(edit self, history: History, now: Size, settings: Settings) 
   }
 }
 
+// A pull's baseline becomes the air only if it allows the zero so far. Until the pull, a baseline
+// is read at each crest of the noise.
 fn Tracker.watch_for_pull(edit self, history: History, now: Size, settings: Settings) {
   require now < history.channel.sample_count()
 

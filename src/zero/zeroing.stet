@@ -1,4 +1,27 @@
-// Finds what a sensor reads in the air, and measures its forces from there.
+// Finds a sensor's zero, which is what it reads in the air, and measures its forces from there.
+// It all starts at `zeroed`. This is how the zero is found, with the default
+// settings. The times scale with `zero_time`, and each rule's details are beside its function.
+//
+// 1. The first zero (opening.stet) is the level of the first second, if that's calm and wasn't a
+//    hold, or else the commonest level of the first 6 s. But it's 0 if the sensor starts at rest.
+// 2. At the sensor's first pull, the zero is read afresh from the baseline just before it
+//    (baseline.stet). So a signal and its delayed copy agree, however they began.
+// 3. A few times a second, the tracker (tracker.stet) takes the last 2.5 s of readings, and asks
+//    which level is the air (air.stet).
+//    - The air follows its own level, while the sensor spends 0.4 s there. That takes care of a
+//      drift.
+//    - If a swing hides that level, the air only moves when the tops and the bottoms both do.
+//    - Otherwise there may have been a jump. The air moves to the flat level where the force lands
+//      after a pull (landing.stet), or to the commonest level if the paddler is resting or backing.
+// 4. `subtract_zero` takes the tracker's level as the zero, whenever the blade is out. A level
+//    that's faint, or less than 5 N from 0, counts as 0.
+//
+// The other modules only measure:
+// - ticks.stet has the times. There's a reading for each tick, which is every 50 ms.
+// - levels.stet finds levels. A level is a band 10 N wide, where the sensor stays for 0.15 s or
+//   more at a time. It's flat if the sensor is at rest there, and not just turning round.
+// - noise.stet tells how noisy the sensor is, since heavy noise needs a wider band.
+// - order.stet has the medians and extremes.
 
 part zero_delay
 
