@@ -76,7 +76,8 @@ fn Tracker.watch_for_pull(edit self, history: History, now: Size, settings: Sett
   }
 }
 
-fn Tracker.check(edit self, history: History, now: Size, settings: Settings) {
+// This is inline so that the loop over the samples can keep the tracker in registers.
+inline fn Tracker.check(edit self, history: History, now: Size, settings: Settings) {
   require now < history.channel.sample_count()
 
   readings = @window(history, now, settings)
