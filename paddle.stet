@@ -136,41 +136,41 @@ export fn analyze_marked(forces: [F32], marks: [Mark], settings: Settings) -> Re
   recording.check(forces)
   check_marks(marks, forces.size / seat_count)
 
-  (crew, sensors) = read_crew(forces, settings)
-  lead = crew[lead_seat]
-  found = find_pauses(lead, crew[lead_seat + 1..])
+  CrewReading { rhythms, sensors } = read_crew(forces, settings)
+  lead = rhythms[lead_seat]
+  found = find_pauses(lead, rhythms[lead_seat + 1..])
   pauses = with_marked_changes(found, marks, lead.strokes)
   sides = lead_sides(marks, lead.strokes, pauses)
   spans = split_at_rests(lead.strokes.size, pauses)
   outline = Outline { lead, pauses, sides, spans }
 
-  reports =
-    List.filled_by(seat_count, seat => report_seat(outline, crew[seat], sensors[seat], settings))
-  seats = reports.map(((whole, _)) => whole)
+  tables =
+    List.filled_by(seat_count, seat => report_seat(outline, rhythms[seat], sensors[seat], settings))
+  seats = tables.map(seat => seat.outing)
   pieces = List.filled_by(spans.size, index => {
-    Piece(spans[index], lead.periods, reports.map(((_, by_piece)) => by_piece[index]))
+    Piece(spans[index], lead.periods, tables.map(seat => seat.pieces[index]))
   })
 
   prove every seat in 0..6 {
     reasons.is_analysis(
       seats[seat],
-      crew[0],
-      crew[seat],
+      rhythms[0],
+      rhythms[seat],
       seat_signal(forces, seat, settings),
       pauses,
       settings,
     )
   }
 
-  proof reasons.tables_keep_the_rules(seats, pauses, found, marks, crew, forces, settings)
+  proof reasons.tables_keep_the_rules(seats, pauses, found, marks, rhythms, forces, settings)
   prove every seat in 0..6 {
     every delay: Size {
       if rules.is_delayed_copy(forces, seat, delay, settings)
-          and rules.is_slight(delay, crew[0].strokes, settings) {
+          and rules.is_slight(delay, rhythms[0].strokes, settings) {
         rules.lags_by(seats[seat], delay)
           and rules.pairs_every_whole_copy(
             seats[seat],
-            crew[0].strokes,
+            rhythms[0].strokes,
             lead_signal,
             delay,
             settings,
@@ -180,8 +180,8 @@ export fn analyze_marked(forces: [F32], marks: [Mark], settings: Settings) -> Re
   } by {
     reasons.copy_shows_its_delay(
       seats[seat],
-      crew[0],
-      crew[seat],
+      rhythms[0],
+      rhythms[seat],
       pauses,
       forces,
       seat,
@@ -193,25 +193,28 @@ export fn analyze_marked(forces: [F32], marks: [Mark], settings: Settings) -> Re
   Report { seats, pauses, sides, pieces }
 }
 
+// Each seat's strokes, and what's kept of its signal.
+data CrewReading { rhythms: List<Rhythm>, sensors: List<Sensor> }
+
 // Finds each seat's strokes, with only one signal in memory at a time.
-fn read_crew(forces: [F32], settings: Settings) -> (List<Rhythm>, List<Sensor>) {
-  claim result.0.size == 6 and result.1.size == 6
+fn read_crew(forces: [F32], settings: Settings) -> CrewReading {
+  claim result.rhythms.size == 6 and result.sensors.size == 6
   claim every seat in 0..6 {
-    reasons.is_reading(result.0[seat], result.1[seat], forces, seat, settings)
+    reasons.is_reading(result.rhythms[seat], result.sensors[seat], forces, seat, settings)
   }
 
-  var crew = List<Rhythm>(), sensors = List<Sensor>()
+  var rhythms = List<Rhythm>(), sensors = List<Sensor>()
   for seat in 0..seat_count {
-    invariant crew.size == seat and sensors.size == seat
+    invariant rhythms.size == seat and sensors.size == seat
     invariant every done in 0..seat {
-      reasons.is_reading(crew[done], sensors[done], forces, done, settings)
+      reasons.is_reading(rhythms[done], sensors[done], forces, done, settings)
     }
 
     channel = Channel { forces, seat }
     signal = zeroed(channel, settings)
-    crew.push(Rhythm(find_strokes(signal, settings), settings))
+    rhythms.push(Rhythm(find_strokes(signal, settings), settings))
     sensors.push(Sensor { channel, coverage: coverage_of(signal, settings), zeros: signal.zeros })
   }
 
-  (crew, sensors)
+  CrewReading { rhythms, sensors }
 }

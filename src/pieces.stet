@@ -1,8 +1,8 @@
 // Splits an outing into the pieces between its rests.
 
 import ./averaging { Average }
+import ./median { lower_median }
 import ./pauses { Pause, kind_after }
-import ./rhythm { median }
 import ./rules
 
 // The paddling from one rest to the next, or to an end of the recording.
@@ -66,7 +66,7 @@ pub fn Piece.new(span: Span, lead_periods: [Size], take seats: List<SeatInPiece>
   Piece {
     first_stroke: span.first,
     stroke_count: span.end - span.first,
-    period: median(lead_periods[span.first..span.end].map(period => Int(period))),
+    period: lower_median(lead_periods[span.first..span.end].map(period => Int(period))),
     seats,
   }
 }

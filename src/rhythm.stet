@@ -1,6 +1,7 @@
 // Measures a seat's stroke period, and finds where the seat broke its rhythm.
 
 import ./detection { Stroke, in_order }
+import ./median { lower_median }
 import ./rules
 import ./tuning { Settings }
 
@@ -70,16 +71,8 @@ fn median_pace(strokes: [Stroke], first: Size, end: Size, settings: Settings) ->
 
   if gaps.is_empty() { return none }
 
-  median(gaps)
-}
-
-// Of two middle gaps this takes the shorter, since the longer may be a pause.
-pub fn median(take gaps: List<Int>) -> Int {
-  require gaps.size > 0
-  claim rules.is_median(result, old gaps) and (old gaps).has(result)
-
-  gaps.sort()
-  gaps[(gaps.size - 1) / 2]
+  // The longer of two middle gaps may be a pause.
+  lower_median(gaps)
 }
 
 // In short bursts, pauses can be most of the gaps, and would then be the median. So a gap is left

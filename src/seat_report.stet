@@ -49,27 +49,29 @@ pub spec fn reports_on(
     }
 }
 
-// Returns what a seat did in the whole outing, and in each piece.
+// What a seat did in the whole outing, and in each piece.
+pub data SeatTables { outing: SeatReport, pieces: List<SeatInPiece> }
+
 pub fn report_seat(
   outline: Outline,
   seat: Rhythm,
   sensor: Sensor,
   settings: Settings,
-) -> (SeatReport, List<SeatInPiece>) {
+) -> SeatTables {
   proved require every stroke in seat.strokes { stroke.exit < sensor.channel.sample_count() }
   proved require covers(outline.spans, outline.lead.strokes.size)
-  claim reports_on(result.0, outline.lead, seat, sensor.coverage, outline.pauses)
-  claim rules.pairs_each_stroke_once(result.0)
-  claim rules.averages_as_many_as_counted(result.0)
-  claim rules.sides_count_their_rows(result.0, sensor.channel.seat, outline.sides)
-  claim result.1.size == outline.spans.size
+  claim reports_on(result.outing, outline.lead, seat, sensor.coverage, outline.pauses)
+  claim rules.pairs_each_stroke_once(result.outing)
+  claim rules.averages_as_many_as_counted(result.outing)
+  claim rules.sides_count_their_rows(result.outing, sensor.channel.seat, outline.sides)
+  claim result.pieces.size == outline.spans.size
   claim every index, span in outline.spans {
     rules.piece_counts_its_rows(
-      result.1[index],
+      result.pieces[index],
       span.first,
       span.end,
       sensor.channel.seat,
-      result.0.timings,
+      result.outing.timings,
       outline.sides,
     )
   }
@@ -110,7 +112,7 @@ pub fn report_seat(
     })
   }
 
-  report = SeatReport {
+  outing = SeatReport {
     strokes: seat.strokes,
     periods: seat.periods,
     timings,
@@ -119,7 +121,7 @@ pub fn report_seat(
     right: whole.right.average(),
   }
 
-  (report, pieces)
+  SeatTables { outing, pieces }
 }
 
 // Returns the tallies of one piece's strokes, and adds them to those of the whole outing.

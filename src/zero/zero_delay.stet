@@ -42,35 +42,41 @@ pub proof fn signal_is_delayed(forces: [F32], seat: Seat, delay: Size, settings:
 
 spec fn tracked_force(channel: Channel, first_zero: F32, at: Int, settings: Settings) -> F32 {
   force = rules.force_at(channel.forces, channel.seat, at)
-  finite_difference(force, tracked(channel, first_zero, at + 1, settings).1)
+  finite_difference(force, tracked(channel, first_zero, at + 1, settings).zero)
 }
 
-// Returns the tracker and the zero of `subtract_zero`, after this many samples.
-spec fn tracked(
-  channel: Channel,
-  first_zero: F32,
-  count: Int,
-  settings: Settings,
-) -> (Tracker, F32) {
+// The state of `subtract_zero`'s loop. The zero lags the tracker's level while the blade is in.
+data Tracking { tracker: Tracker, zero: F32 }
+
+// Returns that state after this many samples.
+spec fn tracked(channel: Channel, first_zero: F32, count: Int, settings: Settings) -> Tracking {
   decreases count
-  claim result.0.start <= max(first_movement(channel, settings), count - 1)
+  claim result.tracker.start <= max(first_movement(channel, settings), count - 1)
   claim if count <= first_movement(channel, settings) {
-    identical(result.0, Tracker(first_movement(channel, settings), first_zero))
+    identical(result.tracker, Tracker(first_movement(channel, settings), first_zero))
   }
 
   claim if count <= first_movement(channel, settings) + settings.max_dip + 1 {
-    identical(result.1, first_zero)
+    identical(result.zero, first_zero)
   }
 
   movement = first_movement(channel, settings)
-  if not 0 < count <= channel.sample_count() { return (Tracker(movement, first_zero), first_zero) }
+  if not 0 < count <= channel.sample_count() {
+    return Tracking { tracker: Tracker(movement, first_zero), zero: first_zero }
+  }
 
   (sample, before) = (count - 1, tracked(channel, first_zero, count - 1, settings))
   history = History { channel, first_zero }
-  tracker = if sample < movement { before.0 } else { stepped(before.0, history, sample, settings) }
+  tracker = if sample < movement {
+    before.tracker
+  } else {
+    stepped(before.tracker, history, sample, settings)
+  }
+
   level = tracker.level(settings)
   is_out = channel.force(sample) - level < settings.water_force
-  (tracker, if is_out and sample > movement + settings.max_dip { level } else { before.1 })
+  zero = if is_out and sample > movement + settings.max_dip { level } else { before.zero }
+  Tracking { tracker, zero }
 }
 
 proof fn rest_stays_in_the_air(channel: Channel, at: Size, settings: Settings) {
@@ -103,12 +109,12 @@ proof fn tracking_is_delayed(
 
   spec echo = tracked(Channel { forces, seat }, 0.0, count + delay, settings)
   spec lead = tracked(Channel { forces, seat: 0 }, 0.0, count, settings)
-  claim identical(echo, (delayed(lead.0, delay, forces.size / 6), lead.1))
+  claim identical(echo, Tracking { ..lead, tracker: delayed(lead.tracker, delay, forces.size / 6) })
 
   movement_is_delayed(forces, seat, delay, settings)
   if count > 0 {
     tracking_is_delayed(forces, seat, delay, count - 1, settings)
-    spec before = tracked(Channel { forces, seat: 0 }, 0.0, count - 1, settings).0
+    spec before = tracked(Channel { forces, seat: 0 }, 0.0, count - 1, settings).tracker
     if before.start < count {
       step_is_delayed(forces, seat, delay, before, count - 1, settings)
     }

@@ -1,6 +1,6 @@
 // Finds a sensor's zero, which is what it reads in the air, and measures its forces from there.
-// It all starts at `zeroed`. This is how the zero is found, with the default
-// settings. The times scale with `zero_time`, and each rule's details are beside its function.
+// This is how `zeroed` does that, with the default settings. The times scale with `zero_time`, and
+// each rule's details are beside its function.
 //
 // 1. The first zero (opening.stet) is the level of the first second, if that's calm and wasn't a
 //    hold, or else the commonest level of the first 6 s. But it's 0 if the sensor starts at rest.
@@ -104,7 +104,7 @@ pub fn zeroed(channel: Channel, settings: Settings) -> Signal {
 
   // What looks like rest at 0 may be a slow part of a stroke, on a sensor whose zero is lower.
   blind_until = if opening < 0.0 { settings.zero_time } else { run_up }
-  (forces, zeros) = subtract_zero(channel, first_zero, settings)
+  Subtracted { forces, zeros } = subtract_zero(channel, first_zero, settings)
   dropouts = find_dropouts(channel, forces, settings)
   Signal { forces, dropouts, run_up, blind_until, zeros }
 }
@@ -118,6 +118,7 @@ pub spec fn run_up_limit(forces: [F32], seat: Seat, settings: Settings) -> Int {
   rules.longest_run_up(rules.force_at(forces, seat, 0), opening, settings)
 }
 
+// The first reading is faint, and the sensor stays out of the water for longer than a dip.
 fn starts_at_rest(channel: Channel, settings: Settings) -> Bool {
   require channel.sample_count() > 0
   claim result == rules.starts_at_rest(channel.forces, channel.seat, settings)
@@ -129,11 +130,14 @@ fn starts_at_rest(channel: Channel, settings: Settings) -> Bool {
   is_faint(channel.force(0), settings)
 }
 
+// A sensor's forces, and the zeros that they're measured from.
+data Subtracted { forces: List<F32>, zeros: Zeros }
+
 // Each sample's zero comes only from the samples up to it, so it's the same wherever the recording
 // stops.
-fn subtract_zero(channel: Channel, first_zero: F32, settings: Settings) -> (List<F32>, Zeros) {
-  claim result.0.size == channel.sample_count()
-  claim every at, force in result.0 {
+fn subtract_zero(channel: Channel, first_zero: F32, settings: Settings) -> Subtracted {
+  claim result.forces.size == channel.sample_count()
+  claim every at, force in result.forces {
     identical(force, tracked_force(channel, first_zero, at, settings))
   }
 
@@ -144,7 +148,7 @@ fn subtract_zero(channel: Channel, first_zero: F32, settings: Settings) -> (List
   var forces = List<F32>(), moves = List<ZeroMove>()
   forces.reserve(channel.sample_count())
   for sample in 0..channel.sample_count() {
-    invariant identical((tracker, zero), tracked(channel, first_zero, sample, settings))
+    invariant identical(Tracking { tracker, zero }, tracked(channel, first_zero, sample, settings))
 
     force = channel.force_in_turn(sample)
     if sample >= movement { tracker.step(history, sample, settings) }
@@ -160,7 +164,7 @@ fn subtract_zero(channel: Channel, first_zero: F32, settings: Settings) -> (List
     forces.push(finite_difference(force, zero))
   }
 
-  (forces, Zeros { first: first_zero, moves })
+  Subtracted { forces, zeros: Zeros { first: first_zero, moves } }
 }
 
 // An infinite force would make the averages NaN.
