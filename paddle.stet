@@ -3,6 +3,7 @@
 must not panic
 
 import ./src/detection { coverage_of, find_strokes }
+import ./src/lag/exact_lag
 import ./src/marks { BadMark, Mark, check_marks }
 import ./src/pauses { Pause, find_pauses, with_marked_changes }
 import ./src/pieces { Piece, split_at_rests }
@@ -178,7 +179,7 @@ export fn analyze_marked(forces: [F32], marks: [Mark], settings: Settings) -> Re
       }
     }
   } by {
-    reasons.copy_shows_its_delay(
+    exact_lag.copy_shows_its_delay(
       seats[seat],
       rhythms[0],
       rhythms[seat],

@@ -1,9 +1,10 @@
 // Finds the strokes in one seat's forces. No decision depends on the recording as a whole, so a
 // signal that's delayed has the same strokes, delayed by the same number of samples.
 
-part delay
+part lag/delayed_strokes
 
 import ./knocks { are_held_forces, held_forces }
+import ./lag/exact_lag { are_delayed_forces, are_delayed_strokes, is_delayed_signal }
 import ./rules
 import ./tuning { Settings }
 import ./zero/zeroing { Signal }

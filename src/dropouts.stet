@@ -4,7 +4,7 @@
 // A pull's first dropout is left as a dip, since it looks just like the gap between a stroke and a
 // knock that stands clear of it.
 
-import ./recording { Channel, Seat }
+import ./recording { Channel }
 import ./rules
 import ./tuning { Settings }
 
@@ -118,7 +118,7 @@ spec fn Pull.longest_count(self) -> Int {
 }
 
 // Returns the pull of `find_dropouts`, after this many samples.
-spec fn pull_after(channel: Channel, forces: [F32], count: Int, settings: Settings) -> Pull {
+pub spec fn pull_after(channel: Channel, forces: [F32], count: Int, settings: Settings) -> Pull {
   decreases count
   claim result.longest_count() <= max(count, 0)
   claim if result is :in_run(_) { not rules.force_in(forces, count - 1) < settings.water_force }
@@ -131,30 +131,4 @@ spec fn pull_after(channel: Channel, forces: [F32], count: Int, settings: Settin
 
   before = pull_after(channel, forces, count - 1, settings)
   before.after(forces[count - 1], channel.force(count - 1), settings)
-}
-
-// After this many samples, a delayed copy has the pull that the lead had.
-pub proof fn dropouts_are_delayed(
-  forces: [F32],
-  seat: Seat,
-  echo: [F32],
-  lead: [F32],
-  delay: Size,
-  count: Size,
-  settings: Settings,
-) {
-  require rules.is_delayed_copy(forces, seat, delay, settings)
-  require count <= echo.size, echo.size == lead.size, lead.size == forces.size / 6
-  require every at in 0..delay { echo[at] < settings.water_force }
-  require every at in delay..echo.size { identical(echo[at], lead[at - delay]) }
-  decreases count
-
-  claim identical(
-    pull_after(Channel { forces, seat }, echo, count, settings),
-    pull_after(Channel { forces, seat: 0 }, lead, count - delay, settings),
-  )
-
-  if count > 0 {
-    dropouts_are_delayed(forces, seat, echo, lead, delay, count - 1, settings)
-  }
 }

@@ -2,7 +2,6 @@
 
 import ./detection { Coverage, Stroke }
 import ./rhythm { Rhythm }
-import ./rules
 
 spec fn distance(a: Stroke, b: Stroke) -> Int { (a.entry - b.entry).abs() }
 
@@ -81,26 +80,4 @@ pub proof fn no_stroke_is_paired_twice(lead: Rhythm, seat: Rhythm, beat: Size, l
   require beat < later < lead.strokes.size
 
   claim if partner(lead, beat, seat) is some(chosen) { partner(lead, later, seat) != chosen }
-}
-
-// If a seat repeats the lead's entries, delayed by at most half of the lead's shortest gap, each
-// stroke is paired with the one that it repeats, and no other. If the lead rests after every
-// stroke, the limit is half of the stroke's length.
-pub proof fn delayed_copy_is_paired_with_its_original(
-  lead: Rhythm,
-  seat: Rhythm,
-  delay: Size,
-  beat: Size,
-) {
-  require seat.strokes.size <= lead.strokes.size, beat < lead.strokes.size
-  require every i in 0..seat.strokes.size { seat.strokes[i].entry == lead.strokes[i].entry + delay }
-  require every i in 0..lead.strokes.size - 1 {
-    2 * delay <= lead.strokes[i + 1].entry - lead.strokes[i].entry
-  }
-
-  require if rules.only_rests(lead.strokes, lead.settings) {
-    every stroke in lead.strokes { 2 * delay <= stroke.exit - stroke.entry }
-  }
-
-  claim partner(lead, beat, seat) == if beat < seat.strokes.size { some(beat) } else { none }
 }

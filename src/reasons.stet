@@ -1,15 +1,14 @@
 // Why the tables keep the rules of rules.stet. These are steps in the proof of `analyze_marked`.
 
-import ./detection { Coverage, are_delayed, coverage_of, find_strokes, strokes_are_delayed }
+import ./detection { Coverage, coverage_of, find_strokes }
 import ./marks { Mark }
-import ./pairing { delayed_copy_is_paired_with_its_original, partner }
 import ./pauses { Pause, adds_the_marks, are_pauses_of, pause_after, vote }
 import ./recording { Channel, Seat }
 import ./rhythm { Rhythm }
 import ./rules
 import ./seat_report { SeatReport, Sensor, reports_on }
 import ./tuning { Settings }
-import ./zero/zeroing { Signal, run_up_limit, seat_signal, signal_is_delayed, zeroed }
+import ./zero/zeroing { Signal, run_up_limit, seat_signal, zeroed }
 
 spec fn shows(report: SeatReport, seat: Rhythm, settings: Settings) -> Bool {
   identical(report.strokes, seat.strokes)
@@ -235,36 +234,5 @@ pub proof fn tables_keep_the_rules(
       pauses,
       settings,
     )
-  }
-}
-
-pub proof fn copy_shows_its_delay(
-  report: SeatReport,
-  lead: Rhythm,
-  echo: Rhythm,
-  pauses: [Pause],
-  forces: [F32],
-  seat: Seat,
-  delay: Size,
-  settings: Settings,
-) {
-  spec lead_signal = seat_signal(forces, 0, settings)
-  spec echo_signal = seat_signal(forces, seat, settings)
-
-  require identical(lead.settings, settings)
-  require identical(lead.strokes, find_strokes(lead_signal, settings))
-  require is_analysis(report, lead, echo, echo_signal, pauses, settings)
-  require rules.is_delayed_copy(forces, seat, delay, settings)
-  require rules.is_slight(delay, lead.strokes, settings)
-
-  claim rules.lags_by(report, delay)
-  claim rules.pairs_every_whole_copy(report, lead.strokes, lead_signal.forces, delay, settings)
-
-  signal_is_delayed(forces, seat, delay, settings)
-  strokes_are_delayed(echo_signal, lead_signal, delay, settings)
-  prove every beat in 0..lead.strokes.size {
-    partner(lead, beat, echo) == if beat < echo.strokes.size { some(beat) } else { none }
-  } by {
-    delayed_copy_is_paired_with_its_original(lead, echo, delay, beat)
   }
 }

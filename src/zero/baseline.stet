@@ -4,8 +4,7 @@
 // two would differ by a newton or so, and a swing would keep it that way. So these readings are
 // timed by the signal itself, and look back for just a second, in which the two are the same.
 
-import ../recording { Channel, Seat }
-import ../rules
+import ../recording { Channel }
 import ../tuning { Settings }
 import ./levels { zero_if_faint }
 import ./noise { noise_in }
@@ -35,7 +34,7 @@ const slack_per_noise: F32 = 2.0
 pub data History { channel: Channel, first_zero: F32 }
 
 // A faint force counts as 0, so that it doesn't matter which ones a copy has during its delay.
-fn History.force(self, sample: Int, settings: Settings) -> F32 {
+pub fn History.force(self, sample: Int, settings: Settings) -> F32 {
   require sample < @channel.sample_count()
 
   if sample < 0 { @first_zero } else { zero_if_faint(@channel.force(sample), settings) }
@@ -55,7 +54,7 @@ pub fn History.is_pulled(self, now: Size, settings: Settings) -> Bool {
       or @has_moved(now - d, settings))
 }
 
-fn History.has_moved(self, sample: Int, settings: Settings) -> Bool {
+pub fn History.has_moved(self, sample: Int, settings: Settings) -> Bool {
   require -settings.zero_time <= sample < @channel.sample_count()
 
   before = @force(sample - samples_in(ticks_in_a_second, settings), settings)
@@ -93,7 +92,7 @@ pub fn History.baseline_before(
 }
 
 // These go back by half seconds, from a quarter of a second that's left for the pull to rise in.
-fn History.baselines_before(self, pull: Size, settings: Settings) -> List<Baseline> {
+pub fn History.baselines_before(self, pull: Size, settings: Settings) -> List<Baseline> {
   require pull < @channel.sample_count()
   claim result.size == halves_to_search
 
@@ -152,50 +151,4 @@ pub fn History.baseline_at(self, now: Int, settings: Settings) -> Baseline {
     lowest: zero_if_faint(level - slack, settings),
     highest: zero_if_faint(level + slack, settings),
   }
-}
-
-pub spec fn from_rest(forces: [F32], seat: Seat) -> History {
-  History { channel: Channel { forces, seat }, first_zero: 0.0 }
-}
-
-// A delayed copy is read just as its lead was.
-pub proof fn baseline_is_the_same(
-  forces: [F32],
-  seat: Seat,
-  delay: Size,
-  now: Size,
-  is_first: Bool,
-  zero: F32,
-  settings: Settings,
-) {
-  require rules.is_delayed_copy(forces, seat, delay, settings), now + delay < forces.size / 6
-
-  spec echo = from_rest(forces, seat)
-  spec lead = from_rest(forces, 0)
-  claim echo.is_pulled(now + delay, settings) == lead.is_pulled(now, settings)
-  claim echo.is_past_a_crest(now + delay, settings) == lead.is_past_a_crest(now, settings)
-  claim identical(echo.baseline_at(now + delay, settings), lead.baseline_at(now, settings))
-  claim identical(
-    echo.baseline_before(now + delay, is_first, zero, settings),
-    lead.baseline_before(now, is_first, zero, settings),
-  )
-
-  prove every at: Int {
-    if at <= now {
-      identical(echo.force(at + delay, settings), lead.force(at, settings))
-    }
-  }
-
-  prove every at in -settings.zero_time..now + 1 {
-    echo.has_moved(at + delay, settings) == lead.has_moved(at, settings)
-  }
-
-  prove every at in -3 * samples_in(ticks_in_a_second, settings)..now + 1 {
-    identical(echo.baseline_at(at + delay, settings), lead.baseline_at(at, settings))
-  }
-
-  prove identical(
-    echo.baselines_before(now + delay, settings),
-    lead.baselines_before(now, settings),
-  )
 }

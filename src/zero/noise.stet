@@ -1,7 +1,6 @@
 // Tells how noisy a sensor is.
 
-import ../recording { Channel, Seat }
-import ../rules
+import ../recording { Channel }
 import ../tuning { Settings }
 import ./levels { noise_range }
 import ./ticks { samples_in, tick_spread, window_ticks }
@@ -33,7 +32,7 @@ pub fn recent_noise(channel: Channel, start: Size, now: Int, settings: Settings)
 }
 
 // Returns the noise at every other tick, each from five samples that by default span 40 ms.
-fn recent_noises(channel: Channel, start: Size, now: Int, settings: Settings) -> List<F32> {
+pub fn recent_noises(channel: Channel, start: Size, now: Int, settings: Settings) -> List<F32> {
   require -1 <= now < channel.sample_count()
 
   step = max(tick_spread(settings)[1], 1)
@@ -55,28 +54,4 @@ fn noise_of_five(channel: Channel, first: Size, step: Size, settings: Settings) 
     channel.force(first + 4 * step),
   ]
   min(noise_in(forces), noise_range(settings))
-}
-
-pub proof fn noise_is_the_same(
-  forces: [F32],
-  seat: Seat,
-  delay: Size,
-  start: Size,
-  now: Size,
-  settings: Settings,
-) {
-  require rules.is_delayed_copy(forces, seat, delay, settings), now + delay < forces.size / 6
-
-  spec echo = Channel { forces, seat }
-  spec lead = Channel { forces, seat: 0 }
-  spec echo_start = min(start + delay, forces.size / 6)
-  claim identical(
-    recent_noise(echo, echo_start, now + delay, settings),
-    recent_noise(lead, start, now, settings),
-  )
-
-  prove identical(
-    recent_noises(echo, echo_start, now + delay, settings),
-    recent_noises(lead, start, now, settings),
-  )
 }

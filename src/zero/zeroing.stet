@@ -23,16 +23,13 @@
 // - noise.stet tells how noisy the sensor is, since heavy noise needs a wider band.
 // - order.stet has the medians and extremes.
 
-part zero_delay
-
-import ../detection { is_delayed }
-import ../dropouts { dropouts_are_delayed, find_dropouts }
+import ../dropouts { find_dropouts }
+import ../lag/delayed_signal { Tracking, tracked, tracked_force }
 import ../recording { Channel, Seat }
 import ../rules
 import ../tuning { Settings }
-import ./baseline { History, baseline_is_the_same, from_rest }
-import ./levels { is_faint, zero_if_faint }
-import ./noise { noise_is_the_same }
+import ./baseline { History }
+import ./levels { is_faint }
 import ./opening { opening_level }
 import ./tracker { Tracker }
 
@@ -168,7 +165,7 @@ fn subtract_zero(channel: Channel, first_zero: F32, settings: Settings) -> Subtr
 }
 
 // An infinite force would make the averages NaN.
-fn finite_difference(a: F32, b: F32) -> F32 {
+pub fn finite_difference(a: F32, b: F32) -> F32 {
   difference = a - b
   if difference.is_finite() {
     difference
@@ -179,7 +176,7 @@ fn finite_difference(a: F32, b: F32) -> F32 {
   }
 }
 
-fn first_movement(channel: Channel, settings: Settings) -> Size {
+pub fn first_movement(channel: Channel, settings: Settings) -> Size {
   claim result <= channel.sample_count()
   claim every at in 0..result { is_faint(channel.force(at), settings) }
   claim result == channel.sample_count() or not is_faint(channel.force(result), settings)

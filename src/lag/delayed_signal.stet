@@ -1,13 +1,28 @@
-// Proves that delaying a sensor's readings delays its zero too, if it starts at rest.
+// Step 1 of exact_lag.stet: delaying a sensor's readings delays its signal, if it starts at rest.
+//
+// `tracked` is the model of `subtract_zero`. The echo's tracker starts later by the delay
+// (`movement_is_delayed`), and stays the lead's in all else (`tracking_is_delayed`). That's because
+// each step (`step_is_delayed`) sees the same window, baseline and noise. The same forces then give
+// the same dropouts (`dropouts_are_delayed`), whose model is `pull_after`.
 
-part of zeroing
+import ../dropouts { pull_after }
+import ../recording { Channel, Seat }
+import ../rules
+import ../tuning { Settings }
+import ../zero/baseline { History }
+import ../zero/levels { zero_if_faint }
+import ../zero/noise { recent_noise, recent_noises }
+import ../zero/ticks { samples_in, ticks_in_a_second }
+import ../zero/tracker { Tracker }
+import ../zero/zeroing { finite_difference, first_movement, zeroed }
+import ./exact_lag { is_delayed_signal }
 
-pub proof fn signal_is_delayed(forces: [F32], seat: Seat, delay: Size, settings: Settings) {
+pub proof fn zeroing_keeps_the_delay(forces: [F32], seat: Seat, delay: Size, settings: Settings) {
   require rules.is_delayed_copy(forces, seat, delay, settings)
 
   spec echo = Channel { forces, seat }
   spec lead = Channel { forces, seat: 0 }
-  claim is_delayed(zeroed(echo, settings), zeroed(lead, settings), delay, settings)
+  claim is_delayed_signal(zeroed(echo, settings), zeroed(lead, settings), delay, settings)
 
   prove settings.water_force / 2.0 <= settings.water_force
   prove rules.starts_at_rest(forces, seat, settings)
@@ -40,16 +55,16 @@ pub proof fn signal_is_delayed(forces: [F32], seat: Seat, delay: Size, settings:
   }
 }
 
-spec fn tracked_force(channel: Channel, first_zero: F32, at: Int, settings: Settings) -> F32 {
+pub spec fn tracked_force(channel: Channel, first_zero: F32, at: Int, settings: Settings) -> F32 {
   force = rules.force_at(channel.forces, channel.seat, at)
   finite_difference(force, tracked(channel, first_zero, at + 1, settings).zero)
 }
 
 // The state of `subtract_zero`'s loop. The zero lags the tracker's level while the blade is in.
-data Tracking { tracker: Tracker, zero: F32 }
+pub data Tracking { tracker: Tracker, zero: F32 }
 
 // Returns that state after this many samples.
-spec fn tracked(channel: Channel, first_zero: F32, count: Int, settings: Settings) -> Tracking {
+pub spec fn tracked(channel: Channel, first_zero: F32, count: Int, settings: Settings) -> Tracking {
   decreases count
   claim result.tracker.start <= max(first_movement(channel, settings), count - 1)
   claim if count <= first_movement(channel, settings) {
@@ -93,7 +108,8 @@ proof fn movement_is_delayed(forces: [F32], seat: Seat, delay: Size, settings: S
     == min(first_movement(Channel { forces, seat: 0 }, settings) + delay, forces.size / 6)
 }
 
-spec fn delayed(tracker: Tracker, delay: Size, sample_count: Size) -> Tracker {
+// Returns the tracker that the echo has, where the lead has this one.
+spec fn delayed_tracker(tracker: Tracker, delay: Size, sample_count: Size) -> Tracker {
   Tracker { ..tracker, start: min(tracker.start + delay, sample_count) }
 }
 
@@ -109,7 +125,10 @@ proof fn tracking_is_delayed(
 
   spec echo = tracked(Channel { forces, seat }, 0.0, count + delay, settings)
   spec lead = tracked(Channel { forces, seat: 0 }, 0.0, count, settings)
-  claim identical(echo, Tracking { ..lead, tracker: delayed(lead.tracker, delay, forces.size / 6) })
+  claim identical(echo, Tracking {
+    ..lead,
+    tracker: delayed_tracker(lead.tracker, delay, forces.size / 6),
+  })
 
   movement_is_delayed(forces, seat, delay, settings)
   if count > 0 {
@@ -142,8 +161,8 @@ proof fn step_is_delayed(
 
   spec count = forces.size / 6
   claim identical(
-    stepped(delayed(tracker, delay, count), from_rest(forces, seat), now + delay, settings),
-    delayed(stepped(tracker, from_rest(forces, 0), now, settings), delay, count),
+    stepped(delayed_tracker(tracker, delay, count), from_rest(forces, seat), now + delay, settings),
+    delayed_tracker(stepped(tracker, from_rest(forces, 0), now, settings), delay, count),
   )
 
   spec zero = zero_if_faint(tracker.air.force, settings)
@@ -164,9 +183,105 @@ proof fn window_is_the_same(
   require rules.is_delayed_copy(forces, seat, delay, settings), now + delay < forces.size / 6
   require tracker.start <= now
 
-  spec echo = delayed(tracker, delay, forces.size / 6)
+  spec echo = delayed_tracker(tracker, delay, forces.size / 6)
   claim identical(
     echo.window(from_rest(forces, seat), now + delay, settings),
     tracker.window(from_rest(forces, 0), now, settings),
   )
+}
+
+spec fn from_rest(forces: [F32], seat: Seat) -> History {
+  History { channel: Channel { forces, seat }, first_zero: 0.0 }
+}
+
+// A delayed copy is read just as its lead was.
+proof fn baseline_is_the_same(
+  forces: [F32],
+  seat: Seat,
+  delay: Size,
+  now: Size,
+  is_first: Bool,
+  zero: F32,
+  settings: Settings,
+) {
+  require rules.is_delayed_copy(forces, seat, delay, settings), now + delay < forces.size / 6
+
+  spec echo = from_rest(forces, seat)
+  spec lead = from_rest(forces, 0)
+  claim echo.is_pulled(now + delay, settings) == lead.is_pulled(now, settings)
+  claim echo.is_past_a_crest(now + delay, settings) == lead.is_past_a_crest(now, settings)
+  claim identical(echo.baseline_at(now + delay, settings), lead.baseline_at(now, settings))
+  claim identical(
+    echo.baseline_before(now + delay, is_first, zero, settings),
+    lead.baseline_before(now, is_first, zero, settings),
+  )
+
+  prove every at: Int {
+    if at <= now {
+      identical(echo.force(at + delay, settings), lead.force(at, settings))
+    }
+  }
+
+  prove every at in -settings.zero_time..now + 1 {
+    echo.has_moved(at + delay, settings) == lead.has_moved(at, settings)
+  }
+
+  prove every at in -3 * samples_in(ticks_in_a_second, settings)..now + 1 {
+    identical(echo.baseline_at(at + delay, settings), lead.baseline_at(at, settings))
+  }
+
+  prove identical(
+    echo.baselines_before(now + delay, settings),
+    lead.baselines_before(now, settings),
+  )
+}
+
+proof fn noise_is_the_same(
+  forces: [F32],
+  seat: Seat,
+  delay: Size,
+  start: Size,
+  now: Size,
+  settings: Settings,
+) {
+  require rules.is_delayed_copy(forces, seat, delay, settings), now + delay < forces.size / 6
+
+  spec echo = Channel { forces, seat }
+  spec lead = Channel { forces, seat: 0 }
+  spec echo_start = min(start + delay, forces.size / 6)
+  claim identical(
+    recent_noise(echo, echo_start, now + delay, settings),
+    recent_noise(lead, start, now, settings),
+  )
+
+  prove identical(
+    recent_noises(echo, echo_start, now + delay, settings),
+    recent_noises(lead, start, now, settings),
+  )
+}
+
+// After this many samples, a delayed copy has the pull that the lead had.
+proof fn dropouts_are_delayed(
+  forces: [F32],
+  seat: Seat,
+  echo: [F32],
+  lead: [F32],
+  delay: Size,
+  count: Size,
+  settings: Settings,
+) {
+  require rules.is_delayed_copy(forces, seat, delay, settings)
+  require count <= echo.size, echo.size == lead.size, lead.size == forces.size / 6
+  require every at in 0..delay { echo[at] < settings.water_force }
+  require every at in delay..echo.size { identical(echo[at], lead[at - delay]) }
+  decreases count
+
+  claim identical(
+    pull_after(Channel { forces, seat }, echo, count, settings),
+    pull_after(Channel { forces, seat: 0 }, lead, count - delay, settings),
+  )
+
+  if count > 0 {
+    dropouts_are_delayed(forces, seat, echo, lead, delay, count - 1, settings)
+  }
 }

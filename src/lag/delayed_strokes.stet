@@ -1,43 +1,25 @@
-// Proves that delaying a signal delays its strokes, and changes nothing else about them. Each loop
-// of detection.stet claims to equal a recursion here, and the lemmas compare two runs of each.
+// Step 2 of exact_lag.stet: delaying a signal delays its strokes, and changes nothing else of them.
+//
+// The models are `strokes_from` for `find_strokes`, `followed` for `follow_pull`, and `traced_back`
+// for `trace_back`. `later_strokes_are_delayed` goes through the recording a pull at a time
+// (`pull_is_delayed`). The echo's pull has the same peak and exit (`following_is_delayed`) and the
+// same entry (`tracing_back_is_delayed`), so it's the same stroke (`stroke_is_delayed`). Or else
+// the recording ends first, and it's left out (`cut_pull_is_left_out`).
 
 part of detection
 
-// This says what `rules.is_delayed_copy` does, of two signals.
-pub spec fn is_delayed(echo: Signal, lead: Signal, delay: Int, settings: Settings) -> Bool {
-  lead.run_up == 0
-    and echo.run_up == 0
-    and is_echo(echo.forces, lead.forces, delay, settings)
-    and every at in delay..echo.dropouts.size { echo.dropouts[at] == lead.dropouts[at - delay] }
-    and every at, is_dropout in lead.dropouts {
-      if is_dropout { rules.follows_the_water(at, lead.forces, settings) }
-    }
-}
-
-spec fn is_echo(echo: [F32], lead: [F32], delay: Int, settings: Settings) -> Bool {
-  echo.size == lead.size
-    and delay >= 0
-    and every at in 0..settings.max_dip + 1 { rules.force_in(lead, at) < settings.water_force }
-    and every at in 0..delay { rules.force_in(echo, at) < settings.water_force }
-    and every at in delay..echo.size {
-      rules.force_in(echo, at) == rules.force_in(lead, at - delay)
-    }
-}
-
-// The end of the recording may leave the last strokes without echoes.
-pub spec fn are_delayed(echoes: [Stroke], strokes: [Stroke], delay: Int) -> Bool {
-  echoes.size <= strokes.size and every i in 0..echoes.size {
-    echoes[i].entry == strokes[i].entry + delay and echoes[i].exit == strokes[i].exit + delay
-  }
-}
-
-pub proof fn strokes_are_delayed(echo: Signal, lead: Signal, delay: Size, settings: Settings) {
-  require is_delayed(echo, lead, delay, settings)
+pub proof fn detection_keeps_the_delay(
+  echo: Signal,
+  lead: Signal,
+  delay: Size,
+  settings: Settings,
+) {
+  require is_delayed_signal(echo, lead, delay, settings)
   require every force in lead.forces + echo.forces { force.is_finite() }
 
   spec echoes = find_strokes(echo, settings)
   spec strokes = find_strokes(lead, settings)
-  claim are_delayed(echoes, strokes, delay)
+  claim are_delayed_strokes(echoes, strokes, delay)
   claim every stroke in strokes[echoes.size..] {
     not rules.copy_is_whole(stroke.exit, lead.forces, delay, settings)
   }
@@ -46,7 +28,7 @@ pub proof fn strokes_are_delayed(echo: Signal, lead: Signal, delay: Size, settin
   spec held = held_forces(lead, settings.max_knock)
 
   // A held force depends only on the forces that it spans.
-  prove is_echo(echo_held, held, delay, settings)
+  prove are_delayed_forces(echo_held, held, delay, settings)
   air_is_skipped(echo, echo_held, 0, delay, settings)
   later_strokes_are_delayed(echo, echo_held, lead, held, delay, 0, settings)
 }
@@ -125,13 +107,14 @@ proof fn later_strokes_are_delayed(
   first: Size,
   settings: Settings,
 ) {
-  require is_delayed(echo, lead, delay, settings), is_echo(echo_held, held, delay, settings)
+  require is_delayed_signal(echo, lead, delay, settings),
+    are_delayed_forces(echo_held, held, delay, settings)
   require are_held_forces(held, lead, settings.max_knock)
   decreases held.size - first
 
   spec echoes = strokes_from(echo, echo_held, first + delay, settings)
   spec strokes = strokes_from(lead, held, first, settings)
-  claim are_delayed(echoes, strokes, delay)
+  claim are_delayed_strokes(echoes, strokes, delay)
   claim every stroke in strokes[echoes.size..] {
     not rules.copy_is_whole(stroke.exit, lead.forces, delay, settings)
   }
@@ -163,7 +146,8 @@ proof fn pull_is_delayed(
   first: Size,
   settings: Settings,
 ) {
-  require is_delayed(echo, lead, delay, settings), is_echo(echo_held, held, delay, settings)
+  require is_delayed_signal(echo, lead, delay, settings),
+    are_delayed_forces(echo_held, held, delay, settings)
   require are_held_forces(held, lead, settings.max_knock)
   require first < held.size, not held[first] < settings.water_force
 
@@ -214,7 +198,7 @@ proof fn following_is_delayed(
   last: Size,
   settings: Settings,
 ) {
-  require is_echo(echo, lead, delay, settings), peak_at <= last < at <= lead.size
+  require are_delayed_forces(echo, lead, delay, settings), peak_at <= last < at <= lead.size
   require at <= last + held_dip(settings) + 1
   require lead[peak_at] >= settings.water_force, lead[last] >= settings.water_force
   decreases lead.size - at
@@ -254,7 +238,7 @@ proof fn cut_pull_is_left_out(
   last: Size,
   settings: Settings,
 ) {
-  require is_delayed(echo, lead, delay, settings)
+  require is_delayed_signal(echo, lead, delay, settings)
   require are_held_forces(held, lead, settings.max_knock)
   require delay <= first <= peak_at <= last < echo_held.size, echo_held.size == held.size
   require is_peak(echo_held, first, peak_at, last)
@@ -274,7 +258,8 @@ proof fn stroke_is_delayed(
   last: Size,
   settings: Settings,
 ) {
-  require is_delayed(echo, lead, delay, settings), is_echo(echo_held, held, delay, settings)
+  require is_delayed_signal(echo, lead, delay, settings),
+    are_delayed_forces(echo_held, held, delay, settings)
   require held.size + settings.max_knock == lead.sample_count()
   require settings.max_dip < first <= peak_at <= last, last + delay < held.size
   require held[peak_at] >= settings.water_force
@@ -307,7 +292,7 @@ proof fn tracing_back_is_delayed(
   edge: F32,
   settings: Settings,
 ) {
-  require is_echo(echo, lead, delay, settings), end + delay <= lead.size
+  require are_delayed_forces(echo, lead, delay, settings), end + delay <= lead.size
   decreases end
 
   claim traced_back(echo, limit + delay, end + delay, entry + delay, edge, held_dip(settings))
