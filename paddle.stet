@@ -7,6 +7,7 @@ import ./src/lag/exact_lag
 import ./src/marks { BadMark, Mark, check_marks }
 import ./src/pauses { Pause, find_pauses, with_marked_changes }
 import ./src/pieces { Piece, split_at_rests }
+import ./src/promises
 import ./src/reasons
 import ./src/recording { BadRecording, Channel, lead_seat, seat_count }
 import ./src/rhythm { Rhythm }
@@ -14,7 +15,7 @@ import ./src/rules
 import ./src/seat_report { Outline, SeatReport, Sensor, report_seat }
 import ./src/sides { Side, lead_sides }
 import ./src/tuning { Settings }
-import ./src/zero/zeroing { run_up_limit, seat_signal, zeroed }
+import ./src/zero/zeroing { zeroed }
 
 // The tables for one recording.
 pub data Report {
@@ -40,99 +41,25 @@ export fn analyze(forces: [F32], settings: Settings) -> Report fails BadRecordin
 // Does the same with marks, in order of time, that say which side the crew is on.
 export fn analyze_marked(forces: [F32], marks: [Mark], settings: Settings) -> Report
     fails BadRecording | BadMark {
-  claim terminates
+  claim if succeeds { promises.pairs(result) }
+  claim if succeeds { promises.exact_lag(result, forces, settings) }
+  claim if succeeds { promises.strokes(result, forces, settings) }
+  claim if succeeds { promises.periods(result, settings) }
+  claim if succeeds { promises.misses(result, forces, settings) }
+  claim if succeeds { promises.cut_off_rows(result, forces, settings) }
+  claim if succeeds { promises.pauses(result, marks, settings) }
+  claim if succeeds { promises.sides(result, marks) }
+  claim if succeeds { promises.pieces(result) }
+  claim if succeeds { promises.counting(result, settings) }
+  claim if succeeds { promises.averages(result) }
+
+  // These are README.md's promises on refusals.
   claim succeeds
     == (forces.size % 6 == 0
       and forces.all(force => force.is_finite())
       and rules.marks_are_good(marks, forces.size / 6))
   claim if fails BadMark(_) { not rules.marks_are_good(marks, forces.size / 6) }
-  claim if succeeds {
-    result.seats.size == 6 and every seat in result.seats {
-      rules.offsets_are_exact(result.seats[0], seat)
-        and rules.pairs_each_stroke_once(seat)
-        and rules.periods_are_real(seat, settings)
-        and rules.periods_are_medians(seat.strokes, seat.periods, settings)
-        and rules.pairs_within_half_a_period(result.seats[0], seat)
-        and rules.misses_are_real(result.seats[0], seat)
-        and rules.counts_just_steady_strokes(result.seats[0], seat, result.pauses, settings)
-        and rules.counts_all_clear_of_pauses(seat, result.pauses, settings)
-        and rules.averages_as_many_as_counted(seat)
-        and rules.counts_nothing_beside(result.pauses, seat)
-        and rules.counts_nothing_across_a_change(result.pauses, seat)
-    }
-  }
-
-  claim if succeeds {
-    every index, seat in result.seats {
-      signal = seat_signal(forces, index, settings).forces
-      dropouts = seat_signal(forces, index, settings).dropouts
-      run_up = run_up_limit(forces, index, settings)
-      every stroke in seat.strokes { rules.is_real_stroke(stroke, signal, dropouts, settings) }
-        and rules.are_dropouts(dropouts, signal, forces, index, settings)
-        and rules.misses_were_seen(result.seats[0], seat, signal, settings)
-        and rules.cuts_off_only_at_the_ends(
-          result.seats[0],
-          seat,
-          forces.size / 6,
-          run_up,
-          settings,
-        )
-    }
-  }
-
-  claim if succeeds {
-    rules.lists_what_was_found_or_marked(result.pauses, result.seats, marks, settings)
-      and rules.lists_pauses_once(result.pauses)
-      and every pause in result.pauses { rules.pause_fills_its_gap(pause, result.seats[0].strokes) }
-  }
-
-  claim if succeeds {
-    marked = rules.marked_sides(marks, result.seats[0].strokes)
-    rules.sides_follow_the_marks(result.sides, marked, result.pauses)
-  }
-
-  claim if succeeds {
-    rules.pieces_split_at_rests(result.pieces, result.seats[0].strokes.size, result.pauses)
-      and every piece in result.pieces {
-        rules.piece_has_its_median_period(piece, result.seats[0].periods)
-      }
-  }
-
-  claim if succeeds {
-    every index, seat in result.seats {
-      rules.sides_count_their_rows(seat, index, result.sides) and every piece in result.pieces {
-        (first, end) = (piece.first_stroke, piece.first_stroke + piece.stroke_count)
-        piece.seats.size == 6
-          and rules.piece_counts_its_rows(
-            piece.seats[index],
-            first,
-            end,
-            index,
-            seat.timings,
-            result.sides,
-          )
-      }
-    }
-  }
-
-  spec lead_signal = seat_signal(forces, 0, settings).forces
-  claim if succeeds {
-    every seat in 0..6 {
-      every delay: Size {
-        if rules.is_delayed_copy(forces, seat, delay, settings)
-            and rules.is_slight(delay, result.seats[0].strokes, settings) {
-          rules.lags_by(result.seats[seat], delay)
-            and rules.pairs_every_whole_copy(
-              result.seats[seat],
-              result.seats[0].strokes,
-              lead_signal,
-              delay,
-              settings,
-            )
-        }
-      }
-    }
-  }
+  claim terminates
 
   recording.check(forces)
   check_marks(marks, forces.size / seat_count)
@@ -152,46 +79,10 @@ export fn analyze_marked(forces: [F32], marks: [Mark], settings: Settings) -> Re
     Piece(spans[index], lead.periods, tables.map(seat => seat.pieces[index]))
   })
 
-  prove every seat in 0..6 {
-    reasons.is_analysis(
-      seats[seat],
-      rhythms[0],
-      rhythms[seat],
-      seat_signal(forces, seat, settings),
-      pauses,
-      settings,
-    )
-  }
-
   proof reasons.tables_keep_the_rules(seats, pauses, found, marks, rhythms, forces, settings)
-  prove every seat in 0..6 {
-    every delay: Size {
-      if rules.is_delayed_copy(forces, seat, delay, settings)
-          and rules.is_slight(delay, rhythms[0].strokes, settings) {
-        rules.lags_by(seats[seat], delay)
-          and rules.pairs_every_whole_copy(
-            seats[seat],
-            rhythms[0].strokes,
-            lead_signal,
-            delay,
-            settings,
-          )
-      }
-    }
-  } by {
-    exact_lag.copy_shows_its_delay(
-      seats[seat],
-      rhythms[0],
-      rhythms[seat],
-      pauses,
-      forces,
-      seat,
-      delay,
-      settings,
-    )
-  }
-
-  Report { seats, pauses, sides, pieces }
+  report = Report { seats, pauses, sides, pieces }
+  proof exact_lag.copies_show_their_delays(report, rhythms, forces, settings)
+  report
 }
 
 // Each seat's strokes, and what's kept of its signal.

@@ -13,9 +13,12 @@
 // The first two steps are about loops. Each loop claims to equal a recursion, which is its model,
 // and a lemma compares the model's run on the lead with its run on the echo.
 
+import /paddle { Report }
+
 import ../detection { Stroke, detection_keeps_the_delay, find_strokes }
 import ../pairing { partner }
 import ../pauses { Pause }
+import ../promises
 import ../reasons { is_analysis }
 import ../recording { Seat }
 import ../rhythm { Rhythm }
@@ -55,7 +58,45 @@ pub spec fn are_delayed_strokes(echoes: [Stroke], strokes: [Stroke], delay: Int)
   }
 }
 
-pub proof fn copy_shows_its_delay(
+pub proof fn copies_show_their_delays(
+  report: Report,
+  crew: [Rhythm],
+  forces: [F32],
+  settings: Settings,
+) {
+  require report.seats.size == 6, crew.size == 6
+  require every seat in 0..6 {
+    signal = seat_signal(forces, seat, settings)
+    is_analysis(report.seats[seat], crew[0], crew[seat], signal, report.pauses, settings)
+  }
+
+  claim promises.exact_lag(report, forces, settings)
+
+  spec (seats, lead) = (report.seats, crew[0])
+  spec lead_signal = seat_signal(forces, 0, settings).forces
+  prove every seat in 0..6 {
+    every delay: Size {
+      if rules.is_delayed_copy(forces, seat, delay, settings)
+          and rules.is_slight(delay, lead.strokes, settings) {
+        rules.lags_by(seats[seat], delay)
+          and rules.pairs_every_whole_copy(seats[seat], lead.strokes, lead_signal, delay, settings)
+      }
+    }
+  } by {
+    copy_shows_its_delay(
+      seats[seat],
+      lead,
+      crew[seat],
+      report.pauses,
+      forces,
+      seat,
+      delay,
+      settings,
+    )
+  }
+}
+
+proof fn copy_shows_its_delay(
   report: SeatReport,
   lead: Rhythm,
   echo: Rhythm,
