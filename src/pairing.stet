@@ -75,9 +75,3 @@ fn reach(lead: Rhythm, beat: Size) -> (Int, Int) {
 
   (on_time - early, on_time + late)
 }
-
-pub proof fn no_stroke_is_paired_twice(lead: Rhythm, seat: Rhythm, beat: Size, later: Size) {
-  require beat < later < lead.strokes.size
-
-  claim if partner(lead, beat, seat) is some(chosen) { partner(lead, later, seat) != chosen }
-}

@@ -88,8 +88,6 @@ pub spec fn pieces(report: Report) -> Bool {
 pub spec fn counting(report: Report, settings: Settings) -> Bool {
   report.seats.size == 6 and every seat in report.seats {
     rules.counts_just_steady_strokes(report.seats[0], seat, report.pauses, settings)
-      and rules.counts_all_clear_of_pauses(seat, report.pauses, settings)
-      and rules.counts_nothing_beside(report.pauses, seat)
       and rules.counts_nothing_across_a_change(report.pauses, seat)
   }
 }

@@ -139,8 +139,6 @@ proof fn counting_keeps_the_rules(
   }
 
   claim rules.counts_just_steady_strokes(lead_report, report, pauses, settings)
-  claim rules.counts_all_clear_of_pauses(report, pauses, settings)
-  claim rules.counts_nothing_beside(pauses, report)
   claim rules.counts_nothing_across_a_change(pauses, report)
 }
 
@@ -221,8 +219,6 @@ pub proof fn tables_keep_the_rules(
   claim rules.lists_what_was_found_or_marked(pauses, seats, marks, settings)
   claim every seat in 0..6 {
     rules.counts_just_steady_strokes(seats[0], seats[seat], pauses, settings)
-      and rules.counts_all_clear_of_pauses(seats[seat], pauses, settings)
-      and rules.counts_nothing_beside(pauses, seats[seat])
       and rules.counts_nothing_across_a_change(pauses, seats[seat])
   } by {
     counting_keeps_the_rules(

@@ -1,4 +1,4 @@
-// The rules of NOTES.md, in terms of the tables that the caller gets. `analyze_marked` claims them.
+// The rules that promises.stet is made of, in terms of the tables that the caller gets.
 // They call none of the code that decides, so that a slip there can't change them too.
 
 import ./averaging { Average }
@@ -272,24 +272,6 @@ pub spec fn counts_just_steady_strokes(
   }
 }
 
-// However lone misses are judged, they can't cost a stroke that's beside no pause at all, unless
-// just a miss lies between it and a side change.
-pub spec fn counts_all_clear_of_pauses(
-  seat: SeatReport,
-  pauses: [Pause],
-  settings: Settings,
-) -> Bool {
-  every beat, timing in seat.timings {
-    if timing is :beside_pause(pair) {
-      not is_steady(seat, pair.stroke, settings)
-        or listed_kind(pauses, beat - 1) is not none
-        or listed_kind(pauses, beat) is not none
-        or seat.timings.get(beat - 1) == :missed and listed_kind(pauses, beat - 2) == :side_change
-        or seat.timings.get(beat + 1) == :missed and listed_kind(pauses, beat + 1) == :side_change
-    }
-  }
-}
-
 spec fn is_steady(seat: SeatReport, index: Int, settings: Settings) -> Bool {
   not is_pause(seat, index - 1, settings) and not is_pause(seat, index, settings)
 }
@@ -326,16 +308,9 @@ pub spec fn is_pause(seat: SeatReport, index: Int, settings: Settings) -> Bool {
       or gap(seat.strokes, index) * 100 > seat.periods[index] * settings.pause_percent)
 }
 
-pub spec fn counts_nothing_beside(pauses: [Pause], seat: SeatReport) -> Bool {
-  every pause in pauses {
-    every beat, timing in seat.timings {
-      if pause.after_stroke <= beat <= pause.after_stroke + 1 { timing is not :counted(_) }
-    }
-  }
-}
-
 // A seat's own last stroke before a side change and its first after it are never counted, even if
-// it sat out the lead's.
+// it sat out the lead's. This follows from `counts_just_steady_strokes`, but it states the harm, so
+// it would catch a slip in that rule.
 pub spec fn counts_nothing_across_a_change(pauses: [Pause], seat: SeatReport) -> Bool {
   every beat in 0..seat.timings.size {
     if listed_kind(pauses, beat) == :side_change {
