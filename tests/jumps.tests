@@ -40,7 +40,7 @@ test "any jump is followed within 3 s, however flat the strokes are and wherever
   after: ExactZero,
   phase: u8,
 ) {
-  // These are README.md's exceptions.
+  // README.md gives tops or a load at the old zero as a limit.
   if (after + limit - before).abs() < 10 { return }
   if load is some(force) and (after + force - before).abs() < 10 { return }
 
