@@ -2,7 +2,7 @@
 
 ## Open questions
 - **Should a jump always be followed, when there's a load or a drag before each catch?** The drawn test of any jump says so, but it fails on about 1 in 2,000 of its inputs, in a search that leans toward the ends of their ranges. A jump can take a stroke longer outside that test's one exception, or never be followed. README.md gives these as limits, and the last three tests in tests/jumps.tests show them. Either the zero or the drawn test has to change, and the ticket that found this allowed neither.
-- **May trimming a noisy recording move an edge by a sample?** It does, rarely, since the zero is read from other samples. The drawn test of trimming says that it mustn't, so it fails on a few of its inputs, and one of those is a plain test beside it. Stet's draws change with the numbers in the code, so an unrelated edit can bring one up. Either the zero or that test has to change, and the ticket that found this allowed neither.
+- **May trimming a noisy recording move an edge by a sample?** It does, rarely, since the zero is read from other samples. The drawn test of trimming says that it mustn't, so it fails on a few of its inputs, and one of those is a plain test beside it. Stet's draws change with the numbers in the code, so an unrelated edit can bring one up, and that checkout then replays it unless it's tested with `--fresh`. Either the zero or that test has to change, and the ticket that found this allowed neither.
 
 ## Rules that must always hold
 1. A stroke is paired with at most one lead stroke, and never across more than half a stroke period. A rest is never taken for a period.
